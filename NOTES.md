@@ -1,0 +1,43 @@
+# Notes
+
+## Open questions
+1. **Is a note from the day of a refit "before" it?** A date can't tell. A refit's date is its last day of work, and a note from that day is shown as history, since relying on a stale note is the worse mistake.
+2. **Should a ship's own note hide a sister's caution on the same topic?** The brief says that sisters only fill gaps, so it does. The briefing links to each sister.
+3. **Who can mend a wrong note by an officer who has left?** Nobody, since the brief lets people correct only their own. Others can write a newer note, which is shown above it.
+4. **May the editor write notes?** We assume so, as the editor is likely to be an officer too.
+5. **Are six fixed topics enough?** They're towing, engine response, deck fittings, steering, behavior in ice, and bridge and lights. There's none for the crew, which sisters don't share.
+
+## Rules that always hold
+**Who may do what**
+- A visitor who hasn't signed in sees nothing of the fleet. People get in only by an editor's invitation.
+- An officer reads everything about every ship, adds a ship that's missing, and writes notes.
+- Nobody writes a note in another's name.
+- Only its author corrects or withdraws a note. An editor is no exception.
+- Only an editor changes sister groups.
+- Only an editor records, corrects or removes a refit.
+- Only an editor corrects or removes a ship.
+- Only an editor sees people's email addresses, invites people and gives roles.
+
+**The briefing**
+- A ship's own notes on a topic are used wherever she has any that aren't history.
+- A note observed before a refit of its topic is shown only as history, and only on its own ship.
+- Where she has no notes of her own on a topic, she borrows those of her sisters, and of no other ship.
+- A topic refitted on either ship is never borrowed between them, even for a note made after the refit, and even if both had the same refit.
+- Every borrowed note is labeled with the sister that it was observed on.
+
+**The records**
+- A ship is in at most one sister group, and no two ships have the same IMO number.
+- Nobody loses a note or a refit because its ship was removed. Only a ship with no notes, refits or group can be.
+- No note or refit is dated in the future, by the calendar in Finland.
+- A refit affects at least one topic.
+
+## Other rules that a user would notice
+- A note stays on the ship that it was written for. To move one, withdraw it and write it again.
+- A note's standing follows the day that it was observed, and not the day that it was written or corrected.
+- Removing or correcting a refit can bring notes back from history, and lets borrowing start again.
+- Within a topic, cautions come first, and then the most recently observed.
+- An IMO number has seven digits, and its check digit has to be right.
+- Dates before 1950 are refused, to catch a mistyped year.
+- Two sister groups can't have the same name. A ship has to leave her group before she joins another.
+- Dissolving a group keeps its ships, with their notes and refits.
+- A change made from a screen that's out of date never silently overwrites someone else's.
