@@ -13,3 +13,7 @@ fieldset[name=code] { display: contents }
 
 .fields { display: grid; grid-template-columns: repeat(auto-fit, minmax(11rem, 1fr)); gap: 1rem; align-items: start }
 td small { display: block; color: var(--muted-foreground) }
+
+/* A main column, with a narrow one beside it that goes below on a small screen. */
+.with-aside { display: grid; gap: 2rem; align-items: start; grid-template-columns: minmax(0, 1fr) }
+@media (min-width: 60rem) { .with-aside { grid-template-columns: minmax(0, 1fr) 20rem } }

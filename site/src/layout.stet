@@ -28,7 +28,7 @@ pub view Lobby(children: view()) in Layout {
 // Goes around the screens that need an account.
 pub view Shell(children: view()) in Layout {
   live name = await Server.account.my_name()
-  live is_staff = await Server.account.is_staff()
+  live is_editor = await Server.account.is_editor()
 
   // A briefing may stay open for a whole assist, so it follows what others write meanwhile.
   task live { await Server.follow_changes() }
@@ -38,7 +38,7 @@ pub view Shell(children: view()) in Layout {
       <a class="brand" href="/"><Icon name={icons.ship}/>"Sister Ships"</a>
       <nav>
         <NavLink href="/" section="ships"><Icon name={icons.search}/>"Ships"</NavLink>
-        if @is_staff {
+        if @is_editor {
           <NavLink href="/people" section="people"><Icon name={icons.users}/>"People"</NavLink>
         }
       </nav>
@@ -64,7 +64,7 @@ view AccountMenu(name: Str) {
     view label() {
       <Avatar name={name}/><span class="wide-only">{name}</span>
     }
-    <menus.MenuLink href="/account">"Change password"</menus.MenuLink>
+    <menus.MenuLink href="/account">"Your account"</menus.MenuLink>
     // This waits for unfinished saves itself, and holds even if the tab is closed meanwhile.
     <menus.MenuItem on.click={Server.sign_out("/")}>"Sign out"</menus.MenuItem>
   </menus.Menu>

@@ -1,19 +1,26 @@
-// The staff's list of accounts. For anyone else the query is refused, and they get the error page.
-import ../../src/account
+// The editor's list of accounts. For an officer the query is refused, and they get the error page.
+import avatar { Avatar }
 import ../../src/people { Person }
 import ../../src/roles { Role }
 import ./layout { Field, Shell }
 
 view PeopleScreen() at "/people" in Shell {
   live everyone = await Server.people.list()
-  live is_admin = await Server.account.is_admin()
 
   <title>"People"</title>
-  <h1>"People"</h1>
-  <ul class="list">
-    for person in @everyone { <PersonRow person={person} is_admin={@is_admin}/> }
-  </ul>
-  <h2>"Invite someone"</h2>
+  <hgroup>
+    <h1>"People"</h1>
+    <p>"Only those who are invited can sign in. Someone's notes stay when they're disabled."</p>
+  </hgroup>
+  <div class="with-aside">
+    <ul class="list">
+      for person in @everyone { <PersonRow person={person}/> }
+    </ul>
+    <InviteForm/>
+  </div>
+}
+
+view InviteForm() {
   <form
     class="card"
     on.submit={
@@ -21,56 +28,61 @@ view PeopleScreen() at "/people" in Shell {
       form.reset()
     }
   >
+    <h2>"Invite someone"</h2>
     <Field label="Their name" name="name" required autocomplete="off"/>
     <Field label="Their email" name="email" type="email" required autocomplete="off"/>
     <label>
       "Their role"
       <select name="role">
-        for role in Role.all.filter(it => @is_admin or it is :member) key role {
-          <option value={role}>{role.name}</option>
-        }
+        for role in Role.all { <option value={role}>{title_of(role)}</option> }
       </select>
     </label>
-    if @is_admin {
-      <p class="muted">"An admin can demote or disable any other admin, including you."</p>
-    }
+    <p class="muted">"An editor can demote or disable any other editor, including you."</p>
     <button class="primary">"Invite"</button>
   </form>
 }
 
-view PersonRow(person: Person, is_admin: Bool) {
+table title_of(role: Role) -> Str {
+  :officer => "Officer"
+  :editor  => "Editor"
+}
+
+view PersonRow(person: Person) {
   <li tabindex="-1">
-    <div>
-      "{person.name} ({person.email})"
-      <small>
-        {person.role.name}
-        if person.is_invited { ", invited" }
-      </small>
-    </div>
-    if person.may_change {
-      for role in Role.all.filter(it => is_admin and it != person.role) key role {
-        <button
-          aria-label="Make {person.email} {role.name}"
-          on.click={await Server.people.set_role(person.id, role)}
-        >
-          "Make {role.name}"
-        </button>
-      }
-      verb = if person.is_disabled { "Enable" } else { "Disable" }
-      <button
-        aria-label="{verb} {person.email}"
-        on.click={await Server.people.set_disabled(person.id, not person.is_disabled)}
-      >
-        {verb}
-      </button>
-      if person.is_invited {
-        <button
-          aria-label="Delete {person.email}"
-          on.click={await Server.people.withdraw(person.id)}
-        >
-          "Delete"
-        </button>
-      }
-    }
+    <Avatar name={person.name}/>
+    <div>{person.name} <small>{person.email}</small></div>
+    if person.is_invited { <span class="badge warning">"Invited"</span> }
+    if person.is_disabled { <span class="badge danger">"Disabled"</span> }
+    <span class="badge" class.primary={person.role is :editor}>{title_of(person.role)}</span>
+    if person.may_change { <PersonButtons person={person}/> }
   </li>
+}
+
+view PersonButtons(person: Person) {
+  live other_role = if person.role is :editor { Role.officer } else { Role.editor }
+  live verb = if person.is_disabled { "Enable" } else { "Disable" }
+
+  <button
+    class="ghost small"
+    aria-label="Make {person.email} an {@other_role.name}"
+    on.click={await Server.people.set_role(person.id, @other_role)}
+  >
+    "Make {@other_role.name}"
+  </button>
+  <button
+    class="ghost small"
+    aria-label="{@verb} {person.email}"
+    on.click={await Server.people.set_disabled(person.id, not person.is_disabled)}
+  >
+    {@verb}
+  </button>
+  if person.is_invited {
+    <button
+      class="ghost small"
+      aria-label="Delete {person.email}"
+      on.click={await Server.people.withdraw(person.id)}
+    >
+      "Delete"
+    </button>
+  }
 }
