@@ -1,28 +1,67 @@
 // What the server saves, and the rules that it follows. Rows are held in memory, and each change is
 // synced to a log on disk before the reply is sent.
+import unicode
 import server/members
+import server/private_rows { Private }
 import server/saved_state
 import server/store
+import ../share/entries { Design, Observation, Work }
 import ../share/particulars { Particulars }
+import ./calendar
 import ./roles { Role }
 
 // A form shows the message that follows each `where`.
 pub type UserName = Text
   where not it.is_blank() and it.char_count() <= 100, "Enter a name of up to 100 characters."
 
-pub data Ship { particulars: Particulars }
+// A ship has one field for her group, so she can't be in two.
+pub data Ship { particulars: Particulars, group_id: Text? = none }
 
-pub data ShipIndexes { imo: store.Index<Text> }
+pub data Group { design: Design }
 
-pub ShipIndexes is store.Indexes<Text, Ship> {
-  fn add_keys(edit self, _id: Text, ship: Ship) { @imo.add_unique(ship.particulars.imo) }
-}
+// Its author is the owner of the `Private` that it's saved in.
+pub data Note { observation: Observation, corrected: Moment? = none }
 
-// Each table is keyed by id, unless it says otherwise.
+pub data Refit { work: Work }
+
+// A ship's id, and then the id of one of her notes or refits. Later ids sort after earlier ones.
+pub type EntryKey = (Text, Text)
+
 pub type State {
   // By user id. Show these to others, and not email addresses.
   pub names: store.Table<Text, UserName> = store.Table(),
   pub ships: store.Table<Text, Ship, store.InMemory, ShipIndexes> = store.Table(),
+  pub groups: store.Table<Text, Group, store.InMemory, GroupIndexes> = store.Table(),
+  pub refits: store.Table<EntryKey, Refit> = store.Table(),
+
+  // These are frank words about other people's ships, so they would hurt most to leak.
+  pub notes: store.Table<EntryKey, Private<Note>, store.InMemory, NoteIndexes> = store.Table(),
+}
+
+pub data ShipIndexes { imo: store.Index<Text>, group: store.Index<Text> }
+
+pub ShipIndexes is store.Indexes<Text, Ship> {
+  fn add_keys(edit self, _id: Text, ship: Ship) {
+    @imo.add_unique(ship.particulars.imo)
+    if ship.group_id is some(group_id) { @group.add(group_id) }
+  }
+}
+
+pub data GroupIndexes { name: store.Index<Text> }
+
+pub GroupIndexes is store.Indexes<Text, Group> {
+  fn add_keys(edit self, _id: Text, group: Group) {
+    @name.add_unique(unicode.name_key(group.design.name))
+  }
+}
+
+pub data NoteIndexes { author: store.Index<Text>, id: store.Index<Text> }
+
+pub NoteIndexes is store.Indexes<EntryKey, Private<Note>> {
+  fn add_keys(edit self, key: EntryKey, note: Private<Note>) {
+    @author.add(note.owner)
+    @id.add(key.1)
+  }
 }
 
 pub State is store.Tables
@@ -44,14 +83,81 @@ pub State is saved_state.Stored {
   keeps_jobs = true
   staff_role = Role.editor.rank()  // The lowest rank for an export that takes `Staff`.
 
-  // This runs after every change, whichever mutation, job or sign-up made it. If a rule is broken,
-  // nothing is saved. To add a rule, copy one of these, and test it in state.tests.
+  // This runs after every change. If a rule is broken, nothing is saved. Each `proved require`
+  // also has `stet prove` show that no mutation can break its rule. state.tests breaks each one.
   fn rules(before: State, after: State, edit tx: saved_state.Tx) {
-    // A new table won't compile until it's listed here. Give it a rule, or write `name: _`.
-    State { names, ships: _ } = after
+    State { names, ships, groups, refits, notes } = after
     is_editor = tx.role >= Role.editor.rank()
+    today = calendar.today(tx.now)
 
     only_own_name = names.all_changes(before.names, (id, _, _) => id == tx.user_id)
     tx.guard_rule("only an editor sets someone else's name", only_own_name or is_editor)
+
+    signs_own_notes = notes.all_new_values(before.notes, note => note.owner, id => id == tx.user_id)
+    kept_signatures = tx.keeps_rule("nobody writes a note in another's name", signs_own_notes)
+    proved require kept_signatures
+
+    only_own_notes = notes.all_old_rows(before.notes, note => note.owner == tx.user_id)
+    kept_notes = tx.keeps_rule("only its author corrects or withdraws a note", only_own_notes)
+    proved require kept_notes
+
+    leaves_groups = groups.all_changes(before.groups, (_, _, _) => false)
+      and ships.all_changes(before.ships, (_, was, now) => was?.group_id == now?.group_id)
+    kept_groups = tx.keeps_rule("only an editor changes sister groups", is_editor or leaves_groups)
+    proved require kept_groups
+
+    leaves_refits = refits.all_changes(before.refits, (_, _, _) => false)
+    kept_refits = tx.keeps_rule("only an editor changes refits", is_editor or leaves_refits)
+    proved require kept_refits
+
+    leaves_ships = ships.all_old_rows(before.ships, _ => false)
+    kept_ships =
+      tx.keeps_rule("only an editor corrects or removes a ship", is_editor or leaves_ships)
+    proved require kept_ships
+
+    notes_are_past = notes.all_changes(before.notes, (_, _, now) => {
+      stored = now else return true
+      note = stored.read(private_rows.read_as(stored.owner)) else return false
+      note.observation.observed <= today
+    })
+
+    kept_note_dates = tx.keeps_rule("no note is dated in the future", notes_are_past)
+    proved require kept_note_dates
+
+    refits_are_past =
+      refits.all_new_values(before.refits, refit => refit.work.finished, day => day <= today)
+    kept_refit_dates = tx.keeps_rule("no refit is dated in the future", refits_are_past)
+    proved require kept_refit_dates
+  }
+
+  // These are also tested on all the rows when a new release starts.
+  fn invariants(before: State, after: State, edit checks: saved_state.Checks) {
+    State { ships, groups, refits, notes, .. } = after
+
+    has_ship = notes.all_changes(before.notes, (key, _, now) => now is none or ships.has(key.0))
+      and refits.all_changes(before.refits, (key, _, now) => now is none or ships.has(key.0))
+    kept_has_ship = checks.keeps_rule("a note or a refit is on a ship in the register", has_ship)
+    proved require kept_has_ship
+
+    nothing_lost = ships.all_changes(before.ships, (id, _, now) => {
+      now is not none or (notes.count_under(id) == 0 and refits.count_under(id) == 0)
+    })
+
+    kept_records = checks.keeps_rule("a ship with notes or refits isn't removed", nothing_lost)
+    proved require kept_records
+
+    has_group = ships.all_new_values(
+      before.ships,
+      ship => ship.group_id,
+      group_id => group_id is not some(id) or groups.has(id),
+    )
+    kept_has_group = checks.keeps_rule("a ship's group exists", has_group)
+    proved require kept_has_group
+
+    none_stranded = groups.all_changes(before.groups, (id, _, now) => {
+      now is not none or ships.count_by(it => it.group, id) == 0
+    })
+
+    checks.guard_rule("a group that has ships isn't removed", none_stranded)
   }
 }

@@ -1,17 +1,97 @@
-// These tests break each rule in `State.rules` on purpose. The mutations never do, so nothing else
-// would notice if a rule were weakened or removed. The same works for a rule that you add.
+// These tests break each rule on purpose. The mutations never do, so nothing else would notice if
+// one were weakened or removed.
+import time
 
-// Returns whether the rules let `user_id` make this edit, starting from an empty State.
-fn is_allowed(user_id: Str, role: Int = 0, make_edit: fn(edit State)) -> Bool {
-  before = State {}
-  var after = copy before, tx = saved_state.fake_tx(user_id, Moment.epoch(), role)
+const now = time.parse("2027-03-01T09:00:00Z") else never
+
+fn ship(imo: particulars.Imo, group_id: Text? = none) -> Ship {
+  Ship { particulars: Particulars { name: "A ship", imo }, group_id }
+}
+
+fn note_by(author_id: Str, observed: Str = "2027-02-01") -> Private<Note> {
+  day = time.Date.parse(observed) else never
+  observation = Observation { topic: :towing, observed: day, text: "Tows well." }
+  Private(author_id, Note { observation })
+}
+
+fn refit_on(finished: Str) -> Refit {
+  day = time.Date.parse(finished) else never
+  Refit { work: Work { finished: day, topics: [:engine], summary: "New engine" } }
+}
+
+// Tern has Ann's note, Skua has a refit, Gull is in a group, and Auk has nothing.
+fn sample_state() -> State {
+  var sample = State {}
+  sample.groups.put("class", Group { design: Design { name: "Gull class" } })
+  sample.ships.put("tern", ship("9074729"))
+  sample.ships.put("skua", ship("9176187"))
+  sample.ships.put("gull", ship("9000003", group_id: "class"))
+  sample.ships.put("auk", ship("9000015"))
+  sample.notes.put(("tern", "1"), note_by("ann"))
+  sample.refits.put(("skua", "1"), refit_on("2026-06-01"))
+  sample
+}
+
+// Whether the rules let this person make this edit. Anyone but "editor" is an officer.
+fn is_allowed(user_id: Str, make_edit: fn(edit State)) -> Bool {
+  role = if user_id == "editor" { Role.editor } else { Role.officer }
+  before = sample_state()
+  var after = copy before, tx = saved_state.fake_tx(user_id, now, role.rank())
   make_edit(edit after)
   saved_state.run_rules(before, after, edit tx)
-  tx.broken_rule is none  // It's an Error, whose text() is the rule's message, or else its name.
+  tx.broken_rule is none
+}
+
+fn is_only_for_editors(make_edit: fn(edit State)) -> Bool {
+  is_allowed("editor", make_edit) and not is_allowed("ann", make_edit)
 }
 
 test "only an editor sets someone else's name" {
-  expect is_allowed("ann", current => current.names.put("ann", "Ann"))
-  expect not is_allowed("bo", current => current.names.put("ann", "Ann"))
-  expect is_allowed("bo", Role.editor.rank(), current => current.names.put("ann", "Ann"))
+  expect is_allowed("ann", db => db.names.put("ann", "Ann"))
+  expect is_only_for_editors(db => db.names.put("bo", "Bo"))
+}
+
+test "nobody writes a note in another's name" {
+  expect is_allowed("ann", db => db.notes.put(("tern", "2"), note_by("ann")))
+  expect not is_allowed(each("bo", "editor"), db => db.notes.put(("tern", "2"), note_by("ann")))
+  expect not is_allowed("ann", db => db.notes.put(("tern", "1"), note_by("bo")))
+}
+
+test "only its author corrects or withdraws a note" {
+  (who, corrected) = (each("ann", "bo", "editor"), note_by("ann", observed: "2027-01-01"))
+  expect is_allowed(who, db => db.notes.put(("tern", "1"), corrected)) == (who == "ann")
+  expect is_allowed(who, db => db.notes.put(("tern", "1"), note_by(who))) == (who == "ann")
+  expect is_allowed(who, db => db.notes.remove(("tern", "1"))) == (who == "ann")
+}
+
+test "only an editor changes sister groups" {
+  renamed = Group { design: Design { name: "Tern class" } }
+  expect is_only_for_editors(db => db.groups.put(each("class", "new"), renamed))
+  expect is_only_for_editors(db => db.ships.put(each("auk", "new"), ship("9000027", "class")))
+  expect is_only_for_editors(db => db.ships.put("gull", ship("9000003")))
+}
+
+test "only an editor changes refits" {
+  expect is_only_for_editors(db => db.refits.put(("skua", each("1", "2")), refit_on("2026-07-01")))
+  expect is_only_for_editors(db => db.refits.remove(("skua", "1")))
+}
+
+test "an officer adds a ship, but only an editor corrects or removes one" {
+  expect is_allowed("ann", db => db.ships.put("new", ship("9000027")))
+  expect is_only_for_editors(db => db.ships.put("auk", ship("9000027")))
+  expect is_only_for_editors(db => db.ships.remove("auk"))
+}
+
+test "no note or refit is dated in the future" {
+  (day, is_past) = each(("2027-03-01", true), ("2027-03-02", false), ("9999-12-31", false))
+  expect is_allowed("ann", db => db.notes.put(("tern", "1"), note_by("ann", day))) == is_past
+  expect is_allowed("editor", db => db.refits.put(("skua", "1"), refit_on(day))) == is_past
+}
+
+test "no note, refit or ship refers to something that's gone" {
+  expect not is_allowed("ann", db => db.notes.put(("ghost", "2"), note_by("ann")))
+  expect not is_allowed("editor", db => db.refits.put(("ghost", "2"), refit_on("2026-07-01")))
+  expect not is_allowed("editor", db => db.ships.remove(each("tern", "skua")))
+  expect not is_allowed("editor", db => db.ships.put("auk", ship("9000015", group_id: "ghost")))
+  expect not is_allowed("editor", db => db.groups.remove("class"))
 }
