@@ -1,0 +1,121 @@
+// Decides what a briefing says on a topic. It works on plain values, which files.stet reads from
+// the store. The claims spell each rule out afresh, and share no helper with the code.
+import time
+import ../share/entries { Observation, Work }
+import ../share/topics { Topic }
+
+// `ship_id` and `ship_name` are of the ship that it was observed on, wherever it's shown.
+pub data Note {
+  key id: Text,
+  ship_id: Text,
+  ship_name: Text,
+  author: Text,
+  is_mine: Bool,
+  observation: Observation,
+  corrected: Moment? = none,
+}
+
+// All that's on record about one ship.
+pub data ShipFile { id: Text, name: Text, notes: List<Note>, refits: List<Work> }
+
+pub data Section { key topic: Topic, own: List<Note>, borrowed: List<Note>, history: List<Note> }
+
+pub fn section(topic: Topic, ship: ShipFile, sisters: [ShipFile]) -> Section {
+  claim result.topic == topic
+
+  // Her notes on the topic are history if they predate one of its refits, and otherwise are used.
+  claim is_permutation(
+    result.own,
+    ship.notes.filter(note => is_about(note, topic) and not predates_a_refit(note, ship)),
+  )
+  claim is_permutation(
+    result.history,
+    ship.notes.filter(note => is_about(note, topic) and predates_a_refit(note, ship)),
+  )
+
+  // She borrows only to fill a gap, and only where neither ship has been refitted.
+  claim every note in result.borrowed {
+    result.own.is_empty()
+      and is_about(note, topic)
+      and is_as_built(ship, topic)
+      and any sister in sisters { sister.notes.has(note) and is_as_built(sister, topic) }
+  }
+
+  // She then borrows every note that she may.
+  claim if result.own.is_empty() and is_as_built(ship, topic) {
+    every sister in sisters {
+      every note in sister.notes {
+        if is_about(note, topic) and is_as_built(sister, topic) { result.borrowed.has(note) }
+      }
+    }
+  }
+
+  refitted = last_refit(ship, topic)
+  own = notes_on(ship, topic).filter(note => not is_history(note, refitted))
+  history = notes_on(ship, topic).filter(note => is_history(note, refitted))
+  has_gap = own.is_empty() and refitted is none
+  borrowed = if has_gap { lent_by(sisters, topic) } else { [] }
+  Section { topic, own: in_order(own), borrowed: in_order(borrowed), history: in_order(history) }
+}
+
+// The last day of her latest refit of the topic. Refits may have been recorded in any order.
+pub fn last_refit(ship: ShipFile, topic: Topic) -> time.Date? {
+  claim (result is none) == is_as_built(ship, topic)
+  claim if result is some(last_day) {
+    (every work in ship.refits {
+      if work.topics.has(topic) { work.finished <= last_day }
+    }) and any work in ship.refits { work.topics.has(topic) and work.finished == last_day }
+  }
+
+  ship.refits.filter(work => work.topics.has(topic)).map(work => work.finished).max()
+}
+
+// A note from a refit's last day may be from before the work was done, so it isn't relied on.
+fn is_history(note: Note, refitted: time.Date?) -> Bool {
+  refitted is some(last_day) and note.observation.observed <= last_day
+}
+
+fn notes_on(ship: ShipFile, topic: Topic) -> List<Note> {
+  ship.notes.filter(note => note.observation.topic == topic)
+}
+
+fn lent_by(sisters: [ShipFile], topic: Topic) -> List<Note> {
+  claim every note in result {
+    is_about(note, topic)
+      and any sister in sisters { sister.notes.has(note) and is_as_built(sister, topic) }
+  }
+
+  claim every sister in sisters {
+    every note in sister.notes {
+      if is_about(note, topic) and is_as_built(sister, topic) { result.has(note) }
+    }
+  }
+
+  var lent = List<Note>()
+  for sister in sisters {
+    if last_refit(sister, topic) is none { lent.append(notes_on(sister, topic)) }
+  }
+
+  lent
+}
+
+// Cautions come first, and then the most recently observed.
+fn in_order(notes: [Note]) -> List<Note> {
+  notes.sorted_by(
+    note => (not note.observation.is_caution, -note.observation.observed.day_number())
+  )
+}
+
+// ## The words that the claims use
+
+spec fn is_about(note: Note, topic: Topic) -> Bool { note.observation.topic == topic }
+
+spec fn is_as_built(ship: ShipFile, topic: Topic) -> Bool {
+  every work in ship.refits { not work.topics.has(topic) }
+}
+
+spec fn predates_a_refit(note: Note, ship: ShipFile) -> Bool {
+  any work in ship.refits {
+    work.topics.has(note.observation.topic) and note.observation.observed <= work.finished
+  }
+}
