@@ -1,10 +1,12 @@
+import calls { Edit, Seen }
 import server/access_test { Customer }
-import server/scenarios { anonymous }
+import server/scenarios { TestClient, anonymous }
 import server/two_worlds
 import ./account { joined, signed_in }
 import ./main { play }
+import ./notes { observation, write_note }
 import ./people { invited }
-import ./ships { particulars_for }
+import ./ships { add_ship }
 
 // This fails if an officer can see or change what's another's, or use what's only for editors. It
 // finds each export by itself, so whatever officers are meant to share has to be listed here.
@@ -14,6 +16,8 @@ test "each route keeps users apart" with scenarios {
     :shared("/_calls/account/join"),
     :shared("/_calls/reset/*"),
     :shared("/_calls/ships/*"),
+    :shared("/_calls/briefings/*"),
+    :shared("/_calls/notes/write"),
   ])
 }
 
@@ -29,7 +33,7 @@ test "only an editor can tell what someone's email address is" with scenarios {
       () => editor.post_call(Server.people.invite("Ann", "ann@example.com", :officer)),
       () => editor.post_call(Server.people.invite("Ann", "amy@example.com", :officer)),
     )
-    _ = bo.send(Server.ships.add(particulars_for("Tern")))
+    correct_and_withdraw_a_note(bo, add_ship(bo, "Tern"), "Tern")
   })
 }
 
@@ -38,6 +42,9 @@ fn set_up_users(name: Str) -> Customer {
   (officer, signed_out, editor) = (joined(name), joined("old-{name}"), signed_in("editor"))
   expect signed_out.post("/_calls/sign_out", "").status() == 204
   (leaver, leaver_id) = invited("left-{name}", :editor)
+  ship = add_ship(officer, name)
+  correct_and_withdraw_a_note(officer, ship, name)
+  _ = write_note(leaver, ship, "{name} turns well.")
   Customer {
     people: [officer],
     staff: [copy editor],
@@ -45,4 +52,12 @@ fn set_up_users(name: Str) -> Customer {
     refused: [(signed_out, "/_calls/account/my_name")],
     leavers: [(leaver, editor.new_call(Server.people.set_disabled(leaver_id, true)))],
   }
+}
+
+// The tests can't make up these calls, since each has to repeat what was saved.
+fn correct_and_withdraw_a_note(author: TestClient, ship: Str, name: Str) {
+  seen = observation("{name} tows well.")
+  (kept, withdrawn) = (write_note(author, ship, seen.text), write_note(author, ship, seen.text))
+  _ = author.send(Server.notes.correct(ship, kept, Edit.of(seen, seen)))
+  author.send(Server.notes.withdraw(ship, withdrawn, Seen.of(seen)))
 }

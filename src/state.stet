@@ -134,8 +134,9 @@ pub State is saved_state.Stored {
   fn invariants(before: State, after: State, edit checks: saved_state.Checks) {
     State { ships, groups, refits, notes, .. } = after
 
-    has_ship = notes.all_changes(before.notes, (key, _, now) => now is none or ships.has(key.0))
-      and refits.all_changes(before.refits, (key, _, now) => now is none or ships.has(key.0))
+    // A new row needs its ship, and the next rule then keeps her in the register.
+    has_ship = notes.all_changes(before.notes, (key, was, _) => was is not none or ships.has(key.0))
+      and refits.all_changes(before.refits, (key, was, _) => was is not none or ships.has(key.0))
     kept_has_ship = checks.keeps_rule("a note or a refit is on a ship in the register", has_ship)
     proved require kept_has_ship
 

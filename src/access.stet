@@ -1,0 +1,33 @@
+// Who may see and do what. Queries and mutations don't test the caller themselves.
+import calls
+import server/backend { Tx, User }
+import server/private_rows { Private }
+import ./state { EntryKey, Note, Ship, State }
+
+// Everyone who has signed in may read every note. Only the server library can make a User, so
+// nothing that serves a visitor can call this.
+pub fn read_note(_user: User, stored: Private<Note>) -> read Note {
+  from stored
+
+  stored.read(private_rows.read_as(stored.owner)) else panic("the reader is for its owner")
+}
+
+pub fn is_author(user: User, stored: Private<Note>) -> Bool { stored.owner == user.id }
+
+// Returns a note for its author to change.
+pub fn own_note(db: State, tx: Tx, key: EntryKey) -> Private<Note> {
+  // The rules would all hold if every correction were refused, so this says exactly when one isn't.
+  claim succeeds == (db.notes.row(key) is some(saved) and saved.owner == tx.user_id)
+
+  stored = db.notes.get(key) else fail calls.not_found("That note has been withdrawn.")
+  if stored.owner != tx.user_id {
+    fail calls.forbidden("Only the officer who wrote a note can correct or withdraw it.")
+  }
+
+  stored
+}
+
+// Everyone who has signed in may see every ship.
+pub fn ship(db: State, _user: User, id: Str) -> Ship {
+  db.ships.get(id) else fail calls.not_found("That ship isn't in the register.")
+}
