@@ -2,6 +2,7 @@
 import calls
 import server/backend { Tx, User }
 import server/private_rows { Private }
+import ./roles
 import ./state { EntryKey, Note, Ship, State }
 
 // Everyone who has signed in may read every note. Only the server library can make a User, so
@@ -30,4 +31,9 @@ pub fn own_note(db: State, tx: Tx, key: EntryKey) -> Private<Note> {
 // Everyone who has signed in may see every ship.
 pub fn ship(db: State, _user: User, id: Str) -> Ship {
   db.ships.get(id) else fail calls.not_found("That ship isn't in the register.")
+}
+
+// `action` ends the sentence "Only a fleet editor can".
+pub fn check_editor(tx: Tx, action: Str) {
+  if not roles.is_editor(tx.role) { fail calls.forbidden("Only a fleet editor can {action}.") }
 }

@@ -2,10 +2,12 @@ import calls { Edit, Seen }
 import server/access_test { Customer }
 import server/scenarios { TestClient, anonymous }
 import server/two_worlds
+import ../share/entries { Work }
 import ./account { joined, signed_in }
 import ./main { play }
 import ./notes { observation, write_note }
 import ./people { invited }
+import ./refits { work }
 import ./ships { add_ship }
 
 // This fails if an officer can see or change what's another's, or use what's only for editors. It
@@ -44,11 +46,12 @@ fn set_up_users(name: Str) -> Customer {
   (leaver, leaver_id) = invited("left-{name}", :editor)
   ship = add_ship(officer, name)
   correct_and_withdraw_a_note(officer, ship, name)
+  correct_and_remove_a_refit(editor, ship, name)
   _ = write_note(leaver, ship, "{name} turns well.")
   Customer {
     people: [officer],
     staff: [copy editor],
-    staff_only: ["/_calls/people/*"],
+    staff_only: ["/_calls/people/*", "/_calls/refits/*"],
     refused: [(signed_out, "/_calls/account/my_name")],
     leavers: [(leaver, editor.new_call(Server.people.set_disabled(leaver_id, true)))],
   }
@@ -60,4 +63,12 @@ fn correct_and_withdraw_a_note(author: TestClient, ship: Str, name: Str) {
   (kept, withdrawn) = (write_note(author, ship, seen.text), write_note(author, ship, seen.text))
   _ = author.send(Server.notes.correct(ship, kept, Edit.of(seen, seen)))
   author.send(Server.notes.withdraw(ship, withdrawn, Seen.of(seen)))
+}
+
+fn correct_and_remove_a_refit(editor: TestClient, ship: Str, name: Str) {
+  seen = Work { ..work(), summary: "{name} was refitted." }
+  recording = Server.refits.record(ship, seen)
+  (kept, removed) = (editor.send(recording), editor.send(recording))
+  _ = editor.send(Server.refits.correct(ship, kept, Edit.of(seen, seen)))
+  editor.send(Server.refits.remove(ship, removed, Seen.of(seen)))
 }

@@ -6,6 +6,7 @@ import ./account_mail
 import ./briefings
 import ./notes
 import ./people
+import ./refits
 import ./reset
 import ./ships
 import ./state { database }
@@ -23,6 +24,7 @@ pub fn add(edit router: backend.Router) {
   briefings.add_routes(edit router)
   notes.add_routes(edit router)
   people.add_routes(edit router)
+  refits.add_routes(edit router)
   reset.add_routes(edit router)
   ships.add_routes(edit router)
   backend.add_sign_out(edit router, database)
