@@ -4,6 +4,7 @@ import server/scenarios { TestClient, anonymous }
 import server/two_worlds
 import ../share/entries { Work }
 import ./account { joined, signed_in }
+import ./groups { group_of, sister_group }
 import ./main { play }
 import ./notes { observation, write_note }
 import ./people { invited }
@@ -47,11 +48,12 @@ fn set_up_users(name: Str) -> Customer {
   ship = add_ship(officer, name)
   correct_and_withdraw_a_note(officer, ship, name)
   correct_and_remove_a_refit(editor, ship, name)
+  change_a_group(editor, ship, name)
   _ = write_note(leaver, ship, "{name} turns well.")
   Customer {
     people: [officer],
     staff: [copy editor],
-    staff_only: ["/_calls/people/*", "/_calls/refits/*"],
+    staff_only: ["/_calls/people/*", "/_calls/refits/*", "/_calls/groups/*"],
     refused: [(signed_out, "/_calls/account/my_name")],
     leavers: [(leaver, editor.new_call(Server.people.set_disabled(leaver_id, true)))],
   }
@@ -71,4 +73,14 @@ fn correct_and_remove_a_refit(editor: TestClient, ship: Str, name: Str) {
   (kept, removed) = (editor.send(recording), editor.send(recording))
   _ = editor.send(Server.refits.correct(ship, kept, Edit.of(seen, seen)))
   editor.send(Server.refits.remove(ship, removed, Seen.of(seen)))
+}
+
+fn change_a_group(editor: TestClient, ship: Str, name: Str) {
+  (id, [sister]) = sister_group(editor, "{name} class", ["{name} II"]) else never
+  editor.send(Server.groups.add_ship(id, ship))
+  editor.send(Server.groups.remove_ship(id, sister))
+  design = group_of(editor, ship).design
+  _ = editor.send(Server.groups.correct(id, Edit.of(design, design)))
+  (_, [last]) = sister_group(editor, "old {name} class", ["{name} III"]) else never
+  editor.send(Server.groups.dissolve(Seen.of(group_of(editor, last))))
 }

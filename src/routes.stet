@@ -4,6 +4,7 @@ import server/http
 import ./account
 import ./account_mail
 import ./briefings
+import ./groups
 import ./notes
 import ./people
 import ./refits
@@ -22,6 +23,7 @@ pub fn config() -> http.Config {
 pub fn add(edit router: backend.Router) {
   account.add_routes(edit router)
   briefings.add_routes(edit router)
+  groups.add_routes(edit router)
   notes.add_routes(edit router)
   people.add_routes(edit router)
   refits.add_routes(edit router)

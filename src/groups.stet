@@ -1,0 +1,74 @@
+// Sister groups, which only an editor changes.
+import calls { Edit, Seen }
+import unicode
+import server/backend { Tx, User }
+import ../share/entries { Design }
+import ./access
+import ./state { State }
+
+pub data Group { key id: Text, design: Design, ship_ids: List<Text> }
+
+pub fn get(db: State, id: Str) -> Group {
+  saved = db.groups.get(id) else fail calls.not_found("That sister group has been dissolved.")
+  Group { id, design: saved.design, ship_ids: db.ships.all_with_key(it => it.group, id).keys() }
+}
+
+// Returns the group's id.
+export mutation create(edit db: State, edit tx: Tx, design: Design) -> Text {
+  access.check_editor(tx, "change sister groups")
+  id = tx.new_id()
+  check_name_is_free(db, id, design.name)
+  db.groups.insert(id, state.Group { design })
+  id
+}
+
+export mutation correct(edit db: State, edit tx: Tx, id: Text, change: Edit<Design>) -> Design {
+  access.check_editor(tx, "change sister groups")
+  design = change.over(get(db, id).design)
+  check_name_is_free(db, id, design.name)
+  db.groups.put(id, state.Group { design })
+  design
+}
+
+// A ship isn't moved out of another group, since that would change her old sisters' briefings
+// without the editor having seen them.
+export mutation add_ship(user: User, edit db: State, edit tx: Tx, id: Text, ship_id: Text) {
+  access.check_editor(tx, "change sister groups")
+  _ = get(db, id)
+  ship = access.ship(db, user, ship_id)
+  if ship.group_id is some(other_id) and other_id != id {
+    (name, other) = (ship.particulars.name, get(db, other_id).design.name)
+    fail calls.invalid("{name} is already in {other}. Take her out of that group first.")
+  }
+
+  db.ships.put(ship_id, state.Ship { ..ship, group_id: id })
+}
+
+export mutation remove_ship(user: User, edit db: State, edit tx: Tx, id: Text, ship_id: Text) {
+  access.check_editor(tx, "change sister groups")
+  ship = access.ship(db, user, ship_id)
+  if ship.group_id != id {
+    fail calls.invalid("{ship.particulars.name} has already left this group.")
+  }
+
+  db.ships.put(ship_id, state.Ship { ..ship, group_id: none })
+}
+
+// Its ships stay in the register, with their notes and refits.
+export mutation dissolve(edit db: State, edit tx: Tx, seen: Seen<Group>) {
+  access.check_editor(tx, "change sister groups")
+  group = get(db, seen.value.id)
+  seen.check_unchanged(group)
+  for ship_id in group.ship_ids {
+    _ = db.ships.update(ship_id, ship => { ship.group_id = none })
+  }
+
+  db.groups.remove(group.id)
+}
+
+fn check_name_is_free(db: State, id: Str, name: Str) {
+  (holder_id, _) = db.groups.find(it => it.name, unicode.name_key(name)) else return
+  if holder_id != id {
+    fail calls.invalid("Another group has that name.", field: "name")
+  }
+}
