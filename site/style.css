@@ -17,3 +17,50 @@ td small { display: block; color: var(--muted-foreground) }
 /* A main column, with a narrow one beside it that goes below on a small screen. */
 .with-aside { display: grid; gap: 2rem; align-items: start; grid-template-columns: minmax(0, 1fr) }
 @media (min-width: 60rem) { .with-aside { grid-template-columns: minmax(0, 1fr) 20rem } }
+
+/* Each source of a topic's notes has one color and one kind of edge, so it can be told on paper too. */
+.source-own, .note.own { --tone: var(--primary-text); --edge: solid }
+.source-borrowed, .note.borrowed { --tone: light-dark(#8a5200, #e9b45c); --edge: dashed }
+.source-refitted, .note.past { --tone: light-dark(#6b4aa8, #bba4e8); --edge: dotted }
+.source-nothing { --tone: var(--muted-foreground); --edge: solid }
+.badge.source-refitted { color: var(--tone); background: color-mix(in oklab, var(--tone) 12%, transparent) }
+
+.tiles { display: grid; grid-template-columns: repeat(2, 1fr); gap: .5rem; margin-bottom: 1rem; padding: 0; list-style: none }
+.tiles li { display: grid; margin: 0 }
+@media (min-width: 30rem) { .tiles { grid-template-columns: repeat(3, 1fr) } }
+@media (min-width: 60rem) { .tiles { grid-template-columns: repeat(6, 1fr) } }
+.tile {
+  display: grid; grid-template-columns: auto 1fr; gap: .25rem .5rem; align-content: start; align-items: center;
+  padding: .75rem; border: 1.5px var(--edge) var(--tone); border-radius: var(--radius);
+  background: color-mix(in oklab, var(--tone) 7%, transparent); color: var(--foreground); text-decoration: none;
+}
+.tile:hover { background: color-mix(in oklab, var(--tone) 14%, transparent) }
+.tile.source-nothing { border-color: var(--border); background: none }
+.tile svg, .tile .count { color: var(--tone) }
+.tile .count, .tile .badge { grid-column: 2; justify-self: start }
+
+.topic { display: grid; gap: .625rem; padding-block-end: 1.75rem; scroll-margin-top: 4.5rem; outline: none }
+.topic > * { margin: 0 }
+.topic > header { display: flex; flex-wrap: wrap; align-items: center; gap: .5rem .75rem; min-height: 2rem }
+.topic h2 { display: flex; flex: none; align-items: center; gap: .5rem; margin: 0; font-size: 1.125rem }
+.topic h2 svg { color: var(--muted-foreground) }
+.gap { color: var(--muted-foreground) }
+.history { padding: 0; border: 0 }
+.history summary { width: fit-content; padding-block: .125rem; color: var(--muted-foreground); font-weight: 400 }
+.history .note { margin-top: .625rem }
+
+.note {
+  display: grid; gap: .375rem; padding: .75rem 1rem; break-inside: avoid;
+  border: 1px solid var(--border); border-radius: var(--radius); background: var(--card);
+}
+.note p { margin: 0 }
+.note.borrowed, .note.past { border: 1.5px var(--edge) var(--tone); background: color-mix(in oklab, var(--tone) 6%, var(--card)) }
+.note.caution:not(.past) { box-shadow: inset 4px 0 var(--destructive) }
+.note.past .note-text, .note.past .danger { color: var(--muted-foreground) }
+.note-text { font-size: 1.0625rem; white-space: pre-line; overflow-wrap: anywhere }
+.note-text svg { display: inline; margin-inline-end: .375rem; vertical-align: -.125em }
+.note-label { display: flex; gap: .375rem; align-items: center; color: var(--tone); font-weight: 600 }
+.note-label a { color: inherit; text-decoration: underline }
+.note-label svg { flex: none }
+.note footer { display: flex; flex-wrap: wrap; align-items: center; gap: .25rem }
+.byline { flex: 1 1 14rem; color: var(--muted-foreground); overflow-wrap: anywhere }

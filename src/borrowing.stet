@@ -18,7 +18,14 @@ pub data Note {
 // All that's on record about one ship.
 pub data ShipFile { id: Text, name: Text, notes: List<Note>, refits: List<Work> }
 
-pub data Section { key topic: Topic, own: List<Note>, borrowed: List<Note>, history: List<Note> }
+// `refitted` is the last day of her latest refit of the topic.
+pub data Section {
+  key topic: Topic,
+  refitted: time.Date?,
+  own: List<Note>,
+  borrowed: List<Note>,
+  history: List<Note>,
+}
 
 pub fn section(topic: Topic, ship: ShipFile, sisters: [ShipFile]) -> Section {
   claim result.topic == topic
@@ -55,7 +62,13 @@ pub fn section(topic: Topic, ship: ShipFile, sisters: [ShipFile]) -> Section {
   history = notes_on(ship, topic).filter(note => is_history(note, refitted))
   has_gap = own.is_empty() and refitted is none
   borrowed = if has_gap { lent_by(sisters, topic) } else { [] }
-  Section { topic, own: in_order(own), borrowed: in_order(borrowed), history: in_order(history) }
+  Section {
+    topic,
+    refitted,
+    own: in_order(own),
+    borrowed: in_order(borrowed),
+    history: in_order(history),
+  }
 }
 
 // The last day of her latest refit of the topic. Refits may have been recorded in any order.

@@ -1,7 +1,9 @@
+import test_tabs { css }
 import server/scenarios { TestClient, anonymous }
 import ./account { joined }
 import ./main { play }
 import ./notes { write_note }
+import ./sample_fleet { sample_fleet }
 import ./ships { add_ship }
 
 with scenarios
@@ -30,5 +32,72 @@ test "a visitor gets no briefing, and can't tell whether a ship is in the regist
   play(() => {
     id = each(add_ship(joined("ann"), "Tern"), "no-such-ship")
     expect anonymous().send(Server.briefings.of_ship(id)) fails e and e.kind is :signed_out
+  })
+}
+
+// ## Through the page
+
+test "an officer looks a ship up, and sees what's her own, what's borrowed and what's missing"
+    with test_tabs {
+  play(() => {
+    tab = sample_fleet().aino.open_tab("/")
+    tab.click("Bothnia Tern")
+    expect tab.texts(css(".tile .count"))
+      == ["2 borrowed", "1 own note", "None since refit", "2 own notes", "No notes", "No notes"]
+    expect tab.texts(css(".tile .badge")) == ["1 caution", "1 caution"]
+    expect tab.texts(css(".own .note-text")) == [
+      "Goes astern within 25 seconds. Three cables is enough.",
+      "Caution: Sheers to port when she meets the channel's edge.",
+      "Follows a channel well, but needs room in a bend.",
+    ]
+    expect tab.texts(css(".gap")) == [
+      "Nothing is borrowed from Nordic Gull, because of a refit.",
+      "Nothing has been noted since her refit, and her sisters' notes no longer apply.",
+      "She has no notes of her own. Nothing is borrowed from Nordic Gull, because of a refit.",
+      "Nothing has been noted on her or her sisters.",
+    ]
+  })
+}
+
+test "each borrowed note names its ship, and leads to her" with test_tabs {
+  play(() => {
+    fleet = sample_fleet()
+    tab = fleet.aino.open_tab("/ships/{fleet.tern}")
+    expect tab.texts(css("#topic-towing .note-text")) == [
+      "Caution: In ballast, the bulb rides up on our stern fender.",
+      "Sits well in the notch when loaded, up to 8 knots.",
+    ]
+    label = "Borrowed from her sister Bothnia Skua, and not observed on this ship"
+    expect tab.texts(css(".note-label")) == [label, label]
+    expect tab.texts(css("#topic-towing .byline"))[0]
+      == "Feb 11, 2026 · Aino · Polaris · Ridged ice"
+
+    tab.click(css(".caution .note-label a"))
+    expect tab.texts(css("h1")) == ["Bothnia Skua"] and tab.count(css("#topic-towing .own")) == 2
+  })
+}
+
+test "a note from before a refit is folded away as history, on its own ship alone" with test_tabs {
+  play(() => {
+    fleet = sample_fleet()
+    tab = fleet.aino.open_tab("/ships/{fleet.tern}")
+    expect tab.texts(css("#topic-engine header .badge")) == ["Refitted Aug 20, 2025"]
+    expect not tab.screen().contains("70 seconds")
+    tab.click(css("#topic-engine summary", text: "History: 1 note from before the refit"))
+    expect tab.has_text(css("#topic-engine .past"), "History only. Don't rely on this.")
+    expect tab.has_text(css("#topic-engine .past"), "70 seconds")
+
+    tab.visit("/ships/{fleet.gull}")
+    expect tab.texts(css("#topic-engine .note-text"))
+      == ["Caution: Slow to go astern. Keep five cables in convoy."]
+    expect tab.count(css(".history")) == 0
+  })
+}
+
+test "a ship with no notes and no sisters has a gap for each topic" with test_tabs {
+  play(() => {
+    ann = joined("ann")
+    tab = ann.open_tab("/ships/{add_ship(ann, "Tern")}")
+    expect tab.texts(css(".gap")) == List.filled(6, Text("Nothing has been noted."))
   })
 }

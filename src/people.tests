@@ -8,10 +8,10 @@ import ./roles { Role }
 
 // Returns someone whom the editor has invited, and their account's id.
 pub fn invited(name: Str, role: Role = :officer) -> (TestClient, Text) {
-  (editor, since) = (signed_in("editor"), checkpoint())
-  editor.send(Server.people.invite(name, "{name}@example.com", role))
+  (editor, since, login) = (signed_in("editor"), checkpoint(), name.lower_ascii())
+  editor.send(Server.people.invite(name, "{login}@example.com", role))
   anonymous().send(Server.reset.set_password(mailed_code(name, since), "a-password"))
-  (signed_in(name), id_of(editor, name))
+  (signed_in(login), id_of(editor, login))
 }
 
 fn id_of(staff: TestClient, name: Str) -> Text {

@@ -36,6 +36,8 @@ test "an officer adds a ship, once its IMO number is right and not taken" with t
 
     tab.type("IMO number", "9176187")
     tab.click("Add to the register")
+    expect tab.texts(css("h1")) == ["Baltic Skua"]
+    tab.click("Ships")
     expect tab.texts(css("tbody strong")) == ["Baltic Skua", "Baltic Tern"]
   })
 }

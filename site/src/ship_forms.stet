@@ -1,5 +1,6 @@
 // The form for a ship's particulars.
 import editing { Draft }
+import router
 import widgets/dialog
 import ../../share/particulars { IceClass, Kind, Particulars }
 import ../../src/ships
@@ -14,8 +15,8 @@ pub view AddShipDialog(on.close) {
       edits={edit @draft}
       key="new ship"
       on.submit={
-        _ = await Server.ships.add(form)
-        on.close()
+        id = await Server.ships.add(form)
+        router.push("/ships/{id}")
       }
     >
       <ShipFields ship={edit @draft}/>

@@ -55,7 +55,7 @@ view ShipsScreen(edit search: Text = "", edit sort: Text = "", edit page: Int = 
     view cell(row, field) {
       match field {
         "name" => {
-          <strong>{row.name}</strong>
+          <a class="row-link" href="/ships/{row.id}"><strong>{row.name}</strong></a>
           if not row.former_names.is_blank() { <small>"ex {row.former_names}"</small> }
         }
         "imo" => { {row.imo} <small>{row.call_sign}</small> }

@@ -1,0 +1,37 @@
+// The one briefing that an officer reads as a ship approaches.
+import icons { Icon }
+import ../../share/particulars { Particulars }
+import ../../src/briefings
+import ./coverage { CoverageTiles }
+import ./layout { Shell }
+import ./topic_section { TopicSection }
+
+view BriefingScreen(id: Text) at "/ships/{id}" in Shell {
+  live briefing = await Server.briefings.of_ship(id)
+  live ship = @briefing.ship.particulars
+
+  <title>{@ship.name}</title>
+  <header>
+    <hgroup>
+      <h1>{@ship.name}</h1>
+      <p>{identity(@ship)}</p>
+    </hgroup>
+    <button class="ghost wide-only" on.click={Window.print()}>
+      <Icon name={icons.printer}/>"Print"
+    </button>
+  </header>
+  <CoverageTiles topics={@briefing.coverage}/>
+  <div class="with-aside">
+    <div>
+      for section in @briefing.sections {
+        <TopicSection section={section} sisters={@briefing.sisters}/>
+      }
+    </div>
+  </div>
+}
+
+fn identity(ship: Particulars) -> Text {
+  var parts: List<Text> = [ship.kind.label, "IMO {ship.imo}", ship.call_sign]
+  if not ship.former_names.is_blank() { parts.push("ex {ship.former_names}") }
+  parts.filter(part => not part.is_blank()).join(" · ")
+}

@@ -1,0 +1,74 @@
+// What a briefing says on one topic.
+import icons { Icon }
+import locale
+import ../../src/borrowing { Note, Section }
+import ../../src/briefings { Sister }
+import ./coverage { icon_of }
+import ./note_card { NoteCard }
+
+pub view TopicSection(section: Section, sisters: [Sister]) {
+  live topic = section.topic
+
+  <section class="topic" id="topic-{@topic.name}" tabindex="-1">
+    <header>
+      <h2><Icon name={icon_of(@topic)}/>{@topic.label}</h2>
+      if section.refitted is some(day) {
+        <span class="badge source-refitted">"Refitted {locale.date(day)}"</span>
+      }
+    </header>
+    for note in section.own { <NoteCard note={note} class="own"/> }
+    for note in section.borrowed { <BorrowedNote note={note}/> }
+    if explain_gap(section, sisters) is some(reason) { <p class="gap">{reason}</p> }
+    if not section.history.is_empty() { <History notes={section.history}/> }
+  </section>
+}
+
+view BorrowedNote(note: Note) {
+  <NoteCard note={note} class="borrowed">
+    <p class="note-label">
+      <Icon name={icons.git_fork}/>
+      <span>
+        "Borrowed from her sister "
+        <a href="/ships/{note.ship_id}">{note.ship_name}</a>
+        ", and not observed on this ship"
+      </span>
+    </p>
+  </NoteCard>
+}
+
+view History(notes: [Note]) {
+  <details class="history">
+    <summary>"History: {notes.size.with_noun("note", "notes")} from before the refit"</summary>
+    for note in notes {
+      <NoteCard note={note} class="past">
+        <p class="note-label"><Icon name={icons.history}/>"History only. Don't rely on this."</p>
+      </NoteCard>
+    }
+  </details>
+}
+
+// Says what couldn't be filled in and why, so that silence isn't taken for good news.
+fn explain_gap(section: Section, sisters: [Sister]) -> Text? {
+  if not section.own.is_empty() { return none }
+  if section.refitted is not none {
+    if sisters.is_empty() { return "Nothing has been noted since her refit." }
+    return "Nothing has been noted since her refit, and her sisters' notes no longer apply."
+  }
+
+  refitted = sisters.filter(it => it.refitted.has(section.topic)).map(it => it.name)
+  if not refitted.is_empty() {
+    reason = "Nothing is borrowed from {locale.list(refitted)}, because of a refit."
+    return if section.borrowed.is_empty() {
+      "She has no notes of her own. {reason}"
+    } else {
+      reason
+    }
+  }
+
+  if not section.borrowed.is_empty() { return none }
+  if sisters.is_empty() {
+    "Nothing has been noted."
+  } else {
+    "Nothing has been noted on her or her sisters."
+  }
+}

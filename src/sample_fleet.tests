@@ -1,0 +1,107 @@
+// A small made-up fleet, for the page's tests and for screenshots. Bothnia Tern has a topic of each
+// kind: her own notes, borrowed notes, a refit with and without a note since, and nothing at all.
+import server/scenarios { TestClient }
+import ../share/entries { Design, Observation, Work }
+import ../share/particulars { Particulars }
+import ../share/topics { Topic }
+import ./account { joined, signed_in }
+import ./notes { day }
+import ./ships { particulars_for }
+import ./groups
+import ./refits
+
+pub data Fleet {
+  editor: TestClient,
+  aino: TestClient,
+  mikko: TestClient,
+  group: Text,
+  tern: Text,
+  skua: Text,
+  gull: Text,
+  tanker: Text,
+}
+
+pub fn sample_fleet() -> Fleet {
+  editor = signed_in("editor")
+  design = Design {
+    name: "Bothnia 6000",
+    yard: "Harlingen, 2008 to 2011",
+    description: "Single screw with a controllable pitch, and a bulbous bow.",
+  }
+
+  group = editor.send(Server.groups.create(design))
+  fleet = Fleet {
+    aino: joined("Aino"),
+    mikko: joined("Mikko"),
+    tern: add_sister(editor, group, "Bothnia Tern", "PBTN"),
+    skua: add_sister(editor, group, "Bothnia Skua", "PBSK"),
+    gull: add_sister(editor, group, "Nordic Gull", "V2GL"),
+    tanker: editor.send(Server.ships.add(Particulars {
+      ..particulars_for("Kaisla"),
+      kind: :tanker,
+    })),
+    editor,
+    group,
+  }
+
+  add_notes(fleet)
+  add_refit(
+    fleet,
+    fleet.tern,
+    "2025-08-20",
+    [:engine, :deck],
+    "New pitch control and bow bollards.",
+  )
+  add_refit(fleet, fleet.gull, "2026-09-12", [:towing, :ice], "Bulb removed, ice knife fitted.")
+  fleet
+}
+
+fn add_sister(editor: TestClient, group: Str, name: Str, call_sign: Str) -> Text {
+  id = editor.send(Server.ships.add(Particulars {
+    ..particulars_for(name),
+    call_sign,
+    ice_class: :ia,
+    flag: "Netherlands",
+    built: 2009,
+    length: 110.8,
+    beam: 14.0,
+  }))
+
+  editor.send(Server.groups.add_ship(group, id))
+  id
+}
+
+fn add_refit(fleet: Fleet, ship: Str, finished: Str, topics: List<Topic>, summary: Str) {
+  _ = fleet.editor.send(Server.refits.record(ship, Work {
+    finished: day(finished),
+    topics,
+    summary,
+  }))
+}
+
+fn add_notes(fleet: Fleet) {
+  Fleet { aino, mikko, tern, skua, gull, .. } = fleet
+  note(aino, skua, :towing, "2026-02-11", "!In ballast, the bulb rides up on our stern fender.")
+  note(mikko, skua, :towing, "2027-01-19", "Sits well in the notch when loaded, up to 8 knots.")
+  note(mikko, gull, :towing, "2027-02-03", "Fits the notch at any draft with her new bow.")
+  note(aino, tern, :engine, "2024-03-02", "!Takes 70 seconds from full ahead to astern.")
+  note(mikko, tern, :engine, "2026-01-27", "Goes astern within 25 seconds. Three cables is enough.")
+  note(aino, skua, :engine, "2025-02-14", "!Slow to go astern. Keep five cables in convoy.")
+  note(aino, tern, :deck, "2023-02-20", "The bow bollards are too light for our wire.")
+  note(aino, skua, :deck, "2026-02-11", "Both anchors have to be lifted on deck before a tow.")
+  note(aino, tern, :steering, "2027-02-08", "Follows a channel well, but needs room in a bend.")
+  note(mikko, tern, :steering, "2026-03-15", "!Sheers to port when she meets the channel's edge.")
+  note(mikko, gull, :ice, "2027-02-03", "Makes 6 knots by herself in 40 cm of level ice.")
+}
+
+// A text that begins with ! is a caution.
+fn note(author: TestClient, ship: Str, topic: Topic, observed: Str, text: Str) {
+  _ = author.send(Server.notes.write(ship, Observation {
+    topic,
+    observed: day(observed),
+    text: text.strip_prefix("!") else text,
+    is_caution: text.starts_with("!"),
+    icebreaker: "Polaris",
+    conditions: if topic is :towing { "Ridged ice" } else { "" },
+  }))
+}
