@@ -3,7 +3,7 @@ import time
 import ./particulars { Remark }
 import ./topics { Topic }
 
-// A refit that was typed as the year 26 would leave every note looking current.
+// A refit that was typed as 1926 would leave every note looking current.
 pub type Day = time.Date where it.year >= 1950, "Check the year. It has to be 1950 or later."
 
 pub type NoteText = Text

@@ -64,3 +64,6 @@ td small { display: block; color: var(--muted-foreground) }
 .note-label svg { flex: none }
 .note footer { display: flex; flex-wrap: wrap; align-items: center; gap: .25rem }
 .byline { flex: 1 1 14rem; color: var(--muted-foreground); overflow-wrap: anywhere }
+
+dialog.roomy { width: 38rem }
+dialog textarea { min-height: 6rem }

@@ -2,6 +2,7 @@
 // the store. The claims spell each rule out afresh, and share no helper with the code.
 import time
 import ../share/entries { Observation, Work }
+import ../share/history { is_history }
 import ../share/topics { Topic }
 
 // `ship_id` and `ship_name` are of the ship that it was observed on, wherever it's shown.
@@ -58,8 +59,8 @@ pub fn section(topic: Topic, ship: ShipFile, sisters: [ShipFile]) -> Section {
   }
 
   refitted = last_refit(ship, topic)
-  own = notes_on(ship, topic).filter(note => not is_history(note, refitted))
-  history = notes_on(ship, topic).filter(note => is_history(note, refitted))
+  own = notes_on(ship, topic).filter(note => not is_history(note.observation.observed, refitted))
+  history = notes_on(ship, topic).filter(note => is_history(note.observation.observed, refitted))
   has_gap = own.is_empty() and refitted is none
   borrowed = if has_gap { lent_by(sisters, topic) } else { [] }
   Section {
@@ -81,11 +82,6 @@ pub fn last_refit(ship: ShipFile, topic: Topic) -> time.Date? {
   }
 
   ship.refits.filter(work => work.topics.has(topic)).map(work => work.finished).max()
-}
-
-// A note from a refit's last day may be from before the work was done, so it isn't relied on.
-fn is_history(note: Note, refitted: time.Date?) -> Bool {
-  refitted is some(last_day) and note.observation.observed <= last_day
 }
 
 fn notes_on(ship: ShipFile, topic: Topic) -> List<Note> {

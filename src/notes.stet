@@ -3,9 +3,17 @@ import calls { Edit, Seen }
 import server/backend { Tx, User }
 import server/private_rows { Private }
 import ../share/entries { Observation }
+import ../share/particulars { Remark }
 import ./access
 import ./calendar
 import ./state { Note, State }
+
+// The icebreaker in their latest note, which saves typing it again all winter.
+export query my_icebreaker(user: User, db: State) -> Remark {
+  latest = db.notes.all_with_key(it => it.author, user.id).to_list().max_by(((key, _)) => key.1[..])
+  (_, stored) = latest else return ""
+  access.read_note(user, stored).observation.icebreaker
+}
 
 // Returns the note's id.
 export mutation write(

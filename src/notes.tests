@@ -1,10 +1,12 @@
+import test_tabs { css }
 import time
-import server/scenarios { TestClient }
+import server/scenarios { TestClient, becomes_true }
 import ../share/entries { Day }
 import ../share/topics { Topic }
 import ./account { joined, signed_in }
 import ./briefings { section_of, texts }
 import ./main { play }
+import ./sample_fleet { sample_fleet }
 import ./ships { add_ship }
 
 with scenarios
@@ -87,5 +89,85 @@ test "a note is on a ship in the register, and from a day that has come" {
       Edit.of(observation("Now.", on: "2027-03-01"), observation("Now.", on: "2027-03-02"))
     expect ann.send(Server.notes.correct(tern, id, postponed)) fails e
       and e.message == "That day hasn't come yet."
+  })
+}
+
+// ## Through the page
+
+test "an officer's note takes the place of the borrowed ones, on a colleague's screen too"
+    with test_tabs {
+  play(() => {
+    fleet = sample_fleet()
+    (tab, other) =
+      (fleet.aino.open_tab("/ships/{fleet.tern}"), fleet.mikko.open_tab("/ships/{fleet.tern}"))
+    tab.click("Add a note on Towing")
+    expect tab.value("Observed on") == "2027-03-01" and tab.value("Your icebreaker") == "Polaris"
+    tab.type("What you saw", "Surges in the notch.")
+    tab.click("This is a caution, which the next officer should read first")
+    tab.click("Save the note")
+    expect tab.texts(css("#topic-towing .byline")) == ["Mar 1, 2027 · Aino · Polaris"]
+    expect becomes_true(15s, () => {
+      other.texts(css("#topic-towing .note-text")) == ["Caution: Surges in the notch."]
+    })
+
+    expect other.count(css("#topic-towing .note button")) == 0
+  })
+}
+
+test "a note needs a topic and a day that has come, and what was typed stays" with test_tabs {
+  play(() => {
+    ann = joined("ann")
+    tern = add_ship(ann, "Tern")
+    tab = ann.open_tab("/ships/{tern}")
+    tab.click("Write a note")
+    tab.type("What you saw", "Slow astern.")
+    tab.click("Save the note")
+    expect tab.is_focused("Topic") and section_of(ann, tern).own.is_empty()
+
+    tab.type("Topic", "engine")
+    tab.type("Observed on", "2027-03-02")
+    tab.click("Save the note")
+    expect tab.is_visible("That day hasn't come yet.")
+    tab.type("Observed on", "0027-03-01")
+    tab.click("Save the note")
+    expect tab.is_visible("Enter the year in full.")
+    tab.type("Observed on", "1927-03-01")
+    tab.click("Save the note")
+    expect tab.is_visible("Check the year. It has to be 1950 or later.")
+    tab.type("Observed on", "2027-03-01")
+    tab.click("Save the note")
+    expect tab.texts(css("#topic-engine .note-text")) == ["Slow astern."]
+  })
+}
+
+test "the form warns that a note from before a refit will be history" with test_tabs {
+  play(() => {
+    fleet = sample_fleet()
+    tab = fleet.aino.open_tab("/ships/{fleet.tern}")
+    tab.click("Add a note on Deck fittings")
+    tab.type("Observed on", "2025-08-21")
+    expect tab.count(css("dialog .alert")) == 0
+    tab.type("Observed on", "2025-08-20")
+    expect tab.has_text(css("dialog .alert"), "finished on Aug 20, 2025")
+    tab.type("Topic", "towing")
+    expect tab.count(css("dialog .alert")) == 0
+  })
+}
+
+test "an officer corrects their note from a sister's briefing, and then withdraws it"
+    with test_tabs {
+  play(() => {
+    fleet = sample_fleet()
+    tab = fleet.mikko.open_tab("/ships/{fleet.tern}")
+    expect not tab.is_visible("Correct the note of Feb 11, 2026 on Towing")
+    tab.click("Correct the note of Jan 19, 2027 on Towing")
+    tab.type("What you saw", "Up to 6 knots.")
+    tab.click("Save the correction")
+    expect texts(section_of(fleet.aino, fleet.skua).own)[1] == "Up to 6 knots."
+    expect tab.texts(css("#topic-towing .byline"))[1].ends_with("corrected Mar 1, 2027")
+
+    tab.click("Withdraw the note of Jan 19, 2027 on Towing")
+    tab.click(css("dialog button", text: "Withdraw"))
+    expect tab.texts(css("#topic-towing .byline")) == ["Feb 11, 2026 · Aino · Polaris · Ridged ice"]
   })
 }

@@ -1,14 +1,20 @@
 // The one briefing that an officer reads as a ship approaches.
 import icons { Icon }
 import ../../share/particulars { Particulars }
+import ../../share/topics { Topic }
 import ../../src/briefings
 import ./coverage { CoverageTiles }
 import ./layout { Shell }
+import ./note_forms { WriteNoteDialog }
 import ./topic_section { TopicSection }
 
 view BriefingScreen(id: Text) at "/ships/{id}" in Shell {
   live briefing = await Server.briefings.of_ship(id)
   live ship = @briefing.ship.particulars
+  var is_writing = false
+  var topic: Topic? = none
+
+  fn write(chosen: Topic?) { (@is_writing, @topic) = (true, chosen) }
 
   <title>{@ship.name}</title>
   <header>
@@ -19,15 +25,30 @@ view BriefingScreen(id: Text) at "/ships/{id}" in Shell {
     <button class="ghost wide-only" on.click={Window.print()}>
       <Icon name={icons.printer}/>"Print"
     </button>
+    <button class="primary" on.click={write(none)}>
+      <Icon name={icons.pen_line}/>"Write a note"
+    </button>
   </header>
   <CoverageTiles topics={@briefing.coverage}/>
   <div class="with-aside">
     <div>
       for section in @briefing.sections {
-        <TopicSection section={section} sisters={@briefing.sisters}/>
+        <TopicSection
+          section={section}
+          sisters={@briefing.sisters}
+          on.write={write(section.topic)}
+        />
       }
     </div>
   </div>
+  if @is_writing {
+    <WriteNoteDialog
+      ship_id={id}
+      ship_name={@ship.name}
+      topic={@topic}
+      on.close={@is_writing = false}
+    />
+  }
 }
 
 fn identity(ship: Particulars) -> Text {

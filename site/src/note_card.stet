@@ -1,7 +1,11 @@
 // One note, wherever it's shown.
+import calls
 import icons { Icon }
 import locale
+import widgets/dialog
 import ../../src/borrowing { Note }
+import ../../src/notes
+import ./note_forms { CorrectNoteDialog }
 
 // `children` is the label that says how far the note can be relied on.
 pub view NoteCard(note: Note, children: view(), ...article) {
@@ -15,8 +19,35 @@ pub view NoteCard(note: Note, children: view(), ...article) {
       }
       {@seen.text}
     </p>
-    <footer><p class="byline">{byline(note)}</p></footer>
+    <footer>
+      <p class="byline">{byline(note)}</p>
+      if note.is_mine { <AuthorButtons note={note}/> }
+    </footer>
   </article>
+}
+
+view AuthorButtons(note: Note) {
+  live decision = calls.deciding_on(note.observation)
+  live title =
+    "the note of {locale.date(note.observation.observed)} on {note.observation.topic.label}"
+  var is_correcting = false
+
+  fn withdraw() {
+    detail = "It will be gone from the briefings of {note.ship_name} and her sisters, for good."
+    if await dialog.confirm("Withdraw your note?", detail, "Withdraw", is_destructive: true) {
+      await Server.notes.withdraw(note.ship_id, note.id, @decision.seen)
+    }
+  }
+
+  <button class="ghost small" aria-label="Correct {@title}" on.click={@is_correcting = true}>
+    "Correct"
+  </button>
+  <button class="ghost small" aria-label="Withdraw {@title}" on.click={await withdraw()}>
+    "Withdraw"
+  </button>
+  if @is_correcting {
+    <CorrectNoteDialog note={note} on.close={@is_correcting = false}/>
+  }
 }
 
 fn byline(note: Note) -> Text {

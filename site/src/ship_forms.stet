@@ -4,7 +4,7 @@ import router
 import widgets/dialog
 import ../../share/particulars { IceClass, Kind, Particulars }
 import ../../src/ships
-import ./layout { Field }
+import ./layout { Field, FormButtons }
 
 pub view AddShipDialog(on.close) {
   var draft = Draft<Particulars>.blank()
@@ -20,10 +20,7 @@ pub view AddShipDialog(on.close) {
       }
     >
       <ShipFields ship={edit @draft}/>
-      <footer>
-        <button type="button" on.click={on.close()}>"Cancel"</button>
-        <button class="primary">"Add to the register"</button>
-      </footer>
+      <FormButtons submit="Add to the register" on.cancel={on.close()}/>
     </form>
   </dialog.AlertDialog>
 }

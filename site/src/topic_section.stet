@@ -6,7 +6,7 @@ import ../../src/briefings { Sister }
 import ./coverage { icon_of }
 import ./note_card { NoteCard }
 
-pub view TopicSection(section: Section, sisters: [Sister]) {
+pub view TopicSection(section: Section, sisters: [Sister], on.write) {
   live topic = section.topic
 
   <section class="topic" id="topic-{@topic.name}" tabindex="-1">
@@ -15,6 +15,13 @@ pub view TopicSection(section: Section, sisters: [Sister]) {
       if section.refitted is some(day) {
         <span class="badge source-refitted">"Refitted {locale.date(day)}"</span>
       }
+      <button
+        class="ghost small end"
+        aria-label="Add a note on {@topic.label}"
+        on.click={on.write()}
+      >
+        <Icon name={icons.plus}/>"Add a note"
+      </button>
     </header>
     for note in section.own { <NoteCard note={note} class="own"/> }
     for note in section.borrowed { <BorrowedNote note={note}/> }
