@@ -67,3 +67,12 @@ td small { display: block; color: var(--muted-foreground) }
 
 dialog.roomy { width: 38rem }
 dialog textarea { min-height: 6rem }
+.fields.ticks { gap: .5rem 1rem }
+
+.panel { display: grid; gap: .75rem; padding: .75rem 1rem 1rem; border-radius: var(--radius); background: var(--muted); outline: none; overflow-wrap: anywhere }
+.panel > *, .panel h2, .panel p { margin: 0 }
+.panel > header { display: flex; align-items: center; justify-content: space-between; min-height: 2rem }
+.panel h2 { font-size: 1rem }
+.badges { display: flex; flex-wrap: wrap; gap: .25rem }
+.refit { display: grid; gap: .25rem; padding-inline-start: .75rem; border-inline-start: 2px solid var(--border) }
+.refit .actions { margin-inline-start: -.5rem }

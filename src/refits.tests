@@ -1,9 +1,11 @@
-import server/scenarios { TestClient }
+import test_tabs { css }
+import server/scenarios { TestClient, becomes_true }
 import ../share/topics { Topic }
 import ./account { joined, signed_in }
 import ./briefings { section_of, texts }
 import ./main { play }
 import ./notes { day, write_note }
+import ./sample_fleet { sample_fleet }
 import ./ships { add_ship }
 
 with scenarios
@@ -84,5 +86,61 @@ test "a refit is on a ship in the register, and is already finished" {
     postponed = Edit.of(work(), work(on: "2027-03-02"))
     expect editor.send(Server.refits.correct(tern, record_refit(editor, tern), postponed)) fails e
       and e.message == "That day hasn't come yet."
+  })
+}
+
+// ## Through the page
+
+test "the editor is told what a refit will do, and an open briefing then stops borrowing"
+    with test_tabs {
+  play(() => {
+    fleet = sample_fleet()
+    (tab, bridge) =
+      (fleet.editor.open_tab("/ships/{fleet.skua}"), fleet.aino.open_tab("/ships/{fleet.tern}"))
+    tab.click("Record a refit")
+    tab.type("What was done", "New bow.")
+    tab.type("Last day of the work", "2026-07-01")
+    tab.click("Record the refit")
+    expect tab.is_visible("Choose the topics that the refit affects.")
+
+    // One of her two notes on towing is older than that, and so is her one on the engine.
+    tab.click(css("dialog label", text: "Towing"))
+    tab.click(css("dialog label", text: "Engine response"))
+    expect tab.texts(css("dialog .alert")) == [
+      "2 notes of hers will become history. She will neither borrow nor lend notes on towing and engine response.",
+    ]
+
+    tab.click("Record the refit")
+    expect tab.texts(css(".tile .count"))[..3] == ["1 own note", "None since refit", "1 own note"]
+    expect tab.texts(css(".refit .badge")) == ["Towing", "Engine response"]
+    expect becomes_true(15s, () => bridge.count(css(".borrowed")) == 0)
+  })
+}
+
+test "refits are listed latest first, and only the editor is offered a way to change them"
+    with test_tabs {
+  play(() => {
+    fleet = sample_fleet()
+    _ = record_refit(fleet.editor, fleet.tern, :bridge, on: "2019-05-05")
+    _ = record_refit(fleet.editor, fleet.tern, :bridge, on: "2026-05-05")
+    tab = fleet.aino.open_tab("/ships/{fleet.tern}")
+    expect tab.texts(css(".refit strong")) == ["May 5, 2026", "Aug 20, 2025", "May 5, 2019"]
+    expect tab.count(css("#refits button")) == 0
+  })
+}
+
+test "the editor takes a topic off a refit, and then removes the refit" with test_tabs {
+  play(() => {
+    fleet = sample_fleet()
+    tab = fleet.editor.open_tab("/ships/{fleet.tern}")
+    tab.click("Correct the refit of Aug 20, 2025")
+    tab.click(css("dialog label", text: "Deck fittings"))
+    tab.click("Save the correction")
+    expect tab.texts(css(".tile .count"))[1..3] == ["1 own note", "1 own note"]
+
+    tab.click("Remove the refit of Aug 20, 2025")
+    tab.click(css("dialog button", text: "Remove"))
+    expect tab.texts(css(".tile .count"))[1..3] == ["2 own notes", "1 own note"]
+    expect tab.is_visible("None has been recorded.")
   })
 }

@@ -2,14 +2,17 @@
 import icons { Icon }
 import ../../share/particulars { Particulars }
 import ../../share/topics { Topic }
+import ../../src/account
 import ../../src/briefings
 import ./coverage { CoverageTiles }
 import ./layout { Shell }
 import ./note_forms { WriteNoteDialog }
+import ./refits_panel { RefitsPanel }
 import ./topic_section { TopicSection }
 
 view BriefingScreen(id: Text) at "/ships/{id}" in Shell {
   live briefing = await Server.briefings.of_ship(id)
+  live is_editor = await Server.account.is_editor()
   live ship = @briefing.ship.particulars
   var is_writing = false
   var topic: Topic? = none
@@ -40,6 +43,9 @@ view BriefingScreen(id: Text) at "/ships/{id}" in Shell {
         />
       }
     </div>
+    <aside class="stack">
+      <RefitsPanel briefing={@briefing} is_editor={@is_editor}/>
+    </aside>
   </div>
   if @is_writing {
     <WriteNoteDialog

@@ -1,0 +1,80 @@
+// The dialogs in which an editor records a refit, or corrects one.
+import editing { Draft }
+import locale
+import widgets/dialog
+import ../../share/entries { Work }
+import ../../share/history { is_history }
+import ../../share/topics { Topic }
+import ../../src/briefings { Briefing }
+import ../../src/refits { Refit }
+import ./layout { Field, FormButtons }
+
+pub view RecordRefitDialog(briefing: Briefing, on.close) {
+  var draft = Draft<Work>.blank()
+
+  <dialog.AlertDialog class="roomy" aria-label="Record a refit" on.close={on.close()}>
+    <h2>"A refit of {briefing.ship.particulars.name}"</h2>
+    <form
+      edits={edit @draft}
+      key={briefing.ship.id}
+      on.submit={
+        _ = await Server.refits.record(briefing.ship.id, form)
+        on.close()
+      }
+    >
+      <RefitFields work={edit @draft}/>
+      if @draft.finished.value() is some(finished) and @draft.topics.value() is some(topics) {
+        <p class="alert warning" role="status">{consequences(briefing, finished, topics)}</p>
+      }
+      <FormButtons submit="Record the refit" on.cancel={on.close()}/>
+    </form>
+  </dialog.AlertDialog>
+}
+
+// One tick changes what every officer is told, so the editor sees what it will do first.
+fn consequences(briefing: Briefing, finished: entries.Day, topics: [Topic]) -> Text {
+  affected = briefing.sections.filter(section => topics.has(section.topic))
+  retired = affected.sum(section => {
+    section.own.count(note => is_history(note.observation.observed, finished))
+  })
+
+  on_notes: Text = "{retired.with_noun("note", "notes")} of hers will become history."
+  if briefing.sisters.is_empty() { return on_notes }
+  names = locale.list(affected.map(section => section.topic.label.lower_ascii()))
+  "{on_notes} She will neither borrow nor lend notes on {names}."
+}
+
+pub view CorrectRefitDialog(ship_id: Text, refit: Refit, on.close) {
+  var draft = Draft.of(refit.work)
+
+  <dialog.AlertDialog class="roomy" aria-label="Correct a refit" on.close={on.close()}>
+    <h2>"Correct a refit"</h2>
+    <form
+      edits={edit @draft}
+      key={refit.id}
+      on.submit={
+        await Server.refits.correct(ship_id, refit.id, form)
+        on.close()
+      }
+    >
+      <RefitFields work={edit @draft}/>
+      <p class="muted">"An earlier day, or one topic fewer, may bring notes back from history."</p>
+      <FormButtons submit="Save the correction" on.cancel={on.close()}/>
+    </form>
+  </dialog.AlertDialog>
+}
+
+view RefitFields(edit work: Draft<Work>) {
+  <Field label="What was done" value={edit @work.summary} required autofocus autocomplete="off"/>
+  <Field label="Last day of the work" type="date" value={edit @work.finished} required/>
+  <fieldset>
+    <legend>"Topics that it affects"</legend>
+    <div class="fields ticks">
+      for topic in Topic.all {
+        <label>
+          <input type="checkbox" value={topic} checked={edit @work.topics}/>{topic.label}
+        </label>
+      }
+    </div>
+  </fieldset>
+}
