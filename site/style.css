@@ -73,6 +73,10 @@ dialog textarea { min-height: 6rem }
 .panel > *, .panel h2, .panel p { margin: 0 }
 .panel > header { display: flex; align-items: center; justify-content: space-between; min-height: 2rem }
 .panel h2 { font-size: 1rem }
+.facts { display: grid; grid-template-columns: 1fr 1fr; gap: .625rem 1rem }
+.facts dt { color: var(--muted-foreground); font-size: .8125rem; font-weight: 400 }
+.facts dd { margin: 0 }
+.facts dd:not(.muted) { font-weight: 600 }
 .badges { display: flex; flex-wrap: wrap; gap: .25rem }
 .refit { display: grid; gap: .25rem; padding-inline-start: .75rem; border-inline-start: 2px solid var(--border) }
 .refit .actions { margin-inline-start: -.5rem }

@@ -9,7 +9,7 @@ import ./main { play }
 import ./notes { observation, write_note }
 import ./people { invited }
 import ./refits { work }
-import ./ships { add_ship }
+import ./ships { add_ship, ship_of }
 
 // This fails if an officer can see or change what's another's, or use what's only for editors. It
 // finds each export by itself, so whatever officers are meant to share has to be listed here.
@@ -18,7 +18,8 @@ test "each route keeps users apart" with scenarios {
   access_test.run(play, set_up_users, [
     :shared("/_calls/account/join"),
     :shared("/_calls/reset/*"),
-    :shared("/_calls/ships/*"),
+    :shared("/_calls/ships/list"),
+    :shared("/_calls/ships/add"),
     :shared("/_calls/briefings/*"),
     :shared("/_calls/notes/write"),
   ])
@@ -36,7 +37,9 @@ test "only an editor can tell what someone's email address is" with scenarios {
       () => editor.post_call(Server.people.invite("Ann", "ann@example.com", :officer)),
       () => editor.post_call(Server.people.invite("Ann", "amy@example.com", :officer)),
     )
-    correct_and_withdraw_a_note(bo, add_ship(bo, "Tern"), "Tern")
+    tern = ship_of(bo, add_ship(bo, "Tern"))
+    correct_and_withdraw_a_note(bo, tern.id, "Tern")
+    _ = bo.post_call(Server.ships.correct(tern.id, Edit.of(tern.particulars, tern.particulars)))
   })
 }
 
@@ -49,11 +52,15 @@ fn set_up_users(name: Str) -> Customer {
   correct_and_withdraw_a_note(officer, ship, name)
   correct_and_remove_a_refit(editor, ship, name)
   change_a_group(editor, ship, name)
+  correct_and_remove_a_ship(editor, name)
   _ = write_note(leaver, ship, "{name} turns well.")
   Customer {
     people: [officer],
     staff: [copy editor],
-    staff_only: ["/_calls/people/*", "/_calls/refits/*", "/_calls/groups/*"],
+    staff_only: [
+      "/_calls/people/*", "/_calls/refits/*", "/_calls/groups/*", "/_calls/ships/correct",
+      "/_calls/ships/remove",
+    ],
     refused: [(signed_out, "/_calls/account/my_name")],
     leavers: [(leaver, editor.new_call(Server.people.set_disabled(leaver_id, true)))],
   }
@@ -83,4 +90,10 @@ fn change_a_group(editor: TestClient, ship: Str, name: Str) {
   _ = editor.send(Server.groups.correct(id, Edit.of(design, design)))
   (_, [last]) = sister_group(editor, "old {name} class", ["{name} III"]) else never
   editor.send(Server.groups.dissolve(Seen.of(group_of(editor, last))))
+}
+
+fn correct_and_remove_a_ship(editor: TestClient, name: Str) {
+  seen = ship_of(editor, add_ship(editor, "{name} IV"))
+  _ = editor.send(Server.ships.correct(seen.id, Edit.of(seen.particulars, seen.particulars)))
+  editor.send(Server.ships.remove(Seen.of(ship_of(editor, add_ship(editor, "{name} V")))))
 }

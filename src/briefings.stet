@@ -16,6 +16,7 @@ pub data Sister { key id: Text, name: Text, refitted: List<Topic> }
 // There's a section for every topic, so that a gap shows as one.
 pub data Briefing {
   ship: Ship,
+  is_removable: Bool,
   group: Group?,
   sisters: List<Sister>,
   refits: List<Refit>,
@@ -29,6 +30,7 @@ export query of_ship(user: User, db: State, id: Text) -> Briefing {
   sections = Topic.all.map(topic => borrowing.section(topic, file, sisters))
   Briefing {
     ship: Ship { id, particulars: ship.particulars },
+    is_removable: ships.is_removable(db, id, ship),
     group: ship.group_id.map(group_id => groups.get(db, group_id)),
     sisters: sisters.map(sister => Sister(sister)).sorted_by(sister => sister.name[..]),
     refits: refits.of_ship(db, id),

@@ -1,7 +1,8 @@
 // The register of ships.
-import calls
+import calls { Edit, Seen }
 import server/backend { Tx, User }
 import ../share/particulars { Particulars }
+import ./access
 import ./state { State }
 
 pub data Ship { key id: Text, particulars: Particulars }
@@ -16,6 +17,39 @@ export mutation add(_user: User, edit db: State, edit tx: Tx, particulars: Parti
   check_imo_is_free(db, id, particulars.imo)
   db.ships.insert(id, state.Ship { particulars })
   id
+}
+
+export mutation correct(
+  user: User,
+  edit db: State,
+  edit tx: Tx,
+  id: Text,
+  change: Edit<Particulars>,
+) -> Particulars {
+  access.check_editor(tx, "correct a ship's particulars")
+  saved = access.ship(db, user, id)
+  particulars = change.over(saved.particulars)
+  check_imo_is_free(db, id, particulars.imo)
+  db.ships.put(id, state.Ship { ..saved, particulars })
+  particulars
+}
+
+// This is for a ship that was added by mistake. One that's been scrapped stays, since her sisters
+// still borrow from her.
+export mutation remove(user: User, edit db: State, edit tx: Tx, seen: Seen<Ship>) {
+  access.check_editor(tx, "remove a ship")
+  id = seen.value.id
+  saved = access.ship(db, user, id)
+  seen.check_unchanged(Ship { id, particulars: saved.particulars })
+  if not is_removable(db, id, saved) {
+    fail calls.invalid("She has notes, refits or a sister group, so she stays in the register.")
+  }
+
+  db.ships.remove(id)
+}
+
+pub fn is_removable(db: State, id: Str, ship: state.Ship) -> Bool {
+  ship.group_id is none and db.notes.count_under(id) == 0 and db.refits.count_under(id) == 0
 }
 
 fn check_imo_is_free(db: State, id: Str, imo: Str) {

@@ -1,7 +1,12 @@
 import test_tabs { css }
 import server/scenarios { TestClient, anonymous }
-import ./account { joined }
+import ./account { joined, signed_in }
+import ./groups { sister_group }
 import ./main { play }
+import ./notes { write_note }
+import ./refits { record_refit }
+import ./sample_fleet { sample_fleet }
+import ./briefings
 
 with scenarios
 
@@ -17,6 +22,10 @@ pub fn particulars_for(name: Str) -> Particulars {
 // Returns her id.
 pub fn add_ship(member: TestClient, name: Str) -> Text {
   member.send(Server.ships.add(particulars_for(name)))
+}
+
+pub fn ship_of(reader: TestClient, id: Str) -> Ship {
+  copy reader.send(Server.briefings.of_ship(id)).ship
 }
 
 test "an officer adds a ship, once its IMO number is right and not taken" with test_tabs {
@@ -63,5 +72,63 @@ test "a visitor can't read the register or add to it" {
   play(() => {
     expect anonymous().send(Server.ships.list()) fails e and e.kind is :signed_out
     expect add_ship(anonymous(), "Baltic Tern") fails e and e.kind is :signed_out
+  })
+}
+
+test "a renamed ship keeps her notes and her group, and lends under her new name" with test_tabs {
+  play(() => {
+    fleet = sample_fleet()
+    tab = fleet.editor.open_tab("/ships/{fleet.skua}")
+    tab.click("Correct her particulars")
+    tab.type("Name", "Sea Falcon")
+    tab.type("Former names", "Bothnia Skua")
+    tab.type("Beam (m)", "14.2")
+    tab.type("Ice class", "")
+    tab.click("Save")
+    expect tab.has_text(css("hgroup"), "PBSK · ex Bothnia Skua")
+    expect tab.texts(css(".facts dd")) == ["Not known", "2009", "110.8 m", "14.2 m", "Netherlands"]
+
+    tab.visit("/ships/{fleet.tern}")
+    expect tab.texts(css(".note-label a")) == ["Sea Falcon", "Sea Falcon"]
+  })
+}
+
+test "a correction can't give a ship another's IMO number" {
+  play(() => {
+    editor = signed_in("editor")
+    (tern, _) = (add_ship(editor, "Tern"), add_ship(editor, "Skua"))
+    change = Edit.of(particulars_for("Tern"), particulars_for("Skua"))
+    expect editor.send(Server.ships.correct(tern, change)) fails e
+      and e.message.ends_with("as Skua.")
+  })
+}
+
+test "an officer can't correct or remove a ship, even one that they added" with test_tabs {
+  play(() => {
+    ann = joined("ann")
+    tern = ship_of(ann, add_ship(ann, "Tern"))
+    change = Edit.of(tern.particulars, particulars_for("Skua"))
+    expect ann.send(Server.ships.correct(tern.id, change)) fails e and e.kind is :forbidden
+    expect ann.send(Server.ships.remove(Seen.of(tern))) fails e and e.kind is :forbidden
+    expect ann.open_tab("/ships/{tern.id}").count(css("aside button")) == 0
+  })
+}
+
+test "the editor removes a ship only if she has no notes, refits or group" with test_tabs {
+  play(() => {
+    editor = signed_in("editor")
+    (noted, refitted) = (add_ship(editor, "Tern"), add_ship(editor, "Skua"))
+    _ = (write_note(editor, noted, "Tows well."), record_refit(editor, refitted))
+    (_, [grouped]) = sister_group(editor, "Bird class", ["Gull"]) else never
+    for id in [noted, refitted, copy grouped] {
+      expect editor.send(Server.ships.remove(Seen.of(ship_of(editor, id)))) fails e
+        and e.message.contains("she stays in the register")
+      expect not editor.open_tab("/ships/{id}").is_visible("Remove from the register")
+    }
+
+    tab = editor.open_tab("/ships/{add_ship(editor, "Auk")}")
+    tab.click("Remove from the register")
+    tab.click("Remove")
+    expect tab.texts(css("tbody strong")) == ["Gull", "Skua", "Tern"]
   })
 }

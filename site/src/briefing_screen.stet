@@ -7,6 +7,7 @@ import ../../src/briefings
 import ./coverage { CoverageTiles }
 import ./layout { Shell }
 import ./note_forms { WriteNoteDialog }
+import ./particulars_panel { ParticularsPanel }
 import ./refits_panel { RefitsPanel }
 import ./topic_section { TopicSection }
 
@@ -44,6 +45,11 @@ view BriefingScreen(id: Text) at "/ships/{id}" in Shell {
       }
     </div>
     <aside class="stack">
+      <ParticularsPanel
+        ship={@briefing.ship}
+        is_editor={@is_editor}
+        may_remove={@briefing.is_removable}
+      />
       <RefitsPanel briefing={@briefing} is_editor={@is_editor}/>
     </aside>
   </div>

@@ -3,7 +3,7 @@ import editing { Draft }
 import router
 import widgets/dialog
 import ../../share/particulars { IceClass, Kind, Particulars }
-import ../../src/ships
+import ../../src/ships { Ship }
 import ./layout { Field, FormButtons }
 
 pub view AddShipDialog(on.close) {
@@ -21,6 +21,25 @@ pub view AddShipDialog(on.close) {
     >
       <ShipFields ship={edit @draft}/>
       <FormButtons submit="Add to the register" on.cancel={on.close()}/>
+    </form>
+  </dialog.AlertDialog>
+}
+
+pub view CorrectShipDialog(ship: Ship, on.close) {
+  var draft = Draft.of(ship.particulars)
+
+  <dialog.AlertDialog aria-label="Correct her particulars" on.close={on.close()}>
+    <h2>"Particulars of {ship.particulars.name}"</h2>
+    <form
+      edits={edit @draft}
+      key={ship.id}
+      on.submit={
+        await Server.ships.correct(ship.id, form)
+        on.close()
+      }
+    >
+      <ShipFields ship={edit @draft}/>
+      <FormButtons submit="Save" on.cancel={on.close()}/>
     </form>
   </dialog.AlertDialog>
 }
