@@ -39,6 +39,24 @@ td small { display: block; color: var(--muted-foreground) }
 .tile svg, .tile .count { color: var(--tone) }
 .tile .count, .tile .badge { grid-column: 2; justify-self: start }
 
+.marks { display: flex; gap: .375rem }
+.mark {
+  position: relative; display: grid; flex: none; place-items: center; width: 2rem; height: 2rem;
+  border: 1.5px var(--edge) var(--tone); border-radius: var(--radius); color: var(--tone);
+}
+.mark.source-own { background: var(--tone); color: var(--background) }
+.mark.source-borrowed { background: color-mix(in oklab, var(--tone) 14%, transparent) }
+.mark.source-nothing { border-color: var(--border); color: color-mix(in oklab, var(--tone) 50%, transparent) }
+.mark.has-caution::after {
+  content: ""; position: absolute; inset: -5px -5px auto auto; width: 11px; height: 11px;
+  border: 2px solid var(--background); border-radius: 50%; background: var(--destructive);
+}
+.key { display: flex; flex-wrap: wrap; gap: .5rem 1.25rem; padding: 0; color: var(--muted-foreground) }
+.key li { display: flex; align-items: center; gap: .5rem; margin: 0 }
+.key .mark { width: 1rem; height: 1rem; border-radius: 4px }
+.lookup > * { width: 100%; max-width: none }
+.lookup input { width: 100%; height: 3rem; font-size: 1.125rem }
+
 .topic { display: grid; gap: .625rem; padding-block-end: 1.75rem; scroll-margin-top: 4.5rem; outline: none }
 .topic > * { margin: 0 }
 .topic > header { display: flex; flex-wrap: wrap; align-items: center; gap: .5rem .75rem; min-height: 2rem }

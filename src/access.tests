@@ -18,7 +18,7 @@ test "each route keeps users apart" with scenarios {
   access_test.run(play, set_up_users, [
     :shared("/_calls/account/join"),
     :shared("/_calls/reset/*"),
-    :shared("/_calls/ships/list"),
+    :shared("/_calls/register/*"),
     :shared("/_calls/ships/add"),
     :shared("/_calls/briefings/*"),
     :shared("/_calls/notes/write"),
@@ -40,6 +40,7 @@ test "only an editor can tell what someone's email address is" with scenarios {
     tern = ship_of(bo, add_ship(bo, "Tern"))
     correct_and_withdraw_a_note(bo, tern.id, "Tern")
     _ = bo.post_call(Server.ships.correct(tern.id, Edit.of(tern.particulars, tern.particulars)))
+    _ = bo.post_call(Server.ships.remove(Seen.of(tern)))
   })
 }
 

@@ -8,6 +8,7 @@ import ./groups
 import ./notes
 import ./people
 import ./refits
+import ./register
 import ./reset
 import ./ships
 import ./state { database }
@@ -27,6 +28,7 @@ pub fn add(edit router: backend.Router) {
   notes.add_routes(edit router)
   people.add_routes(edit router)
   refits.add_routes(edit router)
+  register.add_routes(edit router)
   reset.add_routes(edit router)
   ships.add_routes(edit router)
   backend.add_sign_out(edit router, database)

@@ -1,4 +1,4 @@
-// The register of ships.
+// Adding ships to the register, and correcting them.
 import calls { Edit, Seen }
 import server/backend { Tx, User }
 import ../share/particulars { Particulars }
@@ -6,10 +6,6 @@ import ./access
 import ./state { State }
 
 pub data Ship { key id: Text, particulars: Particulars }
-
-export query list(_user: User, db: State) -> List<Ship> {
-  db.ships.all().map(row => Ship { id: row.key(), particulars: row.value().particulars })
-}
 
 // Any officer may add a ship, since one can turn up at the ice edge while the editor is asleep.
 export mutation add(_user: User, edit db: State, edit tx: Tx, particulars: Particulars) -> Text {

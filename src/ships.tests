@@ -51,26 +51,8 @@ test "an officer adds a ship, once its IMO number is right and not taken" with t
   })
 }
 
-test "a ship is found by her name, a former name, her IMO number or her call sign" with test_tabs {
+test "a visitor can't add a ship" {
   play(() => {
-    ann = joined("ann")
-    _ = add_ship(ann, "Baltic Tern")
-    _ = ann.send(Server.ships.add(Particulars {
-      name: "Västanvik",
-      imo: "9074729",
-      call_sign: "SBQX",
-      former_names: "Nordic Star",
-    }))
-
-    tab = ann.open_tab("/")
-    tab.type("Search ships", each("vastan", "nordic", "9074729", "IMO 9074729", "sbqx"))
-    expect tab.texts(css("tbody strong")) == ["Västanvik"]
-  })
-}
-
-test "a visitor can't read the register or add to it" {
-  play(() => {
-    expect anonymous().send(Server.ships.list()) fails e and e.kind is :signed_out
     expect add_ship(anonymous(), "Baltic Tern") fails e and e.kind is :signed_out
   })
 }

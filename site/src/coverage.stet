@@ -1,7 +1,7 @@
 // Shows at a glance where each topic's notes come from. A source looks the same on every screen.
 import icons { Icon }
 import ../../share/topics { Topic }
-import ../../src/coverage { Coverage }
+import ../../src/coverage { Coverage, Source }
 
 pub table icon_of(topic: Topic) -> icons.Drawing {
   :towing   => icons.cable
@@ -36,5 +36,40 @@ pub view CoverageTiles(topics: [Coverage]) {
         </a>
       </li>
     }
+  </ul>
+}
+
+// The same for a row of a table.
+pub view CoverageMarks(topics: [Coverage]) {
+  <div class="marks">
+    for covered in topics {
+      warning = if covered.cautions > 0 { ", with a caution" } else { "" }
+      label: Text = "{covered.topic.label}: {describe(covered)}{warning}"
+      <span
+        class="mark source-{covered.source.name}"
+        class.has-caution={covered.cautions > 0}
+        role="img"
+        aria-label={label}
+        data-tip={label}
+      >
+        <Icon name={icon_of(covered.topic)}/>
+      </span>
+    }
+  </div>
+}
+
+table meaning(source: Source) -> Str {
+  :own      => "Her own notes"
+  :borrowed => "Borrowed from a sister"
+  :refitted => "None since a refit"
+  :nothing  => "No notes"
+}
+
+pub view CoverageKey() {
+  <ul class="key" aria-label="Key">
+    for source in Source.all {
+      <li><span class="mark source-{source.name}"></span>{meaning(source)}</li>
+    }
+    <li><span class="mark source-nothing has-caution"></span>"Has a caution"</li>
   </ul>
 }

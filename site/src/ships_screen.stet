@@ -1,46 +1,48 @@
 // The first screen, where an officer looks up an approaching ship.
-import fields
 import icons { Icon }
+import router
 import extra/data_table { Query }
-import ../../src/ships { Ship }
+import ../../src/register { Listing, Overview }
+import ./coverage { CoverageKey, CoverageMarks }
 import ./layout { Shell }
 import ./ship_forms { AddShipDialog }
 
-// The table searches and sorts by these fields, so they hold what's shown.
-data Row { id: Text, name: Text, former_names: Text, imo: Text, call_sign: Text, kind: Text }
+view ShipsScreen(
+  edit search: Text = "",
+  edit sort: Text = "",
+  edit page: Int = 1,
+  edit size: Int = 25,
+) at "/" in Shell {
+  live query = Query { search: @search, sort: @sort, page: @page, page_size: @size }
+  live found = await Server.register.search(Query {
+    search: @search,
+    sort: @sort,
+    page: @page,
+    page_size: @size,
+  })
 
-Row is fields.Fields
-
-fn Row.new(ship: Ship) -> Row {
-  particulars = ship.particulars
-  Row {
-    id: ship.id,
-    name: particulars.name,
-    former_names: particulars.former_names,
-    imo: "IMO {particulars.imo}",
-    call_sign: particulars.call_sign,
-    kind: particulars.kind.label,
-  }
-}
-
-view ShipsScreen(edit search: Text = "", edit sort: Text = "", edit page: Int = 1) at "/" in Shell {
-  live register = await Server.ships.list()
-  live rows = @register.map(ship => Row(ship))
   live columns = [
-    data_table.column("name", "Ship", also_shows: ["former_names"]),
-    data_table.column("imo", "Number", also_shows: ["call_sign"]),
+    data_table.column("name", "Ship"),
     data_table.column("kind", "Type"),
+    data_table.column("group", "Sister group"),
+    data_table.column("coverage", "Notes", sortable: false),
   ]
-  live query = Query { search: @search, sort: @sort, page: @page }
   live table = data_table.table(
-    @rows,
-    row => row.id,
+    @found.rows,
+    row => row.ship.id,
     @columns,
     @query,
     default_sort: "name",
-    on.query: (@search, @sort, @page) = (value.search, value.sort, value.page),
+    server_total: @found.total,
+    is_loading: @found.query != @query,
+    on.query: (@search, @sort, @page, @size) =
+      (value.search, value.sort, value.page, value.page_size),
   )
   var is_adding = false
+
+  fn open_only_match() {
+    if @found.query == @query and @found.rows is [only] { router.push("/ships/{only.ship.id}") }
+  }
 
   <title>"Ships"</title>
   <header>
@@ -50,19 +52,49 @@ view ShipsScreen(edit search: Text = "", edit sort: Text = "", edit page: Int = 
     </hgroup>
     <button on.click={@is_adding = true}><Icon name={icons.plus}/>"Add a ship"</button>
   </header>
-  <data_table.Search table={@table} label="Search ships" autofocus/>
+  <div class="lookup">
+    <data_table.Search
+      table={@table}
+      label="Search ships"
+      autofocus
+      on.keydown.enter={open_only_match()}
+    />
+  </div>
   <data_table.Table table={@table} label="Ships" empty="The register is empty. Add the first ship.">
-    view cell(row, field) {
-      match field {
-        "name" => {
-          <a class="row-link" href="/ships/{row.id}"><strong>{row.name}</strong></a>
-          if not row.former_names.is_blank() { <small>"ex {row.former_names}"</small> }
-        }
-        "imo" => { {row.imo} <small>{row.call_sign}</small> }
-        else => "{@table.cell_text(row, field)}"
-      }
-    }
+    view cell(row, field) { <Cell row={row} field={field}/> }
   </data_table.Table>
   <data_table.Footer table={@table}/>
+  if not @found.rows.is_empty() { <CoverageKey/> }
   if @is_adding { <AddShipDialog on.close={@is_adding = false}/> }
+}
+
+view Cell(row: Overview, field: Str) {
+  live particulars = row.ship.particulars
+
+  match field {
+    "name" => <ShipLink ship={row.ship} class="row-link"/>
+    "kind" => <div>
+      {@particulars.kind.label}
+      if @particulars.ice_class is some(ice_class) { <small>"Ice class {ice_class.label}"</small> }
+    </div>
+    "group" => if row.ship.group.is_empty() {
+      <span class="muted">"None"</span>
+    } else {
+      "{row.ship.group}"
+    }
+    else => <CoverageMarks topics={row.coverage}/>
+  }
+}
+
+// Two ships may have one name, so this has her number too.
+pub view ShipLink(ship: Listing, ...a) {
+  live particulars = ship.particulars
+
+  <div>
+    <a href="/ships/{ship.id}" ...><strong>{@particulars.name}</strong></a>
+    <small>
+      "IMO {@particulars.imo}"
+      if not @particulars.former_names.is_blank() { " · ex {@particulars.former_names}" }
+    </small>
+  </div>
 }

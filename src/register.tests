@@ -1,0 +1,79 @@
+import test_tabs { BrowserTab, css }
+import server/scenarios { anonymous, wait }
+import ./account { joined }
+import ./main { play }
+import ./sample_fleet { sample_fleet }
+import ./ships { add_ship }
+
+with scenarios, test_tabs
+
+fn names(tab: BrowserTab) -> List<Text> { tab.texts(css("tbody strong")) }
+
+test "a ship is found by her name, a former name, her IMO number or her call sign" {
+  play(() => {
+    ann = joined("ann")
+    _ = add_ship(ann, "Baltic Tern")
+    _ = ann.send(Server.ships.add(Particulars {
+      name: "Västanvik",
+      imo: "9074729",
+      call_sign: "SBQX",
+      former_names: "Nordic Star",
+    }))
+
+    tab = ann.open_tab("/")
+    tab.type("Search ships", each("vastan", "nordic", "9074729", "IMO 9074729", "sbqx"))
+    wait(1s)
+    expect names(tab) == ["Västanvik"]
+    tab.press_in("Search ships", "enter")
+    expect tab.texts(css("h1")) == ["Västanvik"]
+  })
+}
+
+test "Enter opens no briefing while several ships match" {
+  play(() => {
+    tab = sample_fleet().aino.open_tab("/")
+    tab.type("Search ships", "bothnia")
+    wait(1s)
+    tab.press_in("Search ships", "enter")
+
+    // Nordic Gull matches by her group.
+    expect names(tab) == ["Bothnia Skua", "Bothnia Tern", "Nordic Gull"]
+  })
+}
+
+test "each ship's marks say what her briefing has" {
+  play(() => {
+    tab = sample_fleet().aino.open_tab("/?search=tern")
+    labels = [1, 2, 3, 4, 5, 6].map(
+      n => tab.attribute(css("td .mark:nth-child({n})"), "aria-label") else ""
+    )
+    expect labels == [
+      "Towing: 2 borrowed, with a caution",
+      "Engine response: 1 own note",
+      "Deck fittings: None since refit",
+      "Steering: 2 own notes, with a caution",
+      "Behavior in ice: No notes",
+      "Bridge and lights: No notes",
+    ]
+  })
+}
+
+test "the register is sorted and paged" {
+  play(() => {
+    fleet = sample_fleet()
+    expect names(fleet.aino.open_tab("/?sort=-kind"))[0] == "Kaisla"
+    expect names(fleet.aino.open_tab("/?sort=group"))
+      == ["Kaisla", "Bothnia Skua", "Bothnia Tern", "Nordic Gull"]
+
+    for number in reverse 1..=23 { _ = add_ship(fleet.aino, "Ship {number.zero_pad(2)}") }
+    expect names(fleet.aino.open_tab("/")).size == 25
+    expect names(fleet.aino.open_tab("/?page=2")) == ["Ship 22", "Ship 23"]
+  })
+}
+
+test "the register starts empty, and a visitor can't search it" {
+  play(() => {
+    expect joined("ann").open_tab("/").is_visible("The register is empty. Add the first ship.")
+    expect anonymous().send(Server.register.search(Query {})) fails e and e.kind is :signed_out
+  })
+}
