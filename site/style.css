@@ -60,8 +60,8 @@ td small { display: block; color: var(--muted-foreground) }
 .topic { display: grid; gap: .625rem; padding-block-end: 1.75rem; scroll-margin-top: 4.5rem; outline: none }
 .topic > * { margin: 0 }
 .topic > header { display: flex; flex-wrap: wrap; align-items: center; gap: .5rem .75rem; min-height: 2rem }
-.topic h2 { display: flex; flex: none; align-items: center; gap: .5rem; margin: 0; font-size: 1.125rem }
-.topic h2 svg { color: var(--muted-foreground) }
+.topic > header h2 { display: flex; flex: none; align-items: center; gap: .5rem; margin: 0; font-size: 1.125rem }
+.topic > header h2 svg { color: var(--muted-foreground) }
 .gap { color: var(--muted-foreground) }
 .history { padding: 0; border: 0 }
 .history summary { width: fit-content; padding-block: .125rem; color: var(--muted-foreground); font-weight: 400 }
@@ -71,7 +71,7 @@ td small { display: block; color: var(--muted-foreground) }
   display: grid; gap: .375rem; padding: .75rem 1rem; break-inside: avoid;
   border: 1px solid var(--border); border-radius: var(--radius); background: var(--card);
 }
-.note p { margin: 0 }
+.note > p, .byline { margin: 0 }
 .note.borrowed, .note.past { border: 1.5px var(--edge) var(--tone); background: color-mix(in oklab, var(--tone) 6%, var(--card)) }
 .note.caution:not(.past) { box-shadow: inset 4px 0 var(--destructive) }
 .note.past .note-text, .note.past .danger { color: var(--muted-foreground) }
@@ -80,7 +80,7 @@ td small { display: block; color: var(--muted-foreground) }
 .note-label { display: flex; gap: .375rem; align-items: center; color: var(--tone); font-weight: 600 }
 .note-label a { color: inherit; text-decoration: underline }
 .note-label svg { flex: none }
-.note footer { display: flex; flex-wrap: wrap; align-items: center; gap: .25rem }
+.note > footer { display: flex; flex-wrap: wrap; align-items: center; gap: .25rem }
 .byline { flex: 1 1 14rem; color: var(--muted-foreground); overflow-wrap: anywhere }
 
 dialog.roomy { width: 38rem }
@@ -88,9 +88,9 @@ dialog textarea { min-height: 6rem }
 .fields.ticks { gap: .5rem 1rem }
 
 .panel { display: grid; gap: .75rem; padding: .75rem 1rem 1rem; border-radius: var(--radius); background: var(--muted); outline: none; overflow-wrap: anywhere }
-.panel > *, .panel h2, .panel p { margin: 0 }
+.panel > :not(dialog), .refit > p { margin: 0 }
 .panel > header { display: flex; align-items: center; justify-content: space-between; min-height: 2rem }
-.panel h2 { font-size: 1rem }
+.panel > header h2 { margin: 0; font-size: 1rem }
 .facts { display: grid; grid-template-columns: 1fr 1fr; gap: .625rem 1rem }
 .facts dt { color: var(--muted-foreground); font-size: .8125rem; font-weight: 400 }
 .facts dd { margin: 0 }
