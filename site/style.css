@@ -52,8 +52,8 @@ td small { display: block; color: var(--muted-foreground) }
   border: 2px solid var(--background); border-radius: 50%; background: var(--destructive);
 }
 .key { display: flex; flex-wrap: wrap; gap: .5rem 1.25rem; padding: 0; color: var(--muted-foreground) }
-.key li { display: flex; align-items: center; gap: .5rem; margin: 0 }
-.key .mark { width: 1rem; height: 1rem; border-radius: 4px }
+.key li, .covered { display: flex; align-items: center; gap: .5rem; margin: 0 }
+.key .mark, .covered .mark { width: 1rem; height: 1rem; border-radius: 4px }
 .lookup > * { width: 100%; max-width: none }
 .lookup input { width: 100%; height: 3rem; font-size: 1.125rem }
 
@@ -98,3 +98,13 @@ dialog textarea { min-height: 6rem }
 .badges { display: flex; flex-wrap: wrap; gap: .25rem }
 .refit { display: grid; gap: .25rem; padding-inline-start: .75rem; border-inline-start: 2px solid var(--border) }
 .refit .actions { margin-inline-start: -.5rem }
+.sister { display: grid; gap: .125rem; justify-items: start }
+.sister > a { font-weight: 600 }
+
+.group-cards { display: grid; grid-template-columns: repeat(auto-fill, minmax(min(19rem, 100%), 1fr)); gap: 1rem; padding: 0; list-style: none }
+.group-cards li { display: grid; margin: 0 }
+.group-cards .card { display: grid; gap: .375rem; align-content: start; color: inherit; text-decoration: none; overflow-wrap: anywhere }
+.group-cards .card:hover { border-color: var(--primary-text) }
+.group-cards :is(h2, p) { margin: 0 }
+.add-sister { max-width: 30rem; margin-top: 1rem }
+.add-sister input { width: 100% }

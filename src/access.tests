@@ -22,6 +22,7 @@ test "each route keeps users apart" with scenarios {
     :shared("/_calls/ships/add"),
     :shared("/_calls/briefings/*"),
     :shared("/_calls/notes/write"),
+    :shared("/_calls/groups/list /_calls/groups/one"),
   ])
 }
 
@@ -44,6 +45,14 @@ test "only an editor can tell what someone's email address is" with scenarios {
   })
 }
 
+// What officers may use comes after `except`, so that a route that's added later is refused too.
+const only_for_editors: List<Text> = [
+  "/_calls/people/*",
+  "/_calls/refits/*",
+  "/_calls/groups/* except /_calls/groups/list /_calls/groups/one",
+  "/_calls/ships/* except /_calls/ships/add",
+]
+
 // This is called for each of two officers, on one server.
 fn set_up_users(name: Str) -> Customer {
   (officer, signed_out, editor) = (joined(name), joined("old-{name}"), signed_in("editor"))
@@ -58,10 +67,7 @@ fn set_up_users(name: Str) -> Customer {
   Customer {
     people: [officer],
     staff: [copy editor],
-    staff_only: [
-      "/_calls/people/*", "/_calls/refits/*", "/_calls/groups/*", "/_calls/ships/correct",
-      "/_calls/ships/remove",
-    ],
+    staff_only: only_for_editors,
     refused: [(signed_out, "/_calls/account/my_name")],
     leavers: [(leaver, editor.new_call(Server.people.set_disabled(leaver_id, true)))],
   }

@@ -1,6 +1,7 @@
 // Sister groups, which only an editor changes.
 import calls { Edit, Seen }
 import unicode
+import extra/text_order
 import server/backend { Tx, User }
 import ../share/entries { Design }
 import ./access
@@ -11,6 +12,21 @@ pub data Group { key id: Text, design: Design, ship_ids: List<Text> }
 pub fn get(db: State, id: Str) -> Group {
   saved = db.groups.get(id) else fail calls.not_found("That sister group has been dissolved.")
   Group { id, design: saved.design, ship_ids: db.ships.all_with_key(it => it.group, id).keys() }
+}
+
+pub data ListedGroup { key id: Text, design: Design, ship_names: List<Text> }
+
+export query one(_user: User, db: State, id: Text) -> Group { get(db, id) }
+
+export query list(_user: User, db: State) -> List<ListedGroup> {
+  var all = db.groups.all().map(row => {
+    ships = db.ships.all_with_key(it => it.group, row.key()).values()
+    ship_names = ships.map(ship => Text(ship.particulars.name)).sorted()
+    ListedGroup { id: row.key(), design: row.value().design, ship_names }
+  })
+
+  text_order.sort_by(edit all, group => group.design.name)
+  all
 }
 
 // Returns the group's id.

@@ -1,9 +1,11 @@
-import server/scenarios { TestClient }
+import test_tabs { css }
+import server/scenarios { TestClient, wait }
 import ./account { joined, signed_in }
 import ./briefings { section_of, texts }
 import ./main { play }
 import ./notes { write_note }
 import ./refits { record_refit }
+import ./sample_fleet { sample_fleet }
 import ./ships
 
 with scenarios
@@ -105,5 +107,81 @@ test "two groups can't have the same name" {
     expect editor.send(Server.groups.correct(fish, Edit.of(was, taken))) fails e
       and e.message.contains("has that name")
     _ = editor.send(Server.groups.correct(fish, Edit.of(was, Design { ..was, yard: "Turku" })))
+  })
+}
+
+// ## Through the page
+
+test "the editor makes a group, fills it from the ships that have none, and takes one out"
+    with test_tabs {
+  play(() => {
+    fleet = sample_fleet()
+    _ = ships.add_ship(fleet.aino, "Kaarna")
+    _ = write_note(fleet.aino, fleet.tanker, "Tows well.")
+    tab = fleet.editor.open_tab("/groups")
+    tab.click("New group")
+    tab.type("Name of the design", "Arctic tankers")
+    tab.click("Create the group")
+    expect tab.is_visible("No ship is in this group yet.")
+
+    for left in [2, 1] {
+      tab.type("Add a ship that was built to this design", "a")
+      wait(1s)
+      expect tab.count(css("[role=option]")) == left
+      tab.click(css("[role=option]:first-of-type"))
+      tab.click("Add to the group")
+    }
+
+    expect tab.texts(css("tbody strong")) == ["Kaarna", "Kaisla"]
+    expect tab.texts(css("tbody td:nth-child(2) .covered")) == ["1 borrowed", "1 own note"]
+    tab.click("Take out Kaisla")
+    tab.click("Take her out")
+    expect tab.texts(css("tbody td:nth-child(2) .covered")) == ["No notes"]
+  })
+}
+
+test "a group's table has each ship's coverage, and offers an officer no changes" with test_tabs {
+  play(() => {
+    fleet = sample_fleet()
+    tab = fleet.aino.open_tab("/groups")
+    expect not tab.is_visible("New group")
+    tab.click("Bothnia 6000")
+    expect tab.texts(css("tbody strong")) == ["Bothnia Skua", "Bothnia Tern", "Nordic Gull"]
+    expect tab.texts(css("tbody td:nth-child(4) .covered"))
+      == ["1 own note", "None since refit", "1 borrowed"]
+    expect tab.count(css("main > header button, tbody button, main form")) == 0
+  })
+}
+
+test "the groups are listed by name with their ships, and can be searched" with test_tabs {
+  play(() => {
+    fleet = sample_fleet()
+    _ = sister_group(fleet.editor, "Arctic tankers", ["Kaarna"])
+    tab = fleet.aino.open_tab("/groups")
+    expect tab.texts(css(".members")) == ["Kaarna", "Bothnia Skua, Bothnia Tern, Nordic Gull"]
+    expect tab.texts(css(".card .badge")) == ["1 ship", "3 ships"]
+    tab.type("Search groups", each("gull", "harlingen", "6000"))
+    expect tab.texts(css(".card h2")) == ["Bothnia 6000"]
+  })
+}
+
+test "a briefing lists her sisters and their refits, until their group is dissolved"
+    with test_tabs {
+  play(() => {
+    fleet = sample_fleet()
+    tab = fleet.editor.open_tab("/ships/{fleet.tern}")
+    expect tab.texts(css(".sister a")) == ["Bothnia Skua", "Nordic Gull"]
+    expect tab.texts(css(".sister .badge")) == ["Towing", "Behavior in ice"]
+
+    tab.click("Bothnia 6000")
+    tab.click("Edit the group")
+    tab.type("Name of the design", "Bothnia 6500")
+    tab.click("Save")
+    expect tab.texts(css("h1")) == ["Bothnia 6500"]
+    tab.click("Dissolve the group")
+    tab.click("Dissolve")
+    expect tab.is_visible("There are no sister groups yet. A fleet editor makes them.")
+    tab.visit("/ships/{fleet.tern}")
+    expect tab.is_visible("None is on record, so she borrows nothing.")
   })
 }

@@ -34,6 +34,21 @@ export query search(user: User, db: State, query: Query) -> ServerPage<Overview>
   ServerPage { rows, total: page.total, query: page.query }
 }
 
+export query of_group(user: User, db: State, id: Text) -> List<Overview> {
+  members = db.ships.all_with_key(it => it.group, id).to_list()
+  var all = members.map(((ship_id, ship)) => overview(db, user, listing(db, ship_id, ship)))
+  text_order.sort_by(edit all, row => row.ship.particulars.name)
+  all
+}
+
+// The first few ships that match and could join a group.
+export query without_group(_user: User, db: State, search: Text) -> List<Listing> {
+  var found = matching(db, Query { search }.search_words())
+  found.retain(ship => ship.group.is_empty())
+  found.truncate(20)
+  found
+}
+
 // The ships that have all of these folded words, in the order of their names.
 fn matching(db: State, words: [Text]) -> List<Listing> {
   var found = db.ships.all().map(row => listing(db, row.key(), row.value()))

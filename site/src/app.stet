@@ -5,6 +5,8 @@ import site
 import ./layout { Lobby }
 import ./account_screen
 import ./briefing_screen
+import ./group_screen
+import ./groups_screen
 import ./people_screen
 import ./reset_screens
 import ./ships_screen

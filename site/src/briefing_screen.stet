@@ -9,6 +9,7 @@ import ./layout { Shell }
 import ./note_forms { WriteNoteDialog }
 import ./particulars_panel { ParticularsPanel }
 import ./refits_panel { RefitsPanel }
+import ./sisters_panel { SistersPanel }
 import ./topic_section { TopicSection }
 
 view BriefingScreen(id: Text) at "/ships/{id}" in Shell {
@@ -50,6 +51,7 @@ view BriefingScreen(id: Text) at "/ships/{id}" in Shell {
         is_editor={@is_editor}
         may_remove={@briefing.is_removable}
       />
+      <SistersPanel briefing={@briefing}/>
       <RefitsPanel briefing={@briefing} is_editor={@is_editor}/>
     </aside>
   </div>

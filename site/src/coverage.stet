@@ -58,6 +58,15 @@ pub view CoverageMarks(topics: [Coverage]) {
   </div>
 }
 
+// One topic of one ship, in a table that has a column for each topic.
+pub view CoverageCell(covered: Coverage) {
+  <span class="covered">
+    <span class="mark source-{covered.source.name}" class.has-caution={covered.cautions > 0}></span>
+    {describe(covered)}
+    if covered.cautions > 0 { <span class="sr-only">", with a caution"</span> }
+  </span>
+}
+
 table meaning(source: Source) -> Str {
   :own      => "Her own notes"
   :borrowed => "Borrowed from a sister"

@@ -39,6 +39,9 @@ pub view Shell(children: view()) in Layout {
       <a class="brand" href="/"><Icon name={icons.ship}/>"Sister Ships"</a>
       <nav>
         <NavLink href="/" section="ships"><Icon name={icons.search}/>"Ships"</NavLink>
+        <NavLink href="/groups" section="groups">
+          <Icon name={icons.git_fork}/>"Sister groups"
+        </NavLink>
         if @is_editor {
           <NavLink href="/people" section="people"><Icon name={icons.users}/>"People"</NavLink>
         }
