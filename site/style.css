@@ -77,6 +77,11 @@ td small { display: block; color: var(--muted-foreground) }
 .note.past .note-text, .note.past .danger { color: var(--muted-foreground) }
 .note-text { font-size: 1.0625rem; white-space: pre-line; overflow-wrap: anywhere }
 .note-text svg { display: inline; margin-inline-end: .375rem; vertical-align: -.125em }
+.note-subject { display: flex; flex-wrap: wrap; align-items: center; gap: .25rem .625rem }
+.note-subject > a { font-weight: 700 }
+.borrowers { margin-inline-start: auto; color: var(--tone) }
+.logbook { display: grid; gap: .75rem; max-width: 52rem }
+.logbook > * { margin: 0 }
 .note-label { display: flex; gap: .375rem; align-items: center; color: var(--tone); font-weight: 600 }
 .note-label a { color: inherit; text-decoration: underline }
 .note-label svg { flex: none }

@@ -21,6 +21,7 @@ test "each route keeps users apart" with scenarios {
     :shared("/_calls/register/*"),
     :shared("/_calls/ships/add"),
     :shared("/_calls/briefings/*"),
+    :shared("/_calls/logbook/*"),
     :shared("/_calls/notes/write"),
     :shared("/_calls/groups/list /_calls/groups/one"),
   ])

@@ -84,7 +84,7 @@ test "a note from before a refit is folded away as history, on its own ship alon
     expect tab.texts(css("#topic-engine header .badge")) == ["Refitted Aug 20, 2025"]
     expect not tab.screen().contains("70 seconds")
     tab.click(css("#topic-engine summary", text: "History: 1 note from before the refit"))
-    expect tab.has_text(css("#topic-engine .past"), "History only. Don't rely on this.")
+    expect tab.has_text(css("#topic-engine .past"), "History only, from before a refit")
     expect tab.has_text(css("#topic-engine .past"), "70 seconds")
 
     tab.visit("/ships/{fleet.gull}")

@@ -10,8 +10,8 @@ import ./state { Note, State }
 
 // The icebreaker in their latest note, which saves typing it again all winter.
 export query my_icebreaker(user: User, db: State) -> Remark {
-  latest = db.notes.all_with_key(it => it.author, user.id).to_list().max_by(((key, _)) => key.1[..])
-  (_, stored) = latest else return ""
+  latest = db.notes.all_by(it => it.author).under(user.id).reversed().limit(1).values()
+  stored = latest.first() else return ""
   access.read_note(user, stored).observation.icebreaker
 }
 

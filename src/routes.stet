@@ -5,6 +5,7 @@ import ./account
 import ./account_mail
 import ./briefings
 import ./groups
+import ./logbook
 import ./notes
 import ./people
 import ./refits
@@ -25,6 +26,7 @@ pub fn add(edit router: backend.Router) {
   account.add_routes(edit router)
   briefings.add_routes(edit router)
   groups.add_routes(edit router)
+  logbook.add_routes(edit router)
   notes.add_routes(edit router)
   people.add_routes(edit router)
   refits.add_routes(edit router)

@@ -55,11 +55,12 @@ pub GroupIndexes is store.Indexes<Text, Group> {
   }
 }
 
-pub data NoteIndexes { author: store.Index<Text>, id: store.Index<Text> }
+// Both have notes in the order that they were written.
+pub data NoteIndexes { author: store.Index<(Text, Text)>, id: store.Index<Text> }
 
 pub NoteIndexes is store.Indexes<EntryKey, Private<Note>> {
   fn add_keys(edit self, key: EntryKey, note: Private<Note>) {
-    @author.add(note.owner)
+    @author.add((note.owner, key.1))
     @id.add(key.1)
   }
 }

@@ -7,6 +7,7 @@ import ./account_screen
 import ./briefing_screen
 import ./group_screen
 import ./groups_screen
+import ./logbook_screen
 import ./people_screen
 import ./reset_screens
 import ./ships_screen

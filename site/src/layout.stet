@@ -42,6 +42,9 @@ pub view Shell(children: view()) in Layout {
         <NavLink href="/groups" section="groups">
           <Icon name={icons.git_fork}/>"Sister groups"
         </NavLink>
+        <NavLink href="/notes" section="notes">
+          <Icon name={icons.notebook_pen}/>"Latest notes"
+        </NavLink>
         if @is_editor {
           <NavLink href="/people" section="people"><Icon name={icons.users}/>"People"</NavLink>
         }

@@ -26,6 +26,10 @@ pub view NoteCard(note: Note, children: view(), ...article) {
   </article>
 }
 
+pub view HistoryLabel() {
+  <p class="note-label"><Icon name={icons.history}/>"History only, from before a refit"</p>
+}
+
 view AuthorButtons(note: Note) {
   live decision = calls.deciding_on(note.observation)
   live title =

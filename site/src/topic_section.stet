@@ -4,7 +4,7 @@ import locale
 import ../../src/borrowing { Note, Section }
 import ../../src/briefings { Sister }
 import ./coverage { icon_of }
-import ./note_card { NoteCard }
+import ./note_card { HistoryLabel, NoteCard }
 
 pub view TopicSection(section: Section, sisters: [Sister], on.write) {
   live topic = section.topic
@@ -48,7 +48,7 @@ view History(notes: [Note]) {
     <summary>"History: {notes.size.with_noun("note", "notes")} from before the refit"</summary>
     for note in notes {
       <NoteCard note={note} class="past">
-        <p class="note-label"><Icon name={icons.history}/>"History only. Don't rely on this."</p>
+        <HistoryLabel/>
       </NoteCard>
     }
   </details>
