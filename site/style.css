@@ -1,8 +1,26 @@
 @import "stet/look";
 
-/* The build works out the page's colors from this one. `stet doc PAGE-PARTS.look` has the other settings, and the classes. */
 @palette { color: #145da0 }
 
+:root { --font-size: 15px; --sea: #0b2540 }
+:root[data-lights=night]:not(:has(.lights-usual)), :root:has(.lights-night) { color-scheme: dark }
+
+/* ## The frame, and signing in */
+
+@media screen { .masthead, .masthead nav { background: var(--sea) } }
+.masthead :is([aria-current], [aria-pressed=true], [aria-expanded=true]), .masthead :is(nav a, .ghost):hover { background: #ffffff1f }
+.lobby { display: grid; grid-template-rows: auto 1fr; min-height: 100dvh }
+.lobby > header {
+  display: grid; gap: 1rem; align-content: center; padding: clamp(1.5rem, 6vw, 5rem); color: #d5e6f5;
+  background: linear-gradient(var(--sea) 35%, #14507f);
+}
+.lobby > header svg { width: 3rem; height: 3rem }
+.lobby > header p { max-width: 28rem; margin: 0; font-size: 1.125rem }
+.lobby > header .lobby-title { color: white; font-size: clamp(1.75rem, 4vw, 3rem); font-weight: 700; line-height: 1.1 }
+@media (min-width: 50rem) {
+  .lobby { grid-template: 1fr / 1fr 1fr }
+  .lobby > main { align-self: center }
+}
 .sign-in { width: 100%; max-width: 24rem; margin-inline: auto }
 .signed-out { visibility: hidden }
 .sign-in-again { width: 26rem; border: 0; background: none; box-shadow: none }
@@ -11,12 +29,24 @@
 .sign-in-again::backdrop { background: var(--background) }
 fieldset[name=code] { display: contents }
 
+/* ## Layout and forms */
+
 .fields { display: grid; grid-template-columns: repeat(auto-fit, minmax(11rem, 1fr)); gap: 1rem; align-items: start }
+dialog.roomy { width: 38rem }
+dialog textarea { min-height: 6rem }
+.fields.ticks { gap: .5rem 1rem }
+.lookup > * { width: 100%; max-width: none }
+.lookup input { width: 100%; height: 3rem; font-size: 1.125rem }
+.people > li { align-items: center; column-gap: .75rem }
+.people > li > .badge { align-self: center }
+.account { align-items: start }
 td small { display: block; color: var(--muted-foreground) }
 
 /* A main column, with a narrow one beside it that goes below on a small screen. */
 .with-aside { display: grid; gap: 2rem; align-items: start; grid-template-columns: minmax(0, 1fr) }
 @media (min-width: 60rem) { .with-aside { grid-template-columns: minmax(0, 1fr) 20rem } }
+
+/* ## Where a topic's notes come from */
 
 /* Each source of a topic's notes has one color and one kind of edge, so it can be told on paper too. */
 .source-own, .note.own { --tone: var(--primary-text); --edge: solid }
@@ -25,7 +55,7 @@ td small { display: block; color: var(--muted-foreground) }
 .source-nothing { --tone: var(--muted-foreground); --edge: solid }
 .badge.source-refitted { color: var(--tone); background: color-mix(in oklab, var(--tone) 12%, transparent) }
 
-.tiles { display: grid; grid-template-columns: repeat(2, 1fr); gap: .5rem; margin-bottom: 1rem; padding: 0; list-style: none }
+.tiles { display: grid; grid-template-columns: repeat(2, 1fr); gap: .5rem; margin-bottom: 1.75rem; padding: 0; list-style: none }
 .tiles li { display: grid; margin: 0 }
 @media (min-width: 30rem) { .tiles { grid-template-columns: repeat(3, 1fr) } }
 @media (min-width: 60rem) { .tiles { grid-template-columns: repeat(6, 1fr) } }
@@ -54,8 +84,8 @@ td small { display: block; color: var(--muted-foreground) }
 .key { display: flex; flex-wrap: wrap; gap: .5rem 1.25rem; padding: 0; color: var(--muted-foreground) }
 .key li, .covered { display: flex; align-items: center; gap: .5rem; margin: 0 }
 .key .mark, .covered .mark { width: 1rem; height: 1rem; border-radius: 4px }
-.lookup > * { width: 100%; max-width: none }
-.lookup input { width: 100%; height: 3rem; font-size: 1.125rem }
+
+/* ## Topics and notes */
 
 .topic { display: grid; gap: .625rem; padding-block-end: 1.75rem; scroll-margin-top: 4.5rem; outline: none }
 .topic > * { margin: 0 }
@@ -71,7 +101,7 @@ td small { display: block; color: var(--muted-foreground) }
   display: grid; gap: .375rem; padding: .75rem 1rem; break-inside: avoid;
   border: 1px solid var(--border); border-radius: var(--radius); background: var(--card);
 }
-.note > p, .byline { margin: 0 }
+.note > p, .byline { max-width: none; margin: 0 }
 .note.borrowed, .note.past { border: 1.5px var(--edge) var(--tone); background: color-mix(in oklab, var(--tone) 6%, var(--card)) }
 .note.caution:not(.past) { box-shadow: inset 4px 0 var(--destructive) }
 .note.past .note-text, .note.past .danger { color: var(--muted-foreground) }
@@ -88,9 +118,7 @@ td small { display: block; color: var(--muted-foreground) }
 .note > footer { display: flex; flex-wrap: wrap; align-items: center; gap: .25rem }
 .byline { flex: 1 1 14rem; color: var(--muted-foreground); overflow-wrap: anywhere }
 
-dialog.roomy { width: 38rem }
-dialog textarea { min-height: 6rem }
-.fields.ticks { gap: .5rem 1rem }
+/* ## Beside a briefing */
 
 .panel { display: grid; gap: .75rem; padding: .75rem 1rem 1rem; border-radius: var(--radius); background: var(--muted); outline: none; overflow-wrap: anywhere }
 .panel > :not(dialog), .refit > p { margin: 0 }
@@ -106,6 +134,8 @@ dialog textarea { min-height: 6rem }
 .sister { display: grid; gap: .125rem; justify-items: start }
 .sister > a { font-weight: 600 }
 
+/* ## Sister groups */
+
 .group-cards { display: grid; grid-template-columns: repeat(auto-fill, minmax(min(19rem, 100%), 1fr)); gap: 1rem; padding: 0; list-style: none }
 .group-cards li { display: grid; margin: 0 }
 .group-cards .card { display: grid; gap: .375rem; align-content: start; color: inherit; text-decoration: none; overflow-wrap: anywhere }
@@ -113,3 +143,11 @@ dialog textarea { min-height: 6rem }
 .group-cards :is(h2, p) { margin: 0 }
 .add-sister { max-width: 30rem; margin-top: 1rem }
 .add-sister input { width: 100% }
+
+@media print {
+  .topic button, .panel button, main > header button, .masthead .row { display: none }
+  .tiles { grid-template-columns: repeat(3, 1fr) }
+  .topic > header { break-after: avoid }
+  .panel { border: 1px solid var(--border); break-inside: avoid }
+  .mark { print-color-adjust: exact }
+}

@@ -73,3 +73,15 @@ test "someone changes their name" with scenarios, test_tabs {
     expect tab.is_visible("Account of Eeva Laine")
   })
 }
+
+test "night colors are remembered on the device" with scenarios, test_tabs {
+  play(() => {
+    tab = joined("ann").open_tab("/")
+    tab.click("Night colors")
+    tab.reload()
+    expect tab.attribute("Night colors", "aria-pressed") == "true"
+    tab.click("Night colors")
+    tab.reload()
+    expect tab.attribute("Night colors", "aria-pressed") == "false"
+  })
+}

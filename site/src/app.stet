@@ -1,8 +1,7 @@
-// The page. Each screen is a view with an address. To add one, write it in a file of its own and
-// import that file here.
+// The page. Each screen is a view with an address, in one of the files that's imported here.
 import calls { CallError }
 import site
-import ./layout { Lobby }
+import ./layout { Entrance, Lobby }
 import ./account_screen
 import ./briefing_screen
 import ./group_screen
@@ -13,15 +12,15 @@ import ./reset_screens
 import ./ships_screen
 import ./sign_in { SignInForm }
 
-// The page's settings, which an ordinary app leaves as they are.
-const config = site.Config {}
+const config = site.Config { stored_attributes: ["lights"] }
 
 // This takes a screen's place if there's no such address, or if a query that the screen awaits is
 // refused.
 view ErrorPage(error: CallError) at else in Lobby {
   // If a session has just ended, the layout is already offering a sign-in.
   if error.kind is :signed_out and not Server.session_ended {
-    <SignInForm/>
+    // This is drawn in those of the screen's own layouts that weren't refused, and not in Lobby.
+    <Entrance><SignInForm/></Entrance>
   } else {
     <h1>{error.message}</h1>
     <a href="/">"Look up a ship"</a>

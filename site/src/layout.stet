@@ -7,6 +7,7 @@ import widgets/menus
 import widgets/toasts
 import widgets/tooltips
 import ../../src/account
+import ./lights { NightSwitch }
 import ./sign_in { SignInAgain }
 
 // Goes around every screen.
@@ -15,15 +16,26 @@ pub view Layout(children: view()) {
   if Server.session_ended { <SignInAgain/> }
 
   // An invisible screen keeps its typing and its scroll position.
-  <div class.signed-out={Server.session_ended}>children()</div>
+  <div class="lights-{lights.choice.name}" class.signed-out={Server.session_ended}>children()</div>
 
   // The last title wins, and the screen's may be private.
   if Server.session_ended { <title>"Sign in again"</title> }
 }
 
 // Goes around the screens that a visitor may see.
-pub view Lobby(children: view()) in Layout {
-  <main class="flow narrow lobby">children()</main>
+pub view Lobby(children: view()) in Layout { <Entrance>children()</Entrance> }
+
+pub view Entrance(children: view()) {
+  <div class="lobby">
+    <header class="dark">
+      <Icon name={icons.ship}/>
+      <p class="lobby-title">"Notes From Sister Ships"</p>
+      <p>
+        "What icebreaker officers have learned about the ships that they assist, and about others built like them."
+      </p>
+    </header>
+    <main class="flow narrow">children()</main>
+  </div>
 }
 
 // Goes around the screens that need an account.
@@ -35,7 +47,7 @@ pub view Shell(children: view()) in Layout {
   task live { await Server.follow_changes() }
 
   <div class="shell">
-    <header>
+    <header class="dark masthead">
       <a class="brand" href="/"><Icon name={icons.ship}/>"Sister Ships"</a>
       <nav>
         <NavLink href="/" section="ships"><Icon name={icons.search}/>"Ships"</NavLink>
@@ -49,7 +61,7 @@ pub view Shell(children: view()) in Layout {
           <NavLink href="/people" section="people"><Icon name={icons.users}/>"People"</NavLink>
         }
       </nav>
-      <div class="row"><AccountMenu name={@name}/></div>
+      <div class="row"><NightSwitch/><AccountMenu name={@name}/></div>
     </header>
     <main class="flow">children()</main>
   </div>

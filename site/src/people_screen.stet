@@ -1,5 +1,7 @@
 // The editor's list of accounts. For an officer the query is refused, and they get the error page.
 import avatar { Avatar }
+import icons { Icon }
+import widgets/menus
 import ../../src/people { Person }
 import ../../src/roles { Role }
 import ./layout { Field, Shell }
@@ -13,7 +15,7 @@ view PeopleScreen() at "/people" in Shell {
     <p>"Only those who are invited can sign in. Someone's notes stay when they're disabled."</p>
   </hgroup>
   <div class="with-aside">
-    <ul class="list">
+    <ul class="list people">
       for person in @everyone { <PersonRow person={person}/> }
     </ul>
     <InviteForm/>
@@ -54,35 +56,25 @@ view PersonRow(person: Person) {
     if person.is_invited { <span class="badge warning">"Invited"</span> }
     if person.is_disabled { <span class="badge danger">"Disabled"</span> }
     <span class="badge" class.primary={person.role is :editor}>{title_of(person.role)}</span>
-    if person.may_change { <PersonButtons person={person}/> }
+    if person.may_change { <PersonMenu person={person}/> }
   </li>
 }
 
-view PersonButtons(person: Person) {
+view PersonMenu(person: Person) {
   live other_role = if person.role is :editor { Role.officer } else { Role.editor }
-  live verb = if person.is_disabled { "Enable" } else { "Disable" }
 
-  <button
-    class="ghost small"
-    aria-label="Make {person.email} an {@other_role.name}"
-    on.click={await Server.people.set_role(person.id, @other_role)}
-  >
-    "Make {@other_role.name}"
-  </button>
-  <button
-    class="ghost small"
-    aria-label="{@verb} {person.email}"
-    on.click={await Server.people.set_disabled(person.id, not person.is_disabled)}
-  >
-    {@verb}
-  </button>
-  if person.is_invited {
-    <button
-      class="ghost small"
-      aria-label="Delete {person.email}"
-      on.click={await Server.people.withdraw(person.id)}
-    >
-      "Delete"
-    </button>
-  }
+  <menus.Menu class="ghost icon" aria-label="Change {person.email}">
+    view label() { <Icon name={icons.ellipsis}/> }
+    <menus.MenuItem on.click={await Server.people.set_role(person.id, @other_role)}>
+      "Make them an {@other_role.name}"
+    </menus.MenuItem>
+    <menus.MenuItem on.click={await Server.people.set_disabled(person.id, not person.is_disabled)}>
+      if person.is_disabled { "Enable" } else { "Disable" }
+    </menus.MenuItem>
+    if person.is_invited {
+      <menus.MenuItem on.click={await Server.people.withdraw(person.id)}>
+        "Withdraw the invitation"
+      </menus.MenuItem>
+    }
+  </menus.Menu>
 }

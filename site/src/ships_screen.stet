@@ -23,7 +23,7 @@ view ShipsScreen(
 
   live columns = [
     data_table.column("name", "Ship"),
-    data_table.column("kind", "Type"),
+    data_table.column("kind", "Type", cell_class: "wide-only"),
     data_table.column("group", "Sister group"),
     data_table.column("coverage", "Notes", sortable: false),
   ]

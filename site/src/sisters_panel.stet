@@ -17,7 +17,7 @@ pub view SistersPanel(briefing: Briefing) {
         if sister.refitted.is_empty() {
           <small class="muted">"No refits"</small>
         } else {
-          <small class="muted">"Refitted, so not borrowed from on"</small>
+          <small class="muted">"Lends nothing on her refitted topics:"</small>
           <TopicBadges topics={sister.refitted}/>
         }
       </div>
