@@ -41,3 +41,4 @@
 - Two sister groups can't have the same name. A ship has to leave her group before she joins another.
 - Dissolving a group keeps its ships, with their notes and refits.
 - A change made from a screen that's out of date never silently overwrites someone else's.
+- People can change the name that their notes are signed with, but not to one that someone else has.

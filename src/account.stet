@@ -1,5 +1,6 @@
 // Joining, signing in, and a user's own account.
 import calls { Edit }
+import unicode
 import server/backend { Password, Session, User }
 import ../share/joining { anyone_may_join }
 import ./account_mail
@@ -54,6 +55,14 @@ export mutation change_password(
 // Notes are signed with this, and the first editor's account begins without a real one.
 export mutation rename(user: User, edit db: State, name: Edit<UserName>) -> UserName {
   new_name = name.over(my_name(user, db))
+  is_taken = db.names.all().to_list().any(((id, other)) => {
+    id != user.id and unicode.name_key(other) == unicode.name_key(new_name)
+  })
+
+  if is_taken {
+    fail calls.invalid("Someone else signs their notes with that name.")
+  }
+
   db.names.put(user.id, new_name)
   new_name
 }

@@ -74,6 +74,15 @@ test "someone changes their name" with scenarios, test_tabs {
   })
 }
 
+test "nobody can take a colleague's name, and so sign notes with it" with scenarios {
+  play(() => {
+    (_, bo) = (joined("ann"), joined("bo"))
+    expect bo.send(Server.account.rename(Edit.of("bo", "Ann "))) fails e
+      and e.message == "Someone else signs their notes with that name."
+    expect bo.send(Server.account.rename(Edit.of("bo", "Bo"))) == "Bo"
+  })
+}
+
 test "night colors are remembered on the device" with scenarios, test_tabs {
   play(() => {
     tab = joined("ann").open_tab("/")
