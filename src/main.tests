@@ -1,9 +1,21 @@
-// Scenes run the real main on a simulated network, disk and clock.
-import server/scenarios
-import ./account { joined, signed_in }  // so that stet eval has them
-import ./sample_fleet { sample_fleet }  // so that stet eval has it
+// Scenes run the real main on a simulated network, disk and clock. Each feature's are beside it,
+// and those here are about what happens between people, and when something breaks.
+import calls { Edit, Seen }
+import tasks
+import test_tabs { css }
+import server/scenarios { becomes_true, kill, start, wait }
+import ./account { joined, signed_in }
+import ./briefings { section_of, texts }
+import ./groups { sister_group }
+import ./notes { observation, write_note }
+import ./people { invited }
+import ./refits { record_refit }
+import ./sample_fleet { sample_fleet }
+import ./ships { add_ship, particulars_for, ship_of }
 
-// Starts the server and runs a scene. Put any settings that the server needs here, as in "LIMIT=5".
+with scenarios
+
+// Starts the server and runs a scene.
 pub fn play(scene: fn()) {
   settings: [Str] = [
     "ADMIN_EMAIL=editor@example.com",
@@ -14,4 +26,154 @@ pub fn play(scene: fn()) {
   ]
 
   scenarios.run(main, settings: settings, scene)
+}
+
+// ## At the same time
+
+test "three icebreakers add the same ship at once, and she's in the register once" {
+  play(() => {
+    officers = ["ann", "bo", "cy"].map(name => joined(name))
+    simulate(only: [], () => {
+      adding = Server.ships.add(particulars_for("Tern"))
+      replies = tasks.map_index(3, i => officers[i].post_call(adding))
+      expect replies.count(reply => reply.status() == 200) == 1
+      expect replies.count(reply => reply.contains("already in the register")) == 2
+    })
+  })
+}
+
+test "two editors put a ship in different groups at once, and one is told" {
+  play(() => {
+    editors = [signed_in("editor"), invited("eeva", :editor).0]
+    classes = ["Bird class", "Fish class"].map(name => sister_group(editors[0], name, []).0)
+    tern = add_ship(editors[0], "Tern")
+    simulate(only: [], () => {
+      replies =
+        tasks.map_index(2, i => editors[i].post_call(Server.groups.add_ship(classes[i], tern)))
+      expect replies.count(reply => reply.contains("Tern is already in")) == 1
+      expect editors[0].send(Server.groups.list()).sum(group => group.ship_names.size) == 1
+    })
+  })
+}
+
+test "a note that's written as its ship is removed is either kept or refused" {
+  play(() => {
+    (editor, ann) = (signed_in("editor"), joined("ann"))
+    tern = ship_of(ann, add_ship(ann, "Tern"))
+    simulate(only: [], () => {
+      replies = tasks.map_index(2, i => {
+        if i == 0 { return editor.post_call(Server.ships.remove(Seen.of(tern))) }
+        ann.post_call(Server.notes.write(tern.id, observation("Tows well.")))
+      })
+
+      if replies[1].status() == 200 {
+        expect replies[0].contains("she stays in the register")
+        expect texts(section_of(ann, tern.id).own) == ["Tows well."]
+      } else {
+        expect replies[1].contains("That ship isn't in the register.")
+      }
+    })
+  })
+}
+
+// ## Screens that are out of date
+
+test "a correction from a second device asks before it replaces the first" with test_tabs {
+  play(() => {
+    ann = joined("ann")
+    tern = add_ship(ann, "Tern")
+    _ = write_note(ann, tern, "Tows well.")
+    (bridge, phone) = (ann.open_tab("/notes"), ann.open_tab("/notes", browser: "phone"))
+    bridge.click("Correct the note of Feb 1, 2027 on Towing")
+    phone.click("Correct the note of Feb 1, 2027 on Towing")
+    bridge.type("What you saw", "Tows well when loaded.")
+    phone.type("What you saw", "Tows badly.")
+    bridge.click("Save the correction")
+    phone.click("Save the correction")
+    expect phone.has_text(css("dialog"), "while you were editing")
+    expect texts(section_of(ann, tern).own) == ["Tows well when loaded."]
+  })
+}
+
+test "an editor who is demoted while a save is on its way is refused, and told why" with test_tabs {
+  play(() => {
+    (editor, (eeva, eeva_id)) = (signed_in("editor"), invited("eeva", :editor))
+    tab = eeva.open_tab("/groups")
+    tab.click("New group")
+    tab.type("Name of the design", "Bird class")
+    tab.set_network(:late_request(2s))
+    tab.click("Create the group")
+    editor.send(Server.people.set_role(eeva_id, :officer))
+    expect becomes_true(10s, () => tab.is_visible("Only a fleet editor can change sister groups."))
+    expect editor.send(Server.groups.list()).is_empty()
+  })
+}
+
+test "an officer who has left reads nothing more, and their notes stay" {
+  play(() => {
+    (editor, (ann, ann_id)) = (signed_in("editor"), invited("ann"))
+    tern = add_ship(ann, "Tern")
+    _ = write_note(ann, tern, "Tows well.")
+    editor.send(Server.people.set_disabled(ann_id, true))
+    expect section_of(ann, tern) fails e and e.kind is :signed_out
+    expect section_of(editor, tern).own[0].author == "ann"
+  })
+}
+
+// ## A bad link, and a bad server
+
+test "a briefing stays while the link is down, says that it may be behind, and catches up"
+    with test_tabs {
+  play(() => {
+    fleet = sample_fleet()
+    tab = fleet.aino.open_tab("/ships/{fleet.tern}")
+    tab.set_network(:offline)
+    _ = record_refit(fleet.editor, fleet.skua)
+    wait(5m)
+    expect tab.count(css(".borrowed")) == 2
+    expect tab.has_text(css("body"), "This page couldn't be brought up to date.")
+    tab.set_network(:ok)
+    expect becomes_true(2m, () => tab.count(css(".borrowed")) == 0)
+  })
+}
+
+test "a note is saved once, whatever the network does" with test_tabs {
+  play(() => {
+    ann = joined("ann")
+    tab = ann.open_tab("/ships/{add_ship(ann, "Tern")}")
+    tab.click("Add a note on Towing")
+    tab.type("What you saw", "Tows well.")
+    tab.set_network(each(:lost_request(1), :lost_reply(1), :repeat(5s)))
+    tab.click("Save the note")
+    wait(45s)
+    expect tab.texts(css(".note-text")) == ["Tows well."] and tab.count(css("dialog")) == 0
+  })
+}
+
+test "a note is saved once, even if the server crashes or its disk fails" {
+  play(() => {
+    ann = joined("ann")
+    tern = add_ship(ann, "Tern")
+    same_call = ann.with_header("idempotency-key", "first-note")
+    _ = simulate(() => same_call.post_call(Server.notes.write(tern, observation("Tows well."))))
+    _ = write_note(same_call, tern, "Tows well.")
+    expect texts(section_of(ann, tern).own) == ["Tows well."]
+  })
+}
+
+test "a briefing is the same after a restart" {
+  play(() => {
+    fleet = sample_fleet()
+    before = fleet.aino.send(Server.briefings.of_ship(fleet.tern))
+    kill()
+    start([])
+    expect fleet.aino.send(Server.briefings.of_ship(fleet.tern)) == before
+  })
+}
+
+test "the server starts with no settings, and then shows a visitor only the way in" with test_tabs {
+  scenarios.run(main, () => {
+    tab = test_tabs.open_tab("/")
+    expect tab.is_visible("Sign in") and not tab.is_visible("Create an account")
+  })
 }

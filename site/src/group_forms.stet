@@ -72,6 +72,7 @@ pub view AddSisterForm(group_id: Text) {
     })
   })
 
+  // allow(unchecked-edit): the field starts blank, and the server refuses a ship that has a group.
   <form
     class="card add-sister"
     on.submit={
