@@ -171,3 +171,22 @@ test "an officer corrects their note from a sister's briefing, and then withdraw
     expect tab.texts(css("#topic-towing .byline")) == ["Feb 11, 2026 · Aino · Polaris · Ridged ice"]
   })
 }
+
+test "Escape asks before it discards a note that has been begun" with test_tabs {
+  play(() => {
+    ann = joined("ann")
+    tab = ann.open_tab("/ships/{add_ship(ann, "Tern")}")
+    tab.click("Write a note")
+    tab.press("escape")
+    expect tab.count(css("dialog")) == 0
+
+    tab.click("Write a note")
+    tab.type("What you saw", "Tows well.")
+    tab.press("escape")
+    tab.click("Keep writing")
+    expect tab.value("What you saw") == "Tows well."
+    tab.press("escape")
+    tab.click("Discard")
+    expect tab.count(css("dialog")) == 0
+  })
+}

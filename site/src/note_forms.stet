@@ -20,7 +20,20 @@ pub view WriteNoteDialog(ship_id: Text, ship_name: Str, topic: Topic?, on.close)
     if @icebreaker is some(name) { new.icebreaker.set(name) }
   })
 
-  <dialog.AlertDialog class="roomy" aria-label="Write a note" on.close={on.close()}>
+  // Escape is easily pressed by mistake, and a note may have taken a while to write.
+  fn escape() {
+    if @draft.text.text().is_blank()
+        or await dialog.confirm(
+          "Discard this note?",
+          accept: "Discard",
+          decline: "Keep writing",
+          is_destructive: true,
+        ) {
+      await on.close()
+    }
+  }
+
+  <dialog.AlertDialog class="roomy" aria-label="Write a note" on.close={await escape()}>
     <h2>"A note on {ship_name}"</h2>
     <form
       edits={edit @draft}
