@@ -2,7 +2,7 @@
 import server/backend { User }
 import ../share/topics { Topic }
 import ./access
-import ./borrowing { Section, ShipFile }
+import ./borrowing { Note, Section, ShipFile }
 import ./coverage { Coverage }
 import ./files
 import ./groups { Group }
@@ -25,9 +25,19 @@ pub data Briefing {
 }
 
 export query of_ship(user: User, db: State, id: Text) -> Briefing {
+  claim if succeeds {
+    every section in result.sections { does_not_mislead(db, id, section) }
+  }
+
   ship = access.ship(db, user, id)
   (file, sisters) = (files.of_ship(db, user, id), files.of_sisters(db, user, id))
   sections = Topic.all.map(topic => borrowing.section(topic, file, sisters))
+  prove every topic in Topic.all {
+    does_not_mislead(db, id, borrowing.section(topic, file, sisters))
+  } by {
+    section_does_not_mislead(db, topic, file, sisters)
+  }
+
   Briefing {
     ship: Ship { id, particulars: ship.particulars },
     is_removable: ships.is_removable(db, id, ship),
@@ -42,4 +52,47 @@ export query of_ship(user: User, db: State, id: Text) -> Briefing {
 fn Sister.new(file: ShipFile) -> Sister {
   refitted = Topic.all.filter(topic => borrowing.last_refit(file, topic) is not none)
   Sister { id: file.id, name: file.name, refitted }
+}
+
+// ## What must never be in a briefing
+// This goes by the saved rows themselves, so it also covers the code that reads them.
+
+spec fn does_not_mislead(db: State, ship_id: Str, section: Section) -> Bool {
+  (every note in section.own { note.ship_id == ship_id and not is_outdated(db, note) })
+    and (every note in section.history { note.ship_id == ship_id })
+    and (every note in section.borrowed { can_stand_in(db, note, ship_id) })
+    and every note in section.own + section.history + section.borrowed {
+      note.observation.topic == section.topic and files.is_as_saved(db, note)
+    }
+}
+
+// The ship that it was observed on has had a refit of its topic since.
+spec fn is_outdated(db: State, note: Note) -> Bool {
+  any refit_id: Text {
+    db.refits.row((note.ship_id, refit_id)) is some(refit)
+      and refit.work.topics.has(note.observation.topic)
+      and refit.work.finished >= note.observation.observed
+  }
+}
+
+// It's from a sister of this ship, and neither of them has ever had a refit of its topic.
+spec fn can_stand_in(db: State, note: Note, ship_id: Str) -> Bool {
+  files.are_sisters(db, ship_id, note.ship_id)
+    and is_never_refitted(db, ship_id, note.observation.topic)
+    and is_never_refitted(db, note.ship_id, note.observation.topic)
+}
+
+spec fn is_never_refitted(db: State, ship_id: Str, topic: Topic) -> Bool {
+  every refit_id: Text {
+    if db.refits.row((ship_id, refit_id)) is some(refit) { not refit.work.topics.has(topic) }
+  }
+}
+
+proof fn section_does_not_mislead(db: State, topic: Topic, ship: ShipFile, sisters: [ShipFile]) {
+  require files.is_faithful(db, ship)
+  require every sister in sisters {
+    files.are_sisters(db, ship.id, sister.id) and files.is_faithful(db, sister)
+  }
+
+  claim does_not_mislead(db, ship.id, borrowing.section(topic, ship, sisters))
 }
