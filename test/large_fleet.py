@@ -1,0 +1,128 @@
+#!/usr/bin/env python3
+"""Fills the built server with many winters' notes, and checks every ship's coverage against a
+plain model of the rules. It also prints how long each screen's query takes."""
+import http.client
+import json
+import os
+import random
+import subprocess
+import time
+from collections import defaultdict
+from concurrent.futures import ThreadPoolExecutor
+
+SHIPS, NOTES, REFITS = 1500, 10_000, 600
+GROUP_SIZES = [100] + [8] * 120
+TOPICS = ["towing", "engine", "deck", "steering", "ice", "bridge"]
+PORT = int(os.environ["PORT"])
+LOGIN = {"email": "editor@example.com", "password": "a-long-password"}
+headers = {"content-type": "application/json"}
+rng = random.Random(1)
+
+
+def call(name, **arguments):
+    connection = http.client.HTTPConnection("127.0.0.1", PORT, timeout=30)
+    connection.request("POST", f"/_calls/{name}", json.dumps(arguments), headers)
+    reply = connection.getresponse()
+    body = reply.read()
+    connection.close()
+    assert reply.status in (200, 204), (name, reply.status, body)
+    if name == "account/sign_in":
+        cookies = reply.headers.get_all("set-cookie")
+        headers["cookie"] = "; ".join(cookie.split(";")[0] for cookie in cookies)
+    return json.loads(body or "null")
+
+
+def call_each(name, arguments):
+    with ThreadPoolExecutor(8) as pool:
+        return list(pool.map(lambda each: call(name, **each), arguments))
+
+
+def imo(number):
+    digits = str(900_000 + number)
+    return digits + str(sum(int(digit) * (7 - at) for at, digit in enumerate(digits)) % 10)
+
+
+def some_day():
+    """There are few days to choose from, so that notes often tie with refits."""
+    return f"{rng.randint(2015, 2024)}-02-01"
+
+
+def add_ships():
+    """Returns each ship's sisters, by id, and the id of the largest group."""
+    ships = call_each("ships/add", [
+        {"particulars": {"name": f"Ship {number}", "imo": imo(number)}} for number in range(SHIPS)])
+    groups = call_each("groups/create", [
+        {"design": {"name": f"Class {number}"}} for number in range(len(GROUP_SIZES))])
+    sisters = {ship: [] for ship in ships}
+    for group, size in zip(groups, GROUP_SIZES):
+        members, ships = ships[:size], ships[size:]
+        call_each("groups/add_ship", [{"id": group, "ship_id": ship} for ship in members])
+        for ship in members:
+            sisters[ship] = [other for other in members if other != ship]
+    return sisters, groups[0]
+
+
+def add_records(ships):
+    """Returns the days of the notes and of the refits, by ship and topic."""
+    noted, refitted, notes, refits = defaultdict(list), defaultdict(list), [], []
+    for number in range(NOTES):
+        ship, topic, day = rng.choice(ships), rng.choice(TOPICS), some_day()
+        noted[ship, topic].append(day)
+        text = "ä" * (2000 if number % 100 == 0 else 100)
+        notes.append({"ship_id": ship, "observation": {"topic": topic, "observed": day, "text": text}})
+    for _ in range(REFITS):
+        ship, topics, day = rng.choice(ships), rng.sample(TOPICS, 2), some_day()
+        for topic in topics:
+            refitted[ship, topic].append(day)
+        refits.append({"ship_id": ship, "work": {"finished": day, "topics": topics, "summary": "Work"}})
+    call_each("notes/write", notes)
+    call_each("refits/record", refits)
+    return noted, refitted
+
+
+def expected(ship, topic, sisters, noted, refitted):
+    own = [day for day in noted[ship, topic] if all(day > done for done in refitted[ship, topic])]
+    if own:
+        return "own", len(own)
+    if refitted[ship, topic]:
+        return "refitted", 0
+    lent = sum(len(noted[other, topic]) for other in sisters[ship] if not refitted[other, topic])
+    return ("borrowed" if lent else "nothing"), lent
+
+
+def timed(name, **arguments):
+    start = time.monotonic()
+    result = call(name, **arguments)
+    print(f"{name}: {1000 * (time.monotonic() - start):.0f} ms")
+    return result
+
+
+def check():
+    call("account/sign_in", **LOGIN)
+    sisters, largest_group = add_ships()
+    noted, refitted = add_records(list(sisters))
+    rows = []
+    for page in range(1, SHIPS // 100 + 1):
+        rows += call("register/search", query={"page": page, "page_size": 100})["rows"]
+    assert sorted(row["ship"]["id"] for row in rows) == sorted(sisters)
+    for row in rows + timed("register/of_group", id=largest_group):
+        found = [(covered["source"], covered["notes"]) for covered in row["coverage"]]
+        ship = row["ship"]["id"]
+        assert found == [expected(ship, topic, sisters, noted, refitted) for topic in TOPICS], row
+
+    timed("register/search", query={})
+    timed("briefings/of_ship", id=next(iter(sisters)))
+    timed("logbook/latest", only_mine=False, before=None)
+    timed("groups/list")
+
+
+settings = {"ADMIN_EMAIL": LOGIN["email"], "ADMIN_PASSWORD": LOGIN["password"]}
+with open("server.log", "w") as log:
+    server = subprocess.Popen(
+        [os.environ["PROGRAM"]], env=os.environ | settings, stdout=subprocess.PIPE, stderr=log)
+try:
+    assert server.stdout.readline().startswith(b"ready")
+    check()
+finally:
+    server.terminate()
+    server.wait()
