@@ -41,6 +41,18 @@ test "Enter opens no briefing while several ships match" {
   })
 }
 
+test "Enter never opens the match of an earlier search" {
+  play(() => {
+    tab = sample_fleet().aino.open_tab("/?search=skua")
+    tab.set_network(:offline)
+    tab.type("Search ships", "tern")
+    tab.press_in("Search ships", "enter")
+    tab.set_network(:ok)
+    wait(1m)
+    expect names(tab) == ["Bothnia Tern"]
+  })
+}
+
 test "each ship's marks say what her briefing has" {
   play(() => {
     tab = sample_fleet().aino.open_tab("/?search=tern")

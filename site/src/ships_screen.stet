@@ -40,8 +40,9 @@ view ShipsScreen(
   )
   var is_adding = false
 
-  fn open_only_match() {
-    if @found.query == @query and @found.rows is [only] { router.push("/ships/{only.ship.id}") }
+  // On a slow link, the rows may still be those of an earlier search.
+  fn open_only_match(typed: Str) {
+    if @found.query.search == typed and @found.rows is [only] { router.push("/ships/{only.ship.id}") }
   }
 
   <title>"Ships"</title>
@@ -57,7 +58,7 @@ view ShipsScreen(
       table={@table}
       label="Search ships"
       autofocus
-      on.keydown.enter={open_only_match()}
+      on.keydown.enter={open_only_match(value)}
     />
   </div>
   <data_table.Table table={@table} label="Ships" empty="The register is empty. Add the first ship.">
