@@ -1,8 +1,9 @@
 import test_tabs { css }
 import server/scenarios { TestClient, anonymous }
-import ./account { joined }
+import ./account { joined, signed_in }
 import ./main { play }
 import ./notes { write_note }
+import ./refits { record_refit }
 import ./sample_fleet { sample_fleet }
 import ./ships { add_ship }
 
@@ -99,5 +100,25 @@ test "a ship with no notes and no sisters has a gap for each topic" with test_ta
     ann = joined("ann")
     tab = ann.open_tab("/ships/{add_ship(ann, "Tern")}")
     expect tab.texts(css(".gap")) == List.filled(6, Text("Nothing has been noted."))
+  })
+}
+
+test "a refitted ship with no sisters isn't said to have any" with test_tabs {
+  play(() => {
+    editor = signed_in("editor")
+    tern = add_ship(editor, "Tern")
+    _ = record_refit(editor, tern)
+    tab = editor.open_tab("/ships/{tern}")
+    expect tab.texts(css("#topic-towing .gap")) == ["Nothing has been noted since her refit."]
+  })
+}
+
+test "a tile leads to its topic" with test_tabs {
+  play(() => {
+    ann = joined("ann")
+    tab = ann.open_tab("/ships/{add_ship(ann, "Tern")}")
+    tab.click(css(".tiles li:nth-child(4) a"))
+    expect tab.address().ends_with("#topic-steering")
+    expect tab.texts(css("#topic-steering h2")) == ["Steering"]
   })
 }

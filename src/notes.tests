@@ -92,6 +92,22 @@ test "a note is on a ship in the register, and from a day that has come" {
   })
 }
 
+test "the icebreaker that's suggested is the one in the officer's own latest note" {
+  play(() => {
+    (ann, bo) = (joined("ann"), joined("bo"))
+    tern = add_ship(ann, "Tern")
+    for icebreaker in ["Urho", "Sisu"] {
+      _ = ann.send(Server.notes.write(tern, Observation {
+        ..observation("Tows well."),
+        icebreaker,
+      }))
+    }
+
+    expect ann.send(Server.notes.my_icebreaker()) == "Sisu"
+    expect bo.send(Server.notes.my_icebreaker()) == ""
+  })
+}
+
 // ## Through the page
 
 test "an officer's note takes the place of the borrowed ones, on a colleague's screen too"

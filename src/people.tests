@@ -40,9 +40,10 @@ test "an editor invites another, demotes them, and disables them" with scenarios
   })
 }
 
-test "an officer can't invite anyone, give a role or disable an account" with scenarios {
+test "an officer can't invite anyone, give a role or disable an account" with scenarios, test_tabs {
   play(() => {
     ((ann, ann_id), (_, bo_id)) = (invited("ann"), invited("bo"))
+    expect not ann.open_tab("/").is_visible("People")
     inviting = Server.people.invite("cy", "cy@example.com", :officer)
     expect ann.send(inviting) fails e and e.kind is :forbidden
     expect ann.send(Server.people.set_role(ann_id, :editor)) fails e and e.kind is :forbidden

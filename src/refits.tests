@@ -144,3 +144,14 @@ test "the editor takes a topic off a refit, and then removes the refit" with tes
     expect tab.is_visible("None has been recorded.")
   })
 }
+
+test "the warning doesn't count notes that are history already" with test_tabs {
+  play(() => {
+    fleet = sample_fleet()
+    tab = fleet.editor.open_tab("/ships/{fleet.tern}")
+    tab.click("Record a refit")
+    tab.type("Last day of the work", "2026-07-01")
+    tab.click(css("dialog label", text: "Engine response"))
+    expect tab.has_text(css("dialog .alert"), "1 note of hers will become history.")
+  })
+}

@@ -53,9 +53,11 @@ test "Enter never opens the match of an earlier search" {
   })
 }
 
-test "each ship's marks say what her briefing has" {
+test "a ship's row has her particulars, and marks that say what her briefing has" {
   play(() => {
     tab = sample_fleet().aino.open_tab("/?search=tern")
+    expect tab.texts(css("tbody td"))[..3]
+      == ["Bothnia Tern IMO 9416408", "General cargo Ice class IA", "Bothnia 6000"]
     labels = [1, 2, 3, 4, 5, 6].map(
       n => tab.attribute(css("td .mark:nth-child({n})"), "aria-label") else ""
     )

@@ -42,7 +42,9 @@ view ShipsScreen(
 
   // On a slow link, the rows may still be those of an earlier search.
   fn open_only_match(typed: Str) {
-    if @found.query.search == typed and @found.rows is [only] { router.push("/ships/{only.ship.id}") }
+    if @found.query.search == typed and @found.rows is [only] {
+      router.push("/ships/{only.ship.id}")
+    }
   }
 
   <title>"Ships"</title>
