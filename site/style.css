@@ -7,7 +7,7 @@
 
 /* ## The frame, and signing in */
 
-@media screen { .masthead, .masthead nav { background: var(--sea) } }
+.masthead, .masthead nav { background: var(--sea) }
 .masthead :is([aria-current], [aria-pressed=true], [aria-expanded=true]), .masthead :is(nav a, .ghost):hover { background: #ffffff1f }
 .lobby { display: grid; grid-template-rows: auto 1fr; min-height: 100dvh }
 .lobby > header {
@@ -145,7 +145,7 @@ td small { display: block; color: var(--muted-foreground) }
 .add-sister input { width: 100% }
 
 @media print {
-  .topic button, .panel button, main > header button, .masthead .row { display: none }
+  .topic button, .panel button, main > header button, .masthead { display: none }
   .tiles { grid-template-columns: repeat(3, 1fr) }
   .topic > header { break-after: avoid }
   .panel { border: 1px solid var(--border); break-inside: avoid }
