@@ -6,12 +6,14 @@
 3. **Who can mend a wrong note by an officer who has left?** Nobody, since the brief lets people correct only their own. Others can write a newer note, which is shown above it.
 4. **May the editor write notes?** We assume so, as the editor is likely to be an officer too.
 5. **Are six fixed topics enough?** They're towing, engine response, deck fittings, steering, behavior in ice, and bridge and lights. There's none for the crew, which sisters don't share.
+6. **How alike may two people's names be?** A second Aino has to be invited as "Aino K" or the like. Names that only look alike, as with a Cyrillic А for an A, count as different. Namesakes that an earlier release let in stay until one of them changes their name, so look through People once.
 
 ## Rules that always hold
 **Who may do what**
 - A visitor who hasn't signed in sees nothing of the fleet. People get in only by an editor's invitation.
 - An officer reads everything about every ship, adds a ship that's missing, and writes notes.
 - Nobody writes a note in another's name.
+- Nobody takes a name that someone else has, or is invited under one.
 - Only its author corrects or withdraws a note. An editor is no exception.
 - Only an editor changes sister groups.
 - Only an editor records, corrects or removes a refit.
@@ -41,4 +43,6 @@
 - Two sister groups can't have the same name. A ship has to leave her group before she joins another.
 - Dissolving a group keeps its ships, with their notes and refits.
 - A change made from a screen that's out of date never silently overwrites someone else's.
-- People can change the name that their notes are signed with, but not to one that someone else has.
+- People can change the name that their notes are signed with. Someone who is invited or disabled holds their name too.
+- Names count as the same if they differ only in case, spacing or characters that don't show. A person's name can't show as nothing, or turn the text around.
+- An editor whom a new ADMIN_EMAIL adds is "Fleet editor", with a number if that's taken.

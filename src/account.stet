@@ -1,9 +1,10 @@
 // Joining, signing in, and a user's own account.
 import calls { Edit }
-import unicode
+import error
 import server/backend { Password, Session, User }
 import ../share/joining { anyone_may_join }
 import ./account_mail
+import ./naming
 import ./roles
 import ./state { database, State }
 
@@ -33,7 +34,9 @@ export mutation join(
   if not anyone_may_join { fail calls.forbidden("You need an invitation to join.") }
   account_mail.check_can_send()
   backend.sign_up_with_code(edit session, email, password, code, database, (draft, user) => {
-    draft.state.names.insert(user.id, name)
+    set_name(edit draft.state, user.id, name) catch _ {
+      fail error.conflict("Choose another name.")
+    }
   })
 }
 
@@ -55,14 +58,18 @@ export mutation change_password(
 // Notes are signed with this, and the first editor's account begins without a real one.
 export mutation rename(user: User, edit db: State, name: Edit<UserName>) -> UserName {
   new_name = name.over(my_name(user, db))
-  is_taken = db.names.all().to_list().any(((id, other)) => {
-    id != user.id and unicode.name_key(other) == unicode.name_key(new_name)
-  })
+  set_name(edit db, user.id, new_name)
+  new_name
+}
 
-  if is_taken {
-    fail calls.invalid("Someone else signs their notes with that name.")
+// Notes are signed with a name and nothing else, so two people can't share one.
+pub fn set_name(edit db: State, id: Str, name: UserName) {
+  if not naming.is_legible(name) {
+    fail calls.invalid("That name has hidden characters. Type it again.", field: "name")
   }
 
-  db.names.put(user.id, new_name)
-  new_name
+  db.names.put(id, name)
+  if db.names.count_by(it => it.key, naming.key(name)) > 1 {
+    fail calls.invalid("Someone else signs their notes with that name.", field: "name")
+  }
 }

@@ -6,6 +6,8 @@ import server/scenarios {
 import ./main { play }
 import ./people { invited }
 
+pub const is_taken = "Someone else signs their notes with that name."
+
 // `Server.FILE.NAME(…)` makes the call that the page would. A client's `send` sends it and returns
 // the result, or fails as it would on the page. `post_call` returns the whole reply.
 pub fn joined(name: Str) -> TestClient {
@@ -77,9 +79,26 @@ test "someone changes their name" with scenarios, test_tabs {
 test "nobody can take a colleague's name, and so sign notes with it" with scenarios {
   play(() => {
     (_, bo) = (joined("ann"), joined("bo"))
-    expect bo.send(Server.account.rename(Edit.of("bo", "Ann "))) fails e
-      and e.message == "Someone else signs their notes with that name."
+    for taken in ["Ann ", "Fleet  editor", "Fleet\u{a0}editor", "a\u{200b}nn"] {
+      expect bo.send(Server.account.rename(Edit.of("bo", taken))) fails e and e.message == is_taken
+    }
+
+    expect bo.send(Server.account.rename(Edit.of("bo", "\u{202e}nna"))) fails e
+      and e.message == "That name has hidden characters. Type it again."
     expect bo.send(Server.account.rename(Edit.of("bo", "Bo"))) == "Bo"
+  })
+}
+
+test "the form says that a name is taken, and a name that's given up is free"
+    with scenarios, test_tabs {
+  play(() => {
+    (ann, tab) = (joined("ann"), joined("bo").open_tab("/account"))
+    tab.type("Name", "Ann")
+    tab.click("Save name")
+    expect tab.is_visible(is_taken) and tab.is_visible("Account of bo")
+    _ = ann.send(Server.account.rename(Edit.of("ann", "Ann Berg")))
+    tab.click("Save name")
+    expect tab.is_visible("Account of Ann")
   })
 }
 

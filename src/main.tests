@@ -4,7 +4,7 @@ import calls { Edit, Seen }
 import tasks
 import test_tabs { css }
 import server/scenarios { becomes_true, kill, start, wait }
-import ./account { joined, signed_in }
+import ./account { is_taken, joined, signed_in }
 import ./briefings { section_of, texts }
 import ./groups { sister_group }
 import ./notes { observation, write_note }
@@ -52,6 +52,22 @@ test "two editors put a ship in different groups at once, and one is told" {
         tasks.map_index(2, i => editors[i].post_call(Server.groups.add_ship(classes[i], tern)))
       expect replies.count(reply => reply.contains("Tern is already in")) == 1
       expect editors[0].send(Server.groups.list()).sum(group => group.ship_names.size) == 1
+    })
+  })
+}
+
+test "two officers and an invitation go for one name at once, and one gets it" {
+  play(() => {
+    (editor, ann, bo) = (signed_in("editor"), joined("ann"), joined("bo"))
+    simulate(only: [], () => {
+      replies = tasks.map_index(3, i => match i {
+        0 => ann.post_call(Server.account.rename(Edit.of("ann", "Aino")))
+        1 => bo.post_call(Server.account.rename(Edit.of("bo", "Aino")))
+        else => editor.post_call(Server.people.invite("Aino", "aino@example.com", :officer))
+      })
+
+      expect replies.count(reply => reply.contains(is_taken)) == 2
+      expect editor.send(Server.people.list()).count(person => person.name == "Aino") == 1
     })
   })
 }

@@ -9,6 +9,7 @@ import server/password_reset
 import ./account
 import ./account { UserName }
 import ./account_mail
+import ./naming
 import ./roles
 import ./roles { Role }
 import ./state { database, State }
@@ -21,8 +22,21 @@ pub fn add_first_editor() {
     "ADMIN_PASSWORD",
     database,
     Role.editor.rank(),
-    (draft, editor) => { draft.state.names.insert(editor.id, "Fleet editor") },
+    (draft, editor) => {
+      draft.state.names.insert(editor.id, unused_title(draft.state))
+    },
   )
+}
+
+// "Fleet editor", with a number if an earlier one still signs that way.
+fn unused_title(db: State) -> UserName {
+  var title: UserName = "Fleet editor", number = 1
+  while db.names.count_by(it => it.key, naming.key(title)) > 0 {
+    number += 1
+    title = "Fleet editor {number}"
+  }
+
+  title
 }
 
 pub data Person {
@@ -61,7 +75,7 @@ Invitation is backend.Change {
   fn save(self, staff: Staff, edit db: State, edit tx: Tx) {
     member = password_reset.invite(edit tx, @email, members.as_staff(staff), database)
     members.set_role(edit tx, member.id, @role.rank(), members.as_staff(staff), database)
-    db.names.put(member.id, @name)
+    account.set_name(edit db, member.id, @name)
   }
 }
 

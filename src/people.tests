@@ -1,6 +1,6 @@
 import test_tabs { open_tab }
-import server/scenarios { TestClient, anonymous, checkpoint }
-import ./account { mailed_code, signed_in }
+import server/scenarios { TestClient, anonymous, checkpoint, start, wait }
+import ./account { is_taken, mailed_code, signed_in }
 import ./main { play }
 import ./people
 import ./reset
@@ -57,5 +57,45 @@ test "an editor can disable another, even the first, but not themselves" with sc
     ann.send(Server.people.set_disabled(id_of(ann, "editor"), true))
     expect first.send(Server.people.list()) fails e and e.kind is :signed_out
     expect ann.send(Server.people.set_disabled(ann_id, true)) fails e and e.kind is :forbidden
+  })
+}
+
+test "a namesake can't be invited, and gets no account or mail" with scenarios, test_tabs {
+  play(() => {
+    (editor, (_, aino_id)) = (signed_in("editor"), invited("Aino"))
+    editor.send(Server.people.set_disabled(aino_id, each(false, true)))
+    (office, since) = (editor.open_tab("/people"), checkpoint())
+    office.type("Their name", "Aino")
+    office.type("Their email", "other@example.com")
+    office.click("Invite")
+    expect office.is_visible(is_taken)
+    wait(1m)
+    expect since.outgoing_calls("MAIL other@example.com").is_empty()
+    expect editor.send(Server.people.list()).size == 2
+  })
+}
+
+test "an invitation holds its name until it's withdrawn, and can be sent again" with scenarios {
+  play(() => {
+    editor = signed_in("editor")
+    for _ in 0..2 {
+      editor.send(Server.people.invite("Aino", "aino@example.com", :officer))
+    }
+
+    namesake = Server.people.invite("Aino", "other@example.com", :officer)
+    expect editor.send(namesake) fails e and e.message == is_taken
+    editor.send(Server.people.withdraw(id_of(editor, "aino")))
+    expect editor.send(namesake) succeeds
+  })
+}
+
+test "each editor that a new ADMIN_EMAIL adds has a name of their own" with scenarios {
+  play(() => {
+    for login in ["second", "third"] {
+      start(["ADMIN_EMAIL={login}@example.com", "ADMIN_PASSWORD=a-password"])
+    }
+
+    expect ["editor", "second", "third"].map(it => signed_in(it).send(Server.account.my_name()))
+      == ["Fleet editor", "Fleet editor 2", "Fleet editor 3"]
   })
 }

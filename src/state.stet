@@ -8,6 +8,7 @@ import server/store
 import ../share/entries { Design, Observation, Work }
 import ../share/particulars { Particulars }
 import ./calendar
+import ./naming
 import ./roles { Role }
 
 // A form shows the message that follows each `where`.
@@ -29,13 +30,20 @@ pub type EntryKey = (Text, Text)
 
 pub type State {
   // By user id. Show these to others, and not email addresses.
-  pub names: store.Table<Text, UserName> = store.Table(),
+  pub names: store.Table<Text, UserName, store.InMemory, NameIndexes> = store.Table(),
   pub ships: store.Table<Text, Ship, store.InMemory, ShipIndexes> = store.Table(),
   pub groups: store.Table<Text, Group, store.InMemory, GroupIndexes> = store.Table(),
   pub refits: store.Table<EntryKey, Refit> = store.Table(),
 
   // These are frank words about other people's ships, so they would hurt most to leak.
   pub notes: store.Table<EntryKey, Private<Note>, store.InMemory, NoteIndexes> = store.Table(),
+}
+
+// This isn't unique, or the server wouldn't start on namesakes that an earlier release let in.
+pub data NameIndexes { key: store.Index<Text> }
+
+pub NameIndexes is store.Indexes<Text, UserName> {
+  fn add_keys(edit self, _id: Text, name: UserName) { @key.add(naming.key(name)) }
 }
 
 pub data ShipIndexes { imo: store.Index<Text>, group: store.Index<Text> }
@@ -93,6 +101,14 @@ pub State is saved_state.Stored {
 
     only_own_name = names.all_changes(before.names, (id, _, _) => id == tx.user_id)
     tx.guard_rule("only an editor sets someone else's name", only_own_name or is_editor)
+
+    names_differ = names.all_new_values(
+      before.names,
+      name => name,
+      name => names.count_by(it => it.key, naming.key(name)) <= 1,
+    )
+    kept_names = tx.keeps_rule("nobody is given a name that someone else has", names_differ)
+    proved require kept_names
 
     signs_own_notes = notes.all_new_values(before.notes, note => note.owner, id => id == tx.user_id)
     kept_signatures = tx.keeps_rule("nobody writes a note in another's name", signs_own_notes)

@@ -22,6 +22,9 @@ fn refit_on(finished: Str) -> Refit {
 // Tern has Ann's note, Skua has a refit, Gull is in a group, and Auk has nothing.
 fn sample_state() -> State {
   var sample = State {}
+  sample.names.put("aino", "Aino A")
+  sample.names.put("mikko", "Mikko")
+  sample.names.put("other mikko", "Mikko")
   sample.groups.put("class", Group { design: Design { name: "Gull class" } })
   sample.ships.put("tern", ship("9074729"))
   sample.ships.put("skua", ship("9176187"))
@@ -49,6 +52,16 @@ fn is_only_for_editors(make_edit: fn(edit State)) -> Bool {
 test "only an editor sets someone else's name" {
   expect is_allowed("ann", db => db.names.put("ann", "Ann"))
   expect is_only_for_editors(db => db.names.put("bo", "Bo"))
+}
+
+test "nobody is given a name that someone else has" {
+  expect not is_allowed(each("bo", "editor"), db => db.names.put("bo", each("Aino A", " AINO  a")))
+  expect is_allowed("aino", db => db.names.put("aino", "AINO A"))
+}
+
+test "namesakes from an earlier release keep their names, and can change them" {
+  expect is_allowed("mikko", db => db.names.put("mikko", each("Mikko", "Mikko K")))
+  expect not is_allowed("mikko", db => db.names.put("mikko", "MIKKO"))
 }
 
 test "nobody writes a note in another's name" {
