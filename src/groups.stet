@@ -72,10 +72,16 @@ export mutation remove_ship(user: User, edit db: State, edit tx: Tx, id: Text, s
 
 // Its ships stay in the register, with their notes and refits.
 export mutation dissolve(edit db: State, edit tx: Tx, seen: Seen<Group>) {
+  claim if succeeds { db.ships.rows_with(it => it.group, seen.value.id).is_empty() }
+
   access.check_editor(tx, "change sister groups")
   group = get(db, seen.value.id)
   seen.check_unchanged(group)
-  for ship_id in group.ship_ids {
+  for done, ship_id in group.ship_ids {
+    invariant every other: Text {
+      if db.ships.row(other)?.group_id == group.id { group.ship_ids[done..].has(other) }
+    }
+
     _ = db.ships.update(ship_id, ship => { ship.group_id = none })
   }
 

@@ -69,7 +69,7 @@ pub data NoteIndexes { author: store.Index<(Text, Text)>, id: store.Index<Text> 
 pub NoteIndexes is store.Indexes<EntryKey, Private<Note>> {
   fn add_keys(edit self, key: EntryKey, note: Private<Note>) {
     @author.add((note.owner, key.1))
-    @id.add(key.1)
+    @id.add_unique(key.1)  // so that one note is never on two ships
   }
 }
 
@@ -132,6 +132,18 @@ pub State is saved_state.Stored {
       tx.keeps_rule("only an editor corrects or removes a ship", is_editor or leaves_ships)
     proved require kept_ships
 
+    // `was` is the row before the change, so she can't be taken out and removed in one go either.
+    keeps_sisters =
+      ships.all_changes(before.ships, (_, was, now) => now is not none or was?.group_id is none)
+    kept_sisters = tx.keeps_rule("a ship in a sister group isn't removed", keeps_sisters)
+    proved require kept_sisters
+
+    // A note's key has its ship, so a move would remove one row and add another.
+    stays_put = notes.all_changes(before.notes, (_, was, _) => was is not none)
+      or notes.all_changes(before.notes, (_, _, now) => now is not none)
+    kept_place = tx.keeps_rule("a note stays on its ship", stays_put)
+    proved require kept_place
+
     notes_are_past = notes.all_changes(before.notes, (_, _, now) => {
       stored = now else return true
       note = stored.read(private_rows.read_as(stored.owner)) else return false
@@ -176,6 +188,7 @@ pub State is saved_state.Stored {
       now is not none or ships.count_by(it => it.group, id) == 0
     })
 
-    checks.guard_rule("a group that has ships isn't removed", none_stranded)
+    kept_members = checks.keeps_rule("a group that has ships isn't removed", none_stranded)
+    proved require kept_members
   }
 }

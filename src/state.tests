@@ -95,6 +95,29 @@ test "an officer adds a ship, but only an editor corrects or removes one" {
   expect is_only_for_editors(db => db.ships.remove("auk"))
 }
 
+test "a ship in a sister group isn't removed" {
+  expect not is_allowed("editor", db => db.ships.remove("gull"))
+  expect not is_allowed("editor", db => {
+    db.ships.remove("gull")
+    db.groups.remove("class")
+  })
+}
+
+test "a note stays on its ship" {
+  expect not is_allowed("ann", db => {
+    db.notes.remove(("tern", "1"))
+    db.notes.put(("auk", each("1", "2")), note_by("ann"))
+  })
+
+  expect sample_state().notes.has_conflict(("auk", "1"), note_by("ann"))
+  expect not sample_state().notes.has_conflict(("auk", "2"), note_by("ann"))
+}
+
+test "no two ships have the same IMO number" {
+  expect sample_state().ships.has_conflict("new", ship("9074729"))
+  expect not sample_state().ships.has_conflict("tern", ship("9074729"))
+}
+
 test "no note or refit is dated in the future" {
   (day, is_past) = each(("2027-03-01", true), ("2027-03-02", false), ("9999-12-31", false))
   expect is_allowed("ann", db => db.notes.put(("tern", "1"), note_by("ann", day))) == is_past
