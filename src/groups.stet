@@ -1,10 +1,10 @@
 // Sister groups, which only an editor changes.
 import calls { Edit, Seen }
-import unicode
 import extra/text_order
 import server/backend { Tx, User }
 import ../share/entries { Design }
 import ./access
+import ./naming
 import ./state { State }
 
 pub data Group { key id: Text, design: Design, ship_ids: List<Text> }
@@ -33,16 +33,14 @@ export query list(_user: User, db: State) -> List<ListedGroup> {
 export mutation create(edit db: State, edit tx: Tx, design: Design) -> Text {
   access.check_editor(tx, "change sister groups")
   id = tx.new_id()
-  check_name_is_free(db, id, design.name)
-  db.groups.insert(id, state.Group { design })
+  save(edit db, id, design)
   id
 }
 
 export mutation correct(edit db: State, edit tx: Tx, id: Text, change: Edit<Design>) -> Design {
   access.check_editor(tx, "change sister groups")
   design = change.over(get(db, id).design)
-  check_name_is_free(db, id, design.name)
-  db.groups.put(id, state.Group { design })
+  save(edit db, id, design)
   design
 }
 
@@ -88,9 +86,9 @@ export mutation dissolve(edit db: State, edit tx: Tx, seen: Seen<Group>) {
   db.groups.remove(group.id)
 }
 
-fn check_name_is_free(db: State, id: Str, name: Str) {
-  (holder_id, _) = db.groups.find(it => it.name, unicode.name_key(name)) else return
-  if holder_id != id {
+fn save(edit db: State, id: Str, design: Design) {
+  db.groups.put(id, state.Group { design })
+  if db.groups.count_by(it => it.name, naming.key(design.name)) > 1 {
     fail calls.invalid("Another group has that name.", field: "name")
   }
 }

@@ -102,7 +102,8 @@ test "two groups can't have the same name" {
     editor = signed_in("editor")
     _ = sister_group(editor, "Bird class", [])
     (fish, _) = sister_group(editor, "Fish class", [])
-    (was, taken) = (Design { name: "Fish class" }, Design { name: " BIRD class" })
+    (was, taken) =
+      (Design { name: "Fish class" }, Design { name: each(" BIRD class", "Bird  class") })
     expect editor.send(Server.groups.create(taken)) fails e and e.message.contains("has that name")
     expect editor.send(Server.groups.correct(fish, Edit.of(was, taken))) fails e
       and e.message.contains("has that name")

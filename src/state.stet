@@ -1,6 +1,5 @@
 // What the server saves, and the rules that it follows. Rows are held in memory, and each change is
 // synced to a log on disk before the reply is sent.
-import unicode
 import server/members
 import server/private_rows { Private }
 import server/saved_state
@@ -55,12 +54,11 @@ pub ShipIndexes is store.Indexes<Text, Ship> {
   }
 }
 
+// As with people's names, a rule keeps these apart.
 pub data GroupIndexes { name: store.Index<Text> }
 
 pub GroupIndexes is store.Indexes<Text, Group> {
-  fn add_keys(edit self, _id: Text, group: Group) {
-    @name.add_unique(unicode.name_key(group.design.name))
-  }
+  fn add_keys(edit self, _id: Text, group: Group) { @name.add(naming.key(group.design.name)) }
 }
 
 // Both have notes in the order that they were written.
@@ -122,6 +120,14 @@ pub State is saved_state.Stored {
       and ships.all_changes(before.ships, (_, was, now) => was?.group_id == now?.group_id)
     kept_groups = tx.keeps_rule("only an editor changes sister groups", is_editor or leaves_groups)
     proved require kept_groups
+
+    groups_differ = groups.all_new_values(
+      before.groups,
+      group => group.design.name,
+      name => groups.count_by(it => it.name, naming.key(name)) <= 1,
+    )
+    kept_group_names = tx.keeps_rule("no group is given another's name", groups_differ)
+    proved require kept_group_names
 
     leaves_refits = refits.all_changes(before.refits, (_, _, _) => false)
     kept_refits = tx.keeps_rule("only an editor changes refits", is_editor or leaves_refits)

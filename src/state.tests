@@ -84,6 +84,12 @@ test "only an editor changes sister groups" {
   expect is_only_for_editors(db => db.ships.put("gull", ship("9000003")))
 }
 
+test "no group is given another's name" {
+  namesake = Group { design: Design { name: each("Gull class", "gull  class") } }
+  expect not is_allowed("editor", db => db.groups.put("new", namesake))
+  expect is_allowed("editor", db => db.groups.put("class", namesake))
+}
+
 test "only an editor changes refits" {
   expect is_only_for_editors(db => db.refits.put(("skua", each("1", "2")), refit_on("2026-07-01")))
   expect is_only_for_editors(db => db.refits.remove(("skua", "1")))
