@@ -26,16 +26,16 @@ pub data Briefing {
 
 export query of_ship(user: User, db: State, id: Text) -> Briefing {
   claim if succeeds {
-    every section in result.sections { does_not_mislead(db, id, section) }
+    every section in result.sections { does_not_mislead(db, user, id, section) }
   }
 
   ship = access.ship(db, user, id)
   (file, sisters) = (files.of_ship(db, user, id), files.of_sisters(db, user, id))
   sections = Topic.all.map(topic => borrowing.section(topic, file, sisters))
   prove every topic in Topic.all {
-    does_not_mislead(db, id, borrowing.section(topic, file, sisters))
+    does_not_mislead(db, user, id, borrowing.section(topic, file, sisters))
   } by {
-    section_does_not_mislead(db, topic, file, sisters)
+    section_does_not_mislead(db, user, topic, file, sisters)
   }
 
   Briefing {
@@ -57,12 +57,12 @@ fn Sister.new(file: ShipFile) -> Sister {
 // ## What must never be in a briefing
 // This goes by the saved rows themselves, so it also covers the code that reads them.
 
-spec fn does_not_mislead(db: State, ship_id: Str, section: Section) -> Bool {
+spec fn does_not_mislead(db: State, user: User, ship_id: Str, section: Section) -> Bool {
   (every note in section.own { note.ship_id == ship_id and not is_outdated(db, note) })
     and (every note in section.history { note.ship_id == ship_id })
     and (every note in section.borrowed { can_stand_in(db, note, ship_id) })
     and every note in section.own + section.history + section.borrowed {
-      note.observation.topic == section.topic and files.is_as_saved(db, note)
+      note.observation.topic == section.topic and files.is_as_saved(db, user, note)
     }
 }
 
@@ -88,11 +88,17 @@ spec fn is_never_refitted(db: State, ship_id: Str, topic: Topic) -> Bool {
   }
 }
 
-proof fn section_does_not_mislead(db: State, topic: Topic, ship: ShipFile, sisters: [ShipFile]) {
-  require files.is_faithful(db, ship)
+proof fn section_does_not_mislead(
+  db: State,
+  user: User,
+  topic: Topic,
+  ship: ShipFile,
+  sisters: [ShipFile],
+) {
+  require files.is_faithful(db, user, ship)
   require every sister in sisters {
-    files.are_sisters(db, ship.id, sister.id) and files.is_faithful(db, sister)
+    files.are_sisters(db, ship.id, sister.id) and files.is_faithful(db, user, sister)
   }
 
-  claim does_not_mislead(db, ship.id, borrowing.section(topic, ship, sisters))
+  claim does_not_mislead(db, user, ship.id, borrowing.section(topic, ship, sisters))
 }

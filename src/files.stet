@@ -7,7 +7,7 @@ import ./borrowing { Note, ShipFile }
 import ./state { EntryKey, State }
 
 pub fn of_ship(db: State, user: User, id: Str) -> ShipFile {
-  claim if succeeds { result.id == id and is_faithful(db, result) }
+  claim if succeeds { result.id == id and is_faithful(db, user, result) }
   claim if succeeds {
     every note_id: Text {
       if db.notes.row((id, note_id)) is not none {
@@ -26,7 +26,9 @@ pub fn of_ship(db: State, user: User, id: Str) -> ShipFile {
 // The files of the other ships in her group.
 pub fn of_sisters(db: State, user: User, id: Str) -> List<ShipFile> {
   claim if succeeds {
-    every sister in result { are_sisters(db, id, sister.id) and is_faithful(db, sister) }
+    every sister in result {
+      are_sisters(db, id, sister.id) and is_faithful(db, user, sister)
+    }
   }
 
   claim if succeeds {
@@ -58,17 +60,27 @@ fn note(db: State, user: User, ship_name: Str, key: EntryKey, stored: Private<st
 // ## The words that the claims use
 
 // The file has only her own notes, under her name, and misses none of her refits.
-pub spec fn is_faithful(db: State, file: ShipFile) -> Bool {
-  (every filed in file.notes { filed.ship_id == file.id and is_as_saved(db, filed) })
+pub spec fn is_faithful(db: State, user: User, file: ShipFile) -> Bool {
+  (every filed in file.notes { filed.ship_id == file.id and is_as_saved(db, user, filed) })
     and every id: Text {
       if db.refits.row((file.id, id)) is some(refit) { file.refits.has(refit.work) }
     }
 }
 
-pub spec fn is_as_saved(db: State, filed: Note) -> Bool {
-  db.ships.row(filed.ship_id)?.particulars.name == filed.ship_name
+// This builds the whole Note, so a field that's added without a default has to be accounted for.
+pub spec fn is_as_saved(db: State, reader: User, filed: Note) -> Bool {
+  db.ships.row(filed.ship_id) is some(ship)
     and db.notes.row((filed.ship_id, filed.id)) is some(stored)
-    and stored.read(private_rows.read_as(stored.owner))?.observation == filed.observation
+    and stored.read(private_rows.read_as(stored.owner)) is some(saved)
+    and filed == Note {
+      id: filed.id,
+      ship_id: filed.ship_id,
+      ship_name: ship.particulars.name,
+      author: db.names.row(stored.owner) else "",
+      is_mine: stored.owner == reader.id,
+      observation: saved.observation,
+      corrected: saved.corrected,
+    }
 }
 
 pub spec fn are_sisters(db: State, one_id: Str, other_id: Str) -> Bool {
