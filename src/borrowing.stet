@@ -58,9 +58,18 @@ pub fn section(topic: Topic, ship: ShipFile, sisters: [ShipFile]) -> Section {
     }
   }
 
+  // Nothing is said twice, which would pass for two officers' agreeing.
+  claim if has_no_repeats(ship.notes) {
+    has_no_repeats(result.own) and has_no_repeats(result.history)
+  }
+
+  claim if are_apart(sisters) { has_no_repeats(result.borrowed) }
+
   refitted = last_refit(ship, topic)
   own = notes_on(ship, topic).filter(note => not is_history(note.observation.observed, refitted))
   history = notes_on(ship, topic).filter(note => is_history(note.observation.observed, refitted))
+  prove if has_no_repeats(ship.notes) { has_no_repeats(own) }
+  prove if has_no_repeats(ship.notes) { has_no_repeats(history) }
   has_gap = own.is_empty() and refitted is none
   borrowed = if has_gap { lent_by(sisters, topic) } else { [] }
   Section {
@@ -85,6 +94,8 @@ pub fn last_refit(ship: ShipFile, topic: Topic) -> time.Date? {
 }
 
 fn notes_on(ship: ShipFile, topic: Topic) -> List<Note> {
+  claim if has_no_repeats(ship.notes) { has_no_repeats(result) }
+
   ship.notes.filter(note => note.observation.topic == topic)
 }
 
@@ -100,6 +111,8 @@ fn lent_by(sisters: [ShipFile], topic: Topic) -> List<Note> {
     }
   }
 
+  claim if are_apart(sisters) { has_no_repeats(result) }
+
   var lent = List<Note>()
   for sister in sisters {
     if last_refit(sister, topic) is none { lent.append(notes_on(sister, topic)) }
@@ -110,6 +123,9 @@ fn lent_by(sisters: [ShipFile], topic: Topic) -> List<Note> {
 
 // Cautions come first, and then the most recently observed.
 fn in_order(notes: [Note]) -> List<Note> {
+  claim is_permutation(result, notes)
+  claim has_no_repeats(result) == has_no_repeats(notes)
+
   notes.sorted_by(
     note => (not note.observation.is_caution, -note.observation.observed.day_number())
   )
@@ -117,13 +133,24 @@ fn in_order(notes: [Note]) -> List<Note> {
 
 // ## The words that the claims use
 
+pub spec fn has_no_repeats(notes: [Note]) -> Bool {
+  notes.all_distinct(note => (note.ship_id, note.id))
+}
+
+// Each file is of a different ship, and has only her notes, once each.
+pub spec fn are_apart(ships: [ShipFile]) -> Bool {
+  ships.all_distinct(ship => ship.id) and every ship in ships {
+    has_no_repeats(ship.notes) and every note in ship.notes { note.ship_id == ship.id }
+  }
+}
+
 spec fn is_about(note: Note, topic: Topic) -> Bool { note.observation.topic == topic }
 
-spec fn is_as_built(ship: ShipFile, topic: Topic) -> Bool {
+pub spec fn is_as_built(ship: ShipFile, topic: Topic) -> Bool {
   every work in ship.refits { not work.topics.has(topic) }
 }
 
-spec fn predates_a_refit(note: Note, ship: ShipFile) -> Bool {
+pub spec fn predates_a_refit(note: Note, ship: ShipFile) -> Bool {
   any work in ship.refits {
     work.topics.has(note.observation.topic) and note.observation.observed <= work.finished
   }

@@ -8,6 +8,7 @@ import ./files
 import ./groups { Group }
 import ./refits { Refit }
 import ./ships { Ship }
+import ./standing
 import ./state { State }
 
 // `refitted` has the topics that she neither lends nor borrows.
@@ -25,6 +26,16 @@ pub data Briefing {
 }
 
 export query of_ship(user: User, db: State, id: Text) -> Briefing {
+  // That her group exists is one of State's invariants.
+  claim succeeds
+    == (db.ships.row(id) is some(saved)
+      and (saved.group_id is not some(group_id) or db.groups.row(group_id) is not none))
+
+  claim if succeeds {
+    result.sections.map(section => section.topic) == Topic.all
+      and every section in result.sections { standing.is_exact(db, user, id, section) }
+  }
+
   claim if succeeds {
     every section in result.sections { does_not_mislead(db, user, id, section) }
   }
@@ -33,8 +44,10 @@ export query of_ship(user: User, db: State, id: Text) -> Briefing {
   (file, sisters) = (files.of_ship(db, user, id), files.of_sisters(db, user, id))
   sections = Topic.all.map(topic => borrowing.section(topic, file, sisters))
   prove every topic in Topic.all {
-    does_not_mislead(db, user, id, borrowing.section(topic, file, sisters))
+    standing.is_exact(db, user, id, borrowing.section(topic, file, sisters))
+      and does_not_mislead(db, user, id, borrowing.section(topic, file, sisters))
   } by {
+    section_is_exact(db, user, topic, file, sisters)
     section_does_not_mislead(db, user, topic, file, sisters)
   }
 
@@ -101,4 +114,33 @@ proof fn section_does_not_mislead(
   }
 
   claim does_not_mislead(db, user, ship.id, borrowing.section(topic, ship, sisters))
+}
+
+proof fn section_is_exact(
+  db: State,
+  user: User,
+  topic: Topic,
+  ship: ShipFile,
+  sisters: [ShipFile],
+) {
+  require files.is_faithful(db, user, ship) and files.are_her_sisters(db, user, ship.id, sisters)
+  claim standing.is_exact(db, user, ship.id, borrowing.section(topic, ship, sisters))
+
+  section = borrowing.section(topic, ship, sisters)
+  prove every note in ship.notes {
+    standing.observation(db, (ship.id, note.id)) == note.observation
+      and borrowing.predates_a_refit(note, ship)
+        == standing.is_outdated(db, ship.id, note.observation)
+  }
+
+  prove borrowing.is_as_built(ship, topic) == standing.is_never_refitted(db, ship.id, topic)
+  prove every sister in sisters {
+    borrowing.is_as_built(sister, topic) == standing.is_never_refitted(db, sister.id, topic)
+  }
+
+  prove standing.are_exactly(db, user, ship.id, topic, :own, section.own)
+  prove standing.are_exactly(db, user, ship.id, topic, :history, section.history)
+  prove section.own.is_empty() == standing.has_gap(db, ship.id, topic)
+  prove borrowing.are_apart(sisters)
+  prove standing.are_exactly(db, user, ship.id, topic, :borrowed, section.borrowed)
 }

@@ -1,43 +1,36 @@
 // Reads from the store what borrowing.stet decides on.
 import server/backend { User }
 import server/private_rows { Private }
+import ../share/entries { Work }
 import ./access
 import ./account
 import ./borrowing { Note, ShipFile }
 import ./state { EntryKey, State }
 
 pub fn of_ship(db: State, user: User, id: Str) -> ShipFile {
+  claim succeeds == (db.ships.row(id) is not none)
   claim if succeeds { result.id == id and is_faithful(db, user, result) }
-  claim if succeeds {
-    every note_id: Text {
-      if db.notes.row((id, note_id)) is not none {
-        any filed in result.notes { filed.id == note_id }
-      }
-    }
-  }
 
   name = access.ship(db, user, id).particulars.name
-  notes =
-    db.notes.all().under(id).to_list().map(((key, stored)) => note(db, user, name, key, stored))
-  refits = db.refits.all().under(id).values().map(refit => refit.work)
-  ShipFile { id, name, notes, refits }
+  ShipFile { id, name, notes: notes_of(db, user, id, name), refits: refits_of(db, id) }
+}
+
+fn notes_of(db: State, user: User, id: Str, name: Str) -> List<Note> {
+  claim if db.ships.row(id)?.particulars.name == name { are_her_notes(db, user, id, result) }
+
+  db.notes.all().under(id).to_list().map(((key, stored)) => note(db, user, name, key, stored))
+}
+
+fn refits_of(db: State, id: Str) -> List<Work> {
+  claim are_her_refits(db, id, result)
+
+  db.refits.all().under(id).to_list().map(((_, refit)) => refit.work)
 }
 
 // The files of the other ships in her group.
 pub fn of_sisters(db: State, user: User, id: Str) -> List<ShipFile> {
-  claim if succeeds {
-    every sister in result {
-      are_sisters(db, id, sister.id) and is_faithful(db, user, sister)
-    }
-  }
-
-  claim if succeeds {
-    every other: Text {
-      if are_sisters(db, id, other) {
-        any sister in result { sister.id == other }
-      }
-    }
-  }
+  claim succeeds == (db.ships.row(id) is not none)
+  claim if succeeds { are_her_sisters(db, user, id, result) }
 
   group_id = access.ship(db, user, id).group_id else return []
   members = db.ships.all_with_key(it => it.group, group_id).keys()
@@ -59,11 +52,46 @@ fn note(db: State, user: User, ship_name: Str, key: EntryKey, stored: Private<st
 
 // ## The words that the claims use
 
-// The file has only her own notes, under her name, and misses none of her refits.
+// The file has her name, each of her notes once, each of her refits, and nothing else.
 pub spec fn is_faithful(db: State, user: User, file: ShipFile) -> Bool {
-  (every filed in file.notes { filed.ship_id == file.id and is_as_saved(db, user, filed) })
+  db.ships.row(file.id)?.particulars.name == file.name
+    and are_her_notes(db, user, file.id, file.notes)
+    and are_her_refits(db, file.id, file.refits)
+}
+
+pub spec fn are_her_notes(db: State, user: User, ship_id: Str, notes: [Note]) -> Bool {
+  borrowing.has_no_repeats(notes)
+    and (every filed in notes { filed.ship_id == ship_id and is_as_saved(db, user, filed) })
     and every id: Text {
-      if db.refits.row((file.id, id)) is some(refit) { file.refits.has(refit.work) }
+      if db.notes.row((ship_id, id)) is not none {
+        any filed in notes { filed.id == id }
+      }
+    }
+}
+
+pub spec fn are_her_refits(db: State, ship_id: Str, refits: [Work]) -> Bool {
+  (every work in refits {
+    any key: EntryKey {
+      key.0 == ship_id and db.refits.row(key) is some(refit) and identical(refit.work, work)
+    }
+  })
+    and every id: Text {
+      if db.refits.row((ship_id, id)) is some(refit) {
+        any work in refits { identical(refit.work, work) }
+      }
+    }
+}
+
+// There's one faithful file for each of her sisters, and no other.
+pub spec fn are_her_sisters(db: State, user: User, id: Str, sisters: [ShipFile]) -> Bool {
+  sisters.all_distinct(sister => sister.id)
+    and (every sister in sisters {
+      are_sisters(db, id, sister.id) and is_faithful(db, user, sister)
+    })
+    and every other: Text {
+      if are_sisters(db, id, other) {
+        any sister in sisters { sister.id == other }
+      }
     }
 }
 

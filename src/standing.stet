@@ -1,0 +1,89 @@
+// The rules of a briefing, in terms of the saved rows. Claims use these, and nothing here runs. It
+// shares no helper with borrowing.stet, so that one slip can't change both.
+import server/backend { User }
+import server/private_rows
+import ../share/entries { Observation }
+import ../share/topics { Topic }
+import ./borrowing { Note, Section }
+import ./files
+import ./state { EntryKey, State }
+
+pub type Standing = own | history | borrowed | left_out
+
+// Where the note with this key belongs in this ship's briefing.
+pub spec fn of_note(db: State, key: EntryKey, ship_id: Str) -> Standing {
+  seen = observation(db, key) else return :left_out
+  if key.0 == ship_id {
+    return if is_outdated(db, ship_id, seen) { :history } else { :own }
+  }
+
+  if has_gap(db, ship_id, seen.topic) and can_lend(db, key.0, ship_id, seen.topic) {
+    :borrowed
+  } else {
+    :left_out
+  }
+}
+
+// The section has each note that belongs in it, once, in the right list, and no other.
+pub spec fn is_exact(db: State, reader: User, ship_id: Str, section: Section) -> Bool {
+  are_exactly(db, reader, ship_id, section.topic, :own, section.own)
+    and are_exactly(db, reader, ship_id, section.topic, :history, section.history)
+    and are_exactly(db, reader, ship_id, section.topic, :borrowed, section.borrowed)
+}
+
+pub spec fn are_exactly(
+  db: State,
+  reader: User,
+  ship_id: Str,
+  topic: Topic,
+  standing: Standing,
+  notes: [Note],
+) -> Bool {
+  borrowing.has_no_repeats(notes)
+    and (every note in notes {
+      files.is_as_saved(db, reader, note)
+        and note.observation.topic == topic
+        and of_note(db, (note.ship_id, note.id), ship_id) == standing
+    })
+    and every key: EntryKey {
+      if observation(db, key)?.topic == topic and of_note(db, key, ship_id) == standing {
+        any note in notes { (note.ship_id, note.id) == key }
+      }
+    }
+}
+
+pub spec fn observation(db: State, key: EntryKey) -> Observation? {
+  stored = try db.notes.row(key)
+  stored.read(private_rows.read_as(stored.owner))?.observation
+}
+
+// The ship has had a refit of its topic that ended that day or later.
+pub spec fn is_outdated(db: State, ship_id: Str, seen: Observation) -> Bool {
+  any refit_id: Text {
+    db.refits.row((ship_id, refit_id)) is some(refit)
+      and refit.work.topics.has(seen.topic)
+      and refit.work.finished >= seen.observed
+  }
+}
+
+// Whatever she has on the topic is history.
+pub spec fn has_gap(db: State, ship_id: Str, topic: Topic) -> Bool {
+  every note_id: Text {
+    if observation(db, (ship_id, note_id)) is some(seen) and seen.topic == topic {
+      is_outdated(db, ship_id, seen)
+    }
+  }
+}
+
+// They're sisters, and neither has ever had a refit of the topic.
+pub spec fn can_lend(db: State, lender_id: Str, borrower_id: Str, topic: Topic) -> Bool {
+  files.are_sisters(db, borrower_id, lender_id)
+    and is_never_refitted(db, borrower_id, topic)
+    and is_never_refitted(db, lender_id, topic)
+}
+
+pub spec fn is_never_refitted(db: State, ship_id: Str, topic: Topic) -> Bool {
+  every refit_id: Text {
+    if db.refits.row((ship_id, refit_id)) is some(refit) { not refit.work.topics.has(topic) }
+  }
+}
