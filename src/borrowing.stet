@@ -65,6 +65,9 @@ pub fn section(topic: Topic, ship: ShipFile, sisters: [ShipFile]) -> Section {
 
   claim if are_apart(sisters) { has_no_repeats(result.borrowed) }
 
+  claim is_in_order(result.own) and is_in_order(result.borrowed) and is_in_order(result.history)
+  claim result.refitted == last_refit(ship, topic)
+
   refitted = last_refit(ship, topic)
   own = notes_on(ship, topic).filter(note => not is_history(note.observation.observed, refitted))
   history = notes_on(ship, topic).filter(note => is_history(note.observation.observed, refitted))
@@ -123,7 +126,7 @@ fn lent_by(sisters: [ShipFile], topic: Topic) -> List<Note> {
 
 // Cautions come first, and then the most recently observed.
 fn in_order(notes: [Note]) -> List<Note> {
-  claim is_permutation(result, notes)
+  claim is_permutation(result, notes) and is_in_order(result)
   claim has_no_repeats(result) == has_no_repeats(notes)
 
   notes.sorted_by(
@@ -141,6 +144,18 @@ pub spec fn has_no_repeats(notes: [Note]) -> Bool {
 pub spec fn are_apart(ships: [ShipFile]) -> Bool {
   ships.all_distinct(ship => ship.id) and every ship in ships {
     has_no_repeats(ship.notes) and every note in ship.notes { note.ship_id == ship.id }
+  }
+}
+
+// No caution is below a plain note, and otherwise no note is below an older one.
+pub spec fn is_in_order(notes: [Note]) -> Bool {
+  every at in 1..notes.size {
+    (above, below) = (notes[at - 1].observation, notes[at].observation)
+    if above.is_caution == below.is_caution {
+      above.observed >= below.observed
+    } else {
+      above.is_caution
+    }
   }
 }
 

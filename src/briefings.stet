@@ -40,6 +40,11 @@ export query of_ship(user: User, db: State, id: Text) -> Briefing {
     every section in result.sections { does_not_mislead(db, user, id, section) }
   }
 
+  claim if succeeds { result.coverage == result.sections.map(coverage.of_section) }
+
+  // The page explains each gap by these.
+  claim if succeeds { lists_her_sisters(db, id, result.sisters) }
+
   ship = access.ship(db, user, id)
   (file, sisters) = (files.of_ship(db, user, id), files.of_sisters(db, user, id))
   sections = Topic.all.map(topic => borrowing.section(topic, file, sisters))
@@ -49,6 +54,12 @@ export query of_ship(user: User, db: State, id: Text) -> Briefing {
   } by {
     section_is_exact(db, user, topic, file, sisters)
     section_does_not_mislead(db, user, topic, file, sisters)
+  }
+
+  prove every sister in sisters {
+    every topic: Topic {
+      borrowing.is_as_built(sister, topic) == standing.is_never_refitted(db, sister.id, topic)
+    }
   }
 
   Briefing {
@@ -63,8 +74,28 @@ export query of_ship(user: User, db: State, id: Text) -> Briefing {
 }
 
 fn Sister.new(file: ShipFile) -> Sister {
+  claim result.id == file.id and result.name == file.name
+  claim every topic: Topic {
+    result.refitted.has(topic) != borrowing.is_as_built(file, topic)
+  }
+
   refitted = Topic.all.filter(topic => borrowing.last_refit(file, topic) is not none)
   Sister { id: file.id, name: file.name, refitted }
+}
+
+spec fn lists_her_sisters(db: State, ship_id: Str, sisters: [Sister]) -> Bool {
+  (every sister in sisters {
+    files.are_sisters(db, ship_id, sister.id)
+      and db.ships.row(sister.id)?.particulars.name == sister.name
+      and every topic: Topic {
+        sister.refitted.has(topic) != standing.is_never_refitted(db, sister.id, topic)
+      }
+  })
+    and every other: Text {
+      if files.are_sisters(db, ship_id, other) {
+        any sister in sisters { sister.id == other }
+      }
+    }
 }
 
 // ## What must never be in a briefing

@@ -9,6 +9,17 @@ pub type Source = own | borrowed | refitted | nothing
 pub data Coverage { key topic: Topic, source: Source, notes: Int, cautions: Int }
 
 pub fn of_section(section: Section) -> Coverage {
+  claim result.topic == section.topic
+  claim (result.source is :own) == (section.own.size > 0)
+  claim (result.source is :borrowed) == (section.own.size == 0 and section.borrowed.size > 0)
+  claim (result.source is :refitted) == (result.notes == 0 and section.refitted is not none)
+
+  // A briefing's section never has both, and no caution in it goes uncounted.
+  claim if section.own.is_empty() or section.borrowed.is_empty() {
+    result.notes == section.own.size + section.borrowed.size
+      and result.cautions == (section.own + section.borrowed).count(it => it.observation.is_caution)
+  }
+
   in_use = if section.own.is_empty() { section.borrowed } else { section.own }
   Coverage {
     topic: section.topic,

@@ -1,5 +1,6 @@
 // The rules of a briefing, in terms of the saved rows. Claims use these, and nothing here runs. It
 // shares no helper with borrowing.stet, so that one slip can't change both.
+import time
 import server/backend { User }
 import server/private_rows
 import ../share/entries { Observation }
@@ -24,11 +25,13 @@ pub spec fn of_note(db: State, key: EntryKey, ship_id: Str) -> Standing {
   }
 }
 
-// The section has each note that belongs in it, once, in the right list, and no other.
+// The section has each note that belongs in it, once, in the right list and in order, and no
+// other. It also has the day of her last refit.
 pub spec fn is_exact(db: State, reader: User, ship_id: Str, section: Section) -> Bool {
   are_exactly(db, reader, ship_id, section.topic, :own, section.own)
     and are_exactly(db, reader, ship_id, section.topic, :history, section.history)
     and are_exactly(db, reader, ship_id, section.topic, :borrowed, section.borrowed)
+    and is_last_refit(db, ship_id, section.topic, section.refitted)
 }
 
 pub spec fn are_exactly(
@@ -40,6 +43,7 @@ pub spec fn are_exactly(
   notes: [Note],
 ) -> Bool {
   borrowing.has_no_repeats(notes)
+    and borrowing.is_in_order(notes)
     and (every note in notes {
       files.is_as_saved(db, reader, note)
         and note.observation.topic == topic
@@ -86,4 +90,19 @@ pub spec fn is_never_refitted(db: State, ship_id: Str, topic: Topic) -> Bool {
   every refit_id: Text {
     if db.refits.row((ship_id, refit_id)) is some(refit) { not refit.work.topics.has(topic) }
   }
+}
+
+spec fn is_last_refit(db: State, ship_id: Str, topic: Topic, last_day: time.Date?) -> Bool {
+  day = last_day else return is_never_refitted(db, ship_id, topic)
+  (any key: EntryKey {
+    key.0 == ship_id
+      and db.refits.row(key) is some(refit)
+      and refit.work.topics.has(topic)
+      and refit.work.finished == day
+  })
+    and every refit_id: Text {
+      if db.refits.row((ship_id, refit_id)) is some(refit) and refit.work.topics.has(topic) {
+        refit.work.finished <= day
+      }
+    }
 }
