@@ -158,13 +158,7 @@ proof fn section_is_exact(
   claim standing.is_exact(db, user, ship.id, borrowing.section(topic, ship, sisters))
 
   section = borrowing.section(topic, ship, sisters)
-  prove every note in ship.notes {
-    standing.observation(db, (ship.id, note.id)) == note.observation
-      and borrowing.predates_a_refit(note, ship)
-        == standing.is_outdated(db, ship.id, note.observation)
-  }
-
-  prove borrowing.is_as_built(ship, topic) == standing.is_never_refitted(db, ship.id, topic)
+  standing.file_agrees(db, user, ship, topic)
   prove every sister in sisters {
     borrowing.is_as_built(sister, topic) == standing.is_never_refitted(db, sister.id, topic)
   }

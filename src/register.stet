@@ -8,6 +8,7 @@ import server/backend { User }
 import ../share/particulars { Particulars }
 import ../share/topics { Topic }
 import ./borrowing
+import ./briefings
 import ./coverage { Coverage }
 import ./files
 import ./state { State }
@@ -20,6 +21,10 @@ pub data Overview { ship: Listing, coverage: List<Coverage> }
 pub Overview is fields.Fields
 
 export query search(user: User, db: State, query: Query) -> ServerPage<Overview> {
+  claim if succeeds {
+    every row in result.rows { agrees_with_her_briefing(db, user, row) }
+  }
+
   var found = matching(db, query.search_words())
   order = query.order("name")
   match order.field {
@@ -35,10 +40,20 @@ export query search(user: User, db: State, query: Query) -> ServerPage<Overview>
 }
 
 export query of_group(user: User, db: State, id: Text) -> List<Overview> {
+  claim if succeeds {
+    every row in result { agrees_with_her_briefing(db, user, row) }
+  }
+
+  claim succeeds and every ship_id: Text {
+    (db.ships.row(ship_id)?.group_id == id) == any row in result { row.ship.id == ship_id }
+  }
+
   members = db.ships.all_with_key(it => it.group, id).to_list()
-  var all = members.map(((ship_id, ship)) => overview(db, user, listing(db, ship_id, ship)))
-  text_order.sort_by(edit all, row => row.ship.particulars.name)
-  all
+  var listed = members.map(((ship_id, ship)) => listing(db, ship_id, ship))
+  prove every ship in listed { db.ships.row(ship.id)?.group_id == id }
+  text_order.sort_by(edit listed, ship => ship.particulars.name)
+  prove every ship in listed { db.ships.row(ship.id)?.group_id == id }
+  listed.map(ship => overview(db, user, ship))
 }
 
 // The first few ships that match and could join a group.
@@ -68,7 +83,15 @@ fn listing(db: State, id: Str, ship: state.Ship) -> Listing {
 }
 
 fn overview(db: State, user: User, ship: Listing) -> Overview {
+  claim succeeds == (db.ships.row(ship.id) is not none)
+  claim if succeeds { result.ship == ship }
+  claim if succeeds { agrees_with_her_briefing(db, user, result) }
+
   (file, sisters) = (files.of_ship(db, user, ship.id), files.of_sisters(db, user, ship.id))
   sections = Topic.all.map(topic => borrowing.section(topic, file, sisters))
   Overview { ship, coverage: sections.map(coverage.of_section) }
+}
+
+spec fn agrees_with_her_briefing(db: State, user: User, row: Overview) -> Bool {
+  if briefings.of_ship(user, db, row.ship.id) returns briefing { row.coverage == briefing.coverage }
 }

@@ -5,7 +5,7 @@ import server/backend { User }
 import server/private_rows
 import ../share/entries { Observation }
 import ../share/topics { Topic }
-import ./borrowing { Note, Section }
+import ./borrowing { Note, Section, ShipFile }
 import ./files
 import ./state { EntryKey, State }
 
@@ -105,4 +105,14 @@ spec fn is_last_refit(db: State, ship_id: Str, topic: Topic, last_day: time.Date
         refit.work.finished <= day
       }
     }
+}
+
+// What borrowing.stet's claims say of a faithful file is true of the saved rows.
+pub proof fn file_agrees(db: State, reader: User, file: ShipFile, topic: Topic) {
+  require files.is_faithful(db, reader, file)
+  claim borrowing.is_as_built(file, topic) == is_never_refitted(db, file.id, topic)
+  claim every note in file.notes {
+    observation(db, (file.id, note.id)) == note.observation
+      and borrowing.predates_a_refit(note, file) == is_outdated(db, file.id, note.observation)
+  }
 }
