@@ -25,7 +25,7 @@
 - A note observed before a refit of its topic is shown only as history, and only on its own ship.
 - Where she has no notes of her own on a topic, she borrows those of her sisters, and of no other ship.
 - A topic refitted on either ship is never borrowed between them, even for a note made after the refit, and even if both had the same refit.
-- Every borrowed note is labeled with the sister that it was observed on.
+- Every borrowed note is labeled with the sister that it was observed on, and history is labeled as history, on paper too.
 
 **The records**
 - A ship is in at most one sister group, and no two ships have the same IMO number.
@@ -38,6 +38,7 @@
 - A note's standing follows the day that it was observed, and not the day that it was written or corrected.
 - Removing or correcting a refit can bring notes back from history, and lets borrowing start again.
 - Within a topic, cautions come first, and then the most recently observed.
+- A printed briefing is dark on white, even in night colors. It has the history that was unfolded, and says how many notes the rest has.
 - An IMO number has seven digits, and its check digit has to be right.
 - Dates before 1950 are refused, to catch a mistyped year.
 - Two sister groups can't have the same name. A ship has to leave her group before she joins another.

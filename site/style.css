@@ -3,7 +3,11 @@
 @palette { color: #145da0 }
 
 :root { --font-size: 15px; --sea: #0b2540 }
-:root[data-lights=night]:not(:has(.lights-usual)), :root:has(.lights-night) { color-scheme: dark }
+
+/* Night colors are pale, so they'd hardly show on paper. */
+@media screen {
+  :root[data-lights=night]:not(:has(.lights-usual)), :root:has(.lights-night) { color-scheme: dark }
+}
 
 /* ## The frame, and signing in */
 
@@ -145,6 +149,7 @@ td small { display: block; color: var(--muted-foreground) }
 .add-sister input { width: 100% }
 
 @media print {
+  :root { color-scheme: light }
   .topic button, .panel button, main > header button, .masthead { display: none }
   .tiles { grid-template-columns: repeat(3, 1fr) }
   .topic > header { break-after: avoid }

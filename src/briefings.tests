@@ -122,3 +122,40 @@ test "a tile leads to its topic" with test_tabs {
     expect tab.texts(css("#topic-steering h2")) == ["Steering"]
   })
 }
+
+// ## On paper
+// test/printed_briefing.py checks the ink.
+
+test "a printed briefing labels each borrowed note, and each note of the history that's unfolded"
+    with test_tabs {
+  play(() => {
+    fleet = sample_fleet()
+    tab = fleet.aino.open_tab("/ships/{fleet.tern}")
+    tab.click(css("#topic-engine summary"))
+    tab.resize(720, 1000)  // about a sheet of A4
+    tab.set_printing(true)
+    expect tab.texts(css("button")).is_empty()
+
+    label = "Borrowed from her sister Bothnia Skua, and not observed on this ship"
+    expect tab.texts(css(".note:not(.own) > p")) == [
+      label,
+      "Caution: In ballast, the bulb rides up on our stern fender.",
+      label,
+      "Sits well in the notch when loaded, up to 8 knots.",
+      "History only, from before a refit",
+      "Caution: Takes 70 seconds from full ahead to astern.",
+    ]
+    expect tab.texts(css(".note-label a")) == ["Bothnia Skua", "Bothnia Skua"]
+    expect tab.texts(css(".history summary"))
+      == List.filled(2, Text("History: 1 note from before the refit"))
+    expect tab.texts(css(".own .note-text")).size == 3 and tab.texts(css(".gap")).size == 4
+
+    // No label is squeezed out of sight, or runs off the sheet.
+    for box in tab.bounding_boxes(css(".note-label")) {
+      expect box.height >= 15.0
+        and box.width >= 300.0
+        and box.x >= 0.0
+        and box.x + box.width <= 720.0
+    }
+  })
+}

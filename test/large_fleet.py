@@ -1,35 +1,17 @@
 #!/usr/bin/env python3
 """Fills the built server with many winters' notes, and checks every ship's coverage against a
 plain model of the rules. It also prints how long each screen's query takes."""
-import http.client
-import json
-import os
 import random
-import subprocess
 import time
 from collections import defaultdict
 from concurrent.futures import ThreadPoolExecutor
 
+from built_server import call, signed_in_server
+
 SHIPS, NOTES, REFITS = 1500, 10_000, 600
 GROUP_SIZES = [100] + [8] * 120
 TOPICS = ["towing", "engine", "deck", "steering", "ice", "bridge"]
-PORT = int(os.environ["PORT"])
-LOGIN = {"email": "editor@example.com", "password": "a-long-password"}
-headers = {"content-type": "application/json"}
 rng = random.Random(1)
-
-
-def call(name, **arguments):
-    connection = http.client.HTTPConnection("127.0.0.1", PORT, timeout=30)
-    connection.request("POST", f"/_calls/{name}", json.dumps(arguments), headers)
-    reply = connection.getresponse()
-    body = reply.read()
-    connection.close()
-    assert reply.status in (200, 204), (name, reply.status, body)
-    if name == "account/sign_in":
-        cookies = reply.headers.get_all("set-cookie")
-        headers["cookie"] = "; ".join(cookie.split(";")[0] for cookie in cookies)
-    return json.loads(body or "null")
 
 
 def call_each(name, arguments):
@@ -98,7 +80,6 @@ def timed(name, **arguments):
 
 
 def check():
-    call("account/sign_in", **LOGIN)
     sisters, largest_group = add_ships()
     noted, refitted = add_records(list(sisters))
     rows = []
@@ -116,13 +97,5 @@ def check():
     timed("groups/list")
 
 
-settings = {"ADMIN_EMAIL": LOGIN["email"], "ADMIN_PASSWORD": LOGIN["password"]}
-with open("server.log", "w") as log:
-    server = subprocess.Popen(
-        [os.environ["PROGRAM"]], env=os.environ | settings, stdout=subprocess.PIPE, stderr=log)
-try:
-    assert server.stdout.readline().startswith(b"ready")
+with signed_in_server():
     check()
-finally:
-    server.terminate()
-    server.wait()

@@ -1,0 +1,164 @@
+#!/usr/bin/env python3
+"""Opens a briefing in Chromium with its print styles, and checks that each note's label would be
+dark enough on white paper, and is kept on one sheet with its note. The page's tests check the
+labels' words, but can't see colors."""
+import json
+import os
+import shutil
+import subprocess
+import sys
+import time
+from contextlib import contextmanager
+
+from built_server import PORT, call, headers, signed_in_server
+
+CHROMIUM = (os.environ.get("CHROME_PATH") or os.environ.get("CHROME")
+            or shutil.which("chromium") or shutil.which("google-chrome"))
+
+# A printer leaves out backgrounds, so this paints each color on white to find what it puts down.
+READ_NOTES = """[...document.querySelectorAll('.note')].map(note => {
+  const paper = document.createElement('canvas').getContext('2d');
+  const ink = element => {
+    paper.globalAlpha = 1;
+    paper.fillStyle = 'white';
+    paper.fillRect(0, 0, 1, 1);
+    for (let at = element; at; at = at.parentElement) paper.globalAlpha *= getComputedStyle(at).opacity;
+    paper.fillStyle = getComputedStyle(element).color;
+    if (element.checkVisibility({visibilityProperty: true})) paper.fillRect(0, 0, 1, 1);
+    return [...paper.getImageData(0, 0, 1, 1).data].slice(0, 3);
+  };
+  return {
+    label: note.querySelector('.note-label').textContent,
+    inks: [...note.querySelectorAll('.note-label, .note-label :is(span, a), .note-text')].map(ink),
+    break_inside: getComputedStyle(note).breakInside,
+  };
+})"""
+
+
+class Tab:
+    """A tab of Chromium's, driven by its DevTools protocol."""
+
+    def __init__(self, browser):
+        self.browser, self.last_id, self.unread, self.session = browser, 0, b"", {}
+        target = self.send("Target.createTarget", url="about:blank")
+        self.session = self.send("Target.attachToTarget", flatten=True, **target)
+
+    def send(self, method, **params):
+        self.last_id += 1
+        message = {"id": self.last_id, "method": method, "params": params} | self.session
+        self.browser.stdin.write(json.dumps(message).encode() + b"\0")
+        while True:
+            while b"\0" not in self.unread:
+                more = self.browser.stdout.read(65536)
+                assert more, "Chromium has stopped"
+                self.unread += more
+            text, self.unread = self.unread.split(b"\0", 1)
+            reply = json.loads(text)
+            if reply.get("id") == self.last_id:
+                assert "error" not in reply, reply
+                return reply["result"]
+
+    def evaluate(self, script):
+        reply = self.send("Runtime.evaluate", expression=script, returnByValue=True)
+        assert "exceptionDetails" not in reply, reply
+        return reply["result"].get("value")
+
+    def wait_for(self, selector):
+        deadline = time.monotonic() + 60
+        while not self.evaluate(f"document.querySelector({json.dumps(selector)}) !== null"):
+            assert time.monotonic() < deadline, f"the page never showed {selector}"
+            time.sleep(0.05)
+
+    def click(self, selector):
+        self.wait_for(selector)
+        self.evaluate(f"document.querySelector({json.dumps(selector)}).click()")
+
+    def set_media(self, media, scheme):
+        features = [{"name": "prefers-color-scheme", "value": scheme}]
+        self.send("Emulation.setEmulatedMedia", media=media, features=features)
+        self.evaluate("document.getAnimations().forEach(change => change.finish())")
+
+
+@contextmanager
+def open_tab():
+    # Chromium talks on descriptors 3 and 4. Its sandbox won't start as root, and it loads only our page.
+    command = ["sh", "-c", 'exec "$@" 3<&0 4>&1 >chromium.log 2>&1', "sh", CHROMIUM, "--headless",
+               "--no-sandbox", "--remote-debugging-pipe", f"--user-data-dir={os.getcwd()}/profile"]
+    browser = subprocess.Popen(command, stdin=subprocess.PIPE, stdout=subprocess.PIPE, bufsize=0)
+    try:
+        yield Tab(browser)
+    finally:
+        browser.stdin.close()  # which tells it to quit
+        try:
+            browser.wait(20)
+        finally:
+            browser.kill()
+
+
+def add_ship():
+    """Returns the id of a ship that has one borrowed note, and one that's history."""
+    tern = call("ships/add", particulars={"name": "Tern", "imo": "9074729"})
+    skua = call("ships/add", particulars={"name": "Skua", "imo": "9176187"})
+    group = call("groups/create", design={"name": "Bird class"})
+    for ship, topic in [(skua, "towing"), (tern, "engine")]:
+        call("groups/add_ship", id=group, ship_id=ship)
+        call("notes/write", ship_id=ship,
+             observation={"topic": topic, "observed": "2020-02-01", "text": "Take care."})
+    call("refits/record", ship_id=tern,
+         work={"finished": "2021-06-01", "topics": ["engine"], "summary": "New engine"})
+    return tern
+
+
+def contrast_on_white(ink):
+    """This is WCAG's ratio, which has to be 4.5 or more for text."""
+    shares = [part / 255 for part in ink]
+    red, green, blue = [s / 12.92 if s <= 0.04045 else ((s + 0.055) / 1.055) ** 2.4 for s in shares]
+    return 1.05 / (0.2126 * red + 0.7152 * green + 0.0722 * blue + 0.05)
+
+
+def check_printout(tab, case, scheme="light"):
+    tab.evaluate("document.querySelector('.history').open = true")
+    tab.set_media("print", scheme)
+    notes = tab.evaluate(READ_NOTES)
+    assert [note["label"] for note in notes] == [
+        "Borrowed from her sister Skua, and not observed on this ship",
+        "History only, from before a refit",
+    ], (case, notes)
+    for note in notes:
+        assert all(contrast_on_white(ink) >= 4.5 for ink in note["inks"]), (case, note)
+        assert note["break_inside"] == "avoid", (case, note)
+    tab.set_media("screen", scheme)
+
+
+def check_is_dark(tab):
+    assert tab.evaluate("getComputedStyle(document.documentElement).colorScheme") == "dark"
+
+
+def check(tab):
+    site = f"http://127.0.0.1:{PORT}"
+    for cookie in headers["cookie"].split("; "):
+        name, value = cookie.split("=", 1)
+        tab.send("Network.setCookie", url=site, name=name, value=value, secure=name.startswith("__"))
+    briefing = f"{site}/ships/{add_ship()}"
+    tab.send("Page.navigate", url=briefing)
+    tab.wait_for(".history")
+    check_printout(tab, "by day")
+    check_printout(tab, "on a device that's set to dark", scheme="dark")
+
+    tab.click("[aria-label='Night colors']")
+    tab.wait_for(".lights-night")
+    check_printout(tab, "in night colors")
+    check_is_dark(tab)
+
+    tab.send("Page.navigate", url=briefing)
+    tab.wait_for(".lights-unchanged .history")
+    check_printout(tab, "in night colors that were chosen earlier")
+    check_is_dark(tab)
+
+
+if not CHROMIUM:
+    with open(os.environ["SKIP_FILE"], "w") as reason:
+        reason.write("Chromium isn't on the PATH, or in CHROME_PATH")
+    sys.exit()
+with signed_in_server(), open_tab() as tab:
+    check(tab)
