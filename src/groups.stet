@@ -5,6 +5,7 @@ import server/backend { Tx, User }
 import ../share/entries { Design }
 import ./access
 import ./naming
+import ./roles
 import ./state { State }
 
 pub data Group { key id: Text, design: Design, ship_ids: List<Text> }
@@ -47,6 +48,13 @@ export mutation correct(edit db: State, edit tx: Tx, id: Text, change: Edit<Desi
 // A ship isn't moved out of another group, since that would change her old sisters' briefings
 // without the editor having seen them.
 export mutation add_ship(user: User, edit db: State, edit tx: Tx, id: Text, ship_id: Text) {
+  claim succeeds
+    == (roles.is_editor(old tx.role)
+      and old db.groups.row(id) is not none
+      and old db.ships.row(ship_id) is some(was)
+      and (was.group_id is none or was.group_id == id))
+  claim if succeeds { is_regrouped(old db, db, ship_id, id) }
+
   access.check_editor(tx, "change sister groups")
   _ = get(db, id)
   ship = access.ship(db, user, ship_id)
@@ -59,6 +67,9 @@ export mutation add_ship(user: User, edit db: State, edit tx: Tx, id: Text, ship
 }
 
 export mutation remove_ship(user: User, edit db: State, edit tx: Tx, id: Text, ship_id: Text) {
+  claim succeeds == (roles.is_editor(old tx.role) and old db.ships.row(ship_id)?.group_id == id)
+  claim if succeeds { is_regrouped(old db, db, ship_id, none) }
+
   access.check_editor(tx, "change sister groups")
   ship = access.ship(db, user, ship_id)
   if ship.group_id != id {
@@ -91,4 +102,11 @@ fn save(edit db: State, id: Str, design: Design) {
   if db.groups.count_by(it => it.name, naming.key(design.name)) > 1 {
     fail calls.invalid("Another group has that name.", field: "name")
   }
+}
+
+// She's now in this group, or in none, and nothing else about any ship has changed.
+spec fn is_regrouped(before: State, after: State, ship_id: Str, group_id: Text?) -> Bool {
+  before.ships.row(ship_id) is some(was)
+    and after.ships.row(ship_id) == state.Ship { particulars: was.particulars, group_id }
+    and after.ships.differs_only_at(before.ships, ship_id)
 }

@@ -4,12 +4,14 @@ import calls { Edit, Seen }
 import tasks
 import test_tabs { css }
 import server/scenarios { becomes_true, kill, start, wait }
+import ../share/entries { Design, Work }
+import ../share/particulars { Particulars }
 import ./account { is_taken, joined, signed_in }
 import ./briefings { section_of, texts }
 import ./groups { sister_group }
 import ./notes { observation, write_note }
 import ./people { invited }
-import ./refits { record_refit }
+import ./refits { record_refit, work }
 import ./sample_fleet { sample_fleet }
 import ./ships { add_ship, particulars_for, ship_of }
 
@@ -108,6 +110,44 @@ test "a correction from a second device asks before it replaces the first" with 
     phone.click("Save the correction")
     expect phone.has_text(css("dialog"), "while you were editing")
     expect texts(section_of(ann, tern).own) == ["Tows well when loaded."]
+  })
+}
+
+test "an editor's change to a ship, group, refit or name can't undo one that they haven't seen" {
+  play(() => {
+    editor = signed_in("editor")
+    (group, [tern]) = sister_group(editor, "Bird class", ["Tern"]) else never
+    (refit, auk) = (record_refit(editor, tern), ship_of(editor, add_ship(editor, "Auk")))
+    (ship, design) = (auk.particulars, Design { name: "Bird class" })
+
+    // Both rounds start from the values as they first were.
+    for text in ["First", "Late"] {
+      replies = [
+        editor.post_call(Server.ships.correct(auk.id, Edit.of(ship, Particulars {
+          ..ship,
+          flag: text,
+        }))),
+        editor.post_call(Server.groups.correct(group, Edit.of(design, Design {
+          ..design,
+          yard: text,
+        }))),
+        editor.post_call(Server.refits.correct(tern, refit, Edit.of(work(), Work {
+          ..work(),
+          summary: text,
+        }))),
+        editor.post_call(Server.account.rename(Edit.of("Fleet editor", text))),
+      ]
+
+      expect replies.all(
+        reply => reply.contains(if text == "First" { text } else { "changed_elsewhere" })
+      )
+    }
+
+    expect editor.send(Server.ships.remove(Seen.of(auk))) fails e and e.code == "changed_elsewhere"
+    briefing = editor.send(Server.briefings.of_ship(tern))
+    expect briefing.group?.design.yard == "First" and briefing.refits[0].work.summary == "First"
+    expect ship_of(editor, auk.id).particulars.flag == "First"
+    expect editor.send(Server.account.my_name()) == "First"
   })
 }
 

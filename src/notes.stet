@@ -6,6 +6,7 @@ import ../share/entries { Observation }
 import ../share/particulars { Remark }
 import ./access
 import ./calendar
+import ./standing
 import ./state { Note, State }
 
 // The icebreaker in their latest note, which saves typing it again all winter.
@@ -23,6 +24,14 @@ export mutation write(
   ship_id: Text,
   observation: Observation,
 ) -> Text {
+  claim succeeds
+    == (old db.ships.row(ship_id) is not none
+      and observation.observed <= calendar.today(old tx.now))
+  claim if succeeds {
+    standing.saved_note(db, (ship_id, result)) == Note { observation }
+      and db.notes.differs_only_at(old db.notes, (ship_id, result))
+  }
+
   _ = access.ship(db, user, ship_id)
   calendar.check_not_future(observation.observed, tx.now, field: "observed")
   id = tx.new_id()
@@ -38,6 +47,23 @@ export mutation correct(
   id: Text,
   change: Edit<Observation>,
 ) -> Observation {
+  // `over` gives what was typed, and refuses it if the note isn't as its author last saw it.
+  spec key = (ship_id, id)
+  claim succeeds
+    == (old db.notes.row(key)?.owner == old tx.user_id
+      and standing.observation(old db, key) is some(was)
+      and change.over(was) returns typed
+      and (typed == was or typed.observed <= calendar.today(old tx.now)))
+  claim if succeeds and standing.observation(old db, key) is some(was) {
+    result == change.over(was)
+      and if result == was {
+        identical(db.notes, old db.notes)
+      } else {
+        standing.saved_note(db, key) == Note { observation: result, corrected: old tx.now }
+          and db.notes.differs_only_at(old db.notes, key)
+      }
+  }
+
   stored = access.own_note(db, tx, (ship_id, id))
   saved = access.read_note(user, stored).observation
   observation = change.over(saved)
@@ -57,6 +83,14 @@ export mutation withdraw(
   id: Text,
   seen: Seen<Observation>,
 ) {
+  spec key = (ship_id, id)
+  claim succeeds
+    == (old db.notes.row(key)?.owner == old tx.user_id
+      and standing.observation(old db, key) == seen.value)
+  claim if succeeds {
+    db.notes.row(key) is none and db.notes.differs_only_at(old db.notes, key)
+  }
+
   stored = access.own_note(db, tx, (ship_id, id))
   seen.check_unchanged(access.read_note(user, stored).observation)
   db.notes.remove((ship_id, id))

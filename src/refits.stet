@@ -5,6 +5,7 @@ import server/backend { Tx, User }
 import ../share/entries { Work }
 import ./access
 import ./calendar
+import ./roles
 import ./state { EntryKey, State }
 
 pub data Refit { key id: Text, work: Work }
@@ -18,6 +19,15 @@ pub fn of_ship(db: State, ship_id: Str) -> List<Refit> {
 
 // Returns the refit's id.
 export mutation record(user: User, edit db: State, edit tx: Tx, ship_id: Text, work: Work) -> Text {
+  claim succeeds
+    == (roles.is_editor(old tx.role)
+      and old db.ships.row(ship_id) is not none
+      and work.finished <= calendar.today(old tx.now))
+  claim if succeeds {
+    db.refits.row((ship_id, result))?.work == work
+      and db.refits.differs_only_at(old db.refits, (ship_id, result))
+  }
+
   access.check_editor(tx, "record a refit")
   _ = access.ship(db, user, ship_id)
   calendar.check_not_future(work.finished, tx.now, field: "finished")
@@ -33,6 +43,17 @@ export mutation correct(
   id: Text,
   change: Edit<Work>,
 ) -> Work {
+  spec key = (ship_id, id)
+  claim succeeds
+    == (roles.is_editor(old tx.role)
+      and old db.refits.row(key) is some(was)
+      and change.over(was.work) returns typed
+      and typed.finished <= calendar.today(old tx.now))
+  claim if succeeds and old db.refits.row(key) is some(was) {
+    db.refits.row(key)?.work == change.over(was.work)
+      and db.refits.differs_only_at(old db.refits, key)
+  }
+
   access.check_editor(tx, "correct a refit")
   work = change.over(saved_work(db, (ship_id, id)))
   calendar.check_not_future(work.finished, tx.now, field: "finished")
@@ -41,6 +62,12 @@ export mutation correct(
 }
 
 export mutation remove(edit db: State, edit tx: Tx, ship_id: Text, id: Text, seen: Seen<Work>) {
+  spec key = (ship_id, id)
+  claim succeeds == (roles.is_editor(old tx.role) and old db.refits.row(key)?.work == seen.value)
+  claim if succeeds {
+    db.refits.row(key) is none and db.refits.differs_only_at(old db.refits, key)
+  }
+
   access.check_editor(tx, "remove a refit")
   seen.check_unchanged(saved_work(db, (ship_id, id)))
   db.refits.remove((ship_id, id))

@@ -56,9 +56,13 @@ pub spec fn are_exactly(
     }
 }
 
-pub spec fn observation(db: State, key: EntryKey) -> Observation? {
+pub spec fn saved_note(db: State, key: EntryKey) -> state.Note? {
   stored = try db.notes.row(key)
-  stored.read(private_rows.read_as(stored.owner))?.observation
+  stored.read(private_rows.read_as(stored.owner))
+}
+
+pub spec fn observation(db: State, key: EntryKey) -> Observation? {
+  saved_note(db, key)?.observation
 }
 
 // The ship has had a refit of its topic that ended that day or later.
