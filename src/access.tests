@@ -3,13 +3,14 @@ import server/access_test { Customer }
 import server/scenarios { TestClient, anonymous }
 import server/two_worlds
 import ../share/entries { Work }
+import ../share/particulars { IceClass, Kind, Particulars }
 import ./account { joined, signed_in }
 import ./groups { group_of, sister_group }
 import ./main { play }
 import ./notes { observation, write_note }
 import ./people { invited }
 import ./refits { work }
-import ./ships { add_ship, ship_of }
+import ./ships { add_ship, particulars_for, ship_of }
 
 // This fails if an officer can see or change what's another's, or use what's only for editors. It
 // finds each export by itself, so whatever officers are meant to share has to be listed here.
@@ -54,6 +55,11 @@ const only_for_editors: List<Text> = [
   "/_calls/ships/* except /_calls/ships/add",
 ]
 
+// `:shared` lets visitors in too, so this keeps them to the ways of getting an account or a
+// session.
+const not_for_visitors: Text =
+  "/_calls/* except /_calls/account/join /_calls/account/sign_in /_calls/reset/* /_calls/sign_out"
+
 // This is called for each of two officers, on one server.
 fn set_up_users(name: Str) -> Customer {
   (officer, signed_out, editor) = (joined(name), joined("old-{name}"), signed_in("editor"))
@@ -63,13 +69,14 @@ fn set_up_users(name: Str) -> Customer {
   correct_and_withdraw_a_note(officer, ship, name)
   correct_and_remove_a_refit(editor, ship, name)
   change_a_group(editor, ship, name)
+  add_and_correct_each_kind_of_ship(officer, editor, name)
   correct_and_remove_a_ship(editor, name)
   _ = write_note(leaver, ship, "{name} turns well.")
   Customer {
     people: [officer],
     staff: [copy editor],
     staff_only: only_for_editors,
-    refused: [(signed_out, "/_calls/account/my_name")],
+    refused: [(signed_out, not_for_visitors), (anonymous(), not_for_visitors)],
     leavers: [(leaver, editor.new_call(Server.people.set_disabled(leaver_id, true)))],
   }
 }
@@ -104,4 +111,20 @@ fn correct_and_remove_a_ship(editor: TestClient, name: Str) {
   seen = ship_of(editor, add_ship(editor, "{name} IV"))
   _ = editor.send(Server.ships.correct(seen.id, Edit.of(seen.particulars, seen.particulars)))
   editor.send(Server.ships.remove(Seen.of(ship_of(editor, add_ship(editor, "{name} V")))))
+}
+
+// Nor can they make up a ship's IMO number together with the rest of her particulars.
+fn add_and_correct_each_kind_of_ship(officer: TestClient, editor: TestClient, name: Str) {
+  for at, kind in Kind.all {
+    ship = Particulars {
+      ..particulars_for("{name} {kind.name}"),
+      kind,
+      ice_class: IceClass.all[at % IceClass.all.size],
+      built: 2009,
+      length: 110.8,
+      beam: 14.0,
+    }
+
+    _ = editor.send(Server.ships.correct(officer.send(Server.ships.add(ship)), Edit.of(ship, ship)))
+  }
 }
