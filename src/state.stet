@@ -98,7 +98,9 @@ pub State is saved_state.Stored {
     today = calendar.today(tx.now)
 
     only_own_name = names.all_changes(before.names, (id, _, _) => id == tx.user_id)
-    tx.guard_rule("only an editor sets someone else's name", only_own_name or is_editor)
+    kept_own_name =
+      tx.keeps_rule("only an editor sets someone else's name", only_own_name or is_editor)
+    proved require kept_own_name
 
     names_differ = names.all_new_values(
       before.names,
