@@ -4,35 +4,54 @@ An icebreaker service's reference on the merchant ships that it assists. Officer
 
     ADMIN_EMAIL=you@example.com ADMIN_PASSWORD=a-long-password stet run --watch
 
-Open http://127.0.0.1:8081 and sign in with those, as the first fleet editor. Invite officers from People, and `stet run` prints the mail that it would send them. With no settings the server still starts, but nobody can sign in. Running it this way and testing it need Node 22.15 or later.
+Open http://127.0.0.1:8081 and sign in with those, as the first fleet editor. Invite officers from People, and `stet run` prints the mail that it would send them. With no settings the server still starts, but nobody can sign in. Running it this way and testing it need Node 22.15 or later, and the tests of printing need Chromium.
 
 NOTES.md has the rules, and the open questions about them.
 
 ## What's proved
-`stet prove` shows these for every input, taking the word of Stet's store and sign-in.
+`stet prove` shows these for every input and any saved rows, taking the word of Stet's store and sign-in. The proofs stop at what the server returns, so none covers the page.
 
 **Of the briefing that the server sends**
-- A note observed before a refit of its topic, or on its last day, is never among the notes to rely on.
-- A borrowed note is from a ship in the same group, and neither ship has ever had a refit of that topic.
-- Each note says what was saved, is under its own topic, and names the ship that it was observed on. Her own notes and her history have no other ship's.
+- A ship in the register gets one, with her particulars and every topic.
+- Her own notes are exactly those observed after her last refit of their topic, and her history is exactly the rest. A note from the refit's last day is history.
+- Where she has none to rely on, she gets every note that she may borrow, and no other. That's each note of a ship in the same group, if neither ship has ever had a refit of that topic.
+- Each note is there once, under its own topic, with cautions first and then the most recently observed.
+- Each note says what was saved, which ship it was observed on, its author's present name, whether it's the reader's, and when it was corrected.
+- Each topic's counts and last refit are right. So is the list of her sisters, with the topics that each has had refitted.
 
-**Of the choice of notes,** given the records of a ship and her sisters: all her current notes are used, the rest are history, she borrows only where she has none, and she then borrows all that she may. That the briefing passes in all the right records, and has every topic, is only tested.
+The list of her refits, her group's details and whether she's offered for removal are only tested.
+
+**Of the other screens**
+- A ship's marks in the register, and her row in a group's table, are those of her briefing. A group's table has that group's ships, and no others.
+- Each of the latest notes says what was saved, is called history just when it's history in her briefing, and names just the sisters whose briefings borrow it.
+
+Which ships a search finds, which notes are on a page of the latest, and the order of those lists are only tested.
 
 **Of every change to the saved data**
 - Nobody saves a note under another's account, and only its author corrects or withdraws one.
-- Only an editor changes sister groups or refits, or corrects or removes a ship.
+- No change both removes a note and adds one, as moving it to another ship would.
+- Only an editor changes sister groups or refits, corrects or removes a ship, or sets someone else's name.
+- No person or group is given a name that another has. Working out which names count as the same is only tested.
 - No note or refit is given a date after today. Working out today's date in Finland is only tested.
-- A ship with notes or refits is never removed.
+- A ship with notes, refits or a group is never removed, and nor is a group that has ships.
+
+These are also checked as each change is saved. They don't cover what an earlier release saved, such as two people with one name.
+
+**Of a fair change.** Writing, correcting or withdrawing a note, recording, correcting or removing a refit, and putting a ship in a group or taking her out are each refused only for a reason in NOTES.md, or because the record is gone. Otherwise that change is made as it was sent, and no other row of its kind is touched. A correction or removal of a note or a refit that has changed since it was shown is refused. For a ship's particulars, a group's details and accounts, all of this is only tested.
 
 The compiler also checks that a saved note is opened only for someone who has signed in, or by the rules.
 
 ## What's only checked or tested
-These are checked on every change: that IMO numbers and groups' names are unique, that a group with ships isn't removed, and that only an editor sets someone else's name.
+The store checks on every change that no two ships have the same IMO number, and that no two notes have the same id. What a field may hold, such as an IMO number's check digit, is checked as each request is read.
 
-The rest is only tested, with `stet test --scripts`. That includes everything on the page, such as the labels on borrowed notes, and also the counts, the order of notes, the search, the latest notes, the accounts, and that a fair change is accepted. The tests cover people acting at once, screens that are out of date, lost replies and crashes. test/large_fleet.py checks the counts for 1,500 ships and 10,000 notes against a plain model, on the built server.
+The rest is only tested, with `stet test --scripts`:
+- Everything on the page, such as the labels on borrowed notes and history. Tests in Chromium check that those show with the print styles, and test/printed_briefing.py that they're dark enough and asked to stay on one sheet with their note. Nothing checks real sheets, and a note that's longer than a sheet has its label only on the first.
+- The accounts, that every route but those for getting in refuses a visitor, and that no reply tells an officer someone's email address.
+- People acting at once, screens that are out of date, lost replies and crashes.
+- The counts for 1,500 ships and 10,000 notes, which test/large_fleet.py checks against a plain model, on the built server.
 
 ## Where things are
-- src/ is the server. Start with borrowing.stet, which decides what a briefing says, state.stet, which has the saved data and its rules, and access.stet.
+- src/ is the server. Start with borrowing.stet, which decides what a briefing says, state.stet, which has the saved data and its rules, and access.stet. standing.stet has the rules that a briefing is proved to follow.
 - site/ is the page, which starts in site/src/app.stet. share/ has what both sides use, such as the topics.
 - src/sample_fleet.tests is a made-up fleet for tests and screenshots. The app itself loads no sample data, which could be taken for real.
 

@@ -32,10 +32,16 @@ export query of_ship(user: User, db: State, id: Text) -> Briefing {
       and (saved.group_id is not some(group_id) or db.groups.row(group_id) is not none))
 
   claim if succeeds {
+    result.ship.id == id and db.ships.row(id)?.particulars == result.ship.particulars
+  }
+
+  // Nothing is missing, and nothing is extra.
+  claim if succeeds {
     result.sections.map(section => section.topic) == Topic.all
       and every section in result.sections { standing.is_exact(db, user, id, section) }
   }
 
+  // This says apart from standing.stet what would harm an officer, in case that has a slip.
   claim if succeeds {
     every section in result.sections { does_not_mislead(db, user, id, section) }
   }
@@ -131,6 +137,8 @@ spec fn is_never_refitted(db: State, ship_id: Str, topic: Topic) -> Bool {
     if db.refits.row((ship_id, refit_id)) is some(refit) { not refit.work.topics.has(topic) }
   }
 }
+
+// ## Lemmas
 
 proof fn section_does_not_mislead(
   db: State,

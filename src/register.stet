@@ -50,7 +50,6 @@ export query of_group(user: User, db: State, id: Text) -> List<Overview> {
 
   members = db.ships.all_with_key(it => it.group, id).to_list()
   var listed = members.map(((ship_id, ship)) => listing(db, ship_id, ship))
-  prove every ship in listed { db.ships.row(ship.id)?.group_id == id }
   text_order.sort_by(edit listed, ship => ship.particulars.name)
   prove every ship in listed { db.ships.row(ship.id)?.group_id == id }
   listed.map(ship => overview(db, user, ship))

@@ -1,5 +1,5 @@
-// The rules of a briefing, in terms of the saved rows. Claims use these, and nothing here runs. It
-// shares no helper with borrowing.stet, so that one slip can't change both.
+// The rules of a briefing, in terms of the saved rows. Claims use these, and nothing here runs. The
+// rules call none of the code that they judge, so that one slip can't change both.
 import time
 import server/backend { User }
 import server/private_rows

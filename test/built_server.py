@@ -10,7 +10,7 @@ LOGIN = {"email": "editor@example.com", "password": "a-long-password"}
 headers = {"content-type": "application/json"}
 
 
-def call(name, **arguments):
+def call(name, /, **arguments):
     connection = http.client.HTTPConnection("127.0.0.1", PORT, timeout=30)
     connection.request("POST", f"/_calls/{name}", json.dumps(arguments), headers)
     reply = connection.getresponse()
