@@ -41,6 +41,16 @@ test "Enter opens no briefing while several ships match" {
   })
 }
 
+test "Enter doesn't take a ship that's alone on the last page for the only match" {
+  play(() => {
+    ann = joined("ann")
+    for number in 1..=26 { _ = add_ship(ann, "Ship {number.zero_pad(2)}") }
+    tab = ann.open_tab("/?search=ship&page=2")
+    tab.press_in("Search ships", "enter")
+    expect tab.texts(css("h1")) == ["Which ship is approaching?"] and names(tab) == ["Ship 26"]
+  })
+}
+
 test "Enter never opens the match of an earlier search" {
   play(() => {
     tab = sample_fleet().aino.open_tab("/?search=skua")
