@@ -51,6 +51,19 @@ test "Enter doesn't take a ship that's alone on the last page for the only match
   })
 }
 
+test "Enter opens a briefing just when one ship in the whole register matches" {
+  play(() => {
+    ann = joined("ann")
+    _ = add_ship(ann, "Tern")
+    matches = each(0, 1, 2, 10, 11, 21)
+    for number in 0..matches { _ = add_ship(ann, "Skua {number}") }
+    tab = ann.open_tab("/?search=skua&size=10&page={each(1..=3)}")
+    tab.press_in("Search ships", "enter")
+    expect tab.texts(css("h1"))
+      == [if matches == 1 { "Skua 0" } else { "Which ship is approaching?" }]
+  })
+}
+
 test "Enter never opens the match of an earlier search" {
   play(() => {
     tab = sample_fleet().aino.open_tab("/?search=skua")
