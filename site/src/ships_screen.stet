@@ -42,7 +42,7 @@ view ShipsScreen(
 
   // On a slow link, the rows may still be those of an earlier search.
   fn open_only_match(typed: Str) {
-    if @found.query.search == typed and @found.rows is [only] {
+    if @found.query.search == typed and @found.total == 1 and @found.rows is [only] {
       router.push("/ships/{only.ship.id}")
     }
   }
