@@ -141,6 +141,22 @@ test "the editor makes a group, fills it from the ships that have none, and take
   })
 }
 
+test "the list of ships to add still has a ship while any start of her entry is typed"
+    with test_tabs {
+  play(() => {
+    editor = signed_in("editor")
+    (birds, _) = sister_group(editor, "Bird class", [])
+    _ = ships.add_ship(editor, "Auk")
+    (tab, entry) =
+      (editor.open_tab("/groups/{birds}"), "Auk, IMO {ships.particulars_for("Auk").imo}")
+    for size in 1..=entry.size {
+      tab.type("Add a ship that was built to this design", entry[..size])
+      wait(1s)
+      expect tab.texts(css("[role=option]")) == [copy entry]
+    }
+  })
+}
+
 test "a group's table has each ship's coverage, and offers an officer no changes" with test_tabs {
   play(() => {
     fleet = sample_fleet()
