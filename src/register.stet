@@ -68,7 +68,9 @@ fn matching(db: State, words: [Text]) -> List<Listing> {
   var found = db.ships.all().map(row => listing(db, row.key(), row.value()))
   found.retain(ship => {
     Particulars { name, former_names, imo, call_sign, .. } = ship.particulars
-    text = text_search.fold("{name} {former_names} IMO{imo} {call_sign} {ship.group}")
+
+    // The list of ships to add to a group shows a comma after the name, so that may be typed too.
+    text = text_search.fold("{name}, {former_names} IMO{imo} {call_sign} {ship.group}")
     words.all(word => text.contains(word))
   })
 
