@@ -206,3 +206,17 @@ test "Escape asks before it discards a note that has been begun" with test_tabs 
     expect tab.count(css("dialog")) == 0
   })
 }
+
+test "Escape asks before it discards a correction" with test_tabs {
+  play(() => {
+    ann = joined("ann")
+    _ = write_note(ann, add_ship(ann, "Tern"), "Tows well.")
+    tab = ann.open_tab("/notes")
+    tab.click("Correct the note of Feb 1, 2027 on Towing")
+    tab.type("What you saw", "Tows well when loaded.")
+    tab.press("escape")
+    tab.click("Keep writing")
+    tab.click("Save the correction")
+    expect tab.texts(css(".note-text")) == ["Tows well when loaded."]
+  })
+}
