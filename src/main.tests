@@ -176,6 +176,40 @@ test "an officer who has left reads nothing more, and their notes stay" {
   })
 }
 
+// ## A slip of the hand
+
+test "Escape closes a form that's untouched, and asks first about any other" with test_tabs {
+  play(() => {
+    fleet = sample_fleet()
+    _ = write_note(fleet.editor, fleet.tern, "Tows well.")
+    (briefing, group) = (Text("/ships/{fleet.tern}"), Text("/groups/{fleet.group}"))
+    (address, button, field) = each(
+      (copy briefing, "Write a note", "What you saw"),
+      (copy briefing, "Write a note", "Ice and weather"),
+      (copy briefing, "Correct the note of Feb 1, 2027 on Towing", "What you saw"),
+      (copy briefing, "Record a refit", "What was done"),
+      (copy briefing, "Correct the refit of Aug 20, 2025", "What was done"),
+      (copy briefing, "Correct her particulars", "Former names"),
+      (Text("/"), "Add a ship", "Name"),
+      (Text("/groups"), "New group", "What the ships have in common"),
+      (copy group, "Edit the group", "What the ships have in common"),
+    )
+    tab = fleet.editor.open_tab(address)
+    tab.click(button)
+    tab.press("escape")
+    expect tab.count(css("dialog")) == 0
+
+    tab.click(button)
+    tab.type(field, "Some words")
+    tab.press("escape")
+    tab.click("Keep writing")
+    expect tab.value(field) == "Some words"
+    tab.press("escape")
+    tab.click("Discard")
+    expect tab.count(css("dialog")) == 0
+  })
+}
+
 // ## A bad link, and a bad server
 
 test "a briefing stays while the link is down, says that it may be behind, and catches up"
