@@ -2,18 +2,19 @@
 import editing { Draft }
 import router
 import widgets/combobox
-import widgets/dialog
 import ../../share/entries { Design }
 import ../../src/groups { Group }
 import ../../src/register
+import ./form_dialog { FormDialog }
 import ./layout { Field, FormButtons }
 
 pub view CreateGroupDialog(on.close) {
   var draft = Draft<Design>.blank()
 
-  <dialog.AlertDialog aria-label="New sister group" on.close={on.close()}>
+  <FormDialog form_id="group-form" aria-label="New sister group" on.close={on.close()}>
     <h2>"New sister group"</h2>
     <form
+      id="group-form"
       edits={edit @draft}
       key="new group"
       on.submit={
@@ -24,15 +25,16 @@ pub view CreateGroupDialog(on.close) {
       <DesignFields design={edit @draft}/>
       <FormButtons submit="Create the group" on.cancel={on.close()}/>
     </form>
-  </dialog.AlertDialog>
+  </FormDialog>
 }
 
 pub view CorrectGroupDialog(group: Group, on.close) {
   var draft = Draft.of(group.design)
 
-  <dialog.AlertDialog aria-label="Edit the group" on.close={on.close()}>
+  <FormDialog form_id="group-form" aria-label="Edit the group" on.close={on.close()}>
     <h2>"Edit the group"</h2>
     <form
+      id="group-form"
       edits={edit @draft}
       key={group.id}
       on.submit={
@@ -43,7 +45,7 @@ pub view CorrectGroupDialog(group: Group, on.close) {
       <DesignFields design={edit @draft}/>
       <FormButtons submit="Save" on.cancel={on.close()}/>
     </form>
-  </dialog.AlertDialog>
+  </FormDialog>
 }
 
 view DesignFields(edit design: Draft<Design>) {

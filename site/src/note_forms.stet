@@ -1,7 +1,6 @@
 // The dialogs in which an officer writes a note, or corrects their own.
 import editing { Draft }
 import locale
-import widgets/dialog
 import widgets/toasts
 import ../../share/entries { Day, Observation }
 import ../../share/history { is_history }
@@ -9,6 +8,7 @@ import ../../share/topics { Topic }
 import ../../src/borrowing { Note }
 import ../../src/briefings
 import ../../src/notes
+import ./form_dialog { FormDialog }
 import ./layout { Field, FormButtons }
 
 pub view WriteNoteDialog(ship_id: Text, ship_name: Str, topic: Topic?, on.close) {
@@ -20,22 +20,10 @@ pub view WriteNoteDialog(ship_id: Text, ship_name: Str, topic: Topic?, on.close)
     if @icebreaker is some(name) { new.icebreaker.set(name) }
   })
 
-  // Escape is easily pressed by mistake, and a note may have taken a while to write.
-  fn escape() {
-    if @draft.text.text().is_blank()
-        or await dialog.confirm(
-          "Discard this note?",
-          accept: "Discard",
-          decline: "Keep writing",
-          is_destructive: true,
-        ) {
-      await on.close()
-    }
-  }
-
-  <dialog.AlertDialog class="roomy" aria-label="Write a note" on.close={await escape()}>
+  <FormDialog form_id="note-form" class="roomy" aria-label="Write a note" on.close={on.close()}>
     <h2>"A note on {ship_name}"</h2>
     <form
+      id="note-form"
       edits={edit @draft}
       key={ship_id}
       on.submit={
@@ -47,15 +35,16 @@ pub view WriteNoteDialog(ship_id: Text, ship_name: Str, topic: Topic?, on.close)
       <NoteFields ship_id={ship_id} note={edit @draft}/>
       <FormButtons submit="Save the note" on.cancel={on.close()}/>
     </form>
-  </dialog.AlertDialog>
+  </FormDialog>
 }
 
 pub view CorrectNoteDialog(note: Note, on.close) {
   var draft = Draft.of(note.observation)
 
-  <dialog.AlertDialog class="roomy" aria-label="Correct a note" on.close={on.close()}>
+  <FormDialog form_id="note-form" class="roomy" aria-label="Correct a note" on.close={on.close()}>
     <h2>"Correct your note on {note.ship_name}"</h2>
     <form
+      id="note-form"
       edits={edit @draft}
       key={note.id}
       on.submit={
@@ -67,7 +56,7 @@ pub view CorrectNoteDialog(note: Note, on.close) {
       <NoteFields ship_id={note.ship_id} note={edit @draft}/>
       <FormButtons submit="Save the correction" on.cancel={on.close()}/>
     </form>
-  </dialog.AlertDialog>
+  </FormDialog>
 }
 
 view NoteFields(ship_id: Text, edit note: Draft<Observation>) {

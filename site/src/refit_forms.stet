@@ -1,20 +1,21 @@
 // The dialogs in which an editor records a refit, or corrects one.
 import editing { Draft }
 import locale
-import widgets/dialog
 import ../../share/entries { Work }
 import ../../share/history { is_history }
 import ../../share/topics { Topic }
 import ../../src/briefings { Briefing }
 import ../../src/refits { Refit }
+import ./form_dialog { FormDialog }
 import ./layout { Field, FormButtons }
 
 pub view RecordRefitDialog(briefing: Briefing, on.close) {
   var draft = Draft<Work>.blank()
 
-  <dialog.AlertDialog class="roomy" aria-label="Record a refit" on.close={on.close()}>
+  <FormDialog form_id="refit-form" class="roomy" aria-label="Record a refit" on.close={on.close()}>
     <h2>"A refit of {briefing.ship.particulars.name}"</h2>
     <form
+      id="refit-form"
       edits={edit @draft}
       key={briefing.ship.id}
       on.submit={
@@ -28,7 +29,7 @@ pub view RecordRefitDialog(briefing: Briefing, on.close) {
       }
       <FormButtons submit="Record the refit" on.cancel={on.close()}/>
     </form>
-  </dialog.AlertDialog>
+  </FormDialog>
 }
 
 // One tick changes what every officer is told, so the editor sees what it will do first.
@@ -47,9 +48,10 @@ fn consequences(briefing: Briefing, finished: entries.Day, topics: [Topic]) -> T
 pub view CorrectRefitDialog(ship_id: Text, refit: Refit, on.close) {
   var draft = Draft.of(refit.work)
 
-  <dialog.AlertDialog class="roomy" aria-label="Correct a refit" on.close={on.close()}>
+  <FormDialog form_id="refit-form" class="roomy" aria-label="Correct a refit" on.close={on.close()}>
     <h2>"Correct a refit"</h2>
     <form
+      id="refit-form"
       edits={edit @draft}
       key={refit.id}
       on.submit={
@@ -61,7 +63,7 @@ pub view CorrectRefitDialog(ship_id: Text, refit: Refit, on.close) {
       <p class="muted">"An earlier day, or one topic fewer, may bring notes back from history."</p>
       <FormButtons submit="Save the correction" on.cancel={on.close()}/>
     </form>
-  </dialog.AlertDialog>
+  </FormDialog>
 }
 
 view RefitFields(edit work: Draft<Work>) {

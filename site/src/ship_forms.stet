@@ -1,17 +1,18 @@
 // The form for a ship's particulars.
 import editing { Draft }
 import router
-import widgets/dialog
 import ../../share/particulars { IceClass, Kind, Particulars }
 import ../../src/ships { Ship }
+import ./form_dialog { FormDialog }
 import ./layout { Field, FormButtons }
 
 pub view AddShipDialog(on.close) {
   var draft = Draft<Particulars>.blank()
 
-  <dialog.AlertDialog aria-label="Add a ship" on.close={on.close()}>
+  <FormDialog form_id="ship-form" aria-label="Add a ship" on.close={on.close()}>
     <h2>"Add a ship"</h2>
     <form
+      id="ship-form"
       edits={edit @draft}
       key="new ship"
       on.submit={
@@ -22,15 +23,16 @@ pub view AddShipDialog(on.close) {
       <ShipFields ship={edit @draft}/>
       <FormButtons submit="Add to the register" on.cancel={on.close()}/>
     </form>
-  </dialog.AlertDialog>
+  </FormDialog>
 }
 
 pub view CorrectShipDialog(ship: Ship, on.close) {
   var draft = Draft.of(ship.particulars)
 
-  <dialog.AlertDialog aria-label="Correct her particulars" on.close={on.close()}>
+  <FormDialog form_id="ship-form" aria-label="Correct her particulars" on.close={on.close()}>
     <h2>"Particulars of {ship.particulars.name}"</h2>
     <form
+      id="ship-form"
       edits={edit @draft}
       key={ship.id}
       on.submit={
@@ -41,7 +43,7 @@ pub view CorrectShipDialog(ship: Ship, on.close) {
       <ShipFields ship={edit @draft}/>
       <FormButtons submit="Save" on.cancel={on.close()}/>
     </form>
-  </dialog.AlertDialog>
+  </FormDialog>
 }
 
 view ShipFields(edit ship: Draft<Particulars>) {
