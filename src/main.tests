@@ -113,6 +113,20 @@ test "a correction from a second device asks before it replaces the first" with 
   })
 }
 
+test "a correction of a borrowed note carries on when the ship gets a note of her own"
+    with test_tabs {
+  play(() => {
+    fleet = sample_fleet()
+    tab = fleet.mikko.open_tab("/ships/{fleet.tern}")
+    tab.click("Correct the note of Jan 19, 2027 on Towing")
+    tab.type("What you saw", "Up to 6 knots.")
+    _ = write_note(fleet.aino, fleet.tern, "Tows well.")
+    expect becomes_true(15s, () => tab.count(css(".borrowed")) == 0)
+    tab.click("Save the correction")
+    expect texts(section_of(fleet.aino, fleet.skua).own)[1] == "Up to 6 knots."
+  })
+}
+
 test "an editor's change to a ship, group, refit or name can't undo one that they haven't seen" {
   play(() => {
     editor = signed_in("editor")
