@@ -14,6 +14,7 @@ import ./people { invited }
 import ./refits { record_refit, work }
 import ./sample_fleet { sample_fleet }
 import ./ships { add_ship, particulars_for, ship_of }
+import ./logbook
 
 with scenarios
 
@@ -124,6 +125,30 @@ test "a correction of a borrowed note carries on when the ship gets a note of he
     expect becomes_true(15s, () => tab.count(css(".borrowed")) == 0)
     tab.click("Save the correction")
     expect texts(section_of(fleet.aino, fleet.skua).own)[1] == "Up to 6 knots."
+  })
+}
+
+test "nothing that others do closes a correction, wherever it was begun" with test_tabs {
+  play(() => {
+    (editor, ann) = (signed_in("editor"), joined("ann"))
+    (birds, [tern, skua]) = sister_group(editor, "Bird class", ["Tern", "Skua"]) else never
+    _ = write_note(ann, tern, "Tows well.")
+    tab = ann.open_tab(each(Text("/ships/{tern}"), Text("/ships/{skua}"), Text("/notes")))
+    tab.click("Correct the note of Feb 1, 2027 on Towing")
+    tab.type("What you saw", "Tows badly.")
+
+    ship = each(copy tern, copy skua)
+    match each("refit", "regrouping", "page of notes") {
+      "refit" => _ = record_refit(editor, ship, on: "2027-02-15")
+      "regrouping" => editor.send(Server.groups.remove_ship(birds, ship))
+      else => for _ in 0..20 { _ = write_note(editor, ship, "Sheers.") }
+    }
+
+    wait(15s)
+    tab.click("Save the correction")
+    mine = ann.send(Server.logbook.latest(true, none)).items
+    expect mine.map(it => it.note.observation) == [observation("Tows badly.")]
+    expect tab.count(css("dialog")) == 0
   })
 }
 
