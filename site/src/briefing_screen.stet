@@ -3,10 +3,11 @@ import icons { Icon }
 import ../../share/particulars { Particulars }
 import ../../share/topics { Topic }
 import ../../src/account
+import ../../src/borrowing { Note }
 import ../../src/briefings
 import ./coverage { CoverageTiles }
 import ./layout { Shell }
-import ./note_forms { WriteNoteDialog }
+import ./note_forms { CorrectNoteDialog, WriteNoteDialog }
 import ./particulars_panel { ParticularsPanel }
 import ./refits_panel { RefitsPanel }
 import ./sisters_panel { SistersPanel }
@@ -18,6 +19,7 @@ view BriefingScreen(id: Text) at "/ships/{id}" in Shell {
   live ship = @briefing.ship.particulars
   var is_writing = false
   var topic: Topic? = none
+  var correcting: Note? = none
 
   fn write(chosen: Topic?) { (@is_writing, @topic) = (true, chosen) }
 
@@ -42,6 +44,7 @@ view BriefingScreen(id: Text) at "/ships/{id}" in Shell {
           section={section}
           sisters={@briefing.sisters}
           on.write={write(section.topic)}
+          on.correct={@correcting = value}
         />
       }
     </div>
@@ -62,6 +65,9 @@ view BriefingScreen(id: Text) at "/ships/{id}" in Shell {
       topic={@topic}
       on.close={@is_writing = false}
     />
+  }
+  if @correcting is some(note) {
+    <CorrectNoteDialog note={note} on.close={@correcting = none}/>
   }
 }
 

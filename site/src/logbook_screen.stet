@@ -3,13 +3,16 @@ import icons { Icon }
 import locale
 import router
 import widgets/tabs
+import ../../src/borrowing { Note }
 import ../../src/logbook { Entry }
 import ./coverage { icon_of }
 import ./layout { Shell }
 import ./note_card { HistoryLabel, NoteCard }
+import ./note_forms { CorrectNoteDialog }
 
 view LogbookScreen(mine: Bool = false, before: Text? = none) at "/notes" in Shell {
   live page = await Server.logbook.latest(mine, before)
+  var correcting: Note? = none
 
   <title>"Latest notes"</title>
   <hgroup>
@@ -29,7 +32,9 @@ view LogbookScreen(mine: Bool = false, before: Text? = none) at "/notes" in Shel
   </tabs.Tabs>
   <tabs.Panel id="whose" class="logbook">
     if @page.items.is_empty() { <p class="empty">"There are no notes here yet."</p> }
-    for entry in @page.items key entry.note.id { <LogbookEntry entry={entry}/> }
+    for entry in @page.items key entry.note.id {
+      <LogbookEntry entry={entry} on.correct={@correcting = value}/>
+    }
     <nav class="row" aria-label="Pages">
       if before is not none { <a href="/notes?mine={mine}">"Newest notes"</a> }
       if @page.next is some(next) {
@@ -37,13 +42,20 @@ view LogbookScreen(mine: Bool = false, before: Text? = none) at "/notes" in Shel
       }
     </nav>
   </tabs.Panel>
+  if @correcting is some(note) {
+    <CorrectNoteDialog note={note} on.close={@correcting = none}/>
+  }
 }
 
-view LogbookEntry(entry: Entry) {
+view LogbookEntry(entry: Entry, on.correct: Note) {
   live note = entry.note
   live topic = entry.note.observation.topic
 
-  <NoteCard note={@note} class={if entry.is_history { "past" } else { "own" }}>
+  <NoteCard
+    note={@note}
+    class={if entry.is_history { "past" } else { "own" }}
+    on.correct={on.correct(value)}
+  >
     <p class="note-subject">
       <a href="/ships/{@note.ship_id}">{@note.ship_name}</a>
       <span class="badge"><Icon name={icon_of(@topic)}/>{@topic.label}</span>

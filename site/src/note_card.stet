@@ -5,10 +5,10 @@ import locale
 import widgets/dialog
 import ../../src/borrowing { Note }
 import ../../src/notes
-import ./note_forms { CorrectNoteDialog }
 
-// `children` is the label that says how far the note can be relied on.
-pub view NoteCard(note: Note, children: view(), ...article) {
+// `children` is the label that says how far the note can be relied on. The screen draws the form
+// for a correction, since someone else's change can take this card away at any moment.
+pub view NoteCard(note: Note, on.correct: Note, children: view(), ...article) {
   live seen = note.observation
 
   <article class="note" class.caution={@seen.is_caution} ...>
@@ -21,7 +21,9 @@ pub view NoteCard(note: Note, children: view(), ...article) {
     </p>
     <footer>
       <p class="byline">{byline(note)}</p>
-      if note.is_mine { <AuthorButtons note={note}/> }
+      if note.is_mine {
+        <AuthorButtons note={note} on.correct={on.correct(note)}/>
+      }
     </footer>
   </article>
 }
@@ -30,11 +32,10 @@ pub view HistoryLabel() {
   <p class="note-label"><Icon name={icons.history}/>"History only, from before a refit"</p>
 }
 
-view AuthorButtons(note: Note) {
+view AuthorButtons(note: Note, on.correct) {
   live decision = calls.deciding_on(note.observation)
   live title =
     "the note of {locale.date(note.observation.observed)} on {note.observation.topic.label}"
-  var is_correcting = false
 
   fn withdraw() {
     detail = "It will be gone from the briefings of {note.ship_name} and her sisters, for good."
@@ -43,15 +44,12 @@ view AuthorButtons(note: Note) {
     }
   }
 
-  <button class="ghost small" aria-label="Correct {@title}" on.click={@is_correcting = true}>
+  <button class="ghost small" aria-label="Correct {@title}" on.click={on.correct()}>
     "Correct"
   </button>
   <button class="ghost small" aria-label="Withdraw {@title}" on.click={await withdraw()}>
     "Withdraw"
   </button>
-  if @is_correcting {
-    <CorrectNoteDialog note={note} on.close={@is_correcting = false}/>
-  }
 }
 
 fn byline(note: Note) -> Text {

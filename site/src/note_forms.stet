@@ -38,8 +38,13 @@ pub view WriteNoteDialog(ship_id: Text, ship_name: Str, topic: Topic?, on.close)
   </FormDialog>
 }
 
+// `note` is as it was when this opened. Its own ship's briefing has it for as long as it exists, so
+// that's where the form learns of a correction from another device.
 pub view CorrectNoteDialog(note: Note, on.close) {
-  var draft = Draft.of(note.observation)
+  live briefing = Server.briefings.of_ship(note.ship_id)
+  live her_notes = @briefing?.sections.flat_map(section => section.own + section.history)
+  live latest = @her_notes?.first_where(it => it.id == note.id)?.observation else note.observation
+  var draft = Draft.of(@latest)
 
   <FormDialog form_id="note-form" class="roomy" aria-label="Correct a note" on.close={on.close()}>
     <h2>"Correct your note on {note.ship_name}"</h2>

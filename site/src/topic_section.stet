@@ -6,7 +6,7 @@ import ../../src/briefings { Sister }
 import ./coverage { icon_of }
 import ./note_card { HistoryLabel, NoteCard }
 
-pub view TopicSection(section: Section, sisters: [Sister], on.write) {
+pub view TopicSection(section: Section, sisters: [Sister], on.write, on.correct: Note) {
   live topic = section.topic
 
   <section class="topic" id="topic-{@topic.name}" tabindex="-1">
@@ -23,15 +23,21 @@ pub view TopicSection(section: Section, sisters: [Sister], on.write) {
         <Icon name={icons.plus}/>"Add a note"
       </button>
     </header>
-    for note in section.own { <NoteCard note={note} class="own"/> }
-    for note in section.borrowed { <BorrowedNote note={note}/> }
+    for note in section.own {
+      <NoteCard note={note} on.correct={on.correct(value)} class="own"/>
+    }
+    for note in section.borrowed {
+      <BorrowedNote note={note} on.correct={on.correct(value)}/>
+    }
     if explain_gap(section, sisters) is some(reason) { <p class="gap">{reason}</p> }
-    if not section.history.is_empty() { <History notes={section.history}/> }
+    if not section.history.is_empty() {
+      <History notes={section.history} on.correct={on.correct(value)}/>
+    }
   </section>
 }
 
-view BorrowedNote(note: Note) {
-  <NoteCard note={note} class="borrowed">
+view BorrowedNote(note: Note, on.correct: Note) {
+  <NoteCard note={note} on.correct={on.correct(value)} class="borrowed">
     <p class="note-label">
       <Icon name={icons.git_fork}/>
       <span>
@@ -43,11 +49,11 @@ view BorrowedNote(note: Note) {
   </NoteCard>
 }
 
-view History(notes: [Note]) {
+view History(notes: [Note], on.correct: Note) {
   <details class="history">
     <summary>"History: {notes.size.with_noun("note", "notes")} from before the refit"</summary>
     for note in notes {
-      <NoteCard note={note} class="past">
+      <NoteCard note={note} on.correct={on.correct(value)} class="past">
         <HistoryLabel/>
       </NoteCard>
     }
