@@ -89,6 +89,18 @@ test "nobody can take a colleague's name, and so sign notes with it" with scenar
   })
 }
 
+test "nobody can imitate a colleague's signature with a look-alike letter or a dot" with scenarios {
+  play(() => {
+    (_, bo) = (joined("Aino"), joined("bo"))
+
+    // The first has a Cyrillic А. The second reads as Aino's name and then her icebreaker.
+    imitation = each("\u{410}ino", "Aino · Polaris")
+    expect bo.send(Server.account.rename(Edit.of("bo", imitation))) fails e and e.kind is :invalid
+    inviting = Server.people.invite(imitation, "cy@example.com", :officer)
+    expect signed_in("editor").send(inviting) fails e and e.kind is :invalid
+  })
+}
+
 test "the form says that a name is taken, and a name that's given up is free"
     with scenarios, test_tabs {
   play(() => {
