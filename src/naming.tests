@@ -23,3 +23,36 @@ test "more spaces never make a new name" (first: Text, last: Text) {
 test "a name that shows as nothing, or backward, isn't legible" {
   expect not is_legible(each("\u{200b}", "\u{a0}\u{3164}", "\u{2800}", "\u{202e}oniA\u{202c}"))
 }
+
+test "no letter or digit of another alphabet can pass for one in a Latin name" {
+  for code in 0x80..0x2_0000 {
+    char = Char.of(code) else continue
+    as_compared = key("{char}").chars.list()
+    if as_compared.any(it => unicode.script(it) is not (:latin | :common | :inherited)) {
+      expect not is_legible("Ain{char}") and not is_legible("{char} Mäki")
+    }
+  }
+}
+
+test "nothing in a name can pass for the dot that follows it in a signature" {
+  dot = each('·', '•', '∙', '⋅', '‧', '・', '⸱', '\u{387}', '\u{2d1}', '\u{a78f}', '\u{1427}')
+  space = each(" ", "")
+  expect not is_legible("Aino{space}{dot}{space}Polaris")
+}
+
+test "the names that people really have are legible" {
+  expect is_legible(
+    each(
+      "Åke Söderström-Väisänen",
+      "Niillas Áŋŋel Čuoŋŧ",
+      "Capt. Seán O’Brien, Jr.",
+      "D'Arcy (Polaris)",
+      "Fleet editor 2",
+      "Nguyễn Thị Hồng",
+      "İpek Işık Groß",
+      "Сергей Иванов",
+      "山田 さくら",
+      "अनिल कुमार",
+    )
+  )
+}
