@@ -6,7 +6,7 @@
 3. **Who can mend a wrong note by an officer who has left?** Nobody, since the brief lets people correct only their own. Others can write a newer note, which is shown above it.
 4. **May the editor write notes?** We assume so, as the editor is likely to be an officer too.
 5. **Are six fixed topics enough?** They're towing, engine response, deck fittings, steering, behavior in ice, and bridge and lights. There's none for the crew, which sisters don't share.
-6. **How alike may two people's names be?** A second Aino has to be invited as "Aino K" or the like. Names that only look alike, as with a Cyrillic А for an A, count as different. Namesakes that an earlier release let in stay until one of them changes their name, so look through People once.
+6. **How alike may two people's names be?** A second Aino has to be invited as "Aino K" or the like. Some names that look alike still count as different, such as Elias and EIias with a capital I, or TOM written wholly in Cyrillic. Only letting the editor alone set names would close that. Namesakes and imitations that an earlier release let in stay until one of them changes their name, so look through People once.
 
 ## Rules that always hold
 **Who may do what**
@@ -45,5 +45,5 @@
 - Dissolving a group keeps its ships, with their notes and refits.
 - A change made from a screen that's out of date never silently overwrites someone else's.
 - People can change the name that their notes are signed with. Someone who is invited or disabled holds their name too.
-- Names count as the same if they differ only in case, spacing or characters that don't show. A person's name can't show as nothing, or turn the text around.
+- Names count as the same if they differ only in case, spacing or characters that don't show. A person's name can't show as nothing, turn the text around, or mix Latin letters with another alphabet's. Apart from letters, it may have digits, spaces, hyphens, apostrophes, periods, commas and parentheses.
 - An editor whom a new ADMIN_EMAIL adds is "Fleet editor", with a number if that's taken.

@@ -65,7 +65,10 @@ export mutation rename(user: User, edit db: State, name: Edit<UserName>) -> User
 // Notes are signed with a name and nothing else, so two people can't share one.
 pub fn set_name(edit db: State, id: Str, name: UserName) {
   if not naming.is_legible(name) {
-    fail calls.invalid("That name has hidden characters. Type it again.", field: "name")
+    fail calls.invalid(
+      "Type the name in one alphabet, with no symbols or hidden characters.",
+      field: "name",
+    )
   }
 
   db.names.put(id, name)

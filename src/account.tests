@@ -84,7 +84,7 @@ test "nobody can take a colleague's name, and so sign notes with it" with scenar
     }
 
     expect bo.send(Server.account.rename(Edit.of("bo", "\u{202e}nna"))) fails e
-      and e.message == "That name has hidden characters. Type it again."
+      and e.message == "Type the name in one alphabet, with no symbols or hidden characters."
     expect bo.send(Server.account.rename(Edit.of("bo", "Bo"))) == "Bo"
   })
 }

@@ -16,11 +16,27 @@ pub fn key(name: Str) -> Text {
   unicode.name_key(unicode.words(unicode.nfkc(visible)).join(" "))
 }
 
-// Whether a reader sees the name as its key has it. Otherwise it shows as nothing at all, or has a
-// character that turns the text around, by which "oniA" would read as "Aino".
+// Whether a reader sees the name as its key has it. Otherwise it shows as nothing at all, has a
+// character that turns the text around, by which "oniA" would read as "Aino", or isn't plain.
 pub fn is_legible(name: Str) -> Bool {
   not key(name).is_empty()
     and not name.chars.any(char => char is '\u{202a}'..='\u{202e}' | '\u{2066}'..='\u{2069}')
+    and is_plain(key(name))
+}
+
+// A letter of another alphabet can pass for a Latin one. A symbol can pass for the dot that follows
+// a name under a note, and so can some of the Latin letters that have no case.
+fn is_plain(folded: Str) -> Bool {
+  is_latin = folded.chars.any(char => unicode.script(char) is :latin)
+  folded.chars.all(char => {
+    if char is '0'..='9' | ' ' | '-' | '\'' | '’' | '.' | ',' | '(' | ')' { return true }
+    if not is_latin {
+      return unicode.is_letter(char) or unicode.mark_category(char) is not none
+    }
+
+    script = unicode.script(char)
+    script is :inherited or (script is :latin and unicode.is_lower(char))
+  })
 }
 
 // Unicode calls this a symbol, but it looks like a space.
