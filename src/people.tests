@@ -60,6 +60,19 @@ test "an editor can disable another, even the first, but not themselves" with sc
   })
 }
 
+test "an editor who has been disabled can't get back in by an invitation that they sent"
+    with scenarios {
+  play(() => {
+    ((ann, ann_id), since) = (invited("ann", :editor), checkpoint())
+    ann.send(Server.people.invite("Ann at home", "home@example.com", :editor))
+    code = mailed_code("home", since)
+    signed_in("editor").send(Server.people.set_disabled(ann_id, true))
+    expect anonymous().send(Server.reset.set_password(code, "a-password")) fails e
+      and e.message.ends_with("Ask to be invited again.")
+    expect anonymous().send(Server.account.sign_in("home@example.com", "a-password")) fails _
+  })
+}
+
 test "a namesake can't be invited, and gets no account or mail" with scenarios, test_tabs {
   play(() => {
     (editor, (_, aino_id)) = (signed_in("editor"), invited("Aino"))
