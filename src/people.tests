@@ -73,6 +73,49 @@ test "an editor who has been disabled can't get back in by an invitation that th
   })
 }
 
+test "an invitation works just while the last to send it is an editor who can sign in"
+    with scenarios {
+  play(() => {
+    (first, (ann, ann_id), role) =
+      (signed_in("editor"), invited("ann", :editor), each(Role.officer, Role.editor))
+    var since = checkpoint()
+    ann.send(Server.people.invite("bo", "bo@example.com", role))
+    var code = mailed_code("bo", since)
+
+    (is_demoted, is_disabled) = (each(false, true), each(false, true))
+    if is_demoted { first.send(Server.people.set_role(ann_id, :officer)) }
+    if is_disabled { first.send(Server.people.set_disabled(ann_id, true)) }
+
+    wait(15m)
+    since = checkpoint()
+    link = each("the first", "asked for by bo", "sent by the other editor")
+    if link == "asked for by bo" { anonymous().send(Server.reset.send_link("bo@example.com")) }
+    is_sent_again = link == "sent by the other editor"
+    if is_sent_again {
+      first.send(Server.people.invite("bo", "bo@example.com", role))
+    }
+
+    if link != "the first" { code = mailed_code("bo", since) }
+
+    _ = anonymous().post_call(Server.reset.set_password(code, "a-password"))
+    signing_in = anonymous().post_call(Server.account.sign_in("bo@example.com", "a-password"))
+    expect (signing_in.status() < 300) == (is_sent_again or not (is_demoted or is_disabled))
+  })
+}
+
+test "someone who has accepted can still reset their password after their inviter has left"
+    with scenarios {
+  play(() => {
+    ((ann, _), _) = (invited("ann", :editor), invited("bo"))
+    ann.send(Server.people.set_disabled(id_of(ann, "editor"), true))
+    wait(15m)
+    since = checkpoint()
+    anonymous().send(Server.reset.send_link("bo@example.com"))
+    expect anonymous()
+      .send(Server.reset.set_password(mailed_code("bo", since), "another-password")) succeeds
+  })
+}
+
 test "a namesake can't be invited, and gets no account or mail" with scenarios, test_tabs {
   play(() => {
     (editor, (_, aino_id)) = (signed_in("editor"), invited("Aino"))
