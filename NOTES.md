@@ -10,7 +10,7 @@
 
 ## Rules that always hold
 **Who may do what**
-- A visitor who hasn't signed in sees nothing of the fleet. People get in only by an editor's invitation.
+- A visitor who hasn't signed in sees nothing of the fleet. People get in only by an editor's invitation, which works only while its sender is still an editor and isn't disabled.
 - An officer reads everything about every ship, adds a ship that's missing, and writes notes.
 - Nobody writes a note in another's name.
 - Nobody takes a name that someone else has, or is invited under one.
@@ -46,4 +46,5 @@
 - A change made from a screen that's out of date never silently overwrites someone else's.
 - People can change the name that their notes are signed with. Someone who is invited or disabled holds their name too.
 - Names count as the same if they differ only in case, spacing or characters that don't show. A person's name can't show as nothing, turn the text around, or mix Latin letters with another alphabet's. Apart from letters, it may have digits, spaces, hyphens, apostrophes, periods, commas and parentheses.
+- Inviting an address again before it has accepted ends the old link, and replaces the name, the role and the sender, even if another editor sent the first.
 - An editor whom a new ADMIN_EMAIL adds is "Fleet editor", with a number if that's taken.

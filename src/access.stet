@@ -33,6 +33,10 @@ pub fn ship(db: State, _user: User, id: Str) -> Ship {
   db.ships.get(id) else fail calls.not_found("That ship isn't in the register.")
 }
 
+pub fn is_serving_editor(tx: Tx, id: Str) -> Bool {
+  tx.members.get(id) is some(member) and roles.is_editor(member.role) and not member.disabled
+}
+
 // `action` ends the sentence "Only a fleet editor can".
 pub fn check_editor(tx: Tx, action: Str) {
   if not roles.is_editor(tx.role) { fail calls.forbidden("Only a fleet editor can {action}.") }

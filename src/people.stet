@@ -3,9 +3,11 @@
 //
 // Nothing here sets a password or an address, since whoever can do that can sign in as anyone, and
 // read what's private to them. People choose their own passwords, by a link that's mailed to them.
+import error
 import server/backend { After, Staff, Tx }
 import server/members
 import server/password_reset
+import ./access
 import ./account
 import ./account { UserName }
 import ./account_mail
@@ -76,13 +78,26 @@ Invitation is backend.Change {
     member = password_reset.invite(edit tx, @email, members.as_staff(staff), database)
     members.set_role(edit tx, member.id, @role.rank(), members.as_staff(staff), database)
     account.set_name(edit db, member.id, @name)
+    db.inviters.put(member.id, tx.user_id)
   }
+}
+
+// This runs whenever someone chooses a password by a link. If an invitation outlasted its sender's
+// role, an editor who is leaving could come back under another address.
+pub fn accept_invitation(edit db: State, tx: Tx, id: Str) {
+  inviter_id = db.inviters.get(id) else return
+  if not access.is_serving_editor(tx, inviter_id) {
+    fail error.forbidden("Whoever invited you is no longer an editor. Ask to be invited again.")
+  }
+
+  db.inviters.remove(id)
 }
 
 // Removes someone who hasn't accepted, which ends their link and frees their address.
 export mutation withdraw(staff: Staff, edit db: State, edit tx: Tx, id: Text) {
   members.withdraw_invitation(edit tx, id, members.as_staff(staff), database)
   db.names.remove(id)
+  db.inviters.remove(id)
 }
 
 export mutation set_role(staff: Staff, edit _db: State, edit tx: Tx, id: Text, role: Role) {

@@ -30,6 +30,10 @@ pub type EntryKey = (Text, Text)
 pub type State {
   // By user id. Show these to others, and not email addresses.
   pub names: store.Table<Text, UserName, store.InMemory, NameIndexes> = store.Table(),
+
+  // For each person who hasn't yet accepted, the id of the editor who last invited them.
+  pub inviters: store.Table<Text, Text> = store.Table(),
+
   pub ships: store.Table<Text, Ship, store.InMemory, ShipIndexes> = store.Table(),
   pub groups: store.Table<Text, Group, store.InMemory, GroupIndexes> = store.Table(),
   pub refits: store.Table<EntryKey, Refit> = store.Table(),
@@ -93,7 +97,7 @@ pub State is saved_state.Stored {
   // This runs after every change. If a rule is broken, nothing is saved. Each `proved require`
   // also has `stet prove` show that no mutation can break its rule. state.tests breaks each one.
   fn rules(before: State, after: State, edit tx: saved_state.Tx) {
-    State { names, ships, groups, refits, notes } = after
+    State { names, inviters, ships, groups, refits, notes } = after
     is_editor = tx.role >= Role.editor.rank()
     today = calendar.today(tx.now)
 
@@ -109,6 +113,12 @@ pub State is saved_state.Stored {
     )
     kept_names = tx.keeps_rule("nobody is given a name that someone else has", names_differ)
     proved require kept_names
+
+    invites_as_self = inviters.all_changes(before.inviters, (_, _, now) => {
+      now is not some(inviter_id) or (is_editor and inviter_id == tx.user_id)
+    })
+
+    tx.guard_rule("only an editor invites, and never in another's name", invites_as_self)
 
     signs_own_notes = notes.all_new_values(before.notes, note => note.owner, id => id == tx.user_id)
     kept_signatures = tx.keeps_rule("nobody writes a note in another's name", signs_own_notes)

@@ -54,6 +54,11 @@ test "only an editor sets someone else's name" {
   expect is_only_for_editors(db => db.names.put("bo", "Bo"))
 }
 
+test "only an editor invites, and never in another's name" {
+  expect is_allowed("editor", db => db.inviters.put("bo", "editor"))
+  expect not is_allowed(each("ann", "editor"), db => db.inviters.put("bo", "ann"))
+}
+
 test "nobody is given a name that someone else has" {
   expect not is_allowed(each("bo", "editor"), db => db.names.put("bo", each("Aino A", " AINO  a")))
   expect is_allowed("aino", db => db.names.put("aino", "AINO A"))
