@@ -10,12 +10,18 @@ LOGIN = {"email": "editor@example.com", "password": "a-long-password"}
 headers = {"content-type": "application/json"}
 
 
-def call(name, /, **arguments):
+def post(name, /, **arguments):
+    """Returns the reply, whatever its status, and its body."""
     connection = http.client.HTTPConnection("127.0.0.1", PORT, timeout=30)
     connection.request("POST", f"/_calls/{name}", json.dumps(arguments), headers)
     reply = connection.getresponse()
     body = reply.read()
     connection.close()
+    return reply, body
+
+
+def call(name, /, **arguments):
+    reply, body = post(name, **arguments)
     assert reply.status in (200, 204), (name, reply.status, body)
     if name == "account/sign_in":
         cookies = reply.headers.get_all("set-cookie")
@@ -25,7 +31,7 @@ def call(name, /, **arguments):
 
 @contextmanager
 def signed_in_server():
-    settings = {"ADMIN_EMAIL": LOGIN["email"], "ADMIN_PASSWORD": LOGIN["password"]}
+    settings = {"ADMIN_EMAIL": LOGIN["email"], "ADMIN_PASSWORD": LOGIN["password"], "SMTP": "log"}
     with open("server.log", "w") as log:
         server = subprocess.Popen(
             [os.environ["PROGRAM"]], env=os.environ | settings, stdout=subprocess.PIPE, stderr=log)

@@ -1,0 +1,45 @@
+#!/usr/bin/env python3
+"""Has one officer write the longest notes on one ship as fast as the built server takes them, and
+checks that every screen still answers. Nobody else could withdraw them."""
+import re
+import time
+from pathlib import Path
+
+from built_server import LOGIN, call, post, signed_in_server
+
+LONGEST = {"topic": "towing", "observed": "2020-02-01", "text": "🚢" * 2000,
+           "icebreaker": "🚢" * 100, "conditions": "🚢" * 100}
+
+
+def become_an_officer():
+    call("people/invite", name="Bo", email="bo@example.com", role="officer")
+    deadline = time.monotonic() + 30
+    while not (link := re.search(r'/reset#(\w+)"', Path("server.log").read_text())):
+        assert time.monotonic() < deadline, "the invitation was never mailed"
+        time.sleep(0.05)
+    call("reset/set_password", code=link[1], password=LOGIN["password"])
+    call("account/sign_in", email="bo@example.com", password=LOGIN["password"])
+
+
+def check():
+    tern = call("ships/add", particulars={"name": "Tern", "imo": "9074729"})
+    skua = call("ships/add", particulars={"name": "Skua", "imo": "9176187"})
+    group = call("groups/create", design={"name": "Bird class"})
+    for ship in [tern, skua]:
+        call("groups/add_ship", id=group, ship_id=ship)
+
+    become_an_officer()
+    written = 0
+    while written < 15_000 and post("notes/write", ship_id=tern, observation=LONGEST)[0].status == 200:
+        written += 1
+    assert written > 0
+
+    call("account/sign_in", **LOGIN)
+    for rows in [call("register/search", query={})["rows"], call("register/of_group", id=group)]:
+        assert [row["coverage"][0]["notes"] for row in rows] == [written, written]
+    assert len(call("briefings/of_ship", id=skua)["sections"][0]["borrowed"]) == written
+    assert len(call("logbook/latest", only_mine=False, before=None)["items"]) == 20
+
+
+with signed_in_server():
+    check()
