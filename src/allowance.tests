@@ -1,0 +1,72 @@
+import test_tabs { css }
+import server/scenarios { TestClient, kill, start, wait }
+import ./account { joined, signed_in }
+import ./briefings { section_of }
+import ./main { play }
+import ./notes { write_note }
+import ./ships { add_ship }
+
+with scenarios
+
+const refusal = "You've added as many notes and ships as one officer may in a day. Go on tomorrow."
+
+// Adds a ship, notes on her, another ship, and so on, to `total` records. Returns the last ship.
+fn add_records(member: TestClient, total: Int, notes_per_ship: Int) -> Text {
+  var ship = ""
+  for number in 0..total {
+    if number % (notes_per_ship + 1) == 0 {
+      ship = add_ship(member, "Ship {number}")
+    } else {
+      _ = write_note(member, ship, "Tows well.")
+    }
+  }
+
+  ship
+}
+
+// With six notes to a ship, this is a day on which 43 ships are added and every topic is noted.
+test "an officer adds 300 notes and ships in a Finnish day, in any mix, and no more" {
+  set_time_limit(2m)
+  play(() => {
+    (ann, bo) = (joined("ann"), joined("bo"))
+    ship = add_records(ann, 300, notes_per_ship: each(0, 6, 299))
+    kill()
+    start([])
+
+    // The scene began at 11:00 in Finland.
+    wait(12h + 50m)
+    expect write_note(ann, ship, "One more.") fails e and e.message == refusal
+    expect add_ship(ann, "Auk") fails e and e.message == refusal
+    expect write_note(bo, ship, "One more.") succeeds
+    wait(10m)
+    expect write_note(ann, ship, "One more.") succeeds and add_ship(ann, "Auk") succeeds
+  })
+}
+
+test "an officer at the limit is told why, and can still correct and withdraw" with test_tabs {
+  set_time_limit(2m)
+  play(() => {
+    ann = joined("ann")
+    ship = add_records(ann, 300, notes_per_ship: 1)
+    tab = ann.open_tab("/ships/{ship}")
+    tab.click("Correct the note of Feb 1, 2027 on Towing")
+    tab.type("What you saw", "Tows badly.")
+    tab.click("Save the correction")
+    expect tab.texts(css(".note-text")) == ["Tows badly."]
+    tab.click("Withdraw the note of Feb 1, 2027 on Towing")
+    tab.click(css("dialog button", text: "Withdraw"))
+    expect section_of(ann, ship).own.is_empty()
+
+    tab.click("Add a note on Towing")
+    tab.type("What you saw", "One more.")
+    tab.click("Save the note")
+    expect tab.is_visible(refusal) and tab.value("What you saw") == "One more."
+  })
+}
+
+test "an editor has no daily limit, so that old records can be entered" {
+  set_time_limit(2m)
+  play(() => {
+    expect add_records(signed_in("editor"), 310, notes_per_ship: 6) succeeds
+  })
+}
