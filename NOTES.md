@@ -39,6 +39,7 @@
 - Removing or correcting a refit can bring notes back from history, and lets borrowing start again.
 - Within a topic, cautions come first, and then the most recently observed.
 - A printed briefing is dark on white, even in night colors. It has the history that was unfolded, and says how many notes the rest has.
+- An officer adds at most 300 notes and ships in a Finnish day, counting those that have since been withdrawn. An editor has no limit.
 - An IMO number has seven digits, and its check digit has to be right.
 - Dates before 1950 are refused, to catch a mistyped year.
 - Two sister groups can't have the same name. A ship has to leave her group before she joins another.

@@ -6,6 +6,7 @@ import server/saved_state
 import server/store
 import ../share/entries { Design, Observation, Work }
 import ../share/particulars { Particulars }
+import ./allowance { Tally }
 import ./calendar
 import ./naming
 import ./roles { Role }
@@ -40,6 +41,9 @@ pub type State {
 
   // These are frank words about other people's ships, so they would hurt most to leak.
   pub notes: store.Table<EntryKey, Private<Note>, store.InMemory, NoteIndexes> = store.Table(),
+
+  // By user id. `add_to_change` keeps these, so no mutation has to.
+  tallies: store.Table<Text, Tally> = store.Table(),
 }
 
 // This isn't unique, or the server wouldn't start on namesakes that an earlier release let in.
@@ -77,6 +81,8 @@ pub NoteIndexes is store.Indexes<EntryKey, Private<Note>> {
 
 pub State is store.Tables
 
+fn State.record_count(self) -> Int { @notes.size() + @ships.size() }
+
 pub const database = saved_state.Database<State>.new()
 
 // Users sign in with an email address that they've shown is theirs. Their session is in a cookie.
@@ -94,10 +100,18 @@ pub State is saved_state.Stored {
   keeps_jobs = true
   staff_role = Role.editor.rank()  // The lowest rank for an export that takes `Staff`.
 
+  fn add_to_change(before: State, edit after: State, edit tx: saved_state.Tx) {
+    added = after.record_count() - before.record_count()
+    if added <= 0 { return }
+    day = calendar.today(tx.now)
+    count = allowance.used_on(before.tallies.get(tx.user_id), day) + added
+    after.tallies.put(tx.user_id, Tally { day, count })
+  }
+
   // This runs after every change. If a rule is broken, nothing is saved. Each `proved require`
   // also has `stet prove` show that no mutation can break its rule. state.tests breaks each one.
   fn rules(before: State, after: State, edit tx: saved_state.Tx) {
-    State { names, inviters, ships, groups, refits, notes } = after
+    State { names, inviters, ships, groups, refits, notes, tallies } = after
     is_editor = tx.role >= Role.editor.rank()
     today = calendar.today(tx.now)
 
@@ -175,6 +189,17 @@ pub State is saved_state.Stored {
       refits.all_new_values(before.refits, refit => refit.work.finished, day => day <= today)
     kept_refit_dates = tx.keeps_rule("no refit is dated in the future", refits_are_past)
     proved require kept_refit_dates
+
+    is_within_allowance = tallies.all_new_values(
+      before.tallies,
+      it => it.count,
+      count => count <= allowance.daily_limit,
+    )
+    tx.guard_rule(
+      "an officer adds only so much in a day",
+      is_editor or is_within_allowance,
+      message: "You've added as many notes and ships as one officer may in a day. Go on tomorrow.",
+    )
   }
 
   // These are also tested on all the rows when a new release starts.

@@ -135,6 +135,12 @@ test "no note or refit is dated in the future" {
   expect is_allowed("editor", db => db.refits.put(("skua", "1"), refit_on(day))) == is_past
 }
 
+test "an officer adds only so much in a day" {
+  day = time.date(now)
+  expect is_allowed("ann", db => db.tallies.put("ann", Tally { day, count: 300 }))
+  expect is_only_for_editors(db => db.tallies.put("ann", Tally { day, count: 301 }))
+}
+
 test "no note, refit or ship refers to something that's gone" {
   expect not is_allowed("ann", db => db.notes.put(("ghost", "2"), note_by("ann")))
   expect not is_allowed("editor", db => db.refits.put(("ghost", "2"), refit_on("2026-07-01")))
