@@ -1,8 +1,10 @@
 #!/usr/bin/env python3
 """Fills the built server with many winters' notes, and checks every ship's coverage against a
-plain model of the rules. It also prints how long each screen's query takes."""
+plain model of the rules. It also prints how long each screen's query takes, and checks that a
+much-noted ship doesn't slow the latest notes more than it has to."""
 import random
 import time
+import timeit
 from collections import defaultdict
 from concurrent.futures import ThreadPoolExecutor
 
@@ -79,6 +81,20 @@ def timed(name, **arguments):
     return result
 
 
+def best_time(name, **arguments):
+    return min(timeit.repeat(lambda: call(name, **arguments), number=1, repeat=5))
+
+
+def check_regular_visitor(ship, group):
+    """The group's table reads her notes for each of 100 rows, and the latest notes for each of 20.
+    Comparing the two holds on any machine, as a limit in seconds wouldn't."""
+    observation = {"topic": "towing", "observed": "2025-02-01", "text": "a" * 2000}
+    call_each("notes/write", [{"ship_id": ship, "observation": observation}] * 1000)
+    table = best_time("register/of_group", id=group)
+    latest = best_time("logbook/latest", only_mine=False, before=None)
+    assert latest < table, (latest, table)
+
+
 def check():
     sisters, largest_group = add_ships()
     noted, refitted = add_records(list(sisters))
@@ -95,6 +111,8 @@ def check():
     timed("briefings/of_ship", id=next(iter(sisters)))
     timed("logbook/latest", only_mine=False, before=None)
     timed("groups/list")
+    lender = next(ship for ship in sisters if len(sisters[ship]) == 99 and not refitted[ship, "towing"])
+    check_regular_visitor(lender, largest_group)
 
 
 with signed_in_server():
