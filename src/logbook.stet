@@ -53,7 +53,12 @@ fn entry(db: State, user: User, key: EntryKey) -> Entry {
 }
 
 fn borrows(sister: ShipFile, lender: ShipFile, note: Note) -> Bool {
-  borrowing.section(note.observation.topic, sister, [copy lender]).borrowed.has(note)
+  borrowing.section(note.observation.topic, sister, [with_only(lender, note)]).borrowed.has(note)
+}
+
+// Her other notes don't affect whether this one is lent, and she may have thousands.
+fn with_only(lender: ShipFile, note: Note) -> ShipFile {
+  ShipFile { id: lender.id, name: lender.name, notes: [copy note], refits: lender.refits }
 }
 
 proof fn borrows_by_the_rules(
@@ -72,7 +77,7 @@ proof fn borrows_by_the_rules(
   standing.file_agrees(db, user, sister, topic)
   standing.file_agrees(db, user, lender, topic)
   prove standing.observation(db, (lender.id, note.id)) == note.observation
-  prove borrowing.section(topic, sister, [copy lender]).own.is_empty()
+  prove borrowing.section(topic, sister, [with_only(lender, note)]).own.is_empty()
     == standing.has_gap(db, sister.id, topic)
 }
 
