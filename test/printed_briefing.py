@@ -1,7 +1,8 @@
 #!/usr/bin/env python3
 """Opens a briefing in Chromium with its print styles, and checks that each note's label would be
-dark enough on white paper, and is kept on one sheet with its note. The page's tests check the
-labels' words, but can't see colors."""
+dark enough on white paper, and is on every sheet that has some of its note. The page's tests check
+the labels' words, but can't see colors or sheets."""
+import base64
 import json
 import os
 import shutil
@@ -11,9 +12,13 @@ import time
 from contextlib import contextmanager
 
 from built_server import PORT, call, headers, signed_in_server
+from pdf_text import sheets
 
 CHROMIUM = (os.environ.get("CHROME_PATH") or os.environ.get("CHROME")
             or shutil.which("chromium") or shutil.which("google-chrome"))
+
+BORROWED = "Borrowed from her sister Skua, and not observed on this ship"
+HISTORY = "History only, from before a refit"
 
 # A printer leaves out backgrounds, so this paints each color on white to find what it puts down.
 READ_NOTES = """[...document.querySelectorAll('.note')].map(note => {
@@ -96,7 +101,7 @@ def open_tab():
 
 
 def add_ship():
-    """Returns the id of a ship that has one borrowed note, and one that's history."""
+    """Returns the id of a ship that has one borrowed note and one that's history, and her sister's."""
     tern = call("ships/add", particulars={"name": "Tern", "imo": "9074729"})
     skua = call("ships/add", particulars={"name": "Skua", "imo": "9176187"})
     group = call("groups/create", design={"name": "Bird class"})
@@ -106,7 +111,7 @@ def add_ship():
              observation={"topic": topic, "observed": "2020-02-01", "text": "Take care."})
     call("refits/record", ship_id=tern,
          work={"finished": "2021-06-01", "topics": ["engine"], "summary": "New engine"})
-    return tern
+    return tern, skua
 
 
 def contrast_on_white(ink):
@@ -120,10 +125,7 @@ def check_printout(tab, case, scheme="light"):
     tab.evaluate("document.querySelector('.history').open = true")
     tab.set_media("print", scheme)
     notes = tab.evaluate(READ_NOTES)
-    assert [note["label"] for note in notes] == [
-        "Borrowed from her sister Skua, and not observed on this ship",
-        "History only, from before a refit",
-    ], (case, notes)
+    assert [note["label"] for note in notes] == [BORROWED, HISTORY], (case, notes)
     for note in notes:
         assert all(contrast_on_white(ink) >= 4.5 for ink in note["inks"]), (case, note)
         assert note["break_inside"] == "avoid", (case, note)
@@ -134,12 +136,37 @@ def check_is_dark(tab):
     assert tab.evaluate("getComputedStyle(document.documentElement).colorScheme") == "dark"
 
 
+def check_sheets(tab, briefing, tern, skua):
+    """Adds notes from one line to several sheets long, and prints the briefing to a PDF."""
+    kinds = [(skua, "towing", "Lent", BORROWED), (tern, "engine", "Past", HISTORY)]
+    lengths = [1, 20, 35, 50, 150]
+    for ship, topic, word, _ in kinds:
+        for lines in lengths:
+            text = "\n".join([f"{word}{lines}."] * lines)
+            call("notes/write", ship_id=ship,
+                 observation={"topic": topic, "observed": "2020-02-01", "text": text})
+    tab.send("Page.navigate", url=briefing)
+    tab.wait_for(f".history .note:nth-of-type({len(lengths) + 1})")
+    tab.wait_for(f".borrowed:nth-of-type({len(lengths) + 1})")
+    tab.evaluate("document.querySelector('.history').open = true")
+    tab.set_media("print", "light")
+    printed = sheets(base64.b64decode(tab.send("Page.printToPDF")["data"]))
+    for _, _, word, label in kinds:
+        for lines in lengths:
+            assert sum(sheet.count(f"{word}{lines}.") for sheet in printed) == lines, (word, lines)
+        for number, sheet in enumerate(printed, 1):
+            notes = sum(f"{word}{lines}." in sheet for lines in lengths)
+            labels = sheet.count(label.replace(" ", ""))
+            assert labels >= notes, f"sheet {number} has some of {notes} notes, but {labels} of: {label}"
+
+
 def check(tab):
     site = f"http://127.0.0.1:{PORT}"
     for cookie in headers["cookie"].split("; "):
         name, value = cookie.split("=", 1)
         tab.send("Network.setCookie", url=site, name=name, value=value, secure=name.startswith("__"))
-    briefing = f"{site}/ships/{add_ship()}"
+    tern, skua = add_ship()
+    briefing = f"{site}/ships/{tern}"
     tab.send("Page.navigate", url=briefing)
     tab.wait_for(".history")
     check_printout(tab, "by day")
@@ -154,6 +181,7 @@ def check(tab):
     tab.wait_for(".lights-unchanged .history")
     check_printout(tab, "in night colors that were chosen earlier")
     check_is_dark(tab)
+    check_sheets(tab, briefing, tern, skua)
 
 
 if not CHROMIUM:
