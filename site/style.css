@@ -153,6 +153,11 @@ td small { display: block; color: var(--muted-foreground) }
   .topic button, .panel button, main > header button, .masthead { display: none }
   .tiles { grid-template-columns: repeat(3, 1fr) }
   .topic > header { break-after: avoid }
+  /* A table's header is repeated on each sheet, so a note that's longer than one keeps its label. */
+  .note:has(> .note-label) { display: table; width: 100%; table-layout: fixed; border-collapse: separate }
+  .note-label { display: table-header-group; break-inside: avoid }
+  .note-label svg { display: inline; margin-inline-end: .375rem; vertical-align: -.125em }
+  .note-label ~ .note-text { margin-block: .375rem }
   .panel { border: 1px solid var(--border); break-inside: avoid }
   .mark { print-color-adjust: exact }
 }
