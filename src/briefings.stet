@@ -50,6 +50,7 @@ export query of_ship(user: User, db: State, id: Text) -> Briefing {
 
   // The page explains each gap by these.
   claim if succeeds { lists_her_sisters(db, id, result.sisters) }
+  claim if succeeds { result.sisters.all_distinct(sister => sister.id) }
 
   ship = access.ship(db, user, id)
   (file, sisters) = (files.of_ship(db, user, id), files.of_sisters(db, user, id))

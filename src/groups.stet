@@ -82,13 +82,24 @@ export mutation remove_ship(user: User, edit db: State, edit tx: Tx, id: Text, s
 // Its ships stay in the register, with their notes and refits.
 export mutation dissolve(edit db: State, edit tx: Tx, seen: Seen<Group>) {
   claim if succeeds { db.ships.rows_with(it => it.group, seen.value.id).is_empty() }
+  claim if succeeds {
+    every id: Text {
+      is_released(old db.ships.row(id), db.ships.row(id), seen.value.id)
+    }
+  }
 
   access.check_editor(tx, "change sister groups")
   group = get(db, seen.value.id)
   seen.check_unchanged(group)
+  prove every ship_id in group.ship_ids { db.ships.row(ship_id)?.group_id == group.id }
   for done, ship_id in group.ship_ids {
     invariant every other: Text {
       if db.ships.row(other)?.group_id == group.id { group.ship_ids[done..].has(other) }
+    }
+
+    invariant every other: Text {
+      db.ships.row(other) == old db.ships.row(other)
+        or is_released(old db.ships.row(other), db.ships.row(other), group.id)
     }
 
     _ = db.ships.update(ship_id, ship => { ship.group_id = none })
@@ -109,4 +120,10 @@ spec fn is_regrouped(before: State, after: State, ship_id: Str, group_id: Text?)
   before.ships.row(ship_id) is some(was)
     and after.ships.row(ship_id) == state.Ship { particulars: was.particulars, group_id }
     and after.ships.differs_only_at(before.ships, ship_id)
+}
+
+// If she was in this group she's now in none, and nothing else about her has changed.
+spec fn is_released(was: state.Ship?, now: state.Ship?, group_id: Str) -> Bool {
+  now?.particulars == was?.particulars
+    and now?.group_id == if was?.group_id == group_id { none } else { was?.group_id }
 }

@@ -22,7 +22,9 @@ pub Overview is fields.Fields
 
 export query search(user: User, db: State, query: Query) -> ServerPage<Overview> {
   claim if succeeds {
-    every row in result.rows { agrees_with_her_briefing(db, user, row) }
+    every row in result.rows {
+      agrees_with_her_briefing(db, user, row) and is_as_saved(db, row.ship)
+    }
   }
 
   var found = matching(db, query.search_words())
@@ -33,15 +35,20 @@ export query search(user: User, db: State, query: Query) -> ServerPage<Overview>
     else => {}
   }
 
+  prove every ship in found { is_as_saved(db, ship) }
   if order.is_descending { found.reverse() }
+  prove every ship in found { is_as_saved(db, ship) }
   page = query.page_of(found)
+  prove every ship in page.rows { is_as_saved(db, ship) }
   rows = page.rows.map(ship => overview(db, user, ship))
   ServerPage { rows, total: page.total, query: page.query }
 }
 
 export query of_group(user: User, db: State, id: Text) -> List<Overview> {
   claim if succeeds {
-    every row in result { agrees_with_her_briefing(db, user, row) }
+    every row in result {
+      agrees_with_her_briefing(db, user, row) and is_as_saved(db, row.ship)
+    }
   }
 
   claim succeeds and every ship_id: Text {
@@ -65,7 +72,10 @@ export query without_group(_user: User, db: State, search: Text) -> List<Listing
 
 // The ships that have all of these folded words, in the order of their names.
 fn matching(db: State, words: [Text]) -> List<Listing> {
-  var found = db.ships.all().map(row => listing(db, row.key(), row.value()))
+  claim every ship in result { is_as_saved(db, ship) }
+
+  var found = db.ships.all().to_list().map(((id, ship)) => listing(db, id, ship))
+  prove every ship in found { is_as_saved(db, ship) }
   found.retain(ship => {
     Particulars { name, former_names, imo, call_sign, .. } = ship.particulars
 
@@ -74,6 +84,7 @@ fn matching(db: State, words: [Text]) -> List<Listing> {
     words.all(word => text.contains(word))
   })
 
+  prove every ship in found { is_as_saved(db, ship) }
   text_order.sort_by(edit found, ship => ship.particulars.name)
   found
 }
@@ -95,4 +106,9 @@ fn overview(db: State, user: User, ship: Listing) -> Overview {
 
 spec fn agrees_with_her_briefing(db: State, user: User, row: Overview) -> Bool {
   if briefings.of_ship(user, db, row.ship.id) returns briefing { row.coverage == briefing.coverage }
+}
+
+// Without this, a row could have one ship's marks beside another's name.
+spec fn is_as_saved(db: State, ship: Listing) -> Bool {
+  db.ships.row(ship.id)?.particulars == ship.particulars
 }

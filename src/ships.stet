@@ -22,6 +22,13 @@ export mutation correct(
   id: Text,
   change: Edit<Particulars>,
 ) -> Particulars {
+  // Her group decides what she and her sisters borrow, so a correction has to leave it alone.
+  claim if succeeds and old db.ships.row(id) is some(was) {
+    db.ships.row(id)
+        == state.Ship { particulars: change.over(was.particulars), group_id: was.group_id }
+      and db.ships.differs_only_at(old db.ships, id)
+  }
+
   access.check_editor(tx, "correct a ship's particulars")
   saved = access.ship(db, user, id)
   particulars = change.over(saved.particulars)
