@@ -14,6 +14,7 @@
 - An officer reads everything about every ship, adds a ship that's missing, and writes notes.
 - Nobody writes a note in another's name.
 - Nobody takes a name that someone else has, or is invited under one.
+- Someone who has notes keeps a name to sign them with.
 - Only its author corrects or withdraws a note. An editor is no exception.
 - Only an editor changes sister groups.
 - Only an editor records, corrects or removes a refit.

@@ -145,6 +145,15 @@ test "an invitation holds its name until it's withdrawn, and can be sent again" 
   })
 }
 
+test "a list that's out of date can't withdraw the invitation of someone who has accepted"
+    with scenarios {
+  play(() => {
+    (ann, ann_id) = invited("ann")
+    expect signed_in("editor").send(Server.people.withdraw(ann_id)) fails e and e.code == "in_use"
+    expect ann.send(Server.account.my_name()) == "ann"
+  })
+}
+
 test "each editor that a new ADMIN_EMAIL adds has a name of their own" with scenarios {
   play(() => {
     for login in ["second", "third"] {

@@ -128,6 +128,13 @@ pub State is saved_state.Stored {
     kept_names = tx.keeps_rule("nobody is given a name that someone else has", names_differ)
     proved require kept_names
 
+    // A briefing would have no name to sign their notes with.
+    keeps_authors = names.all_changes(before.names, (id, _, now) => {
+      now is not none or notes.all_by(it => it.author).under(id).limit(1).count() == 0
+    })
+
+    tx.guard_rule("someone who has notes keeps a name", keeps_authors)
+
     invites_as_self = inviters.all_changes(before.inviters, (_, _, now) => {
       now is not some(inviter_id) or (is_editor and inviter_id == tx.user_id)
     })

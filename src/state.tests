@@ -23,6 +23,7 @@ fn refit_on(finished: Str) -> Refit {
 fn sample_state() -> State {
   var sample = State {}
   sample.names.put("aino", "Aino A")
+  sample.names.put("ann", "Ann B")
   sample.names.put("mikko", "Mikko")
   sample.names.put("other mikko", "Mikko")
   sample.groups.put("class", Group { design: Design { name: "Gull class" } })
@@ -67,6 +68,11 @@ test "nobody is given a name that someone else has" {
 test "namesakes from an earlier release keep their names, and can change them" {
   expect is_allowed("mikko", db => db.names.put("mikko", each("Mikko", "Mikko K")))
   expect not is_allowed("mikko", db => db.names.put("mikko", "MIKKO"))
+}
+
+test "someone who has notes keeps a name" {
+  expect is_allowed("editor", db => db.names.remove("aino"))
+  expect not is_allowed(each("ann", "editor"), db => db.names.remove("ann"))
 }
 
 test "nobody writes a note in another's name" {
