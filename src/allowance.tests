@@ -1,9 +1,10 @@
+import tasks
 import test_tabs { css }
 import server/scenarios { TestClient, kill, start, wait }
 import ./account { joined, signed_in }
 import ./briefings { section_of }
 import ./main { play }
-import ./notes { write_note }
+import ./notes { observation, write_note }
 import ./ships { add_ship }
 
 with scenarios
@@ -61,6 +62,16 @@ test "an officer at the limit is told why, and can still correct and withdraw" w
     tab.type("What you saw", "One more.")
     tab.click("Save the note")
     expect tab.is_visible(refusal) and tab.value("What you saw") == "One more."
+  })
+}
+
+test "three devices go for an officer's last note of the day at once, and one gets it" {
+  set_time_limit(2m)
+  play(() => {
+    ann = joined("ann")
+    writing = Server.notes.write(add_records(ann, 299, notes_per_ship: 6), observation("Last."))
+    replies = tasks.map_index(3, _ => ann.post_call(writing))
+    expect replies.map(reply => reply.status()).sorted() == [200, 409, 409]
   })
 }
 

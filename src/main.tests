@@ -10,7 +10,7 @@ import ./account { is_taken, joined, signed_in }
 import ./briefings { section_of, texts }
 import ./groups { sister_group }
 import ./notes { observation, write_note }
-import ./people { invited }
+import ./people { id_of, invited }
 import ./refits { record_refit, work }
 import ./sample_fleet { sample_fleet }
 import ./ships { add_ship, particulars_for, ship_of }
@@ -71,6 +71,25 @@ test "two officers and an invitation go for one name at once, and one gets it" {
 
       expect replies.count(reply => reply.contains(is_taken)) == 2
       expect editor.send(Server.people.list()).count(person => person.name == "Aino") == 1
+    })
+  })
+}
+
+test "two editors remove each other at once, and one of them is left" {
+  play(() => {
+    (editor, (eeva, eeva_id)) = (signed_in("editor"), invited("eeva", :editor))
+    (editors, others) = ([editor, copy eeva], [eeva_id, id_of(eeva, "editor")])
+    by_demoting = each(true, false)
+    simulate(only: [], () => {
+      _ = tasks.map_index(2, i => {
+        if by_demoting {
+          return editors[i].post_call(Server.people.set_role(others[i], :officer))
+        }
+
+        editors[i].post_call(Server.people.set_disabled(others[i], true))
+      })
+
+      expect editors.count(it => it.post_call(Server.people.list()).status() == 200) == 1
     })
   })
 }
