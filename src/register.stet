@@ -37,7 +37,6 @@ export query search(user: User, db: State, query: Query) -> ServerPage<Overview>
 
   prove every ship in found { is_as_saved(db, ship) }
   if order.is_descending { found.reverse() }
-  prove every ship in found { is_as_saved(db, ship) }
   page = query.page_of(found)
   prove every ship in page.rows { is_as_saved(db, ship) }
   rows = page.rows.map(ship => overview(db, user, ship))
@@ -75,7 +74,6 @@ fn matching(db: State, words: [Text]) -> List<Listing> {
   claim every ship in result { is_as_saved(db, ship) }
 
   var found = db.ships.all().to_list().map(((id, ship)) => listing(db, id, ship))
-  prove every ship in found { is_as_saved(db, ship) }
   found.retain(ship => {
     Particulars { name, former_names, imo, call_sign, .. } = ship.particulars
 
