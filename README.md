@@ -17,38 +17,41 @@ NOTES.md has the rules, and the open questions about them.
 - Where she has none to rely on, she gets every note that she may borrow, and no other. That's each note of a ship in the same group, if neither ship has ever had a refit of that topic.
 - Each note is there once, under its own topic, with cautions first and then the most recently observed.
 - Each note says what was saved, which ship it was observed on, its author's present name, whether it's the reader's, and when it was corrected.
-- Each topic's counts and last refit are right. So is the list of her sisters, with the topics that each has had refitted.
+- Each topic's counts and last refit are right. So is the list of her sisters, once each, with the topics that each has had refitted.
 
 The list of her refits, her group's details and whether she's offered for removal are only tested.
 
 **Of the other screens**
-- A ship's marks in the register, and her row in a group's table, are those of her briefing. A group's table has that group's ships, and no others.
+- A ship's marks in the register, and her row in a group's table, are those of her briefing, and stand beside her own particulars. A group's table has that group's ships, and no others.
 - Each of the latest notes says what was saved, is called history just when it's history in her briefing, and names just the sisters whose briefings borrow it.
 
-Which ships a search finds, which notes are on a page of the latest, and the order of those lists are only tested.
+Which ships a search finds, the group that it names for each, which notes are on a page of the latest, and the order of those lists are only tested. So is that they have no row twice.
 
 **Of every change to the saved data**
 - Nobody saves a note under another's account, and only its author corrects or withdraws one.
 - No change both removes a note and adds one, as moving it to another ship would.
 - Only an editor changes sister groups or refits, corrects or removes a ship, or sets someone else's name.
-- No person or group is given a name that another has. Working out which names count as the same is only tested.
+- No person or group is given a name that another has. Working out which names count as the same, and refusing imitations of one, are only tested.
 - No note or refit is given a date after today. Working out today's date in Finland is only tested.
 - A ship with notes, refits or a group is never removed, and nor is a group that has ships.
 
 These are also checked as each change is saved. They don't cover what an earlier release saved, such as two people with one name.
 
-**Of a fair change.** Writing, correcting or withdrawing a note, recording, correcting or removing a refit, and putting a ship in a group or taking her out are each refused only for a reason in NOTES.md, or because the record is gone. Otherwise that change is made as it was sent, and no other row of its kind is touched. A correction or removal of a note or a refit that has changed since it was shown is refused. For a ship's particulars, a group's details and accounts, all of this is only tested.
+**Of a fair change.** Writing, correcting or withdrawing a note, recording, correcting or removing a refit, and putting a ship in a group or taking her out are each refused only for a reason in NOTES.md, or because the record is gone. Otherwise that change is made as it was sent, and no other row of its kind is touched. A correction or removal of a note or a refit that has changed since it was shown is refused. The daily limit is applied afterward, so it's only tested that it lets a fair note through.
+
+A correction of a ship's particulars that's accepted is saved as it was sent, and changes no ship's group. Dissolving a group takes out all of its ships, and changes no other. When those two are refused is only tested, as is everything about adding a ship, a group's details and accounts.
 
 The compiler also checks that a saved note is opened only for someone who has signed in, or by the rules.
 
 ## What's only checked or tested
-The store checks on every change that no two ships have the same IMO number, and that no two notes have the same id. What a field may hold, such as an IMO number's check digit, is checked as each request is read.
+The store checks on every change that no two ships have the same IMO number, that no two notes have the same id, that someone who has notes keeps a name, that an invitation is recorded as its sender's, and that an officer's count for the day is within the limit. What a field may hold, such as an IMO number's check digit, is checked as each request is read.
 
 The rest is only tested, with `stet test --scripts`:
-- Everything on the page, such as the labels on borrowed notes and history. Tests in Chromium check that those show with the print styles, and test/printed_briefing.py that they're dark enough and asked to stay on one sheet with their note. Nothing checks real sheets, and a note that's longer than a sheet has its label only on the first.
-- The accounts, that every route but those for getting in refuses a visitor, and that no reply tells an officer someone's email address.
+- Everything on the page, such as the labels on borrowed notes and history. Tests in Chromium check that those show with the print styles, and test/printed_briefing.py that they're dark enough and, in a PDF, on every sheet that has some of their note. Other browsers' printing isn't checked.
+- The accounts, that an invitation ends with its sender's role, that every route but those for getting in refuses a visitor, and that no reply tells an officer someone's email address.
 - People acting at once, screens that are out of date, lost replies and crashes.
 - The counts for 1,500 ships and 10,000 notes, which test/large_fleet.py checks against a plain model, on the built server.
+- Counting what an officer adds, and that every screen still loads after a day's worth of the longest notes (test/flood_of_notes.py).
 
 ## Where things are
 - src/ is the server. Start with borrowing.stet, which decides what a briefing says, state.stet, which has the saved data and its rules, and access.stet. standing.stet has the rules that a briefing is proved to follow.
