@@ -2,7 +2,7 @@
 // account could bury a ship in seconds, until no screen that shows her could be loaded.
 import time
 
-// This is 43 new ships with a note on every topic.
+// This leaves room for 42 new ships, each with a note on every topic.
 pub const daily_limit = 300
 
 // How many notes and ships someone added on the last day that they added any.

@@ -25,7 +25,7 @@ fn add_records(member: TestClient, total: Int, notes_per_ship: Int) -> Text {
   ship
 }
 
-// With six notes to a ship, this is a day on which 43 ships are added and every topic is noted.
+// With six notes to a ship, this is a day on which over 40 ships are added and fully noted.
 test "an officer adds 300 notes and ships in a Finnish day, in any mix, and no more" {
   set_time_limit(2m)
   play(() => {
