@@ -64,6 +64,22 @@ test "Enter opens a briefing just when one ship in the whole register matches" {
   })
 }
 
+test "Enter doesn't open Nordic Gull, of the group Bothnia 6000, for Bothnia Gull" {
+  play(() => {
+    (typed, heading) = each(
+      ("Bothnia Gull", "Which ship is approaching?"),
+      ("Nordic Gull", "Nordic Gull"),
+      ("V2GL", "Nordic Gull"),
+    )
+    tab = sample_fleet().aino.open_tab("/")
+    tab.type("Search ships", typed)
+    wait(1s)
+    expect names(tab) == ["Nordic Gull"]
+    tab.press_in("Search ships", "enter")
+    expect tab.texts(css("h1")) == [heading]
+  })
+}
+
 test "Enter never opens the match of an earlier search" {
   play(() => {
     tab = sample_fleet().aino.open_tab("/?search=skua")
