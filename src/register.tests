@@ -1,6 +1,7 @@
 import test_tabs { BrowserTab, css }
 import server/scenarios { anonymous, wait }
-import ./account { joined }
+import ./account { joined, signed_in }
+import ./groups { sister_group }
 import ./main { play }
 import ./sample_fleet { sample_fleet }
 import ./ships { add_ship }
@@ -77,6 +78,52 @@ test "Enter doesn't open Nordic Gull, of the group Bothnia 6000, for Bothnia Gul
     expect names(tab) == ["Nordic Gull"]
     tab.press_in("Search ships", "enter")
     expect tab.texts(css("h1")) == [heading]
+  })
+}
+
+// Each word has the ships that it's a name or a number of, and those whose group has it.
+const search_words: List<(Text, List<Text>, List<Text>)> = [
+  ("VASTAN", ["Västanvik"], []),
+  ("star", ["Västanvik"], []),
+  ("9074729", ["Västanvik"], []),
+  ("sbqx", ["Västanvik"], []),
+  ("nordic", ["Västanvik"], ["Västanvik"]),
+  ("tern", ["Baltic Tern"], ["Västanvik"]),
+  ("åland", [], ["Västanvik"]),
+  ("6000", [], ["Västanvik"]),
+  ("baltic", ["Baltic Tern"], []),
+  ("sweden", [], []),
+]
+
+test "for any two words, Enter opens a ship just when she alone is listed and both are her own" {
+  play(() => {
+    editor = signed_in("editor")
+    _ = add_ship(editor, "Baltic Tern")
+    (group, _) = sister_group(editor, "Åland Nordic Tern 6000", [])
+    editor.send(Server.groups.add_ship(group, editor.send(Server.ships.add(Particulars {
+      name: "Västanvik",
+      imo: "9074729",
+      call_sign: "SBQX",
+      former_names: "Nordic Star",
+      flag: "Sweden",
+    }))))
+
+    tab = editor.open_tab("/")
+    first = search_words[each(0..search_words.size)]
+    for second in search_words {
+      words = [copy first, copy second]
+      listed = ["Baltic Tern", "Västanvik"]
+        .map(ship => Text(ship))
+        .filter(ship => words.all(((_, own, grouped)) => own.has(ship) or grouped.has(ship)))
+      tab.visit("/")
+      tab.type("Search ships", "{first.0} {second.0}")
+      wait(1s)
+      expect names(tab) == listed
+
+      tab.press_in("Search ships", "enter")
+      opens = listed is [only] and words.all(((_, own, _)) => own.has(only))
+      expect tab.texts(css("h1")) == if opens { listed } else { ["Which ship is approaching?"] }
+    }
   })
 }
 
