@@ -49,7 +49,7 @@
 - Two sister groups can't have the same name. A ship has to leave her group before she joins another.
 - Dissolving a group keeps its ships, with their notes and refits.
 - Escape asks before it discards a form that has been changed, and Cancel doesn't. A correction stays open when someone else's change takes its note off the screen.
-- Enter in the search opens a briefing only if just one ship matches.
+- Enter in the search opens a briefing only if just one ship matches, and she also matches without her group's name.
 - A change made from a screen that's out of date never silently overwrites someone else's, unless it's a second invitation of one address.
 - People can change the name that their notes are signed with. Someone who is invited or disabled holds their name too.
 - Names count as the same if they differ only in case, spacing or characters that don't show. A person's name can't show as nothing, turn the text around, or mix Latin letters with another alphabet's. Apart from letters, it may have digits, spaces, hyphens, apostrophes, periods, commas and parentheses.

@@ -1,10 +1,10 @@
 // Looking ships up. The server does the searching and sends a page at a time, since the register
 // may have thousands of ships and an icebreaker's link is slow.
 import fields
-import text_search
 import extra/data_table { Query, ServerPage }
 import extra/text_order
 import server/backend { User }
+import ../share/lookup
 import ../share/particulars { Particulars }
 import ../share/topics { Topic }
 import ./borrowing
@@ -74,14 +74,7 @@ fn matching(db: State, words: [Text]) -> List<Listing> {
   claim every ship in result { is_as_saved(db, ship) }
 
   var found = db.ships.all().to_list().map(((id, ship)) => listing(db, id, ship))
-  found.retain(ship => {
-    Particulars { name, former_names, imo, call_sign, .. } = ship.particulars
-
-    // The list of ships to add to a group shows a comma after the name, so that may be typed too.
-    text = text_search.fold("{name}, {former_names} IMO{imo} {call_sign} {ship.group}")
-    words.all(word => text.contains(word))
-  })
-
+  found.retain(ship => lookup.matches(words, ship.particulars, group: ship.group))
   prove every ship in found { is_as_saved(db, ship) }
   text_order.sort_by(edit found, ship => ship.particulars.name)
   found

@@ -2,6 +2,7 @@
 import icons { Icon }
 import router
 import extra/data_table { Query }
+import ../../share/lookup
 import ../../src/register { Listing, Overview }
 import ./coverage { CoverageKey, CoverageMarks }
 import ./layout { Shell }
@@ -40,9 +41,13 @@ view ShipsScreen(
   )
   var is_adding = false
 
-  // On a slow link, the rows may still be those of an earlier search.
   fn open_only_match(typed: Str) {
-    if @found.query.search == typed and @found.total == 1 and @found.rows is [only] {
+    // On a slow link, the rows may still be those of an earlier search.
+    if @found.query.search != typed or @found.total != 1 { return }
+
+    // With a word of her group's name, what was typed may be the name of another ship.
+    if @found.rows is [only]
+        and lookup.matches(@found.query.search_words(), only.ship.particulars) {
       router.push("/ships/{only.ship.id}")
     }
   }
