@@ -115,9 +115,7 @@ test "for any two words, Enter opens a ship just when she alone is listed and bo
       listed = ["Baltic Tern", "Västanvik"]
         .map(ship => Text(ship))
         .filter(ship => words.all(((_, own, grouped)) => own.has(ship) or grouped.has(ship)))
-      tab.visit("/")
-      tab.type("Search ships", "{first.0} {second.0}")
-      wait(1s)
+      tab.visit("/?search={first.0}+{second.0}")
       expect names(tab) == listed
 
       tab.press_in("Search ships", "enter")
