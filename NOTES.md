@@ -1,24 +1,19 @@
 # Notes
 
 ## Open questions
-1. **Is a note from the day of a refit "before" it?** A date can't tell. A refit's date is its last day of work, and a note from that day is shown as history, since relying on a stale note is the worse mistake.
-2. **Should a ship's own note hide a sister's caution on the same topic?** The brief says that sisters only fill gaps, so it does, however old her own note is, and nothing says that a caution is hidden. The briefing links to each sister. It could also count their cautions.
-3. **Who can mend a wrong note by an officer who has left?** Nobody, since the brief lets people correct only their own. Others can write a newer note beside it, but a wrong caution stays above any plain note, and her sisters go on borrowing it. The alternative is to let an editor withdraw the notes of a disabled account.
-4. **May the editor write notes?** We assume so, as the editor is likely to be an officer too.
-5. **Are six fixed topics enough?** They're towing, engine response, deck fittings, steering, behavior in ice, and bridge and lights. There's none for the crew, which sisters don't share.
-6. **How alike may two people's names be?** A second Aino has to be invited as "Aino K" or the like. Some names that look alike still count as different, such as Elias and EIias with a capital I, or TOM written wholly in Cyrillic. Only letting the editor alone set names would close that. Namesakes and imitations that an earlier release let in stay until one of them changes their name, so look through People once.
-7. **Is 300 notes and ships a day enough for an officer?** The brief sets no limit, but with none, one account could make the first screen fail for everyone in seconds. It would now take weeks of the longest notes on one ship or group, which the latest notes would show. Nobody else could remove them (question 3).
-8. **Should an editor be able to change the IMO number of a ship that has notes?** They can, to mend a typing mistake. But a new name and number in effect move every officer's notes to another ship, and nothing shows that. The alternative is to fix the number once she has notes.
-9. **Should a borrowed note's label have the sister's IMO number?** It has her name and a link. On paper, two sisters with one name can't be told apart.
+1. **Should Enter open a ship whose words come from two of her names?** "Bothnia Gull" would open a Nordic Gull that was once Bothnia Star, since she matches without her group's name. The alternative is to ask for all the words in one name.
+
 
 ## Rules that always hold
 **Who may do what**
 - A visitor who hasn't signed in sees nothing of the fleet. People get in only by an editor's invitation, which works only while its sender is still an editor and isn't disabled.
-- An officer reads everything about every ship, adds a ship that's missing, and writes notes.
+- An officer reads everything about every ship, adds a ship that's missing, and writes notes. So does an editor.
 - Nobody writes a note in another's name.
 - Nobody takes a name that someone else has, or is invited under one.
 - Someone who has notes keeps a name to sign them with.
 - Only its author corrects or withdraws a note. An editor is no exception.
+- Only an editor retires a note, in their own name, and only while its author's account is disabled. Only an editor restores one.
+- A retired note keeps its words and its author, who is still the only one to correct or withdraw it.
 - Only an editor changes sister groups.
 - Only an editor records, corrects or removes a refit.
 - Only an editor corrects or removes a ship.
@@ -29,7 +24,11 @@
 - A note observed before a refit of its topic is shown only as history, and only on its own ship.
 - Where she has no notes of her own on a topic, she borrows those of her sisters, and of no other ship.
 - A topic refitted on either ship is never borrowed between them, even for a note made after the refit, and even if both had the same refit.
-- Every borrowed note is labeled with the sister that it was observed on, and history is labeled as history, on paper too.
+- A retired note is shown only as history, and only on its own ship. It's never borrowed or counted as a caution, and doesn't keep her from borrowing.
+- A sister's caution that she would have borrowed, but for her own notes, is always counted, and no other is. It still isn't borrowed.
+- Every borrowed note is labeled with the name, IMO number and link of the sister that it was observed on, and history is labeled as history, on paper too.
+- A retired note's label says who retired it, on what day and why. No wording puts that down to a refit.
+- The page shows just what the briefing holds, each note under its true label, and a caution always as one.
 
 **The records**
 - A ship is in at most one sister group, and no two ships have the same IMO number.
@@ -38,13 +37,21 @@
 - A refit affects at least one topic.
 
 ## Other rules that a user would notice
+- There are six fixed topics: towing, engine response, deck fittings, steering, behavior in ice, and bridge and lights.
+- A refit's date is its last day of work, and a note from that day is history.
 - A note stays on the ship that it was written for. To move one, withdraw it and write it again.
 - A note's standing follows the day that it was observed, and not the day that it was written or corrected.
 - Removing or correcting a refit can bring notes back from history, and lets borrowing start again.
 - Within a topic, cautions come first, and then the most recently observed.
+- A topic whose own notes hide cautions says how many each sister has, with her name, IMO number and link. Its tile has the total, apart from her own cautions. Both are printed. The marks in the register and a group's table leave them out.
+- Retiring a note takes a reason of up to 200 characters, which can't be blank. Its label has the editor's present name and the day in Finland. A note that's also from before a refit is labeled only as retired.
+- A retired note can't be retired again. To change the reason, restore it first.
+- Any editor can restore a retired note at any time, and it then stands as if it had never been retired. Enabling its author doesn't restore it, and nor does their correcting it.
+- Tiles and marks leave out history, so a topic with only retired notes has "No notes" or "None since refit". Her sisters' briefings read as if a retired note had never been written.
 - A printed briefing is dark on white, even in night colors, and a note that runs on to another sheet has its label there too. It has the history that was unfolded, and says how many notes the rest has.
 - An officer adds at most 300 notes and ships in a Finnish day, counting those that have since been withdrawn. An editor has no limit.
 - An IMO number has seven digits, and its check digit has to be right.
+- An editor can change a ship's name and IMO number even if she has notes.
 - Dates before 1950 are refused, to catch a mistyped year.
 - Two sister groups can't have the same name. A ship has to leave her group before she joins another.
 - Dissolving a group keeps its ships, with their notes and refits.
@@ -53,5 +60,6 @@
 - A change made from a screen that's out of date never silently overwrites someone else's, unless it's a second invitation of one address.
 - People can change the name that their notes are signed with. Someone who is invited or disabled holds their name too.
 - Names count as the same if they differ only in case, spacing or characters that don't show. A person's name can't show as nothing, turn the text around, or mix Latin letters with another alphabet's. Apart from letters, it may have digits, spaces, hyphens, apostrophes, periods, commas and parentheses.
+- Other names that look alike, such as Elias and EIias, count as different. Namesakes and imitations that an earlier release let in stay until one of them changes their name.
 - Inviting an address again before it has accepted ends the old link, and replaces the name, the role and the sender, even if another editor sent the first.
 - An editor whom a new ADMIN_EMAIL adds is "Fleet editor", with a number if that's taken.
