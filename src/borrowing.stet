@@ -5,11 +5,13 @@ import ../share/entries { Observation, Work }
 import ../share/history { is_history }
 import ../share/topics { Topic }
 
-// `ship_id` and `ship_name` are of the ship that it was observed on, wherever it's shown.
+// `ship_id`, `ship_name` and `ship_imo` are of the ship that it was observed on, wherever it's
+// shown.
 pub data Note {
   key id: Text,
   ship_id: Text,
   ship_name: Text,
+  ship_imo: Text,
   author: Text,
   is_mine: Bool,
   observation: Observation,
@@ -17,7 +19,7 @@ pub data Note {
 }
 
 // All that's on record about one ship.
-pub data ShipFile { id: Text, name: Text, notes: List<Note>, refits: List<Work> }
+pub data ShipFile { id: Text, name: Text, imo: Text, notes: List<Note>, refits: List<Work> }
 
 // `refitted` is the last day of her latest refit of the topic.
 pub data Section {

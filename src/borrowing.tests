@@ -7,6 +7,7 @@ fn file(name: Str, towing_notes: [Str], refits: List<Work> = []) -> ShipFile {
     id: "{name} {text}",
     ship_id: name,
     ship_name: name,
+    ship_imo: "9074729",
     author: "Ann",
     is_mine: false,
     observation: Observation {
@@ -17,7 +18,7 @@ fn file(name: Str, towing_notes: [Str], refits: List<Work> = []) -> ShipFile {
     },
   })
 
-  ShipFile { id: name, name, notes, refits }
+  ShipFile { id: name, name, imo: "9074729", notes, refits }
 }
 
 fn refit(finished: Str, topics: List<Topic> = [:deck, :towing]) -> Work {

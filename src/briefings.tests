@@ -68,13 +68,33 @@ test "each borrowed note names its ship, and leads to her" with test_tabs {
       "Caution: In ballast, the bulb rides up on our stern fender.",
       "Sits well in the notch when loaded, up to 8 knots.",
     ]
-    label = "Borrowed from her sister Bothnia Skua, and not observed on this ship"
+    label = "Borrowed from her sister Bothnia Skua, IMO 9176955, and not observed on this ship"
     expect tab.texts(css(".note-label")) == [label, label]
     expect tab.texts(css("#topic-towing .byline"))[0]
       == "Feb 11, 2026 · Aino · Polaris · Ridged ice"
 
     tab.click(css(".caution .note-label a"))
     expect tab.texts(css("h1")) == ["Bothnia Skua"] and tab.count(css("#topic-towing .own")) == 2
+  })
+}
+
+test "notes that are borrowed from two sisters each have their own ship's name, number and link"
+    with test_tabs {
+  play(() => {
+    fleet = sample_fleet()
+    _ = write_note(fleet.aino, fleet.skua, "Two searchlights.", :bridge, on: "2027-02-02")
+    _ = write_note(fleet.aino, fleet.gull, "One searchlight.", :bridge)
+    tab = fleet.aino.open_tab("/ships/{fleet.tern}")
+    expect tab.texts(css("#topic-bridge .note > p")) == [
+      "Borrowed from her sister Bothnia Skua, IMO 9176955, and not observed on this ship",
+      "Two searchlights.",
+      "Borrowed from her sister Nordic Gull, IMO 9725134, and not observed on this ship",
+      "One searchlight.",
+    ]
+    expect tab.attribute(css("#topic-bridge a", text: "Bothnia Skua"), "href")
+      == "/ships/{fleet.skua}"
+    expect tab.attribute(css("#topic-bridge a", text: "Nordic Gull"), "href")
+      == "/ships/{fleet.gull}"
   })
 }
 
@@ -136,7 +156,7 @@ test "a printed briefing labels each borrowed note, and each note of the history
     tab.set_printing(true)
     expect tab.texts(css("button")).is_empty()
 
-    label = "Borrowed from her sister Bothnia Skua, and not observed on this ship"
+    label = "Borrowed from her sister Bothnia Skua, IMO 9176955, and not observed on this ship"
     expect tab.texts(css(".note:not(.own) > p")) == [
       label,
       "Caution: In ballast, the bulb rides up on our stern fender.",

@@ -2,6 +2,7 @@
 import server/backend { User }
 import server/private_rows { Private }
 import ../share/entries { Work }
+import ../share/particulars { Particulars }
 import ./access
 import ./account
 import ./borrowing { Note, ShipFile }
@@ -11,14 +12,15 @@ pub fn of_ship(db: State, user: User, id: Str) -> ShipFile {
   claim succeeds == (db.ships.row(id) is not none)
   claim if succeeds { result.id == id and is_faithful(db, user, result) }
 
-  name = access.ship(db, user, id).particulars.name
-  ShipFile { id, name, notes: notes_of(db, user, id, name), refits: refits_of(db, id) }
+  ship = access.ship(db, user, id).particulars
+  notes = notes_of(db, user, id, ship)
+  ShipFile { id, name: ship.name, imo: ship.imo, notes, refits: refits_of(db, id) }
 }
 
-fn notes_of(db: State, user: User, id: Str, name: Str) -> List<Note> {
-  claim if db.ships.row(id)?.particulars.name == name { are_her_notes(db, user, id, result) }
+fn notes_of(db: State, user: User, id: Str, ship: Particulars) -> List<Note> {
+  claim if db.ships.row(id)?.particulars == ship { are_her_notes(db, user, id, result) }
 
-  db.notes.all().under(id).to_list().map(((key, stored)) => note(db, user, name, key, stored))
+  db.notes.all().under(id).to_list().map(((key, stored)) => note(db, user, ship, key, stored))
 }
 
 fn refits_of(db: State, id: Str) -> List<Work> {
@@ -37,12 +39,19 @@ pub fn of_sisters(db: State, user: User, id: Str) -> List<ShipFile> {
   members.filter(other => other != id).map(other => of_ship(db, user, other))
 }
 
-fn note(db: State, user: User, ship_name: Str, key: EntryKey, stored: Private<state.Note>) -> Note {
+fn note(
+  db: State,
+  user: User,
+  ship: Particulars,
+  key: EntryKey,
+  stored: Private<state.Note>,
+) -> Note {
   saved = access.read_note(user, stored)
   Note {
     id: key.1,
     ship_id: key.0,
-    ship_name,
+    ship_name: ship.name,
+    ship_imo: ship.imo,
     author: account.name_of(db, stored.owner),
     is_mine: access.is_author(user, stored),
     observation: saved.observation,
@@ -52,9 +61,10 @@ fn note(db: State, user: User, ship_name: Str, key: EntryKey, stored: Private<st
 
 // ## The words that the claims use
 
-// The file has her name, each of her notes once, each of her refits, and nothing else.
+// The file has her name and number, each of her notes once, each of her refits, and nothing else.
 pub spec fn is_faithful(db: State, user: User, file: ShipFile) -> Bool {
   db.ships.row(file.id)?.particulars.name == file.name
+    and db.ships.row(file.id)?.particulars.imo == file.imo
     and are_her_notes(db, user, file.id, file.notes)
     and are_her_refits(db, file.id, file.refits)
 }
@@ -104,6 +114,7 @@ pub spec fn is_as_saved(db: State, reader: User, filed: Note) -> Bool {
       id: filed.id,
       ship_id: filed.ship_id,
       ship_name: ship.particulars.name,
+      ship_imo: ship.particulars.imo,
       author: db.names.row(stored.owner) else "",
       is_mine: stored.owner == reader.id,
       observation: saved.observation,

@@ -58,7 +58,13 @@ fn borrows(sister: ShipFile, lender: ShipFile, note: Note) -> Bool {
 
 // Her other notes don't affect whether this one is lent, and she may have thousands.
 fn with_only(lender: ShipFile, note: Note) -> ShipFile {
-  ShipFile { id: lender.id, name: lender.name, notes: [copy note], refits: lender.refits }
+  ShipFile {
+    id: lender.id,
+    name: lender.name,
+    imo: lender.imo,
+    notes: [copy note],
+    refits: lender.refits,
+  }
 }
 
 proof fn borrows_by_the_rules(

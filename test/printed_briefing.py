@@ -17,7 +17,7 @@ from pdf_text import sheets
 CHROMIUM = (os.environ.get("CHROME_PATH") or os.environ.get("CHROME")
             or shutil.which("chromium") or shutil.which("google-chrome"))
 
-BORROWED = "Borrowed from her sister Skua, and not observed on this ship"
+BORROWED = "Borrowed from her sister Skua, IMO 9176187, and not observed on this ship"
 HISTORY = "History only, from before a refit"
 
 # A printer leaves out backgrounds, so this paints each color on white to find what it puts down.

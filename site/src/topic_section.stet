@@ -43,7 +43,7 @@ view BorrowedNote(note: Note, on.correct: Note) {
       <span>
         "Borrowed from her sister "
         <a href="/ships/{note.ship_id}">{note.ship_name}</a>
-        ", and not observed on this ship"
+        ", IMO {note.ship_imo}, and not observed on this ship"
       </span>
     </p>
   </NoteCard>
