@@ -2,7 +2,7 @@ import test_tabs { css }
 import server/scenarios { TestClient, anonymous }
 import ./account { joined, signed_in }
 import ./main { play }
-import ./notes { write_note }
+import ./notes { caution, write_note }
 import ./refits { record_refit }
 import ./sample_fleet { sample_fleet }
 import ./ships { add_ship }
@@ -95,6 +95,29 @@ test "notes that are borrowed from two sisters each have their own ship's name, 
       == "/ships/{fleet.skua}"
     expect tab.attribute(css("#topic-bridge a", text: "Nordic Gull"), "href")
       == "/ships/{fleet.gull}"
+  })
+}
+
+test "25 notes on one topic are all on her page and her sister's, with the cautions first"
+    with test_tabs {
+  play(() => {
+    fleet = sample_fleet()
+    var cautions = List<Text>(), others = List<Text>()
+    for number in 1..=25 {
+      (text, day) = (Text("Note {number}"), Text("2027-02-{number.zero_pad(2)}"))
+      if number is 2 | 13 | 24 {
+        _ = fleet.aino.send(Server.notes.write(fleet.skua, caution(text, :bridge, day)))
+        cautions.insert(0, "Caution: {text}")
+      } else {
+        _ = write_note(fleet.aino, fleet.skua, text, :bridge, day)
+        others.insert(0, text)
+      }
+    }
+
+    tab = fleet.mikko.open_tab("/ships/{fleet.skua}")
+    expect tab.texts(css("#topic-bridge .own .note-text")) == cautions + others
+    tab.visit("/ships/{fleet.tern}")
+    expect tab.texts(css("#topic-bridge .borrowed .note-text")) == cautions + others
   })
 }
 

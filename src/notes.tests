@@ -6,7 +6,7 @@ import ../share/topics { Topic }
 import ./account { joined, signed_in }
 import ./briefings { section_of, texts }
 import ./main { play }
-import ./sample_fleet { sample_fleet }
+import ./sample_fleet { Fleet, sample_fleet }
 import ./ships { add_ship }
 
 with scenarios
@@ -15,6 +15,10 @@ pub fn day(text: Str) -> Day { time.Date.parse(text) else panic("that isn't a da
 
 pub fn observation(text: Str, topic: Topic = :towing, on: Str = "2027-02-01") -> Observation {
   Observation { topic, observed: day(on), text }
+}
+
+pub fn caution(text: Str, topic: Topic = :towing, on: Str = "2027-02-01") -> Observation {
+  Observation { ..observation(text, topic, on), is_caution: true }
 }
 
 // Returns the note's id.
@@ -185,6 +189,22 @@ test "an officer corrects their note from a sister's briefing, and then withdraw
     tab.click("Withdraw the note of Jan 19, 2027 on Towing")
     tab.click(css("dialog button", text: "Withdraw"))
     expect tab.texts(css("#topic-towing .byline")) == ["Feb 11, 2026 · Aino · Polaris · Ridged ice"]
+  })
+}
+
+test "a ship's one caution still shows as one after it's corrected" with test_tabs {
+  play(() => {
+    Fleet { aino, tanker, .. } = sample_fleet()
+    first = caution("Sheers.", :steering)
+    id = aino.send(Server.notes.write(tanker, first))
+    _ = aino.send(Server.notes.correct(tanker, id, Edit.of(first, caution("Yaws.", :steering))))
+    tab = aino.open_tab("/ships/{tanker}")
+    expect tab.texts(css(".note-text")) == ["Caution: Yaws."]
+    tab.visit("/notes")
+    expect tab.texts(css(".note-text"))[0] == "Caution: Yaws."
+    tab.visit("/?search=kaisla")
+    expect tab.count(css("td .has-caution")) == 1
+    expect tab.name_of(css("td .has-caution")) == "Steering: 1 own note, with a caution"
   })
 }
 
