@@ -1,0 +1,264 @@
+// What the server sends is proved, but no claim can say what a view draws. So these tests read each
+// screen back, and compare all of it with the server's answer. They share no code with the page.
+import calls { Edit }
+import test_tabs { BrowserTab, css }
+import time
+import extra/data_table { Query }
+import server/scenarios { TestClient }
+import ../share/entries { Observation }
+import ../share/particulars { Particulars }
+import ../share/topics { Topic }
+import ./borrowing { Note, Section }
+import ./coverage { Coverage }
+import ./main { play }
+import ./notes { observation }
+import ./refits { record_refit }
+import ./sample_fleet { Fleet, sample_fleet }
+import ./briefings
+import ./groups
+import ./logbook
+import ./register
+import ./ships { particulars_for }
+
+with scenarios, test_tabs
+
+// ## What the page should say
+
+const months = ["Jan", "Feb", "Mar", "Apr", "May", "Jun", "Jul", "Aug", "Sep", "Oct", "Nov", "Dec"]
+
+fn written(day: time.Date) -> Text { "{months[day.month - 1]} {day.day}, {day.year}" }
+
+fn words(note: Note) -> Text {
+  "{if note.observation.is_caution { "Caution: " } else { "" }}{note.observation.text}"
+}
+
+fn byline(note: Note) -> Text {
+  Observation { observed, icebreaker, conditions, .. } = note.observation
+  var parts: List<Text> = [written(observed), note.author, icebreaker, conditions]
+  if note.corrected is some(moment) { parts.push("corrected {written(time.date(moment))}") }
+  parts.filter(part => part != "").join(" · ")
+}
+
+fn borrowed_label(note: Note) -> Text {
+  "Borrowed from her sister {note.ship_name}, IMO {note.ship_imo}, and not observed on this ship"
+}
+
+const history_label: Text = "History only, from before a refit"
+
+fn amount(covered: Coverage) -> Text {
+  match covered.source {
+    :own => covered.notes.with_noun("own note", "own notes")
+    :borrowed => "{covered.notes} borrowed"
+    :refitted => "None since refit"
+    :nothing => "No notes"
+  }
+}
+
+// ## Reading it back
+
+fn check_briefing(tab: BrowserTab, reader: TestClient, ship_id: Str) {
+  briefing = reader.send(Server.briefings.of_ship(ship_id))
+  tab.visit("/ships/{ship_id}")
+  for section in briefing.sections { check_section(tab, section) }
+  for covered in briefing.coverage {
+    var tile: Text = "{covered.topic.label} {amount(covered)}"
+    if covered.cautions > 0 {
+      tile.add(" {covered.cautions.with_noun("caution", "cautions")}")
+    }
+
+    expect tab.texts(css(".tile.source-{covered.source.name}[href='#topic-{covered.topic.name}']"))
+      == [tile]
+  }
+}
+
+fn check_section(tab: BrowserTab, section: Section) {
+  Section { own, borrowed, history, .. } = section
+  (within, all) = (Text("#topic-{section.topic.name}"), own + borrowed + history)
+  if not history.is_empty() { tab.click(css("{within} summary")) }
+  expect tab.texts(css("{within} .note p"))
+    == own.flat_map(note => [words(note), byline(note)])
+      + borrowed.flat_map(note => [borrowed_label(note), words(note), byline(note)])
+      + history.flat_map(note => [history_label, words(note), byline(note)])
+
+  // These classes give a note its color and its edge.
+  expect tab.texts(css("{within} .own .note-text")) == own.map(words)
+  expect tab.texts(css("{within} .borrowed .note-text")) == borrowed.map(words)
+  expect tab.texts(css("{within} .history .past .note-text")) == history.map(words)
+  expect tab.texts(css("{within} .caution .note-text")) == cautions(all)
+
+  // A link to a sister comes before the words of each of her notes, and of no other.
+  for id in Set.of(borrowed.map(note => note.ship_id)) {
+    var linked = List<Text>()
+    for note in borrowed {
+      if note.ship_id == id { linked.push(note.ship_name) }
+      linked.push(words(note))
+    }
+
+    expect tab.texts(css("{within} .note a[href='/ships/{id}'], {within} .borrowed .note-text"))
+      == linked
+  }
+}
+
+fn cautions(notes: [Note]) -> List<Text> {
+  notes.filter(note => note.observation.is_caution).map(words)
+}
+
+fn check_latest_notes(tab: BrowserTab, reader: TestClient) {
+  entries = reader.send(Server.logbook.latest(false, none)).items
+  var lines = List<Text>()
+  for entry in entries {
+    lines.append([entry.note.ship_name, entry.note.observation.topic.label])
+    if entry.is_history { lines.push(history_label) }
+    lines.append([words(entry.note), byline(entry.note)])
+  }
+
+  tab.visit("/notes")
+  expect tab.texts(css(".note-subject a, .note .badge, .note-label, .note-text, .byline")) == lines
+  expect tab.texts(css(".caution .note-text")) == cautions(entries.map(entry => entry.note))
+}
+
+// This reads the register, and then the group's table.
+fn check_marks(tab: BrowserTab, reader: TestClient, group_id: Str) {
+  tab.visit("/")
+  for at, row in reader.send(Server.register.search(Query {})).rows {
+    within: Text = "tbody tr:nth-child({at + 1})"
+    expect tab.attribute(css("{within} a"), "href") == "/ships/{row.ship.id}"
+    for column, covered in row.coverage {
+      mark = css("{within} .mark:nth-child({column + 1})")
+      expect tab.attribute(mark, "class") == mark_classes(covered)
+      expect tab.attribute(mark, "aria-label") == "{covered.topic.label}: {mark_words(covered)}"
+    }
+  }
+
+  tab.visit("/groups/{group_id}")
+  for at, row in reader.send(Server.register.of_group(group_id)) {
+    within: Text = "tbody tr:nth-child({at + 1})"
+    expect tab.attribute(css("{within} a"), "href") == "/ships/{row.ship.id}"
+
+    // A cell's caution is in a box of its own, so `texts` puts a space before it.
+    cells = tab.texts(css("{within} .covered")).map(cell => cell.replace(" ,", ","))
+    expect cells == row.coverage.map(mark_words)
+    for column, covered in row.coverage {
+      mark = css("{within} td:nth-child({column + 2}) .mark")
+      expect tab.attribute(mark, "class") == mark_classes(covered)
+    }
+  }
+}
+
+fn mark_classes(covered: Coverage) -> Text {
+  "mark source-{covered.source.name}{if covered.cautions == 0 { "" } else { " has-caution" }}"
+}
+
+fn mark_words(covered: Coverage) -> Text {
+  "{amount(covered)}{if covered.cautions == 0 { "" } else { ", with a caution" }}"
+}
+
+fn check_screens(fleet: Fleet, reader: TestClient, ship_ids: [Text]) {
+  tab = reader.open_tab("/groups")
+  for id in ship_ids { check_briefing(tab, reader, id) }
+  check_latest_notes(tab, reader)
+  check_marks(tab, reader, fleet.group)
+}
+
+// ## Fleets to read
+
+// With few topics, notes and refits often meet.
+type SomeTopic = Topic where it is :towing | :engine | :bridge
+
+// An old note is from before every refit here.
+data Sort { is_caution: Bool, is_corrected: Bool, is_old: Bool, is_mikkos: Bool }
+
+// Numbers that follow each other go through every sort.
+fn Sort.numbered(number: Int) -> Sort {
+  Sort {
+    is_caution: number % 2 == 0,
+    is_corrected: number / 2 % 2 == 0,
+    is_old: number / 4 % 2 == 0,
+    is_mikkos: number / 8 % 2 == 0,
+  }
+}
+
+fn add_note(fleet: Fleet, ship_id: Str, topic: Topic, number: Int, sort: Sort) {
+  author = if sort.is_mikkos { fleet.mikko } else { fleet.aino }
+  day = if sort.is_old { "2024-12-31" } else { "2027-02-01" }
+  seen = Observation { ..observation("Note {number}", topic, day), is_caution: sort.is_caution }
+  first = if sort.is_corrected { observation("A slip.") } else { copy seen }
+  id = author.send(Server.notes.write(ship_id, first))
+  if sort.is_corrected {
+    _ = author.send(Server.notes.correct(ship_id, id, Edit.of(first, seen)))
+  }
+}
+
+// Every other one is a namesake, whom only her number and her link tell from the rest.
+fn add_sister(fleet: Fleet, number: Int) -> Text {
+  var ship = particulars_for("Ship {number}")
+  if number % 2 == 0 { ship.name = "Bothnia Skua" }
+  id = fleet.editor.send(Server.ships.add(ship))
+  fleet.editor.send(Server.groups.add_ship(fleet.group, id))
+  id
+}
+
+type ShipNumber = Int where 0 <= it < 5
+type Step = write(ShipNumber, SomeTopic, Sort) | refit(ShipNumber, SomeTopic)
+type Steps = List<Step> where it.size <= 30
+
+test "every screen shows what the server sent, whatever has been recorded" (
+  steps: Steps,
+  shown: ShipNumber,
+  as_editor: Bool,
+) {
+  set_time_limit(120s)
+  play(() => {
+    fleet = sample_fleet()
+    ids: List<Text> = [fleet.tern, fleet.skua, fleet.gull, fleet.tanker, add_sister(fleet, 0)]
+    for number, step in steps {
+      match step {
+        :write(ship, topic, sort) => add_note(fleet, ids[ship], topic, number, sort)
+        :refit(ship, topic) => _ = record_refit(fleet.editor, ids[ship], topic)
+      }
+    }
+
+    check_screens(fleet, if as_editor { fleet.editor } else { fleet.aino }, [ids[shown]])
+  })
+}
+
+test "every screen shows what the server sent, for each number of notes up to 30" {
+  set_time_limit(120s)
+  play(() => {
+    (fleet, fewest) = (sample_fleet(), each(1, 7, 13, 19, 25))
+    (group, ids) = groups.sister_group(fleet.editor, "Bird class", ["Auk", "Eider"])
+    for more, topic in Topic.all {
+      for number in 0..fewest + more {
+        add_note(fleet, ids[0], topic, number, Sort.numbered(number))
+      }
+    }
+
+    check_screens(Fleet { ..fleet, group }, fleet.aino, ids)
+  })
+}
+
+test "every screen shows what the server sent, with hundreds of notes in each list" {
+  set_time_limit(5m)
+  play(() => {
+    fleet = sample_fleet()
+    for number in 0..320 {
+      add_note(fleet, fleet.skua, :bridge, number, Sort.numbered(number))
+    }
+
+    check_screens(fleet, fleet.aino, [fleet.skua, fleet.tern])
+    _ = record_refit(fleet.editor, fleet.skua, :bridge, on: "2027-03-01")
+    check_screens(fleet, fleet.aino, [fleet.skua])
+  })
+}
+
+test "every screen shows what the server sent, with a page full of sisters" {
+  set_time_limit(120s)
+  play(() => {
+    fleet = sample_fleet()
+    for number in 0..22 {
+      add_note(fleet, add_sister(fleet, number), :towing, number, Sort.numbered(number))
+    }
+
+    check_screens(fleet, fleet.aino, [fleet.skua, fleet.tern])
+  })
+}
