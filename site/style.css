@@ -72,6 +72,7 @@ td small { display: block; color: var(--muted-foreground) }
 .tile.source-nothing { border-color: var(--border); background: none }
 .tile svg, .tile .count { color: var(--tone) }
 .tile .count, .tile .badge { grid-column: 2; justify-self: start }
+.on-sisters { grid-column: 1 / -1; margin-top: .25rem; padding-top: .375rem; border-top: 1.5px var(--edge) var(--tone); color: var(--tone); font-size: .8125rem; font-weight: 600 }
 
 .marks { display: flex; gap: .375rem }
 .mark {
@@ -97,6 +98,8 @@ td small { display: block; color: var(--muted-foreground) }
 .topic > header h2 { display: flex; flex: none; align-items: center; gap: .5rem; margin: 0; font-size: 1.125rem }
 .topic > header h2 svg { color: var(--muted-foreground) }
 .gap { color: var(--muted-foreground) }
+.hidden-cautions { display: grid; gap: .25rem; padding: 0; color: var(--tone); font-weight: 600; overflow-wrap: anywhere }
+.hidden-cautions li { display: flex; gap: .375rem; align-items: center; max-width: none; margin: 0; break-inside: avoid }
 .history { padding: 0; border: 0 }
 .history summary { width: fit-content; padding-block: .125rem; color: var(--muted-foreground); font-weight: 400 }
 .history .note { margin-top: .625rem }
@@ -117,8 +120,8 @@ td small { display: block; color: var(--muted-foreground) }
 .logbook { display: grid; gap: .75rem; max-width: 52rem }
 .logbook > * { margin: 0 }
 .note-label { display: flex; gap: .375rem; align-items: center; color: var(--tone); font-weight: 600 }
-.note-label a { color: inherit; text-decoration: underline }
-.note-label svg { flex: none }
+.note-label a, .hidden-cautions a { color: inherit; text-decoration: underline }
+.note-label svg, .hidden-cautions svg { flex: none }
 .note > footer { display: flex; flex-wrap: wrap; align-items: center; gap: .25rem }
 .byline { flex: 1 1 14rem; color: var(--muted-foreground); overflow-wrap: anywhere }
 

@@ -21,6 +21,9 @@ pub data Note {
 // All that's on record about one ship.
 pub data ShipFile { id: Text, name: Text, imo: Text, notes: List<Note>, refits: List<Work> }
 
+// How many cautions a ship would borrow from this sister, if she had no notes of her own.
+pub data HiddenCautions { key ship_id: Text, ship_name: Text, ship_imo: Text, count: Int }
+
 // `refitted` is the last day of her latest refit of the topic.
 pub data Section {
   key topic: Topic,
@@ -28,6 +31,7 @@ pub data Section {
   own: List<Note>,
   borrowed: List<Note>,
   history: List<Note>,
+  hidden: List<HiddenCautions>,
 }
 
 pub fn section(topic: Topic, ship: ShipFile, sisters: [ShipFile]) -> Section {
@@ -60,6 +64,13 @@ pub fn section(topic: Topic, ship: ShipFile, sisters: [ShipFile]) -> Section {
     }
   }
 
+  // Her own notes hide the cautions that her sisters would lend. After a refit, they'd lend none.
+  claim if result.own.is_empty() or not is_as_built(ship, topic) {
+    result.hidden.is_empty()
+  } else {
+    counts_their_cautions(result.hidden, sisters, topic)
+  }
+
   // Nothing is said twice, which would pass for two officers' agreeing.
   claim if has_no_repeats(ship.notes) {
     has_no_repeats(result.own) and has_no_repeats(result.history)
@@ -77,12 +88,14 @@ pub fn section(topic: Topic, ship: ShipFile, sisters: [ShipFile]) -> Section {
   prove if has_no_repeats(ship.notes) { has_no_repeats(history) }
   has_gap = own.is_empty() and refitted is none
   borrowed = if has_gap { lent_by(sisters, topic) } else { [] }
+  would_borrow = not own.is_empty() and refitted is none
   Section {
     topic,
     refitted,
     own: in_order(own),
     borrowed: in_order(borrowed),
     history: in_order(history),
+    hidden: if would_borrow { cautions_of(sisters, topic) } else { [] },
   }
 }
 
@@ -126,6 +139,21 @@ fn lent_by(sisters: [ShipFile], topic: Topic) -> List<Note> {
   lent
 }
 
+// Each sister who has cautions to lend, in the order of their names.
+fn cautions_of(sisters: [ShipFile], topic: Topic) -> List<HiddenCautions> {
+  claim counts_their_cautions(result, sisters, topic)
+
+  lenders = sisters.filter_map(sister => {
+    if last_refit(sister, topic) is not none { return none }
+    count =
+      sister.notes.count(note => note.observation.topic == topic and note.observation.is_caution)
+    if count == 0 { return none }
+    HiddenCautions { ship_id: sister.id, ship_name: sister.name, ship_imo: sister.imo, count }
+  })
+
+  lenders.sorted_by(lender => lender.ship_name[..])
+}
+
 // Cautions come first, and then the most recently observed.
 fn in_order(notes: [Note]) -> List<Note> {
   claim is_permutation(result, notes) and is_in_order(result)
@@ -159,6 +187,28 @@ pub spec fn is_in_order(notes: [Note]) -> Bool {
       above.is_caution
     }
   }
+}
+
+// There's one count for each sister who has a caution to lend, and no other.
+spec fn counts_their_cautions(hidden: [HiddenCautions], sisters: [ShipFile], topic: Topic) -> Bool {
+  (if are_apart(sisters) { hidden.all_distinct(it => it.ship_id) })
+    and (every counted in hidden {
+      counted.count > 0 and any sister in sisters {
+        (counted.ship_id, counted.ship_name, counted.ship_imo)
+            == (sister.id, sister.name, sister.imo)
+          and counted.count == cautions_to_lend(sister, topic)
+      }
+    })
+    and every sister in sisters {
+      if cautions_to_lend(sister, topic) > 0 {
+        any counted in hidden { counted.ship_id == sister.id }
+      }
+    }
+}
+
+pub spec fn cautions_to_lend(sister: ShipFile, topic: Topic) -> Int {
+  if not is_as_built(sister, topic) { return 0 }
+  sister.notes.count(note => is_about(note, topic) and note.observation.is_caution)
 }
 
 spec fn is_about(note: Note, topic: Topic) -> Bool { note.observation.topic == topic }

@@ -32,6 +32,21 @@ test "her own note is used, however much newer a sister's is" {
   expect ids(towing.own) == ["Tern 2019-01-01"] and towing.borrowed.is_empty()
 }
 
+test "her own note hides the cautions that each sister would lend, and those are counted" {
+  sisters = [
+    file("Skua", ["2020-01-01!", "2021-01-01", "2022-01-01!"]),
+    file("Gull", ["2026-01-01!"], [refit("2025-06-01")]),
+    file("Eider", ["2026-01-01"]),
+    file("Auk", ["2020-01-01!"]),
+  ]
+  hidden = section(:towing, file("Tern", ["2026-01-01!"]), sisters).hidden
+  expect hidden.map(it => Text("{it.ship_name} {it.count}")) == ["Auk 1", "Skua 2"]
+
+  // The first borrows them, and the second never would.
+  tern = each(file("Tern", []), file("Tern", ["2026-01-01"], [refit("2025-06-01")]))
+  expect section(:towing, tern, sisters).hidden.is_empty()
+}
+
 test "a gap is filled from all her sisters, with cautions first and then the newest" {
   sisters = [file("Skua", ["2024-01-01", "2020-01-01!"]), file("Gull", ["2026-01-01"])]
   towing = section(:towing, file("Tern", []), sisters)

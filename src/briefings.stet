@@ -41,6 +41,12 @@ export query of_ship(user: User, db: State, id: Text) -> Briefing {
       and every section in result.sections { standing.is_exact(db, user, id, section) }
   }
 
+  claim if succeeds {
+    every section in result.sections {
+      standing.counts_hidden_cautions(db, id, section.topic, section.hidden)
+    }
+  }
+
   // This says apart from standing.stet what would harm an officer, in case that has a slip.
   claim if succeeds {
     every section in result.sections { does_not_mislead(db, user, id, section) }

@@ -121,6 +121,26 @@ test "25 notes on one topic are all on her page and her sister's, with the cauti
   })
 }
 
+test "a topic and its tile say how many cautions her own note hides, on paper too" with test_tabs {
+  play(() => {
+    fleet = sample_fleet()
+    _ = write_note(fleet.mikko, fleet.tern, "Not towed.", on: "2027-03-01")
+    _ = fleet.mikko.send(Server.notes.write(fleet.gull, caution("Surges.", on: "2027-03-01")))
+    tab = fleet.aino.open_tab("/?search=tern")
+    expect tab.name_of(css("td .mark:first-child:not(.has-caution)")) == "Towing: 1 own note"
+
+    // Gull's towing was refitted, and so was Tern's engine, on which Skua has a caution.
+    tab.click("Bothnia Tern")
+    if each(false, true) { tab.set_printing(true) }
+    warning = "Her sister Bothnia Skua, IMO 9176955, has 1 caution on this topic, not shown here."
+    expect tab.texts(css("#topic-towing li, #topic-towing .note-text")) == [warning, "Not towed."]
+    expect tab.texts(css(".hidden-cautions")) == [warning]
+    expect tab.texts(css(".tile"))[..2]
+      == ["Towing 1 own note 1 caution on her sisters", "Engine response 1 own note"]
+    expect tab.attribute(css(".hidden-cautions a"), "href") == "/ships/{fleet.skua}"
+  })
+}
+
 test "a note from before a refit is folded away as history, on its own ship alone" with test_tabs {
   play(() => {
     fleet = sample_fleet()

@@ -5,14 +5,21 @@ import ./borrowing { Section }
 // `refitted` and `nothing` are both gaps, but only her own notes can fill the first.
 pub type Source = own | borrowed | refitted | nothing
 
-// The counts leave out history.
-pub data Coverage { key topic: Topic, source: Source, notes: Int, cautions: Int }
+// The counts leave out history. `hidden_cautions` are her sisters', and aren't among `cautions`.
+pub data Coverage {
+  key topic: Topic,
+  source: Source,
+  notes: Int,
+  cautions: Int,
+  hidden_cautions: Int,
+}
 
 pub fn of_section(section: Section) -> Coverage {
   claim result.topic == section.topic
   claim (result.source is :own) == (section.own.size > 0)
   claim (result.source is :borrowed) == (section.own.size == 0 and section.borrowed.size > 0)
   claim (result.source is :refitted) == (result.notes == 0 and section.refitted is not none)
+  claim result.hidden_cautions == section.hidden.sum(sister => sister.count)
 
   // A briefing's section never has both, and no caution in it goes uncounted.
   claim if section.own.is_empty() or section.borrowed.is_empty() {
@@ -30,6 +37,7 @@ pub fn of_section(section: Section) -> Coverage {
     ),
     notes: in_use.size,
     cautions: in_use.count(note => note.observation.is_caution),
+    hidden_cautions: section.hidden.sum(sister => sister.count),
   }
 }
 

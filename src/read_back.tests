@@ -6,9 +6,8 @@ import time
 import extra/data_table { Query }
 import server/scenarios { TestClient }
 import ../share/entries { Observation }
-import ../share/particulars { Particulars }
 import ../share/topics { Topic }
-import ./borrowing { Note, Section }
+import ./borrowing { HiddenCautions, Note, Section }
 import ./coverage { Coverage }
 import ./main { play }
 import ./notes { observation }
@@ -45,6 +44,11 @@ fn borrowed_label(note: Note) -> Text {
 
 const history_label: Text = "History only, from before a refit"
 
+fn warning(sister: HiddenCautions) -> Text {
+  count = sister.count.with_noun("caution", "cautions")
+  "Her sister {sister.ship_name}, IMO {sister.ship_imo}, has {count} on this topic, not shown here."
+}
+
 fn amount(covered: Coverage) -> Text {
   match covered.source {
     :own => covered.notes.with_noun("own note", "own notes")
@@ -66,19 +70,29 @@ fn check_briefing(tab: BrowserTab, reader: TestClient, ship_id: Str) {
       tile.add(" {covered.cautions.with_noun("caution", "cautions")}")
     }
 
+    if covered.hidden_cautions > 0 {
+      tile.add(" {covered.hidden_cautions.with_noun("caution", "cautions")} on her sisters")
+    }
+
     expect tab.texts(css(".tile.source-{covered.source.name}[href='#topic-{covered.topic.name}']"))
       == [tile]
   }
 }
 
 fn check_section(tab: BrowserTab, section: Section) {
-  Section { own, borrowed, history, .. } = section
+  Section { own, borrowed, history, hidden, .. } = section
   (within, all) = (Text("#topic-{section.topic.name}"), own + borrowed + history)
   if not history.is_empty() { tab.click(css("{within} summary")) }
   expect tab.texts(css("{within} .note p"))
     == own.flat_map(note => [words(note), byline(note)])
       + borrowed.flat_map(note => [borrowed_label(note), words(note), byline(note)])
       + history.flat_map(note => [history_label, words(note), byline(note)])
+
+  expect tab.texts(css("{within} .hidden-cautions li")) == hidden.map(warning)
+  for at, sister in hidden {
+    link = css("{within} .hidden-cautions li:nth-child({at + 1}) a")
+    expect tab.attribute(link, "href") == "/ships/{sister.ship_id}"
+  }
 
   // These classes give a note its color and its edge.
   expect tab.texts(css("{within} .own .note-text")) == own.map(words)

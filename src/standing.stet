@@ -5,7 +5,7 @@ import server/backend { User }
 import server/private_rows
 import ../share/entries { Observation }
 import ../share/topics { Topic }
-import ./borrowing { Note, Section, ShipFile }
+import ./borrowing { HiddenCautions, Note, Section, ShipFile }
 import ./files
 import ./state { EntryKey, State }
 
@@ -54,6 +54,44 @@ pub spec fn are_exactly(
         any note in notes { (note.ship_id, note.id) == key }
       }
     }
+}
+
+// It's a sister's caution that this ship would borrow, but for her own notes.
+pub spec fn is_hidden_caution(db: State, key: EntryKey, ship_id: Str, topic: Topic) -> Bool {
+  observation(db, key) is some(seen)
+    and seen.topic == topic
+    and seen.is_caution
+    and can_lend(db, key.0, ship_id, topic)
+    and not has_gap(db, ship_id, topic)
+}
+
+// Each hidden caution is counted once, under its own ship's name and number, and no other note is.
+pub spec fn counts_hidden_cautions(
+  db: State,
+  ship_id: Str,
+  topic: Topic,
+  hidden: [HiddenCautions],
+) -> Bool {
+  hidden.all_distinct(it => it.ship_id)
+    and (every counted in hidden {
+      db.ships.row(counted.ship_id) is some(sister)
+        and counted.ship_name == sister.particulars.name
+        and counted.ship_imo == sister.particulars.imo
+        and counted.count > 0
+        and counted.count == hidden_on(db, counted.ship_id, ship_id, topic)
+    })
+    and every key: EntryKey {
+      if is_hidden_caution(db, key, ship_id, topic) {
+        any counted in hidden { counted.ship_id == key.0 }
+      }
+    }
+}
+
+pub spec fn hidden_on(db: State, sister_id: Str, ship_id: Str, topic: Topic) -> Int {
+  db.notes.all()
+    .under(sister_id)
+    .to_list()
+    .count(row => is_hidden_caution(db, row.0, ship_id, topic))
 }
 
 pub spec fn saved_note(db: State, key: EntryKey) -> state.Note? {

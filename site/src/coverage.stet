@@ -33,6 +33,11 @@ pub view CoverageTiles(topics: [Coverage]) {
           if covered.cautions > 0 {
             <span class="badge danger">{covered.cautions.with_noun("caution", "cautions")}</span>
           }
+          if covered.hidden_cautions > 0 {
+            <span class="on-sisters source-borrowed">
+              "{covered.hidden_cautions.with_noun("caution", "cautions")} on her sisters"
+            </span>
+          }
         </a>
       </li>
     }

@@ -1,7 +1,7 @@
 // What a briefing says on one topic.
 import icons { Icon }
 import locale
-import ../../src/borrowing { Note, Section }
+import ../../src/borrowing { HiddenCautions, Note, Section }
 import ../../src/briefings { Sister }
 import ./coverage { icon_of }
 import ./note_card { HistoryLabel, NoteCard }
@@ -23,6 +23,7 @@ pub view TopicSection(section: Section, sisters: [Sister], on.write, on.correct:
         <Icon name={icons.plus}/>"Add a note"
       </button>
     </header>
+    if not section.hidden.is_empty() { <HiddenCautionCounts sisters={section.hidden}/> }
     for note in section.own {
       <NoteCard note={note} on.correct={on.correct(value)} class="own"/>
     }
@@ -34,6 +35,22 @@ pub view TopicSection(section: Section, sisters: [Sister], on.write, on.correct:
       <History notes={section.history} on.correct={on.correct(value)}/>
     }
   </section>
+}
+
+// This goes above her own notes, since a long list of them could push it out of sight.
+view HiddenCautionCounts(sisters: [HiddenCautions]) {
+  <ul class="hidden-cautions source-borrowed">
+    for sister in sisters {
+      <li>
+        <Icon name={icons.triangle_alert}/>
+        <span>
+          "Her sister "
+          <a href="/ships/{sister.ship_id}">{sister.ship_name}</a>
+          ", IMO {sister.ship_imo}, has {sister.count.with_noun("caution", "cautions")} on this topic, not shown here."
+        </span>
+      </li>
+    }
+  </ul>
 }
 
 view BorrowedNote(note: Note, on.correct: Note) {
