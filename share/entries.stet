@@ -19,6 +19,10 @@ pub data Observation {
   conditions: Remark = "",
 }
 
+// Why an editor retired a note.
+pub type Reason = Text
+  where not it.is_blank() and it.char_count() <= 200, "Give a reason of up to 200 characters."
+
 pub type Topics = List<Topic>
   where 1 <= it.size <= Topic.all.size, "Choose the topics that the refit affects."
 

@@ -5,6 +5,9 @@ import ../share/entries { Observation, Work }
 import ../share/history { is_history }
 import ../share/topics { Topic }
 
+// `editor` is the present name of whoever retired the note.
+pub data Retirement { editor: Text, day: time.Date, reason: Text }
+
 // `ship_id`, `ship_name` and `ship_imo` are of the ship that it was observed on, wherever it's
 // shown.
 pub data Note {
@@ -16,6 +19,7 @@ pub data Note {
   is_mine: Bool,
   observation: Observation,
   corrected: Moment? = none,
+  retirement: Retirement?,
 }
 
 // All that's on record about one ship.
@@ -37,29 +41,28 @@ pub data Section {
 pub fn section(topic: Topic, ship: ShipFile, sisters: [ShipFile]) -> Section {
   claim result.topic == topic
 
-  // Her notes on the topic are history if they predate one of its refits, and otherwise are used.
+  // Her notes on the topic are used, unless they're retired or predate one of its refits.
   claim is_permutation(
     result.own,
-    ship.notes.filter(note => is_about(note, topic) and not predates_a_refit(note, ship)),
+    ship.notes.filter(note => is_about(note, topic) and not is_set_aside(note, ship)),
   )
   claim is_permutation(
     result.history,
-    ship.notes.filter(note => is_about(note, topic) and predates_a_refit(note, ship)),
+    ship.notes.filter(note => is_about(note, topic) and is_set_aside(note, ship)),
   )
 
   // She borrows only to fill a gap, and only where neither ship has been refitted.
   claim every note in result.borrowed {
     result.own.is_empty()
-      and is_about(note, topic)
       and is_as_built(ship, topic)
-      and any sister in sisters { sister.notes.has(note) and is_as_built(sister, topic) }
+      and any sister in sisters { sister.notes.has(note) and may_lend(sister, note, topic) }
   }
 
   // She then borrows every note that she may.
   claim if result.own.is_empty() and is_as_built(ship, topic) {
     every sister in sisters {
       every note in sister.notes {
-        if is_about(note, topic) and is_as_built(sister, topic) { result.borrowed.has(note) }
+        if may_lend(sister, note, topic) { result.borrowed.has(note) }
       }
     }
   }
@@ -82,8 +85,8 @@ pub fn section(topic: Topic, ship: ShipFile, sisters: [ShipFile]) -> Section {
   claim result.refitted == last_refit(ship, topic)
 
   refitted = last_refit(ship, topic)
-  own = notes_on(ship, topic).filter(note => not is_history(note.observation.observed, refitted))
-  history = notes_on(ship, topic).filter(note => is_history(note.observation.observed, refitted))
+  own = notes_on(ship, topic).filter(note => is_in_use(note, refitted))
+  history = notes_on(ship, topic).filter(note => not is_in_use(note, refitted))
   prove if has_no_repeats(ship.notes) { has_no_repeats(own) }
   prove if has_no_repeats(ship.notes) { has_no_repeats(history) }
   has_gap = own.is_empty() and refitted is none
@@ -117,15 +120,23 @@ fn notes_on(ship: ShipFile, topic: Topic) -> List<Note> {
   ship.notes.filter(note => note.observation.topic == topic)
 }
 
+fn is_in_use(note: Note, refitted: time.Date?) -> Bool {
+  note.retirement is none and not is_history(note.observation.observed, refitted)
+}
+
+// Whether a sister lends this note, if she has never had a refit of the topic.
+fn is_on_offer(note: Note, topic: Topic) -> Bool {
+  note.observation.topic == topic and note.retirement is none
+}
+
 fn lent_by(sisters: [ShipFile], topic: Topic) -> List<Note> {
   claim every note in result {
-    is_about(note, topic)
-      and any sister in sisters { sister.notes.has(note) and is_as_built(sister, topic) }
+    any sister in sisters { sister.notes.has(note) and may_lend(sister, note, topic) }
   }
 
   claim every sister in sisters {
     every note in sister.notes {
-      if is_about(note, topic) and is_as_built(sister, topic) { result.has(note) }
+      if may_lend(sister, note, topic) { result.has(note) }
     }
   }
 
@@ -133,7 +144,9 @@ fn lent_by(sisters: [ShipFile], topic: Topic) -> List<Note> {
 
   var lent = List<Note>()
   for sister in sisters {
-    if last_refit(sister, topic) is none { lent.append(notes_on(sister, topic)) }
+    if last_refit(sister, topic) is none {
+      lent.append(sister.notes.filter(note => is_on_offer(note, topic)))
+    }
   }
 
   lent
@@ -145,8 +158,7 @@ fn cautions_of(sisters: [ShipFile], topic: Topic) -> List<HiddenCautions> {
 
   lenders = sisters.filter_map(sister => {
     if last_refit(sister, topic) is not none { return none }
-    count =
-      sister.notes.count(note => note.observation.topic == topic and note.observation.is_caution)
+    count = sister.notes.count(note => is_on_offer(note, topic) and note.observation.is_caution)
     if count == 0 { return none }
     HiddenCautions { ship_id: sister.id, ship_name: sister.name, ship_imo: sister.imo, count }
   })
@@ -207,8 +219,15 @@ spec fn counts_their_cautions(hidden: [HiddenCautions], sisters: [ShipFile], top
 }
 
 pub spec fn cautions_to_lend(sister: ShipFile, topic: Topic) -> Int {
-  if not is_as_built(sister, topic) { return 0 }
-  sister.notes.count(note => is_about(note, topic) and note.observation.is_caution)
+  sister.notes.count(note => may_lend(sister, note, topic) and note.observation.is_caution)
+}
+
+spec fn may_lend(sister: ShipFile, note: Note, topic: Topic) -> Bool {
+  is_about(note, topic) and note.retirement is none and is_as_built(sister, topic)
+}
+
+spec fn is_set_aside(note: Note, ship: ShipFile) -> Bool {
+  note.retirement is not none or predates_a_refit(note, ship)
 }
 
 spec fn is_about(note: Note, topic: Topic) -> Bool { note.observation.topic == topic }

@@ -1,4 +1,4 @@
-// Each note's text here is its date, with a ! for a caution.
+// Each note's text here is its date, with a ! for a caution, and then "retired" if it is.
 
 fn day(text: Str) -> time.Date { time.Date.parse(text) else panic("that isn't a date") }
 
@@ -10,9 +10,14 @@ fn file(name: Str, towing_notes: [Str], refits: List<Work> = []) -> ShipFile {
     ship_imo: "9074729",
     author: "Ann",
     is_mine: false,
+    retirement: if text.ends_with("retired") {
+      Retirement { editor: "Eeva", day: day("2027-03-01"), reason: "Wrong." }
+    } else {
+      none
+    },
     observation: Observation {
       topic: :towing,
-      observed: day(text.cut('!').0),
+      observed: day(text.first_bytes(10)),
       text,
       is_caution: text.has('!'),
     },
@@ -80,4 +85,17 @@ test "a refit of another topic changes nothing" {
   (tern, skua) = (file("Tern", [], refits), file("Skua", ["2024-01-01"], refits))
   expect ids(section(:towing, tern, [skua]).borrowed) == ["Skua 2024-01-01"]
   expect ids(section(:towing, skua, [tern]).own) == ["Skua 2024-01-01"]
+}
+
+test "a retired note is history, and doesn't keep her from borrowing" {
+  towing = section(:towing, file("Tern", ["2026-01-01 retired"]), [file("Skua", ["2024-01-01!"])])
+  expect towing.own.is_empty() and ids(towing.history) == ["Tern 2026-01-01 retired"]
+  expect ids(towing.borrowed) == ["Skua 2024-01-01!"] and towing.hidden.is_empty()
+}
+
+test "a sister's retired caution is neither borrowed nor counted" {
+  sisters = [file("Skua", ["2026-01-01! retired", "2024-01-01"])]
+  towing = section(:towing, file("Tern", []), sisters)
+  expect ids(towing.borrowed) == ["Skua 2024-01-01"] and towing.history.is_empty()
+  expect section(:towing, file("Tern", ["2026-01-01"]), sisters).hidden.is_empty()
 }

@@ -118,6 +118,9 @@ spec fn does_not_mislead(db: State, user: User, ship_id: Str, section: Section) 
   (every note in section.own { note.ship_id == ship_id and not is_outdated(db, note) })
     and (every note in section.history { note.ship_id == ship_id })
     and (every note in section.borrowed { can_stand_in(db, note, ship_id) })
+    and (every note in section.own + section.borrowed {
+      db.retirements.row((note.ship_id, note.id)) is none
+    })
     and every note in section.own + section.history + section.borrowed {
       note.observation.topic == section.topic and files.is_as_saved(db, user, note)
     }

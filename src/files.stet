@@ -5,7 +5,7 @@ import ../share/entries { Work }
 import ../share/particulars { Particulars }
 import ./access
 import ./account
-import ./borrowing { Note, ShipFile }
+import ./borrowing { Note, Retirement, ShipFile }
 import ./state { EntryKey, State }
 
 pub fn of_ship(db: State, user: User, id: Str) -> ShipFile {
@@ -56,7 +56,13 @@ fn note(
     is_mine: access.is_author(user, stored),
     observation: saved.observation,
     corrected: saved.corrected,
+    retirement: retirement(db, key),
   }
+}
+
+pub fn retirement(db: State, key: EntryKey) -> Retirement? {
+  saved = try db.retirements.get(key)
+  Retirement { editor: account.name_of(db, saved.editor_id), day: saved.day, reason: saved.reason }
 }
 
 // ## The words that the claims use
@@ -119,7 +125,13 @@ pub spec fn is_as_saved(db: State, reader: User, filed: Note) -> Bool {
       is_mine: stored.owner == reader.id,
       observation: saved.observation,
       corrected: saved.corrected,
+      retirement: saved_retirement(db, (filed.ship_id, filed.id)),
     }
+}
+
+pub spec fn saved_retirement(db: State, key: EntryKey) -> Retirement? {
+  saved = try db.retirements.row(key)
+  Retirement { editor: db.names.row(saved.editor_id) else "", day: saved.day, reason: saved.reason }
 }
 
 pub spec fn are_sisters(db: State, one_id: Str, other_id: Str) -> Bool {

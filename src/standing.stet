@@ -15,9 +15,10 @@ pub type Standing = own | history | borrowed | left_out
 pub spec fn of_note(db: State, key: EntryKey, ship_id: Str) -> Standing {
   seen = observation(db, key) else return :left_out
   if key.0 == ship_id {
-    return if is_outdated(db, ship_id, seen) { :history } else { :own }
+    return if is_retired(db, key) or is_outdated(db, ship_id, seen) { :history } else { :own }
   }
 
+  if is_retired(db, key) { return :left_out }
   if has_gap(db, ship_id, seen.topic) and can_lend(db, key.0, ship_id, seen.topic) {
     :borrowed
   } else {
@@ -61,6 +62,7 @@ pub spec fn is_hidden_caution(db: State, key: EntryKey, ship_id: Str, topic: Top
   observation(db, key) is some(seen)
     and seen.topic == topic
     and seen.is_caution
+    and not is_retired(db, key)
     and can_lend(db, key.0, ship_id, topic)
     and not has_gap(db, ship_id, topic)
 }
@@ -103,6 +105,8 @@ pub spec fn observation(db: State, key: EntryKey) -> Observation? {
   saved_note(db, key)?.observation
 }
 
+pub spec fn is_retired(db: State, key: EntryKey) -> Bool { db.retirements.row(key) is not none }
+
 // The ship has had a refit of its topic that ended that day or later.
 pub spec fn is_outdated(db: State, ship_id: Str, seen: Observation) -> Bool {
   any refit_id: Text {
@@ -116,7 +120,7 @@ pub spec fn is_outdated(db: State, ship_id: Str, seen: Observation) -> Bool {
 pub spec fn has_gap(db: State, ship_id: Str, topic: Topic) -> Bool {
   every note_id: Text {
     if observation(db, (ship_id, note_id)) is some(seen) and seen.topic == topic {
-      is_outdated(db, ship_id, seen)
+      is_retired(db, (ship_id, note_id)) or is_outdated(db, ship_id, seen)
     }
   }
 }
@@ -155,6 +159,7 @@ pub proof fn file_agrees(db: State, reader: User, file: ShipFile, topic: Topic) 
   claim borrowing.is_as_built(file, topic) == is_never_refitted(db, file.id, topic)
   claim every note in file.notes {
     observation(db, (file.id, note.id)) == note.observation
+      and (note.retirement is not none) == is_retired(db, (file.id, note.id))
       and borrowing.predates_a_refit(note, file) == is_outdated(db, file.id, note.observation)
   }
 }

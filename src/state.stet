@@ -1,10 +1,11 @@
 // What the server saves, and the rules that it follows. Rows are held in memory, and each change is
 // synced to a log on disk before the reply is sent.
+import time
 import server/members
 import server/private_rows { Private }
 import server/saved_state
 import server/store
-import ../share/entries { Design, Observation, Work }
+import ../share/entries { Design, Observation, Reason, Work }
 import ../share/particulars { Particulars }
 import ./allowance { Tally }
 import ./calendar
@@ -22,6 +23,8 @@ pub data Group { design: Design }
 
 // Its author is the owner of the `Private` that it's saved in.
 pub data Note { observation: Observation, corrected: Moment? = none }
+
+pub data Retirement { editor_id: Text, day: time.Date, reason: Reason }
 
 pub data Refit { work: Work }
 
@@ -41,6 +44,9 @@ pub type State {
 
   // These are frank words about other people's ships, so they would hurt most to leak.
   pub notes: store.Table<EntryKey, Private<Note>, store.InMemory, NoteIndexes> = store.Table(),
+
+  // Each has its note's key. They're kept apart, so that only an author ever changes a note's row.
+  pub retirements: store.Table<EntryKey, Retirement> = store.Table(),
 
   // By user id. `add_to_change` keeps these, so no mutation has to.
   tallies: store.Table<Text, Tally> = store.Table(),
@@ -111,7 +117,7 @@ pub State is saved_state.Stored {
   // This runs after every change. If a rule is broken, nothing is saved. Each `proved require`
   // also has `stet prove` show that no mutation can break its rule. state.tests breaks each one.
   fn rules(before: State, after: State, edit tx: saved_state.Tx) {
-    State { names, inviters, ships, groups, refits, notes, tallies } = after
+    State { names, inviters, ships, groups, refits, notes, retirements, tallies } = after
     is_editor = tx.role >= Role.editor.rank()
     today = calendar.today(tx.now)
 
@@ -148,6 +154,33 @@ pub State is saved_state.Stored {
     only_own_notes = notes.all_old_rows(before.notes, note => note.owner == tx.user_id)
     kept_notes = tx.keeps_rule("only its author corrects or withdraws a note", only_own_notes)
     proved require kept_notes
+
+    retires_as_self = retirements.all_changes(before.retirements, (_, _, now) => {
+      now is not some(retirement)
+        or (is_editor and retirement.editor_id == tx.user_id and retirement.day == today)
+    })
+
+    kept_retirers = tx.keeps_rule(
+      "only an editor retires a note, in their own name and as of today",
+      retires_as_self,
+    )
+    proved require kept_retirers
+
+    only_leavers = retirements.all_changes(before.retirements, (key, _, now) => {
+      now is none or (notes.get(key) is some(note) and tx.members.get(note.owner)?.disabled == true)
+    })
+
+    kept_leavers =
+      tx.keeps_rule("a note is retired only while its author is disabled", only_leavers)
+    proved require kept_leavers
+
+    // An author who withdraws a retired note removes both rows.
+    restores_none = retirements.all_changes(before.retirements, (key, _, now) => {
+      now is not none or not notes.has(key)
+    })
+
+    kept_retired = tx.keeps_rule("only an editor restores a note", is_editor or restores_none)
+    proved require kept_retired
 
     leaves_groups = groups.all_changes(before.groups, (_, _, _) => false)
       and ships.all_changes(before.ships, (_, was, now) => was?.group_id == now?.group_id)
@@ -211,7 +244,7 @@ pub State is saved_state.Stored {
 
   // These are also tested on all the rows when a new release starts.
   fn invariants(before: State, after: State, edit checks: saved_state.Checks) {
-    State { ships, groups, refits, notes, .. } = after
+    State { ships, groups, refits, notes, retirements, .. } = after
 
     // A new row needs its ship, and the next rule then keeps her in the register.
     has_ship = notes.all_changes(before.notes, (key, was, _) => was is not none or ships.has(key.0))
@@ -225,6 +258,17 @@ pub State is saved_state.Stored {
 
     kept_records = checks.keeps_rule("a ship with notes or refits isn't removed", nothing_lost)
     proved require kept_records
+
+    has_note = retirements.all_changes(
+      before.retirements,
+      (key, _, now) => now is none or notes.has(key),
+    )
+      and notes.all_changes(
+        before.notes,
+        (key, _, now) => now is not none or not retirements.has(key),
+      )
+    kept_has_note = checks.keeps_rule("a retirement's note exists", has_note)
+    proved require kept_has_note
 
     has_group = ships.all_new_values(
       before.ships,

@@ -88,6 +88,71 @@ test "only its author corrects or withdraws a note" {
   expect is_allowed(who, db => db.notes.remove(("tern", "1"))) == (who == "ann")
 }
 
+const retired_key: EntryKey = ("tern", "retired")
+const in_use_key: EntryKey = ("tern", "in use")
+
+fn retired_by(editor_id: Str, on: Str = "2027-03-01") -> Retirement {
+  Retirement { editor_id, day: time.Date.parse(on) else never, reason: "Wrong ship." }
+}
+
+// As `is_allowed`, where Leo has those two notes on Tern. `who` may be "leo".
+fn is_allowed_with_leo(who: Str, is_disabled: Bool, make_edit: fn(edit State)) -> Bool {
+  role = if who == "editor" { Role.editor } else { Role.officer }
+  var before = sample_state(), tx = saved_state.fake_tx(who, now, role.rank())
+  leo = members.add_account(edit tx, "leo@example.com", members.no_password(), database).id
+  if is_disabled {
+    members.disable(edit tx, leo, members.allowed_by_app(), database)
+  }
+
+  if who == "leo" { saved_state.act_as(edit tx, leo) }
+  for key in [retired_key, in_use_key] { before.notes.put(key, note_by(leo)) }
+  before.retirements.put(retired_key, retired_by("aino", on: "2027-02-02"))
+
+  var after = copy before
+  make_edit(edit after)
+  saved_state.run_rules(before, after, edit tx)
+  tx.broken_rule is none
+}
+
+test "only an editor retires a note, and only while its author is disabled" {
+  (who, is_disabled, key) =
+    (each("editor", "ann"), each(true, false), each(in_use_key, retired_key))
+  expect is_allowed_with_leo(who, is_disabled, db => db.retirements.put(key, retired_by(who)))
+    == (who == "editor" and is_disabled)
+  expect not is_allowed_with_leo(
+    who,
+    true,
+    db => db.retirements.put(("tern", "1"), retired_by(who)),
+  )
+}
+
+test "a note isn't retired in another's name, or as of another day" {
+  forged = each(retired_by("aino"), retired_by("editor", on: each("2027-02-28", "2027-03-02")))
+  expect not is_allowed_with_leo("editor", true, db => db.retirements.put(in_use_key, forged))
+}
+
+test "only an editor restores a note, whether or not its author is disabled" {
+  who = each("editor", "ann", "leo")
+  expect is_allowed_with_leo(who, each(true, false), db => db.retirements.remove(retired_key))
+    == (who == "editor")
+}
+
+test "only its author corrects or withdraws a retired note, whose retirement goes with it" {
+  who = each("editor", "ann", "leo")
+  is_author = who == "leo"
+  expect is_author == is_allowed_with_leo(who, not is_author, db => {
+    author_id = db.notes.get(retired_key)?.owner else never
+    db.notes.put(retired_key, note_by(author_id, observed: "2027-01-01"))
+  })
+
+  expect is_author == is_allowed_with_leo(who, not is_author, db => {
+    db.notes.remove(retired_key)
+    db.retirements.remove(retired_key)
+  })
+
+  expect not is_allowed_with_leo(who, not is_author, db => db.notes.remove(retired_key))
+}
+
 test "only an editor changes sister groups" {
   renamed = Group { design: Design { name: "Tern class" } }
   expect is_only_for_editors(db => db.groups.put(each("class", "new"), renamed))
