@@ -28,6 +28,16 @@ pub fn own_note(db: State, tx: Tx, key: EntryKey) -> Private<Note> {
   stored
 }
 
+// Returns a note for an editor to retire.
+pub fn leavers_note(db: State, tx: Tx, key: EntryKey) -> Private<Note> {
+  stored = db.notes.get(key) else fail calls.not_found("That note has been withdrawn.")
+  if tx.members.get(stored.owner)?.disabled != true {
+    fail calls.forbidden("A note can be retired only while its author's account is disabled.")
+  }
+
+  stored
+}
+
 // Everyone who has signed in may see every ship.
 pub fn ship(db: State, _user: User, id: Str) -> Ship {
   db.ships.get(id) else fail calls.not_found("That ship isn't in the register.")

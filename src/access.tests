@@ -5,11 +5,13 @@ import server/two_worlds
 import ../share/entries { Work }
 import ../share/particulars { IceClass, Kind, Particulars }
 import ./account { joined, signed_in }
+import ./briefings { section_of }
 import ./groups { group_of, sister_group }
 import ./main { play }
 import ./notes { observation, write_note }
 import ./people { invited }
 import ./refits { work }
+import ./retirements { restore_note, retire_note }
 import ./ships { add_ship, particulars_for, ship_of }
 
 // This fails if an officer can see or change what's another's, or use what's only for editors. It
@@ -51,6 +53,7 @@ test "only an editor can tell what someone's email address is" with scenarios {
 const only_for_editors: List<Text> = [
   "/_calls/people/*",
   "/_calls/refits/*",
+  "/_calls/retirements/*",
   "/_calls/groups/* except /_calls/groups/list /_calls/groups/one",
   "/_calls/ships/* except /_calls/ships/add",
 ]
@@ -65,6 +68,7 @@ fn set_up_users(name: Str) -> Customer {
   (officer, signed_out, editor) = (joined(name), joined("old-{name}"), signed_in("editor"))
   expect signed_out.post("/_calls/sign_out", "").status() == 204
   (leaver, leaver_id) = invited("left-{name}", :editor)
+  retire_and_restore_a_note(editor, name)
   ship = add_ship(officer, name)
   correct_and_withdraw_a_note(officer, ship, name)
   correct_and_remove_a_refit(editor, ship, name)
@@ -87,6 +91,15 @@ fn correct_and_withdraw_a_note(author: TestClient, ship: Str, name: Str) {
   (kept, withdrawn) = (write_note(author, ship, seen.text), write_note(author, ship, seen.text))
   _ = author.send(Server.notes.correct(ship, kept, Edit.of(seen, seen)))
   author.send(Server.notes.withdraw(ship, withdrawn, Seen.of(seen)))
+}
+
+fn retire_and_restore_a_note(editor: TestClient, name: Str) {
+  (author, author_id) = invited("gone-{name}")
+  ship = add_ship(author, "{name} VI")
+  for _ in 0..2 { _ = write_note(author, ship, "{name} sheers.") }
+  editor.send(Server.people.set_disabled(author_id, true))
+  for note in section_of(editor, ship).own { retire_note(editor, note) }
+  restore_note(editor, section_of(editor, ship).history[0])
 }
 
 fn correct_and_remove_a_refit(editor: TestClient, ship: Str, name: Str) {

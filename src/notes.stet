@@ -64,6 +64,8 @@ export mutation correct(
       }
   }
 
+  claim identical(db.retirements, old db.retirements)
+
   stored = access.own_note(db, tx, (ship_id, id))
   saved = access.read_note(user, stored).observation
   observation = change.over(saved)
@@ -91,7 +93,10 @@ export mutation withdraw(
     db.notes.row(key) is none and db.notes.differs_only_at(old db.notes, key)
   }
 
+  claim db.retirements.differs_only_at(old db.retirements, key)
+
   stored = access.own_note(db, tx, (ship_id, id))
   seen.check_unchanged(access.read_note(user, stored).observation)
   db.notes.remove((ship_id, id))
+  db.retirements.remove((ship_id, id))
 }

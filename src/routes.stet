@@ -11,6 +11,7 @@ import ./people
 import ./refits
 import ./register
 import ./reset
+import ./retirements
 import ./ships
 import ./state { database }
 
@@ -32,6 +33,7 @@ pub fn add(edit router: backend.Router) {
   refits.add_routes(edit router)
   register.add_routes(edit router)
   reset.add_routes(edit router)
+  retirements.add_routes(edit router)
   ships.add_routes(edit router)
   backend.add_sign_out(edit router, database)
   router.background(() => account_mail.send_codes(database))

@@ -1,0 +1,178 @@
+import calls { Edit }
+import tasks
+import server/scenarios { TestClient, kill, start, wait }
+import ./borrowing { Note }
+import ./briefings { section_of, texts }
+import ./main { play }
+import ./notes { caution, day, write_note }
+import ./people { id_of, invited }
+import ./sample_fleet { Fleet, sample_fleet }
+import ./account
+
+with scenarios
+
+const follows = "Follows a channel well, but needs room in a bend."
+const another_ship = "That was another ship."
+
+pub fn set_mikko_disabled(fleet: Fleet, is_disabled: Bool) {
+  fleet.editor.send(Server.people.set_disabled(id_of(fleet.editor, "mikko"), is_disabled))
+}
+
+pub fn retire_note(editor: TestClient, note: Note, reason: Reason = another_ship) {
+  editor.send(Server.retirements.retire(note.ship_id, note.id, Seen.of(note.observation), reason))
+}
+
+pub fn restore_note(editor: TestClient, note: Note) {
+  retirement = note.retirement else panic("that note isn't retired")
+  editor.send(Server.retirements.restore(note.ship_id, note.id, Seen.of(retirement)))
+}
+
+// Mikko's steering caution on Tern, as it is now.
+fn mikkos_caution(fleet: Fleet) -> Note {
+  steering = section_of(fleet.aino, fleet.tern, :steering)
+  copy (steering.own + steering.history).filter(note => note.author == "Mikko")[0]
+}
+
+fn fleet_with_it_retired() -> Fleet {
+  fleet = sample_fleet()
+  set_mikko_disabled(fleet, true)
+  retire_note(fleet.editor, mikkos_caution(fleet))
+  fleet
+}
+
+test "only an editor retires a note, only a disabled author's, and only with a reason" {
+  play(() => {
+    fleet = sample_fleet()
+    note = mikkos_caution(fleet)
+    not_a_leaver = "A note can be retired only while its author's account is disabled."
+    expect retire_note(fleet.editor, note) fails e and e.message == not_a_leaver
+
+    set_mikko_disabled(fleet, true)
+    ainos = section_of(fleet.aino, fleet.tern, :steering).own[1]
+    expect retire_note(fleet.editor, ainos) fails e and e.message == not_a_leaver
+    expect retire_note(fleet.aino, note) fails e
+      and e.message == "Only a fleet editor can retire a note."
+
+    // A reason's type keeps the page from sending these, but not any other caller.
+    call = fleet.editor.new_call(
+      Server.retirements.retire(fleet.tern, note.id, Seen.of(note.observation), "WHY")
+    )
+    for reason in [Text(""), Text(" \u{a0}"), "ä".repeat(201)] {
+      reply = fleet.editor.post(call.path, call.body.replace("WHY", reason))
+      expect reply.contains("Give a reason of up to 200 characters.")
+    }
+
+    expect mikkos_caution(fleet) == note
+
+    retire_note(fleet.editor, note, "ä".repeat(200))
+    expect mikkos_caution(fleet).retirement?.reason == "ä".repeat(200)
+  })
+}
+
+test "a retired note is history on its own ship alone, with its words and author, after a restart too" {
+  play(() => {
+    fleet = sample_fleet()
+    note = mikkos_caution(fleet)
+    set_mikko_disabled(fleet, true)
+    wait(13h)  // It's then past midnight in Finland, but not in UTC.
+    retire_note(fleet.editor, note)
+    kill()
+    start([])
+
+    retirement = Retirement { editor: "Fleet editor", day: day("2027-03-02"), reason: another_ship }
+    steering = section_of(fleet.aino, fleet.tern, :steering)
+    expect texts(steering.own) == [follows] and steering.history == [Note { ..note, retirement }]
+    for sister in [fleet.skua, fleet.gull] {
+      hers = section_of(fleet.aino, sister, :steering)
+      expect texts(hers.borrowed) == [follows] and hers.history.is_empty()
+    }
+  })
+}
+
+test "a note stays retired when its author is back and corrects it, until any editor restores it" {
+  play(() => {
+    fleet = fleet_with_it_retired()
+    set_mikko_disabled(fleet, false)
+    note = mikkos_caution(fleet)
+    change = Edit.of(note.observation, Observation { ..note.observation, text: "Sheers a little." })
+    _ = account.signed_in("mikko").send(Server.notes.correct(fleet.tern, note.id, change))
+    expect texts(section_of(fleet.aino, fleet.tern, :steering).history) == ["Sheers a little."]
+    expect restore_note(fleet.aino, note) fails e
+      and e.message == "Only a fleet editor can restore a note."
+
+    restore_note(each(copy fleet.editor, invited("eeva", :editor).0), note)
+    for ship in [fleet.tern, fleet.skua, fleet.gull] {
+      steering = section_of(fleet.aino, ship, :steering)
+      expect texts(steering.own + steering.borrowed) == ["Sheers a little.", follows]
+      expect steering.history.is_empty()
+    }
+  })
+}
+
+test "a restored note stands as if it had never been retired, even while its author is disabled" {
+  play(() => {
+    fleet = sample_fleet()
+    reading = Server.briefings.of_ship(each(fleet.tern, fleet.skua))
+    before = fleet.aino.send(reading)
+    set_mikko_disabled(fleet, true)
+    retire_note(fleet.editor, mikkos_caution(fleet))
+    restore_note(fleet.editor, mikkos_caution(fleet))
+    expect fleet.aino.send(reading) == before
+  })
+}
+
+test "its author can withdraw a retired note, and an editor can neither withdraw nor correct it" {
+  play(() => {
+    fleet = fleet_with_it_retired()
+    note = mikkos_caution(fleet)
+    withdrawing = Server.notes.withdraw(fleet.tern, note.id, Seen.of(note.observation))
+    correcting =
+      Server.notes.correct(fleet.tern, note.id, Edit.of(note.observation, caution("No.")))
+    expect fleet.editor.send(withdrawing) fails e and e.kind is :forbidden
+    expect fleet.editor.send(correcting) fails e and e.kind is :forbidden
+
+    set_mikko_disabled(fleet, false)
+    account.signed_in("mikko").send(withdrawing)
+    expect section_of(fleet.aino, fleet.tern, :steering).history.is_empty()
+    expect restore_note(fleet.editor, note) fails e and e.kind is :not_found
+    expect retire_note(fleet.editor, note) fails e and e.message == "That note has been withdrawn."
+  })
+}
+
+test "an editor doesn't retire words, or undo a retirement, that they haven't seen" {
+  play(() => {
+    fleet = sample_fleet()
+    first = mikkos_caution(fleet)
+    change = Edit.of(first.observation, caution("Sheers a little.", :steering))
+    _ = fleet.mikko.send(Server.notes.correct(fleet.tern, first.id, change))
+    set_mikko_disabled(fleet, true)
+    expect retire_note(fleet.editor, first) fails e and e.code == "changed_elsewhere"
+
+    retire_note(fleet.editor, mikkos_caution(fleet))
+    retired = mikkos_caution(fleet)
+    restore_note(fleet.editor, retired)
+    retire_note(fleet.editor, mikkos_caution(fleet), "Her rudder was jammed.")
+    expect restore_note(fleet.editor, retired) fails e and e.code == "changed_elsewhere"
+  })
+}
+
+test "two editors retire a note at once, and it has the name and reason of the one who isn't refused" {
+  play(() => {
+    (fleet, names) = (sample_fleet(), ["Fleet editor", "eeva"])
+    editors = [copy fleet.editor, invited("eeva", :editor).0]
+    note = mikkos_caution(fleet)
+    set_mikko_disabled(fleet, true)
+    simulate(only: [], () => {
+      replies = tasks.map_index(2, i => {
+        editors[i].post_call(
+          Server.retirements.retire(fleet.tern, note.id, Seen.of(note.observation), "Reason {i}")
+        )
+      })
+
+      expect replies.count(reply => reply.contains("already been retired")) == 1
+      first = if replies[0].contains("already been retired") { 1 } else { 0 }
+      expect mikkos_caution(fleet).retirement
+        == Retirement { editor: names[first], day: day("2027-03-01"), reason: "Reason {first}" }
+    })
+  })
+}
