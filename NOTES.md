@@ -47,7 +47,7 @@
 - Retiring a note takes a reason of up to 200 characters, which can't be blank. Its label has the editor's present name and the day in Finland. A note that's also from before a refit is labeled only as retired.
 - A retired note can't be retired again. To change the reason, restore it first.
 - Any editor can restore a retired note at any time, and it then stands as if it had never been retired. Enabling its author doesn't restore it, and nor does their correcting it.
-- Tiles and marks leave out history, so a topic with only retired notes has "No notes" or "None since refit". Her sisters' briefings read as if a retired note had never been written.
+- Where she has a retired note and nothing to rely on, the topic's tile and mark say "None in use". Her sisters' briefings read as if a retired note had never been written.
 - A printed briefing is dark on white, even in night colors, and a note that runs on to another sheet has its label there too. It has the history that was unfolded, and says how many notes the rest has.
 - An officer adds at most 300 notes and ships in a Finnish day, counting those that have since been withdrawn. An editor has no limit.
 - An IMO number has seven digits, and its check digit has to be right.

@@ -57,6 +57,7 @@ td small { display: block; color: var(--muted-foreground) }
 .source-borrowed, .note.borrowed { --tone: light-dark(#8a5200, #e9b45c); --edge: dashed }
 .source-refitted, .note.past { --tone: light-dark(#6b4aa8, #bba4e8); --edge: dotted }
 .source-nothing { --tone: var(--muted-foreground); --edge: solid }
+.note.retired { --tone: var(--foreground) }
 .badge.source-refitted { color: var(--tone); background: color-mix(in oklab, var(--tone) 12%, transparent) }
 
 .tiles { display: grid; grid-template-columns: repeat(2, 1fr); gap: .5rem; margin-bottom: 1.75rem; padding: 0; list-style: none }
@@ -119,7 +120,7 @@ td small { display: block; color: var(--muted-foreground) }
 .borrowers { margin-inline-start: auto; color: var(--tone) }
 .logbook { display: grid; gap: .75rem; max-width: 52rem }
 .logbook > * { margin: 0 }
-.note-label { display: flex; gap: .375rem; align-items: center; color: var(--tone); font-weight: 600 }
+.note-label { display: flex; gap: .375rem; align-items: center; color: var(--tone); font-weight: 600; overflow-wrap: anywhere }
 .note-label a, .hidden-cautions a { color: inherit; text-decoration: underline }
 .note-label svg, .hidden-cautions svg { flex: none }
 .note > footer { display: flex; flex-wrap: wrap; align-items: center; gap: .25rem }

@@ -12,6 +12,7 @@ pub data Coverage {
   notes: Int,
   cautions: Int,
   hidden_cautions: Int,
+  has_retired: Bool,
 }
 
 pub fn of_section(section: Section) -> Coverage {
@@ -20,6 +21,7 @@ pub fn of_section(section: Section) -> Coverage {
   claim (result.source is :borrowed) == (section.own.size == 0 and section.borrowed.size > 0)
   claim (result.source is :refitted) == (result.notes == 0 and section.refitted is not none)
   claim result.hidden_cautions == section.hidden.sum(sister => sister.count)
+  claim result.has_retired == any note in section.history { note.retirement is not none }
 
   // A briefing's section never has both, and no caution in it goes uncounted.
   claim if section.own.is_empty() or section.borrowed.is_empty() {
@@ -38,6 +40,7 @@ pub fn of_section(section: Section) -> Coverage {
     notes: in_use.size,
     cautions: in_use.count(note => note.observation.is_caution),
     hidden_cautions: section.hidden.sum(sister => sister.count),
+    has_retired: section.history.any(note => note.retirement is not none),
   }
 }
 

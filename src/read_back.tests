@@ -12,6 +12,7 @@ import ./coverage { Coverage }
 import ./main { play }
 import ./notes { observation }
 import ./refits { record_refit }
+import ./retirements { retire_note, set_mikko_disabled }
 import ./sample_fleet { Fleet, sample_fleet }
 import ./briefings
 import ./groups
@@ -42,7 +43,18 @@ fn borrowed_label(note: Note) -> Text {
   "Borrowed from her sister {note.ship_name}, IMO {note.ship_imo}, and not observed on this ship"
 }
 
-const history_label: Text = "History only, from before a refit"
+fn history_label(note: Note) -> Text {
+  retired = note.retirement else return "History only, from before a refit"
+  "History only, retired by {retired.editor} on {written(retired.day)}: {retired.reason}"
+}
+
+fn history_summary(notes: [Note]) -> Text {
+  retired = notes.count(it => it.retirement is not none).with_noun("retired note", "retired notes")
+  outdated = notes.count(it => it.retirement is none).with_noun("note", "notes")
+  if notes.all(it => it.retirement is not none) { return "History: {retired}" }
+  if notes.all(it => it.retirement is none) { return "History: {outdated} from before the refit" }
+  "History: {retired} and {outdated} from before the refit"
+}
 
 fn warning(sister: HiddenCautions) -> Text {
   count = sister.count.with_noun("caution", "cautions")
@@ -53,6 +65,7 @@ fn amount(covered: Coverage) -> Text {
   match covered.source {
     :own => covered.notes.with_noun("own note", "own notes")
     :borrowed => "{covered.notes} borrowed"
+    :refitted | :nothing if covered.has_retired => "None in use"
     :refitted => "None since refit"
     :nothing => "No notes"
   }
@@ -82,11 +95,14 @@ fn check_briefing(tab: BrowserTab, reader: TestClient, ship_id: Str) {
 fn check_section(tab: BrowserTab, section: Section) {
   Section { own, borrowed, history, hidden, .. } = section
   (within, all) = (Text("#topic-{section.topic.name}"), own + borrowed + history)
-  if not history.is_empty() { tab.click(css("{within} summary")) }
+  if not history.is_empty() {
+    tab.click(css("{within} summary", text: history_summary(history)))
+  }
+
   expect tab.texts(css("{within} .note p"))
     == own.flat_map(note => [words(note), byline(note)])
       + borrowed.flat_map(note => [borrowed_label(note), words(note), byline(note)])
-      + history.flat_map(note => [history_label, words(note), byline(note)])
+      + history.flat_map(note => [history_label(note), words(note), byline(note)])
 
   expect tab.texts(css("{within} .hidden-cautions li")) == hidden.map(warning)
   for at, sister in hidden {
@@ -122,7 +138,7 @@ fn check_latest_notes(tab: BrowserTab, reader: TestClient) {
   var lines = List<Text>()
   for entry in entries {
     lines.append([entry.note.ship_name, entry.note.observation.topic.label])
-    if entry.is_history { lines.push(history_label) }
+    if entry.is_history { lines.push(history_label(entry.note)) }
     lines.append([words(entry.note), byline(entry.note)])
   }
 
@@ -212,6 +228,16 @@ fn add_sister(fleet: Fleet, number: Int) -> Text {
   id
 }
 
+// Mikko leaves, and two in three of his notes on these ships are retired, each for its own reason.
+fn retire_some(fleet: Fleet, ship_ids: [Text]) {
+  set_mikko_disabled(fleet, true)
+  sections = ship_ids.flat_map(id => fleet.editor.send(Server.briefings.of_ship(id)).sections)
+  his = sections.flat_map(it => it.own + it.history).filter(note => note.author == "Mikko")
+  for at, note in his {
+    if at % 3 != 2 { retire_note(fleet.editor, note, "Reason {at}") }
+  }
+}
+
 type ShipNumber = Int where 0 <= it < 5
 type Step = write(ShipNumber, SomeTopic, Sort) | refit(ShipNumber, SomeTopic)
 type Steps = List<Step> where it.size <= 30
@@ -220,6 +246,7 @@ test "every screen shows what the server sent, whatever has been recorded" (
   steps: Steps,
   shown: ShipNumber,
   as_editor: Bool,
+  has_leaver: Bool,
 ) {
   set_time_limit(120s)
   play(() => {
@@ -232,6 +259,7 @@ test "every screen shows what the server sent, whatever has been recorded" (
       }
     }
 
+    if has_leaver { retire_some(fleet, ids) }
     check_screens(fleet, if as_editor { fleet.editor } else { fleet.aino }, [ids[shown]])
   })
 }
@@ -261,6 +289,7 @@ test "every screen shows what the server sent, with hundreds of notes in each li
 
     check_screens(fleet, fleet.aino, [fleet.skua, fleet.tern])
     _ = record_refit(fleet.editor, fleet.skua, :bridge, on: "2027-03-01")
+    retire_some(fleet, [fleet.skua])
     check_screens(fleet, fleet.aino, [fleet.skua])
   })
 }

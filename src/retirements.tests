@@ -1,11 +1,14 @@
 import calls { Edit }
 import tasks
+import test_tabs { css }
 import server/scenarios { TestClient, kill, start, wait }
+import ../share/topics { Topic }
 import ./borrowing { Note }
 import ./briefings { section_of, texts }
 import ./main { play }
 import ./notes { caution, day, write_note }
 import ./people { id_of, invited }
+import ./refits { record_refit }
 import ./sample_fleet { Fleet, sample_fleet }
 import ./account
 
@@ -174,5 +177,91 @@ test "two editors retire a note at once, and it has the name and reason of the o
       expect mikkos_caution(fleet).retirement
         == Retirement { editor: names[first], day: day("2027-03-01"), reason: "Reason {first}" }
     })
+  })
+}
+
+// ## Through the page
+
+const retired_label = "History only, retired by Fleet editor on Mar 1, 2027: That was another ship."
+
+test "she borrows again once her only note is retired, and no refit is blamed for it"
+    with test_tabs {
+  play(() => {
+    fleet = sample_fleet()
+    _ = write_note(fleet.mikko, fleet.tern, "Not towed.", on: "2027-03-01")
+    _ = fleet.mikko.send(Server.notes.write(fleet.gull, caution("Surges.", on: "2027-03-01")))
+    set_mikko_disabled(fleet, true)
+    retire_note(fleet.editor, section_of(fleet.aino, fleet.tern, :towing).own[0])
+    retire_note(fleet.editor, section_of(fleet.aino, fleet.tern, :engine).own[0])
+
+    tab = fleet.aino.open_tab("/ships/{fleet.tern}")
+    tab.click("History: 1 retired note")
+    tab.click("History: 1 retired note and 1 note from before the refit")
+    if each(false, true) { tab.set_printing(true) }
+    expect tab.texts(css("#topic-towing .borrowed .byline")) == [
+      "Feb 11, 2026 · Aino · Polaris · Ridged ice",
+      "Jan 19, 2027 · Mikko · Polaris · Ridged ice",
+    ]
+    expect tab.count(css(".hidden-cautions")) == 0
+    expect tab.texts(css("#topic-towing .history .note > p")) == [retired_label, "Not towed."]
+
+    expect tab.texts(css(".tile"))[..2]
+      == ["Towing 2 borrowed 1 caution", "Engine response None in use"]
+    expect tab.texts(css("#topic-engine .gap, #topic-engine .note > p")) == [
+      "None of her own notes is in use. Her sisters' notes haven't applied since her refit.",
+      "History only, from before a refit",
+      "Caution: Takes 70 seconds from full ahead to astern.",
+      retired_label,
+      "Goes astern within 25 seconds. Three cables is enough.",
+    ]
+  })
+}
+
+test "a retired caution isn't counted, and the latest notes say that nobody borrows it"
+    with test_tabs {
+  play(() => {
+    fleet = fleet_with_it_retired()
+    tab = fleet.aino.open_tab("/ships/{fleet.tern}")
+    expect tab.texts(css(".tile"))[3] == "Steering 1 own note"
+    expect tab.texts(css("#topic-steering summary")) == ["History: 1 retired note"]
+    tab.click("Latest notes")
+    expect tab.texts(css(".retired > p")) == [
+      "Bothnia Tern Steering",
+      retired_label,
+      "Caution: Sheers to port when she meets the channel's edge.",
+    ]
+  })
+}
+
+test "a topic whose notes are all retired doesn't say that nothing was noted" with test_tabs {
+  play(() => {
+    fleet = sample_fleet()
+    _ = record_refit(fleet.editor, fleet.tanker, :ice)
+    (ship, topic, of_sisters) = each(
+      (fleet.tanker, Topic.bridge, ""),
+      (fleet.tanker, Topic.ice, ""),
+      (fleet.tern, Topic.bridge, " Her sisters have none to lend."),
+      (fleet.tern, Topic.ice, " Nothing is borrowed from Nordic Gull, because of a refit."),
+    )
+    _ = write_note(fleet.mikko, ship, "All is well.", topic)
+    set_mikko_disabled(fleet, true)
+    retire_note(fleet.editor, section_of(fleet.aino, ship, topic).own[0])
+    expect fleet.aino.open_tab("/ships/{ship}").texts(css("#topic-{topic.name} .gap"))
+      == ["None of her own notes is in use.{of_sisters}"]
+  })
+}
+
+test "a retired note that's also from before a refit is called retired, in its author's form too"
+    with test_tabs {
+  play(() => {
+    fleet = fleet_with_it_retired()
+    _ = record_refit(fleet.editor, fleet.tern, :steering)
+    set_mikko_disabled(fleet, false)
+    tab = account.signed_in("mikko").open_tab("/ships/{fleet.tern}")
+    tab.click("History: 1 retired note")
+    expect tab.texts(css("#topic-steering .note-label")) == [retired_label]
+    tab.click("Correct the note of Mar 15, 2026 on Steering")
+    expect tab.texts(css("dialog .alert"))
+      == ["This note has been retired, and stays in her history until an editor restores it."]
   })
 }

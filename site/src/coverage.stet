@@ -16,6 +16,7 @@ pub fn describe(covered: Coverage) -> Text {
   match covered.source {
     :own => covered.notes.with_noun("own note", "own notes")
     :borrowed => "{covered.notes} borrowed"
+    :refitted | :nothing if covered.has_retired => "None in use"
     :refitted => "None since refit"
     :nothing => "No notes"
   }

@@ -65,6 +65,6 @@ view LogbookEntry(entry: Entry, on.correct: Note) {
         </span>
       }
     </p>
-    if entry.is_history { <HistoryLabel/> }
+    if entry.is_history { <HistoryLabel note={@note}/> }
   </NoteCard>
 }

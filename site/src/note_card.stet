@@ -11,7 +11,12 @@ import ../../src/notes
 pub view NoteCard(note: Note, on.correct: Note, children: view(), ...article) {
   live seen = note.observation
 
-  <article class="note" class.caution={@seen.is_caution} ...>
+  <article
+    class="note"
+    class.caution={@seen.is_caution}
+    class.retired={note.retirement is not none}
+    ...
+  >
     children()
     <p class="note-text">
       if @seen.is_caution {
@@ -28,8 +33,15 @@ pub view NoteCard(note: Note, on.correct: Note, children: view(), ...article) {
   </article>
 }
 
-pub view HistoryLabel() {
-  <p class="note-label"><Icon name={icons.history}/>"History only, from before a refit"</p>
+pub view HistoryLabel(note: Note) {
+  <p class="note-label">
+    <Icon name={icons.history}/>
+    if note.retirement is some(retired) {
+      "History only, retired by {retired.editor} on {locale.date(retired.day)}: {retired.reason}"
+    } else {
+      "History only, from before a refit"
+    }
+  </p>
 }
 
 view AuthorButtons(note: Note, on.correct) {

@@ -43,8 +43,8 @@ pub view WriteNoteDialog(ship_id: Text, ship_name: Str, topic: Topic?, on.close)
 pub view CorrectNoteDialog(note: Note, on.close) {
   live briefing = Server.briefings.of_ship(note.ship_id)
   live her_notes = @briefing?.sections.flat_map(section => section.own + section.history)
-  live latest = @her_notes?.first_where(it => it.id == note.id)?.observation else note.observation
-  var draft = Draft.of(@latest)
+  live latest = @her_notes?.first_where(it => it.id == note.id) else note
+  var draft = Draft.of(@latest.observation)
 
   <FormDialog form_id="note-form" class="roomy" aria-label="Correct a note" on.close={on.close()}>
     <h2>"Correct your note on {note.ship_name}"</h2>
@@ -58,13 +58,17 @@ pub view CorrectNoteDialog(note: Note, on.close) {
         on.close()
       }
     >
-      <NoteFields ship_id={note.ship_id} note={edit @draft}/>
+      <NoteFields
+        ship_id={note.ship_id}
+        note={edit @draft}
+        is_retired={@latest.retirement is not none}
+      />
       <FormButtons submit="Save the correction" on.cancel={on.close()}/>
     </form>
   </FormDialog>
 }
 
-view NoteFields(ship_id: Text, edit note: Draft<Observation>) {
+view NoteFields(ship_id: Text, edit note: Draft<Observation>, is_retired: Bool = false) {
   live briefing = Server.briefings.of_ship(ship_id)
   live topic = @note.topic.value()
   live refitted = @briefing?.sections.first_where(it => it.topic == @topic)?.refitted
@@ -79,7 +83,11 @@ view NoteFields(ship_id: Text, edit note: Draft<Observation>) {
     </label>
     <Field label="Observed on" type="date" value={edit @note.observed} required/>
   </div>
-  if @refitted is some(day)
+  if is_retired {
+    <p class="alert warning" role="status">
+      "This note has been retired, and stays in her history until an editor restores it."
+    </p>
+  } else if @refitted is some(day)
       and @note.observed.value() is some(observed)
       and is_history(observed, day) {
     <p class="alert warning" role="status">

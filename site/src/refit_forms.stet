@@ -35,11 +35,11 @@ pub view RecordRefitDialog(briefing: Briefing, on.close) {
 // One tick changes what every officer is told, so the editor sees what it will do first.
 fn consequences(briefing: Briefing, finished: entries.Day, topics: [Topic]) -> Text {
   affected = briefing.sections.filter(section => topics.has(section.topic))
-  retired = affected.sum(section => {
+  outdated = affected.sum(section => {
     section.own.count(note => is_history(note.observation.observed, finished))
   })
 
-  on_notes: Text = "{retired.with_noun("note", "notes")} of hers will become history."
+  on_notes: Text = "{outdated.with_noun("note", "notes")} of hers will become history."
   if briefing.sisters.is_empty() { return on_notes }
   names = locale.list(affected.map(section => section.topic.label.lower_ascii()))
   "{on_notes} She will neither borrow nor lend notes on {names}."

@@ -68,37 +68,59 @@ view BorrowedNote(note: Note, on.correct: Note) {
 
 view History(notes: [Note], on.correct: Note) {
   <details class="history">
-    <summary>"History: {notes.size.with_noun("note", "notes")} from before the refit"</summary>
+    <summary>"History: {describe_history(notes)}"</summary>
     for note in notes {
       <NoteCard note={note} on.correct={on.correct(value)} class="past">
-        <HistoryLabel/>
+        <HistoryLabel note={note}/>
       </NoteCard>
     }
   </details>
 }
 
+fn describe_history(notes: [Note]) -> Text {
+  retired = notes.count(note => note.retirement is not none)
+  outdated = notes.size - retired
+  var parts = List<Text>()
+  if retired > 0 {
+    parts.push(retired.with_noun("retired note", "retired notes"))
+  }
+
+  if outdated > 0 {
+    parts.push("{outdated.with_noun("note", "notes")} from before the refit")
+  }
+
+  parts.join(" and ")
+}
+
 // Says what couldn't be filled in and why, so that silence isn't taken for good news.
 fn explain_gap(section: Section, sisters: [Sister]) -> Text? {
   if not section.own.is_empty() { return none }
+
+  // A retired note was still noted, and no refit is to blame for it.
+  has_retired = section.history.any(note => note.retirement is not none)
+  none_in_use = "None of her own notes is in use."
   if section.refitted is not none {
-    if sisters.is_empty() { return "Nothing has been noted since her refit." }
-    return "Nothing has been noted since her refit, and her sisters' notes no longer apply."
+    return match (has_retired, sisters.is_empty()) {
+      (true, true) => none_in_use
+      (true, false) => "{none_in_use} Her sisters' notes haven't applied since her refit."
+      (false, true) => "Nothing has been noted since her refit."
+      (false, false) =>
+        "Nothing has been noted since her refit, and her sisters' notes no longer apply."
+    }
   }
 
   refitted = sisters.filter(it => it.refitted.has(section.topic)).map(it => it.name)
   if not refitted.is_empty() {
     reason = "Nothing is borrowed from {locale.list(refitted)}, because of a refit."
-    return if section.borrowed.is_empty() {
-      "She has no notes of her own. {reason}"
-    } else {
-      reason
-    }
+    if not section.borrowed.is_empty() { return reason }
+    return "{if has_retired { none_in_use } else { "She has no notes of her own." }} {reason}"
   }
 
   if not section.borrowed.is_empty() { return none }
-  if sisters.is_empty() {
-    "Nothing has been noted."
-  } else {
-    "Nothing has been noted on her or her sisters."
+  match (has_retired, sisters.is_empty()) {
+    (true, true) => none_in_use
+    (true, false) => "{none_in_use} Her sisters have none to lend."
+    (false, true) => "Nothing has been noted."
+    (false, false) => "Nothing has been noted on her or her sisters."
   }
 }
