@@ -1,6 +1,7 @@
 // Who may see and do what. Queries and mutations don't test the caller themselves.
 import calls
 import server/backend { Tx, User }
+import server/members { Members }
 import server/private_rows { Private }
 import ./roles
 import ./state { EntryKey, Note, Ship, State }
@@ -36,6 +37,16 @@ pub fn leavers_note(db: State, tx: Tx, key: EntryKey) -> Private<Note> {
   }
 
   stored
+}
+
+// What someone may do to other people's notes. They may retire those by the `leaver_ids`.
+pub data NoteRights { may_restore: Bool, leaver_ids: List<Text> }
+
+// An officer isn't told whose account is disabled.
+pub fn note_rights(user: User, everyone: Members) -> NoteRights {
+  if not roles.is_editor(user.role) { return NoteRights { may_restore: false, leaver_ids: [] } }
+  leavers = everyone.list().items.filter(member => member.disabled)
+  NoteRights { may_restore: true, leaver_ids: leavers.map(member => member.id) }
 }
 
 // Everyone who has signed in may see every ship.

@@ -53,7 +53,7 @@ test "only an editor can tell what someone's email address is" with scenarios {
 const only_for_editors: List<Text> = [
   "/_calls/people/*",
   "/_calls/refits/*",
-  "/_calls/retirements/*",
+  "/_calls/retirements/* except /_calls/retirements/my_rights",
   "/_calls/groups/* except /_calls/groups/list /_calls/groups/one",
   "/_calls/ships/* except /_calls/ships/add",
 ]

@@ -15,6 +15,7 @@ pub data Note {
   ship_id: Text,
   ship_name: Text,
   ship_imo: Text,
+  author_id: Text,
   author: Text,
   is_mine: Bool,
   observation: Observation,

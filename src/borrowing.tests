@@ -8,6 +8,7 @@ fn file(name: Str, towing_notes: [Str], refits: List<Work> = []) -> ShipFile {
     ship_id: name,
     ship_name: name,
     ship_imo: "9074729",
+    author_id: "ann",
     author: "Ann",
     is_mine: false,
     retirement: if text.ends_with("retired") {

@@ -52,6 +52,7 @@ fn note(
     ship_id: key.0,
     ship_name: ship.name,
     ship_imo: ship.imo,
+    author_id: stored.owner,
     author: account.name_of(db, stored.owner),
     is_mine: access.is_author(user, stored),
     observation: saved.observation,
@@ -121,6 +122,7 @@ pub spec fn is_as_saved(db: State, reader: User, filed: Note) -> Bool {
       ship_id: filed.ship_id,
       ship_name: ship.particulars.name,
       ship_imo: ship.particulars.imo,
+      author_id: stored.owner,
       author: db.names.row(stored.owner) else "",
       is_mine: stored.owner == reader.id,
       observation: saved.observation,

@@ -3,13 +3,16 @@
 import calls { Seen }
 import server/backend { Tx, User }
 import ../share/entries { Observation, Reason }
-import ./access
+import ./access { NoteRights }
 import ./borrowing { Retirement }
 import ./calendar
 import ./files
 import ./roles
 import ./standing
-import ./state { State }
+import ./state { database, State }
+
+// This can't come with a briefing, since a query that takes `db` doesn't see the accounts.
+export query my_rights(user: User) -> NoteRights { access.note_rights(user, database.members()) }
 
 export mutation retire(
   user: User,
@@ -38,7 +41,10 @@ export mutation retire(
   access.check_editor(tx, "retire a note")
   stored = access.leavers_note(db, tx, (ship_id, id))
   if db.retirements.has((ship_id, id)) { fail calls.invalid("That note has already been retired.") }
-  seen.check_unchanged(access.read_note(user, stored).observation)
+  seen.check_unchanged(
+    access.read_note(user, stored).observation,
+    message: "That note has been corrected. Cancel, and read it again.",
+  )
   day = calendar.today(tx.now)
   db.retirements.insert((ship_id, id), state.Retirement { editor_id: tx.user_id, day, reason })
 }

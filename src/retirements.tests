@@ -1,7 +1,7 @@
 import calls { Edit }
 import tasks
 import test_tabs { css }
-import server/scenarios { TestClient, kill, start, wait }
+import server/scenarios { TestClient, becomes_true, kill, start, wait }
 import ../share/topics { Topic }
 import ./borrowing { Note }
 import ./briefings { section_of, texts }
@@ -183,6 +183,53 @@ test "two editors retire a note at once, and it has the name and reason of the o
 // ## Through the page
 
 const retired_label = "History only, retired by Fleet editor on Mar 1, 2027: That was another ship."
+
+test "an editor retires a note wherever it's shown, and restores it, as a colleague watches"
+    with test_tabs {
+  play(() => {
+    fleet = sample_fleet()
+    tab = fleet.editor.open_tab(
+      each(Text("/ships/{fleet.tern}"), Text("/ships/{fleet.skua}"), Text("/notes"))
+    )
+    bridge = fleet.aino.open_tab("/ships/{fleet.gull}")
+    set_mikko_disabled(fleet, true)
+    wait(5s)
+    tab.click("Retire the note of Mar 15, 2026 on Steering")
+    tab.type("Why it's being retired", "  ")
+    tab.click("Retire the note")
+    expect tab.is_visible("Give a reason of up to 200 characters.")
+    tab.type("Why it's being retired", another_ship)
+    tab.press("escape")
+    tab.click("Keep writing")
+    tab.click("Retire the note")
+    expect becomes_true(15s, () => bridge.texts(css("#topic-steering .note-text")) == [follows])
+    expect tab.count(css("dialog")) == 0
+
+    tab.visit("/ships/{fleet.tern}")
+    tab.click("History: 1 retired note")
+    expect tab.texts(css(".retired .note-label")) == [retired_label]
+    tab.click("Restore the note of Mar 15, 2026 on Steering")
+    tab.click(css("dialog button", text: "Restore"))
+    expect tab.texts(css(".tile"))[3] == "Steering 2 own notes 1 caution"
+    expect becomes_true(15s, () => bridge.count(css("#topic-steering .caution")) == 1)
+  })
+}
+
+test "only an editor is offered Retire, on a leaver's notes alone, and Restore, on retired ones"
+    with test_tabs {
+  play(() => {
+    fleet = fleet_with_it_retired()
+    expect fleet.editor.open_tab("/notes").texts(css(".note button"))
+      == ["Retire", "Restore", "Retire", "Retire", "Retire"]
+    expect fleet.aino.open_tab("/notes")
+      .texts(css(".note button"))
+      .all(it => it is "Correct" | "Withdraw")
+    expect fleet.aino.send(Server.retirements.my_rights()).leaver_ids.is_empty()
+
+    set_mikko_disabled(fleet, false)
+    expect fleet.editor.open_tab("/notes").texts(css(".note button")) == ["Restore"]
+  })
+}
 
 test "she borrows again once her only note is retired, and no refit is blamed for it"
     with test_tabs {

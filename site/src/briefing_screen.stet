@@ -5,21 +5,25 @@ import ../../share/topics { Topic }
 import ../../src/account
 import ../../src/borrowing { Note }
 import ../../src/briefings
+import ../../src/retirements
 import ./coverage { CoverageTiles }
 import ./layout { Shell }
 import ./note_forms { CorrectNoteDialog, WriteNoteDialog }
 import ./particulars_panel { ParticularsPanel }
 import ./refits_panel { RefitsPanel }
+import ./retirement_form { RetireNoteDialog }
 import ./sisters_panel { SistersPanel }
 import ./topic_section { TopicSection }
 
 view BriefingScreen(id: Text) at "/ships/{id}" in Shell {
   live briefing = await Server.briefings.of_ship(id)
   live is_editor = await Server.account.is_editor()
+  live rights = await Server.retirements.my_rights()
   live ship = @briefing.ship.particulars
   var is_writing = false
   var topic: Topic? = none
   var correcting: Note? = none
+  var retiring: Note? = none
 
   fn write(chosen: Topic?) { (@is_writing, @topic) = (true, chosen) }
 
@@ -43,8 +47,10 @@ view BriefingScreen(id: Text) at "/ships/{id}" in Shell {
         <TopicSection
           section={section}
           sisters={@briefing.sisters}
+          rights={@rights}
           on.write={write(section.topic)}
           on.correct={@correcting = value}
+          on.retire={@retiring = value}
         />
       }
     </div>
@@ -68,6 +74,9 @@ view BriefingScreen(id: Text) at "/ships/{id}" in Shell {
   }
   if @correcting is some(note) {
     <CorrectNoteDialog note={note} on.close={@correcting = none}/>
+  }
+  if @retiring is some(note) {
+    <RetireNoteDialog note={note} on.close={@retiring = none}/>
   }
 }
 

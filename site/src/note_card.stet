@@ -3,12 +3,21 @@ import calls
 import icons { Icon }
 import locale
 import widgets/dialog
-import ../../src/borrowing { Note }
+import ../../src/access { NoteRights }
+import ../../src/borrowing { Note, Retirement }
 import ../../src/notes
+import ../../src/retirements
 
-// `children` is the label that says how far the note can be relied on. The screen draws the form
-// for a correction, since someone else's change can take this card away at any moment.
-pub view NoteCard(note: Note, on.correct: Note, children: view(), ...article) {
+// `children` is the label that says how far the note can be relied on. The screen draws the forms
+// for correcting and retiring, since someone else's change can take this card away at any moment.
+pub view NoteCard(
+  note: Note,
+  rights: NoteRights,
+  on.correct: Note,
+  on.retire: Note,
+  children: view(),
+  ...article,
+) {
   live seen = note.observation
 
   <article
@@ -29,6 +38,13 @@ pub view NoteCard(note: Note, on.correct: Note, children: view(), ...article) {
       if note.is_mine {
         <AuthorButtons note={note} on.correct={on.correct(note)}/>
       }
+      if note.retirement is some(retirement) {
+        if rights.may_restore { <RestoreButton note={note} retirement={retirement}/> }
+      } else if rights.leaver_ids.has(note.author_id) {
+        <button class="ghost small" aria-label="Retire {title_of(note)}" on.click={on.retire(note)}>
+          "Retire"
+        </button>
+      }
     </footer>
   </article>
 }
@@ -46,8 +62,7 @@ pub view HistoryLabel(note: Note) {
 
 view AuthorButtons(note: Note, on.correct) {
   live decision = calls.deciding_on(note.observation)
-  live title =
-    "the note of {locale.date(note.observation.observed)} on {note.observation.topic.label}"
+  live title = title_of(note)
 
   fn withdraw() {
     detail = "It will be gone from the briefings of {note.ship_name} and her sisters, for good."
@@ -62,6 +77,25 @@ view AuthorButtons(note: Note, on.correct) {
   <button class="ghost small" aria-label="Withdraw {@title}" on.click={await withdraw()}>
     "Withdraw"
   </button>
+}
+
+view RestoreButton(note: Note, retirement: Retirement) {
+  live decision = calls.deciding_on(retirement)
+
+  fn restore() {
+    detail = "It will stand as if it had never been retired, and the reason won't be kept."
+    if await dialog.confirm("Restore this note by {note.author}?", detail, "Restore") {
+      await Server.retirements.restore(note.ship_id, note.id, @decision.seen)
+    }
+  }
+
+  <button class="ghost small" aria-label="Restore {title_of(note)}" on.click={await restore()}>
+    "Restore"
+  </button>
+}
+
+fn title_of(note: Note) -> Text {
+  "the note of {locale.date(note.observation.observed)} on {note.observation.topic.label}"
 }
 
 fn byline(note: Note) -> Text {

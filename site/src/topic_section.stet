@@ -1,12 +1,20 @@
 // What a briefing says on one topic.
 import icons { Icon }
 import locale
+import ../../src/access { NoteRights }
 import ../../src/borrowing { HiddenCautions, Note, Section }
 import ../../src/briefings { Sister }
 import ./coverage { icon_of }
 import ./note_card { HistoryLabel, NoteCard }
 
-pub view TopicSection(section: Section, sisters: [Sister], on.write, on.correct: Note) {
+pub view TopicSection(
+  section: Section,
+  sisters: [Sister],
+  rights: NoteRights,
+  on.write,
+  on.correct: Note,
+  on.retire: Note,
+) {
   live topic = section.topic
 
   <section class="topic" id="topic-{@topic.name}" tabindex="-1">
@@ -25,14 +33,30 @@ pub view TopicSection(section: Section, sisters: [Sister], on.write, on.correct:
     </header>
     if not section.hidden.is_empty() { <HiddenCautionCounts sisters={section.hidden}/> }
     for note in section.own {
-      <NoteCard note={note} on.correct={on.correct(value)} class="own"/>
+      <NoteCard
+        note={note}
+        rights={rights}
+        on.correct={on.correct(value)}
+        on.retire={on.retire(value)}
+        class="own"
+      />
     }
     for note in section.borrowed {
-      <BorrowedNote note={note} on.correct={on.correct(value)}/>
+      <BorrowedNote
+        note={note}
+        rights={rights}
+        on.correct={on.correct(value)}
+        on.retire={on.retire(value)}
+      />
     }
     if explain_gap(section, sisters) is some(reason) { <p class="gap">{reason}</p> }
     if not section.history.is_empty() {
-      <History notes={section.history} on.correct={on.correct(value)}/>
+      <History
+        notes={section.history}
+        rights={rights}
+        on.correct={on.correct(value)}
+        on.retire={on.retire(value)}
+      />
     }
   </section>
 }
@@ -53,8 +77,14 @@ view HiddenCautionCounts(sisters: [HiddenCautions]) {
   </ul>
 }
 
-view BorrowedNote(note: Note, on.correct: Note) {
-  <NoteCard note={note} on.correct={on.correct(value)} class="borrowed">
+view BorrowedNote(note: Note, rights: NoteRights, on.correct: Note, on.retire: Note) {
+  <NoteCard
+    note={note}
+    rights={rights}
+    on.correct={on.correct(value)}
+    on.retire={on.retire(value)}
+    class="borrowed"
+  >
     <p class="note-label">
       <Icon name={icons.git_fork}/>
       <span>
@@ -66,11 +96,17 @@ view BorrowedNote(note: Note, on.correct: Note) {
   </NoteCard>
 }
 
-view History(notes: [Note], on.correct: Note) {
+view History(notes: [Note], rights: NoteRights, on.correct: Note, on.retire: Note) {
   <details class="history">
     <summary>"History: {describe_history(notes)}"</summary>
     for note in notes {
-      <NoteCard note={note} on.correct={on.correct(value)} class="past">
+      <NoteCard
+        note={note}
+        rights={rights}
+        on.correct={on.correct(value)}
+        on.retire={on.retire(value)}
+        class="past"
+      >
         <HistoryLabel note={note}/>
       </NoteCard>
     }
