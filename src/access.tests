@@ -26,6 +26,7 @@ test "each route keeps users apart" with scenarios {
     :shared("/_calls/briefings/*"),
     :shared("/_calls/logbook/*"),
     :shared("/_calls/notes/write"),
+    :shared("/_calls/retirements/my_rights"),
     :shared("/_calls/groups/list /_calls/groups/one"),
   ])
 }
@@ -68,13 +69,14 @@ fn set_up_users(name: Str) -> Customer {
   (officer, signed_out, editor) = (joined(name), joined("old-{name}"), signed_in("editor"))
   expect signed_out.post("/_calls/sign_out", "").status() == 204
   (leaver, leaver_id) = invited("left-{name}", :editor)
-  retire_and_restore_a_note(editor, name)
+  (author, author_id) = invited("gone-{name}")
   ship = add_ship(officer, name)
+  add_and_correct_each_kind_of_ship(officer, editor, name)
   correct_and_withdraw_a_note(officer, ship, name)
   correct_and_remove_a_refit(editor, ship, name)
   change_a_group(editor, ship, name)
-  add_and_correct_each_kind_of_ship(officer, editor, name)
   correct_and_remove_a_ship(editor, name)
+  retire_and_restore_a_note(editor, author, author_id, name)
   _ = write_note(leaver, ship, "{name} turns well.")
   Customer {
     people: [officer],
@@ -93,8 +95,7 @@ fn correct_and_withdraw_a_note(author: TestClient, ship: Str, name: Str) {
   author.send(Server.notes.withdraw(ship, withdrawn, Seen.of(seen)))
 }
 
-fn retire_and_restore_a_note(editor: TestClient, name: Str) {
-  (author, author_id) = invited("gone-{name}")
+fn retire_and_restore_a_note(editor: TestClient, author: TestClient, author_id: Str, name: Str) {
   ship = add_ship(author, "{name} VI")
   for _ in 0..2 { _ = write_note(author, ship, "{name} sheers.") }
   editor.send(Server.people.set_disabled(author_id, true))
