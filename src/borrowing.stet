@@ -103,6 +103,19 @@ pub fn section(topic: Topic, ship: ShipFile, sisters: [ShipFile]) -> Section {
   }
 }
 
+// However her own notes change, she's warned of the same sisters' cautions, by a note or a count.
+pub proof fn no_note_silences_a_sister(
+  topic: Topic,
+  ship: ShipFile,
+  notes: List<Note>,
+  sisters: [ShipFile],
+  sister_id: Str,
+) {
+  require are_apart(sisters)
+  claim warns_of(section(topic, ship, sisters), sister_id)
+    == warns_of(section(topic, ShipFile { ..ship, notes }, sisters), sister_id)
+}
+
 // The last day of her latest refit of the topic. Refits may have been recorded in any order.
 pub fn last_refit(ship: ShipFile, topic: Topic) -> time.Date? {
   claim (result is none) == is_as_built(ship, topic)
@@ -203,7 +216,11 @@ pub spec fn is_in_order(notes: [Note]) -> Bool {
 }
 
 // There's one count for each sister who has a caution to lend, and no other.
-spec fn counts_their_cautions(hidden: [HiddenCautions], sisters: [ShipFile], topic: Topic) -> Bool {
+pub spec fn counts_their_cautions(
+  hidden: [HiddenCautions],
+  sisters: [ShipFile],
+  topic: Topic,
+) -> Bool {
   (if are_apart(sisters) { hidden.all_distinct(it => it.ship_id) })
     and (every counted in hidden {
       counted.count > 0 and any sister in sisters {
@@ -223,8 +240,13 @@ pub spec fn cautions_to_lend(sister: ShipFile, topic: Topic) -> Int {
   sister.notes.count(note => may_lend(sister, note, topic) and note.observation.is_caution)
 }
 
-spec fn may_lend(sister: ShipFile, note: Note, topic: Topic) -> Bool {
+pub spec fn may_lend(sister: ShipFile, note: Note, topic: Topic) -> Bool {
   is_about(note, topic) and note.retirement is none and is_as_built(sister, topic)
+}
+
+spec fn warns_of(shown: Section, sister_id: Str) -> Bool {
+  (any note in shown.borrowed { note.ship_id == sister_id and note.observation.is_caution })
+    or any counted in shown.hidden { counted.ship_id == sister_id }
 }
 
 spec fn is_set_aside(note: Note, ship: ShipFile) -> Bool {

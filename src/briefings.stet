@@ -2,14 +2,14 @@
 import server/backend { User }
 import ../share/topics { Topic }
 import ./access
-import ./borrowing { Note, Section, ShipFile }
+import ./borrowing { HiddenCautions, Note, Section, ShipFile }
 import ./coverage { Coverage }
 import ./files
 import ./groups { Group }
 import ./refits { Refit }
 import ./ships { Ship }
 import ./standing
-import ./state { State }
+import ./state { EntryKey, State }
 
 // `refitted` has the topics that she neither lends nor borrows.
 pub data Sister { key id: Text, name: Text, refitted: List<Topic> }
@@ -64,9 +64,16 @@ export query of_ship(user: User, db: State, id: Text) -> Briefing {
   prove every topic in Topic.all {
     standing.is_exact(db, user, id, borrowing.section(topic, file, sisters))
       and does_not_mislead(db, user, id, borrowing.section(topic, file, sisters))
+      and standing.counts_hidden_cautions(
+        db,
+        id,
+        topic,
+        borrowing.section(topic, file, sisters).hidden,
+      )
   } by {
     section_is_exact(db, user, topic, file, sisters)
     section_does_not_mislead(db, user, topic, file, sisters)
+    section_counts_hidden_cautions(db, user, topic, file, sisters)
   }
 
   prove every sister in sisters {
@@ -163,6 +170,19 @@ proof fn section_does_not_mislead(
   }
 
   claim does_not_mislead(db, user, ship.id, borrowing.section(topic, ship, sisters))
+
+  section = borrowing.section(topic, ship, sisters)
+  prove every note in section.own { ship.notes.has(note) and note.retirement is none }
+  prove every note in section.own {
+    files.is_as_saved(db, user, note) and not is_outdated(db, note)
+  }
+
+  prove every note in section.history { files.is_as_saved(db, user, note) }
+  prove every note in section.borrowed {
+    files.is_as_saved(db, user, note) and note.retirement is none
+  }
+
+  prove every note in section.borrowed { can_stand_in(db, note, ship.id) }
 }
 
 proof fn section_is_exact(
@@ -186,4 +206,94 @@ proof fn section_is_exact(
   prove section.own.is_empty() == standing.has_gap(db, ship.id, topic)
   prove borrowing.are_apart(sisters)
   prove standing.are_exactly(db, user, ship.id, topic, :borrowed, section.borrowed)
+}
+
+proof fn section_counts_hidden_cautions(
+  db: State,
+  user: User,
+  topic: Topic,
+  ship: ShipFile,
+  sisters: [ShipFile],
+) {
+  require files.is_faithful(db, user, ship) and files.are_her_sisters(db, user, ship.id, sisters)
+  claim standing.counts_hidden_cautions(
+    db,
+    ship.id,
+    topic,
+    borrowing.section(topic, ship, sisters).hidden,
+  )
+
+  section = borrowing.section(topic, ship, sisters)
+  standing.file_agrees(db, user, ship, topic)
+  prove section.own.is_empty() == standing.has_gap(db, ship.id, topic)
+  if not section.own.is_empty() and borrowing.is_as_built(ship, topic) {
+    counts_agree(db, user, topic, ship.id, sisters, section.hidden)
+  }
+}
+
+// Where her own notes are all that keeps her from borrowing, counts that are right for her sisters'
+// files are right for the saved rows.
+proof fn counts_agree(
+  db: State,
+  user: User,
+  topic: Topic,
+  ship_id: Str,
+  sisters: [ShipFile],
+  hidden: [HiddenCautions],
+) {
+  require files.are_her_sisters(db, user, ship_id, sisters)
+  require standing.is_never_refitted(db, ship_id, topic)
+    and not standing.has_gap(db, ship_id, topic)
+  require borrowing.counts_their_cautions(hidden, sisters, topic)
+  claim standing.counts_hidden_cautions(db, ship_id, topic, hidden)
+
+  prove borrowing.are_apart(sisters)
+  prove every sister in sisters { is_counted_rightly(db, ship_id, sister, topic) } by {
+    sisters_cautions_agree(db, user, topic, ship_id, sister)
+  }
+
+  prove every counted in hidden {
+    counted.count == standing.hidden_on(db, counted.ship_id, ship_id, topic)
+  }
+
+  prove every counted in hidden {
+    db.ships.row(counted.ship_id)?.particulars.name == counted.ship_name
+      and db.ships.row(counted.ship_id)?.particulars.imo == counted.ship_imo
+  }
+
+  prove every key: EntryKey {
+    if standing.is_hidden_caution(db, key, ship_id, topic) {
+      any sister in sisters {
+        sister.id == key.0 and borrowing.cautions_to_lend(sister, topic) > 0
+      }
+    }
+  }
+}
+
+spec fn is_counted_rightly(db: State, ship_id: Str, sister: ShipFile, topic: Topic) -> Bool {
+  borrowing.cautions_to_lend(sister, topic) == standing.hidden_on(db, sister.id, ship_id, topic)
+    and every key: EntryKey {
+      if key.0 == sister.id and standing.is_hidden_caution(db, key, ship_id, topic) {
+        borrowing.cautions_to_lend(sister, topic) > 0
+      }
+    }
+}
+
+proof fn sisters_cautions_agree(
+  db: State,
+  user: User,
+  topic: Topic,
+  ship_id: Str,
+  sister: ShipFile,
+) {
+  require files.is_faithful(db, user, sister) and files.are_sisters(db, ship_id, sister.id)
+  require standing.is_never_refitted(db, ship_id, topic)
+    and not standing.has_gap(db, ship_id, topic)
+  claim is_counted_rightly(db, ship_id, sister, topic)
+
+  standing.file_agrees(db, user, sister, topic)
+  prove every note in sister.notes {
+    standing.is_hidden_caution(db, (note.ship_id, note.id), ship_id, topic)
+      == (borrowing.may_lend(sister, note, topic) and note.observation.is_caution)
+  }
 }

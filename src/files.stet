@@ -78,12 +78,17 @@ pub spec fn is_faithful(db: State, user: User, file: ShipFile) -> Bool {
 
 pub spec fn are_her_notes(db: State, user: User, ship_id: Str, notes: [Note]) -> Bool {
   borrowing.has_no_repeats(notes)
+    and notes.map(filed => (filed.ship_id, filed.id)) == note_keys(db, ship_id)
     and (every filed in notes { filed.ship_id == ship_id and is_as_saved(db, user, filed) })
     and every id: Text {
       if db.notes.row((ship_id, id)) is not none {
         any filed in notes { filed.id == id }
       }
     }
+}
+
+pub spec fn note_keys(db: State, ship_id: Str) -> [EntryKey] {
+  db.notes.all().under(ship_id).to_list().map(row => row.0)
 }
 
 pub spec fn are_her_refits(db: State, ship_id: Str, refits: [Work]) -> Bool {

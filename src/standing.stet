@@ -90,10 +90,7 @@ pub spec fn counts_hidden_cautions(
 }
 
 pub spec fn hidden_on(db: State, sister_id: Str, ship_id: Str, topic: Topic) -> Int {
-  db.notes.all()
-    .under(sister_id)
-    .to_list()
-    .count(row => is_hidden_caution(db, row.0, ship_id, topic))
+  files.note_keys(db, sister_id).count(key => is_hidden_caution(db, key, ship_id, topic))
 }
 
 pub spec fn saved_note(db: State, key: EntryKey) -> state.Note? {
