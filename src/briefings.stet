@@ -291,7 +291,6 @@ proof fn sisters_cautions_agree(
     and not standing.has_gap(db, ship_id, topic)
   claim is_counted_rightly(db, ship_id, sister, topic)
 
-  standing.file_agrees(db, user, sister, topic)
   prove every note in sister.notes {
     standing.is_hidden_caution(db, (note.ship_id, note.id), ship_id, topic)
       == (borrowing.may_lend(sister, note, topic) and note.observation.is_caution)
