@@ -1,9 +1,12 @@
-"""What the scripts share: starting the built server, and calling it as its first editor."""
+"""What the scripts share: starting the built server, and calling it as an editor or an officer."""
 import http.client
 import json
 import os
+import re
 import subprocess
+import time
 from contextlib import contextmanager
+from pathlib import Path
 
 PORT = int(os.environ["PORT"])
 LOGIN = {"email": "editor@example.com", "password": "a-long-password"}
@@ -27,6 +30,27 @@ def call(name, /, **arguments):
         cookies = reply.headers.get_all("set-cookie")
         headers["cookie"] = "; ".join(cookie.split(";")[0] for cookie in cookies)
     return json.loads(body or "null")
+
+
+def become_an_officer():
+    call("people/invite", name="Bo", email="bo@example.com", role="officer")
+    deadline = time.monotonic() + 30
+    while not (link := re.search(r'/reset#(\w+)"', Path("server.log").read_text())):
+        assert time.monotonic() < deadline, "the invitation was never mailed"
+        time.sleep(0.05)
+    call("reset/set_password", code=link[1], password=LOGIN["password"])
+    call("account/sign_in", email="bo@example.com", password=LOGIN["password"])
+
+
+def dismiss_the_officer():
+    """Goes back to being the editor, who disables the officer."""
+    call("account/sign_in", **LOGIN)
+    officer = next(person for person in call("people/list") if person["name"] == "Bo")
+    call("people/set_disabled", id=officer["id"], is_disabled=True)
+
+
+def retire(ship, note, observation, reason):
+    call("retirements/retire", ship_id=ship, id=note, seen=observation, reason=reason)
 
 
 @contextmanager

@@ -1,24 +1,11 @@
 #!/usr/bin/env python3
 """Has one officer write the longest notes on one ship as fast as the built server takes them, and
-checks that every screen still answers. Nobody else could withdraw them."""
-import re
-import time
-from pathlib import Path
-
-from built_server import LOGIN, call, post, signed_in_server
+checks that every screen still answers. Nobody else could withdraw them, so once the officer has
+left, the editor retires them all."""
+from built_server import become_an_officer, call, dismiss_the_officer, post, retire, signed_in_server
 
 LONGEST = {"topic": "towing", "observed": "2020-02-01", "text": "🚢" * 2000,
            "icebreaker": "🚢" * 100, "conditions": "🚢" * 100}
-
-
-def become_an_officer():
-    call("people/invite", name="Bo", email="bo@example.com", role="officer")
-    deadline = time.monotonic() + 30
-    while not (link := re.search(r'/reset#(\w+)"', Path("server.log").read_text())):
-        assert time.monotonic() < deadline, "the invitation was never mailed"
-        time.sleep(0.05)
-    call("reset/set_password", code=link[1], password=LOGIN["password"])
-    call("account/sign_in", email="bo@example.com", password=LOGIN["password"])
 
 
 def check():
@@ -34,11 +21,16 @@ def check():
         written += 1
     assert written > 0
 
-    call("account/sign_in", **LOGIN)
+    dismiss_the_officer()
     for rows in [call("register/search", query={})["rows"], call("register/of_group", id=group)]:
         assert [row["coverage"][0]["notes"] for row in rows] == [written, written]
     assert len(call("briefings/of_ship", id=skua)["sections"][0]["borrowed"]) == written
     assert len(call("logbook/latest", only_mine=False, before=None)["items"]) == 20
+
+    for note in call("briefings/of_ship", id=tern)["sections"][0]["own"]:
+        retire(tern, note["id"], LONGEST, "🚢" * 200)
+    assert len(call("briefings/of_ship", id=tern)["sections"][0]["history"]) == written
+    assert call("briefings/of_ship", id=skua)["sections"][0]["borrowed"] == []
 
 
 with signed_in_server():

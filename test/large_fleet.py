@@ -8,9 +8,9 @@ import timeit
 from collections import defaultdict
 from concurrent.futures import ThreadPoolExecutor
 
-from built_server import call, signed_in_server
+from built_server import become_an_officer, call, dismiss_the_officer, retire, signed_in_server
 
-SHIPS, NOTES, REFITS = 1500, 10_000, 600
+SHIPS, NOTES, REFITS, RETIRED = 1500, 10_000, 600, 300
 GROUP_SIZES = [100] + [8] * 120
 TOPICS = ["towing", "engine", "deck", "steering", "ice", "bridge"]
 rng = random.Random(1)
@@ -47,13 +47,15 @@ def add_ships():
 
 
 def add_records(ships):
-    """Returns the days of the notes and of the refits, by ship and topic."""
+    """Returns each note's day and whether it's a caution, and each refit's day, by ship and topic."""
     noted, refitted, notes, refits = defaultdict(list), defaultdict(list), [], []
     for number in range(NOTES):
         ship, topic, day = rng.choice(ships), rng.choice(TOPICS), some_day()
-        noted[ship, topic].append(day)
+        is_caution = number % 3 == 0
+        noted[ship, topic].append((day, is_caution))
         text = "ä" * (2000 if number % 100 == 0 else 100)
-        notes.append({"ship_id": ship, "observation": {"topic": topic, "observed": day, "text": text}})
+        observation = {"topic": topic, "observed": day, "text": text, "is_caution": is_caution}
+        notes.append({"ship_id": ship, "observation": observation})
     for _ in range(REFITS):
         ship, topics, day = rng.choice(ships), rng.sample(TOPICS, 2), some_day()
         for topic in topics:
@@ -64,14 +66,34 @@ def add_records(ships):
     return noted, refitted
 
 
+def add_retired_cautions(ships):
+    """The model isn't told of these, since they mustn't change any count."""
+    become_an_officer()
+    notes = [{"ship_id": rng.choice(ships), "observation": {
+        "topic": rng.choice(TOPICS), "observed": some_day(), "text": "Wrong", "is_caution": True,
+    }} for _ in range(RETIRED)]
+    ids = call_each("notes/write", notes)
+    dismiss_the_officer()
+    for note, id in zip(notes, ids):
+        retire(note["ship_id"], id, note["observation"], "Another ship")
+
+
 def expected(ship, topic, sisters, noted, refitted):
-    own = [day for day in noted[ship, topic] if all(day > done for done in refitted[ship, topic])]
+    own = [day for day, _ in noted[ship, topic] if all(day > done for done in refitted[ship, topic])]
     if own:
         return "own", len(own)
     if refitted[ship, topic]:
         return "refitted", 0
     lent = sum(len(noted[other, topic]) for other in sisters[ship] if not refitted[other, topic])
     return ("borrowed" if lent else "nothing"), lent
+
+
+def expected_hidden(ship, topic, sisters, noted, refitted):
+    """The cautions that she would borrow if she had no notes of her own."""
+    if refitted[ship, topic] or not noted[ship, topic]:
+        return 0
+    lenders = [other for other in sisters[ship] if not refitted[other, topic]]
+    return sum(is_caution for other in lenders for _, is_caution in noted[other, topic])
 
 
 def timed(name, **arguments):
@@ -98,6 +120,7 @@ def check_regular_visitor(ship, group):
 def check():
     sisters, largest_group = add_ships()
     noted, refitted = add_records(list(sisters))
+    add_retired_cautions(list(sisters))
     rows = []
     for page in range(1, SHIPS // 100 + 1):
         rows += call("register/search", query={"page": page, "page_size": 100})["rows"]
@@ -106,6 +129,8 @@ def check():
         found = [(covered["source"], covered["notes"]) for covered in row["coverage"]]
         ship = row["ship"]["id"]
         assert found == [expected(ship, topic, sisters, noted, refitted) for topic in TOPICS], row
+        hidden = [covered["hidden_cautions"] for covered in row["coverage"]]
+        assert hidden == [expected_hidden(ship, topic, sisters, noted, refitted) for topic in TOPICS], row
 
     timed("register/search", query={})
     timed("briefings/of_ship", id=next(iter(sisters)))

@@ -1,7 +1,7 @@
 #!/usr/bin/env python3
-"""Opens a briefing in Chromium with its print styles, and checks that each note's label would be
-dark enough on white paper, and is on every sheet that has some of its note. The page's tests check
-the labels' words, but can't see colors or sheets."""
+"""Opens a briefing in Chromium with its print styles, and checks that each label and count of hidden
+cautions would be dark enough on white paper, and that a label is on every sheet that has some of its
+note. The page's tests check their words, but can't see colors or sheets."""
 import base64
 import json
 import os
@@ -11,7 +11,8 @@ import sys
 import time
 from contextlib import contextmanager
 
-from built_server import PORT, call, headers, signed_in_server
+from built_server import (
+    PORT, become_an_officer, call, dismiss_the_officer, headers, retire, signed_in_server)
 from pdf_text import sheets
 
 CHROMIUM = (os.environ.get("CHROME_PATH") or os.environ.get("CHROME")
@@ -19,25 +20,26 @@ CHROMIUM = (os.environ.get("CHROME_PATH") or os.environ.get("CHROME")
 
 BORROWED = "Borrowed from her sister Skua, IMO 9176187, and not observed on this ship"
 HISTORY = "History only, from before a refit"
+RETIRED = "History only, retired by Fleet editor on "
+LONGEST_REASON = "W" * 200
 
 # A printer leaves out backgrounds, so this paints each color on white to find what it puts down.
-READ_NOTES = """[...document.querySelectorAll('.note')].map(note => {
+INK = """element => {
   const paper = document.createElement('canvas').getContext('2d');
-  const ink = element => {
-    paper.globalAlpha = 1;
-    paper.fillStyle = 'white';
-    paper.fillRect(0, 0, 1, 1);
-    for (let at = element; at; at = at.parentElement) paper.globalAlpha *= getComputedStyle(at).opacity;
-    paper.fillStyle = getComputedStyle(element).color;
-    if (element.checkVisibility({visibilityProperty: true})) paper.fillRect(0, 0, 1, 1);
-    return [...paper.getImageData(0, 0, 1, 1).data].slice(0, 3);
-  };
-  return {
-    label: note.querySelector('.note-label').textContent,
-    inks: [...note.querySelectorAll('.note-label, .note-label :is(span, a), .note-text')].map(ink),
-    break_inside: getComputedStyle(note).breakInside,
-  };
-})"""
+  paper.fillStyle = 'white';
+  paper.fillRect(0, 0, 1, 1);
+  for (let at = element; at; at = at.parentElement) paper.globalAlpha *= getComputedStyle(at).opacity;
+  paper.fillStyle = getComputedStyle(element).color;
+  if (element.checkVisibility({visibilityProperty: true})) paper.fillRect(0, 0, 1, 1);
+  return [...paper.getImageData(0, 0, 1, 1).data].slice(0, 3);
+}"""
+READ_NOTES = """[...document.querySelectorAll('.note:not(.own)')].map(note => ({
+  label: note.querySelector('.note-label').textContent,
+  inks: [...note.querySelectorAll('.note-label, .note-label :is(span, a), .note-text')].map(%s),
+  break_inside: getComputedStyle(note).breakInside,
+}))""" % INK
+READ_COUNTS = "[...document.querySelectorAll('.on-sisters, .hidden-cautions :is(span, a)')].map(%s)" % INK
+UNFOLD = "document.querySelectorAll('.history').forEach(history => history.open = true)"
 
 
 class Tab:
@@ -101,7 +103,8 @@ def open_tab():
 
 
 def add_ship():
-    """Returns the id of a ship that has one borrowed note and one that's history, and her sister's."""
+    """Returns the id of a ship that has a borrowed note, one from before a refit, a retired one of
+    several sheets and a hidden caution, and her sister's."""
     tern = call("ships/add", particulars={"name": "Tern", "imo": "9074729"})
     skua = call("ships/add", particulars={"name": "Skua", "imo": "9176187"})
     group = call("groups/create", design={"name": "Bird class"})
@@ -111,6 +114,15 @@ def add_ship():
              observation={"topic": topic, "observed": "2020-02-01", "text": "Take care."})
     call("refits/record", ship_id=tern,
          work={"finished": "2021-06-01", "topics": ["engine"], "summary": "New engine"})
+    for ship in [tern, skua]:
+        call("notes/write", ship_id=ship,
+             observation={"topic": "ice", "observed": "2020-02-01", "text": "Sticks.", "is_caution": True})
+
+    become_an_officer()
+    wrong = {"topic": "deck", "observed": "2020-02-01", "text": "\n".join(["Gone."] * 150)}
+    note = call("notes/write", ship_id=tern, observation=wrong)
+    dismiss_the_officer()
+    retire(tern, note, wrong, LONGEST_REASON)
     return tern, skua
 
 
@@ -122,13 +134,17 @@ def contrast_on_white(ink):
 
 
 def check_printout(tab, case, scheme="light"):
-    tab.evaluate("document.querySelector('.history').open = true")
+    tab.evaluate(UNFOLD)
     tab.set_media("print", scheme)
     notes = tab.evaluate(READ_NOTES)
-    assert [note["label"] for note in notes] == [BORROWED, HISTORY], (case, notes)
+    *labels, retired = [note["label"] for note in notes]
+    assert labels == [BORROWED, HISTORY], (case, notes)
+    assert retired.startswith(RETIRED) and retired.endswith(LONGEST_REASON), (case, retired)
     for note in notes:
         assert all(contrast_on_white(ink) >= 4.5 for ink in note["inks"]), (case, note)
         assert note["break_inside"] == "avoid", (case, note)
+    counts = tab.evaluate(READ_COUNTS)
+    assert len(counts) == 3 and all(contrast_on_white(ink) >= 4.5 for ink in counts), (case, counts)
     tab.set_media("screen", scheme)
 
 
@@ -148,7 +164,7 @@ def check_sheets(tab, briefing, tern, skua):
     tab.send("Page.navigate", url=briefing)
     tab.wait_for(f".history .note:nth-of-type({len(lengths) + 1})")
     tab.wait_for(f".borrowed:nth-of-type({len(lengths) + 1})")
-    tab.evaluate("document.querySelector('.history').open = true")
+    tab.evaluate(UNFOLD)
     tab.set_media("print", "light")
     printed = sheets(base64.b64decode(tab.send("Page.printToPDF")["data"]))
     for _, _, word, label in kinds:
@@ -158,14 +174,18 @@ def check_sheets(tab, briefing, tern, skua):
             notes = sum(f"{word}{lines}." in sheet for lines in lengths)
             labels = sheet.count(label.replace(" ", ""))
             assert labels >= notes, f"sheet {number} has some of {notes} notes, but {labels} of: {label}"
+    assert sum(sheet.count("Gone.") for sheet in printed) == 150
+    for number, sheet in enumerate(printed, 1):
+        if "Gone." in sheet:
+            assert RETIRED.replace(" ", "") in sheet and LONGEST_REASON in sheet, number
 
 
 def check(tab):
     site = f"http://127.0.0.1:{PORT}"
+    tern, skua = add_ship()
     for cookie in headers["cookie"].split("; "):
         name, value = cookie.split("=", 1)
         tab.send("Network.setCookie", url=site, name=name, value=value, secure=name.startswith("__"))
-    tern, skua = add_ship()
     briefing = f"{site}/ships/{tern}"
     tab.send("Page.navigate", url=briefing)
     tab.wait_for(".history")
