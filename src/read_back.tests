@@ -145,6 +145,8 @@ fn check_latest_notes(tab: BrowserTab, reader: TestClient) {
   tab.visit("/notes")
   expect tab.texts(css(".note-subject a, .note .badge, .note-label, .note-text, .byline")) == lines
   expect tab.texts(css(".caution .note-text")) == cautions(entries.map(entry => entry.note))
+  expect tab.texts(css(".past .note-text"))
+    == entries.filter(it => it.is_history).map(it => words(it.note))
 }
 
 // This reads the register, and then the group's table.
@@ -211,7 +213,8 @@ fn Sort.numbered(number: Int) -> Sort {
 fn add_note(fleet: Fleet, ship_id: Str, topic: Topic, number: Int, sort: Sort) {
   author = if sort.is_mikkos { fleet.mikko } else { fleet.aino }
   day = if sort.is_old { "2024-12-31" } else { "2027-02-01" }
-  seen = Observation { ..observation("Note {number}", topic, day), is_caution: sort.is_caution }
+  text = "Note {number}".pad_start(if number % 25 == 0 { 2_000 } else { 0 }, fill: 'x')
+  seen = Observation { ..observation(text, topic, day), is_caution: sort.is_caution }
   first = if sort.is_corrected { observation("A slip.") } else { copy seen }
   id = author.send(Server.notes.write(ship_id, first))
   if sort.is_corrected {
