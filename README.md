@@ -1,6 +1,6 @@
 # Notes From Sister Ships
 
-An icebreaker service's reference on the merchant ships that it assists. Officers write notes on how a ship tows, answers her engine and so on. A fleet editor groups sister ships and records refits. An officer looks up an approaching ship and gets one briefing, which has her own notes, labeled notes from her sisters in the gaps, and whatever a refit has made doubtful folded away as history.
+An icebreaker service's reference on the merchant ships that it assists. Officers write notes on how a ship tows, answers her engine and so on. A fleet editor groups sister ships and records refits. An officer looks up an approaching ship and gets one briefing, which has her own notes, labeled notes from her sisters in the gaps, and whatever a refit has made doubtful folded away as history. Where her own notes hide her sisters' cautions, it says how many. An editor can also retire a wrong note to history, once its author has left.
 
     ADMIN_EMAIL=you@example.com ADMIN_PASSWORD=a-long-password stet run --watch
 
@@ -13,13 +13,14 @@ NOTES.md has the rules, and the open questions about them.
 
 **Of the briefing that the server sends**
 - A ship in the register gets one, with her particulars and every topic.
-- Her own notes are exactly those observed after her last refit of their topic, and her history is exactly the rest. A note from the refit's last day is history.
-- Where she has none to rely on, she gets every note that she may borrow, and no other. That's each note of a ship in the same group, if neither ship has ever had a refit of that topic.
+- Her own notes are exactly those observed after her last refit of their topic and not retired, and her history is exactly the rest. A note from the refit's last day is history.
+- Where she has none to rely on, she gets every note that she may borrow, and no other. That's each note of a ship in the same group, if it isn't retired and neither ship has ever had a refit of that topic.
+- Where she has notes to rely on, each caution that she would otherwise borrow is counted once, under its ship's name and IMO number, and no other note is. No change to her own notes leaves a sister's cautions neither borrowed nor counted, if they were before.
 - Each note is there once, under its own topic, with cautions first and then the most recently observed.
-- Each note says what was saved, which ship it was observed on, its author's present name, whether it's the reader's, and when it was corrected.
+- Each note says what was saved, the name and IMO number of the ship that it was observed on, its author's present name, whether it's the reader's, and when it was corrected. A retired one says by whom, on what day and why.
 - Each topic's counts and last refit are right. So is the list of her sisters, once each, with the topics that each has had refitted.
 
-The list of her refits, her group's details and whether she's offered for removal are only tested.
+The order of the hidden cautions' counts, the list of her refits, her group's details and whether she's offered for removal are only tested.
 
 **Of the other screens**
 - A ship's marks in the register, and her row in a group's table, are those of her briefing, and stand beside her own particulars. A group's table has that group's ships, and no others.
@@ -28,7 +29,8 @@ The list of her refits, her group's details and whether she's offered for remova
 Which ships a search finds, the group that it names for each, which notes are on a page of the latest, and the order of those lists are only tested. So is that they have no row twice.
 
 **Of every change to the saved data**
-- Nobody saves a note under another's account, and only its author corrects or withdraws one.
+- Nobody saves a note under another's account, and only its author corrects or withdraws one, even if it's retired.
+- Only an editor retires a note, in their own name, as of today and while its author is disabled. Only an editor restores one.
 - No change both removes a note and adds one, as moving it to another ship would.
 - Only an editor changes sister groups or refits, corrects or removes a ship, or sets someone else's name.
 - No person or group is given a name that another has. Working out which names count as the same, and refusing imitations of one, are only tested.
@@ -37,20 +39,21 @@ Which ships a search finds, the group that it names for each, which notes are on
 
 These are also checked as each change is saved. They don't cover what an earlier release saved, such as two people with one name.
 
-**Of a fair change.** Writing, correcting or withdrawing a note, recording, correcting or removing a refit, and putting a ship in a group or taking her out are each refused only for a reason in NOTES.md, or because the record is gone. Otherwise that change is made as it was sent, and no other row of its kind is touched. A correction or removal of a note or a refit that has changed since it was shown is refused. The daily limit is applied afterward, so it's only tested that it lets a fair note through.
+**Of a fair change.** Writing, correcting, withdrawing, retiring or restoring a note, recording, correcting or removing a refit, and putting a ship in a group or taking her out are each refused only for a reason in NOTES.md, or because the record is gone. Otherwise that change is made as it was sent, and no other row of its kind is touched. A correction or removal of a note or a refit that has changed since it was shown is refused. So is retiring a note that has, or undoing a retirement that has. Retiring and restoring change no note, and a correction restores none. The daily limit is applied afterward, so it's only tested that it lets a fair note through.
 
 A correction of a ship's particulars that's accepted is saved as it was sent, and changes no ship's group. Dissolving a group takes out all of its ships, and changes no other. When those two are refused is only tested, as is everything about adding a ship, a group's details and accounts.
 
 The compiler also checks that a saved note is opened only for someone who has signed in, or by the rules.
 
 ## What's only checked or tested
-The store checks on every change that no two ships have the same IMO number, that no two notes have the same id, that someone who has notes keeps a name, that an invitation is recorded as its sender's, and that an officer's count for the day is within the limit. What a field may hold, such as an IMO number's check digit, is checked as each request is read.
+The store checks on every change that no two ships have the same IMO number, that no two notes have the same id, that someone who has notes keeps a name, that an invitation is recorded as its sender's, and that an officer's count for the day is within the limit. What a field may hold, such as an IMO number's check digit or the reason for retiring a note, is checked as each request is read.
 
 The rest is only tested, with `stet test --scripts`:
-- Everything on the page, such as the labels on borrowed notes and history. Tests in Chromium check that those show with the print styles, and test/printed_briefing.py that they're dark enough and, in a PDF, on every sheet that has some of their note. Other browsers' printing isn't checked.
+- Everything on the page, such as what Enter opens and who is offered Retire. src/read_back.tests compares each note, label, link, tile and mark with what the server sent, for drawn fleets, for each count up to 30, and for 320 notes in a list. It would miss a fault that begins only above that.
+- Printing. Tests in Chromium check that labels and the counts of hidden cautions show with the print styles, and test/printed_briefing.py that they're dark enough and, in a PDF, that a label is on every sheet that has some of its note. Other browsers' printing isn't checked.
 - The accounts, that an invitation ends with its sender's role, that every route but those for getting in refuses a visitor, and that no reply tells an officer someone's email address.
 - People acting at once, screens that are out of date, lost replies and crashes.
-- The counts for 1,500 ships and 10,000 notes, which test/large_fleet.py checks against a plain model, on the built server.
+- The counts for 1,500 ships with 10,000 notes and 300 retired ones, which test/large_fleet.py checks against a plain model, on the built server.
 - Counting what an officer adds, and that every screen still loads after a day's worth of the longest notes (test/flood_of_notes.py).
 
 ## Where things are
