@@ -1,13 +1,13 @@
 # Notes
 
 ## Open questions
-1. **Should Enter open a ship whose words come from two of her names?** "Bothnia Gull" would open a Nordic Gull that was once Bothnia Star, since she matches without her group's name. The alternative is to ask for all the words in one name.
-
+There are none.
 
 ## Rules that always hold
 **Who may do what**
 - A visitor who hasn't signed in sees nothing of the fleet. People get in only by an editor's invitation, which works only while its sender is still an editor and isn't disabled.
 - An officer reads everything about every ship, adds a ship that's missing, and writes notes. So does an editor.
+- Anyone who has signed in makes, changes or ends any convoy, and never in another's name.
 - Nobody writes a note in another's name.
 - Nobody takes a name that someone else has, or is invited under one.
 - Someone who has notes keeps a name to sign them with.
@@ -30,9 +30,17 @@
 - A retired note's label says who retired it, on what day and why. No wording puts that down to a refit.
 - The page shows just what the briefing holds, each note under its true label, and a caution always as one.
 
+**A convoy**
+- Its briefing has every caution that's in use in its ships' own briefings, once, and no other note. It's worked out from the present notes, refits and groups.
+- Each caution is put to just the ships whose own briefings use it, and a borrowed one never passes for her own.
+- Each caution is labeled with the name, IMO number and link of the ship that it was observed on, even if she isn't in the convoy, and with the place and name of each ship that uses it, on paper too.
+- Silence never passes for good news. Each topic says if it has no cautions, and names the ships that have no notes in use on it, and those whose own notes hide their sisters' cautions.
+- Making, changing or ending a convoy never changes a note, or what any ship uses or borrows. Sailing together doesn't make ships sisters.
+- It has 1 to 12 ships of the register, none twice. A ship may be in several convoys.
+
 **The records**
 - A ship is in at most one sister group, and no two ships have the same IMO number.
-- Nobody loses a note or a refit because its ship was removed. Only a ship with no notes, refits or group can be.
+- Nobody loses a note or a refit because its ship was removed. Only a ship with no notes, refits, group or convoy can be.
 - No note or refit is dated in the future, by the calendar in Finland.
 - A refit affects at least one topic.
 
@@ -49,14 +57,20 @@
 - Any editor can restore a retired note at any time, and it then stands as if it had never been retired. Enabling its author doesn't restore it, and nor does their correcting it.
 - Where she has a retired note and nothing to rely on, the topic's tile and mark say "None in use". Her sisters' briefings read as if a retired note had never been written.
 - A printed briefing is dark on white, even in night colors, and a note that runs on to another sheet has its label there too. It has the history that was unfolded, and says how many notes the rest has.
-- An officer adds at most 300 notes and ships in a Finnish day, counting those that have since been withdrawn. An editor has no limit.
+- An officer adds at most 300 notes, ships and convoys in a Finnish day, counting those that have since been withdrawn or ended. Changing or ending a convoy doesn't count. An editor has no limit.
 - An IMO number has seven digits, and its check digit has to be right.
 - An editor can change a ship's name and IMO number even if she has notes.
 - Dates before 1950 are refused, to catch a mistyped year.
 - Two sister groups can't have the same name. A ship has to leave her group before she joins another.
 - Dissolving a group keeps its ships, with their notes and refits.
 - Escape asks before it discards a form that has been changed, and Cancel doesn't. A correction stays open when someone else's change takes its note off the screen.
-- Enter in the search opens a briefing only if just one ship matches, and she also matches without her group's name.
+- Enter in the search opens a briefing only if just one ship matches, and she also matches without her group's name. Apart from any words that match her IMO number or call sign, all have to be in her present name, or all in one former name. Commas separate former names.
+- A convoy's ships are found as in the register. Typing and Enter add one only where they would open her there, so a ship that's already in the convoy still counts as a match.
+- A convoy's name has up to 60 characters, and can't be blank or show as nothing. Two convoys may have the same name.
+- Convoys are listed with the most recently changed first, each with its ships, who last made or changed it, and when. Saving one as it was doesn't count as a change.
+- Ending a convoy asks first, and deletes it.
+- A convoy's briefing begins with its ships in sailing order, each with the marks that she has in the register. Within a topic, the most recently observed caution comes first. It says that it leaves out plain notes and history.
+- Where a ship's own notes hide cautions, a convoy's briefing gives the total that's on her tile, even if it shows some of them for another ship.
 - A change made from a screen that's out of date never silently overwrites someone else's, unless it's a second invitation of one address.
 - People can change the name that their notes are signed with. Someone who is invited or disabled holds their name too.
 - Names count as the same if they differ only in case, spacing or characters that don't show. A person's name can't show as nothing, turn the text around, or mix Latin letters with another alphabet's. Apart from letters, it may have digits, spaces, hyphens, apostrophes, periods, commas and parentheses.
