@@ -1,10 +1,11 @@
+import calls { Edit }
 import test_tabs { BrowserTab, css }
 import server/scenarios { anonymous, wait }
 import ./account { joined, signed_in }
 import ./groups { sister_group }
 import ./main { play }
-import ./sample_fleet { sample_fleet }
-import ./ships { add_ship }
+import ./sample_fleet { Fleet, sample_fleet }
+import ./ships { add_ship, ship_of }
 
 with scenarios, test_tabs
 
@@ -81,6 +82,42 @@ test "Enter doesn't open Nordic Gull, of the group Bothnia 6000, for Bothnia Gul
   })
 }
 
+pub fn give_gull_former_names(fleet: Fleet) {
+  was = ship_of(fleet.editor, fleet.gull).particulars
+  now = Particulars { ..was, former_names: "Bothnia Star, Polar Wind" }
+  _ = fleet.editor.send(Server.ships.correct(fleet.gull, Edit.of(was, now)))
+}
+
+// Each of these lists her alone, and says whether Enter takes her.
+pub const searches_for_gull: List<(Text, Bool)> = [
+  ("Bothnia Star", true),
+  ("Polar Wind", true),
+  ("Gull V2GL", true),
+  ("wind polar v2gl", true),
+  ("Bothnia Gull", false),
+  ("Polar Star", false),
+  ("Polar Gull V2GL", false),
+  ("Bothnia Star, Polar Wind", false),
+  ("Gull 6000", false),
+]
+
+test "Enter doesn't open a ship by words from two of her names" {
+  play(() => {
+    fleet = sample_fleet()
+    give_gull_former_names(fleet)
+    tab = fleet.aino.open_tab("/")
+    for (typed, opens) in searches_for_gull {
+      tab.visit("/")
+      tab.type("Search ships", typed)
+      wait(1s)
+      expect names(tab) == ["Nordic Gull"]
+      tab.press_in("Search ships", "enter")
+      expect tab.texts(css("h1"))
+        == [if opens { "Nordic Gull" } else { "Which ship is approaching?" }]
+    }
+  })
+}
+
 // Each word has the ships that it's a name or a number of, and those whose group has it.
 const search_words: List<(Text, List<Text>, List<Text>)> = [
   ("VASTAN", ["Västanvik"], []),
@@ -95,7 +132,11 @@ const search_words: List<(Text, List<Text>, List<Text>)> = [
   ("sweden", [], []),
 ]
 
-test "for any two words, Enter opens a ship just when she alone is listed and both are her own" {
+fn mixes_her_names(typed: [Text]) -> Bool {
+  typed.has("VASTAN") and (typed.has("star") or typed.has("nordic"))
+}
+
+test "for any two words, Enter opens a ship just when she alone is listed and both fit one name" {
   play(() => {
     editor = signed_in("editor")
     _ = add_ship(editor, "Baltic Tern")
@@ -119,7 +160,9 @@ test "for any two words, Enter opens a ship just when she alone is listed and bo
       expect names(tab) == listed
 
       tab.press_in("Search ships", "enter")
-      opens = listed is [only] and words.all(((_, own, _)) => own.has(only))
+      opens = listed is [only]
+        and words.all(((_, own, _)) => own.has(only))
+        and not mixes_her_names([first.0, second.0])
       expect tab.texts(css("h1")) == if opens { listed } else { ["Which ship is approaching?"] }
     }
   })

@@ -45,9 +45,8 @@ view ShipsScreen(
     // On a slow link, the rows may still be those of an earlier search.
     if @found.query.search != typed or @found.total != 1 { return }
 
-    // With a word of her group's name, what was typed may be the name of another ship.
     if @found.rows is [only]
-        and lookup.matches(@found.query.search_words(), only.ship.particulars) {
+        and lookup.identifies(@found.query.search_words(), only.ship.particulars) {
       router.push("/ships/{only.ship.id}")
     }
   }
