@@ -6,6 +6,7 @@ import ../share/entries { Work }
 import ../share/particulars { IceClass, Kind, Particulars }
 import ./account { joined, signed_in }
 import ./briefings { section_of }
+import ./convoys { change_convoy, make_convoy, plan_of }
 import ./groups { group_of, sister_group }
 import ./main { play }
 import ./notes { observation, write_note }
@@ -24,6 +25,7 @@ test "each route keeps users apart" with scenarios {
     :shared("/_calls/register/*"),
     :shared("/_calls/ships/add"),
     :shared("/_calls/briefings/*"),
+    :shared("/_calls/convoys/*"),
     :shared("/_calls/logbook/*"),
     :shared("/_calls/notes/write"),
     :shared("/_calls/retirements/my_rights"),
@@ -45,6 +47,7 @@ test "only an editor can tell what someone's email address is" with scenarios {
     )
     tern = ship_of(bo, add_ship(bo, "Tern"))
     correct_and_withdraw_a_note(bo, tern.id, "Tern")
+    change_and_end_a_convoy(bo, tern.id, "Tern")
     _ = bo.post_call(Server.ships.correct(tern.id, Edit.of(tern.particulars, tern.particulars)))
     _ = bo.post_call(Server.ships.remove(Seen.of(tern)))
   })
@@ -73,6 +76,7 @@ fn set_up_users(name: Str) -> Customer {
   ship = add_ship(officer, name)
   add_and_correct_each_kind_of_ship(officer, editor, name)
   correct_and_withdraw_a_note(officer, ship, name)
+  change_and_end_a_convoy(officer, ship, name)
   correct_and_remove_a_refit(editor, ship, name)
   change_a_group(editor, ship, name)
   correct_and_remove_a_ship(editor, name)
@@ -93,6 +97,12 @@ fn correct_and_withdraw_a_note(author: TestClient, ship: Str, name: Str) {
   (kept, withdrawn) = (write_note(author, ship, seen.text), write_note(author, ship, seen.text))
   _ = author.send(Server.notes.correct(ship, kept, Edit.of(seen, seen)))
   author.send(Server.notes.withdraw(ship, withdrawn, Seen.of(seen)))
+}
+
+fn change_and_end_a_convoy(officer: TestClient, ship: Str, name: Str) {
+  ships: List<Text> = [ship, add_ship(officer, "{name} VII")]
+  _ = change_convoy(officer, make_convoy(officer, ships), plan_of(ships, "{name} southbound"))
+  officer.send(Server.convoys.end(Seen.of(make_convoy(officer, ships))))
 }
 
 fn retire_and_restore_a_note(editor: TestClient, author: TestClient, author_id: Str, name: Str) {

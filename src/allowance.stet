@@ -5,7 +5,7 @@ import time
 // This leaves room for 42 new ships, each with a note on every topic.
 pub const daily_limit = 300
 
-// How many notes and ships someone added on the last day that they added any.
+// How many notes, ships and convoys someone added on the last day that they added any.
 pub data Tally { day: time.Date, count: Int }
 
 pub fn used_on(tally: Tally?, today: time.Date) -> Int {

@@ -1,15 +1,18 @@
+import calls { Seen }
 import tasks
 import test_tabs { css }
 import server/scenarios { TestClient, kill, start, wait }
 import ./account { joined, signed_in }
 import ./briefings { section_of }
+import ./convoys { Convoy, change_convoy, make_convoy, plan_of }
 import ./main { play }
 import ./notes { observation, write_note }
 import ./ships { add_ship }
 
 with scenarios
 
-const refusal = "You've added as many notes and ships as one officer may in a day. Go on tomorrow."
+const refusal =
+  "You've added as many notes, ships and convoys as one officer may in a day. Go on tomorrow."
 
 // Adds a ship, notes on her, another ship, and so on, to `total` records. Returns the last ship.
 fn add_records(member: TestClient, total: Int, notes_per_ship: Int) -> Text {
@@ -62,6 +65,23 @@ test "an officer at the limit is told why, and can still correct and withdraw" w
     tab.type("What you saw", "One more.")
     tab.click("Save the note")
     expect tab.is_visible(refusal) and tab.value("What you saw") == "One more."
+  })
+}
+
+test "making a convoy counts as a note does, and an officer at the limit can change or end one" {
+  set_time_limit(2m)
+  play(() => {
+    ann = joined("ann")
+    (ship, is_last) = (add_records(ann, 298, notes_per_ship: 299), each(true, false))
+    if is_last { _ = write_note(ann, ship, "Tows well.") }
+    convoy = make_convoy(ann, [ship])
+    renamed = change_convoy(ann, convoy, plan_of([ship], "Renamed"))
+    if not is_last { _ = write_note(ann, ship, "Tows well.") }
+    expect make_convoy(ann, [ship]) fails e and e.message == refusal
+    expect write_note(ann, ship, "One more.") fails e and e.message == refusal
+
+    ann.send(Server.convoys.end(Seen.of(change_convoy(ann, renamed, convoy.plan))))
+    expect make_convoy(ann, [ship]) fails e and e.message == refusal
   })
 }
 

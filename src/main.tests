@@ -8,6 +8,7 @@ import ../share/entries { Design, Work }
 import ../share/particulars { Particulars }
 import ./account { is_taken, joined, signed_in }
 import ./briefings { section_of, texts }
+import ./convoys { make_convoy, plan_of }
 import ./groups { sister_group }
 import ./notes { observation, write_note }
 import ./people { id_of, invited }
@@ -110,6 +111,51 @@ test "a note that's written as its ship is removed is either kept or refused" {
       } else {
         expect replies[1].contains("That ship isn't in the register.")
       }
+    })
+  })
+}
+
+test "a convoy that's made as its ship is removed either keeps her or is refused" {
+  play(() => {
+    (editor, ann) = (signed_in("editor"), joined("ann"))
+    tern = ship_of(ann, add_ship(ann, "Tern"))
+    simulate(only: [], () => {
+      replies = tasks.map_index(2, i => {
+        if i == 0 { return editor.post_call(Server.ships.remove(Seen.of(tern))) }
+        ann.post_call(Server.convoys.make(plan_of([tern.id])))
+      })
+
+      listed = ann.send(Server.convoys.list()).map(convoy => convoy.ship_names.join(", "))
+      if replies[1].status() == 200 {
+        expect replies[0].contains("She's in a convoy") and listed == ["Tern"]
+      } else {
+        expect replies[1].contains("no longer in the register") and listed.is_empty()
+      }
+    })
+  })
+}
+
+test "three watches change or end a convoy at once, and all but one are told" {
+  play(() => {
+    officers = ["ann", "bo", "cy"].map(name => joined(name))
+    ships = ["Tern", "Skua"].map(name => add_ship(officers[0], name))
+    convoy = make_convoy(officers[0], ships)
+    simulate(only: [], () => {
+      replies = tasks.map_index(3, i => {
+        if i == 2 {
+          return officers[i].post_call(Server.convoys.end(Seen.of(convoy)))
+        }
+
+        change = Edit.of(convoy.plan, plan_of([ships[i]]))
+        officers[i].post_call(Server.convoys.change(convoy.id, change))
+      })
+
+      winner = replies.find_where(reply => reply.status() < 300) else panic("all were refused")
+      refusal = if winner == 2 { "no such convoy" } else { "changed_elsewhere" }
+      expect replies.count(reply => reply.contains(refusal)) == 2
+      listed = officers[0].send(Server.convoys.list())
+      expect listed.map(it => "{it.changed_by}: {it.ship_names.join(", ")}").join("")
+        == ["ann: Tern", "bo: Skua", ""][winner]
     })
   })
 }

@@ -24,6 +24,13 @@ pub fn is_legible(name: Str) -> Bool {
     and is_plain(key(name))
 }
 
+// This is for a name that may have symbols, two of which are drawn as nothing.
+pub fn shows_as_nothing(name: Str) -> Bool {
+  key(name).chars.all(char => {
+    char is ' ' | '\u{fffc}' | '\u{1d159}' or unicode.category(char) is :format
+  })
+}
+
 // A letter of another alphabet can pass for a Latin one. A symbol can pass for the dot that follows
 // a name under a note, and so can some of the Latin letters that have no case.
 fn is_plain(folded: Str) -> Bool {

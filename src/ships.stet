@@ -44,6 +44,10 @@ export mutation remove(user: User, edit db: State, edit tx: Tx, seen: Seen<Ship>
   id = seen.value.id
   saved = access.ship(db, user, id)
   seen.check_unchanged(Ship { id, particulars: saved.particulars })
+  if is_in_a_convoy(db, id) {
+    fail calls.invalid("She's in a convoy, so she stays in the register.")
+  }
+
   if not is_removable(db, id, saved) {
     fail calls.invalid("She has notes, refits or a sister group, so she stays in the register.")
   }
@@ -52,8 +56,13 @@ export mutation remove(user: User, edit db: State, edit tx: Tx, seen: Seen<Ship>
 }
 
 pub fn is_removable(db: State, id: Str, ship: state.Ship) -> Bool {
-  ship.group_id is none and db.notes.count_under(id) == 0 and db.refits.count_under(id) == 0
+  ship.group_id is none
+    and db.notes.count_under(id) == 0
+    and db.refits.count_under(id) == 0
+    and not is_in_a_convoy(db, id)
 }
+
+fn is_in_a_convoy(db: State, id: Str) -> Bool { db.convoys.count_by(it => it.ship, id) > 0 }
 
 fn check_imo_is_free(db: State, id: Str, imo: Str) {
   (holder_id, holder) = db.ships.find(it => it.imo, imo) else return

@@ -7,6 +7,7 @@ import server/saved_state
 import server/store
 import ../share/entries { Design, Observation, Reason, Work }
 import ../share/particulars { Particulars }
+import ../share/plans { Plan }
 import ./allowance { Tally }
 import ./calendar
 import ./naming
@@ -28,6 +29,9 @@ pub data Retirement { editor_id: Text, day: time.Date, reason: Reason }
 
 pub data Refit { work: Work }
 
+// `revision` is a new id at each change, so it puts changes in order even if their times tie.
+pub data Convoy { plan: Plan, changed_by: Text, changed: Moment, revision: Text }
+
 // A ship's id, and then the id of one of her notes or refits. Later ids sort after earlier ones.
 pub type EntryKey = (Text, Text)
 
@@ -47,6 +51,8 @@ pub type State {
 
   // Each has its note's key. They're kept apart, so that only an author ever changes a note's row.
   pub retirements: store.Table<EntryKey, Retirement> = store.Table(),
+
+  pub convoys: store.Table<Text, Convoy, store.InMemory, ConvoyIndexes> = store.Table(),
 
   // By user id. `add_to_change` keeps these, so no mutation has to.
   tallies: store.Table<Text, Tally> = store.Table(),
@@ -85,9 +91,17 @@ pub NoteIndexes is store.Indexes<EntryKey, Private<Note>> {
   }
 }
 
+pub data ConvoyIndexes { ship: store.Index<Text> }
+
+pub ConvoyIndexes is store.Indexes<Text, Convoy> {
+  fn add_keys(edit self, _id: Text, convoy: Convoy) {
+    for place in convoy.plan.order { @ship.add(place.ship_id) }
+  }
+}
+
 pub State is store.Tables
 
-fn State.record_count(self) -> Int { @notes.size() + @ships.size() }
+fn State.record_count(self) -> Int { @notes.size() + @ships.size() + @convoys.size() }
 
 pub const database = saved_state.Database<State>.new()
 
@@ -117,7 +131,7 @@ pub State is saved_state.Stored {
   // This runs after every change. If a rule is broken, nothing is saved. Each `proved require`
   // also has `stet prove` show that no mutation can break its rule. state.tests breaks each one.
   fn rules(before: State, after: State, edit tx: saved_state.Tx) {
-    State { names, inviters, ships, groups, refits, notes, retirements, tallies } = after
+    State { names, inviters, ships, groups, refits, notes, retirements, convoys, tallies } = after
     is_editor = tx.role >= Role.editor.rank()
     today = calendar.today(tx.now)
 
@@ -230,6 +244,25 @@ pub State is saved_state.Stored {
     kept_refit_dates = tx.keeps_rule("no refit is dated in the future", refits_are_past)
     proved require kept_refit_dates
 
+    signs_convoys = convoys.all_changes(before.convoys, (_, _, now) => {
+      now is not some(convoy) or (convoy.changed_by == tx.user_id and convoy.changed == tx.now)
+    })
+
+    kept_changers = tx.keeps_rule("a convoy says who last changed it, and when", signs_convoys)
+    proved require kept_changers
+
+    // These are all the tables that decide what a ship uses or borrows.
+    leaves_convoys = convoys.all_changes(before.convoys, (_, _, _) => false)
+    leaves_briefings = leaves_refits
+      and ships.all_changes(before.ships, (_, _, _) => false)
+      and notes.all_changes(before.notes, (_, _, _) => false)
+      and retirements.all_changes(before.retirements, (_, _, _) => false)
+    kept_briefings = tx.keeps_rule(
+      "a change to a convoy changes no ship's briefing",
+      leaves_convoys or leaves_briefings,
+    )
+    proved require kept_briefings
+
     is_within_allowance = tallies.all_new_values(
       before.tallies,
       it => it.count,
@@ -238,13 +271,13 @@ pub State is saved_state.Stored {
     tx.guard_rule(
       "an officer adds only so much in a day",
       is_editor or is_within_allowance,
-      message: "You've added as many notes and ships as one officer may in a day. Go on tomorrow.",
+      message: "You've added as many notes, ships and convoys as one officer may in a day. Go on tomorrow.",
     )
   }
 
   // These are also tested on all the rows when a new release starts.
   fn invariants(before: State, after: State, edit checks: saved_state.Checks) {
-    State { ships, groups, refits, notes, retirements, .. } = after
+    State { ships, groups, refits, notes, retirements, convoys, .. } = after
 
     // A new row needs its ship, and the next rule then keeps her in the register.
     has_ship = notes.all_changes(before.notes, (key, was, _) => was is not none or ships.has(key.0))
@@ -284,5 +317,19 @@ pub State is saved_state.Stored {
 
     kept_members = checks.keeps_rule("a group that has ships isn't removed", none_stranded)
     proved require kept_members
+
+    has_ships = convoys.all_changes(before.convoys, (_, _, now) => {
+      now is not some(convoy) or convoy.plan.order.all(place => ships.has(place.ship_id))
+    })
+
+    kept_has_ships = checks.keeps_rule("a convoy's ships are in the register", has_ships)
+    proved require kept_has_ships
+
+    none_missed = ships.all_changes(before.ships, (id, _, now) => {
+      now is not none or convoys.count_by(it => it.ship, id) == 0
+    })
+
+    kept_convoys = checks.keeps_rule("a ship in a convoy isn't removed", none_missed)
+    proved require kept_convoys
   }
 }

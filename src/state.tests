@@ -19,7 +19,13 @@ fn refit_on(finished: Str) -> Refit {
   Refit { work: Work { finished: day, topics: [:engine], summary: "New engine" } }
 }
 
-// Tern has Ann's note, Skua has a refit, Gull is in a group, and Auk has nothing.
+fn convoy_by(changed_by: Str, ship_id: Str = "eider", changed: Moment = now) -> Convoy {
+  plan = Plan { name: "Southbound", order: [plans.Place { ship_id }] }
+  Convoy { plan, changed_by, changed, revision: "1" }
+}
+
+// Tern has Ann's note, Skua has a refit, Gull is in a group, Eider is in Aino's convoy, and Auk has
+// nothing.
 fn sample_state() -> State {
   var sample = State {}
   sample.names.put("aino", "Aino A")
@@ -31,6 +37,8 @@ fn sample_state() -> State {
   sample.ships.put("skua", ship("9176187"))
   sample.ships.put("gull", ship("9000003", group_id: "class"))
   sample.ships.put("auk", ship("9000015"))
+  sample.ships.put("eider", ship("9000039"))
+  sample.convoys.put("south", convoy_by("aino"))
   sample.notes.put(("tern", "1"), note_by("ann"))
   sample.refits.put(("skua", "1"), refit_on("2026-06-01"))
   sample
@@ -218,4 +226,33 @@ test "no note, refit or ship refers to something that's gone" {
   expect not is_allowed("editor", db => db.ships.remove(each("tern", "skua")))
   expect not is_allowed("editor", db => db.ships.put("auk", ship("9000015", group_id: "ghost")))
   expect not is_allowed("editor", db => db.groups.remove("class"))
+}
+
+test "anyone makes, changes or ends a convoy, but not in another's name or as of another time" {
+  (who, id) = (each("ann", "editor"), each("south", "new"))
+  expect is_allowed(who, db => db.convoys.put(id, convoy_by(who, "auk")))
+  expect is_allowed(who, db => db.convoys.remove("south"))
+  expect not is_allowed(who, db => db.convoys.put(id, convoy_by("aino", "auk")))
+  expect not is_allowed(who, db => db.convoys.put(id, convoy_by(who, changed: now - 1s)))
+}
+
+test "a change to a convoy changes no ship's briefing" {
+  (table, ends_convoy) = (each("notes", "refits", "ships", "retirements"), each(true, false))
+  expect ends_convoy != is_allowed_with_leo("editor", true, db => {
+    if ends_convoy { db.convoys.remove("south") }
+    match table {
+      "notes" => db.notes.put(("auk", "2"), note_by("editor"))
+      "refits" => db.refits.remove(("skua", "1"))
+      "ships" => db.ships.put("eider", ship("9000039", group_id: "class"))
+      else => db.retirements.remove(retired_key)
+    }
+  })
+}
+
+test "a convoy's ships are in the register, and stay there" {
+  expect not is_allowed(
+    "ann",
+    db => db.convoys.put(each("south", "new"), convoy_by("ann", "ghost")),
+  )
+  expect not is_allowed("editor", db => db.ships.remove("eider"))
 }

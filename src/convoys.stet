@@ -1,0 +1,80 @@
+// Convoys. Watches change, so anyone who has signed in may change or end any of them.
+import calls { Edit, Seen }
+import server/backend { Tx, User }
+import ../share/plans { Plan }
+import ./account
+import ./naming
+import ./state { State }
+
+pub data Convoy { key id: Text, plan: Plan }
+
+// `changed_by` is the present name of whoever last made or changed it.
+pub data ListedConvoy {
+  key id: Text,
+  name: Text,
+  ship_names: List<Text>,
+  changed_by: Text,
+  changed: Moment,
+}
+
+pub fn get(db: State, id: Str) -> Convoy {
+  saved = db.convoys.get(id) else fail calls.not_found("There's no such convoy.")
+  Convoy { id, plan: saved.plan }
+}
+
+// The most recently changed comes first.
+export query list(_user: User, db: State) -> List<ListedConvoy> {
+  var all = db.convoys.all().to_list()
+  all.sort_by(((_, convoy)) => convoy.revision[..])
+  all.reversed().map(((id, convoy)) => ListedConvoy {
+    id,
+    name: convoy.plan.name,
+    ship_names: convoy.plan.order.map(place => ship_name(db, place.ship_id)),
+    changed_by: account.name_of(db, convoy.changed_by),
+    changed: convoy.changed,
+  })
+}
+
+// Returns the convoy's id.
+export mutation make(_user: User, edit db: State, edit tx: Tx, plan: Plan) -> Text {
+  id = tx.new_id()
+  save(edit db, edit tx, id, plan)
+  id
+}
+
+export mutation change(
+  _user: User,
+  edit db: State,
+  edit tx: Tx,
+  id: Text,
+  typed: Edit<Plan>,
+) -> Plan {
+  saved = get(db, id).plan
+  plan = typed.over(saved)
+
+  // The list says who changed it last, so saving the form as it was mustn't count.
+  if plan != saved { save(edit db, edit tx, id, plan) }
+  plan
+}
+
+export mutation end(_user: User, edit db: State, seen: Seen<Convoy>) {
+  seen.check_unchanged(get(db, seen.value.id))
+  db.convoys.remove(seen.value.id)
+}
+
+fn save(edit db: State, edit tx: Tx, id: Str, plan: Plan) {
+  if naming.shows_as_nothing(plan.name) {
+    fail calls.invalid("That name shows as nothing. Type another.", field: "name")
+  }
+
+  if not plan.order.all(place => db.ships.has(place.ship_id)) {
+    fail calls.invalid("One of these ships is no longer in the register.")
+  }
+
+  revision = tx.new_id()
+  db.convoys.put(id, state.Convoy { plan, changed_by: tx.user_id, changed: tx.now, revision })
+}
+
+fn ship_name(db: State, id: Str) -> Text {
+  db.ships.get(id)?.particulars.name else panic("a convoy's ships stay in the register")
+}

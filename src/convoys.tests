@@ -1,0 +1,135 @@
+import json
+import server/scenarios { TestClient, anonymous, wait }
+import ../share/plans { Place }
+import ./account { joined }
+import ./main { play }
+import ./sample_fleet { Fleet, sample_fleet }
+import ./ships { add_ship, ship_of }
+import ./briefings
+import ./borrowing
+
+with scenarios
+
+pub fn plan_of(ship_ids: [Text], name: Str = "Kemi southbound") -> Plan {
+  Plan { name, order: ship_ids.map(ship_id => Place { ship_id }) }
+}
+
+pub fn make_convoy(maker: TestClient, ship_ids: [Text], name: Str = "Kemi southbound") -> Convoy {
+  plan = plan_of(ship_ids, name)
+  Convoy { id: maker.send(Server.convoys.make(plan)), plan }
+}
+
+pub fn change_convoy(changer: TestClient, was: Convoy, plan: Plan) -> Convoy {
+  Convoy { id: was.id, plan: changer.send(Server.convoys.change(was.id, Edit.of(was.plan, plan))) }
+}
+
+// Aino's convoy of the whole sample fleet.
+pub fn kemi_southbound(fleet: Fleet) -> Convoy {
+  make_convoy(fleet.aino, [fleet.tern, fleet.skua, fleet.gull, fleet.tanker])
+}
+
+pub fn listed(reader: TestClient) -> List<Text> {
+  all = reader.send(Server.convoys.list())
+  all.map(it => "{it.name}: {it.ship_names.join(", ")} ({it.changed_by})")
+}
+
+test "anyone changes or ends any convoy, and the most recently changed is listed first" {
+  play(() => {
+    fleet = sample_fleet()
+    (south, north) = (kemi_southbound(fleet), make_convoy(fleet.aino, [fleet.tern], "North"))
+    expect listed(fleet.mikko) == [
+      "North: Bothnia Tern (Aino)",
+      "Kemi southbound: Bothnia Tern, Bothnia Skua, Nordic Gull, Kaisla (Aino)",
+    ]
+
+    wait(1h)
+    _ = change_convoy(fleet.mikko, south, plan_of([fleet.tanker, fleet.tern], "South"))
+    _ = change_convoy(fleet.mikko, north, north.plan)
+    expect listed(fleet.aino)
+      == ["South: Kaisla, Bothnia Tern (Mikko)", "North: Bothnia Tern (Aino)"]
+    [later, earlier] = fleet.aino.send(Server.convoys.list()) else never
+    expect 1h <= later.changed - earlier.changed < 61m
+
+    fleet.mikko.send(Server.convoys.end(Seen.of(north)))
+    expect listed(fleet.aino) == ["South: Kaisla, Bothnia Tern (Mikko)"]
+    expect change_convoy(fleet.aino, north, north.plan) fails e and e.kind is :not_found
+  })
+}
+
+// A Plan can't hold what's wrong here, so this writes the call by hand.
+fn plan_json(name: Str, ship_ids: [Text]) -> Text {
+  order = ship_ids.map(id => "\{\"ship_id\":\"{id}\"}").join(",")
+  "\{\"name\":{json.encode(Text(name))},\"order\":[{order}]}"
+}
+
+test "a convoy needs a name that shows, and 1 to 12 ships of the register with none twice" {
+  play(() => {
+    ann = joined("ann")
+    ids = List.filled_by(13, number => add_ship(ann, "Ship {number}"))
+    longest = "ä".repeat(60)
+    convoy = make_convoy(ann, ids[..12], longest)
+    (was, before) = (plan_json(longest, ids[..12]), listed(ann))
+    for (plan, refusal) in [
+      (plan_json("", ids[..1]), "Enter a name"),
+      (plan_json(" \t", ids[..1]), "Enter a name"),
+      (plan_json("{longest}a", ids[..1]), "Enter a name"),
+      (plan_json("\u{200b}", ids[..1]), "Enter a name"),
+      (plan_json("\u{fff9} \u{fffc}\u{1d159}", ids[..1]), "shows as nothing"),
+      (plan_json("\u{a0}\u{3000}\u{2800}\u{3164}\u{202e}", ids[..1]), "shows as nothing"),
+      (plan_json("South", []), "1 to 12 ships"),
+      (plan_json("South", ids), "1 to 12 ships"),
+      (plan_json("South", [ids[0], ids[1], ids[0]]), "none twice"),
+      (plan_json("South", [ids[0], "ghost"]), "no longer in the register"),
+    ] {
+      change = "\{\"id\":\"{convoy.id}\",\"typed\":\{\"was\":{was},\"now\":{plan}}}"
+      expect ann.post("/_calls/convoys/make", "\{\"plan\":{plan}}").contains(refusal)
+      expect ann.post("/_calls/convoys/change", change).contains(refusal)
+    }
+
+    expect listed(ann) == before
+  })
+}
+
+test "a visitor can't see, make, change or end a convoy" {
+  play(() => {
+    (convoy, visitor) = (kemi_southbound(sample_fleet()), anonymous())
+    expect listed(visitor) fails e and e.kind is :signed_out
+    expect visitor.send(Server.convoys.make(convoy.plan)) fails e and e.kind is :signed_out
+    expect change_convoy(visitor, convoy, convoy.plan) fails e and e.kind is :signed_out
+    expect visitor.send(Server.convoys.end(Seen.of(convoy))) fails e and e.kind is :signed_out
+  })
+}
+
+test "a ship stays in the register until she has left every convoy" {
+  play(() => {
+    fleet = sample_fleet()
+    (south, north) = (kemi_southbound(fleet), make_convoy(fleet.aino, [fleet.tanker], "North"))
+    removing = Server.ships.remove(Seen.of(ship_of(fleet.editor, fleet.tanker)))
+    _ = change_convoy(fleet.aino, south, plan_of([fleet.tern]))
+    expect not fleet.editor.send(Server.briefings.of_ship(fleet.tanker)).is_removable
+    expect fleet.editor.send(removing) fails e
+      and e.message == "She's in a convoy, so she stays in the register."
+
+    fleet.aino.send(Server.convoys.end(Seen.of(north)))
+    expect fleet.editor.send(Server.briefings.of_ship(fleet.tanker)).is_removable
+    expect fleet.editor.send(removing) succeeds
+  })
+}
+
+test "making, changing and ending a convoy leave every ship's notes as they were" {
+  play(() => {
+    fleet = sample_fleet()
+    before = all_sections(fleet)
+    convoy = kemi_southbound(fleet)
+    expect all_sections(fleet) == before
+    changed = change_convoy(fleet.mikko, convoy, plan_of([fleet.tanker, fleet.skua]))
+    expect all_sections(fleet) == before
+    fleet.editor.send(Server.convoys.end(Seen.of(changed)))
+    expect all_sections(fleet) == before
+  })
+}
+
+fn all_sections(fleet: Fleet) -> List<borrowing.Section> {
+  ids: List<Text> = [fleet.tern, fleet.skua, fleet.gull, fleet.tanker]
+  ids.flat_map(id => fleet.aino.send(Server.briefings.of_ship(id)).sections)
+}
