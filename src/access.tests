@@ -25,7 +25,7 @@ test "each route keeps users apart" with scenarios {
     :shared("/_calls/register/*"),
     :shared("/_calls/ships/add"),
     :shared("/_calls/briefings/*"),
-    :shared("/_calls/convoys/*"),
+    :shared("/_calls/convoys/* /_calls/convoy_briefings/*"),
     :shared("/_calls/logbook/*"),
     :shared("/_calls/notes/write"),
     :shared("/_calls/retirements/my_rights"),

@@ -4,6 +4,7 @@ import server/http
 import ./account
 import ./account_mail
 import ./briefings
+import ./convoy_briefings
 import ./convoys
 import ./groups
 import ./logbook
@@ -27,6 +28,7 @@ pub fn config() -> http.Config {
 pub fn add(edit router: backend.Router) {
   account.add_routes(edit router)
   briefings.add_routes(edit router)
+  convoy_briefings.add_routes(edit router)
   convoys.add_routes(edit router)
   groups.add_routes(edit router)
   logbook.add_routes(edit router)

@@ -1,0 +1,134 @@
+import calls { Seen }
+import server/scenarios { TestClient, anonymous, kill, start }
+import ./briefings { section_of }
+import ./convoys { change_convoy, kemi_southbound, make_convoy, plan_of }
+import ./main { play }
+import ./notes { caution, write_note }
+import ./refits { record_refit }
+import ./retirements { restore_note, retire_note, set_mikko_disabled }
+import ./sample_fleet { sample_fleet }
+
+with scenarios
+
+pub fn briefing_of(reader: TestClient, convoy: Convoy) -> ConvoyBriefing {
+  reader.send(Server.convoy_briefings.of_convoy(convoy.id))
+}
+
+fn named(ship: Member) -> Text { "{ship.place} {ship.name.cut(' ').1 else ship.name}" }
+
+// Each caution's first words, where it was observed, and the ships that it's put to.
+fn cautions(reader: TestClient, convoy: Convoy) -> List<Text> {
+  briefing_of(reader, convoy).sections.flat_map(section => section.cautions).map(it => {
+    uses = it.uses.map(use => "{named(use.ship)} {if use.is_own { "owns" } else { "borrows" }}")
+    "{it.note.observation.text.first_bytes(10)} on {it.note.ship_name}: {uses.join(", ")}"
+  })
+}
+
+fn silent(reader: TestClient, convoy: Convoy) -> List<Text> {
+  briefing_of(reader, convoy).sections.map(section => section.silent.map(named).join(", "))
+}
+
+test "a convoy's briefing has each caution once, and names the ships that have no notes in use" {
+  play(() => {
+    fleet = sample_fleet()
+    convoy = kemi_southbound(fleet)
+    expect cautions(fleet.mikko, convoy) == [
+      "In ballast on Bothnia Skua: 1 Tern borrows, 2 Skua owns",
+      "Slow to go on Bothnia Skua: 2 Skua owns, 3 Gull borrows",
+      "Sheers to  on Bothnia Tern: 1 Tern owns, 2 Skua borrows, 3 Gull borrows",
+    ]
+    expect silent(fleet.mikko, convoy) == [
+      "4 Kaisla",
+      "4 Kaisla",
+      "1 Tern, 4 Kaisla",
+      "4 Kaisla",
+      "1 Tern, 2 Skua, 4 Kaisla",
+      "1 Tern, 2 Skua, 3 Gull, 4 Kaisla",
+    ]
+  })
+}
+
+test "a caution stays when the ship that it was observed on leaves, and after a restart" {
+  play(() => {
+    fleet = sample_fleet()
+    plan = plan_of([fleet.tanker, fleet.tern, fleet.gull])
+    convoy = change_convoy(fleet.mikko, kemi_southbound(fleet), plan)
+    before = (briefing_of(fleet.aino, convoy), fleet.aino.send(Server.convoys.list()))
+    expect cautions(fleet.aino, convoy) == [
+      "In ballast on Bothnia Skua: 2 Tern borrows",
+      "Slow to go on Bothnia Skua: 3 Gull borrows",
+      "Sheers to  on Bothnia Tern: 2 Tern owns, 3 Gull borrows",
+    ]
+
+    kill()
+    start([])
+    expect (briefing_of(fleet.aino, convoy), fleet.aino.send(Server.convoys.list())) == before
+  })
+}
+
+test "a refit or a retirement takes a caution out of a convoy's briefing" {
+  play(() => {
+    fleet = sample_fleet()
+    convoy = kemi_southbound(fleet)
+    _ = record_refit(fleet.editor, fleet.skua, :engine, on: "2027-03-01")
+    both = cautions(fleet.aino, convoy)
+    expect both.map(it => it.first_bytes(6)) == ["In bal", "Sheers"]
+    expect silent(fleet.aino, convoy)[1] == "2 Skua, 3 Gull, 4 Kaisla"
+
+    set_mikko_disabled(fleet, true)
+    retire_note(fleet.editor, section_of(fleet.editor, fleet.tern, :steering).own[0])
+    expect cautions(fleet.aino, convoy) == both[..1]
+    restore_note(fleet.editor, section_of(fleet.editor, fleet.tern, :steering).history[0])
+    expect cautions(fleet.aino, convoy) == both
+  })
+}
+
+test "a ship's hidden cautions are counted in full, even if they're shown for another ship" {
+  play(() => {
+    fleet = sample_fleet()
+    _ = write_note(fleet.mikko, fleet.tern, "Not towed.")
+    for convoy in [kemi_southbound(fleet), make_convoy(fleet.aino, [fleet.tern])] {
+      hiding = briefing_of(fleet.aino, convoy).sections.map(section => {
+        section.hiding.map(it => "{named(it.ship)}: {it.count}").join(", ")
+      })
+
+      expect hiding == ["1 Tern: 1", "", "", "", "", ""]
+    }
+  })
+}
+
+test "cautions come most recently observed first, and two with the same words are both there" {
+  play(() => {
+    fleet = sample_fleet()
+    for (ship, text, day) in [
+      (copy fleet.tanker, "Oldest.", "2020-01-01"),
+      (copy fleet.skua, "Same.", "2026-01-01"),
+      (copy fleet.tanker, "Same.", "2026-01-01"),
+      (copy fleet.skua, "Same.", "2026-01-01"),
+      (copy fleet.tanker, "Newest.", "2027-01-01"),
+    ] {
+      _ = fleet.aino.send(Server.notes.write(ship, caution(text, :bridge, day)))
+    }
+
+    ships: List<Text> = [fleet.tanker, fleet.skua]
+    convoy = make_convoy(fleet.aino, each(copy ships, ships.reversed()))
+    shown = briefing_of(fleet.aino, convoy).sections[Int(Topic.bridge)].cautions
+    expect shown.map(it => "{it.note.observation.text} {it.note.ship_name}") == [
+      "Newest. Kaisla",
+      "Same. Bothnia Skua",
+      "Same. Kaisla",
+      "Same. Bothnia Skua",
+      "Oldest. Kaisla",
+    ]
+  })
+}
+
+test "a visitor gets no convoy's briefing, and nor does anyone once it has ended" {
+  play(() => {
+    fleet = sample_fleet()
+    convoy = kemi_southbound(fleet)
+    expect briefing_of(anonymous(), convoy) fails e and e.kind is :signed_out
+    fleet.mikko.send(Server.convoys.end(Seen.of(convoy)))
+    expect briefing_of(fleet.aino, convoy) fails e and e.message == "There's no such convoy."
+  })
+}
