@@ -152,6 +152,18 @@ td small { display: block; color: var(--muted-foreground) }
 .add-sister { max-width: 30rem; margin-top: 1rem }
 .add-sister input { width: 100% }
 
+/* ## Convoys */
+
+.convoy-heading h1, .placed, .silent { overflow-wrap: anywhere }
+.placed { display: flex; gap: .375rem }
+.place { flex: none; min-width: 1.5rem; font-weight: 700; font-variant-numeric: tabular-nums }
+.convoy-topics { max-width: 52rem }
+.left-out { margin-block: 1.25rem; max-width: none; font-weight: 600 }
+.silent { max-width: none }
+.uses { flex-wrap: wrap }
+.observed { flex-basis: 100% }
+.use { padding: 0 .5rem; border: 1.5px var(--edge) var(--tone); border-radius: var(--radius); color: var(--tone) }
+
 @media print {
   :root { color-scheme: light }
   .topic button, .panel button, main > header button, .masthead { display: none }

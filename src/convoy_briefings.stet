@@ -1,5 +1,6 @@
 // One briefing for a whole convoy. It's gathered from its ships' own briefings, and so decides
 // nothing about what's borrowed or history.
+import fields
 import server/backend { User }
 import ../share/particulars { Particulars }
 import ../share/topics { Topic }
@@ -13,6 +14,8 @@ import ./state { EntryKey, State }
 pub data Member { key id: Text, place: Int, name: Text }
 
 pub data Row { ship: Member, particulars: Particulars, coverage: List<Coverage> }
+
+pub Row is fields.Fields
 
 // This ship's briefing uses a caution, as her own or else as borrowed.
 pub data Use { ship: Member, is_own: Bool }

@@ -1,5 +1,6 @@
 import calls { Seen }
-import server/scenarios { TestClient, anonymous, kill, start }
+import test_tabs { css }
+import server/scenarios { TestClient, anonymous, becomes_true, kill, start }
 import ./briefings { section_of }
 import ./convoys { change_convoy, kemi_southbound, make_convoy, plan_of }
 import ./main { play }
@@ -130,5 +131,89 @@ test "a visitor gets no convoy's briefing, and nor does anyone once it has ended
     expect briefing_of(anonymous(), convoy) fails e and e.kind is :signed_out
     fleet.mikko.send(Server.convoys.end(Seen.of(convoy)))
     expect briefing_of(fleet.aino, convoy) fails e and e.message == "There's no such convoy."
+  })
+}
+
+// ## On the page
+
+test "a convoy's page has its ships in order, and puts each caution to those that use it"
+    with test_tabs {
+  play(() => {
+    fleet = sample_fleet()
+    tab = fleet.mikko.open_tab("/convoys/{kemi_southbound(fleet).id}")
+    expect tab.texts(css("h1")) == ["Kemi southbound"] and tab.title() == "Kemi southbound"
+    expect tab.texts(css("tbody td:not(:last-child)")).chunks(3).list().map(row => row.join(" | "))
+      == [
+        "1. Bothnia Tern IMO 9416408 | IA | 14.0 m",
+        "2. Bothnia Skua IMO 9176955 | IA | 14.0 m",
+        "3. Nordic Gull IMO 9725134 | IA | 14.0 m",
+        "4. Kaisla IMO 9098775 | Not known | Not known",
+      ]
+    expect tab.texts(css(".topic p")) == [
+      "No notes are in use for 4. Kaisla",
+      "Observed on Bothnia Skua, IMO 9176955. 1. Bothnia Tern: borrowed 2. Bothnia Skua: her own",
+      "Caution: In ballast, the bulb rides up on our stern fender.",
+      "Feb 11, 2026 · Aino · Polaris · Ridged ice",
+      "No notes are in use for 4. Kaisla",
+      "Observed on Bothnia Skua, IMO 9176955. 2. Bothnia Skua: her own 3. Nordic Gull: borrowed",
+      "Caution: Slow to go astern. Keep five cables in convoy.",
+      "Feb 14, 2025 · Aino · Polaris",
+      "No cautions are in use on this topic.",
+      "No notes are in use for 1. Bothnia Tern, 4. Kaisla",
+      "No notes are in use for 4. Kaisla",
+      "Observed on Bothnia Tern, IMO 9416408. 1. Bothnia Tern: her own 2. Bothnia Skua: borrowed 3. Nordic Gull: borrowed",
+      "Caution: Sheers to port when she meets the channel's edge.",
+      "Mar 15, 2026 · Mikko · Polaris",
+      "No cautions are in use on this topic.",
+      "No notes are in use for 1. Bothnia Tern, 2. Bothnia Skua, 4. Kaisla",
+      "No cautions are in use on this topic.",
+      "No notes are in use for 1. Bothnia Tern, 2. Bothnia Skua, 3. Nordic Gull, 4. Kaisla",
+    ]
+    expect tab.has_text(css("main"), "Plain notes and history are left out")
+    tab.click(css("tbody a", text: "Nordic Gull"))
+    expect tab.address() == "/ships/{fleet.gull}"
+  })
+}
+
+test "an open convoy follows a note that hides a sister's cautions, and counts all of them"
+    with test_tabs {
+  play(() => {
+    fleet = sample_fleet()
+    tab = fleet.aino.open_tab("/convoys/{kemi_southbound(fleet).id}")
+    _ = write_note(fleet.mikko, fleet.tern, "Not towed.")
+    uses = css("#topic-towing .use")
+    expect becomes_true(15s, () => tab.texts(uses) == ["2. Bothnia Skua: her own"])
+    expect tab.texts(css(".hidden-cautions"))
+      == ["1. Bothnia Tern has 1 caution on her sisters, which her own notes hide."]
+
+    for number in 0..11 {
+      _ = fleet.mikko.send(Server.notes.write(fleet.skua, caution("Caution {number}")))
+    }
+
+    expect becomes_true(15s, () => tab.count(css("#topic-towing .caution")) == 12)
+    expect tab.texts(uses) == List.filled(12, Text("2. Bothnia Skua: her own"))
+    expect tab.texts(css(".hidden-cautions"))
+      == ["1. Bothnia Tern has 12 cautions on her sisters, which her own notes hide."]
+    tab.click(css(".hidden-cautions a"))
+    expect tab.has_text(css(".hidden-cautions"), "Bothnia Skua, IMO 9176955, has 12 cautions")
+  })
+}
+
+test "a caution is corrected or retired from a convoy's page, as from any other" with test_tabs {
+  play(() => {
+    fleet = sample_fleet()
+    address: Text = "/convoys/{kemi_southbound(fleet).id}"
+    tab = fleet.aino.open_tab(address)
+    tab.click("Correct the note of Feb 11, 2026 on Towing")
+    tab.type("What you saw", "Rides up.")
+    tab.click("Save the correction")
+    expect tab.texts(css("#topic-towing .note-text")) == ["Caution: Rides up."]
+
+    set_mikko_disabled(fleet, true)
+    editors = fleet.editor.open_tab(address)
+    editors.click("Retire the note of Mar 15, 2026 on Steering")
+    editors.type("Why it's being retired", "Another ship.")
+    editors.click("Retire the note")
+    expect editors.count(css(".note")) == 2 and not editors.screen().contains("Sheers")
   })
 }

@@ -8,6 +8,8 @@ import server/scenarios { TestClient }
 import ../share/entries { Observation }
 import ../share/topics { Topic }
 import ./borrowing { HiddenCautions, Note, Section }
+import ./convoy_briefings { ConvoySection, Member, briefing_of }
+import ./convoys { make_convoy }
 import ./coverage { Coverage }
 import ./main { play }
 import ./notes { observation }
@@ -153,13 +155,7 @@ fn check_latest_notes(tab: BrowserTab, reader: TestClient) {
 fn check_marks(tab: BrowserTab, reader: TestClient, group_id: Str) {
   tab.visit("/")
   for at, row in reader.send(Server.register.search(Query {})).rows {
-    within: Text = "tbody tr:nth-child({at + 1})"
-    expect tab.attribute(css("{within} a"), "href") == "/ships/{row.ship.id}"
-    for column, covered in row.coverage {
-      mark = css("{within} .mark:nth-child({column + 1})")
-      expect tab.attribute(mark, "class") == mark_classes(covered)
-      expect tab.attribute(mark, "aria-label") == "{covered.topic.label}: {mark_words(covered)}"
-    }
+    check_row_of_marks(tab, at, row.ship.id, row.coverage)
   }
 
   tab.visit("/groups/{group_id}")
@@ -177,6 +173,16 @@ fn check_marks(tab: BrowserTab, reader: TestClient, group_id: Str) {
   }
 }
 
+fn check_row_of_marks(tab: BrowserTab, at: Size, ship_id: Str, marks: [Coverage]) {
+  within: Text = "tbody tr:nth-child({at + 1})"
+  expect tab.attribute(css("{within} a"), "href") == "/ships/{ship_id}"
+  for column, covered in marks {
+    mark = css("{within} .mark:nth-of-type({column + 1})")
+    expect tab.attribute(mark, "class") == mark_classes(covered)
+    expect tab.attribute(mark, "aria-label") == "{covered.topic.label}: {mark_words(covered)}"
+  }
+}
+
 fn mark_classes(covered: Coverage) -> Text {
   "mark source-{covered.source.name}{if covered.cautions == 0 { "" } else { " has-caution" }}"
 }
@@ -185,9 +191,68 @@ fn mark_words(covered: Coverage) -> Text {
   "{amount(covered)}{if covered.cautions == 0 { "" } else { ", with a caution" }}"
 }
 
-fn check_screens(fleet: Fleet, reader: TestClient, ship_ids: [Text]) {
+fn check_convoy(tab: BrowserTab, reader: TestClient, ship_ids: [Text]) {
+  convoy = make_convoy(reader, ship_ids)
+  briefing = briefing_of(reader, convoy)
+  tab.visit("/convoys/{convoy.id}")
+  expect tab.texts(css("tbody .placed"))
+    == briefing.rows.map(row => "{placed(row.ship)} IMO {row.particulars.imo}")
+  for at, row in briefing.rows { check_row_of_marks(tab, at, row.ship.id, row.coverage) }
+  expect tab.texts(css("main h2")) == Topic.all.map(topic => Text(topic.label))
+  for section in briefing.sections { check_convoy_section(tab, section) }
+}
+
+fn check_convoy_section(tab: BrowserTab, section: ConvoySection) {
+  var lines = List<Text>()
+  if section.cautions.is_empty() { lines.push("No cautions are in use on this topic.") }
+  if not section.silent.is_empty() {
+    lines.push("No notes are in use for {section.silent.map(placed).join(", ")}")
+  }
+
+  for it in section.hiding {
+    count = it.count.with_noun("caution", "cautions")
+    lines.push("{placed(it.ship)} has {count} on her sisters, which her own notes hide.")
+  }
+
+  for it in section.cautions {
+    uses =
+      it.uses.map(use => "{placed(use.ship)}: {if use.is_own { "her own" } else { "borrowed" }}")
+    lines.push("Observed on {it.note.ship_name}, IMO {it.note.ship_imo}. {uses.join(" ")}")
+    lines.append([words(it.note), byline(it.note)])
+  }
+
+  within: Text = "#topic-{section.topic.name}"
+  expect tab.texts(css("{within} p, {within} li")) == lines
+
+  // These classes give a caution and each of its ships a color and an edge.
+  owned = section.cautions.filter(it => it.uses.any(use => use.is_own))
+  expect tab.texts(css("{within} .caution.own .note-text")) == owned.map(it => words(it.note))
+  expect tab.count(css("{within} .caution.borrowed")) == section.cautions.size - owned.size
+  expect tab.texts(css("{within} .use.source-own")).all(use => use.ends_with(": her own"))
+  expect tab.texts(css("{within} .use.source-borrowed")).all(use => use.ends_with(": borrowed"))
+
+  for at, ship in section.silent {
+    link = css("{within} .silent a:nth-of-type({at + 1})")
+    expect tab.attribute(link, "href") == "/ships/{ship.id}"
+  }
+
+  for at, it in section.hiding {
+    expect tab.attribute(css("{within} li:nth-child({at + 1}) a"), "href") == "/ships/{it.ship.id}"
+  }
+
+  for at, it in section.cautions {
+    link = css("{within} .note:nth-of-type({at + 1}) a")
+    expect tab.attribute(link, "href") == "/ships/{it.note.ship_id}"
+  }
+}
+
+fn placed(ship: Member) -> Text { "{ship.place}. {ship.name}" }
+
+// A convoy has the `ship_ids`, and then the `escorts`.
+fn check_screens(fleet: Fleet, reader: TestClient, ship_ids: [Text], escorts: [Text] = []) {
   tab = reader.open_tab("/groups")
   for id in ship_ids { check_briefing(tab, reader, id) }
+  check_convoy(tab, reader, ship_ids + escorts)
   check_latest_notes(tab, reader)
   check_marks(tab, reader, fleet.group)
 }
@@ -263,7 +328,8 @@ test "every screen shows what the server sent, whatever has been recorded" (
     }
 
     if has_leaver { retire_some(fleet, ids) }
-    check_screens(fleet, if as_editor { fleet.editor } else { fleet.aino }, [ids[shown]])
+    reader = if as_editor { copy fleet.editor } else { copy fleet.aino }
+    check_screens(fleet, reader, [ids[shown]], escorts: ids[..shown])
   })
 }
 
@@ -301,10 +367,8 @@ test "every screen shows what the server sent, with a page full of sisters" {
   set_time_limit(120s)
   play(() => {
     fleet = sample_fleet()
-    for number in 0..22 {
-      add_note(fleet, add_sister(fleet, number), :towing, number, Sort.numbered(number))
-    }
-
-    check_screens(fleet, fleet.aino, [fleet.skua, fleet.tern])
+    sisters = List.filled_by(22, number => add_sister(fleet, number))
+    for number, id in sisters { add_note(fleet, id, :towing, number, Sort.numbered(number)) }
+    check_screens(fleet, fleet.aino, [fleet.skua, fleet.tern], escorts: sisters[..10])
   })
 }

@@ -4,6 +4,7 @@ import site
 import ./layout { Entrance, Lobby }
 import ./account_screen
 import ./briefing_screen
+import ./convoy_screen
 import ./group_screen
 import ./groups_screen
 import ./logbook_screen

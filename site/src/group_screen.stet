@@ -71,7 +71,7 @@ view Members(group_id: Text, members: List<Overview>, is_editor: Bool) {
       } else if field == "actions" {
         <TakeOutButton group_id={group_id} ship={row.ship}/>
       } else {
-        <ShipLink ship={row.ship}/>
+        <ShipLink id={row.ship.id} particulars={row.ship.particulars}/>
       }
     }
   </data_table.Table>

@@ -3,7 +3,8 @@ import icons { Icon }
 import router
 import extra/data_table { Query }
 import ../../share/lookup
-import ../../src/register { Listing, Overview }
+import ../../share/particulars { Particulars }
+import ../../src/register { Overview }
 import ./coverage { CoverageKey, CoverageMarks }
 import ./layout { Shell }
 import ./ship_forms { AddShipDialog }
@@ -79,7 +80,7 @@ view Cell(row: Overview, field: Str) {
   live particulars = row.ship.particulars
 
   match field {
-    "name" => <ShipLink ship={row.ship} class="row-link"/>
+    "name" => <ShipLink id={row.ship.id} particulars={@particulars} class="row-link"/>
     "kind" => <div>
       {@particulars.kind.label}
       if @particulars.ice_class is some(ice_class) { <small>"Ice class {ice_class.label}"</small> }
@@ -94,14 +95,12 @@ view Cell(row: Overview, field: Str) {
 }
 
 // Two ships may have one name, so this has her number too.
-pub view ShipLink(ship: Listing, ...a) {
-  live particulars = ship.particulars
-
+pub view ShipLink(id: Str, particulars: Particulars, ...a) {
   <div>
-    <a href="/ships/{ship.id}" ...><strong>{@particulars.name}</strong></a>
+    <a href="/ships/{id}" ...><strong>{particulars.name}</strong></a>
     <small>
-      "IMO {@particulars.imo}"
-      if not @particulars.former_names.is_blank() { " · ex {@particulars.former_names}" }
+      "IMO {particulars.imo}"
+      if not particulars.former_names.is_blank() { " · ex {particulars.former_names}" }
     </small>
   </div>
 }

@@ -1,0 +1,81 @@
+// The one briefing that an officer reads before leading several ships at once.
+import icons { Icon }
+import extra/data_table
+import ../../src/borrowing { Note }
+import ../../src/convoy_briefings { Row }
+import ../../src/retirements
+import ./convoy_topic { ConvoyTopic }
+import ./coverage { CoverageKey, CoverageMarks }
+import ./layout { Shell }
+import ./note_forms { CorrectNoteDialog }
+import ./retirement_form { RetireNoteDialog }
+import ./ships_screen { ShipLink }
+
+view ConvoyScreen(id: Text) at "/convoys/{id}" in Shell {
+  live briefing = await Server.convoy_briefings.of_convoy(id)
+  live rights = await Server.retirements.my_rights()
+  live name = @briefing.convoy.plan.name
+  var correcting: Note? = none
+  var retiring: Note? = none
+
+  <title>{@name}</title>
+  <header class="convoy-heading">
+    <hgroup>
+      <h1>{@name}</h1>
+      <p>"Convoy of {@briefing.rows.size.with_noun("ship", "ships")}"</p>
+    </hgroup>
+    <button class="ghost wide-only" on.click={Window.print()}>
+      <Icon name={icons.printer}/>"Print"
+    </button>
+  </header>
+  <Ships rows={@briefing.rows}/>
+  <CoverageKey/>
+  <p class="left-out">
+    "Only cautions are shown here. Plain notes and history are left out, and are in each ship's own briefing."
+  </p>
+  <div class="convoy-topics">
+    for section in @briefing.sections {
+      <ConvoyTopic
+        section={section}
+        rights={@rights}
+        on.correct={@correcting = value}
+        on.retire={@retiring = value}
+      />
+    }
+  </div>
+  if @correcting is some(note) {
+    <CorrectNoteDialog note={note} on.close={@correcting = none}/>
+  }
+  if @retiring is some(note) {
+    <RetireNoteDialog note={note} on.close={@retiring = none}/>
+  }
+}
+
+// No column sorts, since the rows are in sailing order.
+view Ships(rows: List<Row>) {
+  live columns = [
+    data_table.column("ship", "Place and ship", has_data: false),
+    data_table.column("ice_class", "Ice class", has_data: false),
+    data_table.column("beam", "Beam", has_data: false),
+    data_table.column("coverage", "Notes", has_data: false),
+  ]
+  live table = data_table.table(rows, row => row.ship.id, @columns)
+
+  <data_table.Table table={@table} label="Ships in sailing order" class="convoy-ships">
+    view cell(row, field) {
+      match field {
+        "ship" => <div class="placed">
+          <span class="place">"{row.ship.place}."</span>
+          <ShipLink id={row.ship.id} particulars={row.particulars}/>
+        </div>
+        "ice_class" => <Fact value={row.particulars.ice_class.map(it => Text(it.label))}/>
+        "beam" => <Fact value={row.particulars.beam.map(meters => "{meters} m")}/>
+        else => <CoverageMarks topics={row.coverage}/>
+      }
+    }
+  </data_table.Table>
+}
+
+view Fact(value: Text?) {
+  <span class.muted={value is none}>{value else "Not known"}</span>
+}
