@@ -154,7 +154,9 @@ td small { display: block; color: var(--muted-foreground) }
 
 /* ## Convoys */
 
-.convoy-heading h1, .placed, .silent { overflow-wrap: anywhere }
+.convoys td, .convoy-heading h1, .placed, .silent { overflow-wrap: anywhere }
+.sailing { display: flex; flex-wrap: wrap; gap: .125rem 1rem; margin: 0; padding: 0; list-style: none }
+.sailing li { margin: 0 }
 .placed { display: flex; gap: .375rem }
 .place { flex: none; min-width: 1.5rem; font-weight: 700; font-variant-numeric: tabular-nums }
 .convoy-topics { max-width: 52rem }

@@ -1,5 +1,6 @@
 // Convoys. Watches change, so anyone who has signed in may change or end any of them.
 import calls { Edit, Seen }
+import fields
 import server/backend { Tx, User }
 import ../share/plans { Plan }
 import ./account
@@ -16,6 +17,8 @@ pub data ListedConvoy {
   changed_by: Text,
   changed: Moment,
 }
+
+pub ListedConvoy is fields.Fields
 
 pub fn get(db: State, id: Str) -> Convoy {
   saved = db.convoys.get(id) else fail calls.not_found("There's no such convoy.")

@@ -1,5 +1,6 @@
 import json
-import server/scenarios { TestClient, anonymous, wait }
+import test_tabs { css }
+import server/scenarios { TestClient, anonymous, becomes_true, wait }
 import ../share/plans { Place }
 import ./account { joined }
 import ./main { play }
@@ -132,4 +133,65 @@ test "making, changing and ending a convoy leave every ship's notes as they were
 fn all_sections(fleet: Fleet) -> List<borrowing.Section> {
   ids: List<Text> = [fleet.tern, fleet.skua, fleet.gull, fleet.tanker]
   ids.flat_map(id => fleet.aino.send(Server.briefings.of_ship(id)).sections)
+}
+
+// ## Through the page
+
+test "the Convoys screen has each one's ships, and who last changed it and when" with test_tabs {
+  play(() => {
+    fleet = sample_fleet()
+    tab = fleet.aino.open_tab("/")
+    tab.click("Convoys")
+    expect tab.is_visible("There are no convoys.")
+
+    south = kemi_southbound(fleet)
+    _ = make_convoy(fleet.aino, [fleet.skua], "North")
+    wait(1h)
+    _ = change_convoy(fleet.mikko, south, plan_of([fleet.tanker, fleet.tern, fleet.gull]))
+    expect becomes_true(15s, () => tab.has_text(css("tbody"), "Mikko"))
+    expect tab.texts(css("tbody td")) == [
+      "Kemi southbound",
+      "1. Kaisla 2. Bothnia Tern 3. Nordic Gull",
+      "Mikko Mar 1, 2027, 10:00 AM",
+      "North",
+      "1. Bothnia Skua",
+      "Aino Mar 1, 2027, 9:00 AM",
+    ]
+    tab.click("Kemi southbound")
+    expect tab.address() == "/convoys/{south.id}"
+  })
+}
+
+test "ending a convoy asks first, and then its address says that there's no such convoy"
+    with test_tabs {
+  play(() => {
+    fleet = sample_fleet()
+    address: Text = "/convoys/{kemi_southbound(fleet).id}"
+    (tab, ainos) = (fleet.mikko.open_tab(address), fleet.aino.open_tab(address))
+    editors = fleet.editor.open_tab("/ships/{fleet.tanker}")
+    tab.click("End the convoy")
+    tab.click("Cancel")
+    expect listed(fleet.aino).size == 1 and not editors.is_visible("Remove from the register")
+
+    tab.click("End the convoy")
+    tab.click("End it")
+    expect tab.is_visible("There are no convoys.")
+    tab.visit(address)
+    expect tab.texts(css("h1")) == ["There's no such convoy."]
+    expect becomes_true(15s, () => ainos.texts(css("h1")) == ["There's no such convoy."])
+    expect becomes_true(15s, () => editors.is_visible("Remove from the register"))
+  })
+}
+
+test "a convoy isn't ended if someone changes it while the question is open" with test_tabs {
+  play(() => {
+    fleet = sample_fleet()
+    convoy = kemi_southbound(fleet)
+    tab = fleet.aino.open_tab("/convoys/{convoy.id}")
+    tab.click("End the convoy")
+    _ = change_convoy(fleet.mikko, convoy, plan_of([fleet.tanker], "North"))
+    wait(each(0s, 15s))
+    tab.click("End it")
+    expect listed(fleet.aino) == ["North: Kaisla (Mikko)"] and tab.has_text(css("body"), "changed")
+  })
 }

@@ -5,6 +5,7 @@ import ./layout { Entrance, Lobby }
 import ./account_screen
 import ./briefing_screen
 import ./convoy_screen
+import ./convoys_screen
 import ./group_screen
 import ./groups_screen
 import ./logbook_screen

@@ -1,8 +1,12 @@
 // The one briefing that an officer reads before leading several ships at once.
+import calls
 import icons { Icon }
+import router
 import extra/data_table
+import widgets/dialog
 import ../../src/borrowing { Note }
 import ../../src/convoy_briefings { Row }
+import ../../src/convoys { Convoy }
 import ../../src/retirements
 import ./convoy_topic { ConvoyTopic }
 import ./coverage { CoverageKey, CoverageMarks }
@@ -27,6 +31,7 @@ view ConvoyScreen(id: Text) at "/convoys/{id}" in Shell {
     <button class="ghost wide-only" on.click={Window.print()}>
       <Icon name={icons.printer}/>"Print"
     </button>
+    <EndButton convoy={@briefing.convoy}/>
   </header>
   <Ships rows={@briefing.rows}/>
   <CoverageKey/>
@@ -49,6 +54,20 @@ view ConvoyScreen(id: Text) at "/convoys/{id}" in Shell {
   if @retiring is some(note) {
     <RetireNoteDialog note={note} on.close={@retiring = none}/>
   }
+}
+
+view EndButton(convoy: Convoy) {
+  live decision = calls.deciding_on(convoy)
+
+  fn end() {
+    detail = "It will be deleted for everyone. Its ships and their notes stay as they are."
+    if await dialog.confirm("End {convoy.plan.name}?", detail, "End it", is_destructive: true) {
+      await Server.convoys.end(@decision.seen)
+      router.replace("/convoys")
+    }
+  }
+
+  <button class="ghost" on.click={await end()}>"End the convoy"</button>
 }
 
 // No column sorts, since the rows are in sailing order.

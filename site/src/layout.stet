@@ -51,6 +51,7 @@ pub view Shell(children: view()) in Layout {
       <a class="brand" href="/"><Icon name={icons.ship}/>"Sister Ships"</a>
       <nav>
         <NavLink href="/" section="ships"><Icon name={icons.search}/>"Ships"</NavLink>
+        <NavLink href="/convoys" section="convoys"><Icon name={icons.route}/>"Convoys"</NavLink>
         <NavLink href="/groups" section="groups">
           <Icon name={icons.git_fork}/>"Sister groups"
         </NavLink>
