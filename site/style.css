@@ -13,6 +13,8 @@
 
 .masthead, .masthead nav { background: var(--sea) }
 .masthead :is([aria-current], [aria-pressed=true], [aria-expanded=true]), .masthead :is(nav a, .ghost):hover { background: #ffffff1f }
+/* Five links and a name don't fit across a tablet. */
+@media (48rem <= width < 62rem) { .masthead :is(nav svg, .wide-only) { display: none } }
 .lobby { display: grid; grid-template-rows: auto 1fr; min-height: 100dvh }
 .lobby > header {
   display: grid; gap: 1rem; align-content: center; padding: clamp(1.5rem, 6vw, 5rem); color: #d5e6f5;
@@ -159,6 +161,9 @@ td small { display: block; color: var(--muted-foreground) }
 .sailing li { margin: 0 }
 .placed { display: flex; gap: .375rem }
 .place { flex: none; min-width: 1.5rem; font-weight: 700; font-variant-numeric: tabular-nums }
+.ship-picker { width: 100% }
+.more-ships { margin: 0; padding: .25rem .5rem }
+.berth { flex: 1; min-width: 0; overflow-wrap: anywhere }
 .convoy-topics { max-width: 52rem }
 .left-out { margin-block: 1.25rem; max-width: none; font-weight: 600 }
 .silent { max-width: none }

@@ -295,6 +295,7 @@ test "Escape closes a form that's untouched, and asks first about any other" wit
       (copy briefing, "Correct the refit of Aug 20, 2025", "What was done"),
       (copy briefing, "Correct her particulars", "Former names"),
       (Text("/"), "Add a ship", "Name"),
+      (Text("/convoys"), "New convoy", "Name"),
       (Text("/groups"), "New group", "What the ships have in common"),
       (copy group, "Edit the group", "What the ships have in common"),
     )

@@ -8,6 +8,7 @@ import ../../src/borrowing { Note }
 import ../../src/convoy_briefings { Row }
 import ../../src/convoys { Convoy }
 import ../../src/retirements
+import ./convoy_forms { ChangeConvoyDialog }
 import ./convoy_topic { ConvoyTopic }
 import ./coverage { CoverageKey, CoverageMarks }
 import ./layout { Shell }
@@ -19,6 +20,7 @@ view ConvoyScreen(id: Text) at "/convoys/{id}" in Shell {
   live briefing = await Server.convoy_briefings.of_convoy(id)
   live rights = await Server.retirements.my_rights()
   live name = @briefing.convoy.plan.name
+  var is_changing = false
   var correcting: Note? = none
   var retiring: Note? = none
 
@@ -32,6 +34,7 @@ view ConvoyScreen(id: Text) at "/convoys/{id}" in Shell {
       <Icon name={icons.printer}/>"Print"
     </button>
     <EndButton convoy={@briefing.convoy}/>
+    <button on.click={@is_changing = true}>"Change the convoy"</button>
   </header>
   <Ships rows={@briefing.rows}/>
   <CoverageKey/>
@@ -48,6 +51,13 @@ view ConvoyScreen(id: Text) at "/convoys/{id}" in Shell {
       />
     }
   </div>
+  if @is_changing {
+    <ChangeConvoyDialog
+      convoy={@briefing.convoy}
+      rows={@briefing.rows}
+      on.close={@is_changing = false}
+    />
+  }
   if @correcting is some(note) {
     <CorrectNoteDialog note={note} on.close={@correcting = none}/>
   }

@@ -1,10 +1,10 @@
 // The first screen, where an officer looks up an approaching ship.
 import icons { Icon }
 import router
-import extra/data_table { Query }
+import extra/data_table { Query, ServerPage }
 import ../../share/lookup
 import ../../share/particulars { Particulars }
-import ../../src/register { Overview }
+import ../../src/register { Listing, Overview }
 import ./coverage { CoverageKey, CoverageMarks }
 import ./layout { Shell }
 import ./ship_forms { AddShipDialog }
@@ -43,13 +43,7 @@ view ShipsScreen(
   var is_adding = false
 
   fn open_only_match(typed: Str) {
-    // On a slow link, the rows may still be those of an earlier search.
-    if @found.query.search != typed or @found.total != 1 { return }
-
-    if @found.rows is [only]
-        and lookup.identifies(@found.query.search_words(), only.ship.particulars) {
-      router.push("/ships/{only.ship.id}")
-    }
+    if only_match(@found, typed) is some(ship) { router.push("/ships/{ship.id}") }
   }
 
   <title>"Ships"</title>
@@ -74,6 +68,18 @@ view ShipsScreen(
   <data_table.Footer table={@table}/>
   if not @found.rows.is_empty() { <CoverageKey/> }
   if @is_adding { <AddShipDialog on.close={@is_adding = false}/> }
+}
+
+// The ship that Enter takes, here and wherever else ships are found in this way.
+pub fn only_match(found: ServerPage<Overview>, typed: Str) -> Listing? {
+  // On a slow link, the rows may still be those of an earlier search.
+  if found.query.search != typed or found.total != 1 { return none }
+  [only] = found.rows else return none
+  if lookup.identifies(found.query.search_words(), only.ship.particulars) {
+    only.ship
+  } else {
+    none
+  }
 }
 
 view Cell(row: Overview, field: Str) {

@@ -1,0 +1,226 @@
+// The forms that make and change a convoy, through the page.
+import test_tabs { BrowserTab, css }
+import server/scenarios { wait }
+import ./convoys { change_convoy, kemi_southbound, listed, make_convoy, plan_of }
+import ./main { play }
+import ./register { give_gull_former_names, searches_for_gull }
+import ./sample_fleet { Fleet, sample_fleet }
+import ./ships { add_ship }
+
+with scenarios, test_tabs
+
+const size_rule = "A convoy has 1 to 12 ships, none twice."
+
+fn new_form(fleet: Fleet) -> BrowserTab {
+  tab = fleet.aino.open_tab("/convoys")
+  tab.click("New convoy")
+  tab
+}
+
+fn search(tab: BrowserTab, typed: Str) {
+  tab.type("Add a ship", typed)
+  wait(1s)
+}
+
+fn enter(tab: BrowserTab, typed: Str) {
+  search(tab, typed)
+  tab.press_in("Add a ship", "enter")
+}
+
+fn order(tab: BrowserTab) -> List<Text> {
+  tab.texts(css(".berth")).map(row => Text(row.cut(',').0))
+}
+
+fn move_kaisla_to_the_front(tab: BrowserTab) {
+  handle = css("dialog li:last-child button:not(.ghost)")
+  tab.press_in(handle, "space")
+  for _ in 0..3 { tab.press("arrowup") }
+  tab.press("space")
+}
+
+test "an officer makes a convoy by Enter, by the arrows or by a click" {
+  play(() => {
+    fleet = sample_fleet()
+    tab = new_form(fleet)
+    tab.type("Name", "Kemi southbound")
+    enter(tab, "tern")
+    search(tab, "bothnia")
+    expect tab.texts(css("[role=option]")) == [
+      "Bothnia Skua, IMO 9176955",
+      "Bothnia Tern, IMO 9416408 · already added",
+      "Nordic Gull, IMO 9725134",
+    ]
+    tab.press_in("Add a ship", "arrowdown")
+    tab.press_in("Add a ship", "enter")
+    search(tab, "6000")
+    tab.click("Nordic Gull, IMO 9725134")
+    enter(tab, "IMO 9098775")
+    expect order(tab) == ["1. Bothnia Tern", "2. Bothnia Skua", "3. Nordic Gull", "4. Kaisla"]
+    expect listed(fleet.aino).is_empty()
+
+    tab.click("Make the convoy")
+    expect tab.texts(css("h1")) == ["Kemi southbound"] and tab.count(css(".caution")) == 3
+    expect listed(fleet.aino)
+      == ["Kemi southbound: Bothnia Tern, Bothnia Skua, Nordic Gull, Kaisla (Aino)"]
+  })
+}
+
+test "Enter adds a ship only where it would open her in the register" {
+  play(() => {
+    fleet = sample_fleet()
+    give_gull_former_names(fleet)
+    tab = new_form(fleet)
+    for (typed, adds) in searches_for_gull {
+      search(tab, typed)
+      expect tab.texts(css("[role=option]"))
+        == ["Nordic Gull, IMO 9725134 · ex Bothnia Star, Polar Wind"]
+      tab.press_in("Add a ship", "enter")
+      expect order(tab).size == if adds { 1 } else { 0 }
+      expect tab.count(css("[role=option]")) == if adds { 0 } else { 1 }
+      if adds { tab.click("Take out Nordic Gull, IMO 9725134") }
+    }
+  })
+}
+
+test "Enter doesn't add a ship twice, or the last of several matches, or an earlier search's" {
+  play(() => {
+    fleet = sample_fleet()
+    _ = add_ship(fleet.aino, "Arctic Tern")
+    tab = new_form(fleet)
+    tab.type("Name", "South")
+    for typed in ["bothnia tern", "bothnia tern", "tern", ""] { enter(tab, typed) }
+    search(tab, "skua")
+    tab.set_network(:offline)
+    enter(tab, "kaisla")
+    tab.set_network(:ok)
+    wait(1m)
+    expect order(tab) == ["1. Bothnia Tern"]
+
+    // Nor is the convoy made without a ship whose name is still in the field.
+    tab.press("escape")
+    tab.click("Make the convoy")
+    expect tab.is_visible("Choose a ship from the list, or clear this.")
+    expect listed(fleet.aino).is_empty()
+  })
+}
+
+test "Enter doesn't add a ship because the pointer is over her" {
+  play(() => {
+    tab = new_form(sample_fleet())
+    search(tab, "Bothnia Gull")
+    tab.hover("Nordic Gull, IMO 9725134")
+    tab.press("enter")
+    expect order(tab).is_empty()
+  })
+}
+
+test "the form says why it refuses a name, no ships or 13, and keeps what was entered" {
+  play(() => {
+    fleet = sample_fleet()
+    tab = new_form(fleet)
+    tab.type("Name", "a".repeat(61))
+    tab.click("Make the convoy")
+    expect tab.is_visible("Enter a name of up to 60 characters.") and tab.is_visible(size_rule)
+
+    for letter in "ABCDEFGHIJKLM".chars {
+      _ = add_ship(fleet.aino, "Ship-{letter}")
+      enter(tab, "Ship-{letter}")
+    }
+
+    expect not tab.is_visible(size_rule)
+    tab.type("Name", "\u{2800}")
+    tab.click("Make the convoy")
+    expect tab.is_visible(size_rule)
+    tab.click(css("dialog li:last-child button.ghost"))
+    tab.click("Make the convoy")
+    expect tab.is_visible("That name shows as nothing. Type another.") and order(tab).size == 12
+
+    tab.type("Name", "South")
+    tab.click("Make the convoy")
+    expect tab.count(css("tbody tr")) == 12
+  })
+}
+
+test "the next watch renames a convoy, takes a ship out and moves another to the front" {
+  play(() => {
+    fleet = sample_fleet()
+    tab = fleet.mikko.open_tab("/convoys/{kemi_southbound(fleet).id}")
+    tab.click("Change the convoy")
+    tab.type("Name", "Oulu southbound")
+    move_kaisla_to_the_front(tab)
+    tab.click("Take out Bothnia Skua, IMO 9176955")
+    tab.click("Save")
+    expect listed(fleet.aino) == ["Oulu southbound: Kaisla, Bothnia Tern, Nordic Gull (Mikko)"]
+    expect tab.count(css(".caution")) == 3
+    expect tab.texts(css("#topic-towing .note-label"))
+      == ["Observed on Bothnia Skua, IMO 9176955. 2. Bothnia Tern: borrowed"]
+    expect tab.attribute(css("#topic-towing .note-label a"), "href") == "/ships/{fleet.skua}"
+  })
+}
+
+test "a convoy's only ship can't be taken out, and Escape asks before it forgets that she was" {
+  play(() => {
+    fleet = sample_fleet()
+    tab = fleet.mikko.open_tab("/convoys/{make_convoy(fleet.aino, [fleet.tanker]).id}")
+    tab.click("Change the convoy")
+    tab.click("Take out Kaisla, IMO 9098775")
+    tab.click("Save")
+    expect tab.is_visible(size_rule) and listed(fleet.aino) == ["Kemi southbound: Kaisla (Aino)"]
+    tab.press("escape")
+    expect tab.is_visible("Discard what you've entered?")
+  })
+}
+
+test "a ship that Mikko takes out stays out when Aino reorders a screen that still has her" {
+  play(() => {
+    fleet = sample_fleet()
+    convoy = kemi_southbound(fleet)
+    (tab, hears_of_it) = (fleet.aino.open_tab("/convoys/{convoy.id}"), each(true, false))
+    tab.click("Change the convoy")
+    tab.set_network(:offline)
+    _ = change_convoy(fleet.mikko, convoy, plan_of([fleet.tern, fleet.skua, fleet.tanker]))
+    move_kaisla_to_the_front(tab)
+    expect order(tab) == ["1. Kaisla", "2. Bothnia Tern", "3. Bothnia Skua", "4. Nordic Gull"]
+    tab.set_network(:ok)
+    if hears_of_it { wait(1m) }
+
+    tab.click("Save")
+    wait(1m)
+    expect tab.has_text(css("dialog"), "this has changed since you opened it")
+    expect listed(fleet.aino) == ["Kemi southbound: Bothnia Tern, Bothnia Skua, Kaisla (Mikko)"]
+    expect order(tab) == ["1. Kaisla", "2. Bothnia Tern", "3. Bothnia Skua"]
+    tab.click("Save")
+    expect listed(fleet.aino) == ["Kemi southbound: Kaisla, Bothnia Tern, Bothnia Skua (Aino)"]
+  })
+}
+
+test "when two watches add ships at once, each ship is in the convoy once" {
+  play(() => {
+    fleet = sample_fleet()
+    convoy = make_convoy(fleet.aino, [fleet.tern])
+    tab = fleet.aino.open_tab("/convoys/{convoy.id}")
+    tab.click("Change the convoy")
+    for typed in ["skua", "kaisla"] { enter(tab, typed) }
+    _ = change_convoy(fleet.mikko, convoy, plan_of([fleet.tern, fleet.gull, fleet.skua]))
+    wait(15s)
+    tab.click("Save")
+    expect tab.has_text(css("dialog"), "this has changed since you opened it")
+    tab.click("Save")
+    saved = fleet.aino.send(Server.convoys.list())[0].ship_names
+    expect saved.sorted() == ["Bothnia Skua", "Bothnia Tern", "Kaisla", "Nordic Gull"]
+  })
+}
+
+test "a convoy is made once, whatever the network does" {
+  play(() => {
+    fleet = sample_fleet()
+    tab = new_form(fleet)
+    tab.type("Name", "South")
+    enter(tab, "kaisla")
+    wait(1s)
+    tab.set_network(each(:lost_request(1), :lost_reply(1), :repeat(5s)))
+    tab.click("Make the convoy")
+    wait(45s)
+    expect listed(fleet.aino) == ["South: Kaisla (Aino)"] and tab.texts(css("h1")) == ["South"]
+  })
+}
