@@ -89,6 +89,7 @@ td small { display: block; color: var(--muted-foreground) }
   content: ""; position: absolute; inset: -5px -5px auto auto; width: 11px; height: 11px;
   border: 2px solid var(--background); border-radius: 50%; background: var(--destructive);
 }
+td .caption { display: none }
 .key { display: flex; flex-wrap: wrap; gap: .5rem 1.25rem; padding: 0; color: var(--muted-foreground) }
 .key li, .covered { display: flex; align-items: center; gap: .5rem; margin: 0 }
 .key .mark, .covered .mark { width: 1rem; height: 1rem; border-radius: 4px }
@@ -167,7 +168,7 @@ td small { display: block; color: var(--muted-foreground) }
 .convoy-topics { max-width: 52rem }
 .left-out { margin-block: 1.25rem; max-width: none; font-weight: 600 }
 .silent { max-width: none }
-.uses { flex-wrap: wrap }
+.uses { display: flex; flex-wrap: wrap; gap: .375rem }
 .observed { flex-basis: 100% }
 .use { padding: 0 .5rem; border: 1.5px var(--edge) var(--tone); border-radius: var(--radius); color: var(--tone) }
 
@@ -183,4 +184,18 @@ td small { display: block; color: var(--muted-foreground) }
   .note-label ~ .note-text { margin-block: .375rem }
   .panel { border: 1px solid var(--border); break-inside: avoid }
   .mark { print-color-adjust: exact }
+  .captioned { display: grid; grid-template: auto auto / repeat(6, 3.5rem); grid-auto-flow: column; gap: .125rem .5rem }
+  td .caption { display: grid; align-content: start; color: var(--foreground); font-size: .625rem; line-height: 1.15; white-space: normal }
+  .convoy-ships tr { break-inside: avoid }
+  .convoy-ships :is(th, td) { padding-inline: .25rem }
+  .convoy-ships td:first-child { width: 100% }
+  .convoy-ships td > span:not(.muted) { white-space: nowrap }
+  /* As a grid, a topic whose tall labels run over sheets can keep Chromium from ever finishing. */
+  .convoy-topics .topic { display: block; padding-block-end: .5rem }
+  .convoy-topics .topic > * { margin-block-end: .5rem }
+  .convoy-topics .topic > :not(.note, :last-child) { break-after: avoid }
+  /* A header is repeated only if it takes under a quarter of a sheet, so many long names run on. */
+  .uses { gap: .125rem .25rem; font-size: .8125rem; line-height: 1.2 }
+  .crowded { display: block; font-size: .625rem; word-break: break-all }
+  .crowded .use { padding: 0 0 0 1em; border: 0 }
 }

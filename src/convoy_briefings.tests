@@ -1,6 +1,7 @@
 import calls { Seen }
 import test_tabs { css }
 import server/scenarios { TestClient, anonymous, becomes_true, kill, start }
+import ../share/particulars { Particulars }
 import ./briefings { section_of }
 import ./convoys { change_convoy, kemi_southbound, make_convoy, plan_of }
 import ./main { play }
@@ -8,6 +9,8 @@ import ./notes { caution, write_note }
 import ./refits { record_refit }
 import ./retirements { restore_note, retire_note, set_mikko_disabled }
 import ./sample_fleet { sample_fleet }
+import ./ships { particulars_for }
+import ./groups
 
 with scenarios
 
@@ -215,5 +218,60 @@ test "a caution is corrected or retired from a convoy's page, as from any other"
     editors.type("Why it's being retired", "Another ship.")
     editors.click("Retire the note")
     expect editors.count(css(".note")) == 2 and not editors.screen().contains("Sheers")
+  })
+}
+
+// ## On a phone, and on paper
+// test/printed_convoy.py checks the ink and the sheets.
+
+test "no screen of a convoy scrolls sideways on a phone or a tablet, even with the longest names"
+    with test_tabs {
+  play(() => {
+    (fleet, longest) = (sample_fleet(), "W".repeat(60))
+    wide = fleet.aino.send(Server.ships.add(Particulars {
+      ..particulars_for(longest),
+      former_names: "W".repeat(100),
+      ice_class: :ia_super,
+      beam: 500.0,
+    }))
+
+    fleet.editor.send(Server.groups.add_ship(fleet.group, wide))
+    _ = fleet.aino.send(Server.notes.write(wide, caution("W".repeat(2_000))))
+    convoys = [kemi_southbound(fleet), make_convoy(fleet.aino, [wide, copy fleet.tern], longest)]
+    tab = fleet.editor.open_tab("/")
+    width = each(390, 768)
+    tab.resize(width, 800)
+    for address in [Text("/convoys")] + convoys.map(convoy => "/convoys/{convoy.id}") {
+      tab.visit(address)
+      expect not tab.overflows_horizontally(css("html"))
+      boxes = tab.bounding_boxes(css("main :is(a, h1, .mark, .use), .masthead :is(a, button)"))
+      expect boxes.all(box => box.x + box.width <= F64(width))
+    }
+
+    tab.click("Change the convoy")
+    expect not tab.overflows_horizontally(css("dialog"))
+  })
+}
+
+test "on paper, each of a convoy's marks says in words what it means" with test_tabs {
+  play(() => {
+    fleet = sample_fleet()
+    tab = fleet.aino.open_tab("/convoys/{kemi_southbound(fleet).id}")
+    on_screen = tab.texts(css(".topic p"))
+    expect tab.texts(css(".caption")).is_empty()
+
+    tab.resize(720, 1000)  // about a sheet of A4
+    tab.set_printing(true)
+    expect tab.texts(css("button")).is_empty() and tab.texts(css(".topic p")) == on_screen
+    expect tab.texts(css(".caption")).size == 24
+    expect tab.texts(css("tr:first-child .caption")) == [
+      "Towing 2 borrowed Caution",
+      "Engine response 1 own note",
+      "Deck fittings None since refit",
+      "Steering 2 own notes Caution",
+      "Behavior in ice No notes",
+      "Bridge and lights No notes",
+    ]
+    expect tab.bounding_boxes(css(".caption, .use")).all(box => box.x + box.width <= 720.0)
   })
 }

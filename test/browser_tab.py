@@ -1,6 +1,7 @@
 """What the tests of printing share: driving Chromium, and judging its ink."""
 import json
 import os
+import select
 import shutil
 import subprocess
 import sys
@@ -39,6 +40,7 @@ class Tab:
         self.browser.stdin.write(json.dumps(message).encode() + b"\0")
         while True:
             while b"\0" not in self.unread:
+                assert select.select([self.browser.stdout], [], [], 120)[0], f"Chromium is stuck in {method}"
                 more = self.browser.stdout.read(65536)
                 assert more, "Chromium has stopped"
                 self.unread += more
@@ -68,6 +70,15 @@ class Tab:
     def click(self, selector):
         self.wait_for(selector)
         self.evaluate(f"document.querySelector({json.dumps(selector)}).click()")
+
+    def choose_night_colors(self):
+        """A click in the instant after the page is first drawn can be lost."""
+        switch, deadline = "[aria-label='Night colors']", time.monotonic() + 60
+        self.wait_for(switch)
+        while not self.evaluate("document.querySelector('.lights-night') !== null"):
+            assert time.monotonic() < deadline, "the page never took night colors"
+            self.click(switch)
+            time.sleep(0.5)
 
     def set_media(self, media, scheme):
         features = [{"name": "prefers-color-scheme", "value": scheme}]

@@ -53,6 +53,15 @@ def retire(ship, note, observation, reason):
     call("retirements/retire", ship_id=ship, id=note, seen=observation, reason=reason)
 
 
+def imo(number):
+    digits = str(900_000 + number)
+    return digits + str(sum(int(digit) * (7 - at) for at, digit in enumerate(digits)) % 10)
+
+
+def make_convoy(name, ships):
+    return call("convoys/make", plan={"name": name, "order": [{"ship_id": ship} for ship in ships]})
+
+
 @contextmanager
 def signed_in_server():
     settings = {"ADMIN_EMAIL": LOGIN["email"], "ADMIN_PASSWORD": LOGIN["password"], "SMTP": "log"}

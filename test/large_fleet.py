@@ -8,7 +8,7 @@ import timeit
 from collections import defaultdict
 from concurrent.futures import ThreadPoolExecutor
 
-from built_server import become_an_officer, call, dismiss_the_officer, retire, signed_in_server
+from built_server import become_an_officer, call, dismiss_the_officer, imo, retire, signed_in_server
 
 SHIPS, NOTES, REFITS, RETIRED = 1500, 10_000, 600, 300
 GROUP_SIZES = [100] + [8] * 120
@@ -19,11 +19,6 @@ rng = random.Random(1)
 def call_each(name, arguments):
     with ThreadPoolExecutor(8) as pool:
         return list(pool.map(lambda each: call(name, **each), arguments))
-
-
-def imo(number):
-    digits = str(900_000 + number)
-    return digits + str(sum(int(digit) * (7 - at) for at, digit in enumerate(digits)) % 10)
 
 
 def some_day():

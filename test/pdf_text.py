@@ -9,7 +9,8 @@ def sheets(pdf):
 
     def stream(owner, field):
         body = objects[re.search(rb"/%s (\d+) 0 R" % field, owner)[1]]
-        return zlib.decompressobj().decompress(body.split(b"stream\n", 1)[1])
+        head, content = body.split(b"stream\n", 1)
+        return zlib.decompressobj().decompress(content) if b"/FlateDecode" in head else content
 
     def letters_of(font):
         letters = {}

@@ -98,8 +98,7 @@ def check(tab):
     check_printout(tab, "by day")
     check_printout(tab, "on a device that's set to dark", scheme="dark")
 
-    tab.click("[aria-label='Night colors']")
-    tab.wait_for(".lights-night")
+    tab.choose_night_colors()
     check_printout(tab, "in night colors")
     check_is_dark(tab)
 

@@ -94,7 +94,13 @@ view PlanFields(edit plan: Draft<Plan>, edit search: Text, saved: [Row]) {
   <Field label="Name" value={edit @plan.name} required autofocus autocomplete="off"/>
   <fieldset>
     <legend>"Ships in sailing order"</legend>
-    <ShipPicker name="ship_search" form-part={edit @plan.order} typed={edit @search} taken_ids={@ids} on.pick={add(value)}/>
+    <ShipPicker
+      name="ship_search"
+      form-part={edit @plan.order}
+      typed={edit @search}
+      taken_ids={@ids}
+      on.pick={add(value)}
+    />
     <Sortable
       items={@ids}
       id={id => copy id}

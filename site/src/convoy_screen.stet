@@ -99,7 +99,7 @@ view Ships(rows: List<Row>) {
         </div>
         "ice_class" => <Fact value={row.particulars.ice_class.map(it => Text(it.label))}/>
         "beam" => <Fact value={row.particulars.beam.map(meters => "{meters} m")}/>
-        else => <CoverageMarks topics={row.coverage}/>
+        else => <CoverageMarks topics={row.coverage} is_captioned={true}/>
       }
     }
   </data_table.Table>

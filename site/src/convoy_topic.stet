@@ -62,17 +62,21 @@ view HiddenCautionTotals(totals: [Hiding]) {
 // It's all one element, so that all of it is printed again if the caution runs on to another sheet.
 view CautionLabel(caution: Caution) {
   live note = caution.note
+  live is_crowded = caution.uses.sum(use => use.ship.name.char_count()) > 200
 
-  <p class="note-label uses">
-    <span class="observed">
-      "Observed on "<a href="/ships/{@note.ship_id}">{@note.ship_name}</a>", IMO {@note.ship_imo}."
-    </span>
-    for use in caution.uses key use.ship.id {
-      " "
-      <span class="use" class.source-own={use.is_own} class.source-borrowed={not use.is_own}>
-        "{placed(use.ship)}: {if use.is_own { "her own" } else { "borrowed" }}"
+  <p class="note-label">
+    <span class="uses" class.crowded={@is_crowded}>
+      <span class="observed">
+        "Observed on "
+        <a href="/ships/{@note.ship_id}">{@note.ship_name}</a>
+        ", IMO {@note.ship_imo}."
       </span>
-    }
+      for use in caution.uses key use.ship.id {
+        <span class="use" class.source-own={use.is_own} class.source-borrowed={not use.is_own}>
+          "{placed(use.ship)}: {if use.is_own { "her own" } else { "borrowed" }}"
+        </span>
+      }
+    </span>
   </p>
 }
 

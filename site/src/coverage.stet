@@ -45,9 +45,9 @@ pub view CoverageTiles(topics: [Coverage]) {
   </ul>
 }
 
-// The same for a row of a table.
-pub view CoverageMarks(topics: [Coverage]) {
-  <div class="marks">
+// The same for a row of a table. Captions show only on paper, which has no tips and maybe no color.
+pub view CoverageMarks(topics: [Coverage], is_captioned: Bool = false) {
+  <div class="marks" class.captioned={is_captioned}>
     for covered in topics {
       warning = if covered.cautions > 0 { ", with a caution" } else { "" }
       label: Text = "{covered.topic.label}: {describe(covered)}{warning}"
@@ -60,6 +60,13 @@ pub view CoverageMarks(topics: [Coverage]) {
       >
         <Icon name={icon_of(covered.topic)}/>
       </span>
+      if is_captioned {
+        <small class="caption">
+          <strong>{covered.topic.label}</strong>
+          <span>{describe(covered)}</span>
+          if covered.cautions > 0 { <strong>"Caution"</strong> }
+        </small>
+      }
     }
   </div>
 }

@@ -19,7 +19,8 @@ pub view ShipPicker(edit typed: Text, taken_ids: [Text], on.pick: Listing, ...in
     @list.close()
   }
 
-  // Unless the arrows have chosen a ship, a Combobox would close its list on Enter and send the form.
+  // Unless the arrows have chosen a ship, a Combobox would close its list on Enter and send the
+  // form.
   fn press(key: KeyEvent) {
     if key.key != "Enter" or @list.active is not none {
       _ = @list.press(key)

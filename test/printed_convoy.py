@@ -1,0 +1,107 @@
+#!/usr/bin/env python3
+"""Prints convoys' briefings from night colors in Chromium. It checks the ink, that the sample
+fleet's fits on two sheets of A4, and that a caution's whole label is on every sheet that has some of
+it, even with 12 of the longest names."""
+import base64
+
+from browser_tab import INK, SITE, check_is_dark, contrast_on_white, open_tab, skip_without_chromium
+from built_server import call, imo, make_convoy, signed_in_server
+from pdf_text import sheets
+
+READ_INKS = """[...document.querySelectorAll(
+  'h1, h2, td a, td small, .caption > *, .left-out, .gap, .silent, .silent a, .observed, .use, .note-text'
+)].map(element => [element.textContent, (%s)(element)])""" % INK
+
+
+def add_ships(names, first_number, **particulars):
+    return [call("ships/add", particulars={"name": name, "imo": imo(first_number + at)} | particulars)
+            for at, name in enumerate(names)]
+
+
+def group(name, ships):
+    id = call("groups/create", design={"name": name})
+    for ship in ships:
+        call("groups/add_ship", id=id, ship_id=ship)
+
+
+def write(ship, topic, text, is_caution=False):
+    call("notes/write", ship_id=ship, observation={
+        "topic": topic, "observed": "2020-02-01", "text": text, "is_caution": is_caution,
+        "icebreaker": "Polaris"})
+
+
+def add_kemi_southbound():
+    """Its ships use the same cautions, and have the same gaps, as those of src/sample_fleet.tests."""
+    sisters = add_ships(["Bothnia Tern", "Bothnia Skua", "Nordic Gull"], 0, ice_class="ia", beam="14.0")
+    group("Bothnia 6000", sisters)
+    tern, skua, gull = sisters
+    for ship, topics in [(tern, ["engine", "deck"]), (gull, ["towing", "ice"])]:
+        call("refits/record", ship_id=ship, work={"finished": "2019-06-01", "topics": topics, "summary": "Work"})
+    write(skua, "towing", "In ballast, the bulb rides up on our stern fender.", True)
+    write(skua, "engine", "Slow to go astern. Keep five cables in convoy.", True)
+    write(tern, "steering", "Sheers to port when she meets the channel's edge.", True)
+    for ship, topic in [(gull, "towing"), (tern, "engine"), (skua, "deck"), (gull, "ice")]:
+        write(ship, topic, "Plain.")
+    return make_convoy("Kemi southbound", sisters + add_ships(["Kaisla"], 3))
+
+
+def print_convoy(tab, convoy):
+    """Returns the text of each sheet, without spaces."""
+    tab.set_media("screen", "light")
+    tab.send("Page.navigate", url=f"{SITE}/convoys/{convoy}")
+    tab.wait_for(".use")
+    check_is_dark(tab)
+    tab.set_media("print", "light")
+    for text, ink in tab.evaluate(READ_INKS):
+        assert contrast_on_white(ink) >= 4.5, (text, ink)
+    return sheets(base64.b64decode(tab.send("Page.printToPDF", paperWidth=8.27, paperHeight=11.69)["data"]))
+
+
+def check_kemi_southbound(tab):
+    printed = print_convoy(tab, add_kemi_southbound())
+    assert len(printed) <= 2, len(printed)
+    for words, count in [
+        ("Kemi southbound", 1),
+        (f"1. Bothnia Tern IMO {imo(0)} IA 14.0 m", 1),
+        (f"4. Kaisla IMO {imo(3)} Not known Not known", 1),
+        ("Towing 1 borrowed Caution", 1),
+        ("None since refit", 1),
+        ("Plain notes and history are left out", 1),
+        (f"Observed on Bothnia Skua, IMO {imo(1)}. 1. Bothnia Tern: borrowed 2. Bothnia Skua: her own", 1),
+        (f"Observed on Bothnia Skua, IMO {imo(1)}. 2. Bothnia Skua: her own 3. Nordic Gull: borrowed", 1),
+        (f"Observed on Bothnia Tern, IMO {imo(0)}. 1. Bothnia Tern: her own 2. Bothnia Skua: borrowed", 1),
+        ("Caution: In ballast", 1),
+        ("Caution: Slow to go astern", 1),
+        ("Caution: Sheers to port", 1),
+        ("No notes are in use for 4. Kaisla", 3),
+        ("No notes are in use for 1. Bothnia Tern,", 3),
+    ]:
+        assert "".join(printed).count(words.replace(" ", "")) == count, (words, printed)
+
+
+def check_longest_labels(tab, name, ship_count, first_number):
+    lender, *ships = add_ships([name] * (ship_count + 1), first_number)
+    group(f"Class {first_number}", [lender] + ships)
+    lengths = [1, 20, 35, 150]
+    for lines in lengths:
+        write(lender, "towing", "\n".join([f"Lent{lines}."] * lines), True)
+    printed = print_convoy(tab, make_convoy(name, ships))
+    uses = "".join(f"{at + 1}.{name}:borrowed" for at in range(ship_count))
+    label = f"Observedon{name},IMO{imo(first_number)}.{uses}"
+    for lines in lengths:
+        assert sum(sheet.count(f"Lent{lines}.") for sheet in printed) == lines, lines
+    for number, sheet in enumerate(printed, 1):
+        notes = sum(f"Lent{lines}." in sheet for lines in lengths)
+        assert sheet.count(label) >= notes, f"sheet {number} has some of {notes} cautions: {sheet}"
+    assert "".join(printed).count("BridgeandlightsNonotes") >= ship_count, "the table's last marks are cut off"
+
+
+skip_without_chromium()
+with signed_in_server(), open_tab() as tab:
+    tab.sign_in()
+    tab.send("Page.navigate", url=SITE)
+    tab.choose_night_colors()
+    check_kemi_southbound(tab)
+    check_longest_labels(tab, "W" * 60, ship_count=12, first_number=100)
+    # This is about the tallest label that isn't printed smaller.
+    check_longest_labels(tab, "W" * 20, ship_count=10, first_number=200)
