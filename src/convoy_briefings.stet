@@ -5,9 +5,10 @@ import server/backend { User }
 import ../share/particulars { Particulars }
 import ../share/topics { Topic }
 import ./borrowing { Note }
-import ./briefings { Briefing }
+import ./briefings
 import ./convoys { Convoy }
 import ./coverage { Coverage }
+import ./files
 import ./state { EntryKey, State }
 
 // A ship of the convoy. The leading ship's place is 1.
@@ -37,59 +38,59 @@ pub data ConvoyBriefing { convoy: Convoy, rows: List<Row>, sections: List<Convoy
 
 export query of_convoy(user: User, db: State, id: Text) -> ConvoyBriefing {
   convoy = convoys.get(db, id)
-  own = convoy.plan.order.map(place => briefings.of_ship(user, db, place.ship_id))
-  rows = List.filled_by(own.size, at => Row {
-    ship: member(own[at], at),
-    particulars: own[at].ship.particulars,
-    coverage: own[at].coverage,
-  })
-
-  sections = Topic.all.map(topic => {
-    gather(topic, List.filled_by(own.size, at => share_of(own[at], at, topic)))
-  })
-
+  order = convoy.plan.order
+  shares = List.filled_by(order.size, at => share_of(db, user, order[at].ship_id, place: at + 1))
+  cautions = cautions_of(db, user, shares)
+  rows = shares.map(share => share.row)
+  sections = Topic.all.map(topic => section(topic, rows, cautions))
   ConvoyBriefing { convoy, rows, sections }
 }
 
-fn member(briefing: Briefing, at: Size) -> Member {
-  Member { id: briefing.ship.id, place: at + 1, name: briefing.ship.particulars.name }
-}
+// What one ship's briefing adds. It has just the keys of her cautions, since 12 sisters may all
+// borrow the same long ones, and so many copies would use up a request's memory.
+data Share { row: Row, keys: Set<EntryKey> }
 
-// What one ship's briefing has on one topic.
-data Share { ship: Member, cautions: Map<EntryKey, Note>, covered: Coverage }
-
-fn share_of(briefing: Briefing, at: Size, topic: Topic) -> Share {
-  section = briefing.sections[Int(topic)]
+fn share_of(db: State, user: User, ship_id: Str, place: Int) -> Share {
+  briefing = briefings.of_ship(user, db, ship_id)
+  particulars = briefing.ship.particulars
+  ship = Member { id: ship_id, place, name: particulars.name }
   Share {
-    ship: member(briefing, at),
-    cautions: by_key((section.own + section.borrowed).filter(note => note.observation.is_caution)),
-    covered: briefing.coverage[Int(topic)],
+    row: Row { ship, particulars, coverage: briefing.coverage },
+    keys: Set.of(
+      briefing.sections.flat_map(it => caution_keys(it.own) + caution_keys(it.borrowed))
+    ),
   }
 }
 
-fn gather(topic: Topic, shares: [Share]) -> ConvoySection {
-  var notes = by_key(shares.flat_map(share => share.cautions.values())).values()
-
-  // Those of one day are in the order that they were written, whatever the order of the ships.
-  notes.sort_by(note => (-note.observation.observed.day_number(), note.id[..]))
-  ConvoySection {
-    topic,
-    cautions: notes.map(note => Caution { note, uses: uses_of(note, shares) }),
-    hiding: shares
-      .filter(share => share.covered.hidden_cautions > 0)
-      .map(share => Hiding { ship: share.ship, count: share.covered.hidden_cautions }),
-    silent: shares.filter(share => share.covered.notes == 0).map(share => share.ship),
-  }
+fn caution_keys(notes: [Note]) -> List<EntryKey> {
+  notes.filter_map(note => if note.observation.is_caution { (note.ship_id, note.id) } else { none })
 }
 
-fn uses_of(note: Note, shares: [Share]) -> List<Use> {
-  key = key_of(note)
+// The most recently observed comes first. Those of one day are in the order that they were written,
+// whatever the order of the ships.
+fn cautions_of(db: State, user: User, shares: [Share]) -> List<Caution> {
+  keys = Set.of(shares.flat_map(share => share.keys.keys())).keys()
+  var all =
+    keys.map(key => Caution { note: files.note_at(db, user, key), uses: uses_of(key, shares) })
+  all.sort_by(it => (-it.note.observation.observed.day_number(), it.note.id[..]))
+  all
+}
+
+fn uses_of(key: EntryKey, shares: [Share]) -> List<Use> {
   shares.filter_map(share => {
-    if not share.cautions.has(key) { return none }
-    Use { ship: share.ship, is_own: share.ship.id == note.ship_id }
+    if not share.keys.has(key) { return none }
+    Use { ship: share.row.ship, is_own: share.row.ship.id == key.0 }
   })
 }
 
-fn by_key(notes: [Note]) -> Map<EntryKey, Note> { Map.of(notes, note => (key_of(note), note)) }
-
-fn key_of(note: Note) -> EntryKey { (note.ship_id, note.id) }
+fn section(topic: Topic, rows: [Row], cautions: [Caution]) -> ConvoySection {
+  ConvoySection {
+    topic,
+    cautions: cautions.filter(it => it.note.observation.topic == topic),
+    hiding: rows.filter_map(row => {
+      count = row.coverage[Int(topic)].hidden_cautions
+      if count > 0 { Hiding { ship: row.ship, count } } else { none }
+    }),
+    silent: rows.filter(row => row.coverage[Int(topic)].notes == 0).map(row => row.ship),
+  }
+}

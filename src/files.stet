@@ -1,4 +1,5 @@
 // Reads from the store what borrowing.stet decides on.
+import calls
 import server/backend { User }
 import server/private_rows { Private }
 import ../share/entries { Work }
@@ -37,6 +38,16 @@ pub fn of_sisters(db: State, user: User, id: Str) -> List<ShipFile> {
   group_id = access.ship(db, user, id).group_id else return []
   members = db.ships.all_with_key(it => it.group, group_id).keys()
   members.filter(other => other != id).map(other => of_ship(db, user, other))
+}
+
+pub fn note_at(db: State, user: User, key: EntryKey) -> Note {
+  claim succeeds == (db.ships.row(key.0) is not none and db.notes.row(key) is not none)
+  claim if succeeds {
+    (result.ship_id, result.id) == key and is_as_saved(db, user, result)
+  }
+
+  stored = db.notes.get(key) else fail calls.not_found("That note has been withdrawn.")
+  note(db, user, access.ship(db, user, key.0).particulars, key, stored)
 }
 
 fn note(

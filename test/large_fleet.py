@@ -1,14 +1,16 @@
 #!/usr/bin/env python3
 """Fills the built server with many winters' notes, and checks every ship's coverage against a
-plain model of the rules. It also prints how long each screen's query takes, and checks that a
-much-noted ship doesn't slow the latest notes more than it has to."""
+plain model of the rules, and convoys' briefings against their ships' own. It also prints
+how long each screen's query takes, and checks that a much-noted ship doesn't slow the latest notes
+more than it has to."""
 import random
 import time
 import timeit
 from collections import defaultdict
 from concurrent.futures import ThreadPoolExecutor
 
-from built_server import become_an_officer, call, dismiss_the_officer, imo, retire, signed_in_server
+from built_server import (
+    become_an_officer, call, dismiss_the_officer, imo, make_convoy, retire, signed_in_server)
 
 SHIPS, NOTES, REFITS, RETIRED = 1500, 10_000, 600, 300
 GROUP_SIZES = [100] + [8] * 120
@@ -91,6 +93,34 @@ def expected_hidden(ship, topic, sisters, noted, refitted):
     return sum(is_caution for other in lenders for _, is_caution in noted[other, topic])
 
 
+def check_convoy(ships):
+    """Copies the cautions out of each ship's briefing, as an officer had to."""
+    convoy = call("convoy_briefings/of_convoy", id=make_convoy("Southbound", ships))
+    briefings = [call("briefings/of_ship", id=ship) for ship in ships]
+    assert [row["coverage"] for row in convoy["rows"]] == [own["coverage"] for own in briefings]
+    for at, section in enumerate(convoy["sections"]):
+        notes, uses, silent, hiding = {}, defaultdict(list), [], []
+        for place, own in enumerate((briefing["sections"][at] for briefing in briefings), 1):
+            for source in ["own", "borrowed"]:
+                for note in own[source]:
+                    if note["observation"]["is_caution"]:
+                        notes[note["id"]] = note
+                        uses[note["id"]].append((place, source == "own"))
+            if not own["own"] and not own["borrowed"]:
+                silent.append(place)
+            if own["hidden"]:
+                hiding.append((place, sum(sister["count"] for sister in own["hidden"])))
+
+        as_written = [notes[id] for id in sorted(notes)]
+        in_order = sorted(as_written, key=lambda note: note["observation"]["observed"], reverse=True)
+        assert [caution["note"] for caution in section["cautions"]] == in_order
+        for caution in section["cautions"]:
+            found = [(use["ship"]["place"], use["is_own"]) for use in caution["uses"]]
+            assert found == uses[caution["note"]["id"]], caution
+        assert [ship["place"] for ship in section["silent"]] == silent
+        assert [(it["ship"]["place"], it["count"]) for it in section["hiding"]] == hiding
+
+
 def timed(name, **arguments):
     start = time.monotonic()
     result = call(name, **arguments)
@@ -127,6 +157,13 @@ def check():
         hidden = [covered["hidden_cautions"] for covered in row["coverage"]]
         assert hidden == [expected_hidden(ship, topic, sisters, noted, refitted) for topic in TOPICS], row
 
+    # The first 100 ships are one group, and the next are in groups of 8.
+    for fleet in [list(sisters)[:100], list(sisters)[95:125], list(sisters)]:
+        for size in range(1, 13):
+            check_convoy(rng.sample(fleet, size))
+
+    timed("convoy_briefings/of_convoy", id=make_convoy("Sisters", list(sisters)[:12]))
+    timed("convoys/list")
     timed("register/search", query={})
     timed("briefings/of_ship", id=next(iter(sisters)))
     timed("logbook/latest", only_mine=False, before=None)
