@@ -5,7 +5,8 @@ import server/backend { Tx, User }
 import ../share/plans { Plan }
 import ./account
 import ./naming
-import ./state { State }
+import ./standing
+import ./state { EntryKey, State }
 
 pub data Convoy { key id: Text, plan: Plan }
 
@@ -40,6 +41,13 @@ export query list(_user: User, db: State) -> List<ListedConvoy> {
 
 // Returns the convoy's id.
 export mutation make(_user: User, edit db: State, edit tx: Tx, plan: Plan) -> Text {
+  claim succeeds == is_fair(old db, plan)
+  claim if succeeds {
+    db.convoys.row(result)?.plan == plan and db.convoys.differs_only_at(old db.convoys, result)
+  }
+
+  claim leaves_briefings(old db, db)
+
   id = tx.new_id()
   save(edit db, edit tx, id, plan)
   id
@@ -52,6 +60,19 @@ export mutation change(
   id: Text,
   typed: Edit<Plan>,
 ) -> Plan {
+  // `over` gives what was typed, and refuses it if the convoy isn't as it was last seen.
+  claim succeeds
+    == (old db.convoys.row(id) is some(was)
+      and typed.over(was.plan) returns wanted
+      and (wanted == was.plan or is_fair(old db, wanted)))
+  claim if succeeds and old db.convoys.row(id) is some(was) {
+    result == typed.over(was.plan)
+      and db.convoys.row(id)?.plan == result
+      and db.convoys.differs_only_at(old db.convoys, id)
+  }
+
+  claim leaves_briefings(old db, db)
+
   saved = get(db, id).plan
   plan = typed.over(saved)
 
@@ -61,6 +82,14 @@ export mutation change(
 }
 
 export mutation end(_user: User, edit db: State, seen: Seen<Convoy>) {
+  claim succeeds == (old db.convoys.row(seen.value.id)?.plan == seen.value.plan)
+  claim if succeeds {
+    db.convoys.row(seen.value.id) is none
+      and db.convoys.differs_only_at(old db.convoys, seen.value.id)
+  }
+
+  claim leaves_briefings(old db, db)
+
   seen.check_unchanged(get(db, seen.value.id))
   db.convoys.remove(seen.value.id)
 }
@@ -80,4 +109,19 @@ fn save(edit db: State, edit tx: Tx, id: Str, plan: Plan) {
 
 fn ship_name(db: State, id: Str) -> Text {
   db.ships.get(id)?.particulars.name else panic("a convoy's ships stay in the register")
+}
+
+// A Plan's type has the rest of the rules.
+spec fn is_fair(db: State, plan: Plan) -> Bool {
+  not naming.shows_as_nothing(plan.name)
+    and every place in plan.order { db.ships.row(place.ship_id) is not none }
+}
+
+// No note has changed, and each stands as it did in every ship's briefing.
+spec fn leaves_briefings(before: State, after: State) -> Bool {
+  identical(after.notes, before.notes) and every key: EntryKey {
+    every ship_id: Text {
+      standing.of_note(after, key, ship_id) == standing.of_note(before, key, ship_id)
+    }
+  }
 }
