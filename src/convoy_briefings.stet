@@ -37,7 +37,16 @@ pub data ConvoySection {
 
 pub data ConvoyBriefing { convoy: Convoy, rows: List<Row>, sections: List<ConvoySection> }
 
-export query of_convoy(user: User, db: State, id: Text) -> ConvoyBriefing {
+// It's none if there's no such convoy. A refusal would close any correction on an ended one's
+// screen.
+export query of_convoy(user: User, db: State, id: Text) -> ConvoyBriefing? {
+  claim if db.convoys.row(id) is none { succeeds and result is none }
+  claim if gather(db, user, id) returns briefing { succeeds and result == briefing }
+
+  if db.convoys.has(id) { gather(db, user, id) } else { none }
+}
+
+fn gather(db: State, user: User, id: Str) -> ConvoyBriefing {
   // That its ships and their groups exist is among State's invariants.
   claim succeeds
     == (db.convoys.row(id) is some(saved)

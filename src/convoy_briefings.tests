@@ -1,6 +1,6 @@
 import calls { Seen }
 import test_tabs { css }
-import server/scenarios { TestClient, anonymous, becomes_true, kill, start }
+import server/scenarios { TestClient, anonymous, becomes_true, kill, start, wait }
 import ../share/particulars { Particulars }
 import ./briefings { section_of }
 import ./convoys { change_convoy, kemi_southbound, make_convoy, plan_of }
@@ -15,7 +15,7 @@ import ./groups
 with scenarios
 
 pub fn briefing_of(reader: TestClient, convoy: Convoy) -> ConvoyBriefing {
-  reader.send(Server.convoy_briefings.of_convoy(convoy.id))
+  reader.send(Server.convoy_briefings.of_convoy(convoy.id)) else panic("it has ended")
 }
 
 fn named(ship: Member) -> Text { "{ship.place} {ship.name.cut(' ').1 else ship.name}" }
@@ -133,7 +133,7 @@ test "a visitor gets no convoy's briefing, and nor does anyone once it has ended
     convoy = kemi_southbound(fleet)
     expect briefing_of(anonymous(), convoy) fails e and e.kind is :signed_out
     fleet.mikko.send(Server.convoys.end(Seen.of(convoy)))
-    expect briefing_of(fleet.aino, convoy) fails e and e.message == "There's no such convoy."
+    expect fleet.aino.send(Server.convoy_briefings.of_convoy(convoy.id)) is none
   })
 }
 
@@ -218,6 +218,22 @@ test "a caution is corrected or retired from a convoy's page, as from any other"
     editors.type("Why it's being retired", "Another ship.")
     editors.click("Retire the note")
     expect editors.count(css(".note")) == 2 and not editors.screen().contains("Sheers")
+  })
+}
+
+test "a correction stays open when someone else changes or ends the convoy" with test_tabs {
+  play(() => {
+    fleet = sample_fleet()
+    convoy = kemi_southbound(fleet)
+    tab = fleet.aino.open_tab("/convoys/{convoy.id}")
+    tab.click("Correct the note of Feb 11, 2026 on Towing")
+    tab.type("What you saw", "Rides up.")
+    changed = change_convoy(fleet.mikko, convoy, plan_of([fleet.tanker]))
+    if each(false, true) { fleet.mikko.send(Server.convoys.end(Seen.of(changed))) }
+    expect becomes_true(15s, () => tab.count(css(".note")) == 0)
+    wait(15s)
+    tab.click("Save the correction")
+    expect section_of(fleet.aino, fleet.skua).own[0].observation.text == "Rides up."
   })
 }
 

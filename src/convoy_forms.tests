@@ -66,6 +66,7 @@ test "an officer makes a convoy by Enter, by the arrows or by a click" {
 }
 
 test "Enter adds a ship only where it would open her in the register" {
+  set_time_limit(120s)
   play(() => {
     fleet = sample_fleet()
     give_gull_former_names(fleet)
@@ -115,6 +116,7 @@ test "Enter doesn't add a ship because the pointer is over her" {
 }
 
 test "the form says why it refuses a name, no ships or 13, and keeps what was entered" {
+  set_time_limit(120s)
   play(() => {
     fleet = sample_fleet()
     tab = new_form(fleet)

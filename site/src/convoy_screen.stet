@@ -4,8 +4,9 @@ import icons { Icon }
 import router
 import extra/data_table
 import widgets/dialog
+import ../../src/access { NoteRights }
 import ../../src/borrowing { Note }
-import ../../src/convoy_briefings { Row }
+import ../../src/convoy_briefings { ConvoyBriefing, Row }
 import ../../src/convoys { Convoy }
 import ../../src/retirements
 import ./convoy_forms { ChangeConvoyDialog }
@@ -19,50 +20,66 @@ import ./ships_screen { ShipLink }
 view ConvoyScreen(id: Text) at "/convoys/{id}" in Shell {
   live briefing = await Server.convoy_briefings.of_convoy(id)
   live rights = await Server.retirements.my_rights()
-  live name = @briefing.convoy.plan.name
-  var is_changing = false
   var correcting: Note? = none
   var retiring: Note? = none
 
-  <title>{@name}</title>
-  <header class="convoy-heading">
-    <hgroup>
-      <h1>{@name}</h1>
-      <p>"Convoy of {@briefing.rows.size.with_noun("ship", "ships")}"</p>
-    </hgroup>
-    <button class="ghost wide-only" on.click={Window.print()}>
-      <Icon name={icons.printer}/>"Print"
-    </button>
-    <EndButton convoy={@briefing.convoy}/>
-    <button on.click={@is_changing = true}>"Change the convoy"</button>
-  </header>
-  <Ships rows={@briefing.rows}/>
-  <CoverageKey/>
-  <p class="left-out">
-    "Only cautions are shown here. Plain notes and history are left out, and are in each ship's own briefing."
-  </p>
-  <div class="convoy-topics">
-    for section in @briefing.sections {
-      <ConvoyTopic
-        section={section}
-        rights={@rights}
-        on.correct={@correcting = value}
-        on.retire={@retiring = value}
-      />
-    }
-  </div>
-  if @is_changing {
-    <ChangeConvoyDialog
-      convoy={@briefing.convoy}
-      rows={@briefing.rows}
-      on.close={@is_changing = false}
+  if @briefing is some(briefing) {
+    <Briefing
+      briefing={briefing}
+      rights={@rights}
+      on.correct={@correcting = value}
+      on.retire={@retiring = value}
     />
+  } else {
+    <meta name="http-status" content="404"/>
+    <h1>"There's no such convoy."</h1>
+    <p>"It may have been ended. "<a href="/convoys">"See the convoys"</a></p>
   }
   if @correcting is some(note) {
     <CorrectNoteDialog note={note} on.close={@correcting = none}/>
   }
   if @retiring is some(note) {
     <RetireNoteDialog note={note} on.close={@retiring = none}/>
+  }
+}
+
+view Briefing(briefing: ConvoyBriefing, rights: NoteRights, on.correct: Note, on.retire: Note) {
+  live name = briefing.convoy.plan.name
+  var is_changing = false
+
+  <title>{@name}</title>
+  <header class="convoy-heading">
+    <hgroup>
+      <h1>{@name}</h1>
+      <p>"Convoy of {briefing.rows.size.with_noun("ship", "ships")}"</p>
+    </hgroup>
+    <button class="ghost wide-only" on.click={Window.print()}>
+      <Icon name={icons.printer}/>"Print"
+    </button>
+    <EndButton convoy={briefing.convoy}/>
+    <button on.click={@is_changing = true}>"Change the convoy"</button>
+  </header>
+  <Ships rows={briefing.rows}/>
+  <CoverageKey/>
+  <p class="left-out">
+    "Only cautions are shown here. Plain notes and history are left out, and are in each ship's own briefing."
+  </p>
+  <div class="convoy-topics">
+    for section in briefing.sections {
+      <ConvoyTopic
+        section={section}
+        rights={rights}
+        on.correct={on.correct(value)}
+        on.retire={on.retire(value)}
+      />
+    }
+  </div>
+  if @is_changing {
+    <ChangeConvoyDialog
+      convoy={briefing.convoy}
+      rows={briefing.rows}
+      on.close={@is_changing = false}
+    />
   }
 }
 
