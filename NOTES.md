@@ -57,6 +57,7 @@ There are none.
 - Any editor can restore a retired note at any time, and it then stands as if it had never been retired. Enabling its author doesn't restore it, and nor does their correcting it.
 - Where she has a retired note and nothing to rely on, the topic's tile and mark say "None in use". Her sisters' briefings read as if a retired note had never been written.
 - A printed briefing is dark on white, even in night colors, and a note that runs on to another sheet has its label there too. It has the history that was unfolded, and says how many notes the rest has.
+- A convoy's briefing prints in the same way, and each mark then has its meaning in words under it.
 - An officer adds at most 300 notes, ships and convoys in a Finnish day, counting those that have since been withdrawn or ended. Changing or ending a convoy doesn't count. An editor has no limit.
 - An IMO number has seven digits, and its check digit has to be right.
 - An editor can change a ship's name and IMO number even if she has notes.
@@ -65,7 +66,9 @@ There are none.
 - Dissolving a group keeps its ships, with their notes and refits.
 - Escape asks before it discards a form that has been changed, and Cancel doesn't. A correction stays open when someone else's change takes its note off the screen.
 - Enter in the search opens a briefing only if just one ship matches, and she also matches without her group's name. Apart from any words that match her IMO number or call sign, all have to be in her present name, or all in one former name. Commas separate former names.
-- A convoy's ships are found as in the register. Typing and Enter add one only where they would open her there, so a ship that's already in the convoy still counts as a match.
+- A convoy's ships are found as in the register. Typing and Enter add one only where they would open her there, so a ship that's already in the convoy still counts as a match. Any other that's listed can be chosen with the arrows or a click.
+- A convoy isn't saved while its search field still has something typed in it, since that ship may never have been added.
+- If someone else changes a convoy that's being edited, saving is stopped once to show both changes together. If both put it in another order, it asks which to keep.
 - A convoy's name has up to 60 characters, and can't be blank or show as nothing. Two convoys may have the same name.
 - Convoys are listed with the most recently changed first, each with its ships, who last made or changed it, and when. Saving one as it was doesn't count as a change.
 - Ending a convoy asks first, and deletes it.

@@ -1,12 +1,12 @@
 # Notes From Sister Ships
 
-An icebreaker service's reference on the merchant ships that it assists. Officers write notes on how a ship tows, answers her engine and so on. A fleet editor groups sister ships and records refits. An officer looks up an approaching ship and gets one briefing, which has her own notes, labeled notes from her sisters in the gaps, and whatever a refit has made doubtful folded away as history. Where her own notes hide her sisters' cautions, it says how many. An editor can also retire a wrong note to history, once its author has left.
+An icebreaker service's reference on the merchant ships that it assists. Officers write notes on how a ship tows, answers her engine and so on. A fleet editor groups sister ships and records refits. An officer looks up an approaching ship and gets one briefing, which has her own notes, labeled notes from her sisters in the gaps, and whatever a refit has made doubtful folded away as history. Where her own notes hide her sisters' cautions, it says how many. An editor can also retire a wrong note to history, once its author has left. Ships that are led together can be made a convoy, whose one briefing has each of their cautions once, and says which ships it applies to.
 
     ADMIN_EMAIL=you@example.com ADMIN_PASSWORD=a-long-password stet run --watch
 
 Open http://127.0.0.1:8081 and sign in with those, as the first fleet editor. Invite officers from People, and `stet run` prints the mail that it would send them. With no settings the server still starts, but nobody can sign in. Running it this way and testing it need Node 22.15 or later, and the tests of printing need Chromium.
 
-NOTES.md has the rules, and the open questions about them.
+NOTES.md has the rules, and any open questions about them.
 
 ## What's proved
 `stet prove` shows these for every input and any saved rows, taking the word of Stet's store and sign-in. The proofs stop at what the server returns, so none covers the page.
@@ -22,6 +22,14 @@ NOTES.md has the rules, and the open questions about them.
 
 The order of the hidden cautions' counts, the list of her refits, her group's details and whether she's offered for removal are only tested.
 
+**Of a convoy's briefing**
+- A convoy gets one if each of its ships does. It has a row for each ship, in order, with her place, her particulars and the marks of her own briefing, and it has every topic.
+- Each topic has every caution that's in use in any of its ships' own briefings, once, and no other note. Each says what was saved, and the most recently observed comes first.
+- Each caution is put to just the ships whose briefings use it, in sailing order. It's called a ship's own just when it was observed on her, and is otherwise put only to sisters of the ship that it was observed on.
+- Each topic names just the ships that have no notes in use on it, and just those whose own notes hide cautions, with the total that's on her tile.
+
+The order of cautions that were observed on one day, and the list of convoys, are only tested.
+
 **Of the other screens**
 - A ship's marks in the register, and her row in a group's table, are those of her briefing, and stand beside her own particulars. A group's table has that group's ships, and no others.
 - Each of the latest notes says what was saved, is called history just when it's history in her briefing, and names just the sisters whose briefings borrow it.
@@ -35,34 +43,39 @@ Which ships a search finds, the group that it names for each, which notes are on
 - Only an editor changes sister groups or refits, corrects or removes a ship, or sets someone else's name.
 - No person or group is given a name that another has. Working out which names count as the same, and refusing imitations of one, are only tested.
 - No note or refit is given a date after today. Working out today's date in Finland is only tested.
-- A ship with notes, refits or a group is never removed, and nor is a group that has ships.
+- A ship with notes, refits or a group is never removed, and nor is one that's in a convoy, or a group that has ships.
+- A convoy is saved only with ships of the register, and with who saved it and when.
+- No change to a convoy also changes a note, a retirement, a refit, a ship or the group that she's in.
 
 These are also checked as each change is saved. They don't cover what an earlier release saved, such as two people with one name.
 
 **Of a fair change.** Writing, correcting, withdrawing, retiring or restoring a note, recording, correcting or removing a refit, and putting a ship in a group or taking her out are each refused only for a reason in NOTES.md, or because the record is gone. Otherwise that change is made as it was sent, and no other row of its kind is touched. A correction or removal of a note or a refit that has changed since it was shown is refused. So is retiring a note that has, or undoing a retirement that has. Retiring and restoring change no note, and a correction restores none. The daily limit is applied afterward, so it's only tested that it lets a fair note through.
+
+A convoy is made or changed as it was sent, unless its name shows as nothing or one of its ships isn't in the register. Changing or ending one is also refused if it's gone or isn't as it was shown, and for no other reason. No other convoy is touched, and every note stands as it did in every ship's briefing. Working out which names show as nothing is only tested, and so is the daily limit on making convoys.
 
 A correction of a ship's particulars that's accepted is saved as it was sent, and changes no ship's group. Dissolving a group takes out all of its ships, and changes no other. When those two are refused is only tested, as is everything about adding a ship, a group's details and accounts.
 
 The compiler also checks that a saved note is opened only for someone who has signed in, or by the rules.
 
 ## What's only checked or tested
-The store checks on every change that no two ships have the same IMO number, that no two notes have the same id, that someone who has notes keeps a name, that an invitation is recorded as its sender's, and that an officer's count for the day is within the limit. What a field may hold, such as an IMO number's check digit or the reason for retiring a note, is checked as each request is read.
+The store checks on every change that no two ships have the same IMO number, that no two notes have the same id, that someone who has notes keeps a name, that an invitation is recorded as its sender's, and that an officer's count for the day is within the limit. What a field may hold, such as an IMO number's check digit, the reason for retiring a note, or a convoy's 1 to 12 ships with none twice, is checked as each request is read.
 
 The rest is only tested, with `stet test --scripts`:
-- Everything on the page, such as what Enter opens and who is offered Retire. src/read_back.tests compares each note, label, link, tile and mark with what the server sent, for drawn fleets, for each count up to 30, and for 320 notes in a list. It would miss a fault that begins only above that.
-- Printing. Tests in Chromium check that labels and the counts of hidden cautions show with the print styles, and test/printed_briefing.py that they're dark enough and, in a PDF, that a label is on every sheet that has some of its note. Other browsers' printing isn't checked.
+- Everything on the page, such as what Enter opens or adds to a convoy, and who is offered Retire. src/read_back.tests compares each note, label, link, tile and mark with what the server sent, for drawn fleets, for each count up to 30, and for 320 notes in a list, or 160 cautions in a convoy's. It would miss a fault that begins only above that.
+- Printing. Tests in Chromium check that labels and the counts of hidden cautions show with the print styles, and test/printed_briefing.py that they're dark enough and, in a PDF, that a label is on every sheet that has some of its note. test/printed_convoy.py does the same for a convoy, with 12 of the longest names too, and checks that one like the sample fleet's fits two sheets of A4. Other browsers' printing isn't checked.
 - The accounts, that an invitation ends with its sender's role, that every route but those for getting in refuses a visitor, and that no reply tells an officer someone's email address.
 - People acting at once, screens that are out of date, lost replies and crashes.
-- The counts for 1,500 ships with 10,000 notes and 300 retired ones, which test/large_fleet.py checks against a plain model, on the built server.
+- The counts for 1,500 ships with 10,000 notes and 300 retired ones, which test/large_fleet.py checks against a plain model, on the built server. It also compares convoys' briefings with their ships' own.
 - Counting what an officer adds, and that every screen still loads after a day's worth of the longest notes (test/flood_of_notes.py).
 
 ## Where things are
-- src/ is the server. Start with borrowing.stet, which decides what a briefing says, state.stet, which has the saved data and its rules, and access.stet. standing.stet has the rules that a briefing is proved to follow.
+- src/ is the server. Start with borrowing.stet, which decides what a briefing says, state.stet, which has the saved data and its rules, and access.stet. standing.stet has the rules that a briefing is proved to follow. convoy_briefings.stet gathers a convoy's from its ships' own.
 - site/ is the page, which starts in site/src/app.stet. share/ has what both sides use, such as the topics.
 - src/sample_fleet.tests is a made-up fleet for tests and screenshots. The app itself loads no sample data, which could be taken for real.
 
-The page uses Stet's look, data tables, dialogs, menus, tabs, toasts, tooltips and combobox. It leaves out these parts:
-- tree_view and sortable, since groups are one level deep, their ships have no order, and a stray drag would change briefings.
+The page uses Stet's look, data tables, dialogs, menus, tabs, toasts, tooltips and combobox, and sortable for a convoy's order. It leaves out these parts:
+- combobox's MultiSelect for a convoy's ships, since its chips can't be put in order. The field that finds them uses combobox's list under an input of its own, so that Enter does as it does in the register.
+- tree_view and sortable for sister groups, since those are one level deep, their ships have no order, and a stray drag would change briefings.
 - shortcuts, since the search has the focus from the start and Enter opens its one match.
 - diff_view, since a note's earlier wording isn't kept, and uploads, since notes are text to suit a slow link.
 - panes, since a briefing is read from top to bottom, and printed.
