@@ -1,7 +1,7 @@
 # Notes
 
 ## Open questions
-There are none.
+1. Should a ship's cautions as text say less of her sisters? The ticket's lines have no label for a borrowed caution, and no count of hidden ones. Two rules that always hold ask for both, so the text has both, each with the sister's name, IMO number and link. A pilot can't open the link, having no account.
 
 ## Rules that always hold
 **Who may do what**
@@ -29,6 +29,11 @@ There are none.
 - Every borrowed note is labeled with the name, IMO number and link of the sister that it was observed on, and history is labeled as history, on paper too.
 - A retired note's label says who retired it, on what day and why. No wording puts that down to a refit.
 - The page shows just what the briefing holds, each note under its true label, and a caution always as one.
+
+**A ship's cautions as text**
+- It has every caution that's in use in her briefing, once and in full, and no other note.
+- A borrowed caution is labeled there too, and the cautions that her own notes hide are counted.
+- Showing or copying it changes nothing that's saved.
 
 **A convoy**
 - Its briefing has every caution that's in use in its ships' own briefings, once, and no other note. It's worked out from the present notes, refits and groups.
@@ -58,6 +63,12 @@ There are none.
 - Where she has a retired note and nothing to rely on, the topic's tile and mark say "None in use". Her sisters' briefings read as if a retired note had never been written.
 - A printed briefing is dark on white, even in night colors, and a note that runs on to another sheet has its label there too. It has the history that was unfolded, and says how many notes the rest has.
 - A convoy's briefing prints in the same way, and each mark then has its meaning in words under it.
+- "Cautions as text" on a ship's briefing shows plain text, which follows changes as the briefing does and isn't printed. Its first line has her name, her IMO number and today's date in Finland, by the device's clock.
+- Each caution then has one line, in the briefing's order, as in `Towing: Her bulb fouls our stern. (2027-02-10, Aino, Polaris, Ridged ice)`, with the icebreaker and conditions only where they were given. A borrowed one's line ends with its label. With none, a line says `No cautions are in use.`
+- After the cautions, the text has a line for each topic and sister whose cautions her own notes hide. Its last line names any topics that have no notes in use, own or borrowed.
+- Within a line of the text, each run of spaces, tabs and line breaks becomes one space. Unicode's other line breaks count, and its other spaces, such as the no-break one, stay as typed.
+- Copy puts just that text on the clipboard and says so, or says that the browser refused. If the text then changes, it says that what was copied is out of date.
+- A note's Correct and Withdraw buttons are always side by side.
 - An officer adds at most 300 notes, ships and convoys in a Finnish day, counting those that have since been withdrawn or ended. Changing or ending a convoy doesn't count. An editor has no limit.
 - An IMO number has seven digits, and its check digit has to be right.
 - An editor can change a ship's name and IMO number even if she has notes.
