@@ -127,6 +127,7 @@ td .caption { display: none }
 .note-label a, .hidden-cautions a { color: inherit; text-decoration: underline }
 .note-label svg, .hidden-cautions svg { flex: none }
 .note > footer { display: flex; flex-wrap: wrap; align-items: center; gap: .25rem }
+.author-buttons { display: flex; gap: .25rem }
 .byline { flex: 1 1 14rem; color: var(--muted-foreground); overflow-wrap: anywhere }
 
 /* ## Beside a briefing */
@@ -174,7 +175,7 @@ td .caption { display: none }
 
 @media print {
   :root { color-scheme: light }
-  .topic button, .panel button, main > header button, .masthead { display: none }
+  .topic :is(button, .author-buttons), .panel button, main > header button, .masthead { display: none }
   .tiles { grid-template-columns: repeat(3, 1fr) }
   .topic > header { break-after: avoid }
   /* A table's header is repeated on each sheet, so a note that's longer than one keeps its label. */

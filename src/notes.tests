@@ -5,6 +5,7 @@ import ../share/entries { Day }
 import ../share/topics { Topic }
 import ./account { joined, signed_in }
 import ./briefings { section_of, texts }
+import ./convoys { make_convoy }
 import ./main { play }
 import ./sample_fleet { Fleet, sample_fleet }
 import ./ships { add_ship }
@@ -238,5 +239,28 @@ test "Escape asks before it discards a correction" with test_tabs {
     tab.click("Keep writing")
     tab.click("Save the correction")
     expect tab.texts(css(".note-text")) == ["Tows well when loaded."]
+  })
+}
+
+test "Correct and Withdraw are side by side on a phone, wherever a note is shown" with test_tabs {
+  play(() => {
+    fleet = sample_fleet()
+    convoy = make_convoy(fleet.aino, [fleet.skua])
+    tab = fleet.aino.open_tab("/")
+    addresses: List<Text> = ["/ships/{fleet.tern}", "/notes", "/convoys/{convoy.id}"]
+    for address in addresses {
+      tab.visit(address)
+      for width in [320, 360, 390, 430] {
+        tab.resize(width, 800)
+        corrects = tab.bounding_boxes(css(".note button", text: "Correct"))
+        withdraws = tab.bounding_boxes(css(".note button", text: "Withdraw"))
+        expect corrects.size == withdraws.size > 0
+        for at, left in corrects {
+          right = withdraws[at]
+          expect left.y == right.y and left.x + left.width <= right.x
+          expect right.x + right.width <= F64(width)
+        }
+      }
+    }
   })
 }

@@ -71,12 +71,14 @@ view AuthorButtons(note: Note, on.correct) {
     }
   }
 
-  <button class="ghost small" aria-label="Correct {@title}" on.click={on.correct()}>
-    "Correct"
-  </button>
-  <button class="ghost small" aria-label="Withdraw {@title}" on.click={await withdraw()}>
-    "Withdraw"
-  </button>
+  <div class="author-buttons">
+    <button class="ghost small" aria-label="Correct {@title}" on.click={on.correct()}>
+      "Correct"
+    </button>
+    <button class="ghost small" aria-label="Withdraw {@title}" on.click={await withdraw()}>
+      "Withdraw"
+    </button>
+  </div>
 }
 
 view RestoreButton(note: Note, retirement: Retirement) {
