@@ -146,6 +146,15 @@ td .caption { display: none }
 .sister { display: grid; gap: .125rem; justify-items: start }
 .sister > a { font-weight: 600 }
 
+/* ## A ship's cautions as text */
+
+.caution-text { padding: .75rem }
+.caution-text > .row { flex-wrap: nowrap }
+.caution-text button { flex: none; border: 1px solid var(--border); background: var(--background) }
+.caution-text p { margin: 0 }
+/* The look would dash its edge, which here means borrowed. */
+.caution-text textarea { width: 100%; max-width: none; max-height: 60dvh; border-style: solid; background: var(--background); color: var(--foreground) }
+
 /* ## Sister groups */
 
 .group-cards { display: grid; grid-template-columns: repeat(auto-fill, minmax(min(19rem, 100%), 1fr)); gap: 1rem; padding: 0; list-style: none }
@@ -175,7 +184,7 @@ td .caption { display: none }
 
 @media print {
   :root { color-scheme: light }
-  .topic :is(button, .author-buttons), .panel button, main > header button, .masthead { display: none }
+  .topic :is(button, .author-buttons), .panel button, main > header button, .masthead, .caution-text { display: none }
   .tiles { grid-template-columns: repeat(3, 1fr) }
   .topic > header { break-after: avoid }
   /* A table's header is repeated on each sheet, so a note that's longer than one keeps its label. */

@@ -6,6 +6,7 @@ import ../../src/account
 import ../../src/borrowing { Note }
 import ../../src/briefings
 import ../../src/retirements
+import ./caution_text_panel { CautionTextPanel }
 import ./coverage { CoverageTiles }
 import ./layout { Shell }
 import ./note_forms { CorrectNoteDialog, WriteNoteDialog }
@@ -20,6 +21,7 @@ view BriefingScreen(id: Text) at "/ships/{id}" in Shell {
   live is_editor = await Server.account.is_editor()
   live rights = await Server.retirements.my_rights()
   live ship = @briefing.ship.particulars
+  var is_text_open = false
   var is_writing = false
   var topic: Topic? = none
   var correcting: Note? = none
@@ -33,6 +35,13 @@ view BriefingScreen(id: Text) at "/ships/{id}" in Shell {
       <h1>{@ship.name}</h1>
       <p>{identity(@ship)}</p>
     </hgroup>
+    <button
+      class="ghost"
+      aria-expanded={@is_text_open}
+      on.click={@is_text_open = not @is_text_open}
+    >
+      <Icon name={icons.clipboard_list}/>"Cautions as text"
+    </button>
     <button class="ghost wide-only" on.click={Window.print()}>
       <Icon name={icons.printer}/>"Print"
     </button>
@@ -40,6 +49,7 @@ view BriefingScreen(id: Text) at "/ships/{id}" in Shell {
       <Icon name={icons.pen_line}/>"Write a note"
     </button>
   </header>
+  if @is_text_open { <CautionTextPanel briefing={@briefing}/> }
   <CoverageTiles topics={@briefing.coverage}/>
   <div class="with-aside">
     <div>

@@ -1,0 +1,56 @@
+// Shows a ship's cautions as plain text, and copies them.
+import browser
+import icons { Icon }
+import locale
+import time
+import ../../src/briefings { Briefing }
+import ./caution_text
+
+// How the last press of Copy went.
+type Attempt = copied(text: Text) | refused
+
+pub view CautionTextPanel(briefing: Briefing) {
+  var today = today_in_finland()
+  var origin = window.origin
+  var attempt: Attempt? = none
+  live ship = briefing.ship.particulars
+  live text = caution_text.lines(@ship, briefing.sections, @today, @origin).join("\n")
+
+  // The text may stay open past midnight.
+  task follow_the_date {
+    loop {
+      await sleep(1s)
+      @today = today_in_finland()
+    }
+  }
+
+  fn copy_text() {
+    shown = @text
+    @attempt = none  // so that a screen reader also announces a second press
+    @attempt = if await Clipboard.write(shown) { :copied(shown) } else { :refused }
+  }
+
+  <div class="panel caution-text">
+    <div class="row">
+      <button on.click={await copy_text()}><Icon name={icons.clipboard_copy}/>"Copy"</button>
+      <p role="status">
+        match @attempt {
+          some(:copied(copied)) if copied == @text => <span class="success">"Copied."</span>
+          some(:copied(_)) => <span class="warning">
+            "The text has changed since it was copied."
+          </span>
+          some(:refused) => <span class="danger">
+            "The browser refused, so the text wasn't copied. Select it and copy it by hand."
+          </span>
+          none => ""
+        }
+      </p>
+    </div>
+    // In a field, Select All takes the text and nothing else.
+    <textarea aria-label="Text of her cautions" rows="10" readonly value={@text}></textarea>
+  </div>
+}
+
+fn today_in_finland() -> time.Date {
+  locale.local_date(Clock.now(), "Europe/Helsinki") else panic("every browser knows Finland's zone")
+}
