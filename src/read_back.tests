@@ -16,7 +16,7 @@ import ./notes { observation }
 import ./refits { record_refit }
 import ./retirements { retire_note, set_mikko_disabled }
 import ./sample_fleet { Fleet, sample_fleet }
-import ./briefings
+import ./briefings { Briefing }
 import ./groups
 import ./logbook
 import ./register
@@ -73,6 +73,39 @@ fn amount(covered: Coverage) -> Text {
   }
 }
 
+// No note here has a tab, a line break or two spaces in a row.
+fn as_text(briefing: Briefing) -> Text {
+  ship = briefing.ship.particulars
+  var cautions_in_use = "", counts = "", silent = List<Text>()
+  for section in briefing.sections {
+    for note in section.own + section.borrowed {
+      if note.observation.is_caution { cautions_in_use.add("\n{as_line(note, briefing.ship.id)}") }
+    }
+
+    for it in section.hidden {
+      counts.add("\nHer sister {it.ship_name}, IMO {it.ship_imo}, has ")
+      counts.add("{it.count.with_noun("caution", "cautions")} on {section.topic.label}, ")
+      counts.add("not shown here: https://page.test/ships/{it.ship_id}")
+    }
+  }
+
+  for covered in briefing.coverage {
+    if covered.notes == 0 { silent.push(covered.topic.label) }
+  }
+
+  if cautions_in_use == "" { cautions_in_use = "\nNo cautions are in use." }
+  last: Text = if silent.is_empty() { "" } else { "\nNo notes in use: {silent.join(", ")}" }
+  "Cautions for {ship.name}, IMO {ship.imo}, as of 2027-03-01{cautions_in_use}{counts}{last}"
+}
+
+fn as_line(note: Note, ship_id: Str) -> Text {
+  Observation { topic, text, observed, icebreaker, conditions, .. } = note.observation
+  parts: List<Text> = ["{observed}", note.author, icebreaker, conditions]
+  line: Text = "{topic.label}: {text} ({parts.filter(part => part != "").join(", ")})"
+  if note.ship_id == ship_id { return line }
+  "{line} {borrowed_label(note)}: https://page.test/ships/{note.ship_id}"
+}
+
 // ## Reading it back
 
 fn check_briefing(tab: BrowserTab, reader: TestClient, ship_id: Str) {
@@ -92,6 +125,11 @@ fn check_briefing(tab: BrowserTab, reader: TestClient, ship_id: Str) {
     expect tab.texts(css(".tile.source-{covered.source.name}[href='#topic-{covered.topic.name}']"))
       == [tile]
   }
+
+  tab.click("Cautions as text")
+  tab.click("Copy")
+  expect tab.value("Text of her cautions") == as_text(briefing)
+  expect tab.copied() == as_text(briefing)
 }
 
 fn check_section(tab: BrowserTab, section: Section) {
