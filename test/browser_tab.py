@@ -1,4 +1,4 @@
-"""What the tests of printing share: driving Chromium, and judging its ink."""
+"""What the tests in a real browser share: driving Chromium, and judging its ink."""
 import json
 import os
 import select
@@ -71,14 +71,17 @@ class Tab:
         self.wait_for(selector)
         self.evaluate(f"document.querySelector({json.dumps(selector)}).click()")
 
-    def choose_night_colors(self):
+    def click_until(self, selector, outcome):
         """A click in the instant after the page is first drawn can be lost."""
-        switch, deadline = "[aria-label='Night colors']", time.monotonic() + 60
-        self.wait_for(switch)
-        while not self.evaluate("document.querySelector('.lights-night') !== null"):
-            assert time.monotonic() < deadline, "the page never took night colors"
-            self.click(switch)
+        deadline = time.monotonic() + 60
+        self.wait_for(selector)
+        while not self.evaluate(f"document.querySelector({json.dumps(outcome)}) !== null"):
+            assert time.monotonic() < deadline, f"the page never showed {outcome}"
+            self.click(selector)
             time.sleep(0.5)
+
+    def choose_night_colors(self):
+        self.click_until("[aria-label='Night colors']", ".lights-night")
 
     def set_media(self, media, scheme):
         features = [{"name": "prefers-color-scheme", "value": scheme}]
