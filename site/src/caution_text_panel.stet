@@ -20,7 +20,8 @@ pub view CautionTextPanel(briefing: Briefing) {
   task follow_the_date {
     loop {
       await sleep(1s)
-      @today = today_in_finland()
+      day = today_in_finland()
+      if day != @today { @today = day }  // Setting it at all would work the text out again.
     }
   }
 
