@@ -4,47 +4,74 @@ import time
 import ../../share/particulars { Particulars }
 import ../../share/topics { Topic }
 import ../../src/borrowing { HiddenCautions, Note, Section }
+import ../../src/ships { Ship }
 
 // `origin` is the site's own address, which begins each link to a sister.
-pub fn lines(ship: Particulars, sections: [Section], today: time.Date, origin: Str) -> List<Text> {
-  var all: List<Text> = ["Cautions for {ship.name}, IMO {ship.imo}, as of {today}"]
-  cautions = sections.flat_map(section => caution_lines(section, origin))
-  if cautions.is_empty() { all.push("No cautions are in use.") } else { all.append(cautions) }
-  all.append(sections.flat_map(section => hidden_lines(section, origin)))
+pub fn lines(ship: Ship, sections: [Section], today: time.Date, origin: Str) -> List<Text> {
+  spec in_use =
+    sections.flat_map(it => it.own + it.borrowed).filter(it => it.observation.is_caution)
+  spec counts =
+    sections.flat_map(it => it.hidden.map(sister => describe_hidden(it.topic, sister, origin)))
+  spec has_gap = any it in sections { it.own.size + it.borrowed.size == 0 }
+  spec after_cautions = 1 + max(in_use.size, 1)
 
-  silent = sections.filter(section => section.own.is_empty() and section.borrowed.is_empty())
+  // Each caution in use has a line of its own, in order, and there's no line for any other note.
+  claim result.size == after_cautions + counts.size + if has_gap { 1 } else { 0 }
+  claim every at, note in in_use {
+    result[1 + at] == on_one_line(describe(note, ship.id, origin))
+  }
+
+  claim if in_use.is_empty() { result[1] == on_one_line("No cautions are in use.") }
+  claim every at, count in counts { result[after_cautions + at] == on_one_line(count) }
+
+  // Nothing that's typed can pass for a line of its own.
+  claim every line in result { has_no_breaks(line) }
+
+  Particulars { name, imo, .. } = ship.particulars
+  var all: List<Text> = ["Cautions for {name}, IMO {imo}, as of {today}"]
+  cautions = sections.flat_map(it => it.own + it.borrowed).filter(it => it.observation.is_caution)
+  all.append(cautions.map(note => describe(note, ship.id, origin)))
+  if cautions.is_empty() { all.push("No cautions are in use.") }
+  all.append(
+    sections.flat_map(it => it.hidden.map(sister => describe_hidden(it.topic, sister, origin)))
+  )
+
+  silent = sections.filter(it => it.own.is_empty() and it.borrowed.is_empty())
   if not silent.is_empty() {
-    all.push("No notes in use: {silent.map(section => Text(section.topic.label)).join(", ")}")
+    all.push("No notes in use: {silent.map(it => Text(it.topic.label)).join(", ")}")
   }
 
   all.map(line => on_one_line(line))
 }
 
-fn caution_lines(section: Section, origin: Str) -> List<Text> {
-  own = section.own.filter(note => note.observation.is_caution)
-  borrowed = section.borrowed.filter(note => note.observation.is_caution)
-  own.map(note => describe(note)) + borrowed.map(note => describe_borrowed(note, origin))
-}
+// A borrowed caution's label is on its own line, so that it goes along if that's copied alone.
+fn describe(note: Note, ship_id: Str, origin: Str) -> Text {
+  spec seen_as = note.observation
+  claim result.starts_with(
+    "{seen_as.topic.label}: {seen_as.text} ({seen_as.observed}, {note.author}"
+  )
+  claim if note.ship_id == ship_id {
+    result.ends_with(")")
+  } else {
+    result.ends_with(
+      ") Borrowed from her sister {note.ship_name}, IMO {note.ship_imo}, and not observed on this ship: {origin}/ships/{note.ship_id}"
+    )
+  }
 
-fn describe(note: Note) -> Text {
   seen = note.observation
-  var byline: Text = "{seen.observed}, {note.author}"
-  if not seen.icebreaker.is_blank() { byline.add(", {seen.icebreaker}") }
-  if not seen.conditions.is_blank() { byline.add(", {seen.conditions}") }
-  "{seen.topic.label}: {seen.text} ({byline})"
+  var line: Text = "{seen.topic.label}: {seen.text} ({seen.observed}, {note.author}"
+  if not seen.icebreaker.is_blank() { line.add(", {seen.icebreaker}") }
+  if not seen.conditions.is_blank() { line.add(", {seen.conditions}") }
+  line.add(")")
+  if note.ship_id != ship_id {
+    line.add(" Borrowed from her sister {note.ship_name}, IMO {note.ship_imo}")
+    line.add(", and not observed on this ship: {origin}/ships/{note.ship_id}")
+  }
+
+  line
 }
 
-// The label is on the caution's own line, so that it goes along if that's copied alone.
-fn describe_borrowed(note: Note, origin: Str) -> Text {
-  label: Text = "Borrowed from her sister {note.ship_name}, IMO {note.ship_imo}"
-  "{describe(note)} {label}, and not observed on this ship: {origin}/ships/{note.ship_id}"
-}
-
-// Only a caution's line begins with a topic, so these can't be taken for one.
-fn hidden_lines(section: Section, origin: Str) -> List<Text> {
-  section.hidden.map(sister => describe_hidden(section.topic, sister, origin))
-}
-
+// Only a caution's line begins with a topic, so this can't be taken for one.
 fn describe_hidden(topic: Topic, sister: HiddenCautions, origin: Str) -> Text {
   who: Text = "Her sister {sister.ship_name}, IMO {sister.ship_imo}"
   count = sister.count.with_noun("caution", "cautions")
@@ -53,6 +80,8 @@ fn describe_hidden(topic: Topic, sister: HiddenCautions, origin: Str) -> Text {
 
 // Each run of spaces, tabs and line breaks becomes one space, so nothing typed can begin a line.
 fn on_one_line(text: Str) -> Text {
+  claim has_no_breaks(result) and lettering(result) == lettering(text)
+
   var line = "", is_in_run = false
   for char in text.chars {
     if not is_spacing(char) { line.push_char(char) } else if not is_in_run { line.push(' ') }
@@ -66,4 +95,17 @@ fn on_one_line(text: Str) -> Text {
 // Text that's pasted from a word processor can have any of Unicode's line breaks.
 fn is_spacing(char: Char) -> Bool {
   char is ' ' | '\t' | '\n' | '\u{b}' | '\u{c}' | '\r' | '\u{85}' | '\u{2028}' | '\u{2029}'
+}
+
+// ## The words that the claims use
+
+spec fn is_break(code: Int) -> Bool { code is 0xa..=0xd | 0x85 | 0x2028 | 0x2029 }
+
+spec fn has_no_breaks(text: Str) -> Bool {
+  every code in utf8_chars(text) { not is_break(code) }
+}
+
+// Its characters, apart from spaces, tabs and line breaks.
+spec fn lettering(text: Str) -> [Int] {
+  utf8_chars(text).filter(code => code != 0x20 and code != 0x9 and not is_break(code))
 }

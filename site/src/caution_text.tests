@@ -22,7 +22,8 @@ fn empty(topic: Topic) -> Section {
 }
 
 fn lines_of(sections: [Section], name: Str = "Tern") -> List<Text> {
-  lines(Particulars { name, imo: "9074729" }, sections, day(), "https://app.example")
+  ship = Ship { id: "tern", particulars: Particulars { name, imo: "9074729" } }
+  lines(ship, sections, day(), "https://app.example")
 }
 
 const heading = "Cautions for Tern, IMO 9074729, as of 2027-02-01"
@@ -82,7 +83,7 @@ test "an icebreaker and conditions are there only where they were given" {
 
   var caution = note("Surges.")
   (caution.observation.icebreaker, caution.observation.conditions) = (icebreaker, conditions)
-  expect describe(caution) == "Towing: Surges. (2027-02-01, {byline})"
+  expect describe(caution, "tern", "") == "Towing: Surges. (2027-02-01, {byline})"
 }
 
 test "a line break in any field, or at either end of a caution, becomes one space" {

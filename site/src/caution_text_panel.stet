@@ -13,8 +13,7 @@ pub view CautionTextPanel(briefing: Briefing) {
   var today = today_in_finland()
   var origin = window.origin
   var attempt: Attempt? = none
-  live ship = briefing.ship.particulars
-  live text = caution_text.lines(@ship, briefing.sections, @today, @origin).join("\n")
+  live text = caution_text.lines(briefing.ship, briefing.sections, @today, @origin).join("\n")
 
   // The text may stay open past midnight.
   task follow_the_date {
@@ -26,6 +25,8 @@ pub view CautionTextPanel(briefing: Briefing) {
   }
 
   fn copy_text() {
+    claim never uses Server
+
     shown = @text
     @attempt = none  // so that a screen reader also announces a second press
     @attempt = if await Clipboard.write(shown) { :copied(shown) } else { :refused }
