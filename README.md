@@ -1,15 +1,15 @@
 # Notes From Sister Ships
 
-An icebreaker service's reference on the merchant ships that it assists. Officers write notes on how a ship tows, answers her engine and so on. A fleet editor groups sister ships and records refits. An officer looks up an approaching ship and gets one briefing, which has her own notes, labeled notes from her sisters in the gaps, and whatever a refit has made doubtful folded away as history. Where her own notes hide her sisters' cautions, it says how many. An editor can also retire a wrong note to history, once its author has left. Ships that are led together can be made a convoy, whose one briefing has each of their cautions once, and says which ships it applies to.
+An icebreaker service's reference on the merchant ships that it assists. Officers write notes on how a ship tows, answers her engine and so on. A fleet editor groups sister ships and records refits. An officer looks up an approaching ship and gets one briefing, which has her own notes, labeled notes from her sisters in the gaps, and whatever a refit has made doubtful folded away as history. Where her own notes hide her sisters' cautions, it says how many. Her cautions can be copied as plain text, for her pilot and the log. An editor can also retire a wrong note to history, once its author has left. Ships that are led together can be made a convoy, whose one briefing has each of their cautions once, and says which ships it applies to.
 
     ADMIN_EMAIL=you@example.com ADMIN_PASSWORD=a-long-password stet run --watch
 
-Open http://127.0.0.1:8081 and sign in with those, as the first fleet editor. Invite officers from People, and `stet run` prints the mail that it would send them. With no settings the server still starts, but nobody can sign in. Running it this way and testing it need Node 22.15 or later, and the tests of printing need Chromium.
+Open http://127.0.0.1:8081 and sign in with those, as the first fleet editor. Invite officers from People, and `stet run` prints the mail that it would send them. With no settings the server still starts, but nobody can sign in. Running it this way and testing it need Node 22.15 or later, and the tests of printing, layout and the clipboard need Chromium.
 
 NOTES.md has the rules, and any open questions about them.
 
 ## What's proved
-`stet prove` shows these for every input and any saved rows, taking the word of Stet's store and sign-in. The proofs stop at what the server returns, so none covers the page.
+`stet prove` shows these for every input and any saved rows, taking the word of Stet's store and sign-in. The proofs stop at what the server returns, and at the lines of a ship's cautions as text. None covers what the page draws.
 
 **Of the briefing that the server sends**
 - A ship in the register gets one, with her particulars and every topic.
@@ -21,6 +21,14 @@ NOTES.md has the rules, and any open questions about them.
 - Each topic's counts and last refit are right. So is the list of her sisters, once each, with the topics that each has had refitted.
 
 The order of the hidden cautions' counts, the list of her refits, her group's details and whether she's offered for removal are only tested.
+
+**Of a ship's cautions as text,** for any briefing
+- Each caution that's in use gets one line, in the briefing's order. The only other lines are the first, one if there are no cautions, one for each count of hidden cautions, and one if a topic has no notes in use.
+- A caution's line begins with its topic, words, day and author. Apart from spaces, tabs and line breaks, no character of those is lost or changed.
+- If it was observed on another ship, its line ends by saying that it's borrowed, with her name, IMO number and link.
+- No line has a line break in it, whatever was typed.
+
+The icebreaker and conditions, the spacing, the wording of the first line, the counts and the last line, and that the page shows and copies just these lines are only tested. So is that showing them saves nothing. The compiler checks that Copy never calls the server.
 
 **Of a convoy's briefing**
 - A convoy gets one if each of its ships does. It has a row for each ship, in order, with her place, her particulars and the marks of her own briefing, and it has every topic.
@@ -61,8 +69,9 @@ The compiler also checks that a saved note is opened only for someone who has si
 The store checks on every change that no two ships have the same IMO number, that no two notes have the same id, that someone who has notes keeps a name, that an invitation is recorded as its sender's, and that an officer's count for the day is within the limit. What a field may hold, such as an IMO number's check digit, the reason for retiring a note, or a convoy's 1 to 12 ships with none twice, is checked as each request is read.
 
 The rest is only tested, with `stet test --scripts`:
-- Everything on the page, such as what Enter opens or adds to a convoy, and who is offered Retire. src/read_back.tests compares each note, label, link, tile and mark with what the server sent, for drawn fleets, for each count up to 30, and for 320 notes in a list, or 160 cautions in a convoy's. It would miss a fault that begins only above that.
+- Everything on the page, such as what Enter opens or adds to a convoy, and who is offered Retire. src/read_back.tests compares each note, label, link, tile and mark, and each ship's cautions as text, with what the server sent, for drawn fleets, for each count up to 30, and for 320 notes in a list, or 160 cautions in a convoy's. It would miss a fault that begins only above that.
 - Printing. Tests in Chromium check that labels and the counts of hidden cautions show with the print styles, and test/printed_briefing.py that they're dark enough and, in a PDF, that a label is on every sheet that has some of its note. test/printed_convoy.py does the same for a convoy, with 12 of the longest names too, and checks that one like the sample fleet's fits two sheets of A4. Other browsers' printing isn't checked.
+- Copying. test/copied_cautions.py has Chromium refuse the clipboard, and copies 300 of the longest cautions by the button and by hand. Other browsers' clipboards aren't checked.
 - The accounts, that an invitation ends with its sender's role, that every route but those for getting in refuses a visitor, and that no reply tells an officer someone's email address.
 - People acting at once, screens that are out of date, lost replies and crashes.
 - The counts for 1,500 ships with 10,000 notes and 300 retired ones, which test/large_fleet.py checks against a plain model, on the built server. It also compares convoys' briefings with their ships' own.
@@ -70,7 +79,7 @@ The rest is only tested, with `stet test --scripts`:
 
 ## Where things are
 - src/ is the server. Start with borrowing.stet, which decides what a briefing says, state.stet, which has the saved data and its rules, and access.stet. standing.stet has the rules that a briefing is proved to follow. convoy_briefings.stet gathers a convoy's from its ships' own.
-- site/ is the page, which starts in site/src/app.stet. share/ has what both sides use, such as the topics.
+- site/ is the page, which starts in site/src/app.stet. caution_text.stet words a ship's cautions as text. share/ has what both sides use, such as the topics.
 - src/sample_fleet.tests is a made-up fleet for tests and screenshots. The app itself loads no sample data, which could be taken for real.
 
 The page uses Stet's look, data tables, dialogs, menus, tabs, toasts, tooltips and combobox, and sortable for a convoy's order. It leaves out these parts:
@@ -78,6 +87,8 @@ The page uses Stet's look, data tables, dialogs, menus, tabs, toasts, tooltips a
 - tree_view and sortable for sister groups, since those are one level deep, their ships have no order, and a stray drag would change briefings.
 - shortcuts, since the search has the focus from the start and Enter opens its one match.
 - diff_view, since a note's earlier wording isn't kept, and uploads, since notes are text to suit a slow link.
+- code_view for a ship's cautions as text, since it draws only the lines in sight and spells out characters that don't show, so a selection by hand wouldn't be the text.
+- a dialog for that text, since an open one is printed in place of the briefing, and toasts for how Copy went, since that has to stay and say when the text has changed.
 - panes, since a briefing is read from top to bottom, and printed.
 - data_table for people and groups, which are short lists of names with no columns to compare.
 
