@@ -6,16 +6,19 @@ An icebreaker service's reference on the merchant ships that it assists. Officer
 
 Open http://127.0.0.1:8081 and sign in with those, as the first fleet editor. Invite officers from People, and `stet run` prints the mail that it would send them. With no settings the server still starts, but nobody can sign in. Running it this way and testing it need Node 22.15 or later, and the tests of printing, layout and the clipboard need Chromium.
 
-NOTES.md has the rules, and any open questions about them.
+NOTES.md has the rules, and any open questions about them. REVIEWS.md has what reviews have found.
 
 ## What's proved
-`stet prove` shows these for every input and any saved rows, taking the word of Stet's store and sign-in. The proofs stop at what the server returns, and at the lines of a ship's cautions as text. None covers what the page draws.
+`stet prove` shows the rules below for every input and any saved data. It trusts Stet's own store, sign-in and check that a record is unchanged. These gaps apply throughout:
+- The proofs cover what the server answers and saves, and the lines of a ship's cautions as text. What the page draws, prints, copies or sends is only tested.
+- They don't cover running out of memory. Some 12,000 of the longest notes on one ship are more than a request has memory for, and the screens that show her then fail.
+- Who is an editor or is disabled, and today's date in Finland, are taken as given. Managing accounts and working out that date are only tested.
 
 **Of the briefing that the server sends**
 - A ship in the register gets one, with her particulars and every topic.
 - Her own notes are exactly those observed after her last refit of their topic and not retired, and her history is exactly the rest. A note from the refit's last day is history.
 - Where she has none to rely on, she gets every note that she may borrow, and no other. That's each note of a ship in the same group, if it isn't retired and neither ship has ever had a refit of that topic.
-- Where she has notes to rely on, each caution that she would otherwise borrow is counted once, under its ship's name and IMO number, and no other note is. No change to her own notes leaves a sister's cautions neither borrowed nor counted, if they were before.
+- Where she has notes to rely on, they hide the cautions that she would otherwise borrow. Each of those is counted once, under its ship's name and IMO number, and no other note is. So whatever is written on her, the same sisters' cautions are either shown or counted.
 - Each note is there once, under its own topic, with cautions first and then the most recently observed.
 - Each note says what was saved, the name and IMO number of the ship that it was observed on, its author's present name, whether it's the reader's, and when it was corrected. A retired one says by whom, on what day and why.
 - Each topic's counts and last refit are right. So is the list of her sisters, once each, with the topics that each has had refitted.
@@ -28,7 +31,7 @@ The order of the hidden cautions' counts, the list of her refits, her group's de
 - If it was observed on another ship, its line ends by saying that it's borrowed, with her name, IMO number and link.
 - No line has a line break in it, whatever was typed.
 
-The icebreaker and conditions, the spacing, the wording of the first line, the counts and the last line, and that the page shows and copies just these lines are only tested. So is that showing them saves nothing. The compiler checks that Copy never calls the server.
+These are only tested: the first line's ship and date, each count of hidden cautions and its sister, which topics are named as having no notes in use, a caution's icebreaker and conditions, the spacing, and that showing the text saves nothing. The compiler checks that Copy never calls the server.
 
 **Of a convoy's briefing**
 - A convoy gets one if each of its ships does. It has a row for each ship, in order, with her place, her particulars and the marks of her own briefing, and it has every topic.
@@ -47,30 +50,35 @@ Which ships a search finds, the group that it names for each, which notes are on
 **Of every change to the saved data**
 - Nobody saves a note under another's account, and only its author corrects or withdraws one, even if it's retired.
 - Only an editor retires a note, in their own name, as of today and while its author is disabled. Only an editor restores one.
-- No change both removes a note and adds one, as moving it to another ship would.
+- A note is never moved to another ship: no one change both removes a note and adds one.
 - Only an editor changes sister groups or refits, corrects or removes a ship, or sets someone else's name.
-- No person or group is given a name that another has. Working out which names count as the same, and refusing imitations of one, are only tested.
-- No note or refit is given a date after today. Working out today's date in Finland is only tested.
+- No person or group is given a name that another has. Which names count as the same is only tested, and a name can still imitate another, as "EIias" does Elias, or "Aino, Polaris" does Aino of Polaris.
+- No note or refit is given a date after today.
 - A ship with notes, refits or a group is never removed, and nor is one that's in a convoy, or a group that has ships.
 - A convoy is saved only with ships of the register, and with who saved it and when.
 - No change to a convoy also changes a note, a retirement, a refit, a ship or the group that she's in.
 
 These are also checked as each change is saved. They don't cover what an earlier release saved, such as two people with one name.
 
-**Of a fair change.** Writing, correcting, withdrawing, retiring or restoring a note, recording, correcting or removing a refit, and putting a ship in a group or taking her out are each refused only for a reason in NOTES.md, or because the record is gone. Otherwise that change is made as it was sent, and no other row of its kind is touched. A correction or removal of a note or a refit that has changed since it was shown is refused. So is retiring a note that has, or undoing a retirement that has. Retiring and restoring change no note, and a correction restores none. The daily limit is applied afterward, so it's only tested that it lets a fair note through.
+**Of a change that's allowed,** if its fields are valid
+- A note is written, corrected, withdrawn, retired or restored just as was asked, and no other note changes. Retiring and restoring leave the note itself alone, and a correction doesn't restore it.
+- A refit is recorded, corrected or removed just as was asked, and no other refit changes.
+- A ship is put in a group or taken out just as was asked, and no other ship changes.
+- Each of those is refused only for a reason in NOTES.md, or because the record is gone. One reason is that the note, retirement or refit has changed since it was shown, and that's always refused.
+- A convoy is made, changed or ended just as was asked. No other convoy changes, and nor does what any ship uses or borrows.
+- A change to a convoy is refused only if its name shows as nothing, one of its ships isn't in the register, or it has been ended or changed since it was shown.
+- An accepted correction of a ship's particulars is saved as it was sent, and changes no ship's group. Dissolving a group takes out all of its ships, and changes no other ship.
 
-A convoy is made or changed as it was sent, unless its name shows as nothing or one of its ships isn't in the register. Changing or ending one is also refused if it's gone or isn't as it was shown, and for no other reason. No other convoy is touched, and every note stands as it did in every ship's briefing. Working out which names show as nothing is only tested, and so is the daily limit on making convoys.
+The daily limit can still refuse a new note or convoy. These are only tested: when it does, which names show as nothing, when correcting a ship or dissolving a group is refused, and the rest of adding or removing a ship and of editing a group's details.
 
-A correction of a ship's particulars that's accepted is saved as it was sent, and changes no ship's group. Dissolving a group takes out all of its ships, and changes no other. When those two are refused is only tested, as is everything about adding a ship, a group's details and accounts.
-
-The compiler also checks that a saved note is opened only for someone who has signed in, or by the rules.
+The compiler also checks that the server opens a saved note only for someone who has signed in, or to check a change against the rules above.
 
 ## What's only checked or tested
 The store checks on every change that no two ships have the same IMO number, that no two notes have the same id, that someone who has notes keeps a name, that an invitation is recorded as its sender's, and that an officer's count for the day is within the limit. What a field may hold, such as an IMO number's check digit, the reason for retiring a note, or a convoy's 1 to 12 ships with none twice, is checked as each request is read.
 
 The rest is only tested, with `stet test --scripts`:
 - Everything on the page, such as what Enter opens or adds to a convoy, and who is offered Retire. src/read_back.tests compares each note, label, link, tile and mark, and each ship's cautions as text, with what the server sent, for drawn fleets, for each count up to 30, and for 320 notes in a list, or 160 cautions in a convoy's. It would miss a fault that begins only above that.
-- Printing. Tests in Chromium check that labels and the counts of hidden cautions show with the print styles, and test/printed_briefing.py that they're dark enough and, in a PDF, that a label is on every sheet that has some of its note. test/printed_convoy.py does the same for a convoy, with 12 of the longest names too, and checks that one like the sample fleet's fits two sheets of A4. Other browsers' printing isn't checked.
+- Printing. Tests in Chromium check that labels and the counts of hidden cautions show with the print styles, and test/printed_briefing.py that they're dark enough and, in a PDF, that a label is on every sheet that has some of its note. test/printed_convoy.py does the same for a convoy, with 12 of the longest names too, and checks that one like the sample fleet's fits two sheets of A4. Other browsers' printing isn't checked, and nor is enlarged print, which can lose a label.
 - Copying. test/copied_cautions.py has Chromium refuse the clipboard, and copies 300 of the longest cautions by the button and by hand. Other browsers' clipboards aren't checked.
 - The accounts, that an invitation ends with its sender's role, that every route but those for getting in refuses a visitor, and that no reply tells an officer someone's email address.
 - People acting at once, screens that are out of date, lost replies and crashes.
