@@ -1,5 +1,45 @@
 # Reviews
 
+## 2027-01-09, of e7584c8
+This looked where the review below didn't, and doesn't repeat its findings, none of which has been mended. Four more bugs were found. They need two people editing at once, an early release's data, or one setting. No briefing had a note that the saved data didn't call for, and no note was lost.
+
+These were tried on the built server, with Chromium for the page, and were right apart from what's listed below:
+- Upgrading the data of five earlier releases after a kill, and going back. Each kept its notes, refits, groups, people and sessions. A release that couldn't keep the newer data refused to start.
+- A journal that's cut short, damaged or missing, and a second server on one folder, each of which stops it from starting. A folder reached through a link. When no more could be written, it refused the note and kept all 1,495 that it had answered.
+- Invitations that were repeated, withdrawn, disabled or sent by someone since demoted. Old links and sessions after a change of password, and being demoted or disabled with a screen open.
+- A colleague's change, or the record's removal, under the forms for refits, particulars, convoys and new notes. Saving a note through a restart and a 45-second outage, which saved it once.
+- Plain HTTP on a local name, where Copy works. Slow links, down to 64 kbit/s, where a first visit drops a press of Sign in that's made before the script has come, but keeps what was typed.
+- Searches with Nordic letters and punctuation, odd pages and dates, far time zones, markup in a note that the server draws, paging the latest notes while they change, and a briefing of 3,000 notes, which opened in 2 s.
+
+Backups weren't tried, since this toolchain can't make out/backup. Nor were a real mail relay, or browsers other than Chromium.
+
+### Bugs, worst first
+**1. Two changes to a convoy can give a sailing order that neither person chose, or drop one's choice of place.**
+- Input: a convoy is Tern, Skua, Gull. Aino opens "Change the convoy" and adds Kaisla, last. Before she saves, Eero saves either (a) Gull, Tern, Skua, or (b) Kaisla, Tern, Skua, Gull. Aino presses Save, is stopped, and presses it again.
+- Right answer: in (a), Gull, Tern, Skua, Kaisla, or else it asks. In (b) it asks which order to keep, as NOTES.md says it does when both put a convoy in another order. NOTES.md also says that the stop shows both changes, and that nobody's is silently overwritten.
+- What it did: in (a) it moved Kaisla to second in her form, and saved Gull, Kaisla, Tern, Skua. In (b) it saved Tern, Skua, Gull, Kaisla, and her form never showed that Eero had put Kaisla first. Both times it said only "this has changed since you opened it", and asked nothing.
+
+**2. An invitation from an early release outlasts its sender.**
+- Input: on 952eea5, the editor Eero invites Pia as an editor. Upgrade to this release and disable Eero. Pia then opens her link, within its week.
+- Right answer: it's refused, as one sent from 5ebc48f or later is. NOTES.md says that an invitation works only while its sender is still an editor and isn't disabled.
+- What it did: she chose a password, and signed in as an editor. One sent from 826cbde was accepted too. This matters only to a service that's still on a release that old, or has just left one.
+
+**3. When two editors change a refit's topics, the form points to the wrong one.**
+- Input: Tern has an ice note from 2019, and a refit of engine response in 2020. One editor opens Correct on it and ticks Towing. Another adds Behavior in ice, and saves. The first presses "Save the correction".
+- Right answer: the form shows that the change was to Behavior in ice, or at least marks no other topic.
+- What it did: it outlined "Bridge and lights" in red, which nobody had touched, above "This changed while you were editing. Keep mine / Use theirs". Behavior in ice stayed unticked and unmarked. "Keep mine" then took ice off the refit, which put the note from 2019 back in use.
+
+**4. With SMTP=log, nobody can be invited once the server is online.**
+- Input: follow "Putting it online" in README.md with no relay, by setting `HOSTS=nas.lan STET_BEHIND_PROXY=none SMTP=log`. Invite an officer.
+- Right answer: the mail is printed, as that section says. Or else README.md says that this works only on one's own machine.
+- What it did: it refused with "This site can't send email yet.", as it did "Forgot your password?". The same happens with `HOSTS=notes.example.com STET_BEHIND_PROXY=https`. The log says that SMTP=log is only for development.
+
+### For the owner to decide
+1. **Should a screen that's open during an upgrade ask for a reload?** A briefing opened on 5ebc48f went on following changes from this release, with no notice. It called a retired note "from before the refit" on a ship that had no refit, and didn't count her sister's hidden caution.
+2. **Should Restore be refused if the note's words have changed?** An editor was being asked "Restore this note by Mikko?" when Mikko, enabled again, rewrote it. Restore put the new words in use. Retire refuses in that case, and README.md can be read as saying that Restore does too.
+3. **Should a Skolt Sámi name be allowed?** "Jouni Kääʹpp" is refused with "Type the name in one alphabet, with no symbols or hidden characters." Its ʹ, U+02B9, is a part of that language's spelling. North Sámi letters are accepted.
+4. **Should the marks work in a system's high-contrast colors?** With forced colors, "Her own notes" and "No notes" look exactly alike in the register and in its key. The dot for a caution still shows.
+
 ## 2027-01-09, of ac10fd0
 Three bugs were found, and each takes unusual input. No briefing had a wrong or missing note, and nothing saved was lost.
 
