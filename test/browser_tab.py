@@ -83,6 +83,12 @@ class Tab:
     def choose_night_colors(self):
         self.click_until("[aria-label='Night colors']", ".lights-night")
 
+    def visit_at_night(self, url):
+        """The server can't know that night colors were chosen, so the script throws away the screen
+        that it drew. This waits for the script's own."""
+        self.send("Page.navigate", url=url)
+        self.wait_for(".lights-unchanged [aria-label='Night colors'][aria-pressed=true]")
+
     def set_media(self, media, scheme):
         features = [{"name": "prefers-color-scheme", "value": scheme}]
         self.send("Emulation.setEmulatedMedia", media=media, features=features)

@@ -70,7 +70,7 @@ def check_sheets(tab, briefing, tern, skua):
             text = "\n".join([f"{word}{lines}."] * lines)
             call("notes/write", ship_id=ship,
                  observation={"topic": topic, "observed": "2020-02-01", "text": text})
-    tab.send("Page.navigate", url=briefing)
+    tab.visit_at_night(briefing)
     tab.wait_for(f".history .note:nth-of-type({len(lengths) + 1})")
     tab.wait_for(f".borrowed:nth-of-type({len(lengths) + 1})")
     tab.evaluate(UNFOLD)
@@ -102,8 +102,7 @@ def check(tab):
     check_printout(tab, "in night colors")
     check_is_dark(tab)
 
-    tab.send("Page.navigate", url=briefing)
-    tab.wait_for(".lights-unchanged .history")
+    tab.visit_at_night(briefing)
     check_printout(tab, "in night colors that were chosen earlier")
     check_is_dark(tab)
     check_sheets(tab, briefing, tern, skua)

@@ -48,7 +48,7 @@ def add_kemi_southbound():
 def print_convoy(tab, convoy):
     """Returns the text of each sheet, without spaces."""
     tab.set_media("screen", "light")
-    tab.send("Page.navigate", url=f"{SITE}/convoys/{convoy}")
+    tab.visit_at_night(f"{SITE}/convoys/{convoy}")
     tab.wait_for(".use")
     check_is_dark(tab)
     tab.set_media("print", "light")
