@@ -180,6 +180,30 @@ test "a borrowed caution is labeled, and is counted once her own note hides it" 
   })
 }
 
+test "an officer who is named after a colleague and her icebreaker doesn't sign as she does" {
+  play(() => {
+    Fleet { aino, mikko, tanker, .. } = sample_fleet()
+    _ = aino.send(Server.notes.write(tanker, Observation {
+      ..caution("Her bulb fouls our stern.", on: "2027-02-10"),
+      icebreaker: "Polaris",
+      conditions: "Ridged ice",
+    }))
+
+    _ = mikko.send(Server.account.rename(Edit.of("Mikko", "Aino, Polaris")))
+    _ = mikko.send(Server.notes.write(tanker, Observation {
+      ..caution("Do not tow her at all.", on: "2027-02-09"),
+      conditions: "Ridged ice",
+    }))
+
+    tab = aino.open_tab("/ships/{tanker}")
+    tab.click("Cautions as text")
+    expect lines_on(tab)[1..3] == [
+      "Towing: Her bulb fouls our stern. (2027-02-10; Aino; Polaris; Ridged ice)",
+      "Towing: Do not tow her at all. (2027-02-09; Aino, Polaris; Ridged ice)",
+    ]
+  })
+}
+
 test "a retired caution is left out" {
   play(() => {
     fleet = sample_fleet()
