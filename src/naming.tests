@@ -40,6 +40,15 @@ test "nothing in a name can pass for the dot that follows it in a signature" {
   expect not is_legible("Aino{space}{dot}{space}Polaris")
 }
 
+test "a name can't have the semicolon that follows it in a ship's cautions as text" (
+  first: Text,
+  last: Text,
+) {
+  semicolon = each(';', '\u{37e}', '\u{61b}', '\u{204f}', '\u{fe54}', '\u{ff1b}')
+  expect not is_legible("{first}{semicolon}{last}")
+  expect not is_legible(each("Aino{semicolon} Polaris", "Сергей{semicolon} Таймыр"))
+}
+
 test "the names that people really have are legible" {
   expect is_legible(
     each(

@@ -1,7 +1,8 @@
 // Words a ship's cautions as plain text, for her pilot and the log. It goes by her briefing, and so
 // decides nothing about what's borrowed or history.
 import time
-import ../../share/particulars { Particulars }
+import ../../share/entries { Observation }
+import ../../share/particulars { Particulars, Remark }
 import ../../share/topics { Topic }
 import ../../src/borrowing { HiddenCautions, Note, Section }
 import ../../src/ships { Ship }
@@ -69,6 +70,22 @@ fn describe(note: Note, ship_id: Str, origin: Str) -> Text {
   }
 
   line
+}
+
+// Had two people written the same caution, their lines would differ, whatever each gave as their
+// icebreaker and conditions. src/naming.stet keeps semicolons out of names.
+pub proof fn nobody_signs_as_another(
+  note: Note,
+  author: Text,
+  icebreaker: Remark,
+  conditions: Remark,
+  ship_id: Str,
+  origin: Str,
+) {
+  require not note.author.bytes.has(';'), not author.bytes.has(';'), author != note.author
+  spec forged =
+    Note { ..note, author, observation: Observation { ..note.observation, icebreaker, conditions } }
+  claim describe(forged, ship_id, origin) != describe(note, ship_id, origin)
 }
 
 // Only a caution's line begins with a topic, so this can't be taken for one.

@@ -1,4 +1,3 @@
-import ../../share/entries { Observation }
 import ../../src/borrowing { Retirement }
 
 fn day() -> time.Date { time.Date.parse("2027-02-01") else never }
