@@ -32,6 +32,7 @@
 
 **A ship's cautions as text**
 - It has every caution that's in use in her briefing, once and in full, and no other note.
+- No caution in it is signed as another person's would be. Semicolons part the day, author, icebreaker and conditions, and no name may have one.
 - A borrowed caution is labeled there too, and the cautions that her own notes hide are counted.
 - Showing or copying it changes nothing that's saved.
 
@@ -64,7 +65,7 @@
 - A printed briefing is dark on white, even in night colors, and a note that runs on to another sheet has its label there too. It has the history that was unfolded, and says how many notes the rest has.
 - A convoy's briefing prints in the same way, and each mark then has its meaning in words under it.
 - "Cautions as text" on a ship's briefing shows plain text, which follows changes as the briefing does and isn't printed. Its first line has her name, her IMO number and today's date in Finland, by the device's clock.
-- Each caution then has one line, in the briefing's order, as in `Towing: Her bulb fouls our stern. (2027-02-10, Aino, Polaris, Ridged ice)`, with the icebreaker and conditions only where they were given. A borrowed one's line ends with its label. With none, a line says `No cautions are in use.`
+- Each caution then has one line, in the briefing's order, as in `Towing: Her bulb fouls our stern. (2027-02-10; Aino; Polaris; Ridged ice)`, with the icebreaker and conditions only where they were given. A borrowed one's line ends with its label. With none, a line says `No cautions are in use.`
 - After the cautions, the text has a line for each topic and sister whose cautions her own notes hide. Its last line names any topics that have no notes in use, own or borrowed.
 - Within a line of the text, each run of spaces, tabs and line breaks becomes one space. Unicode's other line breaks count, and its other spaces, such as the no-break one, stay as typed.
 - Copy puts just that text on the clipboard and says so, or says that the browser refused. If the text then changes, it says that what was copied is out of date.

@@ -29,6 +29,7 @@ The order of the hidden cautions' counts, the list of her refits, her group's de
 - Each caution that's in use gets one line, in the briefing's order. The only other lines are the first, one if there are no cautions, one for each count of hidden cautions, and one if a topic has no notes in use.
 - A caution's line begins with its topic, words, day and author. Apart from spaces, tabs and line breaks, no character of those is lost or changed.
 - If it was observed on another ship, its line ends by saying that it's borrowed, with her name, IMO number and link.
+- Two people with different names never get the same line for the same caution, whatever they give as their icebreakers and conditions. That takes it that neither name has a semicolon, and refusing such a name is only tested.
 - No line has a line break in it, whatever was typed.
 
 These are only tested: the first line's ship and date, each count of hidden cautions and its sister, which topics are named as having no notes in use, a caution's icebreaker and conditions, the spacing, and that showing the text saves nothing. The compiler checks that Copy never calls the server.
@@ -52,7 +53,7 @@ Which ships a search finds, the group that it names for each, which notes are on
 - Only an editor retires a note, in their own name, as of today and while its author is disabled. Only an editor restores one.
 - A note is never moved to another ship: no one change both removes a note and adds one.
 - Only an editor changes sister groups or refits, corrects or removes a ship, or sets someone else's name.
-- No person or group is given a name that another has. Which names count as the same is only tested, and a name can still imitate another, as "EIias" does Elias, or "Aino, Polaris" does Aino of Polaris.
+- No person or group is given a name that another has. Which names count as the same is only tested, and a name can still imitate another, as "EIias" does Elias.
 - No note or refit is given a date after today.
 - A ship with notes, refits or a group is never removed, and nor is one that's in a convoy, or a group that has ships.
 - A convoy is saved only with ships of the register, and with who saved it and when.

@@ -20,9 +20,9 @@ const heading = "Cautions for Kaisla, IMO 9098775, as of 2027-03-01"
 
 const kaislas_text = """
   Cautions for Kaisla, IMO 9098775, as of 2027-03-01
-  Towing: Her bulb fouls our stern. (2027-02-10, Aino, Polaris, Ridged ice)
-  Towing: Slow to make fast. (2026-03-04, Mikko, Urho)
-  Steering: Sheers to starboard. (2027-02-20, Mikko)
+  Towing: Her bulb fouls our stern. (2027-02-10; Aino; Polaris; Ridged ice)
+  Towing: Slow to make fast. (2026-03-04; Mikko; Urho)
+  Steering: Sheers to starboard. (2027-02-20; Mikko)
   No notes in use: Deck fittings, Behavior in ice, Bridge and lights
   """
 
@@ -94,7 +94,7 @@ test "the open text follows a refit, and says that what was copied is out of dat
     expect becomes_true(15s, () => tab.value(field) != kaislas_text)
     expect lines_on(tab) == [
       heading,
-      "Steering: Sheers to starboard. (2027-02-20, Mikko)",
+      "Steering: Sheers to starboard. (2027-02-20; Mikko)",
       "No notes in use: Towing, Deck fittings, Behavior in ice, Bridge and lights",
     ]
     expect status_on(tab) == "The text has changed since it was copied."
@@ -117,7 +117,7 @@ test "a corrected caution is there in full on one line, whatever it says" {
 
     _ = fleet.mikko.send(Server.notes.correct(fleet.tanker, id, Edit.of(sheers(), sheers(typed))))
     tab = open_text(fleet, fleet.tanker)
-    expect lines_on(tab).size == 5 and lines_on(tab)[3] == "Steering: {words} (2027-02-20, Mikko)"
+    expect lines_on(tab).size == 5 and lines_on(tab)[3] == "Steering: {words} (2027-02-20; Mikko)"
     tab.click("Copy")
     expect tab.copied() == tab.value(field)
   })
@@ -160,11 +160,11 @@ test "a borrowed caution is labeled, and is counted once her own note hides it" 
     link: Text = "https://page.test/ships/{fleet.skua}"
     first = "Cautions for Bothnia Tern, IMO 9416408, as of 2027-03-01"
     steering =
-      "Steering: Sheers to port when she meets the channel's edge. (2026-03-15, Mikko, Polaris)"
+      "Steering: Sheers to port when she meets the channel's edge. (2026-03-15; Mikko; Polaris)"
     last = "No notes in use: Deck fittings, Behavior in ice, Bridge and lights"
     expect lines_on(tab) == [
       first,
-      "Towing: In ballast, the bulb rides up on our stern fender. (2026-02-11, Aino, Polaris, Ridged ice) Borrowed from her sister Bothnia Skua, IMO 9176955, and not observed on this ship: {link}",
+      "Towing: In ballast, the bulb rides up on our stern fender. (2026-02-11; Aino; Polaris; Ridged ice) Borrowed from her sister Bothnia Skua, IMO 9176955, and not observed on this ship: {link}",
       steering,
       last,
     ]
@@ -211,7 +211,7 @@ test "a retired caution is left out" {
     set_mikko_disabled(fleet, true)
     retire_note(fleet.editor, section_of(fleet.editor, fleet.tanker, :steering).own[0])
     expect lines_on(open_text(fleet, fleet.tanker))[2..] == [
-      "Towing: Slow to make fast. (2026-03-04, Mikko, Urho)",
+      "Towing: Slow to make fast. (2026-03-04; Mikko; Urho)",
       "No notes in use: Deck fittings, Steering, Behavior in ice, Bridge and lights",
     ]
   })

@@ -101,7 +101,7 @@ fn as_text(briefing: Briefing) -> Text {
 fn as_line(note: Note, ship_id: Str) -> Text {
   Observation { topic, text, observed, icebreaker, conditions, .. } = note.observation
   parts: List<Text> = ["{observed}", note.author, icebreaker, conditions]
-  line: Text = "{topic.label}: {text} ({parts.filter(part => part != "").join(", ")})"
+  line: Text = "{topic.label}: {text} ({parts.filter(part => part != "").join("; ")})"
   if note.ship_id == ship_id { return line }
   "{line} {borrowed_label(note)}: https://page.test/ships/{note.ship_id}"
 }

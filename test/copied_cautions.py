@@ -10,8 +10,8 @@ FIELD = "document.querySelector('.caution-text textarea')"
 COPIED = "Copied."
 REFUSED = "The browser refused, so the text wasn't copied. Select it and copy it by hand."
 LINES = [
-    "Towing: Her bulb fouls our stern. (2020-02-10, Fleet editor, Polaris, Ridged ice)",
-    "Steering: Jää <b> &\u00a0wind\u200b. (2020-02-20, Fleet editor)",
+    "Towing: Her bulb fouls our stern. (2020-02-10; Fleet editor; Polaris; Ridged ice)",
+    "Steering: Jää <b> &\u00a0wind\u200b. (2020-02-20; Fleet editor)",
 ]
 LAST = "No notes in use: Engine response, Deck fittings, Behavior in ice, Bridge and lights"
 
@@ -82,7 +82,7 @@ def check_longest(tab, ship, count):
     start = time.monotonic()
     text = open_text(tab, ship)
     print(f"a briefing and its text of {count} cautions: {time.monotonic() - start:.1f} s")
-    longest = [f"Towing: {it} (2020-01-01, Fleet editor, {remark}, {remark})" for it in words]
+    longest = [f"Towing: {it} (2020-01-01; Fleet editor; {remark}; {remark})" for it in words]
     assert text.split("\n")[1:] == LINES[:1] + longest + LINES[1:] + [LAST]
     assert clipboard(tab) != text
     copy_by_hand(tab)

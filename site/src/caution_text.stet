@@ -49,7 +49,7 @@ pub fn lines(ship: Ship, sections: [Section], today: time.Date, origin: Str) -> 
 fn describe(note: Note, ship_id: Str, origin: Str) -> Text {
   spec seen_as = note.observation
   claim result.starts_with(
-    "{seen_as.topic.label}: {seen_as.text} ({seen_as.observed}, {note.author}"
+    "{seen_as.topic.label}: {seen_as.text} ({seen_as.observed}; {note.author}"
   )
   claim if note.ship_id == ship_id {
     result.ends_with(")")
@@ -60,9 +60,9 @@ fn describe(note: Note, ship_id: Str, origin: Str) -> Text {
   }
 
   seen = note.observation
-  var line: Text = "{seen.topic.label}: {seen.text} ({seen.observed}, {note.author}"
-  if not seen.icebreaker.is_blank() { line.add(", {seen.icebreaker}") }
-  if not seen.conditions.is_blank() { line.add(", {seen.conditions}") }
+  var line: Text = "{seen.topic.label}: {seen.text} ({seen.observed}; {note.author}"
+  if not seen.icebreaker.is_blank() { line.add("; {seen.icebreaker}") }
+  if not seen.conditions.is_blank() { line.add("; {seen.conditions}") }
   line.add(")")
   if note.ship_id != ship_id {
     line.add(" Borrowed from her sister {note.ship_name}, IMO {note.ship_imo}")
@@ -83,8 +83,13 @@ pub proof fn nobody_signs_as_another(
   origin: Str,
 ) {
   require not note.author.bytes.has(';'), not author.bytes.has(';'), author != note.author
-  spec forged =
-    Note { ..note, author, observation: Observation { ..note.observation, icebreaker, conditions } }
+
+  spec forged = Note {
+    ..note,
+    author,
+    observation: Observation { ..note.observation, icebreaker, conditions },
+  }
+
   claim describe(forged, ship_id, origin) != describe(note, ship_id, origin)
 }
 

@@ -41,7 +41,7 @@ test "plain notes and history are left out, and history alone leaves a topic wit
 }
 
 test "two cautions that say the same each get a line" {
-  line = "Towing: Surges. (2027-02-01, Aino)"
+  line = "Towing: Surges. (2027-02-01; Aino)"
   expect lines_of([Section { ..empty(:towing), own: [note("Surges."), note("Surges.")] }])
     == [heading, line, line]
 }
@@ -51,8 +51,8 @@ test "each borrowed caution has its own sister's name, number and link" {
   expect lines_of([Section { ..empty(:towing), borrowed: [note("Surges.", on: "Skua"), gulls] }])
     == [
       heading,
-      "Towing: Surges. (2027-02-01, Aino) Borrowed from her sister Skua, IMO 9176187, and not observed on this ship: https://app.example/ships/skua",
-      "Towing: Sheers. (2027-02-01, Aino) Borrowed from her sister Gull, IMO 9725134, and not observed on this ship: https://app.example/ships/gull",
+      "Towing: Surges. (2027-02-01; Aino) Borrowed from her sister Skua, IMO 9176187, and not observed on this ship: https://app.example/ships/skua",
+      "Towing: Sheers. (2027-02-01; Aino) Borrowed from her sister Gull, IMO 9725134, and not observed on this ship: https://app.example/ships/gull",
     ]
 }
 
@@ -74,15 +74,15 @@ test "the cautions that her own notes hide are counted, above the last line" {
 
 test "an icebreaker and conditions are there only where they were given" {
   (icebreaker, conditions, byline) = each(
-    ("Urho", "", "Aino, Urho"),
-    ("", "Slush", "Aino, Slush"),
-    (" \t", "Slush", "Aino, Slush"),
-    ("Urho", " ", "Aino, Urho"),
+    ("Urho", "", "Aino; Urho"),
+    ("", "Slush", "Aino; Slush"),
+    (" \t", "Slush", "Aino; Slush"),
+    ("Urho", " ", "Aino; Urho"),
   )
 
   var caution = note("Surges.")
   (caution.observation.icebreaker, caution.observation.conditions) = (icebreaker, conditions)
-  expect describe(caution, "tern", "") == "Towing: Surges. (2027-02-01, {byline})"
+  expect describe(caution, "tern", "") == "Towing: Surges. (2027-02-01; {byline})"
 }
 
 test "a line break in any field, or at either end of a caution, becomes one space" {
@@ -90,7 +90,7 @@ test "a line break in any field, or at either end of a caution, becomes one spac
   (caution.observation.icebreaker, caution.observation.conditions) = ("\tUrho", "Thick\n\nice")
   expect lines_of([Section { ..empty(:towing), borrowed: [caution] }], name: "Old\n Tern") == [
     "Cautions for Old Tern, IMO 9074729, as of 2027-02-01",
-    "Towing: Surges. (2027-02-01, A B, Urho, Thick ice) Borrowed from her sister Old Skua, IMO 9176187, and not observed on this ship: https://app.example/ships/skua",
+    "Towing: Surges. (2027-02-01; A B; Urho; Thick ice) Borrowed from her sister Old Skua, IMO 9176187, and not observed on this ship: https://app.example/ships/skua",
   ]
 }
 
