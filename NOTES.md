@@ -1,7 +1,7 @@
 # Notes
 
 ## Open questions
-1. Should a ship's cautions as text say less of her sisters? The ticket's lines have no label for a borrowed caution, and no count of hidden ones. Two rules that always hold ask for both, so the text has both, each with the sister's name, IMO number and link. A pilot can't open the link, having no account.
+There are none.
 
 ## Rules that always hold
 **Who may do what**
@@ -33,7 +33,7 @@
 **A ship's cautions as text**
 - It has every caution that's in use in her briefing, once and in full, and no other note.
 - No caution in it is signed as another person's would be. Semicolons part the day, author, icebreaker and conditions, and no name may have one.
-- A borrowed caution is labeled there too, and the cautions that her own notes hide are counted.
+- A borrowed caution is labeled there too, and the cautions that her own notes hide are counted. Each label and count has the sister's name and IMO number. Only here is there no link, since a pilot couldn't open one.
 - Showing or copying it changes nothing that's saved.
 
 **A convoy**

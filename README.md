@@ -28,7 +28,7 @@ The order of the hidden cautions' counts, the list of her refits, her group's de
 **Of a ship's cautions as text,** for any briefing
 - Each caution that's in use gets one line, in the briefing's order. The only other lines are the first, one if there are no cautions, one for each count of hidden cautions, and one if a topic has no notes in use.
 - A caution's line begins with its topic, words, day and author. Apart from spaces, tabs and line breaks, no character of those is lost or changed.
-- If it was observed on another ship, its line ends by saying that it's borrowed, with her name, IMO number and link.
+- If it was observed on another ship, its line ends by saying that it's borrowed, with her name and IMO number.
 - Two people with different names never get the same line for the same caution, whatever they give as their icebreakers and conditions. That takes it that neither name has a semicolon, and refusing such a name is only tested.
 - No line has a line break in it, whatever was typed.
 

@@ -157,14 +157,13 @@ test "a borrowed caution is labeled, and is counted once her own note hides it" 
   play(() => {
     fleet = sample_fleet()
     tab = open_text(fleet, fleet.tern)
-    link: Text = "https://page.test/ships/{fleet.skua}"
     first = "Cautions for Bothnia Tern, IMO 9416408, as of 2027-03-01"
     steering =
       "Steering: Sheers to port when she meets the channel's edge. (2026-03-15; Mikko; Polaris)"
     last = "No notes in use: Deck fittings, Behavior in ice, Bridge and lights"
     expect lines_on(tab) == [
       first,
-      "Towing: In ballast, the bulb rides up on our stern fender. (2026-02-11; Aino; Polaris; Ridged ice) Borrowed from her sister Bothnia Skua, IMO 9176955, and not observed on this ship: {link}",
+      "Towing: In ballast, the bulb rides up on our stern fender. (2026-02-11; Aino; Polaris; Ridged ice) Borrowed from her sister Bothnia Skua, IMO 9176955, and not observed on this ship.",
       steering,
       last,
     ]
@@ -174,9 +173,10 @@ test "a borrowed caution is labeled, and is counted once her own note hides it" 
     expect lines_on(tab) == [
       first,
       steering,
-      "Her sister Bothnia Skua, IMO 9176955, has 1 caution on Towing, not shown here: {link}",
+      "Her sister Bothnia Skua, IMO 9176955, has 1 caution on Towing, not shown here.",
       last,
     ]
+    expect tab.attribute(css(".hidden-cautions a"), "href") == "/ships/{fleet.skua}"
   })
 }
 

@@ -85,7 +85,7 @@ fn as_text(briefing: Briefing) -> Text {
     for it in section.hidden {
       counts.add("\nHer sister {it.ship_name}, IMO {it.ship_imo}, has ")
       counts.add("{it.count.with_noun("caution", "cautions")} on {section.topic.label}, ")
-      counts.add("not shown here: https://page.test/ships/{it.ship_id}")
+      counts.add("not shown here.")
     }
   }
 
@@ -103,7 +103,7 @@ fn as_line(note: Note, ship_id: Str) -> Text {
   parts: List<Text> = ["{observed}", note.author, icebreaker, conditions]
   line: Text = "{topic.label}: {text} ({parts.filter(part => part != "").join("; ")})"
   if note.ship_id == ship_id { return line }
-  "{line} {borrowed_label(note)}: https://page.test/ships/{note.ship_id}"
+  "{line} {borrowed_label(note)}."
 }
 
 // ## Reading it back

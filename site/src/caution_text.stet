@@ -1,5 +1,5 @@
 // Words a ship's cautions as plain text, for her pilot and the log. It goes by her briefing, and so
-// decides nothing about what's borrowed or history.
+// decides nothing about what's borrowed or history. It has no links, since a pilot has no account.
 import time
 import ../../share/entries { Observation }
 import ../../share/particulars { Particulars, Remark }
@@ -7,20 +7,16 @@ import ../../share/topics { Topic }
 import ../../src/borrowing { HiddenCautions, Note, Section }
 import ../../src/ships { Ship }
 
-// `origin` is the site's own address, which begins each link to a sister.
-pub fn lines(ship: Ship, sections: [Section], today: time.Date, origin: Str) -> List<Text> {
+pub fn lines(ship: Ship, sections: [Section], today: time.Date) -> List<Text> {
   spec in_use =
     sections.flat_map(it => it.own + it.borrowed).filter(it => it.observation.is_caution)
-  spec counts =
-    sections.flat_map(it => it.hidden.map(sister => describe_hidden(it.topic, sister, origin)))
+  spec counts = sections.flat_map(it => it.hidden.map(sister => describe_hidden(it.topic, sister)))
   spec has_gap = any it in sections { it.own.size + it.borrowed.size == 0 }
   spec after_cautions = 1 + max(in_use.size, 1)
 
   // Each caution in use has a line of its own, in order, and there's no line for any other note.
   claim result.size == after_cautions + counts.size + if has_gap { 1 } else { 0 }
-  claim every at, note in in_use {
-    result[1 + at] == on_one_line(describe(note, ship.id, origin))
-  }
+  claim every at, note in in_use { result[1 + at] == on_one_line(describe(note, ship.id)) }
 
   claim if in_use.is_empty() { result[1] == on_one_line("No cautions are in use.") }
   claim every at, count in counts { result[after_cautions + at] == on_one_line(count) }
@@ -31,11 +27,9 @@ pub fn lines(ship: Ship, sections: [Section], today: time.Date, origin: Str) -> 
   Particulars { name, imo, .. } = ship.particulars
   var all: List<Text> = ["Cautions for {name}, IMO {imo}, as of {today}"]
   cautions = sections.flat_map(it => it.own + it.borrowed).filter(it => it.observation.is_caution)
-  all.append(cautions.map(note => describe(note, ship.id, origin)))
+  all.append(cautions.map(note => describe(note, ship.id)))
   if cautions.is_empty() { all.push("No cautions are in use.") }
-  all.append(
-    sections.flat_map(it => it.hidden.map(sister => describe_hidden(it.topic, sister, origin)))
-  )
+  all.append(sections.flat_map(it => it.hidden.map(sister => describe_hidden(it.topic, sister))))
 
   silent = sections.filter(it => it.own.is_empty() and it.borrowed.is_empty())
   if not silent.is_empty() {
@@ -46,7 +40,7 @@ pub fn lines(ship: Ship, sections: [Section], today: time.Date, origin: Str) -> 
 }
 
 // A borrowed caution's label is on its own line, so that it goes along if that's copied alone.
-fn describe(note: Note, ship_id: Str, origin: Str) -> Text {
+fn describe(note: Note, ship_id: Str) -> Text {
   spec seen_as = note.observation
   claim result.starts_with(
     "{seen_as.topic.label}: {seen_as.text} ({seen_as.observed}; {note.author}"
@@ -55,7 +49,7 @@ fn describe(note: Note, ship_id: Str, origin: Str) -> Text {
     result.ends_with(")")
   } else {
     result.ends_with(
-      ") Borrowed from her sister {note.ship_name}, IMO {note.ship_imo}, and not observed on this ship: {origin}/ships/{note.ship_id}"
+      ") Borrowed from her sister {note.ship_name}, IMO {note.ship_imo}, and not observed on this ship."
     )
   }
 
@@ -66,7 +60,7 @@ fn describe(note: Note, ship_id: Str, origin: Str) -> Text {
   line.add(")")
   if note.ship_id != ship_id {
     line.add(" Borrowed from her sister {note.ship_name}, IMO {note.ship_imo}")
-    line.add(", and not observed on this ship: {origin}/ships/{note.ship_id}")
+    line.add(", and not observed on this ship.")
   }
 
   line
@@ -80,7 +74,6 @@ pub proof fn nobody_signs_as_another(
   icebreaker: Remark,
   conditions: Remark,
   ship_id: Str,
-  origin: Str,
 ) {
   require not note.author.bytes.has(';'), not author.bytes.has(';'), author != note.author
 
@@ -90,14 +83,14 @@ pub proof fn nobody_signs_as_another(
     observation: Observation { ..note.observation, icebreaker, conditions },
   }
 
-  claim describe(forged, ship_id, origin) != describe(note, ship_id, origin)
+  claim describe(forged, ship_id) != describe(note, ship_id)
 }
 
 // Only a caution's line begins with a topic, so this can't be taken for one.
-fn describe_hidden(topic: Topic, sister: HiddenCautions, origin: Str) -> Text {
+fn describe_hidden(topic: Topic, sister: HiddenCautions) -> Text {
   who: Text = "Her sister {sister.ship_name}, IMO {sister.ship_imo}"
   count = sister.count.with_noun("caution", "cautions")
-  "{who}, has {count} on {topic.label}, not shown here: {origin}/ships/{sister.ship_id}"
+  "{who}, has {count} on {topic.label}, not shown here."
 }
 
 // Each run of spaces, tabs and line breaks becomes one space, so nothing typed can begin a line.

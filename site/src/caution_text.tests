@@ -22,7 +22,7 @@ fn empty(topic: Topic) -> Section {
 
 fn lines_of(sections: [Section], name: Str = "Tern") -> List<Text> {
   ship = Ship { id: "tern", particulars: Particulars { name, imo: "9074729" } }
-  lines(ship, sections, day(), "https://app.example")
+  lines(ship, sections, day())
 }
 
 const heading = "Cautions for Tern, IMO 9074729, as of 2027-02-01"
@@ -46,13 +46,13 @@ test "two cautions that say the same each get a line" {
     == [heading, line, line]
 }
 
-test "each borrowed caution has its own sister's name, number and link" {
+test "each borrowed caution has its own sister's name and number" {
   gulls = Note { ..note("Sheers.", on: "Gull"), ship_imo: "9725134" }
   expect lines_of([Section { ..empty(:towing), borrowed: [note("Surges.", on: "Skua"), gulls] }])
     == [
       heading,
-      "Towing: Surges. (2027-02-01; Aino) Borrowed from her sister Skua, IMO 9176187, and not observed on this ship: https://app.example/ships/skua",
-      "Towing: Sheers. (2027-02-01; Aino) Borrowed from her sister Gull, IMO 9725134, and not observed on this ship: https://app.example/ships/gull",
+      "Towing: Surges. (2027-02-01; Aino) Borrowed from her sister Skua, IMO 9176187, and not observed on this ship.",
+      "Towing: Sheers. (2027-02-01; Aino) Borrowed from her sister Gull, IMO 9725134, and not observed on this ship.",
     ]
 }
 
@@ -66,8 +66,8 @@ test "the cautions that her own notes hide are counted, above the last line" {
   expect lines_of([towing, empty(:engine)]) == [
     heading,
     "No cautions are in use.",
-    "Her sister Gull, IMO 9725134, has 1 caution on Towing, not shown here: https://app.example/ships/gull",
-    "Her sister Skua, IMO 9176187, has 56 cautions on Towing, not shown here: https://app.example/ships/skua",
+    "Her sister Gull, IMO 9725134, has 1 caution on Towing, not shown here.",
+    "Her sister Skua, IMO 9176187, has 56 cautions on Towing, not shown here.",
     "No notes in use: Engine response",
   ]
 }
@@ -82,7 +82,7 @@ test "an icebreaker and conditions are there only where they were given" {
 
   var caution = note("Surges.")
   (caution.observation.icebreaker, caution.observation.conditions) = (icebreaker, conditions)
-  expect describe(caution, "tern", "") == "Towing: Surges. (2027-02-01; {byline})"
+  expect describe(caution, "tern") == "Towing: Surges. (2027-02-01; {byline})"
 }
 
 test "a line break in any field, or at either end of a caution, becomes one space" {
@@ -90,7 +90,7 @@ test "a line break in any field, or at either end of a caution, becomes one spac
   (caution.observation.icebreaker, caution.observation.conditions) = ("\tUrho", "Thick\n\nice")
   expect lines_of([Section { ..empty(:towing), borrowed: [caution] }], name: "Old\n Tern") == [
     "Cautions for Old Tern, IMO 9074729, as of 2027-02-01",
-    "Towing: Surges. (2027-02-01; A B; Urho; Thick ice) Borrowed from her sister Old Skua, IMO 9176187, and not observed on this ship: https://app.example/ships/skua",
+    "Towing: Surges. (2027-02-01; A B; Urho; Thick ice) Borrowed from her sister Old Skua, IMO 9176187, and not observed on this ship.",
   ]
 }
 

@@ -1,5 +1,4 @@
 // Shows a ship's cautions as plain text, and copies them.
-import browser
 import icons { Icon }
 import locale
 import time
@@ -11,9 +10,8 @@ type Attempt = copied(text: Text) | refused
 
 pub view CautionTextPanel(briefing: Briefing) {
   var today = today_in_finland()
-  var origin = window.origin
   var attempt: Attempt? = none
-  live text = caution_text.lines(briefing.ship, briefing.sections, @today, @origin).join("\n")
+  live text = caution_text.lines(briefing.ship, briefing.sections, @today).join("\n")
 
   // The text may stay open past midnight.
   task follow_the_date {
