@@ -1,10 +1,11 @@
 // What's copied and printed while the page can't be brought up to date.
+import test_server
 import test_tabs { BrowserTab, css }
 import server/scenarios { becomes_true, wait }
 import ../share/entries { Observation }
 import ./convoys { make_convoy }
 import ./main { play }
-import ./notes { caution }
+import ./notes { caution, write_note }
 import ./sample_fleet { sample_fleet }
 
 with scenarios, test_tabs
@@ -69,5 +70,85 @@ test "with the link down, what's printed begins with the warning until the page 
 
     tab.set_network(:ok)
     expect becomes_true(1m, () => not tab.is_visible(warning))
+  })
+}
+
+// ## Any run of outages
+
+// A link that's `silent` takes requests and brings no replies, so nothing tells the page at once.
+type Link = up | offline | silent
+type Seconds = Int where 1 <= it <= 60
+
+// `save` is a change of Aino's own, which holds up the page's queries while it's unanswered.
+type Step = link(Link, Seconds) | write | dismiss | reopen | save
+type Steps = List<Step> where it.size <= 12
+
+fn set_link(tab: BrowserTab, link: Link) {
+  match link {
+    :up => tab.set_network(:ok)
+    :offline => tab.set_network(:offline, optional: true)
+    :silent =>
+      tab.set_network(:lost_reply(test_server.every_time), only: "/_calls/", optional: true)
+  }
+}
+
+// Takes the steps on Kaisla's text, and judges it every second.
+fn check_outages(steps: [Step]) {
+  fleet = sample_fleet()
+  _ = write_note(fleet.aino, fleet.tanker, "Plain.")
+  tab = fleet.aino.open_tab("/ships/{fleet.tanker}")
+  tab.click("Cautions as text")
+  var is_up = true, seconds_so = 0, written = 0, written_at_warning = 0, has_saved = false
+  for step in steps {
+    match step {
+      :write => {
+        _ = fleet.mikko.send(Server.notes.write(fleet.tanker, caution("Sheers.")))
+        written += 1
+      }
+      :dismiss => dismiss_notices(tab)
+      :reopen => for _ in 0..2 { tab.press_in("Cautions as text", "enter") }
+      :save => if not has_saved {
+        tab.press_in(css(".author-buttons button", text: "Withdraw"), "enter")
+        tab.press_in(css("dialog button", text: "Withdraw"), "enter")
+        has_saved = true
+      }
+      :link(link, seconds) => {
+        set_link(tab, link)
+        if is_up != (link is :up) { (is_up, seconds_so) = (link is :up, 0) }
+        for _ in 0..seconds {
+          wait(1s)
+          seconds_so += 1
+          text = tab.value(field)
+          shown = text.lines().count(line => line.contains("Sheers."))
+          if text.contains(warning) {
+            expect not text.contains("as of") and not (is_up and seconds_so > 45)
+            written_at_warning = written
+          } else {
+            expect shown >= written_at_warning and (is_up or seconds_so <= 45)
+            expect not tab.screen().contains("This page couldn't be brought up to date")
+            if is_up and seconds_so > 45 { expect shown == written }
+          }
+        }
+      }
+    }
+  }
+}
+
+test "the text warns within 45 seconds of any outage, and until it has caught up" (steps: Steps) {
+  set_time_limit(120s)
+  play(() => check_outages(steps + [:link(:silent, 50), :write, :dismiss, :link(:up, 50)]))
+}
+
+test "the text warns though the page only says that it's waiting for a save" {
+  play(() => check_outages([
+    :link(:silent, 1), :save, :link(:silent, 35), :dismiss, :link(:silent, 60),
+  ]))
+}
+
+test "the text warns again if the link only comes back for a moment after a notice is dismissed" {
+  set_time_limit(120s)
+  play(() => {
+    moment = Seconds.of(each(1..=12)) else never
+    check_outages([:link(:silent, 45), :dismiss, :link(:up, moment), :link(:silent, 60)])
   })
 }
