@@ -29,6 +29,7 @@ There are none.
 - Every borrowed note is labeled with the name, IMO number and link of the sister that it was observed on, and history is labeled as history, on paper too.
 - A retired note's label says who retired it, on what day and why. No wording puts that down to a refit.
 - The page shows just what the briefing holds, each note under its true label, and a caution always as one.
+- Nothing that's copied or printed passes for up to date while the page knows that it isn't.
 
 **A ship's cautions as text**
 - It has every caution that's in use in her briefing, once and in full, and no other note.
@@ -65,6 +66,8 @@ There are none.
 - A printed briefing is dark on white, even in night colors, and a note that runs on to another sheet has its label there too. It has the history that was unfolded, and says how many notes the rest has.
 - A convoy's briefing prints in the same way, and each mark then has its meaning in words under it.
 - "Cautions as text" on a ship's briefing shows plain text, which follows changes as the briefing does and isn't printed. Its first line has her name, her IMO number and today's date in Finland, by the device's clock.
+- While the page can't be brought up to date, that line has no date, and ends `Warning: this couldn't be brought up to date, and may lack newer cautions.` Any screen that's printed has the same at the top of its first sheet. That includes the time that a save has gone unanswered, since it holds up everything else.
+- Dismissing a notice doesn't end that warning. On a ship's or a convoy's briefing, it lasts until the page has just what the server does. On other screens, it lasts until the server answers and no notice says otherwise.
 - Each caution then has one line, in the briefing's order, as in `Towing: Her bulb fouls our stern. (2027-02-10; Aino; Polaris; Ridged ice)`, with the icebreaker and conditions only where they were given. A borrowed one's line ends with its label. With none, a line says `No cautions are in use.`
 - After the cautions, the text has a line for each topic and sister whose cautions her own notes hide. Its last line names any topics that have no notes in use, own or borrowed.
 - Within a line of the text, each run of spaces, tabs and line breaks becomes one space. Unicode's other line breaks count, and its other spaces, such as the no-break one, stay as typed.

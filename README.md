@@ -26,13 +26,14 @@ NOTES.md has the rules, and any open questions about them. REVIEWS.md has what r
 The order of the hidden cautions' counts, the list of her refits, her group's details and whether she's offered for removal are only tested.
 
 **Of a ship's cautions as text,** for any briefing
+- The first line has her name and IMO number, and then either a date or the warning that it couldn't be brought up to date. Which of those is called for, and the date, are only tested.
 - Each caution that's in use gets one line, in the briefing's order. The only other lines are the first, one if there are no cautions, one for each count of hidden cautions, and one if a topic has no notes in use.
 - A caution's line begins with its topic, words, day and author. Apart from spaces, tabs and line breaks, no character of those is lost or changed.
 - If it was observed on another ship, its line ends by saying that it's borrowed, with her name and IMO number.
 - Two people with different names never get the same line for the same caution, whatever they give as their icebreakers and conditions. That takes it that neither name has a semicolon, and refusing such a name is only tested.
 - No line has a line break in it, whatever was typed.
 
-These are only tested: the first line's ship and date, each count of hidden cautions and its sister, which topics are named as having no notes in use, a caution's icebreaker and conditions, the spacing, and that showing the text saves nothing. The compiler checks that Copy never calls the server.
+These are only tested: each count of hidden cautions and its sister, which topics are named as having no notes in use, a caution's icebreaker and conditions, the spacing, and that showing the text saves nothing. The compiler checks that Copy never calls the server.
 
 **Of a convoy's briefing**
 - A convoy gets one if each of its ships does. It has a row for each ship, in order, with her place, her particulars and the marks of her own briefing, and it has every topic.
@@ -81,14 +82,18 @@ The rest is only tested, with `stet test --scripts`:
 - Everything on the page, such as what Enter opens or adds to a convoy, and who is offered Retire. src/read_back.tests compares each note, label, link, tile and mark, and each ship's cautions as text, with what the server sent, for drawn fleets, for each count up to 30, and for 320 notes in a list, or 160 cautions in a convoy's. It would miss a fault that begins only above that.
 - Printing. Tests in Chromium check that labels and the counts of hidden cautions show with the print styles, and test/printed_briefing.py that they're dark enough and, in a PDF, that a label is on every sheet that has some of its note. test/printed_convoy.py does the same for a convoy, with 12 of the longest names too, and checks that one like the sample fleet's fits two sheets of A4. Other browsers' printing isn't checked, and nor is enlarged print, which can lose a label.
 - Copying. test/copied_cautions.py has Chromium refuse the clipboard, and copies 300 of the longest cautions by the button and by hand. Other browsers' clipboards aren't checked.
+- The warning on what's copied or printed while the page is behind. src/staleness.tests judges the text every second through drawn runs of outages, dismissed notices and unanswered saves, and test/printed_warning.py finds the warning in a PDF.
 - The accounts, that an invitation ends with its sender's role, that every route but those for getting in refuses a visitor, and that no reply tells an officer someone's email address.
 - People acting at once, screens that are out of date, lost replies and crashes.
 - The counts for 1,500 ships with 10,000 notes and 300 retired ones, which test/large_fleet.py checks against a plain model, on the built server. It also compares convoys' briefings with their ships' own.
 - Counting what an officer adds, and that every screen still loads after a day's worth of the longest notes (test/flood_of_notes.py).
 
+## Limits
+- **A dead link can go unnoticed for about 40 seconds,** if it dies with no sign, and about 3 if its requests fail. Until then, what's copied or printed has no warning. A hidden tab doesn't follow changes, so that time counts from when it's shown again. Once a page has been behind, it asks the server every 20 seconds until it's reloaded, since Stet's own notice may not come a second time.
+
 ## Where things are
 - src/ is the server. Start with borrowing.stet, which decides what a briefing says, state.stet, which has the saved data and its rules, and access.stet. standing.stet has the rules that a briefing is proved to follow. convoy_briefings.stet gathers a convoy's from its ships' own.
-- site/ is the page, which starts in site/src/app.stet. caution_text.stet words a ship's cautions as text. share/ has what both sides use, such as the topics.
+- site/ is the page, which starts in site/src/app.stet. caution_text.stet words a ship's cautions as text, and staleness.stet says when the page is behind. share/ has what both sides use, such as the topics.
 - src/sample_fleet.tests is a made-up fleet for tests and screenshots. The app itself loads no sample data, which could be taken for real.
 
 The page uses Stet's look, data tables, dialogs, menus, tabs, toasts, tooltips and combobox, and sortable for a convoy's order. It leaves out these parts:

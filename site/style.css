@@ -182,6 +182,11 @@ td .caption { display: none }
 .observed { flex-basis: 100% }
 .use { padding: 0 .5rem; border: 1.5px var(--edge) var(--tone); border-radius: var(--radius); color: var(--tone) }
 
+/* ## On paper */
+
+@media screen { .printed-warning { display: none } }
+.printed-warning { max-width: none; padding: .5rem .75rem; border: 2px solid; font-weight: 700 }
+
 @media print {
   :root { color-scheme: light }
   .topic :is(button, .author-buttons), .panel button, main > header button, .masthead, .caution-text { display: none }

@@ -22,6 +22,7 @@ fn dismiss_notices(tab: BrowserTab) {
 test "with the link down, the text has a warning and no date until the page has caught up" {
   play(() => {
     fleet = sample_fleet()
+    wait(12h + 50m)  // to 23:50 in Finland
     tab = fleet.aino.open_tab("/ships/{fleet.tanker}")
     tab.click("Cautions as text")
     tab.set_network(:offline)
@@ -42,7 +43,7 @@ test "with the link down, the text has a warning and no date until the page has 
     expect tab.value(field) == stale
     for _ in 0..2 { tab.click("Cautions as text") }
     expect tab.value(field) == stale
-    wait(24h)
+    wait(15m)
     expect tab.value(field) == stale
 
     tab.set_network(:ok)
@@ -59,7 +60,9 @@ test "with the link down, what's printed begins with the warning until the page 
   play(() => {
     fleet = sample_fleet()
     convoy = make_convoy(fleet.aino, [fleet.tern, fleet.skua])
-    tab = fleet.aino.open_tab(each("/ships/{fleet.tern}", "/convoys/{convoy.id}"))
+    tab = fleet.aino.open_tab(
+      each("/ships/{fleet.tern}", "/convoys/{convoy.id}", "/groups/{fleet.group}", "/notes")
+    )
     heading = tab.bounding_box(css("h1"))
     tab.set_network(:offline)
     wait(1m)
@@ -70,6 +73,38 @@ test "with the link down, what's printed begins with the warning until the page 
 
     tab.set_network(:ok)
     expect becomes_true(1m, () => not tab.is_visible(warning))
+  })
+}
+
+test "the warning stays while the server answers everything but the briefing" {
+  play(() => {
+    fleet = sample_fleet()
+    convoy = make_convoy(fleet.aino, [fleet.tanker])
+    (address, query) =
+      each((Text("/ships/{fleet.tanker}"), "of_ship"), (Text("/convoys/{convoy.id}"), "of_convoy"))
+    tab = fleet.aino.open_tab(address)
+    tab.set_network(:offline)
+    wait(10s)
+    dismiss_notices(tab)
+    tab.set_network(:lost_reply(test_server.every_time), only: query)
+    wait(2m)
+    expect tab.count(css(".printed-warning")) == 1
+    tab.set_network(:ok)
+    expect becomes_true(1m, () => tab.count(css(".printed-warning")) == 0)
+  })
+}
+
+test "the warning stays on a briefing that Back brings up during the outage" {
+  play(() => {
+    fleet = sample_fleet()
+    tab = fleet.aino.open_tab("/ships/{fleet.tern}")
+    tab.click(css(".sister a", text: "Bothnia Skua"))
+    tab.set_network(:offline)
+    wait(10s)
+    dismiss_notices(tab)
+    tab.back()
+    tab.click("Cautions as text")
+    expect tab.value(field).starts_with("Cautions for Bothnia Tern, IMO 9416408. {warning}\n")
   })
 }
 

@@ -1,4 +1,5 @@
 """What the tests in a real browser share: driving Chromium, and judging its ink."""
+import base64
 import json
 import os
 import select
@@ -9,6 +10,7 @@ import time
 from contextlib import contextmanager
 
 from built_server import PORT, headers
+from pdf_text import sheets
 
 CHROMIUM = (os.environ.get("CHROME_PATH") or os.environ.get("CHROME")
             or shutil.which("chromium") or shutil.which("google-chrome"))
@@ -93,6 +95,10 @@ class Tab:
         features = [{"name": "prefers-color-scheme", "value": scheme}]
         self.send("Emulation.setEmulatedMedia", media=media, features=features)
         self.evaluate("document.getAnimations().forEach(change => change.finish())")
+
+    def print_sheets(self, **paper):
+        """Returns the text of each sheet, without spaces."""
+        return sheets(base64.b64decode(self.send("Page.printToPDF", **paper)["data"]))
 
 
 @contextmanager

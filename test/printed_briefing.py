@@ -2,11 +2,8 @@
 """Opens a briefing in Chromium with its print styles, and checks that each label and count of hidden
 cautions would be dark enough on white paper, and that a label is on every sheet that has some of its
 note. The page's tests check their words, but can't see colors or sheets."""
-import base64
-
 from browser_tab import INK, SITE, check_is_dark, contrast_on_white, open_tab, skip_without_chromium
 from built_server import become_an_officer, call, dismiss_the_officer, retire, signed_in_server
-from pdf_text import sheets
 
 BORROWED = "Borrowed from her sister Skua, IMO 9176187, and not observed on this ship"
 HISTORY = "History only, from before a refit"
@@ -75,7 +72,7 @@ def check_sheets(tab, briefing, tern, skua):
     tab.wait_for(f".borrowed:nth-of-type({len(lengths) + 1})")
     tab.evaluate(UNFOLD)
     tab.set_media("print", "light")
-    printed = sheets(base64.b64decode(tab.send("Page.printToPDF")["data"]))
+    printed = tab.print_sheets()
     for _, _, word, label in kinds:
         for lines in lengths:
             assert sum(sheet.count(f"{word}{lines}.") for sheet in printed) == lines, (word, lines)

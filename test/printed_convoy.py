@@ -2,11 +2,8 @@
 """Prints convoys' briefings from night colors in Chromium. It checks the ink, that the sample
 fleet's fits on two sheets of A4, and that a caution's whole label is on every sheet that has some of
 it, even with 12 of the longest names."""
-import base64
-
 from browser_tab import INK, SITE, check_is_dark, contrast_on_white, open_tab, skip_without_chromium
 from built_server import call, imo, make_convoy, signed_in_server
-from pdf_text import sheets
 
 READ_INKS = """[...document.querySelectorAll(
   'h1, h2, td a, td small, .caption > *, .left-out, .gap, .silent, .silent a, .observed, .use, .note-text'
@@ -54,7 +51,7 @@ def print_convoy(tab, convoy):
     tab.set_media("print", "light")
     for text, ink in tab.evaluate(READ_INKS):
         assert contrast_on_white(ink) >= 4.5, (text, ink)
-    return sheets(base64.b64decode(tab.send("Page.printToPDF", paperWidth=8.27, paperHeight=11.69)["data"]))
+    return tab.print_sheets(paperWidth=8.27, paperHeight=11.69)
 
 
 def check_kemi_southbound(tab):

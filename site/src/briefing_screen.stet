@@ -14,6 +14,7 @@ import ./particulars_panel { ParticularsPanel }
 import ./refits_panel { RefitsPanel }
 import ./retirement_form { RetireNoteDialog }
 import ./sisters_panel { SistersPanel }
+import ./staleness { BriefingCheck }
 import ./topic_section { TopicSection }
 
 view BriefingScreen(id: Text) at "/ships/{id}" in Shell {
@@ -30,6 +31,7 @@ view BriefingScreen(id: Text) at "/ships/{id}" in Shell {
   fn write(chosen: Topic?) { (@is_writing, @topic) = (true, chosen) }
 
   <title>{@ship.name}</title>
+  <BriefingCheck shown={@briefing} fetch={() => await Server.briefings.of_ship(id)}/>
   <header>
     <hgroup>
       <h1>{@ship.name}</h1>

@@ -7,12 +7,24 @@ import ../../share/topics { Topic }
 import ../../src/borrowing { HiddenCautions, Note, Section }
 import ../../src/ships { Ship }
 
-pub fn lines(ship: Ship, sections: [Section], today: time.Date) -> List<Text> {
+pub const stale_warning =
+  "Warning: this couldn't be brought up to date, and may lack newer cautions."
+
+// `as_of` is none if the briefing isn't up to date.
+pub fn lines(ship: Ship, sections: [Section], as_of: time.Date?) -> List<Text> {
   spec in_use =
     sections.flat_map(it => it.own + it.borrowed).filter(it => it.observation.is_caution)
   spec counts = sections.flat_map(it => it.hidden.map(sister => describe_hidden(it.topic, sister)))
   spec has_gap = any it in sections { it.own.size + it.borrowed.size == 0 }
   spec after_cautions = 1 + max(in_use.size, 1)
+
+  // It has a date or the warning, and never both.
+  spec title = "Cautions for {ship.particulars.name}, IMO {ship.particulars.imo}"
+  claim if as_of is some(day) {
+    result[0] == on_one_line("{title}, as of {day}")
+  } else {
+    result[0] == on_one_line("{title}. {stale_warning}")
+  }
 
   // Each caution in use has a line of its own, in order, and there's no line for any other note.
   claim result.size == after_cautions + counts.size + if has_gap { 1 } else { 0 }
@@ -25,7 +37,8 @@ pub fn lines(ship: Ship, sections: [Section], today: time.Date) -> List<Text> {
   claim every line in result { has_no_breaks(line) }
 
   Particulars { name, imo, .. } = ship.particulars
-  var all: List<Text> = ["Cautions for {name}, IMO {imo}, as of {today}"]
+  age: Text = if as_of is some(day) { ", as of {day}" } else { ". {stale_warning}" }
+  var all: List<Text> = ["Cautions for {name}, IMO {imo}{age}"]
   cautions = sections.flat_map(it => it.own + it.borrowed).filter(it => it.observation.is_caution)
   all.append(cautions.map(note => describe(note, ship.id)))
   if cautions.is_empty() { all.push("No cautions are in use.") }
@@ -36,6 +49,7 @@ pub fn lines(ship: Ship, sections: [Section], today: time.Date) -> List<Text> {
     all.push("No notes in use: {silent.map(it => Text(it.topic.label)).join(", ")}")
   }
 
+  prove every at, note in in_use { all[1 + at] == describe(note, ship.id) }
   all.map(line => on_one_line(line))
 }
 

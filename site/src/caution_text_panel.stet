@@ -4,6 +4,7 @@ import locale
 import time
 import ../../src/briefings { Briefing }
 import ./caution_text
+import ./staleness
 
 // How the last press of Copy went.
 type Attempt = copied(text: Text) | refused
@@ -11,7 +12,8 @@ type Attempt = copied(text: Text) | refused
 pub view CautionTextPanel(briefing: Briefing) {
   var today = today_in_finland()
   var attempt: Attempt? = none
-  live text = caution_text.lines(briefing.ship, briefing.sections, @today).join("\n")
+  live as_of: time.Date? = if staleness.is_stale { none } else { @today }
+  live text = caution_text.lines(briefing.ship, briefing.sections, @as_of).join("\n")
 
   // The text may stay open past midnight.
   task follow_the_date {

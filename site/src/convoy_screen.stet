@@ -16,6 +16,7 @@ import ./layout { Shell }
 import ./note_forms { CorrectNoteDialog }
 import ./retirement_form { RetireNoteDialog }
 import ./ships_screen { ShipLink }
+import ./staleness { BriefingCheck }
 
 view ConvoyScreen(id: Text) at "/convoys/{id}" in Shell {
   live briefing = await Server.convoy_briefings.of_convoy(id)
@@ -23,6 +24,7 @@ view ConvoyScreen(id: Text) at "/convoys/{id}" in Shell {
   var correcting: Note? = none
   var retiring: Note? = none
 
+  <BriefingCheck shown={@briefing} fetch={() => await Server.convoy_briefings.of_convoy(id)}/>
   if @briefing is some(briefing) {
     <Briefing
       briefing={briefing}

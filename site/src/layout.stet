@@ -9,6 +9,7 @@ import widgets/tooltips
 import ../../src/account
 import ./lights { NightSwitch }
 import ./sign_in { SignInAgain }
+import ./staleness { PrintedWarning }
 
 // Goes around every screen.
 pub view Layout(children: view()) {
@@ -64,7 +65,7 @@ pub view Shell(children: view()) in Layout {
       </nav>
       <div class="row"><NightSwitch/><AccountMenu name={@name}/></div>
     </header>
-    <main class="flow">children()</main>
+    <main class="flow"><PrintedWarning/>children()</main>
   </div>
   <dialog.ConfirmDialog/>
   <toasts.ToastList/>
