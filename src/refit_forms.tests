@@ -1,0 +1,89 @@
+// Two editors correcting one refit, each through the page.
+import test_tabs { BrowserTab, css, role }
+import server/scenarios { wait }
+import ../share/entries { Work }
+import ../share/topics { Topic }
+import ./briefings { section_of, texts }
+import ./main { play }
+import ./notes { write_note }
+import ./people { invited }
+import ./refits { work }
+import ./sample_fleet { Fleet, sample_fleet }
+
+with scenarios, test_tabs
+
+const topics_rule = "Choose the topics that the refit affects."
+
+// Gives Kaisla a refit of these topics, and returns two editors' tabs that are correcting it.
+fn both_correcting(fleet: Fleet, topics: List<Topic>) -> (BrowserTab, BrowserTab) {
+  _ = fleet.editor.send(Server.refits.record(fleet.tanker, Work {
+    ..work(on: "2020-06-01"),
+    topics,
+  }))
+
+  address: Text = "/ships/{fleet.tanker}"
+  tabs = (fleet.editor.open_tab(address), invited("Eeva", :editor).0.open_tab(address))
+  for tab in [tabs.0, tabs.1] { tab.click("Correct the refit of Jun 1, 2020") }
+  tabs
+}
+
+fn box(topic: Topic) -> Text { role(:checkbox, topic.label) }
+
+fn toggle(tab: BrowserTab, topics: [Topic]) {
+  for topic in topics { tab.click(box(topic)) }
+}
+
+// If the link was down, the page only learns of the other change when this is refused.
+fn save(tab: BrowserTab) {
+  tab.click("Save the correction")
+  tab.set_network(:ok)
+  wait(10s)
+}
+
+fn ticked(tab: BrowserTab) -> List<Topic> { Topic.all.filter(topic => tab.is_checked(box(topic))) }
+
+fn marked(tab: BrowserTab) -> List<Topic> {
+  Topic.all.filter(topic => tab.attribute(box(topic), "aria-invalid") == "true")
+}
+
+fn saved_topics(fleet: Fleet) -> List<Topic> {
+  refit = fleet.aino.send(Server.briefings.of_ship(fleet.tanker)).refits[0]
+  Topic.all.filter(topic => refit.work.topics.has(topic))
+}
+
+test "saving is stopped once, with both editors' topics in the form and just the other's marked" {
+  play(() => {
+    fleet = sample_fleet()
+    _ = write_note(fleet.aino, fleet.tanker, "Sticks in ridges.", :ice, on: "2019-02-01")
+    (first, second) = both_correcting(fleet, [:engine, :steering])
+    toggle(first, [:towing, :steering])
+    if each(false, true) { first.set_network(:offline) }
+    toggle(second, [:ice])
+    save(second)
+
+    save(first)
+    expect ticked(first) == [:towing, :engine, :ice] and marked(first) == [:ice]
+    expect saved_topics(fleet) == [:engine, :steering, :ice]
+    save(first)
+    expect saved_topics(fleet) == [:towing, :engine, :ice]
+    expect texts(section_of(fleet.aino, fleet.tanker, :ice).history) == ["Sticks in ridges."]
+  })
+}
+
+test "if two editors untick all of a refit's topics between them, one has to be ticked again" {
+  play(() => {
+    fleet = sample_fleet()
+    (first, second) = both_correcting(fleet, [:engine, :steering])
+    toggle(first, [:engine])
+    if each(false, true) { first.set_network(:offline) }
+    toggle(second, [:steering])
+    save(second)
+
+    for _ in 0..2 { save(first) }
+    expect ticked(first).is_empty() and marked(first).all(it => it is :engine | :steering)
+    expect first.is_visible(topics_rule) and saved_topics(fleet) == [:engine]
+    toggle(first, [:deck])
+    save(first)
+    expect saved_topics(fleet) == [:deck]
+  })
+}
