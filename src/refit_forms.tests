@@ -1,7 +1,7 @@
 // Two editors correcting one refit, each through the page.
 import test_tabs { BrowserTab, css, role }
 import server/scenarios { wait }
-import ../share/entries { Work }
+import ../share/entries { Topics, Work }
 import ../share/topics { Topic }
 import ./briefings { section_of, texts }
 import ./main { play }
@@ -85,5 +85,36 @@ test "if two editors untick all of a refit's topics between them, one has to be 
     toggle(first, [:deck])
     save(first)
     expect saved_topics(fleet) == [:deck]
+  })
+}
+
+test "whatever two editors tick and untick, both changes are shown and then saved" (
+  recorded: Topics,
+  by_first: Set<Topic>,
+  by_second: Set<Topic>,
+  is_offline: Bool,
+) {
+  set_time_limit(120s)
+  hers = Topic.all.filter(it => recorded.has(it) != by_first.has(it))
+  theirs = Topic.all.filter(it => recorded.has(it) != by_second.has(it))
+  both = Topic.all.filter(it => recorded.has(it) != (by_first.has(it) or by_second.has(it)))
+  if theirs.is_empty() or by_second.is_empty() { return }  // Nothing else would have been saved.
+  play(() => {
+    fleet = sample_fleet()
+    (first, second) = both_correcting(fleet, recorded)
+    first.type("What was done", "New bow.")
+    toggle(first, Topic.all.filter(it => by_first.has(it)))
+
+    // With none ticked, her form refuses without asking the server.
+    if is_offline and not hers.is_empty() { first.set_network(:offline) }
+    toggle(second, Topic.all.filter(it => by_second.has(it)))
+    save(second)
+
+    save(first)
+    expect ticked(first) == both and saved_topics(fleet) == theirs
+    expect marked(first).all(it => by_first.has(it) or by_second.has(it))
+    expect marked(first).size >= by_second.count(it => not by_first.has(it))
+    save(first)
+    expect saved_topics(fleet) == if both.is_empty() { theirs } else { both }
   })
 }
