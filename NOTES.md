@@ -50,6 +50,7 @@ There are none.
 - Nobody loses a note or a refit because its ship was removed. Only a ship with no notes, refits, group or convoy can be.
 - No note or refit is dated in the future, by the calendar in Finland.
 - A refit affects at least one topic.
+- When two people change a refit or a convoy, neither's change is lost without being shown.
 
 ## Other rules that a user would notice
 - There are six fixed topics: towing, engine response, deck fittings, steering, behavior in ice, and bridge and lights.
@@ -57,6 +58,7 @@ There are none.
 - A note stays on the ship that it was written for. To move one, withdraw it and write it again.
 - A note's standing follows the day that it was observed, and not the day that it was written or corrected.
 - Removing or correcting a refit can bring notes back from history, and lets borrowing start again.
+- If another editor changes a refit's topics while it's being corrected, saving is stopped once, and only the topics that they changed are marked. A topic that either ticked is ticked, and one that either unticked is unticked. If that leaves none, one has to be ticked.
 - Within a topic, cautions come first, and then the most recently observed.
 - A topic whose own notes hide cautions says how many each sister has, with her name, IMO number and link. Its tile has the total, apart from her own cautions. Both are printed. The marks in the register and a group's table leave them out.
 - Retiring a note takes a reason of up to 200 characters, which can't be blank. Its label has the editor's present name and the day in Finland. A note that's also from before a refit is labeled only as retired.

@@ -84,7 +84,7 @@ The rest is only tested, with `stet test --scripts`:
 - Copying. test/copied_cautions.py has Chromium refuse the clipboard, and copies 300 of the longest cautions by the button and by hand. Other browsers' clipboards aren't checked.
 - The warning on what's copied or printed while the page is behind. src/staleness.tests judges the text every second through drawn runs of outages, dismissed notices and unanswered saves, and test/printed_warning.py finds the warning in a PDF.
 - The accounts, that an invitation ends with its sender's role, that every route but those for getting in refuses a visitor, and that no reply tells an officer someone's email address.
-- People acting at once, screens that are out of date, lost replies and crashes.
+- People acting at once, screens that are out of date, lost replies and crashes. src/refit_forms.tests draws two editors' changes to a refit's topics.
 - The counts for 1,500 ships with 10,000 notes and 300 retired ones, which test/large_fleet.py checks against a plain model, on the built server. It also compares convoys' briefings with their ships' own.
 - Counting what an officer adds, and that every screen still loads after a day's worth of the longest notes (test/flood_of_notes.py).
 

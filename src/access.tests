@@ -11,7 +11,7 @@ import ./groups { group_of, sister_group }
 import ./main { play }
 import ./notes { observation, write_note }
 import ./people { invited }
-import ./refits { work }
+import ./refits { correction, work }
 import ./retirements { restore_note, retire_note }
 import ./ships { add_ship, particulars_for, ship_of }
 
@@ -117,7 +117,7 @@ fn correct_and_remove_a_refit(editor: TestClient, ship: Str, name: Str) {
   seen = Work { ..work(), summary: "{name} was refitted." }
   recording = Server.refits.record(ship, seen)
   (kept, removed) = (editor.send(recording), editor.send(recording))
-  _ = editor.send(Server.refits.correct(ship, kept, Edit.of(seen, seen)))
+  _ = editor.send(Server.refits.correct(ship, kept, correction(seen, seen)))
   editor.send(Server.refits.remove(ship, removed, Seen.of(seen)))
 }
 

@@ -12,7 +12,7 @@ import ./convoys { make_convoy, plan_of }
 import ./groups { sister_group }
 import ./notes { observation, write_note }
 import ./people { id_of, invited }
-import ./refits { record_refit, work }
+import ./refits { correction, record_refit, work }
 import ./sample_fleet { sample_fleet }
 import ./ships { add_ship, particulars_for, ship_of }
 import ./logbook
@@ -235,7 +235,7 @@ test "an editor's change to a ship, group, refit or name can't undo one that the
           ..design,
           yard: text,
         }))),
-        editor.post_call(Server.refits.correct(tern, refit, Edit.of(work(), Work {
+        editor.post_call(Server.refits.correct(tern, refit, correction(work(), Work {
           ..work(),
           summary: text,
         }))),

@@ -95,7 +95,6 @@ test "whatever two editors tick and untick, both changes are shown and then save
   is_offline: Bool,
 ) {
   set_time_limit(120s)
-  hers = Topic.all.filter(it => recorded.has(it) != by_first.has(it))
   theirs = Topic.all.filter(it => recorded.has(it) != by_second.has(it))
   both = Topic.all.filter(it => recorded.has(it) != (by_first.has(it) or by_second.has(it)))
   if theirs.is_empty() or by_second.is_empty() { return }  // Nothing else would have been saved.
@@ -105,8 +104,7 @@ test "whatever two editors tick and untick, both changes are shown and then save
     first.type("What was done", "New bow.")
     toggle(first, Topic.all.filter(it => by_first.has(it)))
 
-    // With none ticked, her form refuses without asking the server.
-    if is_offline and not hers.is_empty() { first.set_network(:offline) }
+    if is_offline { first.set_network(:offline) }
     toggle(second, Topic.all.filter(it => by_second.has(it)))
     save(second)
 

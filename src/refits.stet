@@ -2,7 +2,8 @@
 // is history each time. So mending a refit that was entered wrongly also mends its effects.
 import calls { Edit, Seen }
 import server/backend { Tx, User }
-import ../share/entries { Work }
+import ../share/entries { Topics, Work }
+import ../share/ticks { Correction }
 import ./access
 import ./calendar
 import ./roles
@@ -41,24 +42,31 @@ export mutation correct(
   edit tx: Tx,
   ship_id: Text,
   id: Text,
-  change: Edit<Work>,
-) -> Work {
+  change: Edit<Correction>,
+) -> Correction {
   spec key = (ship_id, id)
   claim succeeds
     == (roles.is_editor(old tx.role)
       and old db.refits.row(key) is some(was)
-      and change.over(was.work) returns typed
+      and change.over(Correction.from(was.work)) returns typed
+      and not typed.topics.ticked().is_empty()
       and typed.finished <= calendar.today(old tx.now))
   claim if succeeds and old db.refits.row(key) is some(was) {
-    db.refits.row(key)?.work == change.over(was.work)
+    result == change.over(Correction.from(was.work))
+      and db.refits.row(key)?.work is some(saved)
+      and (saved.finished, saved.summary) == (result.finished, result.summary)
+      and saved.topics == result.topics.ticked()
       and db.refits.differs_only_at(old db.refits, key)
   }
 
   access.check_editor(tx, "correct a refit")
-  work = change.over(saved_work(db, (ship_id, id)))
-  calendar.check_not_future(work.finished, tx.now, field: "finished")
+  typed = change.over(Correction.from(saved_work(db, (ship_id, id))))
+  topics = Topics.of(typed.topics.ticked())
+    else fail calls.invalid("Choose the topics that the refit affects.", field: "topics")
+  calendar.check_not_future(typed.finished, tx.now, field: "finished")
+  work = Work { finished: typed.finished, topics, summary: typed.summary }
   db.refits.put((ship_id, id), state.Refit { work })
-  work
+  typed
 }
 
 export mutation remove(edit db: State, edit tx: Tx, ship_id: Text, id: Text, seen: Seen<Work>) {

@@ -14,6 +14,10 @@ pub fn work(topic: Topic = :towing, on: Str = "2026-06-01") -> Work {
   Work { finished: day(on), topics: [topic], summary: "Yard work" }
 }
 
+pub fn correction(was: Work, now: Work) -> Edit<Correction> {
+  Edit.of(Correction.from(was), Correction.from(now))
+}
+
 // Returns the refit's id.
 pub fn record_refit(
   editor: TestClient,
@@ -49,14 +53,15 @@ test "correcting or removing a refit brings notes back from history" {
     id = record_refit(editor, tern)
     expect section_of(editor, tern).own.is_empty()
 
-    earlier = editor.send(Server.refits.correct(tern, id, Edit.of(work(), work(on: "2025-06-01"))))
+    earlier = work(on: "2025-06-01")
+    _ = editor.send(Server.refits.correct(tern, id, correction(work(), earlier)))
     expect texts(section_of(editor, tern).own) == ["Second."]
     expect editor.send(Server.refits.remove(tern, id, Seen.of(work()))) fails e
       and e.code == "changed_elsewhere"
 
     editor.send(Server.refits.remove(tern, id, Seen.of(earlier)))
     expect texts(section_of(editor, tern).own) == ["Second.", "First."]
-    expect editor.send(Server.refits.correct(tern, id, Edit.of(earlier, work()))) fails e
+    expect editor.send(Server.refits.correct(tern, id, correction(earlier, work()))) fails e
       and e.message == "That refit has been removed."
   })
 }
@@ -68,7 +73,7 @@ test "an officer can't record, correct or remove a refit" {
     id = record_refit(editor, tern)
     expect record_refit(ann, tern) fails e
       and e.message == "Only a fleet editor can record a refit."
-    expect ann.send(Server.refits.correct(tern, id, Edit.of(work(), work(:engine)))) fails e
+    expect ann.send(Server.refits.correct(tern, id, correction(work(), work(:engine)))) fails e
       and e.kind is :forbidden
     expect ann.send(Server.refits.remove(tern, id, Seen.of(work()))) fails e
       and e.kind is :forbidden
@@ -83,7 +88,7 @@ test "a refit is on a ship in the register, and is already finished" {
     expect record_refit(editor, tern, on: "2027-03-02") fails e
       and e.message == "That day hasn't come yet."
 
-    postponed = Edit.of(work(), work(on: "2027-03-02"))
+    postponed = correction(work(), work(on: "2027-03-02"))
     expect editor.send(Server.refits.correct(tern, record_refit(editor, tern), postponed)) fails e
       and e.message == "That day hasn't come yet."
   })

@@ -1,8 +1,9 @@
 // The dialogs in which an editor records a refit, or corrects one.
 import editing { Draft }
 import locale
-import ../../share/entries { Work }
+import ../../share/entries { Day, Summary, Work }
 import ../../share/history { is_history }
+import ../../share/ticks { Correction }
 import ../../share/topics { Topic }
 import ../../src/briefings { Briefing }
 import ../../src/refits { Refit }
@@ -23,7 +24,9 @@ pub view RecordRefitDialog(briefing: Briefing, on.close) {
         on.close()
       }
     >
-      <RefitFields work={edit @draft}/>
+      <RefitFields summary={edit @draft.summary} finished={edit @draft.finished}>
+        view box(topic) { <input type="checkbox" value={topic} checked={edit @draft.topics}/> }
+      </RefitFields>
       if @draft.finished.value() is some(finished) and @draft.topics.value() is some(topics) {
         <p class="alert warning" role="status">{consequences(briefing, finished, topics)}</p>
       }
@@ -33,7 +36,7 @@ pub view RecordRefitDialog(briefing: Briefing, on.close) {
 }
 
 // One tick changes what every officer is told, so the editor sees what it will do first.
-fn consequences(briefing: Briefing, finished: entries.Day, topics: [Topic]) -> Text {
+fn consequences(briefing: Briefing, finished: Day, topics: [Topic]) -> Text {
   affected = briefing.sections.filter(section => topics.has(section.topic))
   outdated = affected.sum(section => {
     section.own.count(note => is_history(note.observation.observed, finished))
@@ -46,7 +49,7 @@ fn consequences(briefing: Briefing, finished: entries.Day, topics: [Topic]) -> T
 }
 
 pub view CorrectRefitDialog(ship_id: Text, refit: Refit, on.close) {
-  var draft = Draft.of(refit.work)
+  var draft = Draft.of(Correction.from(refit.work))
 
   <FormDialog form_id="refit-form" class="roomy" aria-label="Correct a refit" on.close={on.close()}>
     <h2>"Correct a refit"</h2>
@@ -59,24 +62,34 @@ pub view CorrectRefitDialog(ship_id: Text, refit: Refit, on.close) {
         on.close()
       }
     >
-      <RefitFields work={edit @draft}/>
+      <RefitFields
+        summary={edit @draft.summary}
+        finished={edit @draft.finished}
+        form-part={edit @draft.topics}
+      >
+        view box(topic) {
+          <input type="checkbox" checked={edit @draft.topics.boxes[Int(topic)].is_on}/>
+        }
+      </RefitFields>
       <p class="muted">"An earlier day, or one topic fewer, may bring notes back from history."</p>
       <FormButtons submit="Save the correction" on.cancel={on.close()}/>
     </form>
   </FormDialog>
 }
 
-view RefitFields(edit work: Draft<Work>) {
-  <Field label="What was done" value={edit @work.summary} required autofocus autocomplete="off"/>
-  <Field label="Last day of the work" type="date" value={edit @work.finished} required/>
-  <fieldset>
+view RefitFields(
+  edit summary: Draft<Summary>,
+  edit finished: Draft<Day>,
+  box: view(Topic),
+  ...fieldset,
+) {
+  <Field label="What was done" value={edit @summary} required autofocus autocomplete="off"/>
+  <Field label="Last day of the work" type="date" value={edit @finished} required/>
+  <fieldset ...>
     <legend>"Topics that it affects"</legend>
     <div class="fields ticks">
-      for topic in Topic.all {
-        <label>
-          <input type="checkbox" value={topic} checked={edit @work.topics}/>{topic.label}
-        </label>
-      }
+      // As in a Field, the div keeps a box's message with it.
+      for topic in Topic.all { <div><label>box(topic){topic.label}</label></div> }
     </div>
   </fieldset>
 }
