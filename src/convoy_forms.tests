@@ -1,7 +1,7 @@
 // The forms that make and change a convoy, through the page.
 import test_tabs { BrowserTab, css }
 import server/scenarios { wait }
-import ./convoys { change_convoy, kemi_southbound, listed, make_convoy, plan_of }
+import ./convoys { Convoy, change_convoy, kemi_southbound, listed, make_convoy, plan_of }
 import ./main { play }
 import ./register { give_gull_former_names, searches_for_gull }
 import ./sample_fleet { Fleet, sample_fleet }
@@ -224,5 +224,102 @@ test "a convoy is made once, whatever the network does" {
     tab.click("Make the convoy")
     wait(45s)
     expect listed(fleet.aino) == ["South: Kaisla (Aino)"] and tab.texts(css("h1")) == ["South"]
+  })
+}
+
+// ## Two people's changes to the ships
+
+const short_names = ["Tern", "Skua", "Gull", "Kaisla"]
+
+// Aino's form for a convoy of Tern, Skua and Gull, in which she has added Kaisla last.
+fn adding_kaisla(fleet: Fleet) -> (BrowserTab, Convoy) {
+  convoy = make_convoy(fleet.aino, [fleet.tern, fleet.skua, fleet.gull])
+  tab = fleet.aino.open_tab("/convoys/{convoy.id}")
+  tab.click("Change the convoy")
+  enter(tab, "kaisla")
+  (tab, convoy)
+}
+
+// `ships` has their short names.
+fn mikko_saves(
+  fleet: Fleet,
+  convoy: Convoy,
+  ships: [Text],
+  name: Str = "Kemi southbound",
+) -> Convoy {
+  ids: List<Text> = [fleet.tern, fleet.skua, fleet.gull, fleet.tanker]
+  plan = plan_of(ships.map(ship => copy ids[short_names.find(ship) else never]), name)
+  change_convoy(fleet.mikko, convoy, plan)
+}
+
+// If the link was down, the page only learns of the other change when this is refused.
+fn save(tab: BrowserTab) {
+  tab.click("Save")
+  tab.set_network(:ok)
+  wait(10s)
+}
+
+fn shortened(titles: [Text]) -> List<Text> {
+  titles.map(title => Text(short_names.first_where(it => title.contains(it)) else title))
+}
+
+fn saved_order(fleet: Fleet) -> List<Text> {
+  shortened(fleet.aino.send(Server.convoys.list())[0].ship_names)
+}
+
+// Her list and then theirs, if she's being asked which to keep.
+fn lists_asked_about(tab: BrowserTab) -> List<List<Text>> {
+  if not tab.is_visible("Keep mine") { return [] }
+  ["Your list", "Their list"].map(name => shortened(tab.texts(css("[aria-label='{name}'] li"))))
+}
+
+test "if both add or move a ship, she's shown both lists, and nothing is saved until she chooses" {
+  set_time_limit(120s)
+  play(() => {
+    fleet = sample_fleet()
+    (tab, convoy) = adding_kaisla(fleet)
+    if each(false, true) { tab.set_network(:offline) }
+    his: List<Text> =
+      each(["Gull", "Tern", "Skua"], ["Kaisla", "Tern", "Skua", "Gull"], ["Skua", "Tern"])
+    hers: List<Text> = ["Tern", "Skua", "Gull", "Kaisla"]
+    _ = mikko_saves(fleet, convoy, his)
+    for _ in 0..2 {
+      save(tab)
+      expect lists_asked_about(tab) == [copy hers, copy his] and saved_order(fleet) == his
+    }
+
+    tab.click("Keep mine")
+    save(tab)
+    expect saved_order(fleet) == hers
+  })
+}
+
+test "she can take his list, and add her ship to it again" {
+  play(() => {
+    fleet = sample_fleet()
+    (tab, convoy) = adding_kaisla(fleet)
+    _ = mikko_saves(fleet, convoy, ["Gull", "Tern", "Skua"])
+    save(tab)
+    tab.click("Use theirs")
+    enter(tab, "kaisla")
+    save(tab)
+    expect saved_order(fleet) == ["Gull", "Tern", "Skua", "Kaisla"]
+  })
+}
+
+test "if he only took a ship out, or made her list, she's stopped once and isn't asked" {
+  play(() => {
+    fleet = sample_fleet()
+    (tab, convoy) = adding_kaisla(fleet)
+    if each(false, true) { tab.set_network(:offline) }
+    his: List<Text> = each(["Tern", "Skua"], ["Tern", "Skua", "Gull", "Kaisla"])
+    both = if his.has("Kaisla") { copy his } else { his + ["Kaisla"] }
+    _ = mikko_saves(fleet, convoy, his)
+    save(tab)
+    expect tab.has_text(css("dialog"), "this has changed since you")
+    expect shortened(order(tab)) == both and lists_asked_about(tab).is_empty()
+    expect saved_order(fleet) == his
+    save(tab)
+    expect saved_order(fleet) == both and tab.count(css("dialog")) == 0
   })
 }
