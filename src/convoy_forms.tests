@@ -323,3 +323,90 @@ test "if he only took a ship out, or made her list, she's stopped once and isn't
     expect saved_order(fleet) == both and tab.count(css("dialog")) == 0
   })
 }
+
+// Each number takes that ship out, or else adds her last. Any order can be reached in that way.
+type ShipNumber = Int where 0 <= it < 4
+type Changes = List<ShipNumber> where it.size <= 4
+type Saves = List<Changes> where 1 <= it.size <= 2
+data Round { by_aino: Changes, by_mikko: Saves, keeps_hers: Bool, is_offline: Bool }
+type Rounds = List<Round> where 1 <= it.size <= 3
+
+// It never takes out the last ship.
+fn changed(take ships: List<Text>, changes: [ShipNumber]) -> List<Text> {
+  for number in changes {
+    ship = short_names[number]
+    if not ships.has(ship) {
+      ships.push(ship)
+    } else if ships.size > 1 {
+      ships.retain(it => it != ship)
+    }
+  }
+
+  ships
+}
+
+fn added_or_moved(was: [Text], now: [Text]) -> Bool {
+  places = now.map(ship => was.find(ship) else -1)
+  places.has(-1) or places != places.sorted()
+}
+
+fn change_in_form(tab: BrowserTab, changes: [ShipNumber]) {
+  for number in changes {
+    ships = shortened(order(tab))
+    if ships.find(short_names[number]) is some(at) {
+      if ships.size > 1 {
+        tab.press_in(css("dialog li:nth-child({at + 1}) .ghost"), "enter")
+      }
+    } else {
+      enter(tab, short_names[number])
+    }
+  }
+}
+
+test "however two people change a convoy's ships, she saves no blend, and loses none of his unseen" (
+  rounds: Rounds,
+) {
+  set_time_limit(120s)
+  play(() => {
+    fleet = sample_fleet()
+    var convoy = make_convoy(fleet.aino, [fleet.tern, fleet.skua, fleet.gull])
+    tab = fleet.aino.open_tab("/convoys/{convoy.id}")
+    tab.click("Change the convoy")
+    tab.type("Name", "Oulu southbound")
+    var his = saved_order(fleet), hers = saved_order(fleet)
+    for round in rounds {
+      if changed(his, round.by_mikko.flat_map(it => it)) == his { continue }
+      var was = copy his
+      change_in_form(tab, round.by_aino)
+      hers = changed(hers, round.by_aino)
+      if round.is_offline { tab.set_network(:offline) }
+      for changes in round.by_mikko {
+        his = changed(his, changes)
+        convoy = mikko_saves(fleet, convoy, his)
+        wait(1s)
+
+        // Once she has just what's saved, her form follows it.
+        if not round.is_offline and (hers == was or hers == his) { (was, hers) = (his, his) }
+      }
+
+      save(tab)
+      expect saved_order(fleet) == his
+      if added_or_moved(was, hers) and added_or_moved(was, his) and hers != his {
+        expect lists_asked_about(tab) == [copy hers, copy his]
+        tab.click(if round.keeps_hers { "Keep mine" } else { "Use theirs" })
+        if not round.keeps_hers { hers = his }
+      } else {
+        expect lists_asked_about(tab).is_empty()
+        taken_out = was.filter(ship => not hers.has(ship) or not his.has(ship))
+        hers =
+          (if added_or_moved(was, hers) { hers } else { his }).filter(it => not taken_out.has(it))
+      }
+
+      expect shortened(order(tab)) == hers
+      if hers.is_empty() { break }
+    }
+
+    save(tab)
+    expect saved_order(fleet) == if hers.is_empty() { his } else { hers }
+  })
+}
