@@ -85,7 +85,7 @@ There are none.
 - Enter in the search opens a briefing only if just one ship matches, and she also matches without her group's name. Apart from any words that match her IMO number or call sign, all have to be in her present name, or all in one former name. Commas separate former names.
 - A convoy's ships are found as in the register. Typing and Enter add one only where they would open her there, so a ship that's already in the convoy still counts as a match. Any other that's listed can be chosen with the arrows or a click.
 - A convoy isn't saved while its search field still has something typed in it, since that ship may never have been added.
-- If someone else changes a convoy that's being edited, saving is stopped once to show both changes together. If both put it in another order, it asks which to keep.
+- If someone else changes a convoy that's being edited, saving is stopped once to show both changes together. If one of them only took ships out, the form then has the other's list without those. If each added or moved a ship, and their lists differ, it shows both in full and asks which to keep, and saves nothing until that's answered. Only the outcome counts, so taking a ship out and adding her in another place is a move.
 - A convoy's name has up to 60 characters, and can't be blank or show as nothing. Two convoys may have the same name.
 - Convoys are listed with the most recently changed first, each with its ships, who last made or changed it, and when. Saving one as it was doesn't count as a change.
 - Ending a convoy asks first, and deletes it.

@@ -10,7 +10,7 @@ NOTES.md has the rules, and any open questions about them. REVIEWS.md has what r
 
 ## What's proved
 `stet prove` shows the rules below for every input and any saved data. It trusts Stet's own store, sign-in and check that a record is unchanged. These gaps apply throughout:
-- The proofs cover what the server answers and saves, and the lines of a ship's cautions as text. What the page draws, prints, copies or sends is only tested.
+- The proofs cover what the server answers and saves, the lines of a ship's cautions as text, and how two changes to a convoy's ships are combined. What the page draws, prints, copies or sends is only tested.
 - They don't cover running out of memory. Some 12,000 of the longest notes on one ship are more than a request has memory for, and the screens that show her then fail.
 - Who is an editor or is disabled, and today's date in Finland, are taken as given. Managing accounts and working out that date are only tested.
 
@@ -42,6 +42,12 @@ These are only tested: each count of hidden cautions and its sister, which topic
 - Each topic names just the ships that have no notes in use on it, and just those whose own notes hide cautions, with the total that's on her tile.
 
 The order of cautions that were observed on one day, and the list of convoys, are only tested.
+
+**Of two people's changes to a convoy's ships,** for any lists
+- They're combined just when the lists are the same, or one person only took ships out.
+- The result has every ship that either added and none that either took out, in the order of whoever added or moved one.
+
+These claims share the code's test of whether ships were only taken out. That test, which lists the form passes, and asking which to keep are only tested, by drawn changes in src/convoy_forms.tests.
 
 **Of the other screens**
 - A ship's marks in the register, and her row in a group's table, are those of her briefing, and stand beside her own particulars. A group's table has that group's ships, and no others.
@@ -93,7 +99,7 @@ The rest is only tested, with `stet test --scripts`:
 
 ## Where things are
 - src/ is the server. Start with borrowing.stet, which decides what a briefing says, state.stet, which has the saved data and its rules, and access.stet. standing.stet has the rules that a briefing is proved to follow. convoy_briefings.stet gathers a convoy's from its ships' own.
-- site/ is the page, which starts in site/src/app.stet. caution_text.stet words a ship's cautions as text, and staleness.stet says when the page is behind. share/ has what both sides use, such as the topics.
+- site/ is the page, which starts in site/src/app.stet. caution_text.stet words a ship's cautions as text, staleness.stet says when the page is behind, and sailing_orders.stet combines two people's changes to a convoy. share/ has what both sides use, such as the topics.
 - src/sample_fleet.tests is a made-up fleet for tests and screenshots. The app itself loads no sample data, which could be taken for real.
 
 The page uses Stet's look, data tables, dialogs, menus, tabs, toasts, tooltips and combobox, and sortable for a convoy's order. It leaves out these parts:

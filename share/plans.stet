@@ -5,8 +5,8 @@ pub const max_ships = 12
 pub type ConvoyName = Text
   where not it.is_blank() and it.char_count() <= 60, "Enter a name of up to 60 characters."
 
-// The key lets a form match two people's changes ship by ship.
-pub data Place { key ship_id: Text }
+// It has no key, or a form would blend two people's lists ship by ship.
+pub data Place { ship_id: Text }
 
 pub type SailingOrder = List<Place>
   where 1 <= it.size <= max_ships and has_none_twice(it), "A convoy has 1 to 12 ships, none twice."

@@ -175,6 +175,10 @@ td .caption { display: none }
 .ship-picker { width: 100% }
 .more-ships { margin: 0; padding: .25rem .5rem }
 .berth { flex: 1; min-width: 0; overflow-wrap: anywhere }
+.order-clash { padding: .75rem; border: 1.5px solid var(--destructive); border-radius: var(--radius) }
+.order-clash .fields { grid-template-columns: 1fr 1fr; align-items: stretch; margin-top: .5rem }
+.order-clash [role=group] { display: grid; grid-template-rows: auto 1fr auto; gap: .375rem; justify-items: start; overflow-wrap: anywhere }
+.order-clash :is(p, ol, li) { margin: 0 }
 .convoy-topics { max-width: 52rem }
 .left-out { margin-block: 1.25rem; max-width: none; font-weight: 600 }
 .silent { max-width: none }

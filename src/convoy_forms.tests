@@ -196,7 +196,7 @@ test "a ship that Mikko takes out stays out when Aino reorders a screen that sti
   })
 }
 
-test "when two watches add ships at once, each ship is in the convoy once" {
+test "when two watches add different ships at once, the second is asked which list to keep" {
   play(() => {
     fleet = sample_fleet()
     convoy = make_convoy(fleet.aino, [fleet.tern])
@@ -207,9 +207,10 @@ test "when two watches add ships at once, each ship is in the convoy once" {
     wait(15s)
     tab.click("Save")
     expect tab.has_text(css("dialog"), "this has changed since you opened it")
+    expect lists_asked_about(tab) == [["Tern", "Skua", "Kaisla"], ["Tern", "Gull", "Skua"]]
+    tab.click("Use theirs")
     tab.click("Save")
-    saved = fleet.aino.send(Server.convoys.list())[0].ship_names
-    expect saved.sorted() == ["Bothnia Skua", "Bothnia Tern", "Kaisla", "Nordic Gull"]
+    expect saved_order(fleet) == ["Tern", "Gull", "Skua"]
   })
 }
 
@@ -321,6 +322,82 @@ test "if he only took a ship out, or made her list, she's stopped once and isn't
     expect saved_order(fleet) == his
     save(tab)
     expect saved_order(fleet) == both and tab.count(css("dialog")) == 0
+  })
+}
+
+test "the question follows what he saves next, and she's asked again if that's after she chose" {
+  play(() => {
+    fleet = sample_fleet()
+    (tab, first) = adding_kaisla(fleet)
+    hers: List<Text> = ["Tern", "Skua", "Gull", "Kaisla"]
+    second = mikko_saves(fleet, first, ["Gull", "Tern", "Skua"])
+    save(tab)
+    third = mikko_saves(fleet, second, ["Gull", "Tern"])
+    save(tab)
+    expect lists_asked_about(tab) == [copy hers, ["Gull", "Tern"]]
+    tab.click("Keep mine")
+    _ = mikko_saves(fleet, third, ["Tern", "Gull"])
+    save(tab)
+    expect lists_asked_about(tab) == [hers, ["Tern", "Gull"]]
+    expect saved_order(fleet) == ["Tern", "Gull"]
+  })
+}
+
+test "the question goes if he then puts the order back, and only takes a ship out" {
+  play(() => {
+    fleet = sample_fleet()
+    (tab, first) = adding_kaisla(fleet)
+    second = mikko_saves(fleet, first, ["Gull", "Tern", "Skua"])
+    save(tab)
+    _ = mikko_saves(fleet, second, ["Tern", "Skua"])
+    if each(false, true) { wait(5s) }
+    save(tab)
+    expect shortened(order(tab)) == ["Tern", "Skua", "Kaisla"] and lists_asked_about(tab).is_empty()
+    expect saved_order(fleet) == ["Tern", "Skua"]
+    save(tab)
+    expect saved_order(fleet) == ["Tern", "Skua", "Kaisla"]
+  })
+}
+
+test "a new name comes in beside the ships, and is asked about if both gave one" {
+  play(() => {
+    fleet = sample_fleet()
+    (tab, convoy) = adding_kaisla(fleet)
+    (both_rename, is_offline) = (each(false, true), each(false, true))
+    if is_offline { tab.set_network(:offline) }
+    if both_rename { tab.type("Name", "Raahe") }
+    _ = mikko_saves(fleet, convoy, ["Tern", "Skua"], name: "Oulu")
+    if not is_offline { wait(5s) }
+    save(tab)
+    expect tab.has_text(css("dialog"), "The name has changed too.")
+    expect tab.value("Name") == if both_rename { "Raahe" } else { "Oulu" }
+    if both_rename {
+      save(tab)
+      expect listed(fleet.aino) == ["Oulu: Bothnia Tern, Bothnia Skua (Mikko)"]
+      tab.click("Use theirs")
+    }
+
+    save(tab)
+    expect listed(fleet.aino) == ["Oulu: Bothnia Tern, Bothnia Skua, Kaisla (Aino)"]
+  })
+}
+
+test "on a phone, two lists of 12 of the longest names are shown in full" {
+  play(() => {
+    fleet = sample_fleet()
+    names = List.filled_by(12, number => "{number + 10}".pad_end(60, fill: 'W'))
+    ids = names.map(name => add_ship(fleet.aino, name))
+    convoy = make_convoy(fleet.aino, ids[1..])
+    tab = fleet.aino.open_tab("/convoys/{convoy.id}")
+    tab.resize(390, 800)
+    tab.click("Change the convoy")
+    enter(tab, "10WWW")
+    _ = change_convoy(fleet.mikko, convoy, plan_of(ids))
+    save(tab)
+    expect lists_asked_about(tab).map(list => list.map(title => Text(title.cut(',').0)))
+      == [names[1..] + names[..1], copy names]
+    expect not tab.overflows_horizontally(css("dialog"))
+    expect 0.0 < tab.bounding_box("Keep mine").y < 750.0
   })
 }
 

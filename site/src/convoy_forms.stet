@@ -11,6 +11,7 @@ import ../../src/convoys { Convoy }
 import ../../src/register { Listing }
 import ./form_dialog { FormDialog }
 import ./layout { Field, FormButtons }
+import ./order_clash { OrderClash }
 import ./ship_picker { ShipPicker }
 
 pub view MakeConvoyDialog(on.close) {
@@ -71,16 +72,23 @@ fn check_none_waiting(search: Str) {
 
 // A plan has only its ships' ids, so their names come from `saved`, or from when they were picked.
 view PlanFields(edit plan: Draft<Plan>, edit search: Text, saved: [Row]) {
-  var picked = Map<Text, Particulars>()
+  var known = Map<Text, Particulars>()
   live ids = @plan.order.map(place => Text(place.ship_id.text()))
 
+  // The form can still have a ship that someone else has taken out.
+  task remember_saved {
+    restart on saved
+
+    for row in saved { @known[row.ship.id] = row.particulars }
+  }
+
   fn title_of(id: Str) -> Text {
-    ship = saved.first_where(row => row.ship.id == id)?.particulars else @picked.get(id)
-    if ship is some(known) { "{known.name}, IMO {known.imo}" } else { "A ship that was taken out" }
+    ship = @known.get(id) else panic("each ship in the form has been saved or picked")
+    "{ship.name}, IMO {ship.imo}"
   }
 
   fn add(ship: Listing) {
-    @picked[ship.id] = ship.particulars
+    @known[ship.id] = ship.particulars
     @plan.order.push(Draft.of(Place { ship_id: ship.id }))
   }
 
@@ -127,5 +135,11 @@ view PlanFields(edit plan: Draft<Plan>, edit search: Text, saved: [Row]) {
         "To move a ship, drag her, or press her handle and then her new place."
       }
     </small>
+    // A stopped form scrolls to its end, so this would be out of sight above a long list.
+    <OrderClash
+      plan={edit @plan}
+      saved={saved.map(row => Place { ship_id: row.ship.id })}
+      title_of={id => title_of(id)}
+    />
   </fieldset>
 }

@@ -25,7 +25,9 @@ pub view RecordRefitDialog(briefing: Briefing, on.close) {
       }
     >
       <RefitFields summary={edit @draft.summary} finished={edit @draft.finished}>
-        view box(topic) { <input type="checkbox" value={topic} checked={edit @draft.topics}/> }
+        view box(topic) {
+          <input type="checkbox" value={topic} checked={edit @draft.topics}/>
+        }
       </RefitFields>
       if @draft.finished.value() is some(finished) and @draft.topics.value() is some(topics) {
         <p class="alert warning" role="status">{consequences(briefing, finished, topics)}</p>
