@@ -36,13 +36,13 @@ class Tab:
         target = self.send("Target.createTarget", url="about:blank")
         self.session = self.send("Target.attachToTarget", flatten=True, **target)
 
-    def send(self, method, **params):
+    def send(self, method, patience=120, **params):
         self.last_id += 1
         message = {"id": self.last_id, "method": method, "params": params} | self.session
         self.browser.stdin.write(json.dumps(message).encode() + b"\0")
         while True:
             while b"\0" not in self.unread:
-                assert select.select([self.browser.stdout], [], [], 120)[0], f"Chromium is stuck in {method}"
+                assert select.select([self.browser.stdout], [], [], patience)[0], f"Chromium is stuck in {method}"
                 more = self.browser.stdout.read(65536)
                 assert more, "Chromium has stopped"
                 self.unread += more
@@ -96,9 +96,9 @@ class Tab:
         self.send("Emulation.setEmulatedMedia", media=media, features=features)
         self.evaluate("document.getAnimations().forEach(change => change.finish())")
 
-    def print_sheets(self, **paper):
-        """Returns the text of each sheet, without spaces."""
-        return sheets(base64.b64decode(self.send("Page.printToPDF", **paper)["data"]))
+    def print_sheets(self, patience=120, **paper):
+        """Returns the text of each sheet, without spaces, or fails after `patience` seconds."""
+        return sheets(base64.b64decode(self.send("Page.printToPDF", patience, **paper)["data"]))
 
 
 @contextmanager
