@@ -2,6 +2,7 @@
 """Prints briefings that have the tallest notes there can be, in Chromium. Each has to be done within
 10 seconds, with all of a note's words, and its label on every sheet that has some."""
 import itertools
+import random
 
 from browser_tab import SITE, open_tab, skip_without_chromium
 from built_server import call, imo, make_convoy, signed_in_server
@@ -13,6 +14,7 @@ PAPERS = {
 }
 BORROWED = "Borrowed from her sister Bothnia Skua"
 OBSERVED = "Observed on Bothnia Skua"
+HISTORY = "History only, from before a refit"
 numbers = itertools.count()
 
 
@@ -30,24 +32,52 @@ def write(ship, text, topic="bridge"):
          observation={"topic": topic, "observed": "2020-02-01", "text": text, "is_caution": True})
 
 
-def check_prints(tab, address, label, counts):
-    """`counts` says how often each of the note's words should be there."""
+def check_prints(tab, address, notes):
+    """Each of the `notes` is its label, and how often each of its words should be there."""
     tab.visit_at_night(SITE + address)
+    tab.evaluate("document.querySelectorAll('.history').forEach(history => history.open = true)")
     for name, paper in PAPERS.items():
-        print(name, label, counts, flush=True)
+        print(name, notes, flush=True)
         printed = tab.print_sheets(patience=10, **paper)
-        for word, count in counts.items():
-            assert sum(sheet.count(word) for sheet in printed) == count, word
-        for number, sheet in enumerate(printed, 1):
-            if any(word in sheet for word in counts):
-                assert label.replace(" ", "") in sheet, f"sheet {number} has no label"
+        for label, counts in notes:
+            for word, count in counts.items():
+                assert sum(sheet.count(word) for sheet in printed) == count, word
+            for number, sheet in enumerate(printed, 1):
+                there = sum(it == label and any(word in sheet for word in words) for it, words in notes)
+                assert sheet.count(label.replace(" ", "")) >= there, f"sheet {number} lacks: {label}"
 
 
 def check_lent(tab, text, counts):
     tern, skua, gull = add_sisters()
     write(skua, text)
-    check_prints(tab, f"/ships/{tern}", BORROWED, counts)
-    check_prints(tab, f"/convoys/{make_convoy('South', [tern, gull])}", OBSERVED, counts)
+    check_prints(tab, f"/ships/{tern}", [(BORROWED, counts)])
+    check_prints(tab, f"/convoys/{make_convoy('South', [tern, gull])}", [(OBSERVED, counts)])
+
+
+def drawn_text(draw, letter):
+    """Lines, blank lines and wide signs all make a note tall. `letter` tells it from the others."""
+    lines = draw.choice([1, 30, 99, 100, 101, 400, 1000, draw.randint(1, 1000)])
+    line_break = draw.choice(["\n"] * 4 + ["\n\n", "\r\n", "\r", "\u2028", "\f"])
+    line = draw.choice([letter, letter + "\u2031" * 2000, letter + " \u2031" * 1000])
+    width = max(1, 2000 // lines - len(line_break))
+    return line_break.join([line[:width]] * lines)[:2000]
+
+
+def check_drawn(tab, draw):
+    """Tern gets notes of her own, borrowed ones and history, a few to a topic."""
+    tern, skua, gull = add_sisters()
+    call("refits/record", ship_id=tern, work={"finished": "2021-06-01", "topics": ["engine"], "summary": "Work"})
+    kinds = [(skua, "towing", BORROWED), (skua, "bridge", BORROWED), (tern, "engine", HISTORY), (tern, "deck", "")]
+    in_briefing, in_convoy = [], []
+    for letter in "БГДЖЗЛ"[:draw.randint(1, 6)]:
+        (ship, topic, label), text = draw.choice(kinds), drawn_text(draw, letter)
+        write(ship, text, topic)
+        counts = {letter: text.count(letter)}
+        in_briefing.append((label, counts))
+        if label != HISTORY:
+            in_convoy.append((OBSERVED if ship == skua else "Observed on Bothnia Tern", counts))
+    check_prints(tab, f"/ships/{tern}", in_briefing)
+    check_prints(tab, f"/convoys/{make_convoy('South', [tern, gull])}", in_convoy)
 
 
 skip_without_chromium()
@@ -57,3 +87,5 @@ with signed_in_server(), open_tab() as tab:
     tab.choose_night_colors()
     check_lent(tab, "Stern light is dim." + "\n" * 1900 + "Keep clear.", {"Sternlightisdim.": 1, "Keepclear.": 1})
     check_lent(tab, "\n".join("x" * 1000), {"x": 1000})
+    for seed in range(8):
+        check_drawn(tab, random.Random(seed))
