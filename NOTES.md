@@ -30,6 +30,7 @@ There are none.
 - A retired note's label says who retired it, on what day and why. No wording puts that down to a refit.
 - The page shows just what the briefing holds, each note under its true label, and a caution always as one.
 - Nothing that's copied or printed passes for up to date while the page knows that it isn't.
+- No note keeps a briefing from printing.
 
 **A ship's cautions as text**
 - It has every caution that's in use in her briefing, once and in full, and no other note.
@@ -66,6 +67,7 @@ There are none.
 - Any editor can restore a retired note at any time, and it then stands as if it had never been retired. Enabling its author doesn't restore it, and nor does their correcting it.
 - Where she has a retired note and nothing to rely on, the topic's tile and mark say "None in use". Her sisters' briefings read as if a retired note had never been written.
 - A printed briefing is dark on white, even in night colors, and a note that runs on to another sheet has its label there too. It has the history that was unfolded, and says how many notes the rest has.
+- On paper, a note of more than 100 lines has spaces for its line breaks.
 - A convoy's briefing prints in the same way, and each mark then has its meaning in words under it.
 - "Cautions as text" on a ship's briefing shows plain text, which follows changes as the briefing does and isn't printed. Its first line has her name, her IMO number and today's date in Finland, by the device's clock.
 - While the page can't be brought up to date, that line has no date, and ends `Warning: this couldn't be brought up to date, and may lack newer cautions.` Any screen that's printed has the same at the top of its first sheet. That includes the time that a save has gone unanswered, since it holds up everything else.

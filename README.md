@@ -86,7 +86,7 @@ The store checks on every change that no two ships have the same IMO number, tha
 
 The rest is only tested, with `stet test --scripts`:
 - Everything on the page, such as what Enter opens or adds to a convoy, and who is offered Retire. src/read_back.tests compares each note, label, link, tile and mark, and each ship's cautions as text, with what the server sent, for drawn fleets, for each count up to 30, and for 320 notes in a list, or 160 cautions in a convoy's. It would miss a fault that begins only above that.
-- Printing. Tests in Chromium check that labels and the counts of hidden cautions show with the print styles, and test/printed_briefing.py that they're dark enough and, in a PDF, that a label is on every sheet that has some of its note. test/printed_convoy.py does the same for a convoy, with 12 of the longest names too, and checks that one like the sample fleet's fits two sheets of A4. Other browsers' printing isn't checked, and nor is enlarged print, which can lose a label.
+- Printing. Tests in Chromium check that labels and the counts of hidden cautions show with the print styles, and test/printed_briefing.py that they're dark enough and, in a PDF, that a label is on every sheet that has some of its note. test/printed_convoy.py does the same for a convoy, with 12 of the longest names too, and checks that one like the sample fleet's fits two sheets of A4. test/printed_long_notes.py prints the tallest notes and drawn ones on A4 both ways, on A5 landscape and enlarged, each within 10 seconds. Other browsers' printing isn't checked.
 - Copying. test/copied_cautions.py has Chromium refuse the clipboard, and copies 300 of the longest cautions by the button and by hand. Other browsers' clipboards aren't checked.
 - The warning on what's copied or printed while the page is behind. src/staleness.tests judges the text every second through drawn runs of outages, dismissed notices and unanswered saves, and test/printed_warning.py finds the warning in a PDF.
 - The accounts, that an invitation ends with its sender's role, that every route but those for getting in refuses a visitor, and that no reply tells an officer someone's email address.

@@ -195,6 +195,11 @@ td .caption { display: none }
   :root { color-scheme: light }
   .topic :is(button, .author-buttons), .panel button, main > header button, .masthead, .caution-text { display: none }
   .tiles { grid-template-columns: repeat(3, 1fr) }
+  /* Inside a grid, a label that's repeated over many sheets can keep Chromium from ever finishing. */
+  .topic, .logbook { display: block }
+  .topic { padding-block-end: 1.125rem }
+  .topic > *, .logbook > * { margin-block-end: .625rem }
+  .note-text.many-lines { white-space: normal }
   .topic > header { break-after: avoid }
   /* A table's header is repeated on each sheet, so a note that's longer than one keeps its label. */
   .note:has(> .note-label) { display: table; width: 100%; table-layout: fixed; border-collapse: separate }
@@ -209,8 +214,7 @@ td .caption { display: none }
   .convoy-ships :is(th, td) { padding-inline: .25rem }
   .convoy-ships td:first-child { width: 100% }
   .convoy-ships td > span:not(.muted) { white-space: nowrap }
-  /* As a grid, a topic whose tall labels run over sheets can keep Chromium from ever finishing. */
-  .convoy-topics .topic { display: block; padding-block-end: .5rem }
+  .convoy-topics .topic { padding-block-end: .5rem }
   .convoy-topics .topic > * { margin-block-end: .5rem }
   .convoy-topics .topic > :not(.note, :last-child) { break-after: avoid }
   /* A header is repeated only if it takes under a quarter of a sheet, so many long names run on. */

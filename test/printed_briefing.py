@@ -36,7 +36,7 @@ def add_ship():
              observation={"topic": "ice", "observed": "2020-02-01", "text": "Sticks.", "is_caution": True})
 
     become_an_officer()
-    wrong = {"topic": "deck", "observed": "2020-02-01", "text": "\n".join(["Gone."] * 150)}
+    wrong = {"topic": "deck", "observed": "2020-02-01", "text": "\n".join(["Gone."] * 100)}
     note = call("notes/write", ship_id=tern, observation=wrong)
     dismiss_the_officer()
     retire(tern, note, wrong, LONGEST_REASON)
@@ -61,7 +61,7 @@ def check_printout(tab, case, scheme="light"):
 def check_sheets(tab, briefing, tern, skua):
     """Adds notes from one line to several sheets long, and prints the briefing to a PDF."""
     kinds = [(skua, "towing", "Lent", BORROWED), (tern, "engine", "Past", HISTORY)]
-    lengths = [1, 20, 35, 50, 150]
+    lengths = [1, 20, 35, 50, 100]
     for ship, topic, word, _ in kinds:
         for lines in lengths:
             text = "\n".join([f"{word}{lines}."] * lines)
@@ -80,7 +80,7 @@ def check_sheets(tab, briefing, tern, skua):
             notes = sum(f"{word}{lines}." in sheet for lines in lengths)
             labels = sheet.count(label.replace(" ", ""))
             assert labels >= notes, f"sheet {number} has some of {notes} notes, but {labels} of: {label}"
-    assert sum(sheet.count("Gone.") for sheet in printed) == 150
+    assert sum(sheet.count("Gone.") for sheet in printed) == 100
     for number, sheet in enumerate(printed, 1):
         if "Gone." in sheet:
             assert RETIRED.replace(" ", "") in sheet and LONGEST_REASON in sheet, number

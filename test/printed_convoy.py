@@ -79,7 +79,7 @@ def check_kemi_southbound(tab):
 def check_longest_labels(tab, name, ship_count, first_number):
     lender, *ships = add_ships([name] * (ship_count + 1), first_number)
     group(f"Class {first_number}", [lender] + ships)
-    lengths = [1, 20, 35, 150]
+    lengths = [1, 20, 35, 100]
     for lines in lengths:
         write(lender, "towing", "\n".join([f"Lent{lines}."] * lines), True)
     printed = print_convoy(tab, make_convoy(name, ships))

@@ -11,6 +11,7 @@ PAPERS = {
     "A4": {"paperWidth": 8.27, "paperHeight": 11.69},
     "A4 landscape": {"paperWidth": 8.27, "paperHeight": 11.69, "landscape": True},
     "A5 landscape": {"paperWidth": 5.83, "paperHeight": 8.27, "landscape": True},
+    "A4 landscape at 200%": {"paperWidth": 8.27, "paperHeight": 11.69, "landscape": True, "scale": 2},
 }
 BORROWED = "Borrowed from her sister Bothnia Skua"
 OBSERVED = "Observed on Bothnia Skua"
@@ -30,6 +31,10 @@ def add_sisters():
 def write(ship, text, topic="bridge"):
     call("notes/write", ship_id=ship,
          observation={"topic": topic, "observed": "2020-02-01", "text": text, "is_caution": True})
+
+
+def refit_engine(ship):
+    call("refits/record", ship_id=ship, work={"finished": "2021-06-01", "topics": ["engine"], "summary": "Work"})
 
 
 def check_prints(tab, address, notes):
@@ -66,7 +71,7 @@ def drawn_text(draw, letter):
 def check_drawn(tab, draw):
     """Tern gets notes of her own, borrowed ones and history, a few to a topic."""
     tern, skua, gull = add_sisters()
-    call("refits/record", ship_id=tern, work={"finished": "2021-06-01", "topics": ["engine"], "summary": "Work"})
+    refit_engine(tern)
     kinds = [(skua, "towing", BORROWED), (skua, "bridge", BORROWED), (tern, "engine", HISTORY), (tern, "deck", "")]
     in_briefing, in_convoy = [], []
     for letter in "БГДЖЗЛ"[:draw.randint(1, 6)]:
@@ -80,12 +85,36 @@ def check_drawn(tab, draw):
     check_prints(tab, f"/convoys/{make_convoy('South', [tern, gull])}", in_convoy)
 
 
+def check_latest_notes(tab):
+    """A note that's history has a label there too."""
+    tern, _, _ = add_sisters()
+    refit_engine(tern)
+    for letter in "ЦЧШ":
+        write(tern, "\n".join([letter + "\u2031" * 18] * 100), "engine")
+    check_prints(tab, "/notes", [(HISTORY, {letter: 100}) for letter in "ЦЧШ"])
+
+
+def check_line_breaks(tab):
+    """Only a note of more than 100 lines loses them, and only on paper."""
+    tern, _, _ = add_sisters()
+    for topic, lines in [("towing", 100), ("bridge", 101)]:
+        write(tern, "\n".join(["Line."] * lines), topic)
+    tab.visit_at_night(f"{SITE}/ships/{tern}")
+    read = "[...document.querySelectorAll('.note-text')].map(it => it.innerText.split('\\n').length)"
+    tab.set_media("screen", "light")
+    assert tab.evaluate(read) == [100, 101]
+    tab.set_media("print", "light")
+    assert tab.evaluate(read) == [100, 1]
+
+
 skip_without_chromium()
 with signed_in_server(), open_tab() as tab:
     tab.sign_in()
     tab.send("Page.navigate", url=SITE)
     tab.choose_night_colors()
+    check_latest_notes(tab)
     check_lent(tab, "Stern light is dim." + "\n" * 1900 + "Keep clear.", {"Sternlightisdim.": 1, "Keepclear.": 1})
     check_lent(tab, "\n".join("x" * 1000), {"x": 1000})
     for seed in range(8):
         check_drawn(tab, random.Random(seed))
+    check_line_breaks(tab)

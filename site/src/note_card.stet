@@ -8,6 +8,9 @@ import ../../src/borrowing { Note, Retirement }
 import ../../src/notes
 import ../../src/retirements
 
+// On paper, a note of more lines has spaces for its line breaks, or it could fill a hundred sheets.
+const max_printed_lines = 100
+
 // `children` is the label that says how far the note can be relied on. The screen draws the forms
 // for correcting and retiring, since someone else's change can take this card away at any moment.
 pub view NoteCard(
@@ -27,7 +30,7 @@ pub view NoteCard(
     ...
   >
     children()
-    <p class="note-text">
+    <p class="note-text" class.many-lines={@seen.text.lines().size > max_printed_lines}>
       if @seen.is_caution {
         <strong class="danger"><Icon name={icons.triangle_alert}/>"Caution: "</strong>
       }
