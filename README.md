@@ -6,12 +6,12 @@ An icebreaker service's reference on the merchant ships that it assists. Officer
 
 Open http://127.0.0.1:8081 and sign in with those, as the first fleet editor. Invite officers from People, and `stet run` prints the mail that it would send them. With no settings the server still starts, but nobody can sign in. Running it this way and testing it need Node 22.15 or later, and the tests of printing, layout and the clipboard need Chromium.
 
-NOTES.md has the rules, and any open questions about them. REVIEWS.md has what reviews have found.
+NOTES.md has the rules, and any open questions about them. REVIEWS.md has what reviews have found, and Limits, below, has what remains of that.
 
 ## What's proved
 `stet prove` shows the rules below for every input and any saved data. It trusts Stet's own store, sign-in and check that a record is unchanged. These gaps apply throughout:
 - The proofs cover what the server answers and saves, the lines of a ship's cautions as text, and how two changes to a convoy's ships are combined. What the page draws, prints, copies or sends is only tested.
-- They don't cover running out of memory. Some 12,000 of the longest notes on one ship are more than a request has memory for, and the screens that show her then fail.
+- They don't cover running out of memory, as a flood of notes on one ship can (see Limits).
 - Who is an editor or is disabled, and today's date in Finland, are taken as given. Managing accounts and working out that date are only tested.
 
 **Of the briefing that the server sends**
@@ -72,7 +72,7 @@ These are also checked as each change is saved. They don't cover what an earlier
 - A note is written, corrected, withdrawn, retired or restored just as was asked, and no other note changes. Retiring and restoring leave the note itself alone, and a correction doesn't restore it.
 - A refit is recorded, corrected or removed just as was asked, and no other refit changes.
 - A ship is put in a group or taken out just as was asked, and no other ship changes.
-- Each of those is refused only for a reason in NOTES.md, or because the record is gone. One reason is that the note, retirement or refit has changed since it was shown, and that's always refused.
+- Each of those is refused only for a reason in NOTES.md, or because the record is gone. One reason is that the note or refit has changed since it was shown, or for restoring, that the retirement has, and that's always refused.
 - A convoy is made, changed or ended just as was asked. No other convoy changes, and nor does what any ship uses or borrows.
 - A change to a convoy is refused only if its name shows as nothing, one of its ships isn't in the register, or it has been ended or changed since it was shown.
 - An accepted correction of a ship's particulars is saved as it was sent, and changes no ship's group. Dissolving a group takes out all of its ships, and changes no other ship.
@@ -96,6 +96,16 @@ The rest is only tested, with `stet test --scripts`:
 
 ## Limits
 - **A dead link can go unnoticed for about 40 seconds,** if it dies with no sign, and about 3 if its requests fail. Until then, what's copied or printed has no warning. A hidden tab doesn't follow changes, so that time counts from when it's shown again. Once a page has been behind, it asks the server every 20 seconds until it's reloaded, since Stet's own notice may not come a second time.
+- **A tab that's open during an upgrade may not ask for a reload,** and can then word newer data wrongly. One from 5ebc48f calls a retired note "from before the refit", and doesn't count hidden cautions. Have everyone reload after an upgrade.
+- **An invitation from an early release outlasts its sender.** One sent from 952eea5 or 826cbde still works for the rest of its week, even if its sender has been disabled since the upgrade.
+- **With SMTP=log, nobody can be invited once the server is online,** as it is with HOSTS set, and no password can be reset. That takes a mail relay.
+- **Enlarged print can lose a label.** At 200% on A4, a retired note with a long reason can run on to sheets that don't have its label. So can one with the widest reason at 100% on A5 landscape.
+- **Nothing limits one ship's notes, or deletes a flood of them.** The daily limit only slows one. With some 12,000 of the longest, every screen that shows her fails, and none is left from which to retire or withdraw them.
+- **Enter can open another ship's briefing** than the one that was meant, if that one isn't in the register. A lone digit or letter can match a ship's IMO number or call sign, as "Polar Star 4" does Polar Star's, and so can a part of a word, as "Isla" does Kaisla.
+- **Restore doesn't check the note's words.** If its author rewrites a retired note while an editor is being asked, the new words are put in use.
+- **The text keeps characters that turn writing around.** After a caution that ends in U+202E, the rest of its line reads backward, including its date and any label.
+- **A Skolt Sámi name such as Kääʹpp is refused,** for its ʹ. North Sámi letters are accepted.
+- **In a system's high-contrast colors, "Her own notes" and "No notes" look alike** in the register and its key. The dot for a caution still shows.
 
 ## Where things are
 - src/ is the server. Start with borrowing.stet, which decides what a briefing says, state.stet, which has the saved data and its rules, and access.stet. standing.stet has the rules that a briefing is proved to follow. convoy_briefings.stet gathers a convoy's from its ships' own.
@@ -120,4 +130,4 @@ For a hosting service, run `stet release --verify --target x86_64-linux-gnu` and
 - STET_BEHIND_PROXY=https says that a proxy in front of it handles TLS. With no proxy, as on a local network, set it to `none`. Passwords and cookies then travel unencrypted.
 - DATA is the folder that it saves in, which has to be on a disk that lasts. After the first start, set DATA_THERE=1, so that it won't start empty if that disk is missing. Back it up with `out/backup --from FOLDER --to NEW_FOLDER`, and never with cp.
 - ADMIN_EMAIL and ADMIN_PASSWORD add the first editor. Use an address that's yours, since its mail can reset the password. Editors can demote or disable each other. If none can sign in, a new address adds another.
-- SMTP is the mail relay's HOST:PORT, and SMTP_LOGIN is user:password@HOST if it needs a login. MAIL_FROM is the sender's address, and SITE_URL is where a mail's links lead. Nobody can be invited without these, unless SMTP=log, which prints the mail.
+- SMTP is the mail relay's HOST:PORT, and SMTP_LOGIN is user:password@HOST if it needs a login. MAIL_FROM is the sender's address, and SITE_URL is where a mail's links lead. Nobody can be invited without these. SMTP=log prints the mail in place of sending it, but only on your own machine (see Limits).
