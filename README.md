@@ -30,7 +30,7 @@ The order of the hidden cautions' counts, the list of her refits, her group's de
 - Each caution that's in use gets one line, in the briefing's order. The only other lines are the first, one if there are no cautions, one for each count of hidden cautions, and one if a topic has no notes in use.
 - A caution's line begins with its topic, words, day and author. Apart from spaces, tabs and line breaks, no character of those is lost or changed.
 - If it was observed on another ship, its line ends by saying that it's borrowed, with her name and IMO number.
-- Two people with different names never get the same line for the same caution, whatever they give as their icebreakers and conditions. That takes it that neither name has a semicolon, and refusing such a name is only tested.
+- Two people with different names never get the same line for the same caution, whatever they give as their icebreakers and conditions. That's proved of the line before its spacing is evened out, and only if neither name has a semicolon. Refusing such a name is only tested, and an early release let one in.
 - No line has a line break in it, whatever was typed.
 
 These are only tested: each count of hidden cautions and its sister, which topics are named as having no notes in use, a caution's icebreaker and conditions, the spacing, and that showing the text saves nothing. The compiler checks that Copy never calls the server.
