@@ -6,7 +6,7 @@ import ../share/entries { Observation }
 import ./convoys { make_convoy }
 import ./main { play }
 import ./notes { caution, write_note }
-import ./sample_fleet { sample_fleet }
+import ./sample_fleet { Fleet, sample_fleet }
 
 with scenarios, test_tabs
 
@@ -118,12 +118,16 @@ type Seconds = Int where 1 <= it <= 60
 type Step = link(Link, Seconds) | write | dismiss | reopen | save
 type Steps = List<Step> where it.size <= 12
 
-fn set_link(tab: BrowserTab, link: Link) {
+fn set_link(fleet: Fleet, tab: BrowserTab, link: Link) {
   match link {
     :up => tab.set_network(:ok)
     :offline => tab.set_network(:offline, optional: true)
-    :silent =>
+    :silent => {
       tab.set_network(:lost_reply(test_server.every_time), only: "/_calls/", optional: true)
+
+      // That spares the request that the server is holding, so a change has it answered now.
+      _ = write_note(fleet.mikko, fleet.tanker, "Plain.")
+    }
   }
 }
 
@@ -148,7 +152,7 @@ fn check_outages(steps: [Step]) {
         has_saved = true
       }
       :link(link, seconds) => {
-        set_link(tab, link)
+        set_link(fleet, tab, link)
         if is_up != (link is :up) { (is_up, seconds_so) = (link is :up, 0) }
         for _ in 0..seconds {
           wait(1s)
@@ -183,7 +187,13 @@ test "the text warns though the page only says that it's waiting for a save" {
 test "the text warns again if the link only comes back for a moment after a notice is dismissed" {
   set_time_limit(120s)
   play(() => {
+    // It has to fall between two of the page's own tries, so this tries many timings.
     moment = Seconds.of(each(1..=12)) else never
-    check_outages([:link(:silent, 45), :dismiss, :link(:up, moment), :link(:silent, 60)])
+    check_outages([
+      :link(:silent, each(45, 50, 55)),
+      :dismiss,
+      :link(:up, moment),
+      :link(:silent, 60),
+    ])
   })
 }
