@@ -6,7 +6,7 @@ An icebreaker service's reference on the merchant ships that it assists. Officer
 
 Open http://127.0.0.1:8081 and sign in with those, as the first fleet editor. Invite officers from People, and `stet run` prints the mail that it would send them. With no settings the server still starts, but nobody can sign in. Running it this way and testing it need Node 22.15 or later, and the tests of printing, layout and the clipboard need Chromium.
 
-NOTES.md has the rules, and any open questions about them. REVIEWS.md has what reviews have found, and Limits, below, has what remains of that.
+NOTES.md has the rules.
 
 ## What's proved
 `stet prove` shows the rules below for every input and any saved data. It trusts Stet's own store, sign-in and check that a record is unchanged. These gaps apply throughout:
