@@ -1,10 +1,12 @@
 // Scenes get their users from `joined` and `signed_in`, and from people.tests.
-import test_tabs { BrowserTab, open_tab }
+import test_tabs { BrowserTab, css, open_tab }
 import server/scenarios {
-  Checkpoint, Reply, TestClient, anonymous, as_user, becomes_true, checkpoint, last_as_reply,
+  Checkpoint, Reply, TestClient, anonymous, as_user, becomes_true, checkpoint, last_as_reply, wait,
 }
 import ./main { play }
-import ./people { invited }
+import ./briefings { section_of, texts }
+import ./people { id_of, invited }
+import ./sample_fleet { sample_fleet }
 
 pub const is_taken = "Someone else signs their notes with that name."
 
@@ -64,6 +66,55 @@ test "nobody joins without the code that was mailed to their address" with scena
     refusal = if anyone_may_join { "That code is wrong" } else { "You need an invitation" }
     expect post_join("bo", code).contains(refusal)
     expect anonymous().send(Server.account.sign_in("bo@example.com", "a-password")) fails _
+  })
+}
+
+test "a request to join is refused, and makes no account and sends no mail" with scenarios {
+  play(() => {
+    (editor, since) = (signed_in("editor"), checkpoint())
+    reply = post_join("ann", each(none, some(Text("k7qm-2x9d-ht4b"))))
+    expect reply.status() == 403 and reply.contains("You need an invitation to join.")
+    wait(1m)
+    expect since.outgoing_calls("MAIL ann@example.com").is_empty()
+    expect editor.send(Server.people.list()).size == 1
+    expect anonymous().send(Server.account.sign_in("ann@example.com", "a-password")) fails _
+  })
+}
+
+test "after signing out, a ship's address has only the way in" with scenarios, test_tabs {
+  play(() => {
+    fleet = sample_fleet()
+    tab = fleet.aino.open_tab("/")
+    tab.click("Account of Aino")
+    tab.click("Sign out")
+    tab.visit("/ships/{fleet.tern}")
+    expect not tab.screen().contains("Bothnia") and tab.count(css(".note")) == 0
+    expect tab.texts(css("button")) == ["Sign in"]
+    expect tab.is_visible("New here? Ask a fleet editor to invite you.")
+  })
+}
+
+test "a note that's being written outlasts its session, and is saved once after signing in again"
+    with scenarios, test_tabs {
+  play(() => {
+    fleet = sample_fleet()
+    tab = fleet.aino.open_tab("/ships/{fleet.tanker}")
+    tab.click("Add a note on Towing")
+    tab.type("What you saw", "Tows well.")
+    for is_disabled in [true, false] {
+      fleet.editor.send(Server.people.set_disabled(id_of(fleet.editor, "aino"), is_disabled))
+    }
+
+    // The page may hear of that by itself, or only when it saves.
+    wait(each(0s, 1m))
+    if not tab.is_visible("Your session has ended.") { tab.click("Save the note") }
+    expect tab.is_visible("Your session has ended.")
+    expect section_of(fleet.mikko, fleet.tanker).own.is_empty()
+
+    sign_in_by_form(tab, "aino", "a-password")
+    expect tab.value("What you saw") == "Tows well."
+    tab.click("Save the note")
+    expect texts(section_of(fleet.mikko, fleet.tanker).own) == ["Tows well."]
   })
 }
 

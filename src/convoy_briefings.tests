@@ -237,6 +237,24 @@ test "a correction stays open when someone else changes or ends the convoy" with
   })
 }
 
+test "the form that retires a note stays open when someone else ends the convoy" with test_tabs {
+  play(() => {
+    fleet = sample_fleet()
+    set_mikko_disabled(fleet, true)
+    convoy = make_convoy(fleet.aino, [fleet.tern, fleet.skua])
+    tab = fleet.editor.open_tab("/convoys/{convoy.id}")
+    tab.click("Retire the note of Mar 15, 2026 on Steering")
+    tab.type("Why it's being retired", "Another ship.")
+    fleet.aino.send(Server.convoys.end(Seen.of(convoy)))
+    expect becomes_true(15s, () => tab.texts(css("h1")) == ["There's no such convoy."])
+    expect tab.value("Why it's being retired") == "Another ship."
+
+    tab.click("Retire the note")
+    [retired] = section_of(fleet.aino, fleet.tern, :steering).history else panic("not retired")
+    expect retired.author == "Mikko" and retired.retirement?.reason == "Another ship."
+  })
+}
+
 // ## On a phone, and on paper
 // test/printed_convoy.py checks the ink and the sheets.
 

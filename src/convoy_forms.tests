@@ -105,6 +105,20 @@ test "Enter doesn't add a ship twice, or the last of several matches, or an earl
   })
 }
 
+test "a search lists the first 25 ships or says that none matches, and Enter then adds none" {
+  play(() => {
+    fleet = sample_fleet()
+    names = List.filled_by(30, at => Text("Ship {(at + 1).zero_pad(2)}"))
+    for name in names { _ = add_ship(fleet.aino, name) }
+    tab = new_form(fleet)
+    enter(tab, "ship")
+    expect tab.texts(css("[role=option]")).map(row => Text(row.cut(',').0)) == names[..25]
+    expect tab.is_visible("The first 25 of 30. Type more to see others.") and order(tab).is_empty()
+    enter(tab, "zzz")
+    expect tab.is_visible("No ship in the register matches.") and order(tab).is_empty()
+  })
+}
+
 test "Enter doesn't add a ship because the pointer is over her" {
   play(() => {
     tab = new_form(sample_fleet())
@@ -233,8 +247,8 @@ test "a convoy is made once, whatever the network does" {
 const short_names = ["Tern", "Skua", "Gull", "Kaisla"]
 
 // Aino's form for a convoy of Tern, Skua and Gull, in which she has added Kaisla last.
-fn adding_kaisla(fleet: Fleet) -> (BrowserTab, Convoy) {
-  convoy = make_convoy(fleet.aino, [fleet.tern, fleet.skua, fleet.gull])
+fn adding_kaisla(fleet: Fleet, name: Str = "Kemi southbound") -> (BrowserTab, Convoy) {
+  convoy = make_convoy(fleet.aino, [fleet.tern, fleet.skua, fleet.gull], name)
   tab = fleet.aino.open_tab("/convoys/{convoy.id}")
   tab.click("Change the convoy")
   enter(tab, "kaisla")
@@ -379,6 +393,25 @@ test "a new name comes in beside the ships, and is asked about if both gave one"
 
     save(tab)
     expect listed(fleet.aino) == ["Oulu: Bothnia Tern, Bothnia Skua, Kaisla (Aino)"]
+  })
+}
+
+test "if both change the name and the list, nothing is saved until she has answered for each" {
+  play(() => {
+    fleet = sample_fleet()
+    (tab, convoy) = adding_kaisla(fleet, name: "South")
+    tab.type("Name", "Raahe")
+    _ = mikko_saves(fleet, convoy, ["Gull", "Tern", "Skua"], name: "Oulu")
+    save(tab)
+    expect tab.count(css("dialog button", text: "Keep mine")) == 2
+    expect lists_asked_about(tab) == [["Tern", "Skua", "Gull", "Kaisla"], ["Gull", "Tern", "Skua"]]
+
+    tab.click(css(".order-clash button", text: "Keep mine"))
+    save(tab)
+    expect listed(fleet.aino) == ["Oulu: Nordic Gull, Bothnia Tern, Bothnia Skua (Mikko)"]
+    tab.click("Use theirs")
+    save(tab)
+    expect listed(fleet.aino) == ["Oulu: Bothnia Tern, Bothnia Skua, Nordic Gull, Kaisla (Aino)"]
   })
 }
 

@@ -1,9 +1,9 @@
-import test_tabs { css }
+import test_tabs { css, open_blank_tab }
 import time
-import server/scenarios { TestClient, becomes_true }
+import server/scenarios { TestClient, becomes_true, wait }
 import ../share/entries { Day }
 import ../share/topics { Topic }
-import ./account { joined, signed_in }
+import ./account { joined, sign_in_by_form, signed_in }
 import ./briefings { section_of, texts }
 import ./convoys { make_convoy }
 import ./main { play }
@@ -161,6 +161,25 @@ test "a note needs a topic and a day that has come, and what was typed stays" wi
   })
 }
 
+test "the form suggests Finland's date, wherever the device is" with test_tabs {
+  play(() => {
+    fleet = sample_fleet()
+    wait(12h + 58m)  // to 21:58 UTC
+    tab = open_blank_tab()
+    tab.set_time_zone("America/New_York")
+    tab.visit("/ships/{fleet.tanker}")
+    sign_in_by_form(tab, "aino", "a-password")
+    tab.click("Write a note")
+    expect tab.value("Observed on") == "2027-03-01"
+    tab.click("Cancel")
+
+    wait(32m)
+    tab.visit("/ships/{fleet.tern}")
+    tab.click("Write a note")
+    expect tab.value("Observed on") == "2027-03-02"
+  })
+}
+
 test "the form warns that a note from before a refit will be history" with test_tabs {
   play(() => {
     fleet = sample_fleet()
@@ -190,6 +209,29 @@ test "an officer corrects their note from a sister's briefing, and then withdraw
     tab.click("Withdraw the note of Jan 19, 2027 on Towing")
     tab.click(css("dialog button", text: "Withdraw"))
     expect tab.texts(css("#topic-towing .byline")) == ["Feb 11, 2026 · Aino · Polaris · Ridged ice"]
+  })
+}
+
+test "an officer corrects a note out of history, and withdraws a caution from a convoy's briefing"
+    with test_tabs {
+  play(() => {
+    fleet = sample_fleet()
+    tab = fleet.aino.open_tab("/ships/{fleet.tern}")
+    tab.click(css("#topic-deck summary"))
+    tab.click("Correct the note of Feb 20, 2023 on Deck fittings")
+    tab.type("Observed on", "2025-08-21")
+    tab.click("Save the correction")
+    expect tab.texts(css(".tile"))[2] == "Deck fittings 1 own note"
+    expect tab.count(css("#topic-deck .history")) == 0
+    expect section_of(fleet.aino, fleet.gull, :deck).borrowed.map(note => note.ship_name)
+      == ["Bothnia Skua"]
+
+    tab.visit("/convoys/{make_convoy(fleet.aino, [fleet.tern, fleet.skua]).id}")
+    tab.click("Withdraw the note of Feb 11, 2026 on Towing")
+    expect tab.has_text(css("dialog"), "the briefings of Bothnia Skua and her sisters")
+    tab.click(css("dialog button", text: "Withdraw"))
+    expect tab.texts(css("#topic-towing p")) == ["No cautions are in use on this topic."]
+    expect section_of(fleet.aino, fleet.tern).borrowed.map(note => note.author) == ["Mikko"]
   })
 }
 

@@ -5,7 +5,7 @@ import ../share/entries { Topics, Work }
 import ../share/topics { Topic }
 import ./briefings { section_of, texts }
 import ./main { play }
-import ./notes { write_note }
+import ./notes { day, write_note }
 import ./people { invited }
 import ./refits { work }
 import ./sample_fleet { Fleet, sample_fleet }
@@ -85,6 +85,28 @@ test "if two editors untick all of a refit's topics between them, one has to be 
     toggle(first, [:deck])
     save(first)
     expect saved_topics(fleet) == [:deck]
+  })
+}
+
+test "another editor's new last day is marked, and is saved along with the first one's tick" {
+  play(() => {
+    fleet = sample_fleet()
+    address: Text = "/ships/{fleet.tern}"
+    (first, second) = (fleet.editor.open_tab(address), invited("Eeva", :editor).0.open_tab(address))
+    for tab in [first, second] { tab.click("Correct the refit of Aug 20, 2025") }
+    toggle(first, [:steering])
+    second.type("Last day of the work", "2026-06-01")
+    save(second)
+
+    save(first)
+    expect first.value("Last day of the work") == "2026-06-01"
+    expect first.attribute("Last day of the work", "aria-invalid") == "true"
+    expect marked(first).is_empty()
+    save(first)
+    saved = fleet.aino.send(Server.briefings.of_ship(fleet.tern)).refits[0].work
+    expect saved.topics == [:engine, :deck, :steering] and saved.finished == day("2026-06-01")
+    expect first.texts(css(".tile .count"))[1..4]
+      == ["None since refit", "None since refit", "1 own note"]
   })
 }
 
