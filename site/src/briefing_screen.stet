@@ -3,16 +3,15 @@ import icons { Icon }
 import ../../share/particulars { Particulars }
 import ../../share/topics { Topic }
 import ../../src/account
-import ../../src/borrowing { Note }
 import ../../src/briefings
 import ../../src/retirements
 import ./caution_text_panel { CautionTextPanel }
 import ./coverage { CoverageTiles }
 import ./layout { Shell }
-import ./note_forms { CorrectNoteDialog, WriteNoteDialog }
+import ./note_actions { NoteDialogs, note_actions }
+import ./note_forms { WriteNoteDialog }
 import ./particulars_panel { ParticularsPanel }
 import ./refits_panel { RefitsPanel }
-import ./retirement_form { RetireNoteDialog }
 import ./sisters_panel { SistersPanel }
 import ./staleness { BriefingCheck }
 import ./topic_section { TopicSection }
@@ -21,12 +20,11 @@ view BriefingScreen(id: Text) at "/ships/{id}" in Shell {
   live briefing = await Server.briefings.of_ship(id)
   live is_editor = await Server.account.is_editor()
   live rights = await Server.retirements.my_rights()
+  live actions = note_actions(@rights)
   live ship = @briefing.ship.particulars
   var is_text_open = false
   var is_writing = false
   var topic: Topic? = none
-  var correcting: Note? = none
-  var retiring: Note? = none
 
   fn write(chosen: Topic?) { (@is_writing, @topic) = (true, chosen) }
 
@@ -59,10 +57,8 @@ view BriefingScreen(id: Text) at "/ships/{id}" in Shell {
         <TopicSection
           section={section}
           sisters={@briefing.sisters}
-          rights={@rights}
+          actions={@actions}
           on.write={write(section.topic)}
-          on.correct={@correcting = value}
-          on.retire={@retiring = value}
         />
       }
     </div>
@@ -84,12 +80,7 @@ view BriefingScreen(id: Text) at "/ships/{id}" in Shell {
       on.close={@is_writing = false}
     />
   }
-  if @correcting is some(note) {
-    <CorrectNoteDialog note={note} on.close={@correcting = none}/>
-  }
-  if @retiring is some(note) {
-    <RetireNoteDialog note={note} on.close={@retiring = none}/>
-  }
+  <NoteDialogs actions={@actions}/>
 }
 
 fn identity(ship: Particulars) -> Text {

@@ -4,8 +4,6 @@ import icons { Icon }
 import router
 import extra/data_table
 import widgets/dialog
-import ../../src/access { NoteRights }
-import ../../src/borrowing { Note }
 import ../../src/convoy_briefings { ConvoyBriefing, Row }
 import ../../src/convoys { Convoy }
 import ../../src/retirements
@@ -13,39 +11,30 @@ import ./convoy_forms { ChangeConvoyDialog }
 import ./convoy_topic { ConvoyTopic }
 import ./coverage { CoverageKey, CoverageMarks }
 import ./layout { Shell }
-import ./note_forms { CorrectNoteDialog }
-import ./retirement_form { RetireNoteDialog }
+import ./note_actions { NoteDialogs, note_actions }
 import ./ships_screen { ShipLink }
 import ./staleness { BriefingCheck }
 
 view ConvoyScreen(id: Text) at "/convoys/{id}" in Shell {
   live briefing = await Server.convoy_briefings.of_convoy(id)
   live rights = await Server.retirements.my_rights()
-  var correcting: Note? = none
-  var retiring: Note? = none
+  live actions = note_actions(@rights)
 
   <BriefingCheck shown={@briefing} fetch={() => await Server.convoy_briefings.of_convoy(id)}/>
   if @briefing is some(briefing) {
-    <Briefing
-      briefing={briefing}
-      rights={@rights}
-      on.correct={@correcting = value}
-      on.retire={@retiring = value}
-    />
+    <Briefing briefing={briefing}>
+      for section in briefing.sections { <ConvoyTopic section={section} actions={@actions}/> }
+    </Briefing>
   } else {
     <meta name="http-status" content="404"/>
     <h1>"There's no such convoy."</h1>
     <p>"It may have been ended. "<a href="/convoys">"See the convoys"</a></p>
   }
-  if @correcting is some(note) {
-    <CorrectNoteDialog note={note} on.close={@correcting = none}/>
-  }
-  if @retiring is some(note) {
-    <RetireNoteDialog note={note} on.close={@retiring = none}/>
-  }
+  <NoteDialogs actions={@actions}/>
 }
 
-view Briefing(briefing: ConvoyBriefing, rights: NoteRights, on.correct: Note, on.retire: Note) {
+// `children` is its topics.
+view Briefing(briefing: ConvoyBriefing, children: view()) {
   live name = briefing.convoy.plan.name
   var is_changing = false
 
@@ -66,16 +55,7 @@ view Briefing(briefing: ConvoyBriefing, rights: NoteRights, on.correct: Note, on
   <p class="left-out">
     "Only cautions are shown here. Plain notes and history are left out, and are in each ship's own briefing."
   </p>
-  <div class="convoy-topics">
-    for section in briefing.sections {
-      <ConvoyTopic
-        section={section}
-        rights={rights}
-        on.correct={on.correct(value)}
-        on.retire={on.retire(value)}
-      />
-    }
-  </div>
+  <div class="convoy-topics">children()</div>
   if @is_changing {
     <ChangeConvoyDialog
       convoy={briefing.convoy}

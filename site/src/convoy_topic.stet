@@ -1,17 +1,11 @@
 // What a convoy's briefing says on one topic.
 import icons { Icon }
-import ../../src/access { NoteRights }
-import ../../src/borrowing { Note }
 import ../../src/convoy_briefings { Caution, ConvoySection, Hiding, Member }
 import ./coverage { icon_of }
+import ./note_actions { note_actions }
 import ./note_card { NoteCard }
 
-pub view ConvoyTopic(
-  section: ConvoySection,
-  rights: NoteRights,
-  on.correct: Note,
-  on.retire: Note,
-) {
+pub view ConvoyTopic(section: ConvoySection, actions: note_actions) {
   live topic = section.topic
 
   <section class="topic" id="topic-{@topic.name}">
@@ -24,9 +18,7 @@ pub view ConvoyTopic(
     for caution in section.cautions key caution.note.id {
       <NoteCard
         note={caution.note}
-        rights={rights}
-        on.correct={on.correct(value)}
-        on.retire={on.retire(value)}
+        actions={actions}
         class={if caution.uses.any(use => use.is_own) { "own" } else { "borrowed" }}
       >
         <CautionLabel caution={caution}/>

@@ -3,21 +3,17 @@ import icons { Icon }
 import locale
 import router
 import widgets/tabs
-import ../../src/access { NoteRights }
-import ../../src/borrowing { Note }
 import ../../src/logbook { Entry }
 import ../../src/retirements
 import ./coverage { icon_of }
 import ./layout { Shell }
+import ./note_actions { NoteDialogs, note_actions }
 import ./note_card { HistoryLabel, NoteCard }
-import ./note_forms { CorrectNoteDialog }
-import ./retirement_form { RetireNoteDialog }
 
 view LogbookScreen(mine: Bool = false, before: Text? = none) at "/notes" in Shell {
   live page = await Server.logbook.latest(mine, before)
   live rights = await Server.retirements.my_rights()
-  var correcting: Note? = none
-  var retiring: Note? = none
+  live actions = note_actions(@rights)
 
   <title>"Latest notes"</title>
   <hgroup>
@@ -38,12 +34,14 @@ view LogbookScreen(mine: Bool = false, before: Text? = none) at "/notes" in Shel
   <tabs.Panel id="whose" class="logbook">
     if @page.items.is_empty() { <p class="empty">"There are no notes here yet."</p> }
     for entry in @page.items key entry.note.id {
-      <LogbookEntry
-        entry={entry}
-        rights={@rights}
-        on.correct={@correcting = value}
-        on.retire={@retiring = value}
-      />
+      <NoteCard
+        note={entry.note}
+        actions={@actions}
+        class={if entry.is_history { "past" } else { "own" }}
+      >
+        <Subject entry={entry}/>
+        if entry.is_history { <HistoryLabel note={entry.note}/> }
+      </NoteCard>
     }
     <nav class="row" aria-label="Pages">
       if before is not none { <a href="/notes?mine={mine}">"Newest notes"</a> }
@@ -52,34 +50,17 @@ view LogbookScreen(mine: Bool = false, before: Text? = none) at "/notes" in Shel
       }
     </nav>
   </tabs.Panel>
-  if @correcting is some(note) {
-    <CorrectNoteDialog note={note} on.close={@correcting = none}/>
-  }
-  if @retiring is some(note) {
-    <RetireNoteDialog note={note} on.close={@retiring = none}/>
-  }
+  <NoteDialogs actions={@actions}/>
 }
 
-view LogbookEntry(entry: Entry, rights: NoteRights, on.correct: Note, on.retire: Note) {
-  live note = entry.note
+view Subject(entry: Entry) {
   live topic = entry.note.observation.topic
 
-  <NoteCard
-    note={@note}
-    class={if entry.is_history { "past" } else { "own" }}
-    rights={rights}
-    on.correct={on.correct(value)}
-    on.retire={on.retire(value)}
-  >
-    <p class="note-subject">
-      <a href="/ships/{@note.ship_id}">{@note.ship_name}</a>
-      <span class="badge"><Icon name={icon_of(@topic)}/>{@topic.label}</span>
-      if not entry.borrowed_by.is_empty() {
-        <span class="borrowers source-borrowed">
-          "Borrowed by {locale.list(entry.borrowed_by)}"
-        </span>
-      }
-    </p>
-    if entry.is_history { <HistoryLabel note={@note}/> }
-  </NoteCard>
+  <p class="note-subject">
+    <a href="/ships/{entry.note.ship_id}">{entry.note.ship_name}</a>
+    <span class="badge"><Icon name={icon_of(@topic)}/>{@topic.label}</span>
+    if not entry.borrowed_by.is_empty() {
+      <span class="borrowers source-borrowed">"Borrowed by {locale.list(entry.borrowed_by)}"</span>
+    }
+  </p>
 }

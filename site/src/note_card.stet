@@ -1,26 +1,14 @@
 // One note, wherever it's shown.
-import calls
 import icons { Icon }
 import locale
-import widgets/dialog
-import ../../src/access { NoteRights }
-import ../../src/borrowing { Note, Retirement }
-import ../../src/notes
-import ../../src/retirements
+import ../../src/borrowing { Note }
+import ./note_actions { NoteButtons, note_actions }
 
 // On paper, a note of more lines has spaces for its line breaks, or it could fill a hundred sheets.
 const max_printed_lines = 100
 
-// `children` is the label that says how far the note can be relied on. The screen draws the forms
-// for correcting and retiring, since someone else's change can take this card away at any moment.
-pub view NoteCard(
-  note: Note,
-  rights: NoteRights,
-  on.correct: Note,
-  on.retire: Note,
-  children: view(),
-  ...article,
-) {
+// `children` is the label that says how far the note can be relied on.
+pub view NoteCard(note: Note, actions: note_actions, children: view(), ...article) {
   live seen = note.observation
 
   <article
@@ -38,16 +26,7 @@ pub view NoteCard(
     </p>
     <footer>
       <p class="byline">{byline(note)}</p>
-      if note.is_mine {
-        <AuthorButtons note={note} on.correct={on.correct(note)}/>
-      }
-      if note.retirement is some(retirement) {
-        if rights.may_restore { <RestoreButton note={note} retirement={retirement}/> }
-      } else if rights.leaver_ids.has(note.author_id) {
-        <button class="ghost small" aria-label="Retire {title_of(note)}" on.click={on.retire(note)}>
-          "Retire"
-        </button>
-      }
+      <NoteButtons note={note} actions={actions}/>
     </footer>
   </article>
 }
@@ -61,46 +40,6 @@ pub view HistoryLabel(note: Note) {
       "History only, from before a refit"
     }
   </p>
-}
-
-view AuthorButtons(note: Note, on.correct) {
-  live decision = calls.deciding_on(note.observation)
-  live title = title_of(note)
-
-  fn withdraw() {
-    detail = "It will be gone from the briefings of {note.ship_name} and her sisters, for good."
-    if await dialog.confirm("Withdraw your note?", detail, "Withdraw", is_destructive: true) {
-      await Server.notes.withdraw(note.ship_id, note.id, @decision.seen)
-    }
-  }
-
-  <div class="author-buttons">
-    <button class="ghost small" aria-label="Correct {@title}" on.click={on.correct()}>
-      "Correct"
-    </button>
-    <button class="ghost small" aria-label="Withdraw {@title}" on.click={await withdraw()}>
-      "Withdraw"
-    </button>
-  </div>
-}
-
-view RestoreButton(note: Note, retirement: Retirement) {
-  live decision = calls.deciding_on(retirement)
-
-  fn restore() {
-    detail = "It will stand as if it had never been retired, and the reason won't be kept."
-    if await dialog.confirm("Restore this note by {note.author}?", detail, "Restore") {
-      await Server.retirements.restore(note.ship_id, note.id, @decision.seen)
-    }
-  }
-
-  <button class="ghost small" aria-label="Restore {title_of(note)}" on.click={await restore()}>
-    "Restore"
-  </button>
-}
-
-fn title_of(note: Note) -> Text {
-  "the note of {locale.date(note.observation.observed)} on {note.observation.topic.label}"
 }
 
 fn byline(note: Note) -> Text {

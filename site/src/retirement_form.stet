@@ -19,7 +19,7 @@ pub view RetireNoteDialog(note: Note, on.close) {
       id="retirement-form"
       key={note.id}
       on.submit={
-        // allow(unchecked-edit): `note` is a copy in the screen's var, which no refresh changes.
+        // allow(unchecked-edit): `note` is a copy in a var, which no refresh changes.
         await Server.retirements.retire(note.ship_id, note.id, Seen.of(note.observation), form)
         toasts.show("The note has been retired.", kind: :success)
         on.close()

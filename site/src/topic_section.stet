@@ -1,20 +1,13 @@
 // What a briefing says on one topic.
 import icons { Icon }
 import locale
-import ../../src/access { NoteRights }
 import ../../src/borrowing { HiddenCautions, Note, Section }
 import ../../src/briefings { Sister }
 import ./coverage { icon_of }
+import ./note_actions { note_actions }
 import ./note_card { HistoryLabel, NoteCard }
 
-pub view TopicSection(
-  section: Section,
-  sisters: [Sister],
-  rights: NoteRights,
-  on.write,
-  on.correct: Note,
-  on.retire: Note,
-) {
+pub view TopicSection(section: Section, sisters: [Sister], actions: note_actions, on.write) {
   live topic = section.topic
 
   <section class="topic" id="topic-{@topic.name}" tabindex="-1">
@@ -32,31 +25,22 @@ pub view TopicSection(
       </button>
     </header>
     if not section.hidden.is_empty() { <HiddenCautionCounts sisters={section.hidden}/> }
-    for note in section.own {
-      <NoteCard
-        note={note}
-        rights={rights}
-        on.correct={on.correct(value)}
-        on.retire={on.retire(value)}
-        class="own"
-      />
-    }
+    for note in section.own { <NoteCard note={note} actions={actions} class="own"/> }
     for note in section.borrowed {
-      <BorrowedNote
-        note={note}
-        rights={rights}
-        on.correct={on.correct(value)}
-        on.retire={on.retire(value)}
-      />
+      <NoteCard note={note} actions={actions} class="borrowed">
+        <BorrowedLabel note={note}/>
+      </NoteCard>
     }
     if explain_gap(section, sisters) is some(reason) { <p class="gap">{reason}</p> }
     if not section.history.is_empty() {
-      <History
-        notes={section.history}
-        rights={rights}
-        on.correct={on.correct(value)}
-        on.retire={on.retire(value)}
-      />
+      <details class="history">
+        <summary>"History: {describe_history(section.history)}"</summary>
+        for note in section.history {
+          <NoteCard note={note} actions={actions} class="past">
+            <HistoryLabel note={note}/>
+          </NoteCard>
+        }
+      </details>
     }
   </section>
 }
@@ -77,40 +61,15 @@ view HiddenCautionCounts(sisters: [HiddenCautions]) {
   </ul>
 }
 
-view BorrowedNote(note: Note, rights: NoteRights, on.correct: Note, on.retire: Note) {
-  <NoteCard
-    note={note}
-    rights={rights}
-    on.correct={on.correct(value)}
-    on.retire={on.retire(value)}
-    class="borrowed"
-  >
-    <p class="note-label">
-      <Icon name={icons.git_fork}/>
-      <span>
-        "Borrowed from her sister "
-        <a href="/ships/{note.ship_id}">{note.ship_name}</a>
-        ", IMO {note.ship_imo}, and not observed on this ship"
-      </span>
-    </p>
-  </NoteCard>
-}
-
-view History(notes: [Note], rights: NoteRights, on.correct: Note, on.retire: Note) {
-  <details class="history">
-    <summary>"History: {describe_history(notes)}"</summary>
-    for note in notes {
-      <NoteCard
-        note={note}
-        rights={rights}
-        on.correct={on.correct(value)}
-        on.retire={on.retire(value)}
-        class="past"
-      >
-        <HistoryLabel note={note}/>
-      </NoteCard>
-    }
-  </details>
+view BorrowedLabel(note: Note) {
+  <p class="note-label">
+    <Icon name={icons.git_fork}/>
+    <span>
+      "Borrowed from her sister "
+      <a href="/ships/{note.ship_id}">{note.ship_name}</a>
+      ", IMO {note.ship_imo}, and not observed on this ship"
+    </span>
+  </p>
 }
 
 fn describe_history(notes: [Note]) -> Text {
