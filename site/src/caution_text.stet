@@ -6,9 +6,7 @@ import ../../share/particulars { Particulars, Remark }
 import ../../share/topics { Topic }
 import ../../src/borrowing { HiddenCautions, Note, Section }
 import ../../src/ships { Ship }
-
-pub const stale_warning =
-  "Warning: this couldn't be brought up to date, and may lack newer cautions."
+import ./staleness { stale_warning }
 
 // `as_of` is none if the briefing isn't up to date.
 pub fn lines(ship: Ship, sections: [Section], as_of: time.Date?) -> List<Text> {

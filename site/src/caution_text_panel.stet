@@ -1,8 +1,8 @@
 // Shows a ship's cautions as plain text, and copies them.
 import icons { Icon }
-import locale
 import time
 import ../../src/briefings { Briefing }
+import ./calendar
 import ./caution_text
 import ./staleness
 
@@ -10,7 +10,7 @@ import ./staleness
 type Attempt = copied(text: Text) | refused
 
 pub view CautionTextPanel(briefing: Briefing) {
-  var today = today_in_finland()
+  var today = calendar.today()
   var attempt: Attempt? = none
   live as_of: time.Date? = if staleness.is_stale { none } else { @today }
   live text = caution_text.lines(briefing.ship, briefing.sections, @as_of).join("\n")
@@ -19,7 +19,7 @@ pub view CautionTextPanel(briefing: Briefing) {
   task follow_the_date {
     loop {
       await sleep(1s)
-      day = today_in_finland()
+      day = calendar.today()
       if day != @today { @today = day }  // Setting it at all would work the text out again.
     }
   }
@@ -51,8 +51,4 @@ pub view CautionTextPanel(briefing: Briefing) {
     // In a field, Select All takes the text and nothing else.
     <textarea aria-label="Text of her cautions" rows="10" readonly value={@text}></textarea>
   </div>
-}
-
-fn today_in_finland() -> time.Date {
-  locale.local_date(Clock.now(), "Europe/Helsinki") else panic("every browser knows Finland's zone")
 }

@@ -10,7 +10,7 @@ import ../../src/convoy_briefings { Row }
 import ../../src/convoys { Convoy }
 import ../../src/register { Listing }
 import ./form_dialog { FormDialog }
-import ./layout { Field, FormButtons }
+import ./form_parts { Field, FormButtons }
 import ./order_clash { OrderClash }
 import ./ship_picker { ShipPicker }
 

@@ -12,7 +12,7 @@ import ./convoy_topic { ConvoyTopic }
 import ./coverage { CoverageKey, CoverageMarks }
 import ./layout { Shell }
 import ./note_actions { NoteDialogs, note_actions }
-import ./ships_screen { ShipLink }
+import ./ship_link { ShipLink }
 import ./staleness { BriefingCheck }
 
 view ConvoyScreen(id: Text) at "/convoys/{id}" in Shell {

@@ -6,7 +6,7 @@ import ../../share/entries { Design }
 import ../../src/groups { Group }
 import ../../src/register
 import ./form_dialog { FormDialog }
-import ./layout { Field, FormButtons }
+import ./form_parts { Field, FormButtons }
 
 pub view CreateGroupDialog(on.close) {
   var draft = Draft<Design>.blank()

@@ -11,7 +11,7 @@ import ../../src/register { Listing, Overview }
 import ./coverage { CoverageCell, CoverageKey }
 import ./group_forms { AddSisterForm, CorrectGroupDialog }
 import ./layout { Shell }
-import ./ships_screen { ShipLink }
+import ./ship_link { ShipLink }
 
 view GroupScreen(id: Text) at "/groups/{id}" in Shell {
   live group = await Server.groups.one(id)

@@ -8,15 +8,16 @@ import ../../share/topics { Topic }
 import ../../src/borrowing { Note }
 import ../../src/briefings
 import ../../src/notes
+import ./calendar
 import ./form_dialog { FormDialog }
-import ./layout { Field, FormButtons }
+import ./form_parts { Field, FormButtons }
 
 pub view WriteNoteDialog(ship_id: Text, ship_name: Str, topic: Topic?, on.close) {
   live icebreaker = Server.notes.my_icebreaker()
-  var today = locale.local_date(Clock.now(), "Europe/Helsinki")
+  var today = calendar.today()
   var draft = Draft<Observation>.blank().preset((edit new) => {
     if topic is some(chosen) { new.topic.set(chosen) }
-    if @today is some(day) { new.observed.set(day) }
+    new.observed.set(@today)
     if @icebreaker is some(name) { new.icebreaker.set(name) }
   })
 

@@ -8,7 +8,7 @@ import ../../share/topics { Topic }
 import ../../src/briefings { Briefing }
 import ../../src/refits { Refit }
 import ./form_dialog { FormDialog }
-import ./layout { Field, FormButtons }
+import ./form_parts { Field, FormButtons }
 
 pub view RecordRefitDialog(briefing: Briefing, on.close) {
   var draft = Draft<Work>.blank()

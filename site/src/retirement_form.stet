@@ -4,7 +4,7 @@ import widgets/toasts
 import ../../src/borrowing { Note }
 import ../../src/retirements
 import ./form_dialog { FormDialog }
-import ./layout { Field, FormButtons }
+import ./form_parts { Field, FormButtons }
 
 // `note` is as it was when this opened, so the words that are shown are those that are retired.
 pub view RetireNoteDialog(note: Note, on.close) {

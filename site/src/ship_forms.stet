@@ -4,7 +4,7 @@ import router
 import ../../share/particulars { IceClass, Kind, Particulars }
 import ../../src/ships { Ship }
 import ./form_dialog { FormDialog }
-import ./layout { Field, FormButtons }
+import ./form_parts { Field, FormButtons }
 
 pub view AddShipDialog(on.close) {
   var draft = Draft<Particulars>.blank()

@@ -2,7 +2,7 @@
 import extra/data_table { Query }
 import widgets/combobox
 import ../../src/register { Listing }
-import ./ships_screen { only_match }
+import ./ship_search { only_match }
 
 // Those in `taken_ids` are still listed, so that Enter finds just the matches that it would in the
 // register.

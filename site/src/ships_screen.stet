@@ -1,13 +1,13 @@
 // The first screen, where an officer looks up an approaching ship.
 import icons { Icon }
 import router
-import extra/data_table { Query, ServerPage }
-import ../../share/lookup
-import ../../share/particulars { Particulars }
-import ../../src/register { Listing, Overview }
+import extra/data_table { Query }
+import ../../src/register { Overview }
 import ./coverage { CoverageKey, CoverageMarks }
 import ./layout { Shell }
 import ./ship_forms { AddShipDialog }
+import ./ship_link { ShipLink }
+import ./ship_search { only_match }
 
 view ShipsScreen(
   edit search: Text = "",
@@ -70,18 +70,6 @@ view ShipsScreen(
   if @is_adding { <AddShipDialog on.close={@is_adding = false}/> }
 }
 
-// The ship that Enter takes, here and wherever else ships are found in this way.
-pub fn only_match(found: ServerPage<Overview>, typed: Str) -> Listing? {
-  // On a slow link, the rows may still be those of an earlier search.
-  if found.query.search != typed or found.total != 1 { return none }
-  [only] = found.rows else return none
-  if lookup.identifies(found.query.search_words(), only.ship.particulars) {
-    only.ship
-  } else {
-    none
-  }
-}
-
 view Cell(row: Overview, field: Str) {
   live particulars = row.ship.particulars
 
@@ -98,15 +86,4 @@ view Cell(row: Overview, field: Str) {
     }
     else => <CoverageMarks topics={row.coverage}/>
   }
-}
-
-// Two ships may have one name, so this has her number too.
-pub view ShipLink(id: Str, particulars: Particulars, ...a) {
-  <div>
-    <a href="/ships/{id}" ...><strong>{particulars.name}</strong></a>
-    <small>
-      "IMO {particulars.imo}"
-      if not particulars.former_names.is_blank() { " · ex {particulars.former_names}" }
-    </small>
-  </div>
 }

@@ -6,7 +6,9 @@ import calls { CallError }
 import notices
 import tab
 import ../../src/account
-import ./caution_text
+
+pub const stale_warning =
+  "Warning: this couldn't be brought up to date, and may lack newer cautions."
 
 // A save that's `waiting` holds up every query, with no other notice.
 live has_notice =
@@ -33,7 +35,7 @@ pub view PrintedWarning() {
   }
 
   if @is_stale {
-    <p class="printed-warning">{caution_text.stale_warning}</p>
+    <p class="printed-warning">{stale_warning}</p>
   }
 }
 
