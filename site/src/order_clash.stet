@@ -1,6 +1,11 @@
-// A form takes a convoy's ships for one part. If two people have changed that, it stops Save, and
-// asks which to keep until it's answered. This answers where the rule can, and otherwise shows
-// both.
+// Settles two people's changes to a convoy's ships.
+//
+// To Stet's form, the list of ships is one value. If someone else has saved a list while she was
+// changing hers, the form stops Save, and saves nothing until its question is answered with "Keep
+// mine" or "Use theirs". Either answer drops one person's change, so:
+// - If sailing_orders.combine can keep both changes, she shouldn't be asked. The form has no third
+//   answer, so this puts the combined list in it as hers, and answers "Keep mine" for her.
+// - Otherwise this draws the question, with both lists in full.
 import editing { Draft }
 import notices { Notice, Notices }
 import ../../share/plans { Place, Plan }
@@ -12,19 +17,24 @@ pub view OrderClash(
   saved: List<Place>,
   title_of: later live fn(Str) -> Text,
 ) {
-  var base = saved  // the saved order that the form's was made from
+  var base = saved
   var explanation: Text? = none
   live mine = @plan.order.map(place => Place { ship_id: place.ship_id.text() })
   live question = notices.all.first_where(is_question)
 
-  task follow_saved {
+  // `combine` tells who changed what by comparing both lists with `base`, which the form doesn't
+  // give out. Once her list takes account of what's saved, that's no longer a change of theirs.
+  fn take_account_of_saved() { @base = saved }
+
+  // This covers a list that she hasn't touched, and one that "Use theirs" has replaced.
+  task follow_while_the_same {
     run while @mine == saved
     restart on saved
 
-    @base = saved
+    take_account_of_saved()
   }
 
-  task answer_if_clear {
+  task combine_without_asking {
     run while @question is some(question)
     restart on saved
 
@@ -32,7 +42,7 @@ pub view OrderClash(
     order = sailing_orders.combine(@base, @mine, saved) else return
     @plan.order.clear()  // `set` wouldn't take an order that they've emptied between them.
     for place in order { @plan.order.push(Draft.of(place)) }
-    @base = saved
+    take_account_of_saved()
 
     // An answer clears the form's own message, and its mark on the name.
     is_renamed = notices.all.any(it => it.kind is :changed_elsewhere and it.field == "name")
@@ -44,17 +54,12 @@ pub view OrderClash(
   <Notices field="order" class="order-clash">
     view show(notice) {
       if is_question(notice) {
-        <p>"Someone else has changed the ships too. Which list do you want to keep?"</p>
-        <div class="fields">
-          <Option title="Your list" ships={@mine.map(it => title_of(it.ship_id))}>
-            <notices.Button notice={notice} choice={:keep_mine} on.click={@base = saved}>
-              "Keep mine"
-            </notices.Button>
-          </Option>
-          <Option title="Their list" ships={saved.map(it => title_of(it.ship_id))}>
-            <notices.Button notice={notice} choice={:use_theirs}>"Use theirs"</notices.Button>
-          </Option>
-        </div>
+        <WhichList
+          question={notice}
+          mine={@mine.map(it => title_of(it.ship_id))}
+          theirs={saved.map(it => title_of(it.ship_id))}
+          on.keep_mine={take_account_of_saved()}
+        />
       }
     }
   </Notices>
@@ -68,6 +73,20 @@ fn explain(is_renamed: Bool) -> Text {
   stopped = "That wasn't saved, because this has changed since you opened it."
   name = if is_renamed { " The name has changed too." } else { "" }
   "{stopped} The list now has both changes.{name} Please check it and try again."
+}
+
+view WhichList(question: Notice, mine: [Text], theirs: [Text], on.keep_mine) {
+  <p>"Someone else has changed the ships too. Which list do you want to keep?"</p>
+  <div class="fields">
+    <Option title="Your list" ships={mine}>
+      <notices.Button notice={question} choice={:keep_mine} on.click={on.keep_mine()}>
+        "Keep mine"
+      </notices.Button>
+    </Option>
+    <Option title="Their list" ships={theirs}>
+      <notices.Button notice={question} choice={:use_theirs}>"Use theirs"</notices.Button>
+    </Option>
+  </div>
 }
 
 view Option(title: Str, ships: [Text], children: view()) {
