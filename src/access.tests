@@ -4,7 +4,7 @@ import server/scenarios { TestClient, anonymous }
 import server/two_worlds
 import ../share/entries { Work }
 import ../share/particulars { IceClass, Kind, Particulars }
-import ./account { joined, signed_in }
+import ./account { new_officer, signed_in }
 import ./briefings { section_of }
 import ./convoys { change_convoy, make_convoy, plan_of }
 import ./groups { group_of, sister_group }
@@ -20,7 +20,6 @@ import ./ships { add_ship, particulars_for, ship_of }
 test "each route keeps users apart" with scenarios {
   set_time_limit(5m)
   access_test.run(play, set_up_users, [
-    :shared("/_calls/account/join"),
     :shared("/_calls/reset/*"),
     :shared("/_calls/register/*"),
     :shared("/_calls/ships/add"),
@@ -38,7 +37,7 @@ test "each route keeps users apart" with scenarios {
 test "only an editor can tell what someone's email address is" with scenarios {
   set_time_limit(5m)
   two_worlds.run(play, worlds => {
-    (editor, bo) = (signed_in("editor"), joined("bo"))
+    (editor, bo) = (signed_in("editor"), new_officer("bo"))
     _ = worlds.secretly_either(
       owner: editor,
       outsiders: [bo, anonymous()],
@@ -62,14 +61,15 @@ const only_for_editors: List<Text> = [
   "/_calls/ships/* except /_calls/ships/add",
 ]
 
-// `:shared` lets visitors in too, so this keeps them to the ways of getting an account or a
+// `:shared` lets visitors in too, so this keeps them to the ways of getting a password or a
 // session.
 const not_for_visitors: Text =
-  "/_calls/* except /_calls/account/join /_calls/account/sign_in /_calls/reset/* /_calls/sign_out"
+  "/_calls/* except /_calls/account/sign_in /_calls/reset/* /_calls/sign_out"
 
 // This is called for each of two officers, on one server.
 fn set_up_users(name: Str) -> Customer {
-  (officer, signed_out, editor) = (joined(name), joined("old-{name}"), signed_in("editor"))
+  (officer, signed_out, editor) =
+    (new_officer(name), new_officer("old-{name}"), signed_in("editor"))
   expect signed_out.post("/_calls/sign_out", "").status() == 204
   (leaver, leaver_id) = invited("left-{name}", :editor)
   (author, author_id) = invited("gone-{name}")

@@ -1,7 +1,7 @@
-// Scenes get their users from `joined` and `signed_in`, and from people.tests.
+// Scenes get their users from `new_officer` and `signed_in`, and from people.tests.
 import test_tabs { BrowserTab, css, open_tab }
 import server/scenarios {
-  Checkpoint, Reply, TestClient, anonymous, as_user, becomes_true, checkpoint, last_as_reply, wait,
+  Checkpoint, TestClient, anonymous, as_user, becomes_true, checkpoint, last_as_reply, wait,
 }
 import ./main { play }
 import ./briefings { section_of, texts }
@@ -12,24 +12,14 @@ pub const is_taken = "Someone else signs their notes with that name."
 
 // `Server.FILE.NAME(…)` makes the call that the page would. A client's `send` sends it and returns
 // the result, or fails as it would on the page. `post_call` returns the whole reply.
-pub fn joined(name: Str) -> TestClient {
-  if not anyone_may_join { return invited(name).0 }
-  since = checkpoint()
-  _ = post_join(name, none)
-  as_user(name).with_login(post_join(name, mailed_code(name, since)))
-}
+pub fn new_officer(name: Str) -> TestClient { invited(name).0 }
 
-fn post_join(name: Str, code: Text?) -> Reply {
-  anonymous().post_call(Server.account.join(name, "{name}@example.com", "a-password", code))
-}
-
-// Returns the code in the newest mail to them, which starts with that or with a link that ends in
-// it.
+// Returns the code in the newest mail to them, which starts with a link that ends in it.
 pub fn mailed_code(name: Str, since: Checkpoint) -> Text {
   to_them: Text = "MAIL {name.lower_ascii()}@example.com"
   expect becomes_true(20s, () => not since.outgoing_calls(to_them).is_empty())
   line = copy last_as_reply(since.outgoing_calls(to_them)).body.lines()[0]
-  Text(line.cut('#').1 else line)
+  Text(line.cut('#').1 else panic("that mail has no link"))
 }
 
 // The settings in `play` add an editor, who is `signed_in("editor")`.
@@ -46,7 +36,7 @@ pub fn sign_in_by_form(tab: BrowserTab, name: Str, password: Str) {
 
 test "signing in takes the right password, which its owner can change" with scenarios, test_tabs {
   play(() => {
-    (_, tab) = (joined("ann"), open_tab("/"))
+    (_, tab) = (new_officer("ann"), open_tab("/"))
     sign_in_by_form(tab, "ann", "a-wrong-one")
     expect tab.is_visible("Those details don't match an account.")
     sign_in_by_form(tab, "ann", "a-password")
@@ -58,22 +48,14 @@ test "signing in takes the right password, which its owner can change" with scen
   })
 }
 
-test "nobody joins without the code that was mailed to their address" with scenarios {
-  play(() => {
-    since = checkpoint()
-    _ = post_join("ann", none)
-    code = if anyone_may_join { mailed_code("ann", since) } else { "" }
-    refusal = if anyone_may_join { "That code is wrong" } else { "You need an invitation" }
-    expect post_join("bo", code).contains(refusal)
-    expect anonymous().send(Server.account.sign_in("bo@example.com", "a-password")) fails _
-  })
-}
-
+// Stet's starter has this call, and so had earlier releases.
 test "a request to join is refused, and makes no account and sends no mail" with scenarios {
   play(() => {
     (editor, since) = (signed_in("editor"), checkpoint())
-    reply = post_join("ann", each(none, some(Text("k7qm-2x9d-ht4b"))))
-    expect reply.status() == 403 and reply.contains("You need an invitation to join.")
+    details = `"name":"Ann","email":"ann@example.com","password":"a-password"`
+    code = each("null", `"k7qm-2x9d-ht4b"`)
+    reply = anonymous().post("/_calls/account/join", "\{{details},\"code\":{code}}")
+    expect reply.status() == 400  // as for any call that the server doesn't have
     wait(1m)
     expect since.outgoing_calls("MAIL ann@example.com").is_empty()
     expect editor.send(Server.people.list()).size == 1
@@ -129,7 +111,7 @@ test "someone changes their name" with scenarios, test_tabs {
 
 test "nobody can take a colleague's name, and so sign notes with it" with scenarios {
   play(() => {
-    (_, bo) = (joined("ann"), joined("bo"))
+    (_, bo) = (new_officer("ann"), new_officer("bo"))
     for taken in ["Ann ", "Fleet  editor", "Fleet\u{a0}editor", "a\u{200b}nn"] {
       expect bo.send(Server.account.rename(Edit.of("bo", taken))) fails e and e.message == is_taken
     }
@@ -142,7 +124,7 @@ test "nobody can take a colleague's name, and so sign notes with it" with scenar
 
 test "nobody can imitate a colleague's signature with a look-alike letter or a dot" with scenarios {
   play(() => {
-    (_, bo) = (joined("Aino"), joined("bo"))
+    (_, bo) = (new_officer("Aino"), new_officer("bo"))
 
     // The first has a Cyrillic А. The second reads as Aino's name and then her icebreaker.
     imitation = each("\u{410}ino", "Aino · Polaris")
@@ -155,7 +137,7 @@ test "nobody can imitate a colleague's signature with a look-alike letter or a d
 test "the form says that a name is taken, and a name that's given up is free"
     with scenarios, test_tabs {
   play(() => {
-    (ann, tab) = (joined("ann"), joined("bo").open_tab("/account"))
+    (ann, tab) = (new_officer("ann"), new_officer("bo").open_tab("/account"))
     tab.type("Name", "Ann")
     tab.click("Save name")
     expect tab.is_visible(is_taken) and tab.is_visible("Account of bo")
@@ -167,7 +149,7 @@ test "the form says that a name is taken, and a name that's given up is free"
 
 test "night colors are remembered on the device" with scenarios, test_tabs {
   play(() => {
-    tab = joined("ann").open_tab("/")
+    tab = new_officer("ann").open_tab("/")
     tab.click("Night colors")
     tab.reload()
     expect tab.attribute("Night colors", "aria-pressed") == "true"

@@ -2,7 +2,7 @@ import calls { Seen }
 import tasks
 import test_tabs { css }
 import server/scenarios { TestClient, kill, start, wait }
-import ./account { joined, signed_in }
+import ./account { new_officer, signed_in }
 import ./briefings { section_of }
 import ./convoys { Convoy, change_convoy, make_convoy, plan_of }
 import ./main { play }
@@ -32,7 +32,7 @@ fn add_records(member: TestClient, total: Int, notes_per_ship: Int) -> Text {
 test "an officer adds 300 notes and ships in a Finnish day, in any mix, and no more" {
   set_time_limit(2m)
   play(() => {
-    (ann, bo) = (joined("ann"), joined("bo"))
+    (ann, bo) = (new_officer("ann"), new_officer("bo"))
     ship = add_records(ann, 300, notes_per_ship: each(0, 6, 299))
     kill()
     start([])
@@ -50,7 +50,7 @@ test "an officer adds 300 notes and ships in a Finnish day, in any mix, and no m
 test "an officer at the limit is told why, and can still correct and withdraw" with test_tabs {
   set_time_limit(2m)
   play(() => {
-    ann = joined("ann")
+    ann = new_officer("ann")
     ship = add_records(ann, 300, notes_per_ship: 1)
     tab = ann.open_tab("/ships/{ship}")
     tab.click("Correct the note of Feb 1, 2027 on Towing")
@@ -71,7 +71,7 @@ test "an officer at the limit is told why, and can still correct and withdraw" w
 test "making a convoy counts as a note does, and an officer at the limit can change or end one" {
   set_time_limit(2m)
   play(() => {
-    ann = joined("ann")
+    ann = new_officer("ann")
     (ship, is_last) = (add_records(ann, 298, notes_per_ship: 299), each(true, false))
     if is_last { _ = write_note(ann, ship, "Tows well.") }
     convoy = make_convoy(ann, [ship])
@@ -88,7 +88,7 @@ test "making a convoy counts as a note does, and an officer at the limit can cha
 test "three devices go for an officer's last note of the day at once, and one gets it" {
   set_time_limit(2m)
   play(() => {
-    ann = joined("ann")
+    ann = new_officer("ann")
     writing = Server.notes.write(add_records(ann, 299, notes_per_ship: 6), observation("Last."))
     replies = tasks.map_index(3, _ => ann.post_call(writing))
     expect replies.map(reply => reply.status()).sorted() == [200, 409, 409]

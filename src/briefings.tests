@@ -1,6 +1,6 @@
 import test_tabs { css }
 import server/scenarios { TestClient, anonymous }
-import ./account { joined, signed_in }
+import ./account { new_officer, signed_in }
 import ./main { play }
 import ./notes { caution, write_note }
 import ./refits { record_refit }
@@ -17,7 +17,7 @@ pub fn texts(notes: [borrowing.Note]) -> List<Text> { notes.map(note => note.obs
 
 test "a briefing has every topic, and each has only that ship's notes on it" {
   play(() => {
-    ann = joined("ann")
+    ann = new_officer("ann")
     (tern, skua) = (add_ship(ann, "Tern"), add_ship(ann, "Skua"))
     _ = write_note(ann, tern, "Tows well.")
     _ = write_note(ann, tern, "Slow astern.", topic: :engine)
@@ -31,7 +31,7 @@ test "a briefing has every topic, and each has only that ship's notes on it" {
 
 test "a visitor gets no briefing, and can't tell whether a ship is in the register" {
   play(() => {
-    id = each(add_ship(joined("ann"), "Tern"), "no-such-ship")
+    id = each(add_ship(new_officer("ann"), "Tern"), "no-such-ship")
     expect anonymous().send(Server.briefings.of_ship(id)) fails e and e.kind is :signed_out
   })
 }
@@ -160,7 +160,7 @@ test "a note from before a refit is folded away as history, on its own ship alon
 
 test "a ship with no notes and no sisters has a gap for each topic" with test_tabs {
   play(() => {
-    ann = joined("ann")
+    ann = new_officer("ann")
     tab = ann.open_tab("/ships/{add_ship(ann, "Tern")}")
     expect tab.texts(css(".gap")) == List.filled(6, Text("Nothing has been noted."))
   })
@@ -178,7 +178,7 @@ test "a refitted ship with no sisters isn't said to have any" with test_tabs {
 
 test "a tile leads to its topic" with test_tabs {
   play(() => {
-    ann = joined("ann")
+    ann = new_officer("ann")
     tab = ann.open_tab("/ships/{add_ship(ann, "Tern")}")
     tab.click(css(".tiles li:nth-child(4) a"))
     expect tab.address().ends_with("#topic-steering")

@@ -2,7 +2,7 @@ import json
 import test_tabs { css }
 import server/scenarios { TestClient, anonymous, becomes_true, wait }
 import ../share/plans { Place }
-import ./account { joined }
+import ./account { new_officer }
 import ./main { play }
 import ./sample_fleet { Fleet, sample_fleet }
 import ./ships { add_ship, ship_of }
@@ -65,7 +65,7 @@ fn plan_json(name: Str, ship_ids: [Text]) -> Text {
 
 test "a convoy needs a name that shows, and 1 to 12 ships of the register with none twice" {
   play(() => {
-    ann = joined("ann")
+    ann = new_officer("ann")
     ids = List.filled_by(13, number => add_ship(ann, "Ship {number}"))
     longest = "ä".repeat(60)
     convoy = make_convoy(ann, ids[..12], longest)

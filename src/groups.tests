@@ -1,6 +1,6 @@
 import test_tabs { css }
 import server/scenarios { TestClient, wait }
-import ./account { joined, signed_in }
+import ./account { new_officer, signed_in }
 import ./briefings { section_of, texts }
 import ./main { play }
 import ./notes { write_note }
@@ -52,7 +52,7 @@ test "a refit of either ship ends the borrowing of that topic, and of no other" 
 
 test "an officer can't change sister groups in any way" {
   play(() => {
-    (editor, ann) = (signed_in("editor"), joined("ann"))
+    (editor, ann) = (signed_in("editor"), new_officer("ann"))
     (birds, [tern]) = sister_group(editor, "Bird class", ["Tern"]) else never
     (group, renamed) = (group_of(ann, tern), Design { name: "Fish class" })
     replies = [

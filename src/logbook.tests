@@ -1,6 +1,6 @@
 import test_tabs { css }
 import server/scenarios { anonymous }
-import ./account { joined }
+import ./account { new_officer }
 import ./main { play }
 import ./notes { write_note }
 import ./sample_fleet { sample_fleet }
@@ -30,7 +30,7 @@ test "an officer sees which of their notes are history, and who borrows the rest
 
 test "older notes go on from where the newest end, across ships" {
   play(() => {
-    ann = joined("ann")
+    ann = new_officer("ann")
     ships = [add_ship(ann, "Tern"), add_ship(ann, "Skua")]
     for number in 1..=22 { _ = write_note(ann, ships[number % 2], "{number}") }
     tab = ann.open_tab("/notes?mine={each(false, true)}")
@@ -43,7 +43,7 @@ test "older notes go on from where the newest end, across ships" {
 
 test "the latest notes start empty, and a visitor can't read them" {
   play(() => {
-    expect joined("ann").open_tab("/notes").is_visible("There are no notes here yet.")
+    expect new_officer("ann").open_tab("/notes").is_visible("There are no notes here yet.")
     expect anonymous().send(Server.logbook.latest(false, none)) fails e and e.kind is :signed_out
   })
 }

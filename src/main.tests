@@ -6,7 +6,7 @@ import test_tabs { css }
 import server/scenarios { becomes_true, kill, start, wait }
 import ../share/entries { Design, Work }
 import ../share/particulars { Particulars }
-import ./account { is_taken, joined, signed_in }
+import ./account { is_taken, new_officer, signed_in }
 import ./briefings { section_of, texts }
 import ./convoys { make_convoy, plan_of }
 import ./groups { sister_group }
@@ -36,7 +36,7 @@ pub fn play(scene: fn()) {
 
 test "three icebreakers add the same ship at once, and she's in the register once" {
   play(() => {
-    officers = ["ann", "bo", "cy"].map(name => joined(name))
+    officers = ["ann", "bo", "cy"].map(name => new_officer(name))
     simulate(only: [], () => {
       adding = Server.ships.add(particulars_for("Tern"))
       replies = tasks.map_index(3, i => officers[i].post_call(adding))
@@ -62,7 +62,7 @@ test "two editors put a ship in different groups at once, and one is told" {
 
 test "two officers and an invitation go for one name at once, and one gets it" {
   play(() => {
-    (editor, ann, bo) = (signed_in("editor"), joined("ann"), joined("bo"))
+    (editor, ann, bo) = (signed_in("editor"), new_officer("ann"), new_officer("bo"))
     simulate(only: [], () => {
       replies = tasks.map_index(3, i => match i {
         0 => ann.post_call(Server.account.rename(Edit.of("ann", "Aino")))
@@ -97,7 +97,7 @@ test "two editors remove each other at once, and one of them is left" {
 
 test "a note that's written as its ship is removed is either kept or refused" {
   play(() => {
-    (editor, ann) = (signed_in("editor"), joined("ann"))
+    (editor, ann) = (signed_in("editor"), new_officer("ann"))
     tern = ship_of(ann, add_ship(ann, "Tern"))
     simulate(only: [], () => {
       replies = tasks.map_index(2, i => {
@@ -117,7 +117,7 @@ test "a note that's written as its ship is removed is either kept or refused" {
 
 test "a convoy that's made as its ship is removed either keeps her or is refused" {
   play(() => {
-    (editor, ann) = (signed_in("editor"), joined("ann"))
+    (editor, ann) = (signed_in("editor"), new_officer("ann"))
     tern = ship_of(ann, add_ship(ann, "Tern"))
     simulate(only: [], () => {
       replies = tasks.map_index(2, i => {
@@ -137,7 +137,7 @@ test "a convoy that's made as its ship is removed either keeps her or is refused
 
 test "three watches change or end a convoy at once, and all but one are told" {
   play(() => {
-    officers = ["ann", "bo", "cy"].map(name => joined(name))
+    officers = ["ann", "bo", "cy"].map(name => new_officer(name))
     ships = ["Tern", "Skua"].map(name => add_ship(officers[0], name))
     convoy = make_convoy(officers[0], ships)
     simulate(only: [], () => {
@@ -164,7 +164,7 @@ test "three watches change or end a convoy at once, and all but one are told" {
 
 test "a correction from a second device asks before it replaces the first" with test_tabs {
   play(() => {
-    ann = joined("ann")
+    ann = new_officer("ann")
     tern = add_ship(ann, "Tern")
     _ = write_note(ann, tern, "Tows well.")
     (bridge, phone) = (ann.open_tab("/notes"), ann.open_tab("/notes", browser: "phone"))
@@ -195,7 +195,7 @@ test "a correction of a borrowed note carries on when the ship gets a note of he
 
 test "nothing that others do closes a correction, wherever it was begun" with test_tabs {
   play(() => {
-    (editor, ann) = (signed_in("editor"), joined("ann"))
+    (editor, ann) = (signed_in("editor"), new_officer("ann"))
     (birds, [tern, skua]) = sister_group(editor, "Bird class", ["Tern", "Skua"]) else never
     _ = write_note(ann, tern, "Tows well.")
     tab = ann.open_tab(each(Text("/ships/{tern}"), Text("/ships/{skua}"), Text("/notes")))
@@ -334,7 +334,7 @@ test "a briefing stays while the link is down, says that it may be behind, and c
 
 test "a note is saved once, whatever the network does" with test_tabs {
   play(() => {
-    ann = joined("ann")
+    ann = new_officer("ann")
     tab = ann.open_tab("/ships/{add_ship(ann, "Tern")}")
     tab.click("Add a note on Towing")
     tab.type("What you saw", "Tows well.")
@@ -347,7 +347,7 @@ test "a note is saved once, whatever the network does" with test_tabs {
 
 test "a note is saved once, even if the server crashes or its disk fails" {
   play(() => {
-    ann = joined("ann")
+    ann = new_officer("ann")
     tern = add_ship(ann, "Tern")
     same_call = ann.with_header("idempotency-key", "first-note")
     _ = simulate(() => same_call.post_call(Server.notes.write(tern, observation("Tows well."))))

@@ -3,7 +3,7 @@ import time
 import server/scenarios { TestClient, becomes_true, wait }
 import ../share/entries { Day }
 import ../share/topics { Topic }
-import ./account { joined, sign_in_by_form, signed_in }
+import ./account { new_officer, sign_in_by_form, signed_in }
 import ./briefings { section_of, texts }
 import ./convoys { make_convoy }
 import ./main { play }
@@ -35,7 +35,7 @@ pub fn write_note(
 
 test "an officer corrects their own note, which says so only if it has changed" {
   play(() => {
-    ann = joined("ann")
+    ann = new_officer("ann")
     tern = add_ship(ann, "Tern")
     (id, first) = (write_note(ann, tern, "Tows well."), observation("Tows well."))
     _ = ann.send(Server.notes.correct(tern, id, Edit.of(first, first)))
@@ -49,10 +49,10 @@ test "an officer corrects their own note, which says so only if it has changed" 
 
 test "neither another officer nor the editor can correct or withdraw a note" {
   play(() => {
-    ann = joined("ann")
+    ann = new_officer("ann")
     tern = add_ship(ann, "Tern")
     (id, first) = (write_note(ann, tern, "Tows well."), observation("Tows well."))
-    for other in [joined("bo"), signed_in("editor")] {
+    for other in [new_officer("bo"), signed_in("editor")] {
       correcting = Server.notes.correct(tern, id, Edit.of(first, observation("Tows badly.")))
       expect other.send(correcting) fails e and e.message.contains("Only the officer who wrote")
       expect other.send(Server.notes.withdraw(tern, id, Seen.of(first))) fails e
@@ -66,7 +66,7 @@ test "neither another officer nor the editor can correct or withdraw a note" {
 
 test "a note that has been corrected on another device isn't overwritten or withdrawn unseen" {
   play(() => {
-    ann = joined("ann")
+    ann = new_officer("ann")
     tern = add_ship(ann, "Tern")
     (id, first) = (write_note(ann, tern, "Tows well."), observation("Tows well."))
     second = ann.send(Server.notes.correct(tern, id, Edit.of(first, observation("Tows badly."))))
@@ -83,7 +83,7 @@ test "a note that has been corrected on another device isn't overwritten or with
 
 test "a note is on a ship in the register, and from a day that has come" {
   play(() => {
-    ann = joined("ann")
+    ann = new_officer("ann")
     tern = add_ship(ann, "Tern")
     expect write_note(ann, "ghost", "Boo.") fails e and e.kind is :not_found
     expect write_note(ann, tern, "Soon.", on: "2027-03-02") fails e
@@ -99,7 +99,7 @@ test "a note is on a ship in the register, and from a day that has come" {
 
 test "the icebreaker that's suggested is the one in the officer's own latest note" {
   play(() => {
-    (ann, bo) = (joined("ann"), joined("bo"))
+    (ann, bo) = (new_officer("ann"), new_officer("bo"))
     tern = add_ship(ann, "Tern")
     for icebreaker in ["Urho", "Sisu"] {
       _ = ann.send(Server.notes.write(tern, Observation {
@@ -137,7 +137,7 @@ test "an officer's note takes the place of the borrowed ones, on a colleague's s
 
 test "a note needs a topic and a day that has come, and what was typed stays" with test_tabs {
   play(() => {
-    ann = joined("ann")
+    ann = new_officer("ann")
     tern = add_ship(ann, "Tern")
     tab = ann.open_tab("/ships/{tern}")
     tab.click("Write a note")
@@ -253,7 +253,7 @@ test "a ship's one caution still shows as one after it's corrected" with test_ta
 
 test "Escape asks before it discards a note that has been begun" with test_tabs {
   play(() => {
-    ann = joined("ann")
+    ann = new_officer("ann")
     tab = ann.open_tab("/ships/{add_ship(ann, "Tern")}")
     tab.click("Write a note")
     tab.press("escape")
@@ -272,7 +272,7 @@ test "Escape asks before it discards a note that has been begun" with test_tabs 
 
 test "Escape asks before it discards a correction" with test_tabs {
   play(() => {
-    ann = joined("ann")
+    ann = new_officer("ann")
     _ = write_note(ann, add_ship(ann, "Tern"), "Tows well.")
     tab = ann.open_tab("/notes")
     tab.click("Correct the note of Feb 1, 2027 on Towing")

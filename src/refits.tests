@@ -1,7 +1,7 @@
 import test_tabs { css }
 import server/scenarios { TestClient, becomes_true }
 import ../share/topics { Topic }
-import ./account { joined, signed_in }
+import ./account { new_officer, signed_in }
 import ./briefings { section_of, texts }
 import ./main { play }
 import ./notes { day, write_note }
@@ -68,7 +68,7 @@ test "correcting or removing a refit brings notes back from history" {
 
 test "an officer can't record, correct or remove a refit" {
   play(() => {
-    (editor, ann) = (signed_in("editor"), joined("ann"))
+    (editor, ann) = (signed_in("editor"), new_officer("ann"))
     tern = add_ship(ann, "Tern")
     id = record_refit(editor, tern)
     expect record_refit(ann, tern) fails e

@@ -1,7 +1,7 @@
 import calls { Edit }
 import test_tabs { BrowserTab, css }
 import server/scenarios { anonymous, wait }
-import ./account { joined, signed_in }
+import ./account { new_officer, signed_in }
 import ./groups { sister_group }
 import ./main { play }
 import ./sample_fleet { Fleet, sample_fleet }
@@ -13,7 +13,7 @@ fn names(tab: BrowserTab) -> List<Text> { tab.texts(css("tbody strong")) }
 
 test "a ship is found by her name, a former name, her IMO number or her call sign" {
   play(() => {
-    ann = joined("ann")
+    ann = new_officer("ann")
     _ = add_ship(ann, "Baltic Tern")
     _ = ann.send(Server.ships.add(Particulars {
       name: "Västanvik",
@@ -45,7 +45,7 @@ test "Enter opens no briefing while several ships match" {
 
 test "Enter doesn't take a ship that's alone on the last page for the only match" {
   play(() => {
-    ann = joined("ann")
+    ann = new_officer("ann")
     for number in 1..=26 { _ = add_ship(ann, "Ship {number.zero_pad(2)}") }
     tab = ann.open_tab("/?search=ship&page=2")
     tab.press_in("Search ships", "enter")
@@ -55,7 +55,7 @@ test "Enter doesn't take a ship that's alone on the last page for the only match
 
 test "Enter opens a briefing just when one ship in the whole register matches" {
   play(() => {
-    ann = joined("ann")
+    ann = new_officer("ann")
     _ = add_ship(ann, "Tern")
     matches = each(0, 1, 2, 10, 11, 21)
     for number in 0..matches { _ = add_ship(ann, "Skua {number}") }
@@ -214,7 +214,7 @@ test "the register is sorted and paged" {
 
 test "the register starts empty, and a visitor can't search it" {
   play(() => {
-    expect joined("ann").open_tab("/").is_visible("The register is empty. Add the first ship.")
+    expect new_officer("ann").open_tab("/").is_visible("The register is empty. Add the first ship.")
     expect anonymous().send(Server.register.search(Query {})) fails e and e.kind is :signed_out
   })
 }

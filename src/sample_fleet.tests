@@ -4,7 +4,7 @@ import server/scenarios { TestClient }
 import ../share/entries { Design, Observation, Work }
 import ../share/particulars { Particulars }
 import ../share/topics { Topic }
-import ./account { joined, signed_in }
+import ./account { new_officer, signed_in }
 import ./notes { day }
 import ./ships { particulars_for }
 import ./groups
@@ -31,8 +31,8 @@ pub fn sample_fleet() -> Fleet {
 
   group = editor.send(Server.groups.create(design))
   fleet = Fleet {
-    aino: joined("Aino"),
-    mikko: joined("Mikko"),
+    aino: new_officer("Aino"),
+    mikko: new_officer("Mikko"),
     tern: add_sister(editor, group, "Bothnia Tern", "PBTN"),
     skua: add_sister(editor, group, "Bothnia Skua", "PBSK"),
     gull: add_sister(editor, group, "Nordic Gull", "V2GL"),

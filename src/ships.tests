@@ -1,6 +1,6 @@
 import test_tabs { css }
 import server/scenarios { TestClient, anonymous }
-import ./account { joined, signed_in }
+import ./account { new_officer, signed_in }
 import ./groups { sister_group }
 import ./main { play }
 import ./notes { write_note }
@@ -30,7 +30,7 @@ pub fn ship_of(reader: TestClient, id: Str) -> Ship {
 
 test "an officer adds a ship, once its IMO number is right and not taken" with test_tabs {
   play(() => {
-    ann = joined("ann")
+    ann = new_officer("ann")
     _ = ann.send(Server.ships.add(Particulars { name: "Baltic Tern", imo: "9074729" }))
     tab = ann.open_tab("/")
     tab.click("Add a ship")
@@ -87,7 +87,7 @@ test "a correction can't give a ship another's IMO number" {
 
 test "an officer can't correct or remove a ship, even one that they added" with test_tabs {
   play(() => {
-    ann = joined("ann")
+    ann = new_officer("ann")
     tern = ship_of(ann, add_ship(ann, "Tern"))
     change = Edit.of(tern.particulars, particulars_for("Skua"))
     expect ann.send(Server.ships.correct(tern.id, change)) fails e and e.kind is :forbidden
