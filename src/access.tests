@@ -4,16 +4,18 @@ import server/scenarios { TestClient, anonymous }
 import server/two_worlds
 import ../share/entries { Work }
 import ../share/particulars { IceClass, Kind, Particulars }
-import ./account { new_officer, signed_in }
-import ./briefings { section_of }
-import ./convoys { change_convoy, make_convoy, plan_of }
-import ./groups { group_of, sister_group }
+import ./convoys
+import ./groups
 import ./main { play }
-import ./notes { observation, write_note }
-import ./people { invited }
-import ./refits { correction, work }
-import ./retirements { restore_note, retire_note }
-import ./ships { add_ship, particulars_for, ship_of }
+import ./notes
+import ./people
+import ./refits
+import ./scene_people { invited, new_officer, signed_in }
+import ./scene_records {
+  add_ship, change_convoy, correction, group_of, make_convoy, observation, particulars_for, plan_of,
+  restore_note, retire_note, section_of, ship_of, sister_group, work, write_note,
+}
+import ./ships
 
 // This fails if an officer can see or change what's another's, or use what's only for editors. It
 // finds each export by itself, so whatever officers are meant to share has to be listed here.

@@ -2,12 +2,13 @@ import calls { Seen }
 import tasks
 import test_tabs { css }
 import server/scenarios { TestClient, kill, start, wait }
-import ./account { new_officer, signed_in }
-import ./briefings { section_of }
-import ./convoys { Convoy, change_convoy, make_convoy, plan_of }
+import ./convoys
 import ./main { play }
-import ./notes { observation, write_note }
-import ./ships { add_ship }
+import ./notes
+import ./scene_people { new_officer, signed_in }
+import ./scene_records {
+  add_ship, change_convoy, make_convoy, observation, plan_of, section_of, write_note,
+}
 
 with scenarios
 

@@ -1,19 +1,12 @@
 import test_tabs { css }
-import server/scenarios { TestClient, anonymous }
-import ./account { new_officer, signed_in }
+import server/scenarios { anonymous }
 import ./main { play }
-import ./notes { caution, write_note }
-import ./refits { record_refit }
+import ./notes
 import ./sample_fleet { sample_fleet }
-import ./ships { add_ship }
+import ./scene_people { new_officer, signed_in }
+import ./scene_records { add_ship, caution, record_refit, section_of, texts, write_note }
 
 with scenarios
-
-pub fn section_of(reader: TestClient, ship_id: Str, topic: Topic = :towing) -> Section {
-  copy reader.send(Server.briefings.of_ship(ship_id)).sections[Int(topic)]
-}
-
-pub fn texts(notes: [borrowing.Note]) -> List<Text> { notes.map(note => note.observation.text) }
 
 test "a briefing has every topic, and each has only that ship's notes on it" {
   play(() => {

@@ -5,13 +5,13 @@ import test_tabs { BrowserTab, css, open_blank_tab }
 import server/scenarios { becomes_true, stored_rows, wait }
 import ../share/entries { Observation, Work }
 import ../share/topics { Topic }
-import ./account { sign_in_by_form }
-import ./briefings { section_of }
+import ./account
 import ./main { play }
-import ./notes { caution, observation, write_note }
-import ./refits { work }
-import ./retirements { retire_note, set_mikko_disabled }
-import ./sample_fleet { Fleet, sample_fleet }
+import ./notes
+import ./refits
+import ./sample_fleet { Fleet, sample_fleet, set_mikko_disabled }
+import ./scene_pages { sign_in_by_form }
+import ./scene_records { caution, observation, retire_note, section_of, work, write_note }
 
 with scenarios, test_tabs
 

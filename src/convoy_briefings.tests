@@ -2,21 +2,17 @@ import calls { Seen }
 import test_tabs { css }
 import server/scenarios { TestClient, anonymous, becomes_true, kill, start, wait }
 import ../share/particulars { Particulars }
-import ./briefings { section_of }
-import ./convoys { change_convoy, kemi_southbound, make_convoy, plan_of }
-import ./main { play }
-import ./notes { caution, write_note }
-import ./refits { record_refit }
-import ./retirements { restore_note, retire_note, set_mikko_disabled }
-import ./sample_fleet { sample_fleet }
-import ./ships { particulars_for }
 import ./groups
+import ./main { play }
+import ./notes
+import ./sample_fleet { kemi_southbound, sample_fleet, set_mikko_disabled }
+import ./scene_records {
+  briefing_of, caution, change_convoy, make_convoy, particulars_for, plan_of, record_refit,
+  restore_note, retire_note, section_of, write_note,
+}
+import ./ships
 
 with scenarios
-
-pub fn briefing_of(reader: TestClient, convoy: Convoy) -> ConvoyBriefing {
-  reader.send(Server.convoy_briefings.of_convoy(convoy.id)) else panic("it has ended")
-}
 
 fn named(ship: Member) -> Text { "{ship.place} {ship.name.cut(' ').1 else ship.name}" }
 

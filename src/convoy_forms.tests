@@ -1,11 +1,12 @@
 // The forms that make and change a convoy, through the page.
 import test_tabs { BrowserTab, css }
 import server/scenarios { wait }
-import ./convoys { Convoy, change_convoy, kemi_southbound, listed, make_convoy, plan_of }
+import ./convoys { Convoy }
 import ./main { play }
-import ./register { give_gull_former_names, searches_for_gull }
-import ./sample_fleet { Fleet, sample_fleet }
-import ./ships { add_ship }
+import ./sample_fleet {
+  Fleet, give_gull_former_names, kemi_southbound, sample_fleet, searches_for_gull,
+}
+import ./scene_records { add_ship, change_convoy, listed, make_convoy, plan_of }
 
 with scenarios, test_tabs
 

@@ -1,38 +1,15 @@
 import json
 import test_tabs { css }
-import server/scenarios { TestClient, anonymous, becomes_true, wait }
-import ../share/plans { Place }
-import ./account { new_officer }
-import ./main { play }
-import ./sample_fleet { Fleet, sample_fleet }
-import ./ships { add_ship, ship_of }
-import ./briefings
+import server/scenarios { anonymous, becomes_true, wait }
 import ./borrowing
+import ./briefings
+import ./main { play }
+import ./sample_fleet { Fleet, kemi_southbound, sample_fleet }
+import ./scene_people { new_officer }
+import ./scene_records { add_ship, change_convoy, listed, make_convoy, plan_of, ship_of }
+import ./ships
 
 with scenarios
-
-pub fn plan_of(ship_ids: [Text], name: Str = "Kemi southbound") -> Plan {
-  Plan { name, order: ship_ids.map(ship_id => Place { ship_id }) }
-}
-
-pub fn make_convoy(maker: TestClient, ship_ids: [Text], name: Str = "Kemi southbound") -> Convoy {
-  plan = plan_of(ship_ids, name)
-  Convoy { id: maker.send(Server.convoys.make(plan)), plan }
-}
-
-pub fn change_convoy(changer: TestClient, was: Convoy, plan: Plan) -> Convoy {
-  Convoy { id: was.id, plan: changer.send(Server.convoys.change(was.id, Edit.of(was.plan, plan))) }
-}
-
-// Aino's convoy of the whole sample fleet.
-pub fn kemi_southbound(fleet: Fleet) -> Convoy {
-  make_convoy(fleet.aino, [fleet.tern, fleet.skua, fleet.gull, fleet.tanker])
-}
-
-pub fn listed(reader: TestClient) -> List<Text> {
-  all = reader.send(Server.convoys.list())
-  all.map(it => "{it.name}: {it.ship_names.join(", ")} ({it.changed_by})")
-}
 
 test "anyone changes or ends any convoy, and the most recently changed is listed first" {
   play(() => {

@@ -1,26 +1,13 @@
 import test_tabs { css }
-import server/scenarios { TestClient, wait }
-import ./account { new_officer, signed_in }
-import ./briefings { section_of, texts }
+import server/scenarios { wait }
 import ./main { play }
-import ./notes { write_note }
-import ./refits { record_refit }
 import ./sample_fleet { sample_fleet }
-import ./ships
+import ./scene_people { new_officer, signed_in }
+import ./scene_records {
+  add_ship, group_of, particulars_for, record_refit, section_of, sister_group, texts, write_note,
+}
 
 with scenarios
-
-// Adds these ships to the register, in a new group. Returns its id, and then theirs.
-pub fn sister_group(editor: TestClient, name: Str, ship_names: [Str]) -> (Text, List<Text>) {
-  id = editor.send(Server.groups.create(Design { name }))
-  ship_ids = ship_names.map(ship_name => ships.add_ship(editor, ship_name))
-  for ship_id in ship_ids { editor.send(Server.groups.add_ship(id, ship_id)) }
-  (id, ship_ids)
-}
-
-pub fn group_of(reader: TestClient, ship_id: Str) -> Group {
-  copy (reader.send(Server.briefings.of_ship(ship_id)).group else panic("she has no group"))
-}
 
 test "a ship borrows from her own group alone, for as long as both are in it" {
   play(() => {
@@ -29,7 +16,7 @@ test "a ship borrows from her own group alone, for as long as both are in it" {
     (_, [pike]) = sister_group(editor, "Fish class", ["Pike"]) else never
     _ = write_note(editor, skua, "Skua tows well.")
     _ = write_note(editor, pike, "Pike tows well.")
-    _ = write_note(editor, ships.add_ship(editor, "Loner"), "Loner tows well.")
+    _ = write_note(editor, add_ship(editor, "Loner"), "Loner tows well.")
     borrowed = section_of(editor, tern).borrowed
     expect texts(borrowed) == ["Skua tows well."] and borrowed[0].ship_name == "Skua"
 
@@ -58,7 +45,7 @@ test "an officer can't change sister groups in any way" {
     replies = [
       ann.post_call(Server.groups.create(renamed)),
       ann.post_call(Server.groups.correct(birds, Edit.of(group.design, renamed))),
-      ann.post_call(Server.groups.add_ship(birds, ships.add_ship(ann, "Skua"))),
+      ann.post_call(Server.groups.add_ship(birds, add_ship(ann, "Skua"))),
       ann.post_call(Server.groups.remove_ship(birds, tern)),
       ann.post_call(Server.groups.dissolve(Seen.of(group))),
     ]
@@ -79,7 +66,7 @@ test "a screen that's out of date can't move a ship, or dissolve a group that ha
       and e.message == "Tern has already left this group."
 
     as_it_was = group_of(editor, tern)
-    editor.send(Server.groups.add_ship(birds, ships.add_ship(editor, "Skua")))
+    editor.send(Server.groups.add_ship(birds, add_ship(editor, "Skua")))
     expect editor.send(Server.groups.dissolve(Seen.of(as_it_was))) fails e
       and e.code == "changed_elsewhere"
   })
@@ -117,7 +104,7 @@ test "the editor makes a group, fills it from the ships that have none, and take
     with test_tabs {
   play(() => {
     fleet = sample_fleet()
-    _ = ships.add_ship(fleet.aino, "Kaarna")
+    _ = add_ship(fleet.aino, "Kaarna")
     _ = write_note(fleet.aino, fleet.tanker, "Tows well.")
     tab = fleet.editor.open_tab("/groups")
     tab.click("New group")
@@ -146,9 +133,8 @@ test "the list of ships to add still has a ship while any start of her entry is 
   play(() => {
     editor = signed_in("editor")
     (birds, _) = sister_group(editor, "Bird class", [])
-    _ = ships.add_ship(editor, "Auk")
-    (tab, entry) =
-      (editor.open_tab("/groups/{birds}"), "Auk, IMO {ships.particulars_for("Auk").imo}")
+    _ = add_ship(editor, "Auk")
+    (tab, entry) = (editor.open_tab("/groups/{birds}"), "Auk, IMO {particulars_for("Auk").imo}")
     for size in 1..=entry.size {
       tab.type("Add a ship that was built to this design", entry[..size])
       wait(1s)

@@ -1,10 +1,9 @@
 import test_tabs { css }
 import server/scenarios { anonymous }
-import ./account { new_officer }
 import ./main { play }
-import ./notes { write_note }
 import ./sample_fleet { sample_fleet }
-import ./ships { add_ship }
+import ./scene_people { new_officer }
+import ./scene_records { add_ship, write_note }
 
 with scenarios, test_tabs
 

@@ -1,37 +1,14 @@
 import test_tabs { css, open_blank_tab }
-import time
-import server/scenarios { TestClient, becomes_true, wait }
-import ../share/entries { Day }
-import ../share/topics { Topic }
-import ./account { new_officer, sign_in_by_form, signed_in }
-import ./briefings { section_of, texts }
-import ./convoys { make_convoy }
+import server/scenarios { becomes_true, wait }
 import ./main { play }
 import ./sample_fleet { Fleet, sample_fleet }
-import ./ships { add_ship }
+import ./scene_pages { sign_in_by_form }
+import ./scene_people { new_officer, signed_in }
+import ./scene_records {
+  add_ship, caution, day, make_convoy, observation, section_of, texts, write_note,
+}
 
 with scenarios
-
-pub fn day(text: Str) -> Day { time.Date.parse(text) else panic("that isn't a date") }
-
-pub fn observation(text: Str, topic: Topic = :towing, on: Str = "2027-02-01") -> Observation {
-  Observation { topic, observed: day(on), text }
-}
-
-pub fn caution(text: Str, topic: Topic = :towing, on: Str = "2027-02-01") -> Observation {
-  Observation { ..observation(text, topic, on), is_caution: true }
-}
-
-// Returns the note's id.
-pub fn write_note(
-  author: TestClient,
-  ship_id: Str,
-  text: Str,
-  topic: Topic = :towing,
-  on: Str = "2027-02-01",
-) -> Text {
-  author.send(Server.notes.write(ship_id, observation(text, topic, on)))
-}
 
 test "an officer corrects their own note, which says so only if it has changed" {
   play(() => {

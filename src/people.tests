@@ -1,23 +1,9 @@
-import test_tabs { open_tab }
-import server/scenarios { TestClient, anonymous, checkpoint, start, wait }
-import ./account { is_taken, mailed_code, signed_in }
+import test_tabs
+import server/scenarios { anonymous, checkpoint, start, wait }
 import ./main { play }
-import ./people
 import ./reset
 import ./roles { Role }
-
-// Returns someone whom the editor has invited, and their account's id.
-pub fn invited(name: Str, role: Role = :officer) -> (TestClient, Text) {
-  (editor, since, login) = (signed_in("editor"), checkpoint(), name.lower_ascii())
-  editor.send(Server.people.invite(name, "{login}@example.com", role))
-  anonymous().send(Server.reset.set_password(mailed_code(name, since), "a-password"))
-  (signed_in(login), id_of(editor, login))
-}
-
-pub fn id_of(staff: TestClient, name: Str) -> Text {
-  everyone = staff.send(Server.people.list())
-  copy (everyone.first_where(it => it.email == "{name}@example.com") else panic("not listed")).id
-}
+import ./scene_people { id_of, invited, is_taken, mailed_code, signed_in }
 
 test "an editor invites another, demotes them, and disables them" with scenarios, test_tabs {
   play(() => {

@@ -8,19 +8,19 @@ import server/scenarios { TestClient }
 import ../share/entries { Observation }
 import ../share/topics { Topic }
 import ./borrowing { HiddenCautions, Note, Section }
-import ./convoy_briefings { ConvoySection, Member, briefing_of }
-import ./convoys { make_convoy }
-import ./coverage { Coverage }
-import ./main { play }
-import ./notes { observation }
-import ./refits { record_refit }
-import ./retirements { retire_note, set_mikko_disabled }
-import ./sample_fleet { Fleet, sample_fleet }
 import ./briefings { Briefing }
+import ./convoy_briefings { ConvoySection, Member }
+import ./coverage { Coverage }
 import ./groups
 import ./logbook
+import ./main { play }
+import ./notes
 import ./register
-import ./ships { particulars_for }
+import ./sample_fleet { Fleet, sample_fleet, set_mikko_disabled }
+import ./scene_records {
+  briefing_of, make_convoy, observation, particulars_for, record_refit, retire_note, sister_group,
+}
+import ./ships
 
 with scenarios, test_tabs
 
@@ -375,7 +375,7 @@ test "every screen shows what the server sent, for each number of notes up to 30
   set_time_limit(120s)
   play(() => {
     (fleet, fewest) = (sample_fleet(), each(1, 7, 13, 19, 25))
-    (group, ids) = groups.sister_group(fleet.editor, "Bird class", ["Auk", "Eider"])
+    (group, ids) = sister_group(fleet.editor, "Bird class", ["Auk", "Eider"])
     for more, topic in Topic.all {
       for number in 0..fewest + more {
         add_note(fleet, ids[0], topic, number, Sort.numbered(number))

@@ -3,12 +3,12 @@ import test_tabs { BrowserTab, css, role }
 import server/scenarios { wait }
 import ../share/entries { Topics, Work }
 import ../share/topics { Topic }
-import ./briefings { section_of, texts }
+import ./briefings
 import ./main { play }
-import ./notes { day, write_note }
-import ./people { invited }
-import ./refits { work }
+import ./refits
 import ./sample_fleet { Fleet, sample_fleet }
+import ./scene_people { invited }
+import ./scene_records { day, section_of, texts, work, write_note }
 
 with scenarios, test_tabs
 

@@ -1,32 +1,13 @@
 import test_tabs { css }
-import server/scenarios { TestClient, becomes_true }
-import ../share/topics { Topic }
-import ./account { new_officer, signed_in }
-import ./briefings { section_of, texts }
+import server/scenarios { becomes_true }
 import ./main { play }
-import ./notes { day, write_note }
 import ./sample_fleet { sample_fleet }
-import ./ships { add_ship }
+import ./scene_people { new_officer, signed_in }
+import ./scene_records {
+  add_ship, correction, day, record_refit, section_of, texts, work, write_note,
+}
 
 with scenarios
-
-pub fn work(topic: Topic = :towing, on: Str = "2026-06-01") -> Work {
-  Work { finished: day(on), topics: [topic], summary: "Yard work" }
-}
-
-pub fn correction(was: Work, now: Work) -> Edit<Correction> {
-  Edit.of(Correction.from(was), Correction.from(now))
-}
-
-// Returns the refit's id.
-pub fn record_refit(
-  editor: TestClient,
-  ship_id: Str,
-  topic: Topic = :towing,
-  on: Str = "2026-06-01",
-) -> Text {
-  editor.send(Server.refits.record(ship_id, work(topic, on)))
-}
 
 test "a note's standing goes by the day it was observed, even if it's written after the refit" {
   play(() => {

@@ -1,11 +1,11 @@
-import calls { Edit }
 import test_tabs { BrowserTab, css }
 import server/scenarios { anonymous, wait }
-import ./account { new_officer, signed_in }
-import ./groups { sister_group }
+import ./groups
 import ./main { play }
-import ./sample_fleet { Fleet, sample_fleet }
-import ./ships { add_ship, ship_of }
+import ./sample_fleet { give_gull_former_names, sample_fleet, searches_for_gull }
+import ./scene_people { new_officer, signed_in }
+import ./scene_records { add_ship, sister_group }
+import ./ships
 
 with scenarios, test_tabs
 
@@ -81,25 +81,6 @@ test "Enter doesn't open Nordic Gull, of the group Bothnia 6000, for Bothnia Gul
     expect tab.texts(css("h1")) == [heading]
   })
 }
-
-pub fn give_gull_former_names(fleet: Fleet) {
-  was = ship_of(fleet.editor, fleet.gull).particulars
-  now = Particulars { ..was, former_names: "Bothnia Star, Polar Wind" }
-  _ = fleet.editor.send(Server.ships.correct(fleet.gull, Edit.of(was, now)))
-}
-
-// Each of these lists her alone, and says whether Enter takes her.
-pub const searches_for_gull: List<(Text, Bool)> = [
-  ("Bothnia Star", true),
-  ("Polar Wind", true),
-  ("Gull V2GL", true),
-  ("wind polar v2gl", true),
-  ("Bothnia Gull", false),
-  ("Polar Star", false),
-  ("Polar Gull V2GL", false),
-  ("Bothnia Star, Polar Wind", false),
-  ("Gull 6000", false),
-]
 
 test "Enter doesn't open a ship by words from two of her names" {
   play(() => {

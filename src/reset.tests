@@ -1,7 +1,9 @@
 import test_tabs { open_tab }
 import server/scenarios { anonymous, checkpoint }
-import ./account { mailed_code, new_officer, sign_in_by_form }
+import ./account
 import ./main { play }
+import ./scene_pages { sign_in_by_form }
+import ./scene_people { mailed_code, new_officer }
 
 test "a mailed link replaces a forgotten password, and works once" with scenarios, test_tabs {
   play(() => {

@@ -1,34 +1,22 @@
 import calls { Edit }
 import tasks
 import test_tabs { css }
-import server/scenarios { TestClient, becomes_true, kill, start, wait }
+import server/scenarios { becomes_true, kill, start, wait }
 import ../share/topics { Topic }
 import ./borrowing { Note }
-import ./briefings { section_of, texts }
+import ./briefings
 import ./main { play }
-import ./notes { caution, day, write_note }
-import ./people { id_of, invited }
-import ./refits { record_refit }
-import ./sample_fleet { Fleet, sample_fleet }
-import ./account
+import ./notes
+import ./sample_fleet { Fleet, sample_fleet, set_mikko_disabled }
+import ./scene_people { invited, signed_in }
+import ./scene_records {
+  another_ship, caution, day, record_refit, restore_note, retire_note, section_of, texts,
+  write_note,
+}
 
 with scenarios
 
 const follows = "Follows a channel well, but needs room in a bend."
-const another_ship = "That was another ship."
-
-pub fn set_mikko_disabled(fleet: Fleet, is_disabled: Bool) {
-  fleet.editor.send(Server.people.set_disabled(id_of(fleet.editor, "mikko"), is_disabled))
-}
-
-pub fn retire_note(editor: TestClient, note: Note, reason: Reason = another_ship) {
-  editor.send(Server.retirements.retire(note.ship_id, note.id, Seen.of(note.observation), reason))
-}
-
-pub fn restore_note(editor: TestClient, note: Note) {
-  retirement = note.retirement else panic("that note isn't retired")
-  editor.send(Server.retirements.restore(note.ship_id, note.id, Seen.of(retirement)))
-}
 
 // Mikko's steering caution on Tern, as it is now.
 fn mikkos_caution(fleet: Fleet) -> Note {
@@ -98,7 +86,7 @@ test "a note stays retired when its author is back and corrects it, until any ed
     set_mikko_disabled(fleet, false)
     note = mikkos_caution(fleet)
     change = Edit.of(note.observation, Observation { ..note.observation, text: "Sheers a little." })
-    _ = account.signed_in("mikko").send(Server.notes.correct(fleet.tern, note.id, change))
+    _ = signed_in("mikko").send(Server.notes.correct(fleet.tern, note.id, change))
     expect texts(section_of(fleet.aino, fleet.tern, :steering).history) == ["Sheers a little."]
     expect restore_note(fleet.aino, note) fails e
       and e.message == "Only a fleet editor can restore a note."
@@ -135,7 +123,7 @@ test "its author can withdraw a retired note, and an editor can neither withdraw
     expect fleet.editor.send(correcting) fails e and e.kind is :forbidden
 
     set_mikko_disabled(fleet, false)
-    account.signed_in("mikko").send(withdrawing)
+    signed_in("mikko").send(withdrawing)
     expect section_of(fleet.aino, fleet.tern, :steering).history.is_empty()
     expect restore_note(fleet.editor, note) fails e and e.kind is :not_found
     expect retire_note(fleet.editor, note) fails e and e.message == "That note has been withdrawn."
@@ -304,7 +292,7 @@ test "a retired note that's also from before a refit is called retired, in its a
     fleet = fleet_with_it_retired()
     _ = record_refit(fleet.editor, fleet.tern, :steering)
     set_mikko_disabled(fleet, false)
-    tab = account.signed_in("mikko").open_tab("/ships/{fleet.tern}")
+    tab = signed_in("mikko").open_tab("/ships/{fleet.tern}")
     tab.click("History: 1 retired note")
     expect tab.texts(css("#topic-steering .note-label")) == [retired_label]
     tab.click("Correct the note of Mar 15, 2026 on Steering")

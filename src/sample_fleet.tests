@@ -1,14 +1,18 @@
 // A small made-up fleet, for the page's tests and for screenshots. Bothnia Tern has a topic of each
 // kind: her own notes, borrowed notes, a refit with and without a note since, and nothing at all.
+import calls { Edit }
 import server/scenarios { TestClient }
 import ../share/entries { Design, Observation, Work }
 import ../share/particulars { Particulars }
 import ../share/topics { Topic }
-import ./account { new_officer, signed_in }
-import ./notes { day }
-import ./ships { particulars_for }
+import ./convoys { Convoy }
 import ./groups
+import ./notes
+import ./people
 import ./refits
+import ./scene_people { id_of, new_officer, signed_in }
+import ./scene_records { day, make_convoy, particulars_for, ship_of }
+import ./ships
 
 pub data Fleet {
   editor: TestClient,
@@ -105,3 +109,33 @@ fn note(author: TestClient, ship: Str, topic: Topic, observed: Str, text: Str) {
     conditions: if topic is :towing { "Ridged ice" } else { "" },
   }))
 }
+
+// ## What scenes go on to do with it
+
+pub fn set_mikko_disabled(fleet: Fleet, is_disabled: Bool) {
+  fleet.editor.send(Server.people.set_disabled(id_of(fleet.editor, "mikko"), is_disabled))
+}
+
+// Aino's convoy of the whole sample fleet.
+pub fn kemi_southbound(fleet: Fleet) -> Convoy {
+  make_convoy(fleet.aino, [fleet.tern, fleet.skua, fleet.gull, fleet.tanker])
+}
+
+pub fn give_gull_former_names(fleet: Fleet) {
+  was = ship_of(fleet.editor, fleet.gull).particulars
+  now = Particulars { ..was, former_names: "Bothnia Star, Polar Wind" }
+  _ = fleet.editor.send(Server.ships.correct(fleet.gull, Edit.of(was, now)))
+}
+
+// Once she has those, each of these lists her alone, and says whether Enter takes her.
+pub const searches_for_gull: List<(Text, Bool)> = [
+  ("Bothnia Star", true),
+  ("Polar Wind", true),
+  ("Gull V2GL", true),
+  ("wind polar v2gl", true),
+  ("Bothnia Gull", false),
+  ("Polar Star", false),
+  ("Polar Gull V2GL", false),
+  ("Bothnia Star, Polar Wind", false),
+  ("Gull 6000", false),
+]

@@ -1,32 +1,13 @@
 import test_tabs { css }
-import server/scenarios { TestClient, anonymous }
-import ./account { new_officer, signed_in }
-import ./groups { sister_group }
+import server/scenarios { anonymous }
 import ./main { play }
-import ./notes { write_note }
-import ./refits { record_refit }
 import ./sample_fleet { sample_fleet }
-import ./briefings
+import ./scene_people { new_officer, signed_in }
+import ./scene_records {
+  add_ship, particulars_for, record_refit, ship_of, sister_group, write_note,
+}
 
 with scenarios
-
-// Makes up a valid IMO number from a name, so that a scene needs only the name.
-pub fn particulars_for(name: Str) -> Particulars {
-  var serial = 0
-  for byte in name.bytes { serial = (serial * 31 + byte) % 100_000 }
-  imo = "0123456789".chars.list()
-    .filter_map(last => particulars.Imo.of("9{serial.zero_pad(5)}{last}"))[0]
-  Particulars { name, imo }
-}
-
-// Returns her id.
-pub fn add_ship(member: TestClient, name: Str) -> Text {
-  member.send(Server.ships.add(particulars_for(name)))
-}
-
-pub fn ship_of(reader: TestClient, id: Str) -> Ship {
-  copy reader.send(Server.briefings.of_ship(id)).ship
-}
 
 test "an officer adds a ship, once its IMO number is right and not taken" with test_tabs {
   play(() => {

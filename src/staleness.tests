@@ -3,10 +3,10 @@ import test_server
 import test_tabs { BrowserTab, css }
 import server/scenarios { becomes_true, wait }
 import ../share/entries { Observation }
-import ./convoys { make_convoy }
 import ./main { play }
-import ./notes { caution, write_note }
+import ./notes
 import ./sample_fleet { Fleet, sample_fleet }
+import ./scene_records { caution, make_convoy, write_note }
 
 with scenarios, test_tabs
 
