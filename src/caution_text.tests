@@ -10,12 +10,11 @@ import ./main { play }
 import ./notes
 import ./refits
 import ./sample_fleet { Fleet, sample_fleet, set_mikko_disabled }
-import ./scene_pages { sign_in_by_form }
+import ./scene_pages { open_text, sign_in_by_form, text_field }
 import ./scene_records { caution, observation, retire_note, section_of, work, write_note }
 
 with scenarios, test_tabs
 
-const field = "Text of her cautions"
 const heading = "Cautions for Kaisla, IMO 9098775, as of 2027-03-01"
 
 const kaislas_text = """
@@ -46,14 +45,8 @@ fn write_on_kaisla(fleet: Fleet) -> Text {
   id
 }
 
-fn open_text(fleet: Fleet, ship_id: Str) -> BrowserTab {
-  tab = fleet.aino.open_tab("/ships/{ship_id}")
-  tab.click("Cautions as text")
-  tab
-}
-
 fn lines_on(tab: BrowserTab) -> List<Text> {
-  tab.value(field).split('\n').list().map(it => Text(it))
+  tab.value(text_field).split('\n').list().map(it => Text(it))
 }
 
 fn status_on(tab: BrowserTab) -> Text { tab.texts(css(".caution-text [role=status]")).join("") }
@@ -61,7 +54,7 @@ fn status_on(tab: BrowserTab) -> Text { tab.texts(css(".caution-text [role=statu
 test "a ship with no notes has no cautions, and every topic is named" {
   play(() => {
     fleet = sample_fleet()
-    expect lines_on(open_text(fleet, fleet.tanker)) == [
+    expect lines_on(open_text(fleet.aino, fleet.tanker)) == [
       heading,
       "No cautions are in use.",
       "No notes in use: Towing, Engine response, Deck fittings, Steering, Behavior in ice, Bridge and lights",
@@ -73,12 +66,12 @@ test "each caution gets a line in the briefing's order, and Copy copies just tha
   play(() => {
     fleet = sample_fleet()
     _ = write_on_kaisla(fleet)
-    tab = open_text(fleet, fleet.tanker)
-    expect tab.value(field) == kaislas_text and tab.copied() is none and status_on(tab) == ""
+    tab = open_text(fleet.aino, fleet.tanker)
+    expect tab.value(text_field) == kaislas_text and tab.copied() is none and status_on(tab) == ""
     tab.click("Copy")
     expect tab.copied() == kaislas_text and status_on(tab) == "Copied."
     tab.click("Cautions as text")
-    expect not tab.is_visible(field)
+    expect not tab.is_visible(text_field)
   })
 }
 
@@ -86,12 +79,12 @@ test "the open text follows a refit, and says that what was copied is out of dat
   play(() => {
     fleet = sample_fleet()
     _ = write_on_kaisla(fleet)
-    tab = open_text(fleet, fleet.tanker)
+    tab = open_text(fleet.aino, fleet.tanker)
     tab.click("Copy")
-    if each(false, true) { tab.focus(field) }
+    if each(false, true) { tab.focus(text_field) }
     refit = Work { ..work(on: "2027-02-10"), topics: [:towing, :steering] }
     _ = fleet.editor.send(Server.refits.record(fleet.tanker, refit))
-    expect becomes_true(15s, () => tab.value(field) != kaislas_text)
+    expect becomes_true(15s, () => tab.value(text_field) != kaislas_text)
     expect lines_on(tab) == [
       heading,
       "Steering: Sheers to starboard. (2027-02-20; Mikko)",
@@ -99,7 +92,7 @@ test "the open text follows a refit, and says that what was copied is out of dat
     ]
     expect status_on(tab) == "The text has changed since it was copied."
     tab.click("Copy")
-    expect tab.copied() == tab.value(field) and status_on(tab) == "Copied."
+    expect tab.copied() == tab.value(text_field) and status_on(tab) == "Copied."
   })
 }
 
@@ -116,10 +109,10 @@ test "a corrected caution is there in full on one line, whatever it says" {
     )
 
     _ = fleet.mikko.send(Server.notes.correct(fleet.tanker, id, Edit.of(sheers(), sheers(typed))))
-    tab = open_text(fleet, fleet.tanker)
+    tab = open_text(fleet.aino, fleet.tanker)
     expect lines_on(tab).size == 5 and lines_on(tab)[3] == "Steering: {words} (2027-02-20; Mikko)"
     tab.click("Copy")
-    expect tab.copied() == tab.value(field)
+    expect tab.copied() == tab.value(text_field)
   })
 }
 
@@ -130,7 +123,7 @@ test "with a plain note on each topic, the text says only that no cautions are i
       _ = write_note(fleet.aino, fleet.tanker, "Nothing odd.", topic)
     }
 
-    expect lines_on(open_text(fleet, fleet.tanker)) == [heading, "No cautions are in use."]
+    expect lines_on(open_text(fleet.aino, fleet.tanker)) == [heading, "No cautions are in use."]
   })
 }
 
@@ -156,7 +149,7 @@ test "the date is Finland's wherever the device is, and turns at midnight in a t
 test "a borrowed caution is labeled, and is counted once her own note hides it" {
   play(() => {
     fleet = sample_fleet()
-    tab = open_text(fleet, fleet.tern)
+    tab = open_text(fleet.aino, fleet.tern)
     first = "Cautions for Bothnia Tern, IMO 9416408, as of 2027-03-01"
     steering =
       "Steering: Sheers to port when she meets the channel's edge. (2026-03-15; Mikko; Polaris)"
@@ -169,7 +162,7 @@ test "a borrowed caution is labeled, and is counted once her own note hides it" 
     ]
 
     _ = write_note(fleet.mikko, fleet.tern, "Not towed.")
-    expect becomes_true(15s, () => not tab.value(field).contains("In ballast"))
+    expect becomes_true(15s, () => not tab.value(text_field).contains("In ballast"))
     expect lines_on(tab) == [
       first,
       steering,
@@ -195,8 +188,7 @@ test "an officer who is named after a colleague and her icebreaker doesn't sign 
       conditions: "Ridged ice",
     }))
 
-    tab = aino.open_tab("/ships/{tanker}")
-    tab.click("Cautions as text")
+    tab = open_text(aino, tanker)
     expect lines_on(tab)[1..3] == [
       "Towing: Her bulb fouls our stern. (2027-02-10; Aino; Polaris; Ridged ice)",
       "Towing: Do not tow her at all. (2027-02-09; Aino, Polaris; Ridged ice)",
@@ -210,7 +202,7 @@ test "a retired caution is left out" {
     _ = write_on_kaisla(fleet)
     set_mikko_disabled(fleet, true)
     retire_note(fleet.editor, section_of(fleet.editor, fleet.tanker, :steering).own[0])
-    expect lines_on(open_text(fleet, fleet.tanker))[2..] == [
+    expect lines_on(open_text(fleet.aino, fleet.tanker))[2..] == [
       "Towing: Slow to make fast. (2026-03-04; Mikko; Urho)",
       "No notes in use: Deck fittings, Steering, Behavior in ice, Bridge and lights",
     ]
@@ -245,17 +237,18 @@ test "on a phone the text opens and is copied, and nothing scrolls sideways" {
     expect correct.y == withdraw.y and correct.x + correct.width <= withdraw.x
 
     _ = fleet.mikko.send(Server.notes.write(fleet.tanker, caution("W".repeat(2_000))))
-    expect becomes_true(15s, () => tab.value(field).contains("WWW"))
-    expect not tab.overflows_horizontally(css("html")) and not tab.overflows_horizontally(field)
+    expect becomes_true(15s, () => tab.value(text_field).contains("WWW"))
+    expect not tab.overflows_horizontally(css("html"))
+      and not tab.overflows_horizontally(text_field)
   })
 }
 
 test "a briefing prints the same while its text is open" {
   play(() => {
     fleet = sample_fleet()
-    (closed, open) = (fleet.aino.open_tab("/ships/{fleet.tern}"), open_text(fleet, fleet.tern))
+    (closed, open) = (fleet.aino.open_tab("/ships/{fleet.tern}"), open_text(fleet.aino, fleet.tern))
     for tab in [closed, open] { tab.set_printing(true) }
-    expect not open.is_visible(field) and open.texts(css("main")) == closed.texts(css("main"))
+    expect not open.is_visible(text_field) and open.texts(css("main")) == closed.texts(css("main"))
     parts = css("h1, .tile, .note")
     expect open.bounding_boxes(parts) == closed.bounding_boxes(parts)
   })

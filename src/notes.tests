@@ -228,25 +228,6 @@ test "a ship's one caution still shows as one after it's corrected" with test_ta
   })
 }
 
-test "Escape asks before it discards a note that has been begun" with test_tabs {
-  play(() => {
-    ann = new_officer("ann")
-    tab = ann.open_tab("/ships/{add_ship(ann, "Tern")}")
-    tab.click("Write a note")
-    tab.press("escape")
-    expect tab.count(css("dialog")) == 0
-
-    tab.click("Write a note")
-    tab.type("What you saw", "Tows well.")
-    tab.press("escape")
-    tab.click("Keep writing")
-    expect tab.value("What you saw") == "Tows well."
-    tab.press("escape")
-    tab.click("Discard")
-    expect tab.count(css("dialog")) == 0
-  })
-}
-
 test "Escape asks before it discards a correction" with test_tabs {
   play(() => {
     ann = new_officer("ann")

@@ -1,12 +1,13 @@
 // Two editors correcting one refit, each through the page.
 import test_tabs { BrowserTab, css, role }
-import server/scenarios { wait }
+import server/scenarios
 import ../share/entries { Topics, Work }
 import ../share/topics { Topic }
 import ./briefings
 import ./main { play }
 import ./refits
 import ./sample_fleet { Fleet, sample_fleet }
+import ./scene_pages { save }
 import ./scene_people { invited }
 import ./scene_records { day, section_of, texts, work, write_note }
 
@@ -31,13 +32,6 @@ fn box(topic: Topic) -> Text { role(:checkbox, topic.label) }
 
 fn toggle(tab: BrowserTab, topics: [Topic]) {
   for topic in topics { tab.click(box(topic)) }
-}
-
-// If the link was down, the page only learns of the other change when this is refused.
-fn save(tab: BrowserTab) {
-  tab.click("Save the correction")
-  tab.set_network(:ok)
-  wait(10s)
 }
 
 fn ticked(tab: BrowserTab) -> List<Topic> { Topic.all.filter(topic => tab.is_checked(box(topic))) }

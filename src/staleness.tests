@@ -6,11 +6,11 @@ import ../share/entries { Observation }
 import ./main { play }
 import ./notes
 import ./sample_fleet { Fleet, sample_fleet }
+import ./scene_pages { open_text, text_field }
 import ./scene_records { caution, make_convoy, write_note }
 
 with scenarios, test_tabs
 
-const field = "Text of her cautions"
 const warning = "Warning: this couldn't be brought up to date, and may lack newer cautions."
 
 fn dismiss_notices(tab: BrowserTab) {
@@ -23,8 +23,7 @@ test "with the link down, the text has a warning and no date until the page has 
   play(() => {
     fleet = sample_fleet()
     wait(12h + 50m)  // to 23:50 in Finland
-    tab = fleet.aino.open_tab("/ships/{fleet.tanker}")
-    tab.click("Cautions as text")
+    tab = open_text(fleet.aino, fleet.tanker)
     tab.set_network(:offline)
     _ = fleet.mikko.send(Server.notes.write(fleet.tanker, Observation {
       ..caution("Her bulb fouls our stern.", on: "2027-02-10"),
@@ -38,17 +37,17 @@ test "with the link down, the text has a warning and no date until the page has 
       """
     wait(1m)
     tab.click("Copy")
-    expect tab.value(field) == stale and tab.copied() == stale
+    expect tab.value(text_field) == stale and tab.copied() == stale
     tab.click("Dismiss")
-    expect tab.value(field) == stale
+    expect tab.value(text_field) == stale
     for _ in 0..2 { tab.click("Cautions as text") }
-    expect tab.value(field) == stale
+    expect tab.value(text_field) == stale
     wait(15m)
-    expect tab.value(field) == stale
+    expect tab.value(text_field) == stale
 
     tab.set_network(:ok)
-    expect becomes_true(1m, () => not tab.value(field).contains(warning))
-    expect tab.value(field) == """
+    expect becomes_true(1m, () => not tab.value(text_field).contains(warning))
+    expect tab.value(text_field) == """
       Cautions for Kaisla, IMO 9098775, as of 2027-03-02
       Towing: Her bulb fouls our stern. (2027-02-10; Mikko; Urho)
       No notes in use: Engine response, Deck fittings, Steering, Behavior in ice, Bridge and lights
@@ -104,7 +103,7 @@ test "the warning stays on a briefing that Back brings up during the outage" {
     dismiss_notices(tab)
     tab.back()
     tab.click("Cautions as text")
-    expect tab.value(field).starts_with("Cautions for Bothnia Tern, IMO 9416408. {warning}\n")
+    expect tab.value(text_field).starts_with("Cautions for Bothnia Tern, IMO 9416408. {warning}\n")
   })
 }
 
@@ -135,8 +134,7 @@ fn set_link(fleet: Fleet, tab: BrowserTab, link: Link) {
 fn check_outages(steps: [Step]) {
   fleet = sample_fleet()
   _ = write_note(fleet.aino, fleet.tanker, "Plain.")
-  tab = fleet.aino.open_tab("/ships/{fleet.tanker}")
-  tab.click("Cautions as text")
+  tab = open_text(fleet.aino, fleet.tanker)
   var is_up = true, seconds_so = 0, written = 0, written_at_warning = 0, has_saved = false
   for step in steps {
     match step {
@@ -157,7 +155,7 @@ fn check_outages(steps: [Step]) {
         for _ in 0..seconds {
           wait(1s)
           seconds_so += 1
-          text = tab.value(field)
+          text = tab.value(text_field)
           shown = text.lines().count(line => line.contains("Sheers."))
           if text.contains(warning) {
             expect not text.contains("as of") and not (is_up and seconds_so > 45)

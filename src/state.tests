@@ -3,6 +3,8 @@
 import time
 
 const now = time.parse("2027-03-01T09:00:00Z") else never
+const retired_key: EntryKey = ("tern", "retired")
+const in_use_key: EntryKey = ("tern", "in use")
 
 fn ship(imo: particulars.Imo, group_id: Text? = none) -> Ship {
   Ship { particulars: Particulars { name: "A ship", imo }, group_id }
@@ -17,6 +19,10 @@ fn note_by(author_id: Str, observed: Str = "2027-02-01") -> Private<Note> {
 fn refit_on(finished: Str) -> Refit {
   day = time.Date.parse(finished) else never
   Refit { work: Work { finished: day, topics: [:engine], summary: "New engine" } }
+}
+
+fn retired_by(editor_id: Str, on: Str = "2027-03-01") -> Retirement {
+  Retirement { editor_id, day: time.Date.parse(on) else never, reason: "Wrong ship." }
 }
 
 fn convoy_by(changed_by: Str, ship_id: Str = "eider", changed: Moment = now) -> Convoy {
@@ -44,11 +50,21 @@ fn sample_state() -> State {
   sample
 }
 
-// Whether the rules let this person make this edit. Anyone but "editor" is an officer.
-fn is_allowed(user_id: Str, make_edit: fn(edit State)) -> Bool {
-  role = if user_id == "editor" { Role.editor } else { Role.officer }
-  before = sample_state()
-  var after = copy before, tx = saved_state.fake_tx(user_id, now, role.rank())
+// Whether the rules let this person make this edit. Anyone but "editor" is an officer. Only "leo"
+// has an account, which can be disabled, and he has a retired note and one in use on Tern.
+fn is_allowed(who: Str, make_edit: fn(edit State), is_leo_disabled: Bool = false) -> Bool {
+  role = if who == "editor" { Role.editor } else { Role.officer }
+  var before = sample_state(), tx = saved_state.fake_tx(who, now, role.rank())
+  leo = members.add_account(edit tx, "leo@example.com", members.no_password(), database).id
+  if is_leo_disabled {
+    members.disable(edit tx, leo, members.allowed_by_app(), database)
+  }
+
+  if who == "leo" { saved_state.act_as(edit tx, leo) }
+  for key in [retired_key, in_use_key] { before.notes.put(key, note_by(leo)) }
+  before.retirements.put(retired_key, retired_by("aino", on: "2027-02-02"))
+
+  var after = copy before
   make_edit(edit after)
   saved_state.run_rules(before, after, edit tx)
   tx.broken_rule is none
@@ -96,69 +112,49 @@ test "only its author corrects or withdraws a note" {
   expect is_allowed(who, db => db.notes.remove(("tern", "1"))) == (who == "ann")
 }
 
-const retired_key: EntryKey = ("tern", "retired")
-const in_use_key: EntryKey = ("tern", "in use")
-
-fn retired_by(editor_id: Str, on: Str = "2027-03-01") -> Retirement {
-  Retirement { editor_id, day: time.Date.parse(on) else never, reason: "Wrong ship." }
-}
-
-// As `is_allowed`, where Leo has those two notes on Tern. `who` may be "leo".
-fn is_allowed_with_leo(who: Str, is_disabled: Bool, make_edit: fn(edit State)) -> Bool {
-  role = if who == "editor" { Role.editor } else { Role.officer }
-  var before = sample_state(), tx = saved_state.fake_tx(who, now, role.rank())
-  leo = members.add_account(edit tx, "leo@example.com", members.no_password(), database).id
-  if is_disabled {
-    members.disable(edit tx, leo, members.allowed_by_app(), database)
-  }
-
-  if who == "leo" { saved_state.act_as(edit tx, leo) }
-  for key in [retired_key, in_use_key] { before.notes.put(key, note_by(leo)) }
-  before.retirements.put(retired_key, retired_by("aino", on: "2027-02-02"))
-
-  var after = copy before
-  make_edit(edit after)
-  saved_state.run_rules(before, after, edit tx)
-  tx.broken_rule is none
-}
-
 test "only an editor retires a note, and only while its author is disabled" {
-  (who, is_disabled, key) =
+  (who, is_leo_disabled, key) =
     (each("editor", "ann"), each(true, false), each(in_use_key, retired_key))
-  expect is_allowed_with_leo(who, is_disabled, db => db.retirements.put(key, retired_by(who)))
-    == (who == "editor" and is_disabled)
-  expect not is_allowed_with_leo(
+  expect is_allowed(who, db => db.retirements.put(key, retired_by(who)), is_leo_disabled)
+    == (who == "editor" and is_leo_disabled)
+  expect not is_allowed(
     who,
-    true,
     db => db.retirements.put(("tern", "1"), retired_by(who)),
+    is_leo_disabled: true,
   )
 }
 
 test "a note isn't retired in another's name, or as of another day" {
   forged = each(retired_by("aino"), retired_by("editor", on: each("2027-02-28", "2027-03-02")))
-  expect not is_allowed_with_leo("editor", true, db => db.retirements.put(in_use_key, forged))
+  expect not is_allowed(
+    "editor",
+    db => db.retirements.put(in_use_key, forged),
+    is_leo_disabled: true,
+  )
 }
 
 test "only an editor restores a note, whether or not its author is disabled" {
-  who = each("editor", "ann", "leo")
-  expect is_allowed_with_leo(who, each(true, false), db => db.retirements.remove(retired_key))
+  (who, is_leo_disabled) = (each("editor", "ann", "leo"), each(true, false))
+  expect is_allowed(who, db => db.retirements.remove(retired_key), is_leo_disabled)
     == (who == "editor")
+}
+
+fn correct_retired_note(edit db: State) {
+  author_id = db.notes.get(retired_key)?.owner else never
+  db.notes.put(retired_key, note_by(author_id, observed: "2027-01-01"))
+}
+
+fn withdraw_retired_note(edit db: State) {
+  db.notes.remove(retired_key)
+  db.retirements.remove(retired_key)
 }
 
 test "only its author corrects or withdraws a retired note, whose retirement goes with it" {
   who = each("editor", "ann", "leo")
-  is_author = who == "leo"
-  expect is_author == is_allowed_with_leo(who, not is_author, db => {
-    author_id = db.notes.get(retired_key)?.owner else never
-    db.notes.put(retired_key, note_by(author_id, observed: "2027-01-01"))
-  })
-
-  expect is_author == is_allowed_with_leo(who, not is_author, db => {
-    db.notes.remove(retired_key)
-    db.retirements.remove(retired_key)
-  })
-
-  expect not is_allowed_with_leo(who, not is_author, db => db.notes.remove(retired_key))
+  is_leo_disabled = who != "leo"
+  expect is_allowed(who, correct_retired_note, is_leo_disabled) == (who == "leo")
+  expect is_allowed(who, withdraw_retired_note, is_leo_disabled) == (who == "leo")
+  expect not is_allowed(who, db => db.notes.remove(retired_key), is_leo_disabled)
 }
 
 test "only an editor changes sister groups" {
@@ -238,7 +234,7 @@ test "anyone makes, changes or ends a convoy, but not in another's name or as of
 
 test "a change to a convoy changes no ship's briefing" {
   (table, ends_convoy) = (each("notes", "refits", "ships", "retirements"), each(true, false))
-  expect ends_convoy != is_allowed_with_leo("editor", true, db => {
+  expect ends_convoy != is_allowed("editor", db => {
     if ends_convoy { db.convoys.remove("south") }
     match table {
       "notes" => db.notes.put(("auk", "2"), note_by("editor"))
