@@ -86,8 +86,8 @@ pub fn section(topic: Topic, ship: ShipFile, sisters: [ShipFile]) -> Section {
   claim result.refitted == last_refit(ship, topic)
 
   refitted = last_refit(ship, topic)
-  own = notes_on(ship, topic).filter(note => is_in_use(note, refitted))
-  history = notes_on(ship, topic).filter(note => not is_in_use(note, refitted))
+  own = notes_on(ship, topic).filter(note => can_be_relied_on(note, refitted))
+  history = notes_on(ship, topic).filter(note => not can_be_relied_on(note, refitted))
   prove if has_no_repeats(ship.notes) { has_no_repeats(own) }
   prove if has_no_repeats(ship.notes) { has_no_repeats(history) }
   has_gap = own.is_empty() and refitted is none
@@ -134,7 +134,7 @@ fn notes_on(ship: ShipFile, topic: Topic) -> List<Note> {
   ship.notes.filter(note => note.observation.topic == topic)
 }
 
-fn is_in_use(note: Note, refitted: time.Date?) -> Bool {
+fn can_be_relied_on(note: Note, refitted: time.Date?) -> Bool {
   note.retirement is none and not is_history(note.observation.observed, refitted)
 }
 

@@ -129,7 +129,7 @@ spec fn does_not_mislead(db: State, user: User, ship_id: Str, section: Section) 
       db.retirements.row((note.ship_id, note.id)) is none
     })
     and every note in section.own + section.history + section.borrowed {
-      note.observation.topic == section.topic and files.is_as_saved(db, user, note)
+      note.observation.topic == section.topic and files.is_note_as_saved(db, user, note)
     }
 }
 
@@ -174,12 +174,12 @@ proof fn section_does_not_mislead(
   section = borrowing.section(topic, ship, sisters)
   prove every note in section.own { ship.notes.has(note) and note.retirement is none }
   prove every note in section.own {
-    files.is_as_saved(db, user, note) and not is_outdated(db, note)
+    files.is_note_as_saved(db, user, note) and not is_outdated(db, note)
   }
 
-  prove every note in section.history { files.is_as_saved(db, user, note) }
+  prove every note in section.history { files.is_note_as_saved(db, user, note) }
   prove every note in section.borrowed {
-    files.is_as_saved(db, user, note) and note.retirement is none
+    files.is_note_as_saved(db, user, note) and note.retirement is none
   }
 
   prove every note in section.borrowed { can_stand_in(db, note, ship.id) }

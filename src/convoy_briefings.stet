@@ -195,7 +195,10 @@ fn caution_at(db: State, user: User, key: EntryKey, shares: [Share]) -> Caution 
 
   note = files.note_at(db, user, key)
   prove note.observation.is_caution
-  prove every share in shares { share.keys.has(key) == is_in_use(db, key, share.row.ship.id) }
+  prove every share in shares {
+    share.keys.has(key) == is_used_by(db, key, share.row.ship.id)
+  }
+
   spec rows = shares.map(share => share.row)
   var uses = List<Use>()
   for at, share in shares {
@@ -247,12 +250,12 @@ spec fn has_her_keys(db: State, share: Share) -> Bool {
   }
 }
 
-spec fn is_in_use(db: State, key: EntryKey, ship_id: Str) -> Bool {
+spec fn is_used_by(db: State, key: EntryKey, ship_id: Str) -> Bool {
   standing.of_note(db, key, ship_id) is :own | :borrowed
 }
 
 spec fn is_caution_for(db: State, key: EntryKey, ship_id: Str) -> Bool {
-  standing.observation(db, key)?.is_caution == true and is_in_use(db, key, ship_id)
+  standing.observation(db, key)?.is_caution == true and is_used_by(db, key, ship_id)
 }
 
 // The ships whose briefings use the note, in order, and how.
@@ -267,7 +270,7 @@ spec fn users(db: State, key: EntryKey, rows: [Row]) -> [Use] {
 // It's a caution as it was saved, and is put to just the ships that use it, of which there are
 // some.
 spec fn is_rightly_put(db: State, user: User, rows: [Row], caution: Caution) -> Bool {
-  files.is_as_saved(db, user, caution.note)
+  files.is_note_as_saved(db, user, caution.note)
     and caution.note.observation.is_caution
     and not caution.uses.is_empty()
     and caution.uses == users(db, (caution.note.ship_id, caution.note.id), rows)
@@ -299,7 +302,7 @@ spec fn has_their_cautions(db: State, user: User, rows: [Row], shown: ConvoySect
 
 spec fn has_none_in_use(db: State, ship_id: Str, topic: Topic) -> Bool {
   every key: EntryKey {
-    if standing.observation(db, key)?.topic == topic { not is_in_use(db, key, ship_id) }
+    if standing.observation(db, key)?.topic == topic { not is_used_by(db, key, ship_id) }
   }
 }
 
@@ -359,11 +362,11 @@ proof fn section_agrees(db: State, user: User, ship_id: Str, shown: Section) {
   }
 
   if shown.own.size > 0 {
-    prove is_in_use(db, (shown.own[0].ship_id, shown.own[0].id), ship_id)
+    prove is_used_by(db, (shown.own[0].ship_id, shown.own[0].id), ship_id)
   }
 
   if shown.borrowed.size > 0 {
-    prove is_in_use(db, (shown.borrowed[0].ship_id, shown.borrowed[0].id), ship_id)
+    prove is_used_by(db, (shown.borrowed[0].ship_id, shown.borrowed[0].id), ship_id)
   }
 }
 

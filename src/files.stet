@@ -43,7 +43,7 @@ pub fn of_sisters(db: State, user: User, id: Str) -> List<ShipFile> {
 pub fn note_at(db: State, user: User, key: EntryKey) -> Note {
   claim succeeds == (db.ships.row(key.0) is not none and db.notes.row(key) is not none)
   claim if succeeds {
-    (result.ship_id, result.id) == key and is_as_saved(db, user, result)
+    (result.ship_id, result.id) == key and is_note_as_saved(db, user, result)
   }
 
   stored = db.notes.get(key) else fail calls.not_found("That note has been withdrawn.")
@@ -90,7 +90,9 @@ pub spec fn is_faithful(db: State, user: User, file: ShipFile) -> Bool {
 pub spec fn are_her_notes(db: State, user: User, ship_id: Str, notes: [Note]) -> Bool {
   borrowing.has_no_repeats(notes)
     and notes.map(filed => (filed.ship_id, filed.id)) == note_keys(db, ship_id)
-    and (every filed in notes { filed.ship_id == ship_id and is_as_saved(db, user, filed) })
+    and (every filed in notes {
+      filed.ship_id == ship_id and is_note_as_saved(db, user, filed)
+    })
     and every id: Text {
       if db.notes.row((ship_id, id)) is not none {
         any filed in notes { filed.id == id }
@@ -129,7 +131,7 @@ pub spec fn are_her_sisters(db: State, user: User, id: Str, sisters: [ShipFile])
 }
 
 // This builds the whole Note, so a field that's added without a default has to be accounted for.
-pub spec fn is_as_saved(db: State, reader: User, filed: Note) -> Bool {
+pub spec fn is_note_as_saved(db: State, reader: User, filed: Note) -> Bool {
   db.ships.row(filed.ship_id) is some(ship)
     and db.notes.row((filed.ship_id, filed.id)) is some(stored)
     and stored.read(private_rows.read_as(stored.owner)) is some(saved)

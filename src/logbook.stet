@@ -90,7 +90,7 @@ proof fn borrows_by_the_rules(
 // Briefings are proved to go by `standing.of_note` too.
 spec fn agrees_with_briefings(db: State, user: User, entry: Entry) -> Bool {
   key = (entry.note.ship_id, entry.note.id)
-  files.is_as_saved(db, user, entry.note)
+  files.is_note_as_saved(db, user, entry.note)
     and entry.is_history == (standing.of_note(db, key, key.0) is :history)
     and (every name in entry.borrowed_by {
       any id: Text {

@@ -23,7 +23,7 @@ pub Overview is fields.Fields
 export query search(user: User, db: State, query: Query) -> ServerPage<Overview> {
   claim if succeeds {
     every row in result.rows {
-      agrees_with_her_briefing(db, user, row) and is_as_saved(db, row.ship)
+      agrees_with_her_briefing(db, user, row) and has_her_particulars(db, row.ship)
     }
   }
 
@@ -35,10 +35,10 @@ export query search(user: User, db: State, query: Query) -> ServerPage<Overview>
     else => {}
   }
 
-  prove every ship in found { is_as_saved(db, ship) }
+  prove every ship in found { has_her_particulars(db, ship) }
   if order.is_descending { found.reverse() }
   page = query.page_of(found)
-  prove every ship in page.rows { is_as_saved(db, ship) }
+  prove every ship in page.rows { has_her_particulars(db, ship) }
   rows = page.rows.map(ship => overview(db, user, ship))
   ServerPage { rows, total: page.total, query: page.query }
 }
@@ -46,7 +46,7 @@ export query search(user: User, db: State, query: Query) -> ServerPage<Overview>
 export query of_group(user: User, db: State, id: Text) -> List<Overview> {
   claim if succeeds {
     every row in result {
-      agrees_with_her_briefing(db, user, row) and is_as_saved(db, row.ship)
+      agrees_with_her_briefing(db, user, row) and has_her_particulars(db, row.ship)
     }
   }
 
@@ -71,11 +71,11 @@ export query without_group(_user: User, db: State, search: Text) -> List<Listing
 
 // The ships that have all of these folded words, in the order of their names.
 fn matching(db: State, words: [Text]) -> List<Listing> {
-  claim every ship in result { is_as_saved(db, ship) }
+  claim every ship in result { has_her_particulars(db, ship) }
 
   var found = db.ships.all().to_list().map(((id, ship)) => listing(db, id, ship))
   found.retain(ship => lookup.matches(words, ship.particulars, group: ship.group))
-  prove every ship in found { is_as_saved(db, ship) }
+  prove every ship in found { has_her_particulars(db, ship) }
   text_order.sort_by(edit found, ship => ship.particulars.name)
   found
 }
@@ -100,6 +100,6 @@ spec fn agrees_with_her_briefing(db: State, user: User, row: Overview) -> Bool {
 }
 
 // Without this, a row could have one ship's marks beside another's name.
-spec fn is_as_saved(db: State, ship: Listing) -> Bool {
+spec fn has_her_particulars(db: State, ship: Listing) -> Bool {
   db.ships.row(ship.id)?.particulars == ship.particulars
 }

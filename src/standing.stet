@@ -46,7 +46,7 @@ pub spec fn are_exactly(
   borrowing.has_no_repeats(notes)
     and borrowing.is_in_order(notes)
     and (every note in notes {
-      files.is_as_saved(db, reader, note)
+      files.is_note_as_saved(db, reader, note)
         and note.observation.topic == topic
         and of_note(db, (note.ship_id, note.id), ship_id) == standing
     })
