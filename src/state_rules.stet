@@ -22,14 +22,14 @@ pub State is saved_state.Stored {
   fn rules(before: State, after: State, edit tx: saved_state.Tx) {
     // A new table won't compile until it's listed here. Give it rules too.
     State {
+      ships,
+      refits,
+      notes,
+      retirements,
+      convoys,
       names: _,
       inviters: _,
-      ships: _,
       groups: _,
-      refits: _,
-      notes: _,
-      retirements: _,
-      convoys: _,
       tallies: _,
     } = after
 
@@ -41,11 +41,23 @@ pub State is saved_state.Stored {
     retirement_rules(before, after, edit tx, is_editor, today)
     ship_and_group_rules(before, after, edit tx, is_editor)
     refit_rules(before, after, edit tx, is_editor, today)
-    convoy_rules(before, after, edit tx)
-    allowance_rule(before, after, edit tx, is_editor)
+    convoy_rule(before, after, edit tx)
 
-    // With a line of its own, this passes those functions' lines on, to be proved of each mutation.
-    proved require true
+    // This rule spans all the tables that decide what a ship uses or borrows. It also has to be
+    // here, since only a function with a `proved require` of its own passes those above on to each
+    // mutation.
+    leaves_briefings = refits.all_changes(before.refits, (_, _, _) => false)
+      and ships.all_changes(before.ships, (_, _, _) => false)
+      and notes.all_changes(before.notes, (_, _, _) => false)
+      and retirements.all_changes(before.retirements, (_, _, _) => false)
+    leaves_convoys = convoys.all_changes(before.convoys, (_, _, _) => false)
+    kept = tx.keeps_rule(
+      "a change to a convoy changes no ship's briefing",
+      leaves_convoys or leaves_briefings,
+    )
+    proved require kept
+
+    allowance_rule(before, after, edit tx, is_editor)
   }
 
   // No row refers to one that's gone. These are also tested on all the rows when a new release
@@ -250,26 +262,12 @@ fn refit_rules(
   proved require kept
 }
 
-fn convoy_rules(before: State, after: State, edit tx: saved_state.Tx) {
-  State { ships, refits, notes, retirements, convoys, .. } = after
-
-  signs_convoys = convoys.all_changes(before.convoys, (_, _, now) => {
+fn convoy_rule(before: State, after: State, edit tx: saved_state.Tx) {
+  signs_convoys = after.convoys.all_changes(before.convoys, (_, _, now) => {
     now is not some(convoy) or (convoy.changed_by == tx.user_id and convoy.changed == tx.now)
   })
 
-  var kept = tx.keeps_rule("a convoy says who last changed it, and when", signs_convoys)
-  proved require kept
-
-  // These are all the tables that decide what a ship uses or borrows.
-  leaves_briefings = refits.all_changes(before.refits, (_, _, _) => false)
-    and ships.all_changes(before.ships, (_, _, _) => false)
-    and notes.all_changes(before.notes, (_, _, _) => false)
-    and retirements.all_changes(before.retirements, (_, _, _) => false)
-  leaves_convoys = convoys.all_changes(before.convoys, (_, _, _) => false)
-  kept = tx.keeps_rule(
-    "a change to a convoy changes no ship's briefing",
-    leaves_convoys or leaves_briefings,
-  )
+  kept = tx.keeps_rule("a convoy says who last changed it, and when", signs_convoys)
   proved require kept
 }
 
