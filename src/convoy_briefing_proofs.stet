@@ -224,10 +224,6 @@ proof fn topic_has_their_cautions(
   require every row in rows { row.coverage.size == Topic.all.size }
   require are_their_cautions(db, user, rows, cautions)
   claim has_their_cautions(db, user, rows, section(topic, rows, cautions))
-
-  prove every caution in cautions {
-    standing.observation(db, (caution.note.ship_id, caution.note.id)) == caution.note.observation
-  }
 }
 
 proof fn topic_tells_what_is_missing(db: State, topic: Topic, rows: [Row], cautions: [Caution]) {
