@@ -1,4 +1,4 @@
-"""What the scripts share: starting the built server, and calling it as an editor or an officer."""
+"""Starts the built server, and calls it as an editor or an officer."""
 import http.client
 import json
 import os
@@ -47,19 +47,6 @@ def dismiss_the_officer():
     call("account/sign_in", **LOGIN)
     officer = next(person for person in call("people/list") if person["name"] == "Bo")
     call("people/set_disabled", id=officer["id"], is_disabled=True)
-
-
-def retire(ship, note, observation, reason):
-    call("retirements/retire", ship_id=ship, id=note, seen=observation, reason=reason)
-
-
-def imo(number):
-    digits = str(900_000 + number)
-    return digits + str(sum(int(digit) * (7 - at) for at, digit in enumerate(digits)) % 10)
-
-
-def make_convoy(name, ships):
-    return call("convoys/make", plan={"name": name, "order": [{"ship_id": ship} for ship in ships]})
 
 
 @contextmanager

@@ -4,7 +4,8 @@ it copies a day's worth of the longest, by the button and by hand."""
 import time
 
 from browser_tab import SITE, open_tab, skip_without_chromium
-from built_server import call, signed_in_server
+from built_server import signed_in_server
+from records import add_ship, caution, write
 
 FIELD = "document.querySelector('.caution-text textarea')"
 COPIED = "Copied."
@@ -14,10 +15,6 @@ LINES = [
     "Steering: Jää <b> &\u00a0wind\u200b. (2020-02-20; Fleet editor)",
 ]
 LAST = "No notes in use: Engine response, Deck fittings, Behavior in ice, Bridge and lights"
-
-
-def write(ship, **observation):
-    call("notes/write", ship_id=ship, observation=observation | {"is_caution": True})
 
 
 def set_clipboard_permission(tab, setting):
@@ -78,7 +75,7 @@ def check_refusals(tab, ship):
 def check_longest(tab, ship, count):
     words, remark = [f"{number:04} " + "ä🚢 W" * 398 + "..." for number in range(count)], "🚢" * 100
     for text in words:
-        write(ship, topic="towing", observed="2020-01-01", text=text, icebreaker=remark, conditions=remark)
+        write(ship, caution("towing", text, observed="2020-01-01", icebreaker=remark, conditions=remark))
     start = time.monotonic()
     text = open_text(tab, ship)
     print(f"a briefing and its text of {count} cautions: {time.monotonic() - start:.1f} s")
@@ -92,10 +89,10 @@ def check_longest(tab, ship, count):
 
 
 def check(tab):
-    ship = call("ships/add", particulars={"name": "Kaisla", "imo": "9098775"})
-    write(ship, topic="steering", observed="2020-02-20", text="Jää <b>\r\n\n&\u00a0wind\u200b.")
-    write(ship, topic="towing", observed="2020-02-10", text="Her bulb fouls our stern.",
-          icebreaker="Polaris", conditions="Ridged ice")
+    ship = add_ship("Kaisla")
+    write(ship, caution("steering", "Jää <b>\r\n\n&\u00a0wind\u200b.", observed="2020-02-20"))
+    write(ship, caution("towing", "Her bulb fouls our stern.", observed="2020-02-10",
+                        icebreaker="Polaris", conditions="Ridged ice"))
     tab.sign_in()
     tab.send("Emulation.setFocusEmulationEnabled", enabled=True)
     check_refusals(tab, ship)

@@ -2,20 +2,18 @@
 """Has one officer write the longest notes on one ship as fast as the built server takes them, and
 checks that every screen still answers. Nobody else could withdraw them, so once the officer has
 left, the editor retires them all."""
-from built_server import (
-    become_an_officer, call, dismiss_the_officer, imo, make_convoy, post, retire, signed_in_server)
+from built_server import become_an_officer, call, dismiss_the_officer, post, signed_in_server
+from records import add_ship, add_to_group, caution, make_convoy, retire, sister_group, write
 
-LONGEST = {"topic": "towing", "observed": "2020-02-01", "text": "🚢" * 2000,
-           "icebreaker": "🚢" * 100, "conditions": "🚢" * 100, "is_caution": True}
+LONGEST = caution("towing", "🚢" * 2000, icebreaker="🚢" * 100, conditions="🚢" * 100)
 
 
 def check_convoys(lender, group, per_day):
     """The flood goes on for five more days. Twelve ships borrow it all, and are in 300 convoys."""
     for _ in range(5 * per_day):
-        call("notes/write", ship_id=lender, observation=LONGEST)
-    ships = [call("ships/add", particulars={"name": "🚢" * 60, "imo": imo(number)}) for number in range(12)]
-    for ship in ships:
-        call("groups/add_ship", id=group, ship_id=ship)
+        write(lender, LONGEST)
+    ships = [add_ship("🚢" * 60) for _ in range(12)]
+    add_to_group(group, ships)
     convoys = [make_convoy("🚢" * 60, ships) for _ in range(300)]
     assert [convoy["id"] for convoy in call("convoys/list")] == convoys[::-1]
     cautions = call("convoy_briefings/of_convoy", id=convoys[0])["sections"][0]["cautions"]
@@ -23,11 +21,8 @@ def check_convoys(lender, group, per_day):
 
 
 def check():
-    tern = call("ships/add", particulars={"name": "Tern", "imo": "9074729"})
-    skua = call("ships/add", particulars={"name": "Skua", "imo": "9176187"})
-    group = call("groups/create", design={"name": "Bird class"})
-    for ship in [tern, skua]:
-        call("groups/add_ship", id=group, ship_id=ship)
+    tern, skua = add_ship("Tern"), add_ship("Skua")
+    group = sister_group([tern, skua])
 
     become_an_officer()
     written = 0

@@ -9,8 +9,8 @@ import timeit
 from collections import defaultdict
 from concurrent.futures import ThreadPoolExecutor
 
-from built_server import (
-    become_an_officer, call, dismiss_the_officer, imo, make_convoy, retire, signed_in_server)
+from built_server import become_an_officer, call, dismiss_the_officer, signed_in_server
+from records import caution, imo, make_convoy, observation, retire, sister_group
 
 SHIPS, NOTES, REFITS, RETIRED = 1500, 10_000, 600, 300
 GROUP_SIZES = [100] + [8] * 120
@@ -32,12 +32,10 @@ def add_ships():
     """Returns each ship's sisters, by id, and the id of the largest group."""
     ships = call_each("ships/add", [
         {"particulars": {"name": f"Ship {number}", "imo": imo(number)}} for number in range(SHIPS)])
-    groups = call_each("groups/create", [
-        {"design": {"name": f"Class {number}"}} for number in range(len(GROUP_SIZES))])
-    sisters = {ship: [] for ship in ships}
-    for group, size in zip(groups, GROUP_SIZES):
+    sisters, groups = {ship: [] for ship in ships}, []
+    for size in GROUP_SIZES:
         members, ships = ships[:size], ships[size:]
-        call_each("groups/add_ship", [{"id": group, "ship_id": ship} for ship in members])
+        groups.append(sister_group(members))
         for ship in members:
             sisters[ship] = [other for other in members if other != ship]
     return sisters, groups[0]
@@ -51,8 +49,8 @@ def add_records(ships):
         is_caution = number % 3 == 0
         noted[ship, topic].append((day, is_caution))
         text = "ä" * (2000 if number % 100 == 0 else 100)
-        observation = {"topic": topic, "observed": day, "text": text, "is_caution": is_caution}
-        notes.append({"ship_id": ship, "observation": observation})
+        seen = observation(topic, text, observed=day, is_caution=is_caution)
+        notes.append({"ship_id": ship, "observation": seen})
     for _ in range(REFITS):
         ship, topics, day = rng.choice(ships), rng.sample(TOPICS, 2), some_day()
         for topic in topics:
@@ -66,9 +64,9 @@ def add_records(ships):
 def add_retired_cautions(ships):
     """The model isn't told of these, since they mustn't change any count."""
     become_an_officer()
-    notes = [{"ship_id": rng.choice(ships), "observation": {
-        "topic": rng.choice(TOPICS), "observed": some_day(), "text": "Wrong", "is_caution": True,
-    }} for _ in range(RETIRED)]
+    notes = [
+        {"ship_id": rng.choice(ships), "observation": caution(rng.choice(TOPICS), "Wrong", observed=some_day())}
+        for _ in range(RETIRED)]
     ids = call_each("notes/write", notes)
     dismiss_the_officer()
     for note, id in zip(notes, ids):
@@ -113,10 +111,10 @@ def check_convoy(ships):
 
         as_written = [notes[id] for id in sorted(notes)]
         in_order = sorted(as_written, key=lambda note: note["observation"]["observed"], reverse=True)
-        assert [caution["note"] for caution in section["cautions"]] == in_order
-        for caution in section["cautions"]:
-            found = [(use["ship"]["place"], use["is_own"]) for use in caution["uses"]]
-            assert found == uses[caution["note"]["id"]], caution
+        assert [it["note"] for it in section["cautions"]] == in_order
+        for it in section["cautions"]:
+            found = [(use["ship"]["place"], use["is_own"]) for use in it["uses"]]
+            assert found == uses[it["note"]["id"]], it
         assert [ship["place"] for ship in section["silent"]] == silent
         assert [(it["ship"]["place"], it["count"]) for it in section["hiding"]] == hiding
 
@@ -135,8 +133,8 @@ def best_time(name, **arguments):
 def check_regular_visitor(ship, group):
     """The group's table reads her notes for each of 100 rows, and the latest notes for each of 20.
     Comparing the two holds on any machine, as a limit in seconds wouldn't."""
-    observation = {"topic": "towing", "observed": "2025-02-01", "text": "a" * 2000}
-    call_each("notes/write", [{"ship_id": ship, "observation": observation}] * 1000)
+    seen = observation("towing", "a" * 2000, observed="2025-02-01")
+    call_each("notes/write", [{"ship_id": ship, "observation": seen}] * 1000)
     table = best_time("register/of_group", id=group)
     latest = best_time("logbook/latest", only_mine=False, before=None)
     assert latest < table, (latest, table)

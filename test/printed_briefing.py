@@ -3,7 +3,8 @@
 cautions would be dark enough on white paper, and that a label is on every sheet that has some of its
 note. The page's tests check their words, but can't see colors or sheets."""
 from browser_tab import INK, SITE, check_is_dark, contrast_on_white, open_tab, skip_without_chromium
-from built_server import become_an_officer, call, dismiss_the_officer, retire, signed_in_server
+from built_server import become_an_officer, dismiss_the_officer, signed_in_server
+from records import add_ship, caution, observation, record_refit, retire, sister_group, write
 
 BORROWED = "Borrowed from her sister Skua, IMO 9176187, and not observed on this ship"
 HISTORY = "History only, from before a refit"
@@ -19,25 +20,20 @@ READ_COUNTS = "[...document.querySelectorAll('.on-sisters, .hidden-cautions :is(
 UNFOLD = "document.querySelectorAll('.history').forEach(history => history.open = true)"
 
 
-def add_ship():
+def add_sisters():
     """Returns the id of a ship that has a borrowed note, one from before a refit, a retired one of
     several sheets and a hidden caution, and her sister's."""
-    tern = call("ships/add", particulars={"name": "Tern", "imo": "9074729"})
-    skua = call("ships/add", particulars={"name": "Skua", "imo": "9176187"})
-    group = call("groups/create", design={"name": "Bird class"})
-    for ship, topic in [(skua, "towing"), (tern, "engine")]:
-        call("groups/add_ship", id=group, ship_id=ship)
-        call("notes/write", ship_id=ship,
-             observation={"topic": topic, "observed": "2020-02-01", "text": "Take care."})
-    call("refits/record", ship_id=tern,
-         work={"finished": "2021-06-01", "topics": ["engine"], "summary": "New engine"})
+    tern, skua = add_ship("Tern"), add_ship("Skua", imo="9176187")
+    sister_group([tern, skua])
+    write(skua, observation("towing", "Take care."))
+    write(tern, observation("engine", "Take care."))
+    record_refit(tern, ["engine"])
     for ship in [tern, skua]:
-        call("notes/write", ship_id=ship,
-             observation={"topic": "ice", "observed": "2020-02-01", "text": "Sticks.", "is_caution": True})
+        write(ship, caution("ice", "Sticks."))
 
     become_an_officer()
-    wrong = {"topic": "deck", "observed": "2020-02-01", "text": "\n".join(["Gone."] * 100)}
-    note = call("notes/write", ship_id=tern, observation=wrong)
+    wrong = observation("deck", "\n".join(["Gone."] * 100))
+    note = write(tern, wrong)
     dismiss_the_officer()
     retire(tern, note, wrong, LONGEST_REASON)
     return tern, skua
@@ -64,9 +60,7 @@ def check_sheets(tab, briefing, tern, skua):
     lengths = [1, 20, 35, 50, 100]
     for ship, topic, word, _ in kinds:
         for lines in lengths:
-            text = "\n".join([f"{word}{lines}."] * lines)
-            call("notes/write", ship_id=ship,
-                 observation={"topic": topic, "observed": "2020-02-01", "text": text})
+            write(ship, observation(topic, "\n".join([f"{word}{lines}."] * lines)))
     tab.visit_at_night(briefing)
     tab.wait_for(f".history .note:nth-of-type({len(lengths) + 1})")
     tab.wait_for(f".borrowed:nth-of-type({len(lengths) + 1})")
@@ -87,7 +81,7 @@ def check_sheets(tab, briefing, tern, skua):
 
 
 def check(tab):
-    tern, skua = add_ship()
+    tern, skua = add_sisters()
     tab.sign_in()
     briefing = f"{SITE}/ships/{tern}"
     tab.send("Page.navigate", url=briefing)

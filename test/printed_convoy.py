@@ -3,7 +3,8 @@
 fleet's fits on two sheets of A4, and that a caution's whole label is on every sheet that has some of
 it, even with 12 of the longest names."""
 from browser_tab import INK, SITE, check_is_dark, contrast_on_white, open_tab, skip_without_chromium
-from built_server import call, imo, make_convoy, signed_in_server
+from built_server import signed_in_server
+from records import add_ship, caution, imo, make_convoy, observation, record_refit, sister_group, write
 
 READ_INKS = """[...document.querySelectorAll(
   'h1, h2, td a, td small, .caption > *, .left-out, .gap, .silent, .silent a, .observed, .use, .note-text'
@@ -11,34 +12,24 @@ READ_INKS = """[...document.querySelectorAll(
 
 
 def add_ships(names, first_number, **particulars):
-    return [call("ships/add", particulars={"name": name, "imo": imo(first_number + at)} | particulars)
-            for at, name in enumerate(names)]
-
-
-def group(name, ships):
-    id = call("groups/create", design={"name": name})
-    for ship in ships:
-        call("groups/add_ship", id=id, ship_id=ship)
-
-
-def write(ship, topic, text, is_caution=False):
-    call("notes/write", ship_id=ship, observation={
-        "topic": topic, "observed": "2020-02-01", "text": text, "is_caution": is_caution,
-        "icebreaker": "Polaris"})
+    return [add_ship(name, imo=imo(number), **particulars) for number, name in enumerate(names, first_number)]
 
 
 def add_kemi_southbound():
     """Its ships use the same cautions, and have the same gaps, as those of src/sample_fleet.tests."""
     sisters = add_ships(["Bothnia Tern", "Bothnia Skua", "Nordic Gull"], 0, ice_class="ia", beam="14.0")
-    group("Bothnia 6000", sisters)
+    sister_group(sisters)
     tern, skua, gull = sisters
-    for ship, topics in [(tern, ["engine", "deck"]), (gull, ["towing", "ice"])]:
-        call("refits/record", ship_id=ship, work={"finished": "2019-06-01", "topics": topics, "summary": "Work"})
-    write(skua, "towing", "In ballast, the bulb rides up on our stern fender.", True)
-    write(skua, "engine", "Slow to go astern. Keep five cables in convoy.", True)
-    write(tern, "steering", "Sheers to port when she meets the channel's edge.", True)
+    record_refit(tern, ["engine", "deck"], finished="2019-06-01")
+    record_refit(gull, ["towing", "ice"], finished="2019-06-01")
+    for ship, topic, text in [
+        (skua, "towing", "In ballast, the bulb rides up on our stern fender."),
+        (skua, "engine", "Slow to go astern. Keep five cables in convoy."),
+        (tern, "steering", "Sheers to port when she meets the channel's edge."),
+    ]:
+        write(ship, caution(topic, text, icebreaker="Polaris"))
     for ship, topic in [(gull, "towing"), (tern, "engine"), (skua, "deck"), (gull, "ice")]:
-        write(ship, topic, "Plain.")
+        write(ship, observation(topic, "Plain."))
     return make_convoy("Kemi southbound", sisters + add_ships(["Kaisla"], 3))
 
 
@@ -78,10 +69,10 @@ def check_kemi_southbound(tab):
 
 def check_longest_labels(tab, name, ship_count, first_number):
     lender, *ships = add_ships([name] * (ship_count + 1), first_number)
-    group(f"Class {first_number}", [lender] + ships)
+    sister_group([lender] + ships)
     lengths = [1, 20, 35, 100]
     for lines in lengths:
-        write(lender, "towing", "\n".join([f"Lent{lines}."] * lines), True)
+        write(lender, caution("towing", "\n".join([f"Lent{lines}."] * lines), icebreaker="Polaris"))
     printed = print_convoy(tab, make_convoy(name, ships))
     uses = "".join(f"{at + 1}.{name}:borrowed" for at in range(ship_count))
     label = f"Observedon{name},IMO{imo(first_number)}.{uses}"

@@ -1,11 +1,11 @@
 #!/usr/bin/env python3
 """Prints briefings that have the tallest notes there can be, in Chromium. Each has to be done within
 10 seconds, with all of a note's words, and its label on every sheet that has some."""
-import itertools
 import random
 
 from browser_tab import SITE, open_tab, skip_without_chromium
-from built_server import call, imo, make_convoy, signed_in_server
+from built_server import signed_in_server
+from records import add_ship, caution, make_convoy, record_refit, sister_group, write
 
 PAPERS = {
     "A4": {"paperWidth": 8.27, "paperHeight": 11.69},
@@ -16,25 +16,12 @@ PAPERS = {
 BORROWED = "Borrowed from her sister Bothnia Skua"
 OBSERVED = "Observed on Bothnia Skua"
 HISTORY = "History only, from before a refit"
-numbers = itertools.count()
 
 
 def add_sisters():
-    group = call("groups/create", design={"name": f"Class {next(numbers)}"})
-    ships = [call("ships/add", particulars={"name": name, "imo": imo(next(numbers))})
-             for name in ["Bothnia Tern", "Bothnia Skua", "Nordic Gull"]]
-    for ship in ships:
-        call("groups/add_ship", id=group, ship_id=ship)
+    ships = [add_ship(name) for name in ["Bothnia Tern", "Bothnia Skua", "Nordic Gull"]]
+    sister_group(ships)
     return ships
-
-
-def write(ship, text, topic="bridge"):
-    call("notes/write", ship_id=ship,
-         observation={"topic": topic, "observed": "2020-02-01", "text": text, "is_caution": True})
-
-
-def refit_engine(ship):
-    call("refits/record", ship_id=ship, work={"finished": "2021-06-01", "topics": ["engine"], "summary": "Work"})
 
 
 def check_prints(tab, address, notes):
@@ -54,7 +41,7 @@ def check_prints(tab, address, notes):
 
 def check_lent(tab, text, counts):
     tern, skua, gull = add_sisters()
-    write(skua, text)
+    write(skua, caution("bridge", text))
     check_prints(tab, f"/ships/{tern}", [(BORROWED, counts)])
     check_prints(tab, f"/convoys/{make_convoy('South', [tern, gull])}", [(OBSERVED, counts)])
 
@@ -71,12 +58,12 @@ def drawn_text(draw, letter):
 def check_drawn(tab, draw):
     """Tern gets notes of her own, borrowed ones and history, a few to a topic."""
     tern, skua, gull = add_sisters()
-    refit_engine(tern)
+    record_refit(tern, ["engine"])
     kinds = [(skua, "towing", BORROWED), (skua, "bridge", BORROWED), (tern, "engine", HISTORY), (tern, "deck", "")]
     in_briefing, in_convoy = [], []
     for letter in "БГДЖЗЛ"[:draw.randint(1, 6)]:
         (ship, topic, label), text = draw.choice(kinds), drawn_text(draw, letter)
-        write(ship, text, topic)
+        write(ship, caution(topic, text))
         counts = {letter: text.count(letter)}
         in_briefing.append((label, counts))
         if label != HISTORY:
@@ -88,9 +75,9 @@ def check_drawn(tab, draw):
 def check_latest_notes(tab):
     """A note that's history has a label there too."""
     tern, _, _ = add_sisters()
-    refit_engine(tern)
+    record_refit(tern, ["engine"])
     for letter in "ЦЧШ":
-        write(tern, "\n".join([letter + "\u2031" * 18] * 100), "engine")
+        write(tern, caution("engine", "\n".join([letter + "\u2031" * 18] * 100)))
     check_prints(tab, "/notes", [(HISTORY, {letter: 100}) for letter in "ЦЧШ"])
 
 
@@ -98,7 +85,7 @@ def check_line_breaks(tab):
     """Only a note of more than 100 lines loses them, and only on paper."""
     tern, _, _ = add_sisters()
     for topic, lines in [("towing", 100), ("bridge", 101)]:
-        write(tern, "\n".join(["Line."] * lines), topic)
+        write(tern, caution(topic, "\n".join(["Line."] * lines)))
     tab.visit_at_night(f"{SITE}/ships/{tern}")
     read = "[...document.querySelectorAll('.note-text')].map(it => it.innerText.split('\\n').length)"
     tab.set_media("screen", "light")

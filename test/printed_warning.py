@@ -2,7 +2,8 @@
 """Prints a ship's and a convoy's briefing from night colors in Chromium while the link is down, and
 checks that the first sheet begins with the warning. Scenes try the outages, but can't see sheets."""
 from browser_tab import INK, SITE, contrast_on_white, open_tab, skip_without_chromium
-from built_server import call, make_convoy, signed_in_server
+from built_server import signed_in_server
+from records import add_ship, make_convoy, observation, write
 
 WARNING = "Warning: this couldn't be brought up to date, and may lack newer cautions.".replace(" ", "")
 
@@ -15,7 +16,7 @@ def set_offline(tab, is_offline):
 def check(tab, ship, address):
     tab.visit_at_night(SITE + address)
     set_offline(tab, True)
-    call("notes/write", ship_id=ship, observation={"topic": "ice", "observed": "2020-02-01", "text": "Sticks."})
+    write(ship, observation("ice", "Sticks."))
     tab.wait_for(".printed-warning")
     tab.click("#notices button")
     tab.set_media("print", "light")
@@ -32,7 +33,7 @@ def check(tab, ship, address):
 
 skip_without_chromium()
 with signed_in_server(), open_tab() as tab:
-    tern = call("ships/add", particulars={"name": "Tern", "imo": "9074729"})
+    tern = add_ship("Tern")
     tab.sign_in()
     tab.send("Network.enable")
     tab.send("Page.navigate", url=SITE)
