@@ -9,7 +9,7 @@ import sys
 import time
 from contextlib import contextmanager
 
-from built_server import PORT, headers
+from built_server import PORT, headers, signed_in_server
 from pdf_text import sheets
 
 CHROMIUM = (os.environ.get("CHROME_PATH") or os.environ.get("CHROME")
@@ -85,18 +85,27 @@ class Tab:
     def choose_night_colors(self):
         self.click_until("[aria-label='Night colors']", ".lights-night")
 
+    def start_at_night(self):
+        """Signs in, and chooses night colors for each screen that's visited later."""
+        self.sign_in()
+        self.send("Page.navigate", url=SITE)
+        self.choose_night_colors()
+
     def visit_at_night(self, url):
         """The server can't know that night colors were chosen, so the script throws away the screen
         that it drew. This waits for the script's own."""
         self.send("Page.navigate", url=url)
         self.wait_for(".lights-unchanged [aria-label='Night colors'][aria-pressed=true]")
 
+    def unfold_history(self):
+        self.evaluate("document.querySelectorAll('.history').forEach(history => history.open = true)")
+
     def set_media(self, media, scheme):
         features = [{"name": "prefers-color-scheme", "value": scheme}]
         self.send("Emulation.setEmulatedMedia", media=media, features=features)
         self.evaluate("document.getAnimations().forEach(change => change.finish())")
 
-    def print_sheets(self, patience=120, **paper):
+    def print_sheets(self, paper, patience=120):
         """Returns the text of each sheet, without spaces, or fails after `patience` seconds."""
         return sheets(base64.b64decode(self.send("Page.printToPDF", patience, **paper)["data"]))
 
@@ -117,6 +126,17 @@ def open_tab():
             browser.kill()
 
 
+@contextmanager
+def server_and_tab():
+    """Starts the built server and a tab, or skips the script if there's no Chromium."""
+    if not CHROMIUM:
+        with open(os.environ["SKIP_FILE"], "w") as reason:
+            reason.write("Chromium isn't on the PATH, or in CHROME_PATH")
+        sys.exit()
+    with signed_in_server(), open_tab() as tab:
+        yield tab
+
+
 def contrast_on_white(ink):
     """This is WCAG's ratio, which has to be 4.5 or more for text."""
     shares = [part / 255 for part in ink]
@@ -126,10 +146,3 @@ def contrast_on_white(ink):
 
 def check_is_dark(tab):
     assert tab.evaluate("getComputedStyle(document.documentElement).colorScheme") == "dark"
-
-
-def skip_without_chromium():
-    if not CHROMIUM:
-        with open(os.environ["SKIP_FILE"], "w") as reason:
-            reason.write("Chromium isn't on the PATH, or in CHROME_PATH")
-        sys.exit()

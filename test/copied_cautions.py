@@ -3,8 +3,7 @@
 it copies a day's worth of the longest, by the button and by hand."""
 import time
 
-from browser_tab import SITE, open_tab, skip_without_chromium
-from built_server import signed_in_server
+from browser_tab import SITE, server_and_tab
 from records import add_ship, caution, write
 
 FIELD = "document.querySelector('.caution-text textarea')"
@@ -99,6 +98,5 @@ def check(tab):
     check_longest(tab, ship, 300)
 
 
-skip_without_chromium()
-with signed_in_server(), open_tab() as tab:
+with server_and_tab() as tab:
     check(tab)

@@ -2,8 +2,9 @@
 """Opens a briefing in Chromium with its print styles, and checks that each label and count of hidden
 cautions would be dark enough on white paper, and that a label is on every sheet that has some of its
 note. The page's tests check their words, but can't see colors or sheets."""
-from browser_tab import INK, SITE, check_is_dark, contrast_on_white, open_tab, skip_without_chromium
-from built_server import become_an_officer, dismiss_the_officer, signed_in_server
+from browser_tab import INK, SITE, check_is_dark, contrast_on_white, server_and_tab
+from built_server import become_an_officer, dismiss_the_officer
+from printing import A4, LETTER, check_labeled
 from records import add_ship, caution, observation, record_refit, retire, sister_group, write
 
 BORROWED = "Borrowed from her sister Skua, IMO 9176187, and not observed on this ship"
@@ -17,7 +18,6 @@ READ_NOTES = """[...document.querySelectorAll('.note:not(.own)')].map(note => ({
   break_inside: getComputedStyle(note).breakInside,
 }))""" % INK
 READ_COUNTS = "[...document.querySelectorAll('.on-sisters, .hidden-cautions :is(span, a)')].map(%s)" % INK
-UNFOLD = "document.querySelectorAll('.history').forEach(history => history.open = true)"
 
 
 def add_sisters():
@@ -40,7 +40,7 @@ def add_sisters():
 
 
 def check_printout(tab, case, scheme="light"):
-    tab.evaluate(UNFOLD)
+    tab.unfold_history()
     tab.set_media("print", scheme)
     notes = tab.evaluate(READ_NOTES)
     *labels, retired = [note["label"] for note in notes]
@@ -54,30 +54,22 @@ def check_printout(tab, case, scheme="light"):
     tab.set_media("screen", scheme)
 
 
-def check_sheets(tab, briefing, tern, skua):
+def check_long_notes(tab, briefing, tern, skua):
     """Adds notes from one line to several sheets long, and prints the briefing to a PDF."""
-    kinds = [(skua, "towing", "Lent", BORROWED), (tern, "engine", "Past", HISTORY)]
+    # The day stands between these two parts of the retired note's label.
+    notes = [(RETIRED, {"Gone.": 100}), (LONGEST_REASON, {"Gone.": 100})]
     lengths = [1, 20, 35, 50, 100]
-    for ship, topic, word, _ in kinds:
+    for ship, topic, word, label in [(skua, "towing", "Lent", BORROWED), (tern, "engine", "Past", HISTORY)]:
         for lines in lengths:
             write(ship, observation(topic, "\n".join([f"{word}{lines}."] * lines)))
+            notes.append((label, {f"{word}{lines}.": lines}))
     tab.visit_at_night(briefing)
     tab.wait_for(f".history .note:nth-of-type({len(lengths) + 1})")
     tab.wait_for(f".borrowed:nth-of-type({len(lengths) + 1})")
-    tab.evaluate(UNFOLD)
+    tab.unfold_history()
     tab.set_media("print", "light")
-    printed = tab.print_sheets()
-    for _, _, word, label in kinds:
-        for lines in lengths:
-            assert sum(sheet.count(f"{word}{lines}.") for sheet in printed) == lines, (word, lines)
-        for number, sheet in enumerate(printed, 1):
-            notes = sum(f"{word}{lines}." in sheet for lines in lengths)
-            labels = sheet.count(label.replace(" ", ""))
-            assert labels >= notes, f"sheet {number} has some of {notes} notes, but {labels} of: {label}"
-    assert sum(sheet.count("Gone.") for sheet in printed) == 100
-    for number, sheet in enumerate(printed, 1):
-        if "Gone." in sheet:
-            assert RETIRED.replace(" ", "") in sheet and LONGEST_REASON in sheet, number
+    for paper in [A4, LETTER]:
+        check_labeled(tab.print_sheets(paper), notes)
 
 
 def check(tab):
@@ -96,9 +88,8 @@ def check(tab):
     tab.visit_at_night(briefing)
     check_printout(tab, "in night colors that were chosen earlier")
     check_is_dark(tab)
-    check_sheets(tab, briefing, tern, skua)
+    check_long_notes(tab, briefing, tern, skua)
 
 
-skip_without_chromium()
-with signed_in_server(), open_tab() as tab:
+with server_and_tab() as tab:
     check(tab)

@@ -2,8 +2,8 @@
 """Prints convoys' briefings from night colors in Chromium. It checks the ink, that the sample
 fleet's fits on two sheets of A4, and that a caution's whole label is on every sheet that has some of
 it, even with 12 of the longest names."""
-from browser_tab import INK, SITE, check_is_dark, contrast_on_white, open_tab, skip_without_chromium
-from built_server import signed_in_server
+from browser_tab import INK, SITE, check_is_dark, contrast_on_white, server_and_tab
+from printing import A4, check_labeled
 from records import add_ship, caution, imo, make_convoy, observation, record_refit, sister_group, write
 
 READ_INKS = """[...document.querySelectorAll(
@@ -42,7 +42,7 @@ def print_convoy(tab, convoy):
     tab.set_media("print", "light")
     for text, ink in tab.evaluate(READ_INKS):
         assert contrast_on_white(ink) >= 4.5, (text, ink)
-    return tab.print_sheets(paperWidth=8.27, paperHeight=11.69)
+    return tab.print_sheets(A4)
 
 
 def check_kemi_southbound(tab):
@@ -67,29 +67,22 @@ def check_kemi_southbound(tab):
         assert "".join(printed).count(words.replace(" ", "")) == count, (words, printed)
 
 
-def check_longest_labels(tab, name, ship_count, first_number):
+def check_long_names(tab, name, ship_count, first_number):
     lender, *ships = add_ships([name] * (ship_count + 1), first_number)
     sister_group([lender] + ships)
     lengths = [1, 20, 35, 100]
     for lines in lengths:
         write(lender, caution("towing", "\n".join([f"Lent{lines}."] * lines), icebreaker="Polaris"))
     printed = print_convoy(tab, make_convoy(name, ships))
-    uses = "".join(f"{at + 1}.{name}:borrowed" for at in range(ship_count))
-    label = f"Observedon{name},IMO{imo(first_number)}.{uses}"
-    for lines in lengths:
-        assert sum(sheet.count(f"Lent{lines}.") for sheet in printed) == lines, lines
-    for number, sheet in enumerate(printed, 1):
-        notes = sum(f"Lent{lines}." in sheet for lines in lengths)
-        assert sheet.count(label) >= notes, f"sheet {number} has some of {notes} cautions: {sheet}"
+    uses = "".join(f" {at + 1}. {name}: borrowed" for at in range(ship_count))
+    label = f"Observed on {name}, IMO {imo(first_number)}.{uses}"
+    check_labeled(printed, [(label, {f"Lent{lines}.": lines}) for lines in lengths])
     assert "".join(printed).count("BridgeandlightsNonotes") >= ship_count, "the table's last marks are cut off"
 
 
-skip_without_chromium()
-with signed_in_server(), open_tab() as tab:
-    tab.sign_in()
-    tab.send("Page.navigate", url=SITE)
-    tab.choose_night_colors()
+with server_and_tab() as tab:
+    tab.start_at_night()
     check_kemi_southbound(tab)
-    check_longest_labels(tab, "W" * 60, ship_count=12, first_number=100)
+    check_long_names(tab, "W" * 60, ship_count=12, first_number=100)
     # This is about the tallest label that isn't printed smaller.
-    check_longest_labels(tab, "W" * 20, ship_count=10, first_number=200)
+    check_long_names(tab, "W" * 20, ship_count=10, first_number=200)

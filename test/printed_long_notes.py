@@ -3,15 +3,15 @@
 10 seconds, with all of a note's words, and its label on every sheet that has some."""
 import random
 
-from browser_tab import SITE, open_tab, skip_without_chromium
-from built_server import signed_in_server
+from browser_tab import SITE, server_and_tab
+from printing import A4, A5, check_labeled
 from records import add_ship, caution, make_convoy, record_refit, sister_group, write
 
 PAPERS = {
-    "A4": {"paperWidth": 8.27, "paperHeight": 11.69},
-    "A4 landscape": {"paperWidth": 8.27, "paperHeight": 11.69, "landscape": True},
-    "A5 landscape": {"paperWidth": 5.83, "paperHeight": 8.27, "landscape": True},
-    "A4 landscape at 200%": {"paperWidth": 8.27, "paperHeight": 11.69, "landscape": True, "scale": 2},
+    "A4": A4,
+    "A4 landscape": A4 | {"landscape": True},
+    "A5 landscape": A5 | {"landscape": True},
+    "A4 landscape at 200%": A4 | {"landscape": True, "scale": 2},
 }
 BORROWED = "Borrowed from her sister Bothnia Skua"
 OBSERVED = "Observed on Bothnia Skua"
@@ -24,26 +24,20 @@ def add_sisters():
     return ships
 
 
-def check_prints(tab, address, notes):
-    """Each of the `notes` is its label, and how often each of its words should be there."""
+def check_on_each_paper(tab, address, notes):
+    """The `notes` are as `check_labeled` takes them."""
     tab.visit_at_night(SITE + address)
-    tab.evaluate("document.querySelectorAll('.history').forEach(history => history.open = true)")
+    tab.unfold_history()
     for name, paper in PAPERS.items():
         print(name, notes, flush=True)
-        printed = tab.print_sheets(patience=10, **paper)
-        for label, counts in notes:
-            for word, count in counts.items():
-                assert sum(sheet.count(word) for sheet in printed) == count, word
-            for number, sheet in enumerate(printed, 1):
-                there = sum(it == label and any(word in sheet for word in words) for it, words in notes)
-                assert sheet.count(label.replace(" ", "")) >= there, f"sheet {number} lacks: {label}"
+        check_labeled(tab.print_sheets(paper, patience=10), notes)
 
 
 def check_lent(tab, text, counts):
     tern, skua, gull = add_sisters()
     write(skua, caution("bridge", text))
-    check_prints(tab, f"/ships/{tern}", [(BORROWED, counts)])
-    check_prints(tab, f"/convoys/{make_convoy('South', [tern, gull])}", [(OBSERVED, counts)])
+    check_on_each_paper(tab, f"/ships/{tern}", [(BORROWED, counts)])
+    check_on_each_paper(tab, f"/convoys/{make_convoy('South', [tern, gull])}", [(OBSERVED, counts)])
 
 
 def drawn_text(draw, letter):
@@ -68,8 +62,8 @@ def check_drawn(tab, draw):
         in_briefing.append((label, counts))
         if label != HISTORY:
             in_convoy.append((OBSERVED if ship == skua else "Observed on Bothnia Tern", counts))
-    check_prints(tab, f"/ships/{tern}", in_briefing)
-    check_prints(tab, f"/convoys/{make_convoy('South', [tern, gull])}", in_convoy)
+    check_on_each_paper(tab, f"/ships/{tern}", in_briefing)
+    check_on_each_paper(tab, f"/convoys/{make_convoy('South', [tern, gull])}", in_convoy)
 
 
 def check_latest_notes(tab):
@@ -78,7 +72,7 @@ def check_latest_notes(tab):
     record_refit(tern, ["engine"])
     for letter in "ЦЧШ":
         write(tern, caution("engine", "\n".join([letter + "\u2031" * 18] * 100)))
-    check_prints(tab, "/notes", [(HISTORY, {letter: 100}) for letter in "ЦЧШ"])
+    check_on_each_paper(tab, "/notes", [(HISTORY, {letter: 100}) for letter in "ЦЧШ"])
 
 
 def check_line_breaks(tab):
@@ -94,11 +88,8 @@ def check_line_breaks(tab):
     assert tab.evaluate(read) == [100, 1]
 
 
-skip_without_chromium()
-with signed_in_server(), open_tab() as tab:
-    tab.sign_in()
-    tab.send("Page.navigate", url=SITE)
-    tab.choose_night_colors()
+with server_and_tab() as tab:
+    tab.start_at_night()
     check_latest_notes(tab)
     check_lent(tab, "Stern light is dim." + "\n" * 1900 + "Keep clear.", {"Sternlightisdim.": 1, "Keepclear.": 1})
     check_lent(tab, "\n".join("x" * 1000), {"x": 1000})

@@ -1,8 +1,8 @@
 #!/usr/bin/env python3
 """Prints a ship's and a convoy's briefing from night colors in Chromium while the link is down, and
 checks that the first sheet begins with the warning. Scenes try the outages, but can't see sheets."""
-from browser_tab import INK, SITE, contrast_on_white, open_tab, skip_without_chromium
-from built_server import signed_in_server
+from browser_tab import INK, SITE, contrast_on_white, server_and_tab
+from printing import A4
 from records import add_ship, make_convoy, observation, write
 
 WARNING = "Warning: this couldn't be brought up to date, and may lack newer cautions.".replace(" ", "")
@@ -21,22 +21,19 @@ def check(tab, ship, address):
     tab.click("#notices button")
     tab.set_media("print", "light")
     assert contrast_on_white(tab.evaluate(f"({INK})(document.querySelector('.printed-warning'))")) >= 4.5
-    printed = tab.print_sheets()
+    printed = tab.print_sheets(A4)
     assert printed[0].startswith(WARNING + "Tern"), printed
 
     set_offline(tab, False)
     tab.wait_for("main:not(:has(.printed-warning))")
-    printed = tab.print_sheets()
+    printed = tab.print_sheets(A4)
     assert printed[0].startswith("Tern") and WARNING not in "".join(printed), printed
     tab.set_media("screen", "light")
 
 
-skip_without_chromium()
-with signed_in_server(), open_tab() as tab:
+with server_and_tab() as tab:
     tern = add_ship("Tern")
-    tab.sign_in()
     tab.send("Network.enable")
-    tab.send("Page.navigate", url=SITE)
-    tab.choose_night_colors()
+    tab.start_at_night()
     check(tab, tern, f"/ships/{tern}")
     check(tab, tern, f"/convoys/{make_convoy('Tern alone', [tern])}")
