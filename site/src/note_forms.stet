@@ -14,10 +14,10 @@ import ./form_parts { Field, FormButtons }
 
 pub view WriteNoteDialog(ship_id: Text, ship_name: Str, topic: Topic?, on.close) {
   live icebreaker = Server.notes.my_icebreaker()
-  var today = calendar.today()
+  var today = calendar.today_if_known()
   var draft = Draft<Observation>.blank().preset((edit new) => {
     if topic is some(chosen) { new.topic.set(chosen) }
-    new.observed.set(@today)
+    if @today is some(day) { new.observed.set(day) }
     if @icebreaker is some(name) { new.icebreaker.set(name) }
   })
 
